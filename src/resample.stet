@@ -53,6 +53,9 @@ pub simd fn halve_rows(a: [i16], b: [i16], c: [i16], d: [i16], e: [i16]) -> List
 // Returns row y of a plane that's been enlarged to twice its size, and cut to this width.
 pub fn doubled_row(coarse: Plane<i16>, y: Int, width: Side) -> List<i16> {
   require half_side(width) == coarse.width, 0 <= y < 2 * coarse.height
+  claim never panics
+  claim terminates
+  claim result.size == width
 
   // An even row lies on a coarse one, and takes 1 6 1 of it and its neighbors. An odd row lies
   // between two, and takes 4 4, which is 1 6 1 with the middle split as 3 and 3.
