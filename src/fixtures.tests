@@ -1,5 +1,6 @@
 // Inputs that several modules' tests share.
 import random
+import ./picture { Picture }
 import ./plane { Plane, Side }
 
 // These sides cover odd and even sizes, and rows that fill several vectors.
@@ -18,4 +19,22 @@ pub fn noise(width: Side, height: Side, low: Int, high: Int, seed: Int) -> Plane
     1 => i16(high)
     else => i16(low + rng.below(high - low + 1))
   })
+}
+
+pub fn picture_of(width: Side, height: Side, pixel: fn(Int, Int) -> [Int; 3]) -> Picture {
+  rows = List.filled_by(height, y => {
+    pixels = List.filled_by(width, x => pixel(x, y))
+    List.filled_by(3 * width, at => u8(pixels[at % width][at / width]))
+  })
+
+  Picture { width, height, rows }
+}
+
+pub fn gray_picture(width: Side, height: Side, level: fn(Int, Int) -> Int) -> Picture {
+  picture_of(width, height, (x, y) => [level(x, y); 3])
+}
+
+pub fn random_picture(width: Side, height: Side, seed: Int) -> Picture {
+  var rng = random.new(seed)
+  picture_of(width, height, (_, _) => [rng.below(256), rng.below(256), rng.below(256)])
 }

@@ -1,0 +1,34 @@
+// A color picture with 8 bits for each of red, green and blue.
+import parallel
+import ./plane { Side }
+
+pub type Channel = Int where 0 <= it < 3
+
+// A row has all of its red samples, then its green ones and then its blue ones, so that vector
+// code can load each color by itself.
+pub data Picture { width: Side, height: Side, rows: List<List<u8>> }
+  where rows.size == height and every row in rows { row.size == 3 * width }
+
+// Makes a picture from its rows, on all cores.
+pub inline fn from_rows(width: Side, height: Side, row: pure fn(Int) -> List<u8>) -> Picture {
+  // allow(slow-guard): it looks once at the size of each row, which took far longer to make.
+  Picture { width, height, rows: parallel.filled_by(height, y => row(y)) }
+}
+
+pub fn Picture.channel(self, y: Int, channel: Channel) -> [u8] { @rows[y].chunk(channel, @width) }
+
+// Returns the brightness of each pixel in a row.
+pub fn Picture.brightness(self, y: Int) -> List<u8> {
+  to_gray(@channel(y, 0), @channel(y, 1), @channel(y, 2))
+}
+
+simd fn to_gray(red: [u8], green: [u8], blue: [u8]) -> List<u8> {
+  require green.size == red.size, blue.size == red.size
+
+  var gray = List.filled(red.size, u8(0))
+  for x in 0..red.size {
+    gray[x] = u8((77 * u16(red[x]) + 150 * u16(green[x]) + 29 * u16(blue[x]) + 128) >> 8)
+  }
+
+  gray
+}
