@@ -10,7 +10,11 @@ pub data Picture { width: Side, height: Side, rows: List<List<u8>> }
   where rows.size == height and every row in rows { row.size == 3 * width }
 
 // Makes a picture from its rows, on all cores.
-pub inline fn from_rows(width: Side, height: Side, row: pure fn(Int) -> List<u8>) -> Picture {
+pub inline fn from_rows<E>(
+  width: Side,
+  height: Side,
+  row: pure fn(Int) -> List<u8> fails E,
+) -> Picture fails E {
   // allow(slow-guard): it looks once at the size of each row, which took far longer to make.
   Picture { width, height, rows: parallel.filled_by(height, y => row(y)) }
 }
@@ -31,4 +35,34 @@ simd fn to_gray(red: [u8], green: [u8], blue: [u8]) -> List<u8> {
   }
 
   gray
+}
+
+// Returns a row as files have it, with each pixel's red, green and blue together.
+pub fn Picture.interleaved(self, y: Int) -> List<u8> {
+  interleave(@channel(y, 0), @channel(y, 1), @channel(y, 2))
+}
+
+simd fn interleave(red: [u8], green: [u8], blue: [u8]) -> List<u8> {
+  require green.size == red.size, blue.size == red.size
+
+  var pixels = List.filled(3 * red.size, u8(0))
+  for x in 0..red.size {
+    pixels[3 * x] = red[x]
+    pixels[3 * x + 1] = green[x]
+    pixels[3 * x + 2] = blue[x]
+  }
+
+  pixels
+}
+
+// Makes a picture's row from an interleaved one.
+pub simd fn separate_colors(pixels: [u8]) -> List<u8> {
+  width = pixels.size / 3
+  var row = List.filled(3 * width, u8(0))
+  for channel in 0..3 {
+    edit samples = row.chunk(channel, width)
+    for x in 0..width { samples[x] = pixels[3 * x + channel] }
+  }
+
+  row
 }

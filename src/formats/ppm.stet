@@ -1,0 +1,59 @@
+// Binary PPM (P6), which raw converters write: a header in text, and then uncompressed pixels.
+import /src/picture { Picture }
+import /src/plane { Side }
+import ./reading { Problem }
+
+pub const signature = "P6"
+
+const spaces = ascii_set(" \t\r\n")
+const digits = ascii_set("0123456789")
+
+pub fn decode(file: [u8]) -> Picture {
+  if not file.starts_with(signature) { fail Problem.unknown_format }
+  var at = signature.size
+  width = reading.side(header_number(file, edit at))
+  height = reading.side(header_number(file, edit at))
+  most = header_number(file, edit at)
+  if most < 1 or most > 65_535 { fail Problem.damaged("its largest sample is impossible") }
+
+  samples = file[at..]
+  row_size = 3 * width * if most > 255 { 2 } else { 1 }
+  if samples.size / row_size < height { fail Problem.truncated }
+  picture.from_rows(width, height, y => decode_row(samples.chunk(y, row_size), width, most))
+}
+
+// Reads a number with the spaces and comments before it, and the one space after it.
+fn header_number(file: [u8], edit at: Int) -> Int {
+  at = file.skip(at, spaces)
+  while file.get(at) == '#' {
+    comment = file[at..].find_where(byte => byte is '\n' | '\r') else fail Problem.truncated
+    at = file.skip(at + comment, spaces)
+  }
+
+  end = file.skip(at, digits)
+  after = file.get(end) else fail Problem.truncated
+  if file[at..end].parse_digits(10) is some(number) and spaces.has(after) {
+    at = end + 1
+    return number
+  }
+
+  fail Problem.damaged("its header isn't three numbers")
+}
+
+fn decode_row(samples: [u8], width: Side, most: Int) -> List<u8> {
+  if most == 255 { return picture.separate_colors(samples) }
+  picture.separate_colors(List.filled_by(3 * width, i => {
+    sample = if most > 255 { Int(samples.load_be16(2 * i)) } else { Int(samples[i]) }
+    if sample > most {
+      fail Problem.damaged("a sample is larger than its header allows")
+    }
+
+    reading.to_8_bits(sample, most)
+  }))
+}
+
+pub fn encode(source: Picture) -> List<u8> {
+  var file = copy "{signature}\n{source.width} {source.height}\n255\n".bytes
+  for y in 0..source.height { file.append(source.interleaved(y)) }
+  file
+}

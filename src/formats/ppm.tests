@@ -1,0 +1,31 @@
+import /src/fixtures { SmallSide, picture_of, random_picture }
+
+test "what's written reads back the same" (width: SmallSide, height: SmallSide, seed: Int) {
+  original = random_picture(width, height, seed)
+  expect decode(encode(original)) == original
+}
+
+expect encode(picture_of(2, 1, (x, _) => [65 + x, 75 + x, 85 + x])) == "P6\n2 1\n255\nAKUBLV".bytes
+
+test "the header may have comments, and the pixels may start with a space" {
+  expect decode("P6 # made by hand\n1\t1\r\n#\n255\n #\n")
+    == picture_of(1, 1, (_, _) => [32, 35, 10])
+}
+
+test "other depths are scaled to 8 bits" {
+  expected = picture_of(1, 1, (_, _) => [0, 128, 255])
+  expect decode(concat(["P6 1 1 65535 ", [0, 128, 128, 0, 255, 255]])) == expected
+  expect decode(concat(["P6 1 1 100 ", [0, 50, 100]])) == expected
+}
+
+test "a file that's cut anywhere is refused" {
+  file = "P6 #\n2 1 255 abcdef"
+  expect decode(file[..each(2..file.size)]) fails :truncated
+}
+
+expect decode("P6 2147483647 2147483647 65535 abc") fails :truncated
+expect decode("P6 0 1 255 ") fails :damaged("its size is impossible")
+expect decode("P6 1 1 0 abc") fails :damaged("its largest sample is impossible")
+expect decode("P6 1 1 98 abc") fails :damaged("a sample is larger than its header allows")
+expect decode("P6 1x1 255 abc") fails :damaged("its header isn't three numbers")
+expect decode("P6 99999999999999999999 1 255 ") fails :damaged("its header isn't three numbers")

@@ -1,0 +1,25 @@
+// What the readers of the picture formats have in common.
+import /src/plane { Side }
+
+// Why a file can't be read as a picture.
+pub type Problem = unknown_format | truncated | damaged(Text) | unsupported(Text)
+
+pub fn Problem.message(self) -> Text {
+  match self {
+    :unknown_format => "it isn't a binary PPM picture"
+    :truncated => "the picture is cut short"
+    :damaged(why) => "the picture is damaged: {why}"
+    :unsupported(what) => "{what} isn't supported"
+  }
+}
+
+pub fn side(pixels: Int) -> Side {
+  Side.of(pixels) else fail Problem.damaged("its size is impossible")
+}
+
+// Scales a sample from 0..=most to the nearest of 0..=255.
+pub inline fn to_8_bits(sample: Int, most: Int) -> u8 {
+  require 0 <= sample <= most, 1 <= most <= 65_535
+
+  if most == 255 { u8(sample) } else { u8((sample * 255 + most / 2) / most) }
+}
