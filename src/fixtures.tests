@@ -38,3 +38,32 @@ pub fn random_picture(width: Side, height: Side, seed: Int) -> Picture {
   var rng = random.new(seed)
   picture_of(width, height, (_, _) => [rng.below(256), rng.below(256), rng.below(256)])
 }
+
+// A small room, 96 by 64, with a window that's about 25 times as bright as the wall.
+pub const room_width = 96
+pub const room_height = 64
+
+// The dark shot shows only the view, and the bright one only the wall.
+pub const exposures = [0.03, 0.2, 1.3]
+
+pub fn is_window(x: Int, y: Int) -> Bool { 56 <= x < 88 and 8 <= y < 36 }
+
+// The wall has upright stripes and darkens to the left. The view has level stripes.
+pub fn room_light(x: Int, y: Int) -> F64 {
+  if is_window(x, y) {
+    return if y % 4 < 2 { 6.0 } else { 12.0 }
+  }
+
+  (0.1 + F64(x) / 400.0) * if x % 4 < 2 { 1.0 } else { 1.6 }
+}
+
+// Photographs a scene the size of the room.
+pub fn photograph(exposure: F64, light: fn(Int, Int) -> F64) -> Picture {
+  gray_picture(room_width, room_height, (x, y) => {
+    (255.0 * (light(x, y) * exposure).pow(1.0 / 2.2)).to_int_clamped(0, 255)
+  })
+}
+
+pub fn room_shots() -> List<Picture> {
+  exposures.map(exposure => photograph(exposure, (x, y) => room_light(x, y)))
+}
