@@ -21,19 +21,32 @@ pub fn to_picture(channels: [Plane<i16>]) -> Picture {
   require channels.size == 3
 
   (darkest, brightest) = extremes(channels)
-  curve = List.filled_by(levels, i => ease(lowest + i, darkest, brightest))
-  (width, height) = (channels[0].width, channels[0].height)
-  picture.from_rows(width, height, y => {
-    var row = List.filled(3 * width, u8(0))
-    for c, channel in channels { look_up(channel.rows[y], curve, edit row.chunk(c, width)) }
-    row
+  shifts = List.filled_by(levels, i => i32(ease(lowest + i, darkest, brightest) - (lowest + i)))
+  picture.from_rows(channels[0].width, channels[0].height, y => {
+    shift_row(channels[0].rows[y], channels[1].rows[y], channels[2].rows[y], shifts)
   })
 }
 
-fn look_up(samples: [i16], curve: [u8], edit out: [u8]) {
-  require curve.size == levels, out.size == samples.size
+// Moves a pixel's three colors together, as far as its brightest has to come down and its darkest
+// has to come up. Easing each by itself would turn a blue sky gray.
+simd fn shift_row(red: [i16], green: [i16], blue: [i16], shifts: [i32]) -> List<u8> {
+  require shifts.size == levels, green.size == red.size, blue.size == red.size
 
-  for x, sample in samples { out[x] = curve[Int(sample) - lowest] }
+  width = red.size
+  var row = List.filled(3 * width, u8(0))
+  for x in 0..width {
+    down = min(shifts[Int(max(red[x], max(green[x], blue[x]))) - lowest], 0)
+    up = max(shifts[Int(min(red[x], min(green[x], blue[x]))) - lowest], 0)
+    row[x] = to_byte(i32(red[x]) + down + up)
+    row[width + x] = to_byte(i32(green[x]) + down + up)
+    row[2 * width + x] = to_byte(i32(blue[x]) + down + up)
+  }
+
+  row
+}
+
+inline fn to_byte(sample: i32) -> u8 {
+  u8(((sample + (1 << fraction_bits) / 2) >> fraction_bits).clamp(0, 255))
 }
 
 // Returns the darkest and brightest samples apart from outliers, going by 500 rows or so.
@@ -64,14 +77,12 @@ fn first_beyond(counts: [Int], allowed: Int) -> Int {
 }
 
 // Keeps middle gray where it is, and bends each half of the range just enough to fit.
-fn ease(sample: Int, darkest: Int, brightest: Int) -> u8 {
-  eased = if sample >= middle {
+fn ease(sample: Int, darkest: Int, brightest: Int) -> Int {
+  if sample >= middle {
     middle + bend(sample - middle, brightest - middle)
   } else {
     middle - bend(middle - sample, middle - darkest)
   }
-
-  u8(((eased + (1 << fraction_bits) / 2) >> fraction_bits).clamp(0, 255))
 }
 
 // A curve that starts with a slope of 1, and takes `farthest` to `middle`.

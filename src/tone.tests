@@ -25,3 +25,8 @@ test "one glint doesn't dull the rest" {
 test "a brighter sample never comes out darker" (a: i16, b: i16, darkest: i16, brightest: i16) {
   expect ease(min(a, b), darkest, brightest) <= ease(max(a, b), darkest, brightest)
 }
+
+test "a sky beyond white stays as blue as it was" {
+  sky = [220, 260, 330].map(level => plane_of(1, 1, (_, _) => i16(level * 8)))
+  expect to_picture(sky).rows == [[145, 185, 255]]
+}
