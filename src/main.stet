@@ -6,7 +6,7 @@ import cores
 import io
 import system
 import ./bracket { Bracket }
-import ./formats/ppm
+import ./formats/any_format { OutputFormat }
 import ./fusion
 import ./picture { Picture }
 
@@ -14,7 +14,7 @@ import ./picture { Picture }
 // through its windows are visible.
 data Options {
   shots: List<cli.File>,  // two or more, in any order
-  out: cli.File,          // where to write the picture
+  out: cli.File,          // where to write the picture, as .png or .ppm
 } where shots.size >= 2, "give at least two shots"
 
 Options is cli.Cli { shots as "SHOT", out as "-o --out FILE" }
@@ -30,14 +30,14 @@ type Failure { trouble: Trouble, message: Text }
 fn failure(trouble: Trouble, take message: Text) -> Failure { Failure { trouble, message } }
 
 fn run(options: Options) {
-  out = options.out.path()
-  check_is_no_shot(out, options.shots)
-  save(out, ppm.encode(fusion.fuse(read_bracket(options.shots))))
+  format = check_output(options.out.path(), options.out.text(), options.shots)
+  save(options.out.path(), any_format.encode(fusion.fuse(read_bracket(options.shots)), format))
 }
 
-fn check_is_no_shot(output: Path, shots: [cli.File]) {
+// Refuses an output that would replace a shot, and returns the format that its name asks for.
+fn check_output(path: Path, name: Str, shots: [cli.File]) -> OutputFormat {
   for shot in shots {
-    is_same = io.is_same_file(output, shot.path()) catch e {
+    is_same = io.is_same_file(path, shot.path()) catch e {
       fail failure(:bad_request, "{e.unquoted()}")
     }
 
@@ -45,6 +45,9 @@ fn check_is_no_shot(output: Path, shots: [cli.File]) {
       fail failure(:bad_request, "{shot.text()}: a shot can't be an output too")
     }
   }
+
+  any_format.output_format(name)
+    else fail failure(:bad_request, "{name}: an output has to end in .png or .ppm")
 }
 
 fn read_bracket(files: [cli.File]) -> Bracket {
@@ -62,7 +65,7 @@ fn read_bracket(files: [cli.File]) -> Bracket {
 
 fn read_shot(file: cli.File) -> Picture {
   bytes = io.read(file.path()) catch e { fail failure(:bad_request, "{e.unquoted()}") }
-  ppm.decode(bytes) catch problem {
+  any_format.decode(bytes) catch problem {
     fail failure(:bad_shot, "{file.text()}: {problem.message()}")
   }
 }

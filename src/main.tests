@@ -3,6 +3,8 @@ import server/scenarios {
   CommandResult, check_all_or_nothing, read_file_bytes, run_command, write_file,
 }
 import ./fixtures { gray_picture }
+import ./formats/png
+import ./formats/ppm
 
 fn flat(level: Int) -> Picture { gray_picture(4, 3, (_, _) => level) }
 
@@ -26,6 +28,16 @@ test "it writes the blend" with scenarios {
   })
 }
 
+test "a shot's format goes by its contents, and an output's by its name" with scenarios {
+  with_shots(() => {
+    write_file("bright", png.encode(flat(200)))
+    expect run_command("dark.ppm bright -o out.png") == CommandResult {}
+    expect read_file_bytes("out.png") == png.encode(flat(128))
+    expect run_command("dark.ppm bright -o out.gif")
+      == refusal(2, "out.gif: an output has to end in .png or .ppm")
+  })
+}
+
 test "a shot that can't be used is named, and nothing is written" with scenarios {
   with_shots(() => {
     write_file("notes.txt", "three bedrooms")
@@ -33,7 +45,7 @@ test "a shot that can't be used is named, and nothing is written" with scenarios
     expect run_command("dark.ppm gone.ppm -o out.ppm")
       == refusal(2, "gone.ppm: no such file or folder")
     expect run_command("dark.ppm notes.txt -o out.ppm")
-      == refusal(1, "notes.txt: it isn't a binary PPM picture")
+      == refusal(1, "notes.txt: it isn't a PNG or binary PPM picture")
     expect run_command("dark.ppm tall.ppm -o out.ppm")
       == refusal(1, "tall.ppm is 3x4, but dark.ppm is 4x3")
     expect read_file_bytes("out.ppm") is none
