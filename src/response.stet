@@ -1,0 +1,111 @@
+// Learns from two shots how a level in one shows in the other. That depends on the exposures and
+// on the camera, and we know neither.
+import parallel
+import ./picture { Channel, Picture }
+
+const levels = 256
+
+// Noise and compression may move a level this far, in either shot.
+const tolerance = 8
+
+// A point on the curve from one shot's levels to the other's.
+data Point { from: Int, to: Int }
+
+// The points rise from left to right. Levels that the first shot lacks have none.
+pub type Curve { points: List<Point> }
+
+// `forward` goes from the first shot to the second.
+pub data Response { forward: Curve, backward: Curve }
+
+// Compares one color of two shots of the same size, going by 500 rows or so.
+pub fn learn(first: Picture, second: Picture, channel: Channel) -> Response {
+  var counts = List.filled(levels * levels, 0)
+  for y in 0..first.height by max(first.height / 500, 1) {
+    others = second.channel(y, channel)
+    for x, level in first.channel(y, channel) { counts[Int(level) * levels + others[x]] += 1 }
+  }
+
+  Response {
+    forward: fit((from, to) => counts[from * levels + to]),
+    backward: fit((from, to) => counts[to * levels + from]),
+  }
+}
+
+// Finds the rising curve that has the most evidence along it. More light never gives a lower
+// level, so a moving object can't pull the curve far without losing the rest of the room.
+fn fit(count: fn(Int, Int) -> Int) -> Curve {
+  // With the root, a ridge across many levels outweighs the single lump that a plain object makes.
+  evidence = List.filled_by(levels, from => List.filled_by(levels, to => {
+    var nearby = 0
+    for near in max(to - 2, 0)..min(to + 3, levels) {
+      nearby += (3 - (near - to).abs()) * count(from, near)
+    }
+
+    (16 * nearby).isqrt()
+  }))
+
+  // best[from][to] is the most evidence that a curve can have gathered on reaching that point.
+  var best = copy evidence
+  for from in 1..levels {
+    var before = 0
+    for to in 0..levels {
+      before = max(before, best[from - 1][to])
+      best[from][to] += before
+    }
+  }
+
+  var points = List<Point>(), to = levels - 1
+  for from in reverse 0..levels {
+    to = best[from][..to + 1].find_max_by(gathered => gathered) else panic("level 0 is in reach")
+    if evidence[from][to] > 0 { points.push(Point { from, to }) }
+  }
+
+  Curve { points: points.reversed() }
+}
+
+// The nearest points on each side of a level. Past the last one, that's black or white.
+fn Curve.at_or_below(self, level: Int) -> Point {
+  @points.last_where(point => point.from <= level) else Point { from: 0, to: 0 }
+}
+
+fn Curve.at_or_above(self, level: Int) -> Point {
+  @points.first_where(point => point.from >= level) else Point { from: 255, to: 255 }
+}
+
+// Returns what each level most likely is in the other shot.
+pub fn Curve.predictions(self) -> List<u8> {
+  List.filled_by(levels, level => {
+    (low, high) = (@at_or_below(level), @at_or_above(level))
+    if low.from == high.from {
+      return u8(if level == 0 { high.to } else { low.to })
+    }
+
+    u8(low.to + (high.to - low.to) * (level - low.from) / (high.from - low.from))
+  })
+}
+
+// Returns the lowest and highest that each level could be in the other shot. A level that's nearly
+// white could be any brighter, and one that's nearly black any darker.
+fn Curve.bounds(self) -> List<(Int, Int)> {
+  List.filled_by(levels, level => {
+    (@at_or_below(level - tolerance).to - tolerance, @at_or_above(level + tolerance).to + tolerance)
+  })
+}
+
+// Returns a table in which `256 * a + b` is 1 if nothing still could be a in the first shot and b
+// in the second. Both directions are asked, since an object may have levels that the room lacks.
+pub fn Response.conflicts(self) -> List<u8> {
+  (forward, backward) = (@forward.bounds(), @backward.bounds())
+  List.filled_by(levels * levels, at => {
+    (a, b) = (at / levels, at % levels)
+    if forward[a].0 <= b <= forward[a].1 and backward[b].0 <= a <= backward[b].1 { 0 } else { 1 }
+  })
+}
+
+// Returns the response of each color, from each shot to the next.
+pub fn learn_all(shots: [Picture]) -> List<List<Response>> {
+  parallel.filled_by(
+    shots.size - 1,
+    k => parallel.filled_by(3, channel => learn(shots[k], shots[k + 1], channel)),
+  )
+}
