@@ -64,6 +64,18 @@ pub fn photograph(exposure: F64, light: fn(Int, Int) -> F64) -> Picture {
   })
 }
 
-pub fn room_shots() -> List<Picture> {
-  exposures.map(exposure => photograph(exposure, (x, y) => room_light(x, y)))
+pub fn room_shots() -> List<Picture> { shots_with([]) }
+
+// A square thing, 8 pixels wide, that's in the room for just one shot.
+pub data Visitor { shot: Int, left: Int, top: Int, light: F64 }
+
+pub fn Visitor.covers(self, x: Int, y: Int) -> Bool {
+  @left <= x < @left + 8 and @top <= y < @top + 8
+}
+
+pub fn shots_with(visitors: [Visitor]) -> List<Picture> {
+  List.filled_by(3, shot => photograph(exposures[shot], (x, y) => {
+    visitors.first_where(visitor => visitor.shot == shot and visitor.covers(x, y))?.light
+      else room_light(x, y)
+  }))
 }

@@ -1,0 +1,76 @@
+import arrays
+import random
+import ./fixtures { Visitor, picture_of, room_shots, shots_with }
+import ./picture { Picture }
+
+fn regions_of(shots: List<Picture>) -> List<List<Cell>> {
+  room = bracket.of(shots)
+  find_regions(room, response.learn_all(room.shots), grid_for(room.width, room.height))
+}
+
+// Returns a copy in which `change` has been given each sample, with its x, y and channel.
+fn edited(shot: Picture, change: fn(Int, Int, Int, Int) -> Int) -> Picture {
+  picture_of(shot.width, shot.height, (x, y) => {
+    arrays.map(
+      [0, 1, 2],
+      channel => change(shot.channel(y, channel)[x], x, y, channel).clamp(0, 255),
+    )
+  })
+}
+
+test "nothing changes in a still room, even a noisy one" (seed: Int) {
+  var rng = random.new(seed)
+  noisy = room_shots().map(shot => edited(shot, (level, _, _, _) => level + rng.below(9) - 4))
+  expect regions_of(noisy).is_empty()
+}
+
+test "scattered hot pixels aren't a change" {
+  var shots = room_shots()
+  shots[1] =
+    edited(shots[1], (level, x, y, _) => if x % 3 == 0 and y % 3 == 0 { 255 } else { level })
+  expect regions_of(shots).is_empty()
+}
+
+type Left = Int where 0 <= it <= 48
+type Top = Int where 0 <= it <= 56
+type Shot = Int where 0 <= it < 3
+
+test "a visitor anywhere on the wall is one region, which covers it" (
+  shot: Shot,
+  left: Left,
+  top: Top,
+  is_pale: Bool,
+) {
+  visitor = Visitor { shot, left, top, light: if is_pale { 2.0 } else { 0.004 } }
+  regions = regions_of(shots_with([visitor]))
+  expect regions.size == 1
+  expect regions[0].size <= 7 * 7
+  for y in top..top + 8 {
+    for x in left..left + 8 { expect regions[0].has(Cell { column: x / 4, row: y / 4 }) }
+  }
+}
+
+test "a change in one color alone is found" {
+  tinted = each(0..3)
+  var shots = room_shots()
+  shots[2] = edited(shots[2], (level, x, y, channel) => if x < 8 and y < 8 and channel == tinted {
+    10
+  } else {
+    level
+  })
+
+  expect regions_of(shots).map(cells => cells.size) == [4 * 4]
+}
+
+test "visitors that are apart are separate regions" {
+  regions = regions_of(shots_with([
+    Visitor { shot: 2, left: 8, top: 48, light: 0.01 },
+    Visitor { shot: 1, left: 68, top: 16, light: 0.3 },
+  ]))
+
+  expect regions.map(cells => cells[0])
+    == [Cell { column: 15, row: 2 }, Cell { column: 0, row: 10 }]
+}
+
+expect grid_for(6000, 4000).cell_side == 15
+expect grid_for(9, 1).area(Cell { column: 2, row: 0 }) == 1
