@@ -1,0 +1,41 @@
+import ./fixtures { Visitor, shots_with }
+
+fn motion_of(visitors: [Visitor]) -> Motion {
+  room = bracket.of(shots_with(visitors))
+  detect(room, response.learn_all(room.shots))
+}
+
+fn sources_for(merits: [[Int; 3]]) -> List<Size> {
+  choose_sources(merits.map(by_shot => Merits { area: 1, by_shot: by_shot.list() }))
+}
+
+test "an object has one source, in a box with a margin" {
+  motion = motion_of([Visitor { shot: 1, left: 16, top: 40, light: 0.01 }])
+  expect motion.objects
+    == [Object { across: Span { start: 8, end: 32 }, down: Span { start: 32, end: 56 }, shot: 2 }]
+  for y in 0..64 {
+    for x in 0..96 {
+      expect motion.source_at(x, y) == if 8 <= x < 32 and 32 <= y < 56 { 2 } else { none }
+    }
+  }
+}
+
+test "a thing in front of the window isn't taken from a shot that burns out the view" {
+  motion = motion_of([Visitor { shot: 2, left: 68, top: 16, light: 0.2 }])
+  expect motion.objects.map(object => object.shot) == [0]
+}
+
+test "regions share a shot that's nearly the best for each" {
+  expect sources_for([[50, 240, 220], [50, 200, 240], [50, 230, 200]]) == [1, 1, 1]
+}
+
+test "a region doesn't share a shot that shows it badly" {
+  expect sources_for([[240, -99, -255], [50, 130, 240], [240, 0, -255]]) == [0, 2, 0]
+}
+
+test "every region gets a shot that shows it well" (merits: List<[i16; 3]>) {
+  sources = sources_for(merits.map(([a, b, c]) => [Int(a), Int(b), Int(c)]))
+  for position, by_shot in merits {
+    expect by_shot.all(other => by_shot[sources[position]] >= Int(other) - merit_slack)
+  }
+}
