@@ -10,7 +10,7 @@ fn weights_of(
 ) -> List<weights.Row> {
   List.filled_by(height, _ => {
     scores = List.filled_by(shots, shot => List.filled_by(width, x => u32(score(shot, x))))
-    weights.Row.from_scores(width, scores)
+    weights.Row.from_scores(width, scores, List.filled(width, none))
   })
 }
 

@@ -1,4 +1,4 @@
-import ./fixtures { SmallSide, random_picture, room_shots }
+import ./fixtures { SmallSide, Visitor, random_picture, room_shots, shots_with }
 
 // Whether two pixels are clearly different, and neither is murky or nearly white.
 fn shows_stripe(shot: Picture, dim: (Int, Int), light: (Int, Int)) -> Bool {
@@ -12,17 +12,31 @@ fn shows_view(shot: Picture) -> Bool { shows_stripe(shot, (72, 21), (72, 22)) }
 test "the picture shows both the room and the view, as no shot does" {
   shots = room_shots()
   expect not shots.any(shot => shows_room(shot) and shows_view(shot))
-  fused = fuse(bracket.of(shots))
+  fused = fuse(bracket.of(shots)).picture
   expect shows_room(fused)
   expect shows_view(fused)
 }
 
 test "the order of the shots doesn't matter" {
   shots = room_shots()
-  expect fuse(bracket.of([shots[2], shots[0], shots[1]])) == fuse(bracket.of(shots))
+  expect fuse(bracket.of([shots[2], shots[0], shots[1]])).picture == fuse(bracket.of(shots)).picture
 }
 
 test "the same shot twice comes out unchanged" (width: SmallSide, height: SmallSide, seed: Int) {
   shot = random_picture(width, height, seed)
-  expect fuse(bracket.of([shot, shot])) == shot
+  expect fuse(bracket.of([shot, shot])).picture == shot
+}
+
+type Left = Int where 0 <= it <= 48
+type Top = Int where 0 <= it <= 56
+type Shot = Int where 0 <= it < 3
+
+test "a visitor takes its weight from just one shot" (shot: Shot, left: Left, top: Top) {
+  fused = fuse(bracket.of(shots_with([Visitor { shot, left, top, light: 2.0 }])))
+  source = fused.motion.objects[0].shot
+  for row in fused.weights[top..top + 8] {
+    for k, of_shot in row.by_shot {
+      expect of_shot[left..left + 8] == [i16(if k == source { weights.total } else { 0 }); 8]
+    }
+  }
 }

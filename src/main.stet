@@ -31,7 +31,10 @@ fn failure(trouble: Trouble, take message: Text) -> Failure { Failure { trouble,
 
 fn run(options: Options) {
   format = check_output(options.out.path(), options.out.text(), options.shots)
-  save(options.out.path(), any_format.encode(fusion.fuse(read_bracket(options.shots)), format))
+  save(
+    options.out.path(),
+    any_format.encode(fusion.fuse(read_bracket(options.shots)).picture, format),
+  )
 }
 
 // Refuses an output that would replace a shot, and returns the format that its name asks for.

@@ -4,7 +4,7 @@ import ./fixtures { SmallSide }
 type ShotCount = Int where 1 <= it <= 9
 
 fn weights_for(scores: [u32]) -> List<Int> {
-  Row.from_scores(1, scores.map(score => [score])).by_shot.map(weights => Int(weights[0]))
+  Row.from_scores(1, scores.map(score => [score]), [none]).by_shot.map(weights => Int(weights[0]))
 }
 
 expect weights_for([7]) == [4096]
@@ -32,7 +32,7 @@ test "the weights add up in every layer" (
   var rng = random.new(seed)
   var rows = List.filled_by(height, _ => {
     scores = List.filled_by(shots, _ => List.filled_by(width, _ => u32(rng.below(4).pow(9))))
-    Row.from_scores(width, scores)
+    Row.from_scores(width, scores, List.filled_by(width, _ => Size.of(rng.below(shots + 20) - 20)))
   })
 
   for _ in 0..4 {
@@ -45,7 +45,13 @@ test "the weights add up in every layer" (
 }
 
 test "halving softens a step between two shots" {
-  step = Row.from_scores(8, [[1, 1, 1, 1, 0, 0, 0, 0], [0, 0, 0, 0, 1, 1, 1, 1]])
+  step =
+    Row.from_scores(8, [[1, 1, 1, 1, 0, 0, 0, 0], [0, 0, 0, 0, 1, 1, 1, 1]], List.filled(8, none))
   expect halve([step, step]).map(row => row.by_shot)
     == [[[4096, 3840, 1280, 0], [0, 256, 2816, 4096]]]
+}
+
+test "a pixel that has a source ignores its scores" {
+  row = Row.from_scores(3, [[1, 0, 9], [3, 3, 0]], [none, 0, 1])
+  expect row.by_shot == [[1024, 4096, 0], [3072, 0, 4096]]
 }
