@@ -40,3 +40,20 @@ test "a visitor takes its weight from just one shot" (shot: Shot, left: Left, to
     }
   }
 }
+
+test "a visitor that's left out leaves no trace, however it looked" {
+  (shot, left, top) = each((1, 20, 40), (2, 68, 16))
+  pictures = [0.01, 0.04].map(light => {
+    fuse(bracket.of(shots_with([Visitor { shot, left, top, light }]))).picture
+  })
+
+  expect pictures[0] == pictures[1]
+}
+
+test "something that crosses the room appears just once" {
+  visitors = List.filled_by(3, shot => Visitor { shot, left: 4 + 32 * shot, top: 52, light: 0.01 })
+  fused = fuse(bracket.of(shots_with(visitors)))
+  expect fused.motion.objects.size == 3
+  expect visitors.map(visitor => fused.picture.channel(56, 1)[visitor.left + 4] < 70)
+    == [false, false, true]
+}
