@@ -1,23 +1,28 @@
-// roomblend SHOT... --out FILE
+// roomblend SHOT... --out FILE --map FILE
 //
 // This is the only module that touches files. The work is in fusion.stet.
 import cli
 import cores
 import io
+import parallel
 import system
 import ./bracket { Bracket }
 import ./formats/any_format { OutputFormat }
 import ./fusion
 import ./picture { Picture }
+import ./source_map
 
 // Blends aligned dark, medium and bright shots of a room, so that both the interior and the view
 // through its windows are visible.
 data Options {
   shots: List<cli.File>,  // two or more, in any order
   out: cli.File,          // where to write the picture, as .png or .ppm
+  map: cli.File,          // where to write the map of which shot each part came from
 } where shots.size >= 2, "give at least two shots"
 
-Options is cli.Cli { shots as "SHOT", out as "-o --out FILE" }
+Options is cli.Cli {
+  shots as "SHOT", out as "-o --out FILE", map as "-m --map FILE"
+}
 
 table Trouble | exit_code: u8 {
   bad_shot    | 1
@@ -30,11 +35,28 @@ type Failure { trouble: Trouble, message: Text }
 fn failure(trouble: Trouble, take message: Text) -> Failure { Failure { trouble, message } }
 
 fn run(options: Options) {
-  format = check_output(options.out.path(), options.out.text(), options.shots)
-  save(
-    options.out.path(),
-    any_format.encode(fusion.fuse(read_bracket(options.shots)).picture, format),
+  (out, map) = (options.out.path(), options.map.path())
+  out_format = check_output(out, options.out.text(), options.shots)
+  map_format = check_output(map, options.map.text(), options.shots)
+
+  // Unlike `is_same_file`, this works before the files exist.
+  is_one_file = io.is_within(map, out) catch e { fail failure(:bad_request, "{e.unquoted()}") }
+  if is_one_file {
+    fail failure(:bad_request, "the picture and its map need separate files")
+  }
+
+  room = read_bracket(options.shots)
+  names = room.given_as.map(position => options.shots[position].text())
+  fused = fusion.fuse(room)
+  (picture_file, map_file) = parallel.both_complete(
+    () => any_format.encode(fused.picture, out_format),
+    () => any_format.encode(source_map.draw(fused.weights, fused.motion), map_format),
   )
+
+  // The picture comes last, so that a new picture always has its map.
+  save(map, map_file)
+  save(out, picture_file)
+  Console.print(source_map.key(fused.weights, fused.motion, names).join("\n"))
 }
 
 // Refuses an output that would replace a shot, and returns the format that its name asks for.

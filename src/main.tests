@@ -2,7 +2,7 @@
 import server/scenarios {
   CommandResult, check_all_or_nothing, read_file_bytes, run_command, write_file,
 }
-import ./fixtures { gray_picture }
+import ./fixtures { gray_picture, picture_of }
 import ./formats/png
 import ./formats/ppm
 
@@ -21,9 +21,11 @@ fn refusal(exit_code: Int, message: Str) -> CommandResult {
   CommandResult { exit_code, stderr: "roomblend: {message}\n" }
 }
 
-test "it writes the blend" with scenarios {
+test "it writes the blend and its map, and prints the map's key" with scenarios {
   with_shots(() => {
-    expect run_command("bright.ppm dark.ppm -o out.ppm") == CommandResult {}
+    expect run_command("bright.ppm dark.ppm -o out.ppm -m map.ppm")
+      == CommandResult { stdout: "#0000ff  50.0% dark.ppm\n#ff0000  50.0% bright.ppm\n" }
+    expect read_file_bytes("map.ppm") == ppm.encode(picture_of(4, 3, (_, _) => [128, 0, 128]))
     expect read_file_bytes("out.ppm") == ppm.encode(flat(128))
   })
 }
@@ -31,9 +33,10 @@ test "it writes the blend" with scenarios {
 test "a shot's format goes by its contents, and an output's by its name" with scenarios {
   with_shots(() => {
     write_file("bright", png.encode(flat(200)))
-    expect run_command("dark.ppm bright -o out.png") == CommandResult {}
+    expect run_command("dark.ppm bright -o out.png -m map.ppm")
+      == CommandResult { stdout: "#0000ff  50.0% dark.ppm\n#ff0000  50.0% bright\n" }
     expect read_file_bytes("out.png") == png.encode(flat(128))
-    expect run_command("dark.ppm bright -o out.gif")
+    expect run_command("dark.ppm bright -o out.gif -m map.ppm")
       == refusal(2, "out.gif: an output has to end in .png or .ppm")
   })
 }
@@ -42,11 +45,11 @@ test "a shot that can't be used is named, and nothing is written" with scenarios
   with_shots(() => {
     write_file("notes.txt", "three bedrooms")
     write_file("tall.ppm", ppm.encode(gray_picture(3, 4, (_, _) => 9)))
-    expect run_command("dark.ppm gone.ppm -o out.ppm")
+    expect run_command("dark.ppm gone.ppm -o out.ppm -m map.ppm")
       == refusal(2, "gone.ppm: no such file or folder")
-    expect run_command("dark.ppm notes.txt -o out.ppm")
+    expect run_command("dark.ppm notes.txt -o out.ppm -m map.ppm")
       == refusal(1, "notes.txt: it isn't a PNG or binary PPM picture")
-    expect run_command("dark.ppm tall.ppm -o out.ppm")
+    expect run_command("dark.ppm tall.ppm -o out.ppm -m map.ppm")
       == refusal(1, "tall.ppm is 3x4, but dark.ppm is 4x3")
     expect read_file_bytes("out.ppm") is none
   })
@@ -54,29 +57,40 @@ test "a shot that can't be used is named, and nothing is written" with scenarios
 
 test "one shot isn't enough" with scenarios {
   with_shots(() => {
-    result = run_command("dark.ppm -o out.ppm")
+    result = run_command("dark.ppm -o out.ppm -m map.ppm")
     expect result.exit_code == 2 and result.stderr.contains("give at least two shots")
   })
 }
 
 test "a shot is never overwritten" with scenarios {
   with_shots(() => {
-    expect run_command("dark.ppm bright.ppm -o ./bright.ppm")
+    expect run_command("dark.ppm bright.ppm -o ./bright.ppm -m map.ppm")
+      == refusal(2, "bright.ppm: a shot can't be an output too")
+    expect run_command("dark.ppm bright.ppm -o out.ppm -m bright.ppm")
       == refusal(2, "bright.ppm: a shot can't be an output too")
     expect read_file_bytes("bright.ppm") == ppm.encode(flat(200))
   })
 }
 
+test "the map can't replace the picture" with scenarios {
+  with_shots(() => {
+    expect run_command("dark.ppm bright.ppm -o out.ppm -m ./out.ppm")
+      == refusal(2, "the picture and its map need separate files")
+  })
+}
+
 test "an output that can't be written is reported" with scenarios {
   with_shots(() => {
-    expect run_command("dark.ppm bright.ppm -o gone/out.ppm")
+    expect run_command("dark.ppm bright.ppm -o gone/out.ppm -m map.ppm")
       == refusal(3, "gone/out.ppm: no such file or folder")
   })
 }
 
-test "whatever fails, the picture is the old one or the new one" with scenarios {
+test "whatever fails, each output is the old one or the new one" with scenarios {
+  other = each("map.ppm", "out.ppm")
   with_shots(() => {
     write_file("out.ppm", "an earlier picture")
-    check_all_or_nothing("dark.ppm bright.ppm -o out.ppm")
+    write_file("map.ppm", "an earlier map")
+    check_all_or_nothing("dark.ppm bright.ppm -o out.ppm -m map.ppm", ignored_files: [other])
   })
 }

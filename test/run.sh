@@ -20,14 +20,14 @@ expect_text() {
 
 printf 'P6\n2 1\n255\nabcdef' > shot.ppm
 cp shot.ppm kept.ppm
-expect_exit 0 "$PROGRAM" shot.ppm shot.ppm -o blend.ppm
+expect_exit 0 "$PROGRAM" shot.ppm shot.ppm -o blend.ppm -m map.ppm
 cmp shot.ppm blend.ppm
 
 # A link doesn't get an output past the check that it isn't a shot.
 ln -s shot.ppm soft.ppm
 ln shot.ppm hard.ppm
 for link in soft.ppm hard.ppm; do
-  expect_exit 2 "$PROGRAM" kept.ppm shot.ppm -o $link
+  expect_exit 2 "$PROGRAM" kept.ppm shot.ppm -o $link -m map.ppm
   expect_text err "a shot can't be an output too"
 done
 cmp shot.ppm kept.ppm
