@@ -6,7 +6,7 @@ pub type Problem = unknown_format | truncated | damaged(Text) | unsupported(Text
 
 pub fn Problem.message(self) -> Text {
   match self {
-    :unknown_format => "it isn't a PNG or binary PPM picture"
+    :unknown_format => "it isn't a JPEG, PNG or binary PPM picture"
     :truncated => "the picture is cut short"
     :damaged(why) => "the picture is damaged: {why}"
     :unsupported(what) => "{what} isn't supported"

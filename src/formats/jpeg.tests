@@ -1,0 +1,136 @@
+import cursor/bits
+import /src/fixtures { SmallSide, picture_of }
+import ./png
+
+// Go's library wrote this JPEG, read it back, and wrote what it saw as the PNG.
+const balloon: [u8] = embed "samples/balloon.jpg"
+const balloon_as_go_sees_it: [u8] = embed "samples/balloon.png"
+
+test "a picture matches another decoder's, apart from rounding" {
+  (ours, theirs) = (decode(balloon), png.decode(balloon_as_go_sees_it))
+  expect (ours.width, ours.height) == (27, 19)
+  for y, row in theirs.rows {
+    for at, level in row { expect (Int(ours.rows[y][at]) - level).abs() <= 3 }
+  }
+}
+
+test "a file that's cut anywhere is refused" {
+  for size in 2..balloon.size { expect decode(balloon[..size]) fails :truncated }
+}
+
+test "a file with changed bytes is read or refused" (changes: List<(u16, u8)>) {
+  var file = copy balloon
+  for (at, byte) in changes.first_items(3) { file[Int(at) % file.size] = byte }
+  outcome = "{decode(file).width}" catch problem { problem.message() }
+  expect not outcome.is_empty()
+}
+
+fn segment_of(marker: u8, contents: [u8]) -> List<u8> {
+  concat([[0xff, marker], u16(contents.size + 2).be_bytes(), contents])
+}
+
+// How `flat_blocks` lays out a file. The first component has the sampling, and the others 1 by 1.
+data Layout {
+  width: SmallSide,
+  height: SmallSide,
+  across: Sampling,
+  down: Sampling,
+  restart: u8,
+  has_separate_scans: Bool,
+}
+
+fn block_level(component: Int, column: Int, row: Int) -> Int {
+  (70 * component + 37 * column + 59 * row) % 256
+}
+
+// Writes an RGB file in which each block is flat, at its `block_level`. A size has its own value
+// as a 4-bit code, and the code for the end of a block is 0.
+fn flat_blocks(layout: Layout) -> List<u8> {
+  size = concat([u16(layout.height).be_bytes(), u16(layout.width).be_bytes()])
+  sampling = u8(16 * layout.across + layout.down)
+  var file = concat([
+    signature,
+    segment_of(0xdb, [u8(0)] + List.filled(64, u8(8))),
+    segment_of(0xc0, concat([[8], size, [3, 'R', sampling, 0, 'G', 0x11, 0, 'B', 0x11, 0]])),
+    segment_of(0xc4, concat([
+      [0, 0, 0, 0, 9],
+      [0; 12],
+      [0, 1, 2, 3, 4, 5, 6, 7, 8],
+      [16, 1],
+      [0; 16],
+    ])),
+    segment_of(0xdd, [0, layout.restart]),
+  ])
+
+  if layout.has_separate_scans {
+    for component in 0..3 { file.append(scan_of(layout, [component])) }
+  } else {
+    file.append(scan_of(layout, [0, 1, 2]))
+  }
+
+  file + [0xff, 0xd9]
+}
+
+fn scan_of(layout: Layout, components: [Int]) -> List<u8> {
+  names = components.flat_map(component => ["RGB"[component], 0])
+  var scan = segment_of(0xda, concat([[u8(components.size)], names, [0, 63, 0]]))
+  (tile_across, tile_down) = if components == [0] { (1, 1) } else { (layout.across, layout.down) }
+  columns = layout.width.ceil_div(8 * tile_across)
+  tiles = List.filled_by(columns * layout.height.ceil_div(8 * tile_down), tile => tile)
+  for number, interval in tiles.chunks(
+    if layout.restart == 0 { tiles.size } else { layout.restart }
+  ).list() {
+    if number > 0 { scan.extend([0xff, 0xff, u8(0xd0 + (number - 1) % 8)]) }
+    var writer = bits.Writer.new(), previous = [128; 3]
+    for tile in interval {
+      for component in components {
+        (across, down) = if component == 0 { (tile_across, tile_down) } else { (1, 1) }
+        for block in 0..across * down {
+          level = block_level(
+            component,
+            tile % columns * across + block % across,
+            tile / columns * down + block / across,
+          )
+          difference = level - replace(edit previous[component], level)
+          size = difference.abs().bit_width()
+          writer.put(size, 4)
+          writer.put(if difference < 0 { difference + (1 << size) - 1 } else { difference }, size)
+          writer.put(0, 1)
+        }
+      }
+    }
+
+    scan.append(writer.finish().replace([0xff], [0xff, 0]))
+  }
+
+  scan
+}
+
+test "blocks land in their places, in every layout" (layout: Layout) {
+  expect decode(flat_blocks(layout)) == picture_of(layout.width, layout.height, (x, y) => {
+    (column, row) = (x / 8 / layout.across, y / 8 / layout.down)
+    [block_level(0, x / 8, y / 8), block_level(1, column, row), block_level(2, column, row)]
+  })
+}
+
+test "a lost restart marker is noticed" {
+  file = flat_blocks(Layout {
+    width: 32,
+    height: 8,
+    across: 1,
+    down: 1,
+    restart: 1,
+    has_separate_scans: false,
+  })
+
+  expect decode(file.replace([0xff, 0xff, 0xd1], [])) fails :damaged(
+    "a restart marker is out of order"
+  )
+  expect decode(file.replace([0xff, 0xff, 0xd2], [])) fails :truncated
+}
+
+test "a header can't claim more pixels than the data has" {
+  expect decode(balloon.replace([0, 19, 0, 27], [0xff; 4])) fails :truncated
+}
+
+expect decode(balloon.replace([0xff, 0xc0], [0xff, 0xc2])) fails :unsupported("progressive JPEG")
