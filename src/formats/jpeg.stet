@@ -3,6 +3,7 @@ import cursor
 import parallel
 import /src/picture { Picture }
 import /src/plane { Side }
+import ./exif
 import ./jpeg_blocks { Huffman, block_size }
 import ./reading { Problem }
 
@@ -33,13 +34,14 @@ type Decoder {
   scanned: Map<u8, Coefficients> = Map(),
   restart_interval: Int = 0,
   is_rgb: Bool = false,
+  orientation: exif.Orientation = :upright,
 }
 
 pub fn decode(file: [u8]) -> Picture {
   var decoder = Decoder {}
   var input = cursor.new(file.strip_prefix(signature) else fail Problem.unknown_format)
   decoder.read_segments(edit input) catch cursor.Error(_) { fail Problem.truncated }
-  decoder.to_picture()
+  exif.set_upright(decoder.to_picture(), decoder.orientation)
 }
 
 fn Decoder.read_segments(edit self, edit input: cursor.Cursor) {
@@ -60,6 +62,7 @@ fn Decoder.read_segments(edit self, edit input: cursor.Cursor) {
       0xda => @read_scan(edit segment, read_intervals(edit input))
       0xdb => while not segment.is_at_end() { @read_steps(edit segment) }
       0xdd => @restart_interval = segment.be16()
+      0xe1 => if exif.orientation_in(segment.rest) is some(found) { @orientation = found }
       0xee if segment.rest.starts_with("Adobe") => @is_rgb = segment.rest.get(11) == 0
       else => {}
     }

@@ -134,3 +134,10 @@ test "a header can't claim more pixels than the data has" {
 }
 
 expect decode(balloon.replace([0xff, 0xc0], [0xff, 0xc2])) fails :unsupported("progressive JPEG")
+
+test "a picture that was taken sideways is set upright" {
+  notes =
+    concat(["Exif", [0, 0], "MM", [0, 42, 0, 0, 0, 8, 0, 1, 1, 0x12, 0, 3, 0, 0, 0, 1, 0, 6, 0, 0]])
+  file = concat([signature, segment_of(0xe1, notes), segment_of(0xe1, "other notes"), balloon[2..]])
+  expect decode(file) == exif.set_upright(decode(balloon), :turned_left)
+}
