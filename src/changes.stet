@@ -1,15 +1,19 @@
 // Finds the parts of the room that changed between shots, on a grid of square cells.
 import parallel
 import ./bracket { Bracket }
+import ./picture { Channel, Picture }
 import ./plane { Side }
-import ./response { Response }
+import ./response { Limits, Range, Response }
 
-// Cells grow with the picture, so that a scene gives the same regions at any resolution.
+// Shots are compared by the range of levels in each patch of this many pixels a side. Single
+// pixels differ along every window frame, because of JPEG's ripples and imperfect alignment.
+const patch_side = 4
+
+// A cell is a square of patches. It grows with the picture, so that a scene gives much the same
+// regions at any resolution.
 const cells_on_short_side = 256
-const smallest_cell = 4
 
-// A cell has changed if one in this many of its pixels has. Specks of noise and the fringe of an
-// edge stay below that.
+// A cell has changed if one in this many of its patches has.
 const changed_part = 3
 
 // A region reaches this many cells beyond what changed, to take in soft edges and shadows.
@@ -23,7 +27,7 @@ pub data Cell { column: Int, row: Int }
 pub data Span { start: Int, end: Int }
 
 pub fn grid_for(width: Side, height: Side) -> Grid {
-  cell_side = max(min(width, height) / cells_on_short_side, smallest_cell)
+  cell_side = min(width, height).ceil_div(cells_on_short_side).round_up(patch_side)
   Grid {
     width,
     height,
@@ -57,8 +61,8 @@ fn Grid.each_near(self, cell: Cell, reach: Int, visit: fn(Cell)) {
 
 // Returns the cells of each region, in reading order of the regions' first cells. No two touch.
 pub fn find_regions(bracket: Bracket, responses: [List<Response>], grid: Grid) -> List<List<Cell>> {
-  conflicts = responses.map(colors => colors.map(response => response.conflicts()))
-  changed = parallel.filled_by(grid.rows, row => changed_cells(bracket, conflicts, grid, row))
+  limits = responses.map(colors => colors.map(response => response.limits()))
+  changed = parallel.filled_by(grid.rows, row => changed_cells(bracket, limits, grid, row))
 
   var is_marked = List.filled(grid.rows, List.filled(grid.columns, false))
   for cell in changed.flatten() {
@@ -77,39 +81,57 @@ pub fn find_regions(bracket: Bracket, responses: [List<Response>], grid: Grid) -
   regions
 }
 
-// Compares each shot with the next, since those two have the most that's visible in both.
-fn changed_cells(
-  bracket: Bracket,
-  conflicts: [List<List<u8>>],
-  grid: Grid,
-  row: Int,
-) -> List<Cell> {
-  var counts = List.filled(grid.columns, 0)
+fn changed_cells(bracket: Bracket, limits: [List<Limits>], grid: Grid, row: Int) -> List<Cell> {
+  var patches = List.filled(grid.columns, 0), changed = List.filled(grid.columns, 0)
   down = grid.down(row)
-  for y in down.start..down.end {
-    var differs = List.filled(grid.width, u8(0))
-    for k, colors in conflicts {
-      for channel in 0..3 {
-        (darker, brighter) =
-          (bracket.shots[k].channel(y, channel), bracket.shots[k + 1].channel(y, channel))
-        mark_conflicts(darker, brighter, colors[channel], edit differs)
-      }
-    }
-
-    for column, edit count in counts {
-      count += differs.chunk_up_to(column, grid.cell_side).sum(flag => Int(flag))
+  for top in down.start..down.end by patch_side {
+    for patch, has_changed in changed_patches(bracket, limits, top) {
+      column = patch * patch_side / grid.cell_side
+      patches[column] += 1
+      changed[column] += Int(has_changed)
     }
   }
 
   List
     .filled_by(grid.columns, column => Cell { column, row })
-    .filter(cell => counts[cell.column] * changed_part >= grid.area(cell))
+    .filter(cell => changed[cell.column] * changed_part >= patches[cell.column])
 }
 
-fn mark_conflicts(darker: [u8], brighter: [u8], conflicts: [u8], edit differs: [u8]) {
-  require conflicts.size == 1 << 16, darker.size == differs.size, brighter.size == differs.size
+// Compares each shot with the next, since those two have the most that's visible in both.
+fn changed_patches(bracket: Bracket, limits: [List<Limits>], top: Int) -> List<Bool> {
+  var has_changed = List.filled(bracket.width.ceil_div(patch_side), false)
+  for channel in 0..3 {
+    ranges = bracket.shots.map(shot => patch_ranges(shot, channel, top))
+    for k, colors in limits {
+      for patch, edit flag in has_changed {
+        if not colors[channel].allow(ranges[k][patch], ranges[k + 1][patch]) { flag = true }
+      }
+    }
+  }
 
-  for x in 0..differs.size { differs[x] |= conflicts[256 * Int(darker[x]) + brighter[x]] }
+  has_changed
+}
+
+simd fn patch_ranges(shot: Picture, channel: Channel, top: Int) -> List<Range> {
+  // The columns that pad the last patch can't be its lowest or its highest.
+  padded = shot.width.round_up(patch_side)
+  var lows = List.filled(padded, u8(255)), highs = List.filled(padded, u8(0))
+  for y in top..min(top + patch_side, shot.height) {
+    row = shot.channel(y, channel)
+    for x in 0..row.size {
+      (lows[x], highs[x]) = (min(lows[x], row[x]), max(highs[x], row[x]))
+    }
+  }
+
+  List.filled_by(padded / patch_side, patch => {
+    var range = Range { low: 255, high: 0 }
+    for i in 0..patch_side {
+      range.low = min(range.low, lows[patch * patch_side + i])
+      range.high = max(range.high, highs[patch * patch_side + i])
+    }
+
+    range
+  })
 }
 
 // Unmarks and returns the marked cells that are connected to this one.

@@ -1,6 +1,7 @@
 import arrays
 import random
 import ./fixtures { Visitor, picture_of, room_shots, shots_with }
+import ./formats/jpeg
 import ./picture { Picture }
 
 fn regions_of(shots: List<Picture>) -> List<List<Cell>> {
@@ -28,6 +29,21 @@ test "scattered hot pixels aren't a change" {
   var shots = room_shots()
   shots[1] =
     edited(shots[1], (level, x, y, _) => if x % 3 == 0 and y % 3 == 0 { 255 } else { level })
+  expect regions_of(shots).is_empty()
+}
+
+// These are part of the window that test/room.py draws, saved as JPEG at quality 90.
+const window_shots = embed "samples/"
+
+test "JPEG's ripples along a window frame aren't a change" {
+  expect regions_of(window_shots.map(((_, file)) => jpeg.decode(file))).is_empty()
+}
+
+test "a shot that's a pixel out of line isn't a change" {
+  var shots = room_shots()
+  aligned = copy shots[1]
+  shots[1] =
+    edited(aligned, (_, x, y, channel) => aligned.channel(max(y - 1, 0), channel)[max(x - 1, 0)])
   expect regions_of(shots).is_empty()
 }
 
@@ -72,5 +88,5 @@ test "visitors that are apart are separate regions" {
     == [Cell { column: 15, row: 2 }, Cell { column: 0, row: 10 }]
 }
 
-expect grid_for(6000, 4000).cell_side == 15
+expect grid_for(6000, 4000).cell_side == 16
 expect grid_for(9, 1).area(Cell { column: 2, row: 0 }) == 1

@@ -8,6 +8,10 @@ const levels = 256
 // Noise and compression may move a level this far, in either shot.
 const tolerance = 8
 
+// Near white, cameras bend colors and JPEG scatters burnt-out pixels, so a higher level than this
+// isn't trusted to say any more.
+const nearly_white = 224
+
 // A point on the curve from one shot's levels to the other's.
 data Point { from: Int, to: Int }
 
@@ -84,22 +88,42 @@ pub fn Curve.predictions(self) -> List<u8> {
   })
 }
 
-// Returns the lowest and highest that each level could be in the other shot. A level that's nearly
-// white could be any brighter, and one that's nearly black any darker.
-fn Curve.bounds(self) -> List<(Int, Int)> {
+// The lowest and highest level in a patch of pixels.
+pub data Range { low: u8, high: u8 }
+
+// For each level in either shot, the range that it could have in the other.
+pub type Limits { forward: List<Range>, backward: List<Range> }
+
+pub fn Response.limits(self) -> Limits {
+  Limits { forward: @forward.ranges(), backward: @backward.ranges() }
+}
+
+fn Curve.ranges(self) -> List<Range> {
+  predictions = @predictions()
+
+  // A burnt-out pixel is only known to be as bright as the brightest that isn't.
+  burnt_out_low = @at_or_below(nearly_white - tolerance).to
   List.filled_by(levels, level => {
-    (@at_or_below(level - tolerance).to - tolerance, @at_or_above(level + tolerance).to + tolerance)
+    if level >= nearly_white { return widened(burnt_out_low, 255) }
+    widened(predictions[max(level - tolerance, 0)], predictions[level + tolerance])
   })
 }
 
-// Returns a table in which `256 * a + b` is 1 if nothing still could be a in the first shot and b
-// in the second. Both directions are asked, since an object may have levels that the room lacks.
-pub fn Response.conflicts(self) -> List<u8> {
-  (forward, backward) = (@forward.bounds(), @backward.bounds())
-  List.filled_by(levels * levels, at => {
-    (a, b) = (at / levels, at % levels)
-    if forward[a].0 <= b <= forward[a].1 and backward[b].0 <= a <= backward[b].1 { 0 } else { 1 }
-  })
+fn widened(low: Int, high: Int) -> Range {
+  Range {
+    low: u8(max(min(low, nearly_white) - tolerance, 0)),
+    high: if high >= nearly_white { 255 } else { u8(high + tolerance) },
+  }
+}
+
+// Whether a still patch could have these ranges in the two shots. Both directions are asked, since
+// an object may have levels that the room lacks.
+pub inline fn Limits.allow(self, first: Range, second: Range) -> Bool {
+  overlaps(@forward, first, second) and overlaps(@backward, second, first)
+}
+
+inline fn overlaps(ranges: [Range], from: Range, to: Range) -> Bool {
+  ranges[from.low].low <= to.high and to.low <= ranges[from.high].high
 }
 
 // Returns the response of each color, from each shot to the next.

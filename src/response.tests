@@ -4,7 +4,9 @@ import ./fixtures { gray_picture }
 fn ramp() -> Picture { gray_picture(256, 8, (x, _) => x) }
 fn doubled_ramp() -> Picture { gray_picture(256, 8, (x, _) => min(2 * x, 255)) }
 
-fn is_conflict(conflicts: [u8], a: Int, b: Int) -> Bool { conflicts[256 * a + b] == 1 }
+fn is_conflict(limits: Limits, a: Int, b: Int) -> Bool {
+  not limits.allow(Range { low: u8(a), high: u8(a) }, Range { low: u8(b), high: u8(b) })
+}
 
 test "the curve is learned in both directions" {
   response = learn(ramp(), doubled_ramp(), 0)
@@ -20,27 +22,33 @@ test "an object in one shot doesn't bend the curve" {
     gray_picture(256, 8, (x, y) => if 40 <= x < 60 and y < 6 { 230 } else { min(2 * x, 255) })
   response = learn(ramp(), with_object, 0)
   expect response.forward.predictions()[40..60] == List.filled_by(20, i => u8(80 + 2 * i))
-  expect is_conflict(response.conflicts(), 50, 230)
+  expect is_conflict(response.limits(), 50, 230)
 }
 
 test "noise and burnt-out pixels aren't conflicts, but real changes are" {
-  conflicts = learn(ramp(), doubled_ramp(), 0).conflicts()
+  limits = learn(ramp(), doubled_ramp(), 0).limits()
   for level in 5..250 {
-    expect not is_conflict(conflicts, level - 5, min(2 * level + 5, 255))
-    expect not is_conflict(conflicts, level + 5, min(2 * level, 255) - 5)
+    expect not is_conflict(limits, level - 5, min(2 * level + 5, 255))
+    expect not is_conflict(limits, level + 5, min(2 * level, 255) - 5)
   }
 
-  expect is_conflict(conflicts, 60, 160)
-  expect is_conflict(conflicts, 60, 80)
-  expect is_conflict(conflicts, 90, 255)
-  expect is_conflict(conflicts, 200, 200)
+  expect is_conflict(limits, 60, 160)
+  expect is_conflict(limits, 60, 80)
+  expect is_conflict(limits, 90, 255)
+  expect is_conflict(limits, 200, 200)
+}
+
+test "a patch is allowed if any of its levels fit" {
+  limits = learn(ramp(), doubled_ramp(), 0).limits()
+  expect limits.allow(Range { low: 20, high: 60 }, Range { low: 120, high: 200 })
+  expect not limits.allow(Range { low: 20, high: 40 }, Range { low: 120, high: 200 })
 }
 
 test "a gap between the room and a burnt-out window isn't guessed at" {
   dark = gray_picture(64, 1, (x, _) => if x < 32 { 20 } else { max(6 * x - 130, 100) })
   bright = gray_picture(64, 1, (x, _) => if x < 32 { 150 } else { 255 })
-  conflicts = learn(dark, bright, 0).conflicts()
-  for level in 100..250 { expect not is_conflict(conflicts, level, 255) }
+  limits = learn(dark, bright, 0).limits()
+  for level in 100..250 { expect not is_conflict(limits, level, 255) }
 }
 
 test "predictions never fall" (pairs: List<(u8, u8)>) {
