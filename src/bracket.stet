@@ -28,6 +28,7 @@ pub fn of(take pictures: List<Picture>) -> Bracket {
     shots.push(shot)
   }
 
+  // allow(slow-guard): it only looks at the size of each shot.
   Bracket { width, height, shots, given_as }
 }
 

@@ -21,11 +21,16 @@ pub fn fuse(take bracket: Bracket) -> Fusion {
     }
   }
 
-  responses = response.learn_all(bracket.shots)
-  motion = motion.detect(bracket, responses)
-  shots = ghosts.cover(bracket.shots, motion, responses)
+  (shots, motion) = hold_still(bracket)
   rows = weigh(shots, motion)
   Fusion { picture: blend.blend(shots, rows), weights: rows, motion }
+}
+
+// This takes the bracket so that its memory is free again before the layers need theirs.
+fn hold_still(take bracket: Bracket) -> (List<Picture>, Motion) {
+  responses = response.learn_all(bracket.shots)
+  motion = motion.detect(bracket, responses)
+  (ghosts.cover(bracket.shots, motion, responses), motion)
 }
 
 fn weigh(shots: [Picture], motion: Motion) -> List<weights.Row> {

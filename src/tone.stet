@@ -16,12 +16,16 @@ const outliers = 500
 const lowest = -32_768
 const levels = 1 << 16
 
+// How far a sample is moved. It's always toward middle gray.
+type Shift = i32 where -levels <= it <= levels
+
 // Leaves the brightness alone if the planes are already between black and white.
 pub fn to_picture(channels: [Plane<i16>]) -> Picture {
   require channels.size == 3
 
   (darkest, brightest) = extremes(channels)
-  shifts = List.filled_by(levels, i => i32(ease(lowest + i, darkest, brightest) - (lowest + i)))
+  shifts =
+    List<Shift>.filled_by(levels, i => i32(ease(lowest + i, darkest, brightest) - (lowest + i)))
   picture.from_rows(channels[0].width, channels[0].height, y => {
     shift_row(channels[0].rows[y], channels[1].rows[y], channels[2].rows[y], shifts)
   })
@@ -29,24 +33,30 @@ pub fn to_picture(channels: [Plane<i16>]) -> Picture {
 
 // Moves a pixel's three colors together, as far as its brightest has to come down and its darkest
 // has to come up. Easing each by itself would turn a blue sky gray.
-simd fn shift_row(red: [i16], green: [i16], blue: [i16], shifts: [i32]) -> List<u8> {
+fn shift_row(red: [i16], green: [i16], blue: [i16], shifts: [Shift]) -> List<u8> {
   require shifts.size == levels, green.size == red.size, blue.size == red.size
 
   width = red.size
-  var row = List.filled(3 * width, u8(0))
+  var moves = List<Shift>.filled(width, 0)
   for x in 0..width {
     down = min(shifts[Int(max(red[x], max(green[x], blue[x]))) - lowest], 0)
     up = max(shifts[Int(min(red[x], min(green[x], blue[x]))) - lowest], 0)
-    row[x] = to_byte(i32(red[x]) + down + up)
-    row[width + x] = to_byte(i32(green[x]) + down + up)
-    row[2 * width + x] = to_byte(i32(blue[x]) + down + up)
+    moves[x] = down + up
   }
 
-  row
+  concat([to_bytes(red, moves), to_bytes(green, moves), to_bytes(blue, moves)])
 }
 
-inline fn to_byte(sample: i32) -> u8 {
-  u8(((sample + (1 << fraction_bits) / 2) >> fraction_bits).clamp(0, 255))
+simd fn to_bytes(samples: [i16], moves: [Shift]) -> List<u8> {
+  require moves.size == samples.size
+
+  var bytes = List.filled(samples.size, u8(0))
+  for x in 0..samples.size {
+    moved = i32(samples[x]) + moves[x]
+    bytes[x] = u8(((moved + (1 << fraction_bits) / 2) >> fraction_bits).clamp(0, 255))
+  }
+
+  bytes
 }
 
 // Returns the darkest and brightest samples apart from outliers, going by 500 rows or so.
