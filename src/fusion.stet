@@ -13,6 +13,12 @@ import ./weights
 pub data Fusion { picture: Picture, weights: List<weights.Row>, motion: Motion }
 
 pub fn fuse(take bracket: Bracket) -> Fusion {
+  // Every pixel has weights, and where something moved they're all on its source.
+  claim result.weights.size == (old bracket).height
+  claim every row in result.weights {
+    row.width == (old bracket).width and row.by_shot.size == (old bracket).shots.size
+  }
+
   claim every y in 0..result.weights.size {
     every x in 0..result.weights[y].width {
       if result.motion.source_at(x, y) is some(shot) and shot < (old bracket).shots.size {
