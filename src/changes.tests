@@ -1,4 +1,3 @@
-import arrays
 import random
 import ./fixtures { Visitor, picture_of, room_shots, shots_with }
 import ./formats/jpeg
@@ -12,10 +11,12 @@ fn regions_of(shots: List<Picture>) -> List<List<Cell>> {
 // Returns a copy in which `change` has been given each sample, with its x, y and channel.
 fn edited(shot: Picture, change: fn(Int, Int, Int, Int) -> Int) -> Picture {
   picture_of(shot.width, shot.height, (x, y) => {
-    arrays.map(
-      [0, 1, 2],
-      channel => change(shot.channel(y, channel)[x], x, y, channel).clamp(0, 255),
-    )
+    var color = [0; 3]
+    for channel, edit level in color {
+      level = change(shot.channel(y, channel)[x], x, y, channel).clamp(0, 255)
+    }
+
+    color
   })
 }
 

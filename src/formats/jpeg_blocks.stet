@@ -1,5 +1,4 @@
 // JPEG's blocks of 8 by 8 samples: their Huffman coding, and their cosine transform.
-import arrays
 import math { pi }
 import cursor/bits
 import ./reading { Problem }
@@ -82,13 +81,19 @@ pub fn read_block(
 }
 
 // waves[u][x] is what a coefficient of frequency u adds to sample x.
-const waves: [[F32; 8]; 8] = arrays.map([0.0, 1.0, 2.0, 3.0, 4.0, 5.0, 6.0, 7.0], u => {
-  scale = if u == 0.0 { 0.125.sqrt() } else { 0.5 }
-  arrays.map(
-    [1.0, 3.0, 5.0, 7.0, 9.0, 11.0, 13.0, 15.0],
-    x => F32(scale * (u * x * pi / 16.0).cos()),
-  )
-})
+const waves = cosine_waves()
+
+fn cosine_waves() -> [[F32; 8]; 8] {
+  var rows = [[F32(0); 8]; 8]
+  for u in 0..8 {
+    scale = if u == 0 { 0.125.sqrt() } else { 0.5 }
+    for x in 0..8 {
+      rows[u][x] = F32(scale * (F64(u * (2 * x + 1)) * pi / 16.0).cos())
+    }
+  }
+
+  rows
+}
 
 // Turns a row of blocks into 8 rows of samples. Each coefficient is first multiplied by its step.
 pub simd fn to_samples(blocks: [i16], steps: [F32; block_size]) -> List<u8> {
