@@ -2,6 +2,7 @@
 import parallel
 import ./bracket { Bracket }
 import ./changes { Cell, Grid, Span }
+import ./picture { Picture }
 import ./plane { Side }
 import ./response { Response }
 
@@ -50,22 +51,23 @@ fn around(a: Span, b: Span) -> Span {
 data Merits { area: Int, by_shot: List<Int> }
 
 fn judge(bracket: Bracket, grid: Grid, region: [Cell]) -> Merits {
-  by_shot = parallel.map(
-    bracket.shots,
-    shot => region.sum(cell => {
-      (across, down) = (grid.across(cell.column), grid.down(cell.row))
-      var sum = 0
-      for y in down.start..down.end {
-        for channel in 0..3 {
-          sum += shot.channel(y, channel)[across.start..across.end].sum(level => merit(level))
-        }
-      }
+  Merits {
+    area: region.sum(cell => grid.area(cell)),
+    by_shot: parallel.map(bracket.shots, shot => region.sum(cell => cell_merit(shot, grid, cell))),
+  }
+}
 
-      sum
-    }) / 3,
-  )
+// Adds up a cell's pixels, each as the average of its three colors.
+fn cell_merit(shot: Picture, grid: Grid, cell: Cell) -> Int {
+  (across, down) = (grid.across(cell.column), grid.down(cell.row))
+  var sum = 0
+  for y in down.start..down.end {
+    for channel in 0..3 {
+      sum += shot.channel(y, channel)[across.start..across.end].sum(level => merit(level))
+    }
+  }
 
-  Merits { area: region.sum(cell => grid.area(cell)), by_shot }
+  sum / 3
 }
 
 // This is an arch with its top at middle gray. A burnt-out sample counts against a shot, or a
@@ -85,17 +87,14 @@ fn choose_sources(regions: [Merits]) -> List<Size> {
   var sources = List<Size>.filled(regions.size, 0)
   var undecided = List.filled_by(regions.size, position => position)
   while undecided.first() is some(first) {
-    shot = List
-        .filled_by(regions[first].by_shot.size, shot => {
-          suited = undecided.filter(position => regions[position].suits(shot))
-          (
-            suited.sum(position => regions[position].area),
-            suited.sum(position => regions[position].by_shot[shot]),
-          )
-        })
-        .find_max_by(rank => rank)
-      else panic("a bracket has shots")
+    ranks = List.filled_by(regions[first].by_shot.size, shot => {
+      suited = undecided.filter(position => regions[position].suits(shot))
+      area = suited.sum(position => regions[position].area)
+      (area, suited.sum(position => regions[position].by_shot[shot]))
+    })
 
+    // Every region is suited by its best shot, so each round decides at least one.
+    shot = ranks.find_max_by(rank => rank) else panic("a bracket has shots")
     for position in undecided { sources[position] = shot }
     undecided.retain(position => not regions[position].suits(shot))
   }
