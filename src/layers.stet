@@ -33,6 +33,7 @@ pub fn split(take original: Plane<i16>) -> Layers {
   depth = depth_for(original.width, original.height)
   var details = List<Plane<i16>>(), base = original
   for _ in 0..depth {
+    // Each step trades the base for a detail and a half that add up to it.
     invariant are_layers_of(details, base, old original)
 
     half = resample.halve(base)

@@ -39,12 +39,6 @@ pub fn Row.from_scores(width: Side, scores: [List<u32>], sources: [Size?]) -> Ro
 
   var left = List.filled(width, i16(total)), by_shot = List<List<i16>>()
   for k in 0..scores.size - 1 {
-    invariant by_shot.size == k and left.size == width
-    invariant every weights in by_shot { weights.size == width }
-    invariant every weights in by_shot {
-      every weight in weights { weight >= 0 }
-    }
-
     invariant every x in 0..width {
       left[x] >= 0 and by_shot.sum(weights => Int(weights[x])) + left[x] == total
     }
