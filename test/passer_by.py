@@ -1,0 +1,42 @@
+#!/usr/bin/env python3
+"""Runs the built program, $PROGRAM, on the owner's shots of one room, in empty/ and busy/."""
+import os
+import subprocess
+
+WIDTH, HEIGHT, SQUARE = 1500, 1000, 20
+
+
+def blend(name):
+    """Returns the picture's samples, and the lines of the map's key."""
+    outputs = ["-o", os.path.abspath("out.ppm"), "-m", os.path.abspath("map.ppm")]
+    command = [os.environ["PROGRAM"], "dark.jpg", "medium.jpg", "bright.jpg", *outputs]
+    folder = os.path.join(os.path.dirname(__file__), name)
+    key = subprocess.run(command, cwd=folder, check=True, stdout=subprocess.PIPE, text=True).stdout
+    with open("out.ppm", "rb") as file:
+        samples = file.read().split(b"\n", 3)[3]
+    assert len(samples) == 3 * WIDTH * HEIGHT
+    return samples, key.splitlines()
+
+
+def average(samples, left, top):
+    starts = [3 * (y * WIDTH + left) for y in range(top, top + SQUARE)]
+    square = b"".join(samples[start : start + 3 * SQUARE] for start in starts)
+    return [sum(square[channel::3]) / SQUARE**2 for channel in range(3)]
+
+
+(empty, _), (busy, key) = blend("empty"), blend("busy")
+assert key == [
+    "#0000ff  15.3% dark.jpg",
+    "#00ff00  41.8% medium.jpg",
+    "#ff0000  42.9% bright.jpg",
+    "moved: 140x456 at 680,392, taken from dark.jpg",
+    "moved: 148x456 at 976,392, taken from dark.jpg",
+    "moved: 24x68 at 464,400, taken from bright.jpg",
+    "moved: 148x164 at 376,456, taken from bright.jpg",
+    "moved: 44x88 at 392,596, taken from bright.jpg",
+], key
+
+for top in range(0, HEIGHT, SQUARE):
+    for left in range(0, WIDTH, SQUARE):
+        got, wanted = average(busy, left, top), average(empty, left, top)
+        assert all(abs(a - b) <= 10 for a, b in zip(got, wanted)), (left, top, got, wanted)
