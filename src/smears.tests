@@ -1,7 +1,9 @@
 // Compares a room that someone walks through with the same room standing still.
+import random
 import ./bracket
 import ./fixtures { picture_of, room_height, room_width }
 import ./fusion { fuse }
+import ./motion { Motion }
 import ./picture { Picture }
 import ./source_map
 
@@ -101,4 +103,44 @@ test "someone in one of just two shots leaves no smear" {
     #ff0000  42.7% bright
     moved: 32x64 at 40,0, taken from dark
     """
+}
+
+fn between(edit rng: random.Rng, low: Int, high: Int) -> Int { low + rng.below(high - low + 1) }
+
+fn any_person(edit rng: random.Rng) -> Thing {
+  (width, height) = (between(edit rng, 10, 24), between(edit rng, 16, 52))
+  (left, top) = (rng.below(room_width - width + 1), rng.below(room_height - height + 1))
+  Thing { surface: :coat, left, top, width, height }
+}
+
+// Returns the shot that a person's place is taken from, unless part of them wasn't detected, or
+// that shot is burnt out there. README.md gives both of those limits.
+fn clear_source(shots: [Picture], motion: Motion, person: Thing) -> Size? {
+  source = try motion.source_at(person.left, person.top)
+  for y in 0..room_height {
+    for x in 0..room_width {
+      taken_from = motion.source_at(x, y)
+      if person.covers(x, y) and taken_from != source { return none }
+      if taken_from is some(shot)
+          and [0, 1, 2].any(color => shots[shot].channel(y, color)[x] >= 250) {
+        return none
+      }
+    }
+  }
+
+  source
+}
+
+test "whoever is left out, wherever they stood, the picture is the empty room's" (seed: Int) {
+  var rng = random.new(seed), exposures = copy Exposure.all[..]
+  if rng.below(2) == 0 { _ = exposures.remove(rng.below(3)) }
+  (person, visited) = (any_person(edit rng), rng.below(exposures.size))
+  empty = exposures.map(exposure => shoot(exposure, []))
+  var shots = copy empty
+  shots[visited] = shoot(exposures[visited], [person])
+
+  busy = fuse(bracket.of(shots))
+  if clear_source(shots, busy.motion, person) is some(source) and source != visited {
+    expect largest_difference(busy.picture, fuse(bracket.of(empty)).picture) <= 4
+  }
 }
