@@ -9,7 +9,8 @@ import ./response
 import ./score
 import ./weights
 
-// `weights` has the weights of each row, for the shots from dark to bright.
+// `weights` has the weights of each row, for the shots from dark to bright. A re-exposed copy of a
+// shot counts as that shot.
 pub data Fusion { picture: Picture, weights: List<weights.Row>, motion: Motion }
 
 pub fn fuse(take bracket: Bracket) -> Fusion {
@@ -29,7 +30,13 @@ pub fn fuse(take bracket: Bracket) -> Fusion {
 
   (shots, motion) = hold_still(bracket)
   rows = weigh(shots, motion)
-  Fusion { picture: blend.blend(shots, rows), weights: rows, motion }
+  blended = if motion.objects.is_empty() {
+    blend.blend(shots, rows)
+  } else {
+    blend.blend(shots, share_among_copies(rows, shots, motion))
+  }
+
+  Fusion { picture: blended, weights: rows, motion }
 }
 
 // This takes the bracket so that its memory is free again before the layers need theirs.
@@ -44,5 +51,28 @@ fn weigh(shots: [Picture], motion: Motion) -> List<weights.Row> {
   parallel.filled_by(shots[0].height, y => {
     scores = shots.map(shot => score.score_row(shot, y))
     weights.Row.from_scores(width, scores, List.filled_by(width, x => motion.source_at(x, y)))
+  })
+}
+
+// Where something moved, every covered shot is a copy of the source, and this divides the source's
+// weight among them by their scores. At its own exposure alone, a dark source would leave a gray
+// smear, since it has far less color and contrast than the shots that show the room around it.
+fn share_among_copies(
+  rows: [weights.Row],
+  covered: [Picture],
+  motion: Motion,
+) -> List<weights.Row> {
+  parallel.filled_by(rows.size, y => {
+    row = rows[y]
+    if not motion.objects.any(object => object.down.start <= y < object.down.end) { return row }
+
+    // Weights already add up to the total, so as scores they come out unchanged.
+    var scores = covered.map(shot => score.score_row(shot, y))
+    for x in 0..row.width {
+      if motion.source_at(x, y) is not none { continue }
+      for shot, of_shot in row.by_shot { scores[shot][x] = u32(of_shot[x]) }
+    }
+
+    weights.Row.from_scores(row.width, scores, List<Size?>.filled(row.width, none))
   })
 }

@@ -1,7 +1,7 @@
 // Paints a moving object's source over the same place in the other shots.
 //
-// Weights alone would leave a faint ghost. A coarse layer blurs both the weights and the shots, so
-// there the other shots count for something, and so does whatever they showed.
+// The shots then show a still room, and however they're blended, nothing that the others showed
+// there can leave a ghost.
 import ./motion { Motion }
 import ./picture { Channel, Picture }
 import ./response { Response }
