@@ -5,6 +5,7 @@ import ./bracket { Bracket }
 import ./ghosts
 import ./motion { Motion }
 import ./picture { Picture }
+import ./reexposure
 import ./response
 import ./score
 import ./weights
@@ -43,7 +44,7 @@ pub fn fuse(take bracket: Bracket) -> Fusion {
 fn hold_still(take bracket: Bracket) -> (List<Picture>, Motion) {
   responses = response.learn_all(bracket.shots)
   motion = motion.detect(bracket, responses)
-  (ghosts.cover(bracket.shots, motion, responses), motion)
+  (ghosts.cover(bracket.shots, motion, reexposure.of(responses)), motion)
 }
 
 fn weigh(shots: [Picture], motion: Motion) -> List<weights.Row> {
