@@ -57,3 +57,19 @@ test "something that crosses the room appears just once" {
   expect visitors.map(visitor => fused.picture.channel(56, 1)[visitor.left + 4] < 70)
     == [false, false, true]
 }
+
+test "where nothing moved, the blend has the weights that the map shows" (
+  shot: Shot,
+  left: Left,
+  top: Top,
+) {
+  shots = shots_with([Visitor { shot, left, top, light: 2.0 }])
+  fused = fuse(bracket.of(shots))
+  for y, row in share_among_copies(fused.weights, shots, fused.motion) {
+    for k, of_shot in row.by_shot {
+      for x, weight in of_shot {
+        if fused.motion.source_at(x, y) is none { expect weight == fused.weights[y].by_shot[k][x] }
+      }
+    }
+  }
+}

@@ -2,20 +2,25 @@
 """Runs the built program, $PROGRAM, on the owner's shots of one room, in empty/ and busy/."""
 import os
 import subprocess
+import zlib
 
 WIDTH, HEIGHT, SQUARE = 1500, 1000, 20
 
 
+def load(path):
+    with open(path, "rb") as file:
+        samples = file.read().split(b"\n", 3)[3]
+    assert len(samples) == 3 * WIDTH * HEIGHT
+    return samples
+
+
 def blend(name):
-    """Returns the picture's samples, and the lines of the map's key."""
+    """Returns the picture, the map and the lines of its key."""
     outputs = ["-o", os.path.abspath("out.ppm"), "-m", os.path.abspath("map.ppm")]
     command = [os.environ["PROGRAM"], "dark.jpg", "medium.jpg", "bright.jpg", *outputs]
     folder = os.path.join(os.path.dirname(__file__), name)
     key = subprocess.run(command, cwd=folder, check=True, stdout=subprocess.PIPE, text=True).stdout
-    with open("out.ppm", "rb") as file:
-        samples = file.read().split(b"\n", 3)[3]
-    assert len(samples) == 3 * WIDTH * HEIGHT
-    return samples, key.splitlines()
+    return load("out.ppm"), load("map.ppm"), key.splitlines()
 
 
 def average(samples, left, top):
@@ -24,7 +29,11 @@ def average(samples, left, top):
     return [sum(square[channel::3]) / SQUARE**2 for channel in range(3)]
 
 
-(empty, _), (busy, key) = blend("empty"), blend("busy")
+(empty, _, _), (busy, busy_map, key) = blend("empty"), blend("busy")
+
+# How a moving object is re-exposed mustn't change a still room's picture, or the map.
+assert zlib.crc32(empty) == 0xDDA94576
+assert zlib.crc32(busy_map) == 0x71BE67F5
 assert key == [
     "#0000ff  15.3% dark.jpg",
     "#00ff00  41.8% medium.jpg",
