@@ -15,6 +15,8 @@ table Surface | colors: [[Int; 3]; 3] {
   pale_board  | [[18, 13, 9], [39, 28, 19], [80, 58, 40]]
   dark_board  | [[13, 9, 6], [28, 19, 13], [58, 40, 27]]
   coat        | [[1, 1, 18], [2, 2, 39], [4, 4, 80]]
+  face        | [[30, 20, 15], [64, 43, 32], [127, 88, 66]]
+  stool       | [[9, 18, 6], [19, 39, 13], [40, 80, 27]]
 }
 
 data Thing { surface: Surface, left: Int, top: Int, width: Int, height: Int }
@@ -143,4 +145,47 @@ test "whoever is left out, wherever they stood, the picture is the empty room's"
   if clear_source(shots, busy.motion, person) is some(source) and source != visited {
     expect largest_difference(busy.picture, fuse(bracket.of(empty)).picture) <= 4
   }
+}
+
+// Photographs a room whose surfaces have these colors in the dark shot.
+fn shoot_painted(paints: [[Int; 3]], percent: Int, things: [Thing]) -> Picture {
+  picture_of(room_width, room_height, (x, y) => {
+    var color = paints[Int(surface_at(things, x, y))]
+    for edit level in color { level = min((level * percent + 50) / 100, 255) }
+    color
+  })
+}
+
+fn usual_paints() -> List<[Int; 3]> {
+  Surface.all
+    .map(surface => surface.colors[0])
+    .map(([red, green, blue]) => [2 * red, 2 * green, 2 * blue])
+}
+
+test "what was behind someone doesn't take the color of their coat" {
+  paints = usual_paints()
+  stool = Thing { surface: :stool, left: 50, top: 42, width: 12, height: 12 }
+  empty = [100, 210, 430].map(percent => shoot_painted(paints, percent, [stool]))
+  busy = fuse(bracket.of([empty[0], empty[1], shoot_painted(paints, 430, [person_at(48), stool])]))
+  expect busy.motion.objects.map(object => object.shot) == [0]
+  expect largest_difference(busy.picture, fuse(bracket.of(empty)).picture) <= 4
+}
+
+test "people whose margins take in the whole room leave no smear" {
+  crowd = [8, 40, 72].map(left => person_at(left))
+  key = expect_no_smear([(:dark, []), (:medium, [crowd[0], crowd[2]]), (:bright, [crowd[1]])])
+  expect key.ends_with("moved: 96x64 at 0,0, taken from dark")
+}
+
+test "a burnt-out patch on someone who is kept doesn't take the colors of the view" {
+  var paints = usual_paints()
+  paints[Int(Surface.coat)] = [30, 30, 30]
+  face = Thing { surface: :face, left: 4, top: 44, width: 4, height: 4 }
+  person = Thing { surface: :coat, left: 0, top: 40, width: 12, height: 24 }
+
+  standing = [100, 210, 430].map(percent => shoot_painted(paints, percent, [face, person]))
+  empty = [100, 210].map(percent => shoot_painted(paints, percent, []))
+  busy = fuse(bracket.of(empty + [standing[2]]))
+  expect busy.motion.objects.map(object => object.shot) == [2]
+  expect largest_difference(busy.picture, fuse(bracket.of(standing)).picture) <= 4
 }
