@@ -177,8 +177,10 @@ test "people whose margins take in the whole room leave no smear" {
   expect key.ends_with("moved: 96x64 at 0,0, taken from dark")
 }
 
-test "a burnt-out patch on someone who is kept doesn't take the colors of the view" {
+// Expects someone who is only in the bright shot to look as if they had stood there for all three.
+fn expect_kept_as_if_still(face_paint: [Int; 3]) {
   var paints = usual_paints()
+  paints[Int(Surface.face)] = face_paint
   paints[Int(Surface.coat)] = [30, 30, 30]
   face = Thing { surface: :face, left: 4, top: 44, width: 4, height: 4 }
   person = Thing { surface: :coat, left: 0, top: 40, width: 12, height: 24 }
@@ -188,4 +190,49 @@ test "a burnt-out patch on someone who is kept doesn't take the colors of the vi
   busy = fuse(bracket.of(empty + [standing[2]]))
   expect busy.motion.objects.map(object => object.shot) == [2]
   expect largest_difference(busy.picture, fuse(bracket.of(standing)).picture) <= 4
+}
+
+test "a burnt-out patch on someone who is kept doesn't take the colors of the view" {
+  expect_kept_as_if_still([60, 40, 30])
+}
+
+fn any_color(edit rng: random.Rng, low: Int, high: Int) -> [Int; 3] {
+  [between(edit rng, low, high), between(edit rng, low, high), between(edit rng, low, high)]
+}
+
+test "whatever the colors, what was behind someone comes out as in the empty room" (seed: Int) {
+  var rng = random.new(seed)
+  paints = Surface.all.map(surface => match surface {
+    :cloud | :sky => any_color(edit rng, 90, 230)
+    :wall => any_color(edit rng, 35, 52)
+    :pale_board | :dark_board => any_color(edit rng, 10, 40)
+    :coat | :face | :stool => any_color(edit rng, 2, 58)
+  })
+
+  brackets: List<List<Int>> = [[100, 430], [100, 210, 430], [100, 160, 270, 430]]
+  percents = brackets[rng.below(brackets.size)]
+  (person, visited) = (any_person(edit rng), rng.below(percents.size))
+
+  // The person hides most or all of the stool, so no other pixel may have its levels.
+  stool = Thing {
+    surface: :stool,
+    left: person.left + between(edit rng, -2, 2),
+    top: person.top + 4,
+    width: 8,
+    height: 10,
+  }
+
+  empty = percents.map(percent => shoot_painted(paints, percent, [stool]))
+  var shots = copy empty
+  shots[visited] = shoot_painted(paints, percents[visited], [person, stool])
+
+  busy = fuse(bracket.of(shots))
+  if clear_source(shots, busy.motion, person) is some(source) and source != visited {
+    expect largest_difference(busy.picture, fuse(bracket.of(empty)).picture) <= 10
+  }
+}
+
+test "whatever their color, someone who is kept looks as if they had stood still" (seed: Int) {
+  var rng = random.new(seed)
+  expect_kept_as_if_still(any_color(edit rng, 0, 60))
 }
