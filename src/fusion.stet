@@ -29,8 +29,7 @@ pub fn fuse(take bracket: Bracket) -> Fusion {
     }
   }
 
-  (shots, motion) = hold_still(bracket)
-  rows = weigh(shots, motion)
+  (shots, rows, motion) = hold_still(bracket)
   blended = if motion.objects.is_empty() {
     blend.blend(shots, rows)
   } else {
@@ -41,10 +40,18 @@ pub fn fuse(take bracket: Bracket) -> Fusion {
 }
 
 // This takes the bracket so that its memory is free again before the layers need theirs.
-fn hold_still(take bracket: Bracket) -> (List<Picture>, Motion) {
+fn hold_still(take bracket: Bracket) -> (List<Picture>, List<weights.Row>, Motion) {
   responses = response.learn_all(bracket.shots)
   motion = motion.detect(bracket, responses)
-  (ghosts.cover(bracket.shots, motion, reexposure.of(responses)), motion)
+
+  // A score depends on the pixel's neighbors, so weighing the final copies in place of these would
+  // change the map just outside each object.
+  rough = ghosts.cover(bracket.shots, motion, reexposure.of(responses))
+  rows = weigh(rough, motion)
+  if motion.objects.is_empty() { return (rough, rows, motion) }
+
+  tables = reexposure.from_still_room(bracket.shots, motion, responses)
+  (ghosts.cover(bracket.shots, motion, tables), rows, motion)
 }
 
 fn weigh(shots: [Picture], motion: Motion) -> List<weights.Row> {

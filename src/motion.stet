@@ -4,12 +4,10 @@ import ./bracket { Bracket }
 import ./changes { Cell, Grid, Span }
 import ./picture { Picture }
 import ./plane { Side }
-import ./response { Response }
+import ./response { Response, burnt_out }
 
 // A shot shows an object well if it's within this much merit a pixel of the best shot.
 const merit_slack = 48
-
-const burnt_out = 250
 
 // The spans are a box around the object and its margin.
 pub data Object { across: Span, down: Span, shot: Size }

@@ -1,5 +1,6 @@
 // Brightens or darkens one shot's levels to what another shot would have shown.
-import ./picture { Channel }
+import ./motion { Motion }
+import ./picture { Channel, Picture }
 import ./response { Response }
 
 // `tables[target][channel][source]` has an entry for each level.
@@ -22,6 +23,38 @@ pub fn of(responses: [List<Response>]) -> Reexposure {
     }),
   }
 }
+
+// The responses that found the moving objects were learned with those objects in view, so they can
+// take the levels of what's behind someone to the colors of their coat. This learns from outside
+// the objects, and then adds the pixels inside that fit, since a margin may hold all that's seen of
+// something.
+pub fn from_still_room(
+  shots: [Picture],
+  motion: Motion,
+  responses: [List<Response>],
+) -> Reexposure {
+  outside = response.relearn_all(shots, responses, (x, y) => motion.source_at(x, y) is none)
+  guess = of(outside)
+  of(response.relearn_all(shots, outside, (x, y) => {
+    source = motion.source_at(x, y) else return true
+    guess.fits(shots, source, x, y)
+  }))
+}
+
+// Whether every shot shows a pixel much as the re-exposed source does.
+fn Reexposure.fits(self, shots: [Picture], source: Int, x: Int, y: Int) -> Bool {
+  for target, shot in shots {
+    for channel in 0..3 {
+      expected = Int(@translate(source, target, channel, shots[source].channel(y, channel)[x]))
+      if (expected - shot.channel(y, channel)[x]).abs() > leeway(expected) { return false }
+    }
+  }
+
+  true
+}
+
+// This allows for noise, and for a camera whose levels aren't quite in proportion.
+fn leeway(level: Int) -> Int { 4 + level / 8 }
 
 // Returns a table for each shot, of what its levels would be in the target. It goes by way of the
 // shots between them.

@@ -12,6 +12,8 @@ const tolerance = 8
 // isn't trusted to say any more.
 const nearly_white = 224
 
+pub const burnt_out = 250
+
 // A point on the curve from one shot's levels to the other's.
 data Point { from: Int, to: Int }
 
@@ -23,10 +25,21 @@ pub data Response { forward: Curve, backward: Curve }
 
 // Compares one color of two shots of the same size, going by 500 rows or so.
 pub fn learn(first: Picture, second: Picture, channel: Channel) -> Response {
+  learn_where(first, second, channel, (_, _) => true)
+}
+
+fn learn_where(
+  first: Picture,
+  second: Picture,
+  channel: Channel,
+  is_counted: pure fn(Int, Int) -> Bool,
+) -> Response {
   var counts = List.filled(levels * levels, 0)
   for y in 0..first.height by max(first.height / 500, 1) {
     others = second.channel(y, channel)
-    for x, level in first.channel(y, channel) { counts[Int(level) * levels + others[x]] += 1 }
+    for x, level in first.channel(y, channel) {
+      if is_counted(x, y) { counts[Int(level) * levels + others[x]] += 1 }
+    }
   }
 
   Response {
@@ -88,6 +101,39 @@ pub fn Curve.predictions(self) -> List<u8> {
   })
 }
 
+// A burnt-out point only says that something was too bright to measure, such as the view.
+fn Curve.last_measured(self) -> Point? {
+  @points.last_where(point => 0 < point.from < burnt_out and point.to < burnt_out)
+}
+
+fn Response.completed(self) -> Response {
+  Response { forward: @forward.completed(), backward: @backward.completed() }
+}
+
+// Gives every level a point, and carries on in proportion beyond the last that was measured.
+// Otherwise a pale face would be darkened to the colors of the view, as what's usually burnt out.
+fn Curve.completed(self) -> Curve {
+  last = @last_measured() else return self
+  points = List.filled_by(levels, from => {
+    if from <= last.from {
+      return Point { from, to: on_line(@at_or_below(from), @at_or_above(from), from) }
+    }
+
+    // A level that was seen to burn out still does, as do those above it.
+    at_least = @at_or_below(min(from, burnt_out - 1)).to
+    Point { from, to: on_line(Point { from: 0, to: 0 }, last, from).clamp(at_least, 255) }
+  })
+
+  Curve { points }
+}
+
+// This rounds to the nearest level, since rounding down would add up from shot to shot.
+fn on_line(low: Point, high: Point, from: Int) -> Int {
+  span = high.from - low.from
+  if span == 0 { return low.to }
+  low.to + ((high.to - low.to) * (from - low.from) + span / 2) / span
+}
+
 // The lowest and highest level in a patch of pixels.
 pub data Range { low: u8, high: u8 }
 
@@ -132,4 +178,18 @@ pub fn learn_all(shots: [Picture]) -> List<List<Response>> {
     shots.size - 1,
     k => parallel.filled_by(3, channel => learn(shots[k], shots[k + 1], channel)),
   )
+}
+
+// Learns again from just some of the pixels, given their x and y. If those have nothing that two
+// shots both show, the earlier response stands.
+pub fn relearn_all(
+  shots: [Picture],
+  earlier: [List<Response>],
+  is_counted: pure fn(Int, Int) -> Bool,
+) -> List<List<Response>> {
+  parallel.filled_by(shots.size - 1, k => parallel.filled_by(3, channel => {
+    learned = learn_where(shots[k], shots[k + 1], channel, is_counted)
+    if learned.forward.last_measured() is none { return earlier[k][channel].completed() }
+    learned.completed()
+  }))
 }

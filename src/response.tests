@@ -55,3 +55,16 @@ test "predictions never fall" (pairs: List<(u8, u8)>) {
   predictions = fit((from, to) => pairs.count(pair => pair == (u8(from), u8(to)))).predictions()
   expect predictions.is_sorted()
 }
+
+test "a curve is completed in proportion, and not toward the view" {
+  dark = gray_picture(2, 1, (x, _) => [20, 200][x])
+  bright = gray_picture(2, 1, (x, _) => [100, 255][x])
+  response = learn(dark, bright, 0).completed()
+  expect response.forward.predictions() == List.filled_by(256, level => u8(min(5 * level, 255)))
+  expect response.backward.predictions() == List.filled_by(256, level => u8((level + 2) / 5))
+}
+
+test "completed predictions never fall" (pairs: List<(u8, u8)>) {
+  curve = fit((from, to) => pairs.count(pair => pair == (u8(from), u8(to))))
+  expect curve.completed().predictions().is_sorted()
+}
