@@ -2,6 +2,8 @@
 
 ## Open questions about the spec
 - "Where nothing moved, the picture stays exactly as it is" is taken to mean shots with no moving object. The coarse layers reach across the picture, so an object also shifts the still parts a little, toward what the empty room gives.
+- What should stand where the chosen shot is burnt out? Here white is darkened like the level just below it. That suits a face or a white wall, but makes a strip of window gray. Guessing the view's colors there would put them on faces too.
+- "The map stays as it is" is taken to mean byte for byte. If the pixels just outside each outline could change, the objects would only need painting over once.
 
 ## Rules that must always hold
 1. The blending weights add up to the same total at every pixel, in every layer.

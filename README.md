@@ -23,24 +23,33 @@ It prints the map's key:
 - **The map** mixes the shots' colors by their weights, from blue for the darkest to red for the brightest. A moving object has one shot's color, and a white outline.
 - **Exit codes:** 1 for a shot that's damaged, unsupported or of another size, 2 for a wrong command line or a file that can't be read, and 3 for an output that can't be written.
 
-Three JPEGs of 24 megapixels took about 1.5 seconds and 840 MB on four cores.
+Three JPEGs of 24 megapixels took about 1.5 seconds and 840 MB on four cores. If something moved, it takes about 0.2 seconds and 150 MB more.
+
+## Things that moved
+A moving object and its margin come from one shot that shows that place well, so a passer-by may be left out or kept whole. That shot is brightened or darkened to match the room around it, which can add grain.
+
+- **What the chosen shot has burnt out or left black can't be brought back.** It comes out flat, and gray or off color. So a strip of the view may be lost beside someone who stood at the edge of a window.
+- A part of someone that looks like what's behind it may not be detected, and can leave a faint trace.
 
 ## How it works
 | Step | In src/ |
 |-|-|
 | Learn how each shot's levels show in the next, and find the places that don't fit | response, changes |
-| Choose one shot for each moving object, and paint it over that place in the others | motion, ghosts |
+| Choose one shot for each moving object, and paint a re-exposed copy of it over that place in the others | motion, reexposure, ghosts |
 | Score each pixel for detail and good exposure, and divide a weight of 4,096 among the shots | score, weights |
+| Share a moving object's weight among the copies of its shot | fusion |
 | Split each shot into layers, with vector code for the blurring and resampling | layers, resample |
 | Blend each layer, rebuild the picture, and ease in whatever is beyond black or white | blend, tone |
 
 ## What's proved
 - The weights are never negative, and add up to 4,096 at every pixel of every layer.
-- At each pixel of a detected moving object, the full-size weights are all on the shot that was chosen for it. Finding the objects and choosing their shots is only tested.
+- At each pixel of a detected moving object, the weights that the map shows are all on the shot that was chosen for it. The blend shares that weight among copies of the shot.
+- Once a moving object is painted over, every shot holds the chosen shot's own samples there, passed through a table of levels. Finding the objects, choosing their shots and learning the tables are only tested, as is that the blend is given those copies.
 - Splitting a color of a picture into layers and rebuilding it returns the original exactly, whenever the two steps finish. That they don't overflow on a picture is tested, and checked at run time.
 
 ## What's only tested
 - The vector code matches a plain blur, and the blend applies the weights.
 - Both the room and the view are visible, a still room has no moving objects, and an object that's left out leaves no ghost in the coarse layers. These tests use drawn rooms, and no real camera's shots.
+- Someone who is left out leaves no smear: on the drawn shots in test/, each square of 20 by 20 pixels averages within 10 levels of the empty room's. Generated rooms check the same for other places and colors, and for someone who is kept.
 - Pictures are read and written correctly, and damaged ones are refused without a crash.
 - A shot is never overwritten, and a crash or a power cut leaves each output whole.
