@@ -1,62 +1,15 @@
 // Compares a room that someone walks through with the same room standing still.
 import random
 import ./bracket
-import ./fixtures { picture_of, room_height, room_width }
+import ./drawn_room {
+  Exposure, Surface, Thing, any_color, any_paints, any_percents, between, largest_difference, shoot,
+  shoot_painted, usual_paints,
+}
+import ./fixtures { room_height, room_width }
 import ./fusion { fuse }
 import ./motion { Motion }
 import ./picture { Picture }
 import ./source_map
-
-// These are each surface's colors in the dark, medium and bright shots, from 0 to 127.
-table Surface | colors: [[Int; 3]; 3] {
-  wall        | [[24, 23, 21], [52, 50, 46], [102, 99, 92]]
-  cloud       | [[102, 102, 102], [127, 127, 127], [127, 127, 127]]
-  sky         | [[52, 72, 102], [102, 127, 127], [127, 127, 127]]
-  pale_board  | [[18, 13, 9], [39, 28, 19], [80, 58, 40]]
-  dark_board  | [[13, 9, 6], [28, 19, 13], [58, 40, 27]]
-  coat        | [[1, 1, 18], [2, 2, 39], [4, 4, 80]]
-  face        | [[30, 20, 15], [64, 43, 32], [127, 88, 66]]
-  stool       | [[9, 18, 6], [19, 39, 13], [40, 80, 27]]
-}
-
-data Thing { surface: Surface, left: Int, top: Int, width: Int, height: Int }
-
-fn Thing.covers(self, x: Int, y: Int) -> Bool {
-  @left <= x < @left + @width and @top <= y < @top + @height
-}
-
-// The first thing is in front.
-fn surface_at(things: [Thing], x: Int, y: Int) -> Surface {
-  if things.first_where(thing => thing.covers(x, y)) is some(front) { return front.surface }
-  if y >= 44 {
-    return if x % 8 < 4 { :pale_board } else { :dark_board }
-  }
-
-  if 24 <= x < 88 and 4 <= y < 36 {
-    return if y % 8 < 4 { :sky } else { :cloud }
-  }
-
-  :wall
-}
-
-fn largest_difference(a: Picture, b: Picture) -> Int {
-  var largest = 0
-  for y, row in a.rows {
-    for at, level in row { largest = max(largest, (Int(level) - b.rows[y][at]).abs()) }
-  }
-
-  largest
-}
-
-type Exposure = dark | medium | bright
-
-fn shoot(exposure: Exposure, things: [Thing]) -> Picture {
-  picture_of(room_width, room_height, (x, y) => {
-    var color = surface_at(things, x, y).colors[Int(exposure)]
-    for edit level in color { level = (255 * level + 63) / 127 }
-    color
-  })
-}
 
 fn person_at(left: Int) -> Thing {
   Thing { surface: :coat, left, top: 8, width: 16, height: 48 }
@@ -107,8 +60,6 @@ test "someone in one of just two shots leaves no smear" {
     """
 }
 
-fn between(edit rng: random.Rng, low: Int, high: Int) -> Int { low + rng.below(high - low + 1) }
-
 fn any_person(edit rng: random.Rng) -> Thing {
   (width, height) = (between(edit rng, 10, 24), between(edit rng, 16, 52))
   (left, top) = (rng.below(room_width - width + 1), rng.below(room_height - height + 1))
@@ -147,21 +98,6 @@ test "whoever is left out, wherever they stood, the picture is the empty room's"
   }
 }
 
-// Photographs a room whose surfaces have these colors in the dark shot.
-fn shoot_painted(paints: [[Int; 3]], percent: Int, things: [Thing]) -> Picture {
-  picture_of(room_width, room_height, (x, y) => {
-    var color = paints[Int(surface_at(things, x, y))]
-    for edit level in color { level = min((level * percent + 50) / 100, 255) }
-    color
-  })
-}
-
-fn usual_paints() -> List<[Int; 3]> {
-  Surface.all
-    .map(surface => surface.colors[0])
-    .map(([red, green, blue]) => [2 * red, 2 * green, 2 * blue])
-}
-
 test "what was behind someone doesn't take the color of their coat" {
   paints = usual_paints()
   stool = Thing { surface: :stool, left: 50, top: 42, width: 12, height: 12 }
@@ -196,21 +132,9 @@ test "a burnt-out patch on someone who is kept doesn't take the colors of the vi
   expect_kept_as_if_still([60, 40, 30])
 }
 
-fn any_color(edit rng: random.Rng, low: Int, high: Int) -> [Int; 3] {
-  [between(edit rng, low, high), between(edit rng, low, high), between(edit rng, low, high)]
-}
-
 test "whatever the colors, what was behind someone comes out as in the empty room" (seed: Int) {
   var rng = random.new(seed)
-  paints = Surface.all.map(surface => match surface {
-    :cloud | :sky => any_color(edit rng, 90, 230)
-    :wall => any_color(edit rng, 35, 52)
-    :pale_board | :dark_board => any_color(edit rng, 10, 40)
-    :coat | :face | :stool => any_color(edit rng, 2, 58)
-  })
-
-  brackets: List<List<Int>> = [[100, 430], [100, 210, 430], [100, 160, 270, 430]]
-  percents = brackets[rng.below(brackets.size)]
+  (paints, percents) = (any_paints(edit rng), any_percents(edit rng))
   (person, visited) = (any_person(edit rng), rng.below(percents.size))
 
   // The person hides most or all of the stool, so no other pixel may have its levels.

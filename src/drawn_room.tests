@@ -1,0 +1,91 @@
+// A small room in color, with a window and floorboards, for the tests of passers-by.
+import random
+import ./fixtures { picture_of, room_height, room_width }
+import ./picture { Picture }
+
+// These are each surface's colors in the dark, medium and bright shots, from 0 to 127.
+pub table Surface | colors: [[Int; 3]; 3] {
+  wall            | [[24, 23, 21], [52, 50, 46], [102, 99, 92]]
+  cloud           | [[102, 102, 102], [127, 127, 127], [127, 127, 127]]
+  sky             | [[52, 72, 102], [102, 127, 127], [127, 127, 127]]
+  pale_board      | [[18, 13, 9], [39, 28, 19], [80, 58, 40]]
+  dark_board      | [[13, 9, 6], [28, 19, 13], [58, 40, 27]]
+  coat            | [[1, 1, 18], [2, 2, 39], [4, 4, 80]]
+  face            | [[30, 20, 15], [64, 43, 32], [127, 88, 66]]
+  stool           | [[9, 18, 6], [19, 39, 13], [40, 80, 27]]
+}
+
+pub data Thing { surface: Surface, left: Int, top: Int, width: Int, height: Int }
+
+pub fn Thing.covers(self, x: Int, y: Int) -> Bool {
+  @left <= x < @left + @width and @top <= y < @top + @height
+}
+
+// The first thing is in front.
+fn surface_at(things: [Thing], x: Int, y: Int) -> Surface {
+  if things.first_where(thing => thing.covers(x, y)) is some(front) { return front.surface }
+  if y >= 44 {
+    return if x % 8 < 4 { :pale_board } else { :dark_board }
+  }
+
+  if 24 <= x < 88 and 4 <= y < 36 {
+    return if y % 8 < 4 { :sky } else { :cloud }
+  }
+
+  :wall
+}
+
+pub fn largest_difference(a: Picture, b: Picture) -> Int {
+  var largest = 0
+  for y, row in a.rows {
+    for at, level in row { largest = max(largest, (Int(level) - b.rows[y][at]).abs()) }
+  }
+
+  largest
+}
+
+pub type Exposure = dark | medium | bright
+
+pub fn shoot(exposure: Exposure, things: [Thing]) -> Picture {
+  picture_of(room_width, room_height, (x, y) => {
+    var color = surface_at(things, x, y).colors[Int(exposure)]
+    for edit level in color { level = (255 * level + 63) / 127 }
+    color
+  })
+}
+
+// Photographs a room whose surfaces have these colors in the dark shot.
+pub fn shoot_painted(paints: [[Int; 3]], percent: Int, things: [Thing]) -> Picture {
+  picture_of(room_width, room_height, (x, y) => {
+    var color = paints[Int(surface_at(things, x, y))]
+    for edit level in color { level = min((level * percent + 50) / 100, 255) }
+    color
+  })
+}
+
+pub fn usual_paints() -> List<[Int; 3]> {
+  Surface.all
+    .map(surface => surface.colors[0])
+    .map(([red, green, blue]) => [2 * red, 2 * green, 2 * blue])
+}
+
+pub fn between(edit rng: random.Rng, low: Int, high: Int) -> Int { low + rng.below(high - low + 1) }
+
+pub fn any_color(edit rng: random.Rng, low: Int, high: Int) -> [Int; 3] {
+  [between(edit rng, low, high), between(edit rng, low, high), between(edit rng, low, high)]
+}
+
+pub fn any_paints(edit rng: random.Rng) -> List<[Int; 3]> {
+  Surface.all.map(surface => match surface {
+    :cloud | :sky => any_color(edit rng, 90, 230)
+    :wall => any_color(edit rng, 35, 52)
+    :pale_board | :dark_board => any_color(edit rng, 10, 40)
+    :coat | :face | :stool => any_color(edit rng, 2, 58)
+  })
+}
+
+// Returns the exposures of two, three or four shots.
+pub fn any_percents(edit rng: random.Rng) -> List<Int> {
+  brackets: List<List<Int>> = [[100, 430], [100, 210, 430], [100, 160, 270, 430]]
+  brackets[rng.below(brackets.size)]
+}
