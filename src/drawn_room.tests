@@ -1,7 +1,10 @@
 // A small room in color, with a window and floorboards, for the tests of passers-by.
 import random
+import ./bracket
 import ./fixtures { picture_of, room_height, room_width }
+import ./fusion { fuse }
 import ./picture { Picture }
+import ./source_map
 
 // These are each surface's colors in the dark, medium and bright shots, from 0 to 127.
 pub table Surface | colors: [[Int; 3]; 3] {
@@ -52,6 +55,15 @@ pub fn shoot(exposure: Exposure, things: [Thing]) -> Picture {
     for edit level in color { level = (255 * level + 63) / 127 }
     color
   })
+}
+
+// Expects the picture of a room in which just those who are kept stand still, and returns the
+// map's key.
+pub fn expect_as_if_still(visits: [(Exposure, List<Thing>)], kept: [Thing]) -> Text {
+  busy = fuse(bracket.of(visits.map(((exposure, people)) => shoot(exposure, people))))
+  still = fuse(bracket.of(visits.map(((exposure, _)) => shoot(exposure, kept))))
+  expect largest_difference(busy.picture, still.picture) <= 4
+  source_map.key(busy.weights, busy.motion, visits.map(((exposure, _)) => exposure.name)).join("\n")
 }
 
 // Photographs a room whose surfaces have these colors in the dark shot.

@@ -2,26 +2,19 @@
 import random
 import ./bracket
 import ./drawn_room {
-  Exposure, Surface, Thing, any_color, any_paints, any_percents, between, largest_difference, shoot,
-  shoot_painted, usual_paints,
+  Exposure, Surface, Thing, any_color, any_paints, any_percents, between, expect_as_if_still,
+  largest_difference, shoot, shoot_painted, usual_paints,
 }
 import ./fixtures { room_height, room_width }
 import ./fusion { fuse }
 import ./motion { Motion }
 import ./picture { Picture }
-import ./source_map
 
 fn person_at(left: Int) -> Thing {
   Thing { surface: :coat, left, top: 8, width: 16, height: 48 }
 }
 
-// Expects the picture of the empty room, and returns the map's key.
-fn expect_no_smear(visits: [(Exposure, List<Thing>)]) -> Text {
-  busy = fuse(bracket.of(visits.map(((exposure, people)) => shoot(exposure, people))))
-  empty = fuse(bracket.of(visits.map(((exposure, _)) => shoot(exposure, []))))
-  expect largest_difference(busy.picture, empty.picture) <= 4
-  source_map.key(busy.weights, busy.motion, visits.map(((exposure, _)) => exposure.name)).join("\n")
-}
+fn expect_no_smear(visits: [(Exposure, List<Thing>)]) -> Text { expect_as_if_still(visits, []) }
 
 test "nothing moves in the empty room" {
   expect expect_no_smear([(:dark, []), (:medium, []), (:bright, [])]) == """

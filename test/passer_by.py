@@ -1,5 +1,5 @@
 #!/usr/bin/env python3
-"""Runs the built program, $PROGRAM, on the owner's shots of one room, in empty/ and busy/."""
+"""Runs the built program, $PROGRAM, on the owner's shots of one room, in the folders here."""
 import os
 import subprocess
 import zlib
@@ -29,6 +29,20 @@ def average(samples, left, top):
     return [sum(square[channel::3]) / SQUARE**2 for channel in range(3)]
 
 
+def squares_unlike_empty(picture, up_to):
+    """Yields the squares, left of this x, that are over 10 levels from the empty room's."""
+    for top in range(0, HEIGHT, SQUARE):
+        for left in range(0, up_to, SQUARE):
+            got, wanted = average(picture, left, top), average(empty, left, top)
+            if any(abs(a - b) > 10 for a, b in zip(got, wanted)):
+                yield left, top
+
+
+def has_coat(picture, left):
+    red, green, _ = average(picture, left, 520)
+    return red > 2 * green
+
+
 (empty, _, _), (busy, busy_map, key) = blend("empty"), blend("busy")
 
 # How a moving object is re-exposed mustn't change a still room's picture, or the map.
@@ -44,8 +58,18 @@ assert key == [
     "moved: 148x164 at 376,456, taken from bright.jpg",
     "moved: 44x88 at 392,596, taken from bright.jpg",
 ], key
+traces = set(squares_unlike_empty(busy, up_to=WIDTH))
+assert not traces, traces
 
-for top in range(0, HEIGHT, SQUARE):
-    for left in range(0, WIDTH, SQUARE):
-        got, wanted = average(busy, left, top), average(empty, left, top)
-        assert all(abs(a - b) <= 10 for a, b in zip(got, wanted)), (left, top, got, wanted)
+# Someone walks from the window to the sofa, and is only seen at the window.
+back, _, key = blend("back")
+assert [has_coat(back, left) for left in (440, 740, 1040)] == [False, False, True]
+assert key[3:] == [
+    "moved: 148x388 at 376,392, taken from medium.jpg",
+    "moved: 140x456 at 680,392, taken from dark.jpg",
+    "moved: 148x456 at 976,392, taken from dark.jpg",
+], key
+
+# These two squares hold a piece of red coat in front of the red painting, which isn't detected.
+traces = set(squares_unlike_empty(back, up_to=680))
+assert traces <= {(460, 460), (480, 460)}, traces

@@ -1,0 +1,54 @@
+// Who is left out of the picture, who is kept, and which shot each place comes from.
+import ./drawn_room { Thing, expect_as_if_still }
+
+const at_window = Thing { surface: :coat, left: 64, top: 8, width: 12, height: 24 }
+const in_corner = Thing { surface: :coat, left: 0, top: 40, width: 12, height: 24 }
+
+test "someone who walks away from the window is only seen there" {
+  key = expect_as_if_still(
+    [(:dark, [at_window]), (:medium, []), (:bright, [in_corner])],
+    [at_window],
+  )
+  expect key == """
+    #0000ff  38.3% dark
+    #00ff00  35.0% medium
+    #ff0000  26.8% bright
+    moved: 28x40 at 56,0, taken from dark
+    moved: 20x32 at 0,32, taken from medium
+    """
+}
+
+test "someone in the bright shot gives way to the medium one" {
+  expect expect_as_if_still([(:dark, []), (:medium, []), (:bright, [in_corner])], []) == """
+    #0000ff  34.8% dark
+    #00ff00  38.0% medium
+    #ff0000  27.3% bright
+    moved: 20x32 at 0,32, taken from medium
+    """
+}
+
+test "someone in the medium shot gives way to the bright one" {
+  expect expect_as_if_still([(:dark, []), (:medium, [in_corner]), (:bright, [])], []) == """
+    #0000ff  34.8% dark
+    #00ff00  27.5% medium
+    #ff0000  37.7% bright
+    moved: 20x32 at 0,32, taken from bright
+    """
+}
+
+test "with two shots, all the places come from one" {
+  expect expect_as_if_still([(:dark, [at_window]), (:bright, [in_corner])], [at_window]) == """
+    #0000ff  54.3% dark
+    #ff0000  45.7% bright
+    moved: 28x40 at 56,0, taken from dark
+    moved: 20x32 at 0,32, taken from dark
+    """
+}
+
+test "with two shots, the bright one is taken if it burns nothing out" {
+  expect expect_as_if_still([(:dark, []), (:bright, [in_corner])], [in_corner]) == """
+    #0000ff  41.2% dark
+    #ff0000  58.8% bright
+    moved: 20x32 at 0,32, taken from bright
+    """
+}
