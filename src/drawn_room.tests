@@ -101,3 +101,20 @@ pub fn any_percents(edit rng: random.Rng) -> List<Int> {
   brackets: List<List<Int>> = [[100, 430], [100, 210, 430], [100, 160, 270, 430]]
   brackets[rng.below(brackets.size)]
 }
+
+// Returns where one person is in each shot. They're at least two patches from where they are in any
+// other, since less may count as standing still.
+pub fn any_walk(edit rng: random.Rng, shots: Int) -> List<Thing> {
+  (width, height) = (between(edit rng, 12, 20), [20, 20, 23, 32][rng.below(4)])
+  var walk = List<Thing>()
+  while walk.size < shots {
+    // Half the time they're at the bottom, where a short person is clear of the window.
+    lowest = room_height - height
+    (left, top) = (rng.below(room_width - width + 1), min(rng.below(2 * lowest), lowest))
+    if walk.all(earlier => (earlier.left - left).abs() >= 8 or (earlier.top - top).abs() >= height) {
+      walk.push(Thing { surface: :coat, left, top, width, height })
+    }
+  }
+
+  walk
+}

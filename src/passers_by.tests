@@ -1,5 +1,11 @@
 // Who is left out of the picture, who is kept, and which shot each place comes from.
-import ./drawn_room { Thing, expect_as_if_still }
+import random
+import ./bracket
+import ./drawn_room {
+  Surface, Thing, any_percents, any_walk, between, expect_as_if_still, shoot_painted, usual_paints,
+}
+import ./fusion { fuse }
+import ./picture { Picture }
 
 const at_window = Thing { surface: :coat, left: 64, top: 8, width: 12, height: 24 }
 const in_corner = Thing { surface: :coat, left: 0, top: 40, width: 12, height: 24 }
@@ -51,4 +57,32 @@ test "with two shots, the bright one is taken if it burns nothing out" {
     #ff0000  58.8% bright
     moved: 20x32 at 0,32, taken from bright
     """
+}
+
+// Nothing in the room is purple.
+fn purple_pixels(shown: Picture) -> List<(Int, Int)> {
+  var pixels = List<(Int, Int)>()
+  for y in 0..shown.height {
+    (red, green, blue) = (shown.channel(y, 0), shown.channel(y, 1), shown.channel(y, 2))
+    for x in 0..shown.width {
+      if min(red[x], blue[x]) > Int(green[x]) + 40 { pixels.push((x, y)) }
+    }
+  }
+
+  pixels
+}
+
+test "wherever someone walks, the picture shows them once at most" (seed: Int) {
+  var rng = random.new(seed), paints = usual_paints()
+  paints[Int(Surface.coat)] = [
+    between(edit rng, 36, 50),
+    between(edit rng, 8, 18),
+    between(edit rng, 36, 50),
+  ]
+  percents = any_percents(edit rng)
+  walk = any_walk(edit rng, percents.size)
+  shots = List.filled_by(walk.size, shot => shoot_painted(paints, percents[shot], [walk[shot]]))
+
+  coat = purple_pixels(fuse(bracket.of(shots)).picture)
+  expect walk.any(person => coat.all(((x, y)) => person.covers(x, y)))
 }
