@@ -59,6 +59,42 @@ test "with two shots, the bright one is taken if it burns nothing out" {
     """
 }
 
+test "someone is kept if the other shots burn out the view beside them" {
+  person = Thing { surface: :coat, left: 8, top: 8, width: 12, height: 44 }
+  expect expect_as_if_still([(:dark, [person]), (:medium, []), (:bright, [])], [person]) == """
+    #0000ff  59.4% dark
+    #00ff00  16.0% medium
+    #ff0000  24.6% bright
+    moved: 28x60 at 0,0, taken from dark
+    """
+}
+
+// The bright shot burns out these 24 pixels, which are in a place of 1,200.
+const portrait = Thing { surface: :face, left: 16, top: 16, width: 4, height: 6 }
+
+fn walk_past(things: List<Thing>) -> Text {
+  person = Thing { surface: :coat, left: 0, top: 8, width: 12, height: 44 }
+  expect_as_if_still([(:dark, things), (:medium, things + [person]), (:bright, things)], things)
+}
+
+test "1 pixel in 50 doesn't burn a place out" {
+  expect walk_past([portrait]) == """
+    #0000ff  34.3% dark
+    #00ff00  19.1% medium
+    #ff0000  46.6% bright
+    moved: 20x60 at 0,0, taken from bright
+    """
+}
+
+test "one pixel more than 1 in 50 burns a place out" {
+  expect walk_past([portrait, Thing { ..portrait, top: 22, width: 1, height: 1 }]) == """
+    #0000ff  53.8% dark
+    #00ff00  19.1% medium
+    #ff0000  27.0% bright
+    moved: 20x60 at 0,0, taken from dark
+    """
+}
+
 // Nothing in the room is purple.
 fn purple_pixels(shown: Picture) -> List<(Int, Int)> {
   var pixels = List<(Int, Int)>()

@@ -23,6 +23,11 @@ def blend(name):
     return load("out.ppm"), load("map.ppm"), key.splitlines()
 
 
+def color(samples, x, y):
+    at = 3 * (y * WIDTH + x)
+    return tuple(samples[at : at + 3])
+
+
 def average(samples, left, top):
     starts = [3 * (y * WIDTH + left) for y in range(top, top + SQUARE)]
     square = b"".join(samples[start : start + 3 * SQUARE] for start in starts)
@@ -73,3 +78,11 @@ assert key[3:] == [
 # These two squares hold a piece of red coat in front of the red painting, which isn't detected.
 traces = set(squares_unlike_empty(back, up_to=680))
 assert traces <= {(460, 460), (480, 460)}, traces
+
+# Someone hides the view in the only shot that shows it, and is kept, with the view around them.
+window, _, key = blend("window")
+sky, lawn = color(window, 968, 420), color(window, 929, 540)
+assert sky[0] + 10 < sky[1] < sky[2], sky
+assert lawn[0] < lawn[1], lawn
+assert has_coat(window, 990)
+assert key[3:] == ["moved: 144x456 at 928,392, taken from dark.jpg"], key
