@@ -1,4 +1,6 @@
-import ./fixtures { Visitor, shots_with }
+import random
+import ./drawn_room { any_paints, any_percents, any_walk, shoot_painted }
+import ./fixtures { Visitor, room_height, room_width, shots_with }
 
 fn motion_of(visitors: [Visitor]) -> Motion {
   room = bracket.of(shots_with(visitors))
@@ -37,5 +39,33 @@ test "every region gets a shot that shows it well" (merits: List<[i16; 3]>) {
   sources = sources_for(merits.map(([a, b, c]) => [Int(a), Int(b), Int(c)]))
   for position, by_shot in merits {
     expect by_shot.all(other => by_shot[sources[position]] >= Int(other) - merit_slack)
+  }
+}
+
+// Whether over 1 in 50 of the pixels of the object at this position have a color at 250 or above.
+fn burns_out(shot: Picture, motion: Motion, position: Int) -> Bool {
+  var pixels = 0, burnt = 0
+  for y in 0..room_height {
+    for x in 0..room_width {
+      if motion.cells[y / motion.cell_side][x / motion.cell_side] != position { continue }
+      pixels += 1
+      if [0, 1, 2].any(color => shot.channel(y, color)[x] >= 250) { burnt += 1 }
+    }
+  }
+
+  50 * burnt > pixels
+}
+
+test "no place comes from a shot that burns it out, unless that's the darkest" (seed: Int) {
+  var rng = random.new(seed)
+  (paints, percents) = (any_paints(edit rng), any_percents(edit rng))
+  walk = any_walk(edit rng, percents.size)
+  room = bracket.of(List.filled_by(walk.size, shot => {
+    shoot_painted(paints, percents[shot], walk[shot..shot + rng.below(2)])
+  }))
+
+  motion = detect(room, response.learn_all(room.shots))
+  for position, object in motion.objects {
+    expect object.shot == 0 or not burns_out(room.shots[object.shot], motion, position)
   }
 }
