@@ -26,6 +26,9 @@ pub data Cell { column: Int, row: Int }
 // The pixels from `start` up to `end`, in either direction.
 pub data Span { start: Int, end: Int }
 
+// The range of each color in a patch.
+pub type Patch = [Range; 3]
+
 pub fn grid_for(width: Side, height: Side) -> Grid {
   cell_side = min(width, height).ceil_div(cells_on_short_side).round_up(patch_side)
   Grid {
@@ -50,8 +53,18 @@ pub fn Grid.area(self, cell: Cell) -> Int {
   (across.end - across.start) * (down.end - down.start)
 }
 
+// Returns the position of the region that each cell is in, row by row.
+pub fn Grid.positions(self, regions: [List<Cell>]) -> List<List<Int?>> {
+  var positions = List.filled(@rows, List<Int?>.filled(@columns, none))
+  for position, region in regions {
+    for cell in region { positions[cell.row][cell.column] = position }
+  }
+
+  positions
+}
+
 // Calls `visit` with each cell that's within `reach` of this one, itself included.
-fn Grid.each_near(self, cell: Cell, reach: Int, visit: fn(Cell)) {
+pub fn Grid.each_near(self, cell: Cell, reach: Int, visit: fn(Cell)) {
   for row in max(cell.row - reach, 0)..min(cell.row + reach + 1, @rows) {
     for column in max(cell.column - reach, 0)..min(cell.column + reach + 1, @columns) {
       visit(Cell { column, row })
@@ -94,7 +107,36 @@ fn changed_cells(bracket: Bracket, limits: [List<Limits>], grid: Grid, row: Int)
 
   List
     .filled_by(grid.columns, column => Cell { column, row })
-    .filter(cell => changed[cell.column] * changed_part >= patches[cell.column])
+    .filter(cell => changes_cell(changed[cell.column], patches[cell.column]))
+}
+
+// Whether this many changed patches are enough, in a cell that has this many in all.
+pub fn changes_cell(changed: Int, patches: Int) -> Bool { changed * changed_part >= patches }
+
+// Returns each patch of a cell, as each shot shows it.
+pub fn patches_in(shots: [Picture], grid: Grid, cell: Cell) -> List<List<Patch>> {
+  (across, down) = (grid.across(cell.column), grid.down(cell.row))
+  var patches = List<List<Patch>>()
+  for top in down.start..down.end by patch_side {
+    for left in across.start..across.end by patch_side {
+      patches.push(shots.map(shot => patch_at(shot, left, top)))
+    }
+  }
+
+  patches
+}
+
+fn patch_at(shot: Picture, left: Int, top: Int) -> Patch {
+  var ranges = [Range { low: 255, high: 0 }; 3]
+  for channel, edit range in ranges {
+    for y in top..min(top + patch_side, shot.height) {
+      for level in shot.channel(y, channel)[left..min(left + patch_side, shot.width)] {
+        range = Range { low: min(range.low, level), high: max(range.high, level) }
+      }
+    }
+  }
+
+  ranges
 }
 
 // Compares each shot with the next, since those two have the most that's visible in both.

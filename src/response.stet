@@ -6,7 +6,7 @@ import ./picture { Channel, Picture }
 const levels = 256
 
 // Noise and compression may move a level this far, in either shot.
-const tolerance = 8
+pub const usual_tolerance = 8
 
 // Near white, cameras bend colors and JPEG scatters burnt-out pixels, so a higher level than this
 // isn't trusted to say any more.
@@ -101,6 +101,16 @@ pub fn Curve.predictions(self) -> List<u8> {
   })
 }
 
+// Given the response from the second shot to a third, returns the one from the first to the third.
+pub fn Response.then(self, next: Response) -> Response {
+  Response { forward: @forward.then(next.forward), backward: next.backward.then(@backward) }
+}
+
+fn Curve.then(self, next: Curve) -> Curve {
+  predictions = next.predictions()
+  Curve { points: @points.map(point => Point { from: point.from, to: predictions[point.to] }) }
+}
+
 // A burnt-out point only says that something was too bright to measure, such as the view.
 fn Curve.last_measured(self) -> Point? {
   @points.last_where(point => 0 < point.from < burnt_out and point.to < burnt_out)
@@ -140,22 +150,22 @@ pub data Range { low: u8, high: u8 }
 // For each level in either shot, the range that it could have in the other.
 pub type Limits { forward: List<Range>, backward: List<Range> }
 
-pub fn Response.limits(self) -> Limits {
-  Limits { forward: @forward.ranges(), backward: @backward.ranges() }
+pub fn Response.limits(self, tolerance: Int = usual_tolerance) -> Limits {
+  Limits { forward: @forward.ranges(tolerance), backward: @backward.ranges(tolerance) }
 }
 
-fn Curve.ranges(self) -> List<Range> {
+fn Curve.ranges(self, tolerance: Int) -> List<Range> {
   predictions = @predictions()
 
   // A burnt-out pixel is only known to be as bright as the brightest that isn't.
   burnt_out_low = @at_or_below(nearly_white - tolerance).to
   List.filled_by(levels, level => {
-    if level >= nearly_white { return widened(burnt_out_low, 255) }
-    widened(predictions[max(level - tolerance, 0)], predictions[level + tolerance])
+    if level >= nearly_white { return widened(burnt_out_low, 255, tolerance) }
+    widened(predictions[max(level - tolerance, 0)], predictions[level + tolerance], tolerance)
   })
 }
 
-fn widened(low: Int, high: Int) -> Range {
+fn widened(low: Int, high: Int, tolerance: Int) -> Range {
   Range {
     low: u8(max(min(low, nearly_white) - tolerance, 0)),
     high: if high >= nearly_white { 255 } else { u8(high + tolerance) },

@@ -16,6 +16,15 @@ test "the curve is learned in both directions" {
   expect response.backward.predictions()[..255] == List.filled_by(255, level => u8(level / 2))
 }
 
+test "two responses in a row give the one across both" {
+  shots = [1, 2, 4].map(gain => gray_picture(64, 1, (x, _) => gain * x))
+  across = learn(shots[0], shots[1], 0).then(learn(shots[1], shots[2], 0))
+  for level in 0..64 {
+    expect across.forward.predictions()[level] == 4 * level
+    expect across.backward.predictions()[4 * level] == level
+  }
+}
+
 test "an object in one shot doesn't bend the curve" {
   // It hides three quarters of the pixels that are at 40 to 59.
   with_object =

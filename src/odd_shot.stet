@@ -1,0 +1,114 @@
+// Finds the one shot that differs at a place, by leaving out each in turn and comparing the rest.
+import parallel
+import ./changes { Cell, Grid, Patch }
+import ./picture { Picture }
+import ./response { Limits, Response, usual_tolerance }
+
+// Two shots match closely if their levels fit within this much, in either shot.
+const close_tolerance = 2
+
+// A cell that differs is a stray if at most this many do within `stray_reach`, itself included.
+const most_strays = 3
+const stray_reach = 2
+
+// Leaving out any shot but the odd one has to leave over this many times as many cells differing.
+const clear_lead = 4
+
+// The limits of each color from each shot to the next, and to the one after that.
+data Comparison { to_next: List<List<Limits>>, past_next: List<List<Limits>> }
+
+fn Comparison.new(responses: [List<Response>], tolerance: Int) -> Comparison {
+  Comparison {
+    to_next: responses.map(colors => colors.map(color => color.limits(tolerance))),
+    past_next: List.filled_by(responses.size - 1, k => List.filled_by(3, channel => {
+      responses[k][channel].then(responses[k + 1][channel]).limits(tolerance)
+    })),
+  }
+}
+
+// Whether each shot's patch fits the next one's, apart from a shot that's left out.
+fn Comparison.allows(self, by_shot: [Patch], left_out: Int?) -> Bool {
+  for shot, patch in by_shot {
+    next = if left_out == shot + 1 { shot + 2 } else { shot + 1 }
+    if left_out == shot or next >= by_shot.size { continue }
+    limits = if next == shot + 1 { @to_next[shot][..] } else { @past_next[shot][..] }
+    for channel in 0..3 {
+      if not limits[channel].allow(patch[channel], by_shot[next][channel]) { return false }
+    }
+  }
+
+  true
+}
+
+// `detecting` is the comparison that found the places. It was learned with the moving things in
+// view, so it may take a coat for what's behind it. The others are learned from outside the places.
+data Judge { detecting: Comparison, usual: Comparison, close: Comparison }
+
+// Returns, for each place, the shot that differs there while the rest agree. It's none if several
+// differ, or if the shots can't tell which one does.
+pub fn find_each(
+  shots: [Picture],
+  responses: [List<Response>],
+  grid: Grid,
+  places: [List<Cell>],
+) -> List<Size?> {
+  if shots.size < 3 or places.is_empty() { return List<Size?>.filled(places.size, none) }
+
+  positions = grid.positions(places)
+  outside = response.relearn_all(shots, responses, (x, y) => {
+    positions[y / grid.cell_side][x / grid.cell_side] is none
+  })
+
+  judge = Judge {
+    detecting: Comparison(responses, usual_tolerance),
+    usual: Comparison(outside, usual_tolerance),
+    close: Comparison(outside, close_tolerance),
+  }
+
+  parallel.map(places, place => judge.odd_shot(shots, grid, place))
+}
+
+fn Judge.odd_shot(self, shots: [Picture], grid: Grid, place: [Cell]) -> Size? {
+  // These are the cells where the rest differ, when each shot is left out.
+  var differing = List.filled(shots.size, Set<Cell>())
+  for at, by_shot in parallel.map(place, cell => @differs_without(shots, grid, cell)) {
+    for shot, edit cells in differing {
+      if by_shot[shot] { cells.add(place[at]) }
+    }
+  }
+
+  odd = differing.find_min_by(cells => cells.size) else panic("a bracket has shots")
+  is_clear = differing.count(cells => cells.size <= clear_lead * differing[odd].size) == 1
+  if is_clear and are_strays(differing[odd], grid) { odd } else { none }
+}
+
+// Returns whether the rest differ in a cell, when each shot is left out.
+fn Judge.differs_without(self, shots: [Picture], grid: Grid, cell: Cell) -> List<Bool> {
+  patches = changes.patches_in(shots, grid, cell)
+  var counts = List.filled(shots.size, 0)
+  for by_shot in patches {
+    if @detecting.allows(by_shot, none) { continue }
+    comparison = @comparison_for(by_shot)
+    for shot, edit count in counts { count += Int(not comparison.allows(by_shot, shot)) }
+  }
+
+  counts.map(count => changes.changes_cell(count, patches.size))
+}
+
+// A dark shot has so little contrast that it often fits both of two shots that differ. So the usual
+// tolerance only applies if no shots match closely.
+fn Judge.comparison_for(self, by_shot: [Patch]) -> read Comparison {
+  for shot in 0..by_shot.size {
+    if @close.allows(by_shot, shot) { return @close }
+  }
+
+  @usual
+}
+
+fn are_strays(cells: Set<Cell>, grid: Grid) -> Bool {
+  cells.all(cell => {
+    var nearby = 0
+    grid.each_near(cell, stray_reach, near => { nearby += Int(cells.has(near)) })
+    nearby <= most_strays
+  })
+}

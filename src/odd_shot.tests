@@ -1,0 +1,94 @@
+import random
+import ./bracket
+import ./drawn_room { Surface, Thing, any_paints, any_walk, shoot_painted, usual_paints }
+import ./fixtures { picture_of }
+
+const three_shots: List<Int> = [100, 210, 430]
+const four_shots: List<Int> = [100, 160, 270, 430]
+
+const person = Thing { surface: :coat, left: 4, top: 8, width: 12, height: 24 }
+
+fn odd_shots_in(shots: List<Picture>) -> List<Size?> {
+  room = bracket.of(shots)
+  (responses, grid) = (response.learn_all(room.shots), changes.grid_for(room.width, room.height))
+  find_each(room.shots, responses, grid, changes.find_regions(room, responses, grid))
+}
+
+// Returns the odd shot at the only place, given what's in each of three or four shots.
+fn odd_one(by_shot: [List<Thing>], coat: [Int; 3] = [2, 2, 36]) -> Size? {
+  var paints = usual_paints()
+  paints[Int(Surface.coat)] = coat
+  percents = if by_shot.size == 3 { three_shots } else { four_shots }
+  shots = List.filled_by(by_shot.size, k => shoot_painted(paints, percents[k], by_shot[k]))
+  found = odd_shots_in(shots)
+  expect found.size == 1
+  found[0]
+}
+
+// This is in the person's margin.
+fn speck(top: Int, width: Int, height: Int) -> Thing {
+  Thing { surface: :stool, left: 16, top, width, height }
+}
+
+test "the shot that has someone in it is the odd one" {
+  expect odd_one([[person], [], []]) == 0
+  expect odd_one([[], [person], []]) == 1
+  expect odd_one([[], [], [person]]) == 2
+}
+
+test "a coat is found in the right shot, even if the dark shot nearly fits it" {
+  expect odd_one([[], [person], []], coat: [40, 38, 34]) == 1
+  expect odd_one([[], [], [person]], coat: [40, 38, 34]) == 2
+}
+
+test "no shot is odd where someone took a step between two shots" {
+  coat = each([2, 2, 36], [40, 38, 34])
+  expect odd_one([[], [person], [Thing { ..person, left: 8 }]], coat) is none
+}
+
+test "someone who stood still for most of the shots counts as the room" {
+  expect odd_one([[], [person], [person]]) == 0
+  expect odd_one([[], [], [person], [person]]) is none
+}
+
+test "no shot is odd if the third is too burnt out to side with either" {
+  bird = Thing { surface: :coat, left: 48, top: 16, width: 16, height: 4 }
+  expect odd_one([[bird], [], []], coat: [70, 144, 204]) is none
+}
+
+test "a few stray patches don't count as differing, but four together do" {
+  expect odd_one([[], [speck(8, 4, 12)], [person]]) == 2
+  expect odd_one([[speck(8, 4, 8)], [speck(28, 8, 4)], [person]]) == 2
+  expect odd_one([[], [speck(8, 8, 8)], [person]]) is none
+}
+
+test "a speck has an odd shot, unless there's another beside it" {
+  expect odd_one([[], [], [speck(8, 4, 4)]]) == 2
+  expect odd_one([[speck(16, 4, 8)], [], [speck(8, 4, 4)]]) is none
+}
+
+fn grainy(shot: Picture, edit rng: random.Rng) -> Picture {
+  picture_of(shot.width, shot.height, (x, y) => {
+    var color = [0; 3]
+    for channel, edit level in color {
+      level = (Int(shot.channel(y, channel)[x]) + rng.below(9) - 4).clamp(0, 255)
+    }
+
+    color
+  })
+}
+
+test "whatever the colors and the grain, a lone passer-by's shot is the odd one" (seed: Int) {
+  var rng = random.new(seed)
+  percents = if rng.below(2) == 0 { three_shots } else { four_shots }
+  (paints, walk, visited) = (any_paints(edit rng), any_walk(edit rng, 1), rng.below(percents.size))
+
+  // No pixel outside the place has the stool's levels.
+  stool = Thing { ..walk[0], surface: :stool, height: 12 }
+  shots = List.filled_by(percents.size, shot => {
+    things: List<Thing> = if shot == visited { walk + [stool] } else { [stool] }
+    grainy(shoot_painted(paints, percents[shot], things), edit rng)
+  })
+
+  for odd in odd_shots_in(shots) { expect odd == visited }
+}
