@@ -111,7 +111,9 @@ pub fn any_walk(edit rng: random.Rng, shots: Int) -> List<Thing> {
     // Half the time they're at the bottom, where a short person is clear of the window.
     lowest = room_height - height
     (left, top) = (rng.below(room_width - width + 1), min(rng.below(2 * lowest), lowest))
-    if walk.all(earlier => (earlier.left - left).abs() >= 8 or (earlier.top - top).abs() >= height) {
+    if walk.all(
+      earlier => (earlier.left - left).abs() >= 8 or (earlier.top - top).abs() >= height
+    ) {
       walk.push(Thing { surface: :coat, left, top, width, height })
     }
   }

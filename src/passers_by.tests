@@ -95,13 +95,13 @@ test "one pixel more than 1 in 50 burns a place out" {
     """
 }
 
-// Nothing in the room is purple.
+// Nothing in the room is this purple, not even a cloud that the blend tints beside the coat.
 fn purple_pixels(shown: Picture) -> List<(Int, Int)> {
   var pixels = List<(Int, Int)>()
   for y in 0..shown.height {
     (red, green, blue) = (shown.channel(y, 0), shown.channel(y, 1), shown.channel(y, 2))
     for x in 0..shown.width {
-      if min(red[x], blue[x]) > Int(green[x]) + 40 { pixels.push((x, y)) }
+      if 2 * Int(min(red[x], blue[x])) > 3 * Int(green[x]) { pixels.push((x, y)) }
     }
   }
 
