@@ -50,12 +50,12 @@ test "a visitor that's left out leaves no trace, however it looked" {
   expect pictures[0] == pictures[1]
 }
 
-test "something that crosses the room appears just once" {
+test "something that crosses the wall is left out everywhere" {
   visitors = List.filled_by(3, shot => Visitor { shot, left: 4 + 32 * shot, top: 52, light: 0.01 })
   fused = fuse(bracket.of(shots_with(visitors)))
   expect fused.motion.objects.size == 3
   expect visitors.map(visitor => fused.picture.channel(56, 1)[visitor.left + 4] < 70)
-    == [false, false, true]
+    == [false, false, false]
 }
 
 test "where nothing moved, the blend has the weights that the map shows" (

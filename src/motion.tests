@@ -1,14 +1,11 @@
 import random
 import ./drawn_room { any_paints, any_percents, any_walk, shoot_painted }
 import ./fixtures { Visitor, room_height, room_width, shots_with }
+import ./picture { Picture }
 
 fn motion_of(visitors: [Visitor]) -> Motion {
   room = bracket.of(shots_with(visitors))
   detect(room, response.learn_all(room.shots))
-}
-
-fn sources_for(merits: [[Int; 3]]) -> List<Size> {
-  choose_sources(merits.map(by_shot => Merits { area: 1, by_shot: by_shot.list() }))
 }
 
 test "an object has one source, in a box with a margin" {
@@ -25,21 +22,6 @@ test "an object has one source, in a box with a margin" {
 test "a thing in front of the window isn't taken from a shot that burns out the view" {
   motion = motion_of([Visitor { shot: 2, left: 68, top: 16, light: 0.2 }])
   expect motion.objects.map(object => object.shot) == [0]
-}
-
-test "regions share a shot that's nearly the best for each" {
-  expect sources_for([[50, 240, 220], [50, 200, 240], [50, 230, 200]]) == [1, 1, 1]
-}
-
-test "a region doesn't share a shot that shows it badly" {
-  expect sources_for([[240, -99, -255], [50, 130, 240], [240, 0, -255]]) == [0, 2, 0]
-}
-
-test "every region gets a shot that shows it well" (merits: List<[i16; 3]>) {
-  sources = sources_for(merits.map(([a, b, c]) => [Int(a), Int(b), Int(c)]))
-  for position, by_shot in merits {
-    expect by_shot.all(other => by_shot[sources[position]] >= Int(other) - merit_slack)
-  }
 }
 
 // Whether over 1 in 50 of the pixels of the object at this position have a color at 250 or above.

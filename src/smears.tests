@@ -107,16 +107,17 @@ test "people whose margins take in the whole room leave no smear" {
 }
 
 // Expects someone who is only in the bright shot to look as if they had stood there for all three.
+// They're kept because the medium shot has something else in their place, so no two shots agree.
 fn expect_kept_as_if_still(face_paint: [Int; 3]) {
   var paints = usual_paints()
   paints[Int(Surface.face)] = face_paint
   paints[Int(Surface.coat)] = [30, 30, 30]
   face = Thing { surface: :face, left: 4, top: 44, width: 4, height: 4 }
-  person = Thing { surface: :coat, left: 0, top: 40, width: 12, height: 24 }
+  person = Thing { surface: :coat, left: 0, top: 32, width: 12, height: 32 }
 
   standing = [100, 210, 430].map(percent => shoot_painted(paints, percent, [face, person]))
-  empty = [100, 210].map(percent => shoot_painted(paints, percent, []))
-  busy = fuse(bracket.of(empty + [standing[2]]))
+  medium = shoot_painted(paints, 210, [Thing { ..person, surface: :stool }])
+  busy = fuse(bracket.of([shoot_painted(paints, 100, []), medium, standing[2]]))
   expect busy.motion.objects.map(object => object.shot) == [2]
   expect largest_difference(busy.picture, fuse(bracket.of(standing)).picture) <= 4
 }

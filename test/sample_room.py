@@ -58,11 +58,12 @@ def check_room(scale):
     assert min(wall) > 90, wall
     assert sofa[2] > 80 and sofa[2] > sofa[0] + 30, sofa
 
-    # The ball is found in all three places, and is only left where the bright shot has it.
-    for number, (x, y, _) in enumerate(room.BALL):
-        assert sources_at(x, y) == ["bright.ppm"], objects
-        assert weights(x, y) == (255, 0, 0)
-        assert (out(x, y)[1] > out(x, y)[0]) == (number == 2), out(x, y)
+    # The ball is found in all three places, and each comes from the brightest shot without it.
+    bright, medium = ("bright.ppm", (255, 0, 0)), ("medium.ppm", (0, 255, 0))
+    for (x, y, _), (source, color) in zip(room.BALL, [bright, bright, medium]):
+        assert sources_at(x, y) == [source], objects
+        assert weights(x, y) == color
+        assert out(x, y)[1] < out(x, y)[0], out(x, y)
 
     # The balloon is only left where the dark shot has it.
     for number, (x, y, _) in enumerate(room.BALLOON):

@@ -1,0 +1,127 @@
+// The rule for which shot a place is taken from, when something moved there.
+import parallel
+import ./changes { Cell, Grid }
+import ./picture { Picture }
+import ./response { burnt_out }
+
+// A shot burns a place out if more than one in this many of its pixels have a burnt-out color.
+const burnt_part = 50
+
+const darkest = 0
+
+// `odd_shot` differs there while the rest agree. `is_burnt_in` has a flag for each shot.
+pub data Place { odd_shot: Size?, is_burnt_in: List<Bool> }
+
+pub fn Place.new(shots: [Picture], grid: Grid, cells: [Cell], odd_shot: Size?) -> Place {
+  area = cells.sum(cell => grid.area(cell))
+  is_burnt_in = parallel.map(shots, shot => {
+    cells.sum(cell => burnt_pixels(shot, grid, cell)) * burnt_part > area
+  })
+
+  Place { odd_shot, is_burnt_in }
+}
+
+fn burnt_pixels(shot: Picture, grid: Grid, cell: Cell) -> Int {
+  (across, down) = (grid.across(cell.column), grid.down(cell.row))
+  var count = 0
+  for y in down.start..down.end {
+    (red, green, blue) = (shot.channel(y, 0), shot.channel(y, 1), shot.channel(y, 2))
+    for x in across.start..across.end {
+      count += Int(max(red[x], max(green[x], blue[x])) >= burnt_out)
+    }
+  }
+
+  count
+}
+
+// Returns the shot for each place, out of this many from dark to bright.
+pub fn choose(places: [Place], shots: Size) -> List<Size> {
+  require shots >= 1, every place in places { place.is_burnt_in.size == shots }
+  claim result.size == places.size
+
+  // No place is taken from a shot that burns it out, unless that's the darkest.
+  claim every at, place in places {
+    result[at] < shots and (result[at] == darkest or not place.is_burnt_in[result[at]])
+  }
+
+  // All the places that may show a passer-by show the same moment, so nobody is seen twice.
+  claim every a in 0..places.size {
+    every b in 0..places.size {
+      if may_show_passer_by(places[a], result[a]) and may_show_passer_by(places[b], result[b]) {
+        result[a] == result[b]
+      }
+    }
+  }
+
+  // A passer-by is left out wherever one of the rest doesn't burn the place out, and the brightest
+  // of those is taken.
+  claim every at, place in places {
+    every shot in 0..shots {
+      if shows_room(place, shot) { shows_room(place, result[at]) and result[at] >= shot }
+    }
+  }
+
+  // All other places share one shot, which is the brightest that burns out none of them.
+  claim every a in 0..places.size {
+    every b in 0..places.size {
+      if must_share(places[a]) and must_share(places[b]) { result[a] == result[b] }
+    }
+  }
+
+  claim every shot in 0..shots {
+    if not burns_shared_place(places, shot) {
+      every at, place in places {
+        if must_share(place) { result[at] >= shot }
+      }
+    }
+  }
+
+  common = shared_shot(places, shots)
+  places.map(place => place.own_shot() else common)
+}
+
+// Only the shots that agree are known to show the room itself.
+spec fn may_show_passer_by(place: Place, shot: Int) -> Bool {
+  place.odd_shot is none or place.odd_shot == shot
+}
+
+spec fn shows_room(place: Place, shot: Int) -> Bool {
+  not may_show_passer_by(place, shot) and place.is_burnt_in.get(shot) == false
+}
+
+spec fn must_share(place: Place) -> Bool {
+  every shot in 0..place.is_burnt_in.size { not shows_room(place, shot) }
+}
+
+spec fn burns_shared_place(places: [Place], shot: Int) -> Bool {
+  any place in places { must_share(place) and place.is_burnt_in.get(shot) == true }
+}
+
+// Returns the brightest of the shots that agree, among those that don't burn the place out.
+fn Place.own_shot(self) -> Size? {
+  claim (result is none) == must_share(self)
+  claim if result is some(own) {
+    shows_room(self, own)
+      and every shot in own + 1..@is_burnt_in.size { not shows_room(self, shot) }
+  }
+
+  odd = try @odd_shot
+  for shot in reverse 0..@is_burnt_in.size {
+    if shot != odd and not @is_burnt_in[shot] { return shot }
+  }
+
+  none
+}
+
+// Returns the shot for all the places that have none of their own.
+fn shared_shot(places: [Place], shots: Size) -> Size {
+  claim every shot in result + 1..shots { burns_shared_place(places, shot) }
+
+  for shot in reverse 0..shots {
+    invariant every brighter in shot..shots { burns_shared_place(places, brighter) }
+
+    if not places.any(place => place.own_shot() is none and place.is_burnt_in[shot]) { return shot }
+  }
+
+  darkest
+}

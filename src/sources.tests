@@ -1,0 +1,37 @@
+import ./fixtures { picture_of }
+
+// This is burnt out in each of three shots from `burnt_from` on.
+fn place(odd_shot: Size?, burnt_from: Int) -> Place {
+  Place { odd_shot, is_burnt_in: List.filled_by(3, shot => shot >= burnt_from) }
+}
+
+test "a place with an odd shot takes the brightest of the rest that doesn't burn it out" {
+  expect choose([place(0, 3), place(2, 3), place(0, 2), place(1, 2)], 3) == [2, 1, 1, 0]
+}
+
+test "other places share the brightest shot that burns out none of them, or else the darkest" {
+  expect choose([place(none, 3), place(2, 1)], 3) == [2, 0]
+  expect choose([place(none, 3), place(none, 2)], 3) == [1, 1]
+  expect choose([place(none, 3), place(none, 0)], 3) == [0, 0]
+}
+
+test "a place that all of the rest burn out shares too" {
+  expect choose([place(none, 3), place(0, 1), place(1, 3)], 3) == [0, 0, 2]
+}
+
+test "a shot burns a place out by any color at 250, in over 1 in 50 of the place's own pixels" {
+  // The place is an L of 112 pixels, and the rest of its box is white.
+  cells = [(0, 0), (0, 1), (0, 2), (0, 3), (1, 3), (2, 3), (3, 3)].map(((column, row)) => Cell {
+    column,
+    row,
+  })
+
+  channel = each(0..3)
+  shots = [(2, 255), (3, 249), (3, 250)].map(((pixels, level)) => picture_of(16, 16, (x, y) => {
+    var color = [if x >= 4 and y < 12 { 255 } else { 0 }; 3]
+    if x == 0 and y < pixels { color[channel] = level }
+    color
+  }))
+
+  expect Place(shots, changes.grid_for(16, 16), cells, none).is_burnt_in == [false, false, true]
+}
