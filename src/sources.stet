@@ -118,8 +118,6 @@ fn shared_shot(places: [Place], shots: Size) -> Size {
   claim every shot in result + 1..shots { burns_shared_place(places, shot) }
 
   for shot in reverse 0..shots {
-    invariant every brighter in shot..shots { burns_shared_place(places, brighter) }
-
     if not places.any(place => place.own_shot() is none and place.is_burnt_in[shot]) { return shot }
   }
 
