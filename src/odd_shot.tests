@@ -1,7 +1,7 @@
 import random
 import ./bracket
 import ./drawn_room { Surface, Thing, any_paints, any_walk, shoot_painted, usual_paints }
-import ./fixtures { picture_of }
+import ./fixtures { SmallSide, gray_picture, picture_of }
 
 const three_shots: List<Int> = [100, 210, 430]
 const four_shots: List<Int> = [100, 160, 270, 430]
@@ -65,6 +65,14 @@ test "a few stray patches don't count as differing, but four together do" {
 test "a speck has an odd shot, unless there's another beside it" {
   expect odd_one([[], [], [speck(8, 4, 4)]]) == 2
   expect odd_one([[speck(16, 4, 8)], [], [speck(8, 4, 4)]]) is none
+}
+
+test "a place may reach the edge of a picture of any size" (across: SmallSide, down: SmallSide) {
+  shots = [1, 2, 4].map(gain => gray_picture(160 + across, 160 + down, (x, y) => {
+    if gain == 2 and x >= 160 and y >= 160 { 200 } else { 40 * gain }
+  }))
+
+  expect odd_shots_in(shots) == [1]
 }
 
 fn grainy(shot: Picture, edit rng: random.Rng) -> Picture {
