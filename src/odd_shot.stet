@@ -95,14 +95,12 @@ fn Judge.differs_without(self, shots: [Picture], grid: Grid, cell: Cell) -> List
   counts.map(count => changes.changes_cell(count, patches.size))
 }
 
-// A dark shot has so little contrast that it often fits both of two shots that differ. So the usual
-// tolerance only applies if no shots match closely.
+// A dark shot has so little contrast that it often fits both of two shots that differ. So the close
+// comparison decides, whenever it singles out one shot.
 fn Judge.comparison_for(self, by_shot: [Patch]) -> read Comparison {
-  for shot in 0..by_shot.size {
-    if @close.allows(by_shot, shot) { return @close }
-  }
-
-  @usual
+  var suspects = 0
+  for shot in 0..by_shot.size { suspects += Int(@close.allows(by_shot, shot)) }
+  if suspects == 1 { @close } else { @usual }
 }
 
 fn are_strays(cells: Set<Cell>, grid: Grid) -> Bool {

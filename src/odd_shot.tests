@@ -86,7 +86,7 @@ fn grainy(shot: Picture, edit rng: random.Rng) -> Picture {
   })
 }
 
-test "whatever the colors and the grain, a lone passer-by's shot is the odd one" (seed: Int) {
+fn expect_lone_passer_by_found(seed: Int) {
   var rng = random.new(seed)
   percents = if rng.below(2) == 0 { three_shots } else { four_shots }
   (paints, walk, visited) = (any_paints(edit rng), any_walk(edit rng, 1), rng.below(percents.size))
@@ -99,4 +99,13 @@ test "whatever the colors and the grain, a lone passer-by's shot is the odd one"
   })
 
   for odd in odd_shots_in(shots) { expect odd == visited }
+}
+
+test "whatever the colors and the grain, a lone passer-by's shot is the odd one" (seed: Int) {
+  expect_lone_passer_by_found(seed)
+}
+
+test "a view that's wholly inside a place needn't match closely" {
+  // Here the coat bends the first curves, so that all of the clouds seem to have changed.
+  expect_lone_passer_by_found(4_128_769)
 }
