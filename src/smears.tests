@@ -126,7 +126,7 @@ test "a burnt-out patch on someone who is kept doesn't take the colors of the vi
   expect_kept_as_if_still([60, 40, 30])
 }
 
-test "whatever the colors, what was behind someone comes out as in the empty room" (seed: Int) {
+fn expect_hidden_stool_restored(seed: Int) {
   var rng = random.new(seed)
   (paints, percents) = (any_paints(edit rng), any_percents(edit rng))
   (person, visited) = (any_person(edit rng), rng.below(percents.size))
@@ -148,6 +148,14 @@ test "whatever the colors, what was behind someone comes out as in the empty roo
   if clear_source(shots, busy.motion, person) is some(source) and source != visited {
     expect largest_difference(busy.picture, fuse(bracket.of(empty)).picture) <= 10
   }
+}
+
+test "whatever the colors, what was behind someone comes out as in the empty room" (seed: Int) {
+  expect_hidden_stool_restored(seed)
+}
+
+test "a stool isn't tinted by a coat of nearly its color" {
+  expect_hidden_stool_restored(-112_639_394_417_559)
 }
 
 test "whatever their color, someone who is kept looks as if they had stood still" (seed: Int) {
