@@ -1,7 +1,8 @@
 // Brightens or darkens one shot's levels to what another shot would have shown.
+import parallel
 import ./motion { Motion }
 import ./picture { Channel, Picture }
-import ./response { Response }
+import ./response { Response, burnt_out, usual_tolerance }
 
 // `tables[target][channel][source]` has an entry for each level.
 pub type Reexposure { tables: List<List<List<List<u8>>>> }
@@ -35,26 +36,56 @@ pub fn from_still_room(
 ) -> Reexposure {
   outside = response.relearn_all(shots, responses, (x, y) => motion.source_at(x, y) is none)
   guess = of(outside)
+  leeways = parallel.map(shots, shot => leeways_for(shot, motion))
   of(response.relearn_all(shots, outside, (x, y) => {
     source = motion.source_at(x, y) else return true
-    guess.fits(shots, source, x, y)
+    guess.fits(shots, leeways, source, x, y)
   }))
 }
 
 // Whether every shot shows a pixel much as the re-exposed source does.
-fn Reexposure.fits(self, shots: [Picture], source: Int, x: Int, y: Int) -> Bool {
+fn Reexposure.fits(
+  self,
+  shots: [Picture],
+  leeways: [Leeways],
+  source: Int,
+  x: Int,
+  y: Int,
+) -> Bool {
   for target, shot in shots {
     for channel in 0..3 {
       expected = Int(@translate(source, target, channel, shots[source].channel(y, channel)[x]))
-      if (expected - shot.channel(y, channel)[x]).abs() > leeway(expected) { return false }
+      leeway = leeways[target][channel][expected]
+      if (expected - shot.channel(y, channel)[x]).abs() > leeway { return false }
     }
   }
 
   true
 }
 
-// This allows for noise, and for a camera whose levels aren't quite in proportion.
-fn leeway(level: Int) -> Int { 4 + level / 8 }
+// How far off a guess may be, for each color and level of a shot.
+type Leeways = List<List<Int>>
+
+// This allows for noise, and for a camera whose levels aren't quite in proportion. That matters
+// less near a level that the still room has, where more leeway would only let in a coat.
+fn leeways_for(shot: Picture, motion: Motion) -> Leeways {
+  var is_seen = [[false; 256]; 3]
+  for y in 0..shot.height by max(shot.height / 500, 1) {
+    for x in 0..shot.width {
+      if motion.source_at(x, y) is not none { continue }
+      for channel in 0..3 { is_seen[channel][shot.channel(y, channel)[x]] = true }
+    }
+  }
+
+  is_seen.map(seen => List.filled_by(256, level => {
+    var distance = level
+    for known in 0..burnt_out {
+      if seen[known] { distance = min(distance, (level - known).abs()) }
+    }
+
+    usual_tolerance + distance / 8
+  }))
+}
 
 // Returns a table for each shot, of what its levels would be in the target. It goes by way of the
 // shots between them.
