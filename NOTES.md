@@ -1,9 +1,8 @@
 # Notes
 
 ## Open questions about the spec
-- "Where nothing moved, the picture stays exactly as it is" is taken to mean shots with no moving object. The coarse layers reach across the picture, so an object also shifts the still parts a little, toward what the empty room gives.
-- What should stand where the chosen shot is burnt out? Here white is darkened like the level just below it. That suits a face or a white wall, but makes a strip of window gray. Guessing the view's colors there would put them on faces too.
-- "The map stays as it is" is taken to mean byte for byte. If the pixels just outside each outline could change, the objects would only need painting over once.
+- How many are "a few stray patches"? Here they're groups of up to three cells, which come to less than a quarter of what changed in the one shot that differs. Any more might be a second, small passer-by. A speck that's a place by itself does count as differing, and so is left out.
+- Should a place take in the undetected gaps in someone's outline? In test/back, a piece of red coat stays on the red painting, and slivers of trousers on the sofa. That falls short of rule 7, but mending it would change which places are found.
 
 ## Rules that must always hold
 1. The blending weights add up to the same total at every pixel, in every layer.
@@ -13,6 +12,8 @@
 5. My shots are never overwritten, and a failed run leaves no half-written picture.
 6. A mismatched shot, or one whose damage can be told from its format, is refused with a message. No shot crashes the command.
 7. Someone who is left out leaves no smear, wherever the chosen shot shows what was behind them.
+8. A detected passer-by who is somewhere else in each shot appears once at most.
+9. No place is taken from a shot that burns it out, unless that's the darkest shot.
 
 ## Other rules
 - Shots are ordered by their average brightness, and equal ones stay as given.
@@ -20,9 +21,10 @@
 - Shots are brought to 8 bits a color. Transparency, color profiles and other metadata are ignored, and aren't copied to the outputs.
 - A JPEG is turned upright as its Exif notes say, before sizes are compared.
 - Motion is judged in patches of 4 by 4 pixels, which are grouped in cells of at least 1/256 of the short side. Something that changes less than a third of a cell, or that looks like what's behind it, isn't detected.
-- Each place where something was is listed as its own moving object, unless the places touch. They share one shot wherever it shows them well, so that the thing doesn't appear twice.
-- A whole object, with its margin, comes from a shot that shows that place well, even if that keeps a person.
+- Each place where something was is listed as its own moving object, unless the places touch.
 - A place that's taken from one shot matches the room around it in color, brightness and contrast. It may have more grain.
+- In such a place, white that's burnt out is darkened like the level just below it.
+- The coarse layers reach across the picture, so a moving object shifts the still parts a little too.
 - The brightest and the darkest 0.2% of the blend may be cut off at white and black.
 - An existing output is replaced. The map is saved first, so a failed run may leave a new map beside an old picture.
 - The picture and the map can't be the same file.
