@@ -7,7 +7,8 @@ import io
 import parallel
 import system
 import ./bracket { Bracket }
-import ./formats/any_format { OutputFormat }
+import ./formats/any_format
+import ./formats/writing { Format }
 import ./fusion
 import ./picture { Picture }
 import ./source_map
@@ -49,8 +50,8 @@ fn run(options: Options) {
   names = room.given_as.map(position => options.shots[position].text())
   fused = fusion.fuse(room)
   (picture_file, map_file) = parallel.both_complete(
-    () => any_format.encode(fused.picture, out_format),
-    () => any_format.encode(source_map.draw(fused.weights, fused.motion), map_format),
+    () => writing.encode(fused.picture, out_format),
+    () => writing.encode(source_map.draw(fused.weights, fused.motion), map_format),
   )
 
   // The picture comes last, so that a new picture always has its map.
@@ -60,7 +61,7 @@ fn run(options: Options) {
 }
 
 // Refuses an output that would replace a shot, and returns the format that its name asks for.
-fn check_output(path: Path, name: Str, shots: [cli.File]) -> OutputFormat {
+fn check_output(path: Path, name: Str, shots: [cli.File]) -> Format {
   for shot in shots {
     is_same = io.is_same_file(path, shot.path()) catch e {
       fail failure(:bad_request, "{e.unquoted()}")
@@ -71,7 +72,7 @@ fn check_output(path: Path, name: Str, shots: [cli.File]) -> OutputFormat {
     }
   }
 
-  any_format.output_format(name)
+  writing.format_for(name)
     else fail failure(:bad_request, "{name}: an output has to end in .png or .ppm")
 }
 

@@ -3,16 +3,18 @@ import server/scenarios {
   CommandResult, check_all_or_nothing, read_file_bytes, run_command, write_file,
 }
 import ./fixtures { gray_picture, picture_of }
-import ./formats/png
-import ./formats/ppm
+import ./formats/writing
+
+fn as_png(shot: Picture) -> List<u8> { writing.encode(shot, :png) }
+fn as_ppm(shot: Picture) -> List<u8> { writing.encode(shot, :ppm) }
 
 fn flat(level: Int) -> Picture { gray_picture(4, 3, (_, _) => level) }
 
 // Runs a test's commands on a machine that has two shots, which are equally far from middle gray.
 fn with_shots(scene: fn()) {
   scenarios.run(main, autostart: false, () => {
-    write_file("dark.ppm", ppm.encode(flat(55)))
-    write_file("bright.ppm", ppm.encode(flat(200)))
+    write_file("dark.ppm", as_ppm(flat(55)))
+    write_file("bright.ppm", as_ppm(flat(200)))
     scene()
   })
 }
@@ -25,17 +27,17 @@ test "it writes the blend and its map, and prints the map's key" with scenarios 
   with_shots(() => {
     expect run_command("bright.ppm dark.ppm -o out.ppm -m map.ppm")
       == CommandResult { stdout: "#0000ff  50.0% dark.ppm\n#ff0000  50.0% bright.ppm\n" }
-    expect read_file_bytes("map.ppm") == ppm.encode(picture_of(4, 3, (_, _) => [128, 0, 128]))
-    expect read_file_bytes("out.ppm") == ppm.encode(flat(128))
+    expect read_file_bytes("map.ppm") == as_ppm(picture_of(4, 3, (_, _) => [128, 0, 128]))
+    expect read_file_bytes("out.ppm") == as_ppm(flat(128))
   })
 }
 
 test "a shot's format goes by its contents, and an output's by its name" with scenarios {
   with_shots(() => {
-    write_file("bright", png.encode(flat(200)))
+    write_file("bright", as_png(flat(200)))
     expect run_command("dark.ppm bright -o out.png -m map.ppm")
       == CommandResult { stdout: "#0000ff  50.0% dark.ppm\n#ff0000  50.0% bright\n" }
-    expect read_file_bytes("out.png") == png.encode(flat(128))
+    expect read_file_bytes("out.png") == as_png(flat(128))
     expect run_command("dark.ppm bright -o out.gif -m map.ppm")
       == refusal(2, "out.gif: an output has to end in .png or .ppm")
   })
@@ -44,7 +46,7 @@ test "a shot's format goes by its contents, and an output's by its name" with sc
 test "a shot that can't be used is named, and nothing is written" with scenarios {
   with_shots(() => {
     write_file("notes.txt", "three bedrooms")
-    write_file("tall.ppm", ppm.encode(gray_picture(3, 4, (_, _) => 9)))
+    write_file("tall.ppm", as_ppm(gray_picture(3, 4, (_, _) => 9)))
     expect run_command("dark.ppm gone.ppm -o out.ppm -m map.ppm")
       == refusal(2, "gone.ppm: no such file or folder")
     expect run_command("dark.ppm notes.txt -o out.ppm -m map.ppm")
@@ -68,7 +70,7 @@ test "a shot is never overwritten" with scenarios {
       == refusal(2, "bright.ppm: a shot can't be an output too")
     expect run_command("dark.ppm bright.ppm -o out.ppm -m bright.ppm")
       == refusal(2, "bright.ppm: a shot can't be an output too")
-    expect read_file_bytes("bright.ppm") == ppm.encode(flat(200))
+    expect read_file_bytes("bright.ppm") == as_ppm(flat(200))
   })
 }
 

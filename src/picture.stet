@@ -37,24 +37,6 @@ simd fn to_gray(red: [u8], green: [u8], blue: [u8]) -> List<u8> {
   gray
 }
 
-// Returns a row as files have it, with each pixel's red, green and blue together.
-pub fn Picture.interleaved(self, y: Int) -> List<u8> {
-  interleave(@channel(y, 0), @channel(y, 1), @channel(y, 2))
-}
-
-simd fn interleave(red: [u8], green: [u8], blue: [u8]) -> List<u8> {
-  require green.size == red.size, blue.size == red.size
-
-  var pixels = List.filled(3 * red.size, u8(0))
-  for x in 0..red.size {
-    pixels[3 * x] = red[x]
-    pixels[3 * x + 1] = green[x]
-    pixels[3 * x + 2] = blue[x]
-  }
-
-  pixels
-}
-
 // Makes a picture's row from an interleaved one.
 pub simd fn separate_colors(pixels: [u8]) -> List<u8> {
   width = pixels.size / 3

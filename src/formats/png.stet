@@ -2,9 +2,9 @@
 import crc
 import cursor
 import gzip
-import parallel
 import /src/picture { Picture }
 import /src/plane { Side }
+import ./deflate
 import ./png_filters
 import ./reading { Problem }
 
@@ -180,17 +180,28 @@ inline fn sample_at(packed: [u8], index: Int, depth: Int) -> Int {
   }
 }
 
-pub fn encode(source: Picture) -> List<u8> {
-  rows = parallel.filled_by(source.height, y => {
-    above = if y == 0 { List.filled(3 * source.width, u8(0)) } else { source.interleaved(y - 1) }
-    png_filters.apply(source.interleaved(y), above, 3)
-  })
-
+// Returns what comes before a picture's rows.
+pub fn opening(width: Side, height: Side) -> List<u8> {
   var file = signature.list()
-  size = concat([u32(source.width).be_bytes(), u32(source.height).be_bytes()])
+  size = concat([u32(width).be_bytes(), u32(height).be_bytes()])
   put_chunk(edit file, "IHDR", concat([size, [8, Color.rgb.code, 0, 0, 0]]))
-  compressed = gzip.compress(rows.flatten(), :zlib, :fast)
-  for piece in compressed.chunks(1 << 20) { put_chunk(edit file, "IDAT", piece) }
+  put_chunk(edit file, "IDAT", deflate.opening)
+  file
+}
+
+// Returns a chunk that has these filtered rows.
+pub fn pixel_chunk(filtered: [u8], edit scratch: List<u8>) -> List<u8> {
+  var chunk = concat([[0; 4], "IDAT"])
+  deflate.add_part(edit chunk, filtered, edit scratch)
+  chunk.store_be32(0, u32(chunk.size - 8))
+  chunk.put_be32(crc.crc32(0, chunk[4..]))
+  chunk
+}
+
+// Returns what comes after the rows, given their checksum.
+pub fn closing(checksum: deflate.Checksum) -> List<u8> {
+  var file = List<u8>()
+  put_chunk(edit file, "IDAT", deflate.closing(checksum))
   put_chunk(edit file, "IEND", [])
   file
 }

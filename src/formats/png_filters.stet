@@ -1,22 +1,52 @@
 // PNG stores each byte of a row as its difference from a guess, which a filter makes from the
 // bytes to its left and above it.
+import cpu/simd512
 import ./reading { Problem }
 
+const left_filter = 1
+const average_filter = 3
 const paeth_filter = 4
 
-// Returns a row as it's stored, with the filter's number first. Paeth suits photographs, and
-// choosing a filter for each row gains little on them. `step` is the size of a pixel.
-pub simd fn apply(row: [u8], above: [u8], step: Size) -> List<u8> {
-  require above.size == row.size, step <= row.size
+// The size of a pixel in the rows that are written.
+const pixel = 3
 
-  var stored = List.filled(1 + row.size, u8(paeth_filter))
-  for i in 0..step { stored[1 + i] = row[i] -% above[i] }
-  for i in step..row.size {
-    stored[1 + i] = row[i] -% paeth(row[i - step], above[i], above[i - step])
-  }
+// Writes a row as it's stored, with the filter's number first, going by that row alone.
+pub fn apply_alone(row: [u8], edit stored: [u8]) {
+  require stored.size == 1 + row.size, pixel <= row.size
 
-  stored
+  stored[0] = left_filter
+  for i in 0..pixel { stored[1 + i] = row[i] }
+  for i in pixel..row.size { stored[1 + i] = row[i] -% row[i - pixel] }
 }
+
+// The same, given the row above. An average suits grain, and Paeth's guess suits a drawing.
+pub simd fn apply(row: [u8], above: [u8], edit stored: [u8]) {
+  require above.size == row.size, stored.size == 1 + row.size, pixel <= row.size
+
+  simd512.enable()
+  if is_grainy(row, above) {
+    stored[0] = average_filter
+    for i in 0..pixel { stored[1 + i] = row[i] -% above[i] / 2 }
+    for i in pixel..row.size { stored[1 + i] = row[i] -% average(row[i - pixel], above[i]) }
+  } else {
+    stored[0] = paeth_filter
+    for i in 0..pixel { stored[1 + i] = row[i] -% above[i] }
+    for i in pixel..row.size {
+      stored[1 + i] = row[i] -% paeth(row[i - pixel], above[i], above[i - pixel])
+    }
+  }
+}
+
+// Whether most of a sample of a row's bytes differ from those above them.
+fn is_grainy(row: [u8], above: [u8]) -> Bool {
+  require above.size == row.size
+
+  var lead = 0
+  for i in 0..row.size by row.size / 32 + 1 { lead += 2 * Int(row[i] != above[i]) - 1 }
+  lead > 0
+}
+
+inline fn average(left: u8, above: u8) -> u8 { u8((u16(left) + u16(above)) >> 1) }
 
 // Restores a stored row in place, given the restored row above it.
 pub fn undo(filter: u8, edit row: [u8], above: [u8], step: Size) {
@@ -28,7 +58,7 @@ pub fn undo(filter: u8, edit row: [u8], above: [u8], step: Size) {
     2 => for i in 0..row.size { row[i] +%= above[i] }
     3 => {
       for i in 0..step { row[i] +%= above[i] / 2 }
-      for i in step..row.size { row[i] +%= u8((u16(row[i - step]) + u16(above[i])) / 2) }
+      for i in step..row.size { row[i] +%= average(row[i - step], above[i]) }
     }
     4 => {
       for i in 0..step { row[i] +%= above[i] }

@@ -52,8 +52,7 @@ fn decode_row(samples: [u8], width: Side, most: Int) -> List<u8> {
   }))
 }
 
-pub fn encode(source: Picture) -> List<u8> {
-  var file = copy "{signature}\n{source.width} {source.height}\n255\n".bytes
-  for y in 0..source.height { file.append(source.interleaved(y)) }
-  file
+// Returns what comes before a picture's rows.
+pub fn opening(width: Side, height: Side) -> List<u8> {
+  "{signature}\n{width} {height}\n255\n".into_bytes()
 }

@@ -1,4 +1,7 @@
 import /src/fixtures { SmallSide, picture_of, random_picture }
+import ./writing
+
+fn encode(source: Picture) -> List<u8> { writing.encode(source, :ppm) }
 
 test "what's written reads back the same" (width: SmallSide, height: SmallSide, seed: Int) {
   original = random_picture(width, height, seed)

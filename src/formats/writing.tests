@@ -1,0 +1,24 @@
+import /src/fixtures { SmallSide, gray_picture, random_picture }
+import ./any_format
+
+expect format_for("listing/Kitchen.PNG") == :png
+expect format_for("a.png.ppm") == :ppm
+expect format_for("png") is none
+
+test "bands of any height make a file that reads back the same" (
+  width: SmallSide,
+  height: SmallSide,
+  band_height: SmallSide,
+  format: Format,
+  seed: Int,
+) {
+  original = random_picture(width, height, seed)
+  expect any_format.decode(encode(original, format, band_height)) == original
+}
+
+test "a drawing of several pieces is small, and reads back the same" {
+  drawing = gray_picture(2000, 60, (x, y) => x / 500 + 9 * (y / 20))
+  file = encode(drawing, :png)
+  expect png.decode(file) == drawing
+  expect file.size < 8000
+}
