@@ -37,7 +37,7 @@ test "scattered hot pixels aren't a change" {
 const window_shots = embed "samples/"
 
 test "JPEG's ripples along a window frame aren't a change" {
-  expect regions_of(window_shots.map(((_, file)) => jpeg.decode(file))).is_empty()
+  expect regions_of(window_shots.map(((_, file)) => jpeg.decode(file).to_picture())).is_empty()
 }
 
 test "a shot that's a pixel out of line isn't a change" {

@@ -1,16 +1,15 @@
 // Reads JPEG as cameras write it: sequential, Huffman coded, with 8 bits of gray or color.
 import cursor
 import parallel
-import /src/picture { Picture }
 import /src/plane { Side }
+import /src/shot { Shot, group, strip_height }
+import ./cosines { Steps }
 import ./exif
 import ./jpeg_blocks { Huffman, block_size }
+import ./jpeg_scan { Coded, Part, Sampling, Scan }
 import ./reading { Problem }
 
 pub const signature: [u8; 2] = [0xff, 0xd8]
-
-type Sampling = Int where 1 <= it <= 4
-type Steps = [F32; block_size]
 
 // The picture is cut into tiles, each of which has `across` by `down` blocks of this component.
 data Component { id: u8, across: Sampling, down: Sampling, steps_id: u8 }
@@ -23,25 +22,24 @@ data Frame {
   most_down: Sampling,
 }
 
-// A component's rows of blocks.
-data Coefficients { steps: Steps, rows: List<List<i16>> }
-
 // What the segments have said so far. The Maps go by the ids that the file gives.
 type Decoder {
   frame: Frame? = none,
   steps: Map<u8, Steps> = Map(),
   codes: Map<u8, Huffman> = Map(),
-  scanned: Map<u8, Coefficients> = Map(),
+  scanned: Map<u8, List<Frozen<List<u8>>>> = Map(),
   restart_interval: Int = 0,
   is_rgb: Bool = false,
   orientation: exif.Orientation = :upright,
 }
 
-pub fn decode(file: [u8]) -> Picture {
+pub fn decode(file: [u8]) -> Shot {
   var decoder = Decoder {}
   var input = cursor.new(file.strip_prefix(signature) else fail Problem.unknown_format)
   decoder.read_segments(edit input) catch cursor.Error(_) { fail Problem.truncated }
-  exif.set_upright(decoder.to_picture(), decoder.orientation)
+  stored = decoder.to_shot()
+  if decoder.orientation is :upright { return stored }
+  Shot.of(exif.set_upright(stored.to_picture(), decoder.orientation))
 }
 
 fn Decoder.read_segments(edit self, edit input: cursor.Cursor) {
@@ -104,25 +102,22 @@ fn Decoder.read_codes(edit self, edit segment: cursor.Cursor) {
 
 fn Decoder.read_steps(edit self, edit segment: cursor.Cursor) {
   kind = segment.u8()
-  var steps = [F32(0); block_size]
-  for at in jpeg_blocks.zigzag {
-    steps[at] = F32(segment.be_uint(if kind < 16 { 1 } else { 2 }))
-  }
-
-  @steps[kind & 15] = steps
+  listed = List.filled_by(block_size, _ => u16(segment.be_uint(if kind < 16 { 1 } else { 2 })))
+  @steps[kind & 15] = cosines.steps_of(listed)
 }
 
 // Reads the coded data after a scan's header. It's cut at its restart markers, and loses the zero
 // that follows each 0xff.
-fn read_intervals(edit input: cursor.Cursor) -> List<List<u8>> {
-  var intervals = List<List<u8>>(), coded = List<u8>()
+fn read_intervals(edit input: cursor.Cursor) -> Coded {
+  var ends = List<Size>(), coded = List<u8>()
+  coded.reserve_exact(input.rest.size)
   loop {
     coded.extend(input.bytes(input.rest.find_or_end(0xff)))
     marker = input.rest.get(1) else fail Problem.truncated
     match marker {
       0 => coded.push(0xff)
       0xff => {}  // Any number of these may come before a marker.
-      0xd0..=0xd7 if marker - 0xd0 == intervals.size % 8 => intervals.push(replace(edit coded, []))
+      0xd0..=0xd7 if marker - 0xd0 == ends.size % 8 => ends.push(coded.size)
       0xd0..=0xd7 => fail Problem.damaged("a restart marker is out of order")
       else => break
     }
@@ -130,14 +125,11 @@ fn read_intervals(edit input: cursor.Cursor) -> List<List<u8>> {
     _ = input.bytes(if marker == 0xff { 1 } else { 2 })
   }
 
-  intervals.push(coded)
-  intervals
+  ends.push(coded.size)
+  Coded { bytes: coded, ends }
 }
 
-// One component's part in a scan. Each of the scan's tiles has `across` by `down` of its blocks.
-data Part { id: u8, across: Int, down: Int, dc: Huffman, ac: Huffman, steps: Steps }
-
-fn Decoder.read_scan(edit self, edit segment: cursor.Cursor, intervals: [List<u8>]) {
+fn Decoder.read_scan(edit self, edit segment: cursor.Cursor, take coded: Coded) {
   frame = @frame else fail Problem.damaged("its pixels come before its header")
   count = Int(segment.u8())
   if not 1 <= count <= frame.components.size { fail Problem.damaged("a scan is impossible") }
@@ -168,92 +160,44 @@ fn Decoder.read_scan(edit self, edit segment: cursor.Cursor, intervals: [List<u8
     parts.push(part)
   }
 
-  interval = if @restart_interval == 0 { columns * rows } else { @restart_interval }
-  for i, blocks in take read_tiles(parts, columns, rows, intervals, interval) {
-    @scanned[parts[i].id] = Coefficients { steps: parts[i].steps, rows: blocks }
-  }
+  var scan = Scan(parts, columns, rows, coded, @restart_interval)
+  while not scan.is_done() { scan.advance() }
+  for (id, strips) in take scan.finish() { @scanned[id] = strips }
 }
 
-// Returns each part's rows of blocks. They grow with the data, so a header alone can't use up
-// memory.
-fn read_tiles(
-  parts: [Part],
-  columns: Int,
-  rows: Int,
-  intervals: [List<u8>],
-  interval: Int,
-) -> List<List<List<i16>>> {
-  var blocks = List.filled(parts.size, List<List<i16>>())
-  var position = 0, previous = [i16(0); 3]
-  for tile in 0..columns * rows {
-    (row, column) = (tile / columns, tile % columns)
-    coded = intervals.get(tile / interval) else fail Problem.truncated
-    if tile % interval == 0 { (position, previous) = (0, [0; 3]) }
-    for i, part in parts {
-      for down in 0..part.down {
-        if column == 0 {
-          blocks[i].push(List.filled(columns * part.across * block_size, i16(0)))
-        }
-
-        for across in 0..part.across {
-          edit block =
-            blocks[i][row * part.down + down].chunk(column * part.across + across, block_size)
-          jpeg_blocks.read_block(
-            coded,
-            edit position,
-            part.dc,
-            part.ac,
-            edit previous[i],
-            edit block,
-          )
-        }
-      }
-    }
-  }
-
-  blocks
-}
-
-fn Decoder.to_picture(self) -> Picture {
+fn Decoder.to_shot(edit self) -> Shot {
   frame = @frame else fail Problem.truncated
-  strips = frame.components.map(component => {
-    scanned = @scanned.get(component.id) else fail Problem.truncated
-    parallel.map(scanned.rows, blocks => jpeg_blocks.to_samples(blocks, scanned.steps))
+  coloring = @coloring(frame)
+  components = frame.components.map(component => {
+    var strips = @scanned.swap_remove(component.id) else fail Problem.truncated
+    if component.across < frame.most_across and coloring is not :ycc_halved {
+      strips = parallel.map(strips, strip => Frozen.of(widened(strip.value, component, frame)))
+    }
+
+    shot.Component { down: component.down, most_down: frame.most_down, strips }
   })
 
-  is_rgb = @is_rgb or frame.components.map(component => component.id) == "RGB".bytes
-  picture.from_rows(frame.width, frame.height, y => {
-    rows = List.filled_by(strips.size, i => full_row(strips[i], frame.components[i], frame, y))
-    if rows.size == 1 { return rows[0].repeat(3) }
-    if is_rgb { rows.flatten() } else { to_rgb(rows[0], rows[1], rows[2]) }
-  })
+  Shot { width: frame.width, height: frame.height, coloring, components }
 }
 
-// Returns a component's sample for each pixel in a row. A strip has 8 rows of samples.
-fn full_row(strips: [List<u8>], component: Component, frame: Frame, y: Int) -> List<u8> {
-  row = y * component.down / frame.most_down
-  samples = strips[row / 8].chunk(row % 8, strips[row / 8].size / 8)
-  if component.across == frame.most_across { return copy samples[..frame.width] }
-  if 2 * component.across == frame.most_across {
-    return List.filled_by(frame.width, x => samples[x / 2])
+fn Decoder.coloring(self, frame: Frame) -> shot.Coloring {
+  [first, second, third] = frame.components[..] else return :gray
+  if @is_rgb or [first.id, second.id, third.id] == "RGB".bytes { return :rgb }
+  if first.across == 2 * second.across and second.across == third.across {
+    :ycc_halved
+  } else {
+    :ycc
   }
-
-  List.filled_by(frame.width, x => samples[x * component.across / frame.most_across])
 }
 
-// The factors are those of JFIF, times 65,536.
-simd fn to_rgb(luma: [u8], blueness: [u8], redness: [u8]) -> List<u8> {
-  require blueness.size == luma.size, redness.size == luma.size
-
-  width = luma.size
-  var row = List.filled(3 * width, u8(0))
-  for x in 0..width {
-    (gray, blue, red) =
-      ((i32(luma[x]) << 16) + 32_768, i32(blueness[x]) - 128, i32(redness[x]) - 128)
-    row[x] = u8(((gray + 91_881 * red) >> 16).clamp(0, 255))
-    row[width + x] = u8(((gray - 22_554 * blue - 46_802 * red) >> 16).clamp(0, 255))
-    row[2 * width + x] = u8(((gray + 116_130 * blue) >> 16).clamp(0, 255))
+// Returns a strip with a sample for each pixel in its rows.
+fn widened(strip: [u8], component: Component, frame: Frame) -> List<u8> {
+  var wide = List.filled(strip_height * (frame.width + group), u8(0))
+  for y in 0..strip_height {
+    samples = strip.chunk(y, strip.size / strip_height)
+    edit row = wide.chunk(y, frame.width + group)
+    for x in 0..frame.width { row[x] = samples[x * component.across / frame.most_across] }
   }
 
-  row
+  wide
 }

@@ -1,13 +1,23 @@
 import cursor/bits
 import /src/fixtures { SmallSide, picture_of }
+import /src/picture { Picture }
+import /src/plain/jpeg as plain
 import ./png
+
+fn pixels_of(file: [u8]) -> Picture { decode(file).to_picture() }
+
+// Expects the plain reader's pixels, or its reason for refusing the file.
+fn expect_as_plain(file: [u8]) {
+  ours = (pixels_of(file).rows) catch problem { [problem.message().into_bytes()] }
+  expect ours == ((plain.decode(file).rows) catch problem { [problem.message().into_bytes()] })
+}
 
 // Go's library wrote this JPEG, read it back, and wrote what it saw as the PNG.
 const balloon: [u8] = embed "samples/balloon.jpg"
 const balloon_as_go_sees_it: [u8] = embed "samples/balloon.png"
 
 test "a picture matches another decoder's, apart from rounding" {
-  (ours, theirs) = (decode(balloon), png.decode(balloon_as_go_sees_it))
+  (ours, theirs) = (pixels_of(balloon), png.decode(balloon_as_go_sees_it))
   expect (ours.width, ours.height) == (27, 19)
   for y, row in theirs.rows {
     for at, level in row { expect (Int(ours.rows[y][at]) - level).abs() <= 3 }
@@ -15,14 +25,19 @@ test "a picture matches another decoder's, apart from rounding" {
 }
 
 test "a file that's cut anywhere is refused" {
-  for size in 2..balloon.size { expect decode(balloon[..size]) fails :truncated }
+  for size in 2..balloon.size { expect pixels_of(balloon[..size]) fails :truncated }
 }
 
 test "a file with changed bytes is read or refused" (changes: List<(u16, u8)>) {
   var file = copy balloon
   for (at, byte) in changes.first_items(3) { file[Int(at) % file.size] = byte }
-  outcome = "{decode(file).width}" catch problem { problem.message() }
-  expect not outcome.is_empty()
+  expect_as_plain(file)
+}
+
+const window_shots = embed "../samples/"
+
+test "shots are read exactly as the plain reader does" {
+  for (_, file) in window_shots { expect_as_plain(file) }
 }
 
 fn segment_of(marker: u8, contents: [u8]) -> List<u8> {
@@ -107,7 +122,7 @@ fn scan_of(layout: Layout, components: [Int]) -> List<u8> {
 }
 
 test "blocks land in their places, in every layout" (layout: Layout) {
-  expect decode(flat_blocks(layout)) == picture_of(layout.width, layout.height, (x, y) => {
+  expect pixels_of(flat_blocks(layout)) == picture_of(layout.width, layout.height, (x, y) => {
     (column, row) = (x / 8 / layout.across, y / 8 / layout.down)
     [block_level(0, x / 8, y / 8), block_level(1, column, row), block_level(2, column, row)]
   })
@@ -123,21 +138,21 @@ test "a lost restart marker is noticed" {
     has_separate_scans: false,
   })
 
-  expect decode(file.replace([0xff, 0xff, 0xd1], [])) fails :damaged(
+  expect pixels_of(file.replace([0xff, 0xff, 0xd1], [])) fails :damaged(
     "a restart marker is out of order"
   )
-  expect decode(file.replace([0xff, 0xff, 0xd2], [])) fails :truncated
+  expect pixels_of(file.replace([0xff, 0xff, 0xd2], [])) fails :truncated
 }
 
 test "a header can't claim more pixels than the data has" {
-  expect decode(balloon.replace([0, 19, 0, 27], [0xff; 4])) fails :truncated
+  expect pixels_of(balloon.replace([0, 19, 0, 27], [0xff; 4])) fails :truncated
 }
 
-expect decode(balloon.replace([0xff, 0xc0], [0xff, 0xc2])) fails :unsupported("progressive JPEG")
+expect pixels_of(balloon.replace([0xff, 0xc0], [0xff, 0xc2])) fails :unsupported("progressive JPEG")
 
 test "a picture that was taken sideways is set upright" {
   notes =
     concat(["Exif", [0, 0], "MM", [0, 42, 0, 0, 0, 8, 0, 1, 1, 0x12, 0, 3, 0, 0, 0, 1, 0, 6, 0, 0]])
   file = concat([signature, segment_of(0xe1, notes), segment_of(0xe1, "other notes"), balloon[2..]])
-  expect decode(file) == exif.set_upright(decode(balloon), :turned_left)
+  expect pixels_of(file) == exif.set_upright(pixels_of(balloon), :turned_left)
 }

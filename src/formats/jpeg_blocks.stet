@@ -1,9 +1,11 @@
-// JPEG's blocks of 8 by 8 samples: their Huffman coding, and their cosine transform.
-import math { pi }
+// JPEG's blocks of 8 by 8 samples, and their Huffman coding.
 import cursor/bits
 import ./reading { Problem }
 
 pub const block_size = 64
+
+// A block's coefficients, in the order that they're stored in.
+pub type Block = [i16; block_size]
 
 // Coefficients are stored along the diagonals, in alternate directions. This gives their places.
 pub const zigzag: List<Int> = List.filled_by(block_size, at => at).sorted_by(at => {
@@ -49,18 +51,16 @@ inline fn Huffman.read(self, coded: [u8], edit position: Int) -> (Int, Int) {
   (zeros, if 2 * number < 1 << size { number - (1 << size) + 1 } else { number })
 }
 
-// Reads one block's coefficients into `block`, which is all zeros. The first coefficient is coded
-// as its difference from `previous`, which is that of the block before.
+// Reads one block's coefficients. The first is coded as its difference from `previous`, which is
+// that of the block before.
 pub fn read_block(
   coded: [u8],
   edit position: Int,
   dc: Huffman,
   ac: Huffman,
   edit previous: i16,
-  edit block: [i16],
-) {
-  require block.size == block_size
-
+) -> Block {
+  var block = [i16(0); block_size]
   (high_half, difference) = dc.read(coded, edit position)
   if high_half != 0 { fail Problem.damaged("a coefficient is too large") }
   previous =
@@ -73,52 +73,10 @@ pub fn read_block(
     if number == 0 and zeros < 15 { break }  // The rest are zeros.
     at += zeros
     if at >= block_size { fail Problem.damaged("a block has too many coefficients") }
-    block[zigzag[at]] = i16(number)
+    block[at] = i16(number)
     at += 1
   }
 
   if position > 8 * coded.size { fail Problem.truncated }
-}
-
-// waves[u][x] is what a coefficient of frequency u adds to sample x.
-const waves = cosine_waves()
-
-fn cosine_waves() -> [[F32; 8]; 8] {
-  var rows = [[F32(0); 8]; 8]
-  for u in 0..8 {
-    scale = if u == 0 { 0.125.sqrt() } else { 0.5 }
-    for x in 0..8 {
-      rows[u][x] = F32(scale * (F64(u * (2 * x + 1)) * pi / 16.0).cos())
-    }
-  }
-
-  rows
-}
-
-// Turns a row of blocks into 8 rows of samples. Each coefficient is first multiplied by its step.
-pub simd fn to_samples(blocks: [i16], steps: [F32; block_size]) -> List<u8> {
-  count = blocks.size / block_size
-  var samples = List.filled(count * block_size, u8(0))
-  for number in 0..count {
-    block = blocks.chunk(number, block_size)
-    var scaled = [F32(0); block_size], across = [[F32(0); 8]; 8]
-    for at in 0..block_size { scaled[at] = F32(block[at]) * steps[at] }
-    for v in 0..8 {
-      for u in 0..8 {
-        for x in 0..8 { across[v][x] += scaled[8 * v + u] * waves[u][x] }
-      }
-    }
-
-    for y in 0..8 {
-      var row = [F32(128.5); 8]
-      for v in 0..8 {
-        for x in 0..8 { row[x] += waves[v][y] * across[v][x] }
-      }
-
-      edit out = samples.chunk(y * count + number, 8)
-      for x in 0..8 { out[x] = u8(row[x].to_int_clamped(0, 255)) }
-    }
-  }
-
-  samples
+  block
 }

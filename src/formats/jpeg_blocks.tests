@@ -1,5 +1,3 @@
-import random
-
 // The codes are 00, 01, 10 and 110.
 fn table_of(symbols: [u8; 4]) -> Huffman {
   Huffman.new([0, 3, 1, 0, 0, 0, 0, 0, 0, 0, 0, 0, 0, 0, 0, 0], symbols)
@@ -10,10 +8,10 @@ fn block_from(text: Str, first: i16 = 0) -> List<(Int, Int)> {
   var writer = bits.Writer.new()
   for digit in text.replace(" ", "").bytes { writer.put(Int(digit == '1'), 1) }
 
-  var block = [i16(0); 64], position = 0, previous = first
+  var position = 0, previous = first
   (dc, ac) = (table_of([0, 3, 15, 0x10]), table_of([0x00, 0x02, 0x11, 0xf0]))
-  read_block(writer.finish(), edit position, dc, ac, edit previous, edit block)
-  List.filled_by(64, at => (at, Int(block[at]))).filter(((_, value)) => value != 0)
+  block = read_block(writer.finish(), edit position, dc, ac, edit previous)
+  List.filled_by(64, at => (zigzag[at], Int(block[at]))).filter(((_, value)) => value != 0)
 }
 
 expect zigzag[..10] == [0, 1, 8, 16, 9, 2, 3, 10, 17, 24]
@@ -27,31 +25,3 @@ expect block_from("01 111 00", first: 32_767) fails :damaged("a coefficient is t
 expect block_from("00 110 110 110 110") fails :damaged("a block has too many coefficients")
 expect block_from("10 111111") fails :truncated
 expect Huffman.new([u8(3)] + List.filled(15, u8(0)), "abc") fails :damaged(_)
-
-// The inverse transform, as the standard writes it.
-fn plain_sample(block: [i16], step: F64, x: Int, y: Int) -> F64 {
-  var sum = 0.0
-  for at, coefficient in block {
-    var term = F64(coefficient) * step / 4.0
-    for (frequency, place) in [(at % 8, x), (at / 8, y)] {
-      term *= if frequency == 0 {
-        0.5.sqrt()
-      } else {
-        (F64((2 * place + 1) * frequency) * pi / 16.0).cos()
-      }
-    }
-
-    sum += term
-  }
-
-  (sum + 128.0).clamp(0.0, 255.0)
-}
-
-test "the transform matches the standard's formula" (seed: Int) {
-  var rng = random.new(seed)
-  blocks = List.filled_by(2 * 64, _ => i16(rng.below(101) - 50))
-  for at, sample in to_samples(blocks, [F32(3); 64]) {
-    exact = plain_sample(blocks.chunk(at % 16 / 8, 64), 3.0, at % 8, at / 16)
-    expect (F64(sample) - exact).abs() < 0.501
-  }
-}

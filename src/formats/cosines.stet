@@ -1,0 +1,111 @@
+// JPEG's inverse cosine transform, on two blocks at once.
+//
+// Each sum is added up in order of frequency. A quicker factoring would round differently, and so
+// change a level here and there.
+import arrays
+import math { pi }
+import ./jpeg_blocks { Block, block_size, zigzag }
+
+// What each coefficient is multiplied by, for each column of two blocks.
+pub type Steps = [Pair; 8]
+
+// A row or a column of the first block, and then the same of the second.
+type Pair = [F32; 16]
+
+// The steps are given in the order of the coefficients.
+pub fn steps_of(listed: [u16]) -> Steps {
+  var steps = [[F32(0); 16]; 8]
+  for at, place in zigzag {
+    for block in 0..2 { steps[place % 8][8 * block + place / 8] = F32(listed[at]) }
+  }
+
+  steps
+}
+
+// Where each coefficient is in a block, column by column.
+const by_column: [u8; block_size] = arrays.filled_by(at => {
+  u8(zigzag.find(8 * (at % 8) + at / 8) else panic("every place has a coefficient"))
+})
+
+// waves[u][x] is what a coefficient of frequency u adds to sample x. The other half mirrors it.
+const waves: [[F32; 4]; 8] = arrays.filled_by(u => arrays.filled_by(x => {
+  scale = if u == 0 { 0.125.sqrt() } else { 0.5 }
+  F32(scale * (F64(u * (2 * x + 1)) * pi / 16.0).cos())
+}))
+
+// Writes the samples of two blocks side by side, in 8 rows that are `stride` apart.
+pub inline fn put_samples(left: Block, right: Block, steps: Steps, edit out: [u8], stride: Size) {
+  require 7 * stride + 16 <= out.size
+
+  var columns = [[F32(0); 16]; 8]
+  for half in 0..2 {
+    (first, second) = (four_columns(left, half), four_columns(right, half))
+    for i in 0..4 {
+      var both = [i16(0); 16]
+      for k in 0..16 {
+        both[k] = if k < 8 { first[8 * i + k] } else { second[8 * i + k - 8] }
+      }
+
+      for k in 0..16 {
+        columns[4 * half + i][k] = F32(both[k]) * steps[4 * half + i][k]
+      }
+    }
+  }
+
+  rows = add_waves(transposed(add_waves(columns, none)), 128.5)
+  for y in 0..8 {
+    var samples = [u8(0); 16]
+    for k in 0..16 { samples[k] = u8(rows[y][k].to_int_clamped(0, 255)) }
+    for k in 0..16 { out[y * stride + k] = samples[k] }
+  }
+}
+
+inline fn four_columns(block: Block, half: Int) -> [i16; 32] {
+  var all = [i16(0); block_size], picked = [i16(0); 32]
+  for k in 0..block_size { all[k] = block[k] }
+  for k in 0..32 { picked[k] = all[by_column[32 * half + k]] }
+  picked
+}
+
+inline fn add_waves(amounts: [Pair; 8], start: F32?) -> [Pair; 8] {
+  var sums = [[F32(0); 16]; 8]
+  for x in 0..4 {
+    for k in 0..16 {
+      flat = amounts[0][k] * waves[0][x]
+      sums[x][k] = if start is some(level) { level + flat } else { flat }
+      sums[7 - x][k] = sums[x][k]
+    }
+  }
+
+  for u in 1..8 {
+    for x in 0..4 {
+      // Taking the sign apart lets the compiler share the products.
+      is_up = waves[u][x] > 0.0
+      for k in 0..16 {
+        part = amounts[u][k] * waves[u][x].abs()
+        sums[x][k] = if is_up { sums[x][k] + part } else { sums[x][k] - part }
+        sums[7 - x][k] = if is_up == (u % 2 == 0) {
+          sums[7 - x][k] + part
+        } else {
+          sums[7 - x][k] - part
+        }
+      }
+    }
+  }
+
+  sums
+}
+
+// Swaps each block's rows and columns, one bit of their numbers at a time.
+inline fn transposed(pairs: [Pair; 8]) -> [Pair; 8] { swap_bit(swap_bit(swap_bit(pairs, 1), 2), 4) }
+
+inline fn swap_bit(pairs: [Pair; 8], bit: Int) -> [Pair; 8] {
+  var swapped = [[F32(0); 16]; 8]
+  for i in 0..8 {
+    for k in 0..16 {
+      swapped[i][k] = if (i & bit) == (k & bit) { pairs[i][k] } else { pairs[i ^ bit][k ^ bit] }
+    }
+  }
+
+  swapped
+}

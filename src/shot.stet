@@ -1,0 +1,145 @@
+// A shot as its file had it. A camera's JPEG takes half the memory of its red, green and blue, and
+// those are quicker to work out again than to fetch.
+import parallel
+import cpu/simd512
+import ./picture { Picture }
+import ./plane { Side }
+
+// Rows are read in whole groups of this many pixels, so each is stored with room to spare.
+pub const group = 64
+
+pub const strip_height = 8
+
+// What the three components hold. With `ycc_halved`, two pixels share their blueness and redness.
+pub type Coloring = gray | rgb | ycc | ycc_halved
+
+// A component has `down` rows for every `most_down` of the shot. Its strips are shared, so that a
+// band of the shot can be handed out, and freed when it has been used.
+pub data Component {
+  down: Side = 1,
+  most_down: Side = 1,
+  first_strip: Size = 0,
+  strips: List<Frozen<List<u8>>>,
+}
+
+pub data Shot { width: Side, height: Side, coloring: Coloring, components: List<Component> }
+
+pub fn Shot.of(source: Picture) -> Shot {
+  stride = source.width + group
+  components = List.filled_by(3, channel => Component {
+    strips: parallel.filled_by(source.height.ceil_div(strip_height), number => {
+      var strip = List.filled(strip_height * stride, u8(0))
+      for y, row in source.rows.chunk_up_to(number, strip_height) {
+        strip.chunk(y, stride)[..source.width].copy_from(row.chunk(channel, source.width))
+      }
+
+      Frozen.of(strip)
+    }),
+  })
+
+  Shot { width: source.width, height: source.height, coloring: :rgb, components }
+}
+
+pub fn Shot.to_picture(self) -> Picture {
+  picture.from_rows(@width, @height, y => {
+    var row = Row(@width)
+    @read_row(y, edit row)
+    concat([row.colors[0][..@width], row.colors[1][..@width], row.colors[2][..@width]])
+  })
+}
+
+// Room for the red, green and blue of a whole row.
+pub data Row { colors: [List<u8>; 3] }
+
+pub fn Row.new(width: Side) -> Row {
+  blank = List.filled(width.round_up(group), u8(0))
+  Row { colors: [blank, blank, blank] }
+}
+
+pub fn Shot.read_row(self, y: Size, edit row: Row) {
+  @read(y, 0, edit row.colors[0], edit row.colors[1], edit row.colors[2])
+}
+
+// Reads whole groups of pixels from an even column on. Those past the edge may be anything.
+pub fn Shot.read(self, y: Size, left: Size, edit red: [u8], edit green: [u8], edit blue: [u8]) {
+  require left % 2 == 0, red.size % group == 0, green.size == red.size, blue.size == red.size
+
+  right = left + red.size
+  first = @components[0].row(y)[left..right]
+  if @coloring is :gray {
+    red.copy_from(first)
+    green.copy_from(first)
+    blue.copy_from(first)
+    return
+  }
+
+  (second, third) = (@components[1].row(y), @components[2].row(y))
+  match @coloring {
+    :gray | :rgb => {
+      red.copy_from(first)
+      green.copy_from(second[left..right])
+      blue.copy_from(third[left..right])
+    }
+    :ycc => to_rgb(first, second[left..], third[left..], edit red, edit green, edit blue)
+    :ycc_halved =>
+      halved_to_rgb(first, second[left / 2..], third[left / 2..], edit red, edit green, edit blue)
+  }
+}
+
+inline fn Component.row(self, y: Size) -> [u8] {
+  own = if @down == @most_down { y } else { y * @down / @most_down }
+  strip = @strips[own / strip_height - @first_strip].value[..]
+  strip.chunk(own % strip_height, strip.size / strip_height)
+}
+
+// Returns how far red, green and blue are from the luma. These give exactly what JFIF's factors do,
+// when they're taken times 65,536, but in narrower numbers.
+inline fn tints(blueness: u8, redness: u8) -> (i16, i16, i16) {
+  (blue, red) = (i16(blueness) - 128, i16(redness) - 128)
+  (
+    red + i16((i32(red) * 13_173 + 16_384) >> 15),
+    i16((i32(blue) * -22_554 + i32(red) * 18_734 + 32_768) >> 16) - red,
+    blue + i16((i32(blue) * 25_297 + 16_384) >> 15),
+  )
+}
+
+inline fn tinted(luma: u8, tint: i16) -> u8 { u8((i16(luma) + tint).clamp(0, 255)) }
+
+simd fn to_rgb(
+  luma: [u8],
+  blueness: [u8],
+  redness: [u8],
+  edit red: [u8],
+  edit green: [u8],
+  edit blue: [u8],
+) {
+  require blueness.size >= luma.size, redness.size >= luma.size
+  require red.size == luma.size, green.size == luma.size, blue.size == luma.size
+
+  simd512.enable()
+  for x in 0..luma.size {
+    (r, g, b) = tints(blueness[x], redness[x])
+    (red[x], green[x], blue[x]) = (tinted(luma[x], r), tinted(luma[x], g), tinted(luma[x], b))
+  }
+}
+
+simd fn halved_to_rgb(
+  luma: [u8],
+  blueness: [u8],
+  redness: [u8],
+  edit red: [u8],
+  edit green: [u8],
+  edit blue: [u8],
+) {
+  require blueness.size >= luma.size / 2, redness.size >= luma.size / 2
+  require red.size == luma.size, green.size == luma.size, blue.size == luma.size
+
+  simd512.enable()
+  for pair in 0..luma.size / 2 {
+    (r, g, b) = tints(blueness[pair], redness[pair])
+    (x, even, odd) = (2 * pair, luma[2 * pair], luma[2 * pair + 1])
+    (red[x], red[x + 1]) = (tinted(even, r), tinted(odd, r))
+    (green[x], green[x + 1]) = (tinted(even, g), tinted(odd, g))
+    (blue[x], blue[x + 1]) = (tinted(even, b), tinted(odd, b))
+  }
+}
