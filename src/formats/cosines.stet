@@ -4,7 +4,7 @@
 // change a level here and there.
 import arrays
 import math { pi }
-import ./jpeg_blocks { Block, block_size, zigzag }
+import ./jpeg_blocks { block_size, zigzag }
 
 // What each coefficient is multiplied by, for each column of two blocks.
 pub type Steps = [Pair; 8]
@@ -33,11 +33,14 @@ const waves: [[F32; 4]; 8] = arrays.filled_by(u => arrays.filled_by(x => {
   F32(scale * (F64(u * (2 * x + 1)) * pi / 16.0).cos())
 }))
 
-// Writes the samples of two blocks side by side, in 8 rows that are `stride` apart.
-pub inline fn put_samples(left: Block, right: Block, steps: Steps, edit out: [u8], stride: Size) {
-  require 7 * stride + 16 <= out.size
+// Two blocks, part of the way from coefficients to samples. Each of the three stages is quickest
+// if it's done for several of these before the next.
+pub type Blocks = [Pair; 8]
 
-  var columns = [[F32(0); 16]; 8]
+// Puts two blocks in columns, multiplied by their steps.
+pub inline fn scale(left: [i16], right: [i16], steps: Steps, edit columns: Blocks) {
+  require left.size == block_size, right.size == block_size
+
   for half in 0..2 {
     (first, second) = (four_columns(left, half), four_columns(right, half))
     for i in 0..4 {
@@ -51,8 +54,20 @@ pub inline fn put_samples(left: Block, right: Block, steps: Steps, edit out: [u8
       }
     }
   }
+}
 
-  rows = add_waves(transposed(add_waves(columns, none)), 128.5)
+pub inline fn transform_across(edit blocks: Blocks) {
+  rows = transposed(add_waves(blocks, none))
+  for v in 0..8 {
+    for k in 0..16 { blocks[v][k] = rows[v][k] }
+  }
+}
+
+// Writes the samples of the two blocks side by side, in 8 rows that are `stride` apart.
+pub inline fn transform_down(across: Blocks, edit out: [u8], stride: Size) {
+  require 7 * stride + 16 <= out.size
+
+  rows = add_waves(across, 128.5)
   for y in 0..8 {
     var samples = [u8(0); 16]
     for k in 0..16 { samples[k] = u8(rows[y][k].to_int_clamped(0, 255)) }
@@ -60,7 +75,7 @@ pub inline fn put_samples(left: Block, right: Block, steps: Steps, edit out: [u8
   }
 }
 
-inline fn four_columns(block: Block, half: Int) -> [i16; 32] {
+inline fn four_columns(block: [i16], half: Int) -> [i16; 32] {
   var all = [i16(0); block_size], picked = [i16(0); 32]
   for k in 0..block_size { all[k] = block[k] }
   for k in 0..32 { picked[k] = all[by_column[32 * half + k]] }

@@ -21,9 +21,12 @@ fn plain_sample(block: [i16], step: F64, x: Int, y: Int) -> F64 {
 
 test "the transform matches the standard's formula" (seed: Int) {
   var rng = random.new(seed)
-  blocks = List<Block>.filled_by(2, _ => arrays.filled_by(_ => i16(rng.below(101) - 50)))
+  blocks = List.filled_by(2, _ => List.filled_by(64, _ => i16(rng.below(101) - 50)))
   var samples = [u8(0); 128]
-  put_samples(blocks[0], blocks[1], steps_of([3; 64]), edit samples, 16)
+  var pair = [[F32(0); 16]; 8]
+  scale(blocks[0], blocks[1], steps_of([3; 64]), edit pair)
+  transform_across(edit pair)
+  transform_down(pair, edit samples, 16)
   for at, sample in samples {
     exact = plain_sample(blocks[at % 16 / 8], 3.0, at % 8, at / 16)
     expect (F64(sample) - exact).abs() < 0.501

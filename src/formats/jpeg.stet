@@ -6,6 +6,7 @@ import /src/shot { Shot, group, strip_height }
 import ./cosines { Steps }
 import ./exif
 import ./jpeg_blocks { Huffman, block_size }
+import ./jpeg_steps { Codes }
 import ./jpeg_scan { Coded, Part, Sampling, Scan }
 import ./reading { Problem }
 
@@ -148,7 +149,8 @@ fn Decoder.read_scan(edit self, edit segment: cursor.Cursor, take coded: Coded) 
     dc = @codes.get(tables >> 4) else fail Problem.damaged("a table is missing")
     ac = @codes.get(16 + (tables & 15)) else fail Problem.damaged("a table is missing")
     steps = @steps.get(component.steps_id) else fail Problem.damaged("a table is missing")
-    var part = Part { id, across: component.across, down: component.down, dc, ac, steps }
+    codes = Codes { dc, ac }
+    var part = Part { id, across: component.across, down: component.down, codes, steps }
 
     // In a scan of just one component, each block is a tile.
     if count == 1 {

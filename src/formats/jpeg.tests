@@ -1,16 +1,10 @@
 import cursor/bits
 import /src/fixtures { SmallSide, picture_of }
 import /src/picture { Picture }
-import /src/plain/jpeg as plain
+import ./made_up_jpeg { expect_as_plain, segment_of }
 import ./png
 
 fn pixels_of(file: [u8]) -> Picture { decode(file).to_picture() }
-
-// Expects the plain reader's pixels, or its reason for refusing the file.
-fn expect_as_plain(file: [u8]) {
-  ours = (pixels_of(file).rows) catch problem { [problem.message().into_bytes()] }
-  expect ours == ((plain.decode(file).rows) catch problem { [problem.message().into_bytes()] })
-}
 
 // Go's library wrote this JPEG, read it back, and wrote what it saw as the PNG.
 const balloon: [u8] = embed "samples/balloon.jpg"
@@ -38,10 +32,6 @@ const window_shots = embed "../samples/"
 
 test "shots are read exactly as the plain reader does" {
   for (_, file) in window_shots { expect_as_plain(file) }
-}
-
-fn segment_of(marker: u8, contents: [u8]) -> List<u8> {
-  concat([[0xff, marker], u16(contents.size + 2).be_bytes(), contents])
 }
 
 // How `flat_blocks` lays out a file. The first component has the sampling, and the others 1 by 1.

@@ -37,18 +37,31 @@ pub fn Huffman.new(counts: [u8], symbols: [u8]) -> Huffman {
   Huffman { entries }
 }
 
-// Reads a symbol, whose low half is the size of the number after it. Returns its high half, which
-// counts the zeros before that number, and the number.
-inline fn Huffman.read(self, coded: [u8], edit position: Int) -> (Int, Int) {
-  next = bits.peek_at(coded, position)
+pub Huffman is Equal
+
+// A number, how many zeros come before it, and how many bits it takes with its code.
+pub data Symbol { zeros: Size, number: i16, length: Size }
+
+pub inline fn Symbol.ends_block(self) -> Bool { @number == 0 and @zeros < 15 }
+
+// Returns what these bits start with. The low half of a code's symbol is the size of the number
+// after it, and the high half counts the zeros.
+pub inline fn Huffman.symbol_at(self, next: u64) -> Symbol? {
   entry = Int(@entries[Int(next >> 48)])
-  if entry == 0 { fail Problem.damaged("a Huffman code is unknown") }
+  if entry == 0 { return none }
   (length, zeros, size) = (entry >> 8, (entry >> 4) & 15, entry & 15)
-  position += length + size
 
   // A number that starts with a 0 bit stands for a negative one.
-  number = Int(((next <<% length) >> 48) >> (16 - size))
-  (zeros, if 2 * number < 1 << size { number - (1 << size) + 1 } else { number })
+  digits = Int(((next <<% length) >> 48) >> (16 - size))
+  number = digits - Int(2 * digits < 1 << size) * ((1 << size) - 1)
+  Symbol { zeros, number: i16(number), length: length + size }
+}
+
+inline fn Huffman.read(self, coded: [u8], edit position: Int) -> Symbol {
+  symbol =
+    @symbol_at(bits.peek_at(coded, position)) else fail Problem.damaged("a Huffman code is unknown")
+  position += symbol.length
+  symbol
 }
 
 // Reads one block's coefficients. The first is coded as its difference from `previous`, which is
@@ -61,22 +74,25 @@ pub fn read_block(
   edit previous: i16,
 ) -> Block {
   var block = [i16(0); block_size]
-  (high_half, difference) = dc.read(coded, edit position)
-  if high_half != 0 { fail Problem.damaged("a coefficient is too large") }
-  previous =
-    i16.of(Int(previous) + difference) else fail Problem.damaged("a coefficient is too large")
+  first = dc.read(coded, edit position)
+  if first.zeros != 0 { fail Problem.damaged("a coefficient is too large") }
+  previous = add_difference(previous, first.number)
   block[0] = previous
 
   var at = 1
   while at < block_size {
-    (zeros, number) = ac.read(coded, edit position)
-    if number == 0 and zeros < 15 { break }  // The rest are zeros.
-    at += zeros
+    symbol = ac.read(coded, edit position)
+    if symbol.ends_block() { break }
+    at += symbol.zeros
     if at >= block_size { fail Problem.damaged("a block has too many coefficients") }
-    block[at] = i16(number)
+    block[at] = symbol.number
     at += 1
   }
 
   if position > 8 * coded.size { fail Problem.truncated }
   block
+}
+
+pub inline fn add_difference(previous: i16, difference: i16) -> i16 {
+  previous.checked_add(difference) else fail Problem.damaged("a coefficient is too large")
 }

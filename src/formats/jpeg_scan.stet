@@ -3,13 +3,23 @@ import cpu/simd512
 import /src/plane { Side }
 import /src/shot { group, strip_height }
 import ./cosines { Steps }
-import ./jpeg_blocks { Block, Huffman, block_size }
+import ./jpeg_blocks { block_size }
+import ./jpeg_guesses { Guesses, Ring, lanes, ring_blocks }
+import ./jpeg_steps { Codes }
 import ./reading { Problem }
+
+// Guesses are from this many bits apart to that many, and take about this many to fall into step.
+const least_spacing = 1000
+const most_spacing = 40_000
+const overlap = 3000
+
+// They have to do that again after each restart marker, which doesn't pay for fewer tiles.
+const least_interval = 16
 
 pub type Sampling = Int where 1 <= it <= 4
 
 // One component's part in a scan. Each of the scan's tiles has `across` by `down` of its blocks.
-pub data Part { id: u8, across: Sampling, down: Sampling, dc: Huffman, ac: Huffman, steps: Steps }
+pub data Part { id: u8, across: Sampling, down: Sampling, codes: Codes, steps: Steps }
 
 // The coded data without its markers, and where each interval between restart markers ends.
 pub data Coded { bytes: List<u8>, ends: List<Size> }
@@ -24,16 +34,12 @@ pub type Canvas {
   columns: Side,
   rows: Side,
   samples: List<Samples>,
+  tiles_per_interval: Side,
   tiles_done: Size = 0,
+  position: Size = 0,  // in bits
 }
 
-pub type Scan {
-  canvas: Canvas,
-  coded: Coded,
-  tiles_per_interval: Side,
-  position: Int = 0,  // in bits, from the start of the interval
-  blocks: List<Block>,
-}
+pub type Scan { canvas: Canvas, coded: Coded, guesses: Guesses? = none }
 
 // A scan without restart markers has a `restart_interval` of 0.
 pub fn Scan.new(
@@ -43,16 +49,12 @@ pub fn Scan.new(
   take coded: Coded,
   restart_interval: Size,
 ) -> Scan {
-  canvas = Canvas { samples: List.filled(parts.size, Samples {}), parts, columns, rows }
-  Scan {
-    blocks: List.filled(canvas.blocks_per_tile(), [i16(0); block_size]),
-    canvas,
-    coded,
-    tiles_per_interval: if restart_interval == 0 { columns * rows } else { restart_interval },
-  }
+  tiles_per_interval = if restart_interval == 0 { columns * rows } else { restart_interval }
+  samples = List.filled(parts.size, Samples {})
+  Scan { canvas: Canvas { parts, columns, rows, samples, tiles_per_interval }, coded }
 }
 
-pub fn Scan.is_done(self) -> Bool { @canvas.tiles_done == @canvas.columns * @canvas.rows }
+pub fn Scan.is_done(self) -> Bool { @canvas.tiles_left() == 0 }
 
 // Returns each component's id and strips.
 pub fn Scan.finish(take self) -> List<(u8, List<Frozen<List<u8>>>)> {
@@ -61,46 +63,127 @@ pub fn Scan.finish(take self) -> List<(u8, List<Frozen<List<u8>>>)> {
 
 // Decodes one tile or more.
 pub fn Scan.advance(edit self) {
-  interval = @canvas.tiles_done / @tiles_per_interval
-  end = @coded.ends.get(interval) else fail Problem.truncated
-  bytes = @coded.bytes[(@coded.ends.get(interval - 1) else 0)..end]
-  if @canvas.tiles_done % @tiles_per_interval == 0 {
-    @position = 0
-    for edit samples in @canvas.samples { samples.previous = 0 }
+  var ring = [i16(0); ring_blocks * block_size]
+  (skipped, first_bit) = (@canvas.position / 8, @canvas.position % 8)
+  ahead = @coded.bytes[skipped..].first_items((lanes + 1) * most_spacing / 8)
+  spacing = min((8 * ahead.size - jpeg_guesses.margin - first_bit) / lanes, most_spacing)
+  if spacing < least_spacing
+      or @canvas.tiles_per_interval < least_interval
+      or @canvas.blocks_per_tile() > jpeg_guesses.most_blocks {
+    for _ in 0..min(@canvas.tiles_left(), 4000) { @canvas.read_tile(@coded, edit ring) }
+    return
   }
 
-  var at = 0
-  for i, part in @canvas.parts {
+  if @guesses is none {
+    @guesses = Guesses(@canvas.parts.map(part => (part.codes, part.across * part.down)))
+  }
+
+  edit guesses = @guesses else panic("it was just made")
+  guesses.make(ahead, first_bit, spacing, overlap)
+
+  // The tiles that no lane got right are read one by one, and any damage is among those.
+  @canvas.read_tile(@coded, edit ring)
+  for lane in 0..lanes {
+    while @canvas.tiles_left() > 0 and guesses.goes_past(lane, @canvas.position - 8 * skipped) {
+      if not @canvas.take_run(guesses, lane, @coded, 8 * skipped, edit ring) {
+        @canvas.read_tile(@coded, edit ring)
+      }
+    }
+  }
+}
+
+fn Canvas.tiles_left(self) -> Size { @columns * @rows - @tiles_done }
+
+// Draws the next tiles from a lane, if it has them. Its positions count from `origin`.
+fn Canvas.take_run(
+  edit self,
+  guesses: Guesses,
+  lane: Size,
+  coded: Coded,
+  origin: Size,
+  edit ring: Ring,
+) -> Bool {
+  // An interval's first tile is never taken, since it doesn't start where the last one ended.
+  tiles = min(@tiles_done.round_up(@tiles_per_interval) - @tiles_done, @tiles_left())
+  if tiles == 0 { return false }
+  limit = 8 * coded.ends[@tiles_done / @tiles_per_interval]
+  run = guesses.run_from(lane, @position - origin, tiles, limit - origin) else return false
+
+  at_once = jpeg_guesses.unpacked_blocks.round_down(2 * @blocks_per_tile())
+  var burst = run.burst
+  for first in run.first..run.last by at_once {
+    last = min(first + at_once, run.last)
+    burst = guesses.unpack(lane, burst, first, last, edit ring)
+    @add_differences(edit ring, first, last)
+    @draw(ring, first, last)
+  }
+
+  @position = origin + run.end
+  true
+}
+
+fn Canvas.read_tile(edit self, coded: Coded, edit ring: Ring) {
+  interval = @tiles_done / @tiles_per_interval
+  start = coded.ends.get(interval - 1) else 0
+  bytes = coded.bytes[start..(coded.ends.get(interval) else fail Problem.truncated)]
+  if @tiles_done % @tiles_per_interval == 0 {
+    @position = 8 * start
+    for edit samples in @samples { samples.previous = 0 }
+  }
+
+  var position = @position - 8 * start, blocks = 0
+  for i, part in @parts {
+    Codes { dc, ac } = part.codes
     for _ in 0..part.across * part.down {
-      edit previous = @canvas.samples[i].previous
-      @blocks[at] = jpeg_blocks.read_block(bytes, edit @position, part.dc, part.ac, edit previous)
-      at += 1
+      block = jpeg_blocks.read_block(bytes, edit position, dc, ac, edit @samples[i].previous)
+      ring.chunk(blocks, block_size).copy_from(block)
+      blocks += 1
     }
   }
 
-  @canvas.draw(@blocks)
+  @position = 8 * start + position
+  @draw(ring, 0, blocks)
+}
+
+// Turns the first coefficient of each block from a difference into its value.
+fn Canvas.add_differences(edit self, edit ring: Ring, first: Size, last: Size) {
+  per_tile = @blocks_per_tile()
+  var start: Size = first
+  for i, part in @parts {
+    var previous = @samples[i].previous
+    for tile in start..last by per_tile {
+      for block in tile..tile + part.across * part.down {
+        edit coefficient = ring[block.floor_mod(ring_blocks) * block_size]
+        previous = jpeg_blocks.add_difference(previous, coefficient)
+        coefficient = previous
+      }
+    }
+
+    @samples[i].previous = previous
+    start += part.across * part.down
+  }
 }
 
 fn Canvas.blocks_per_tile(self) -> Side { @parts.sum(part => part.across * part.down) }
 
-// Draws the next tiles, given their blocks.
-fn Canvas.draw(edit self, blocks: [Block]) {
+// Draws the next tiles, which are the ring's blocks from `first` up to `last`.
+fn Canvas.draw(edit self, ring: Ring, first: Size, last: Size) {
   per_tile = @blocks_per_tile()
-  var rest = blocks
-  while not rest.is_empty() {
+  var next = first
+  while next < last {
     column = @tiles_done % @columns
-    tiles = min(rest.size / per_tile, @columns - column)
-    var first = 0
+    tiles = min((last - next) / per_tile, @columns - column)
+    var start = next
     for i, part in @parts {
       edit samples = @samples[i]
 
-      // The last block may be drawn twice, and a row may be read for a group past its end.
+      // An odd block is drawn with a spare one, and a row may be read for a group past its end.
       stride = (8 * part.across * @columns + group).round_up(group)
       for down in 0..part.down {
         if column == 0 { samples.open.push(List.filled(strip_height * stride, u8(0))) }
         edit out = samples.open[down][8 * part.across * column..]
-        draw_strip(rest[first..], per_tile, tiles, part, edit out, stride)
-        first += part.across
+        draw_strip(ring, start, per_tile, tiles, part, edit out, stride)
+        start += part.across
       }
 
       if column + tiles == @columns {
@@ -109,13 +192,14 @@ fn Canvas.draw(edit self, blocks: [Block]) {
     }
 
     @tiles_done += tiles
-    rest = rest[tiles * per_tile..]
+    next += tiles * per_tile
   }
 }
 
-// Draws the first `part.across` blocks of each tile side by side.
+// Draws `part.across` blocks of each tile side by side, from the block `start` on.
 simd fn draw_strip(
-  blocks: [Block],
+  ring: Ring,
+  start: Size,
   per_tile: Side,
   tiles: Size,
   part: Part,
@@ -125,22 +209,25 @@ simd fn draw_strip(
   simd512.enable()
 
   count = tiles * part.across
-  var tile = 0, within = 0
-  for column in 0..count by 2 {
-    left = tile + within
-    (tile, within) = if within + 1 < part.across {
-      (tile, within + 1)
-    } else {
-      (tile + per_tile, 0)
+  var tile: Size = start, within: Size = 0, batch = [[[F32(0); 16]; 8]; 4]
+  for first in 0..count by 2 * batch.size {
+    edit pairs = batch.first_items((count - first).ceil_div(2))
+    for edit pair in pairs {
+      left = ring.chunk(next_block(edit tile, edit within, per_tile, part.across), block_size)
+      right = ring.chunk(next_block(edit tile, edit within, per_tile, part.across), block_size)
+      cosines.scale(left, right, part.steps, edit pair)
     }
 
-    right = if column + 1 < count { tile + within } else { left }
-    (tile, within) = if within + 1 < part.across {
-      (tile, within + 1)
-    } else {
-      (tile + per_tile, 0)
+    for edit pair in pairs { cosines.transform_across(edit pair) }
+    for i, pair in pairs {
+      cosines.transform_down(pair, edit out[8 * first + 16 * i..], stride)
     }
-
-    cosines.put_samples(blocks[left], blocks[right], part.steps, edit out[8 * column..], stride)
   }
+}
+
+// Returns a block's place in the ring, and moves on to the one on its right.
+inline fn next_block(edit tile: Size, edit within: Size, per_tile: Side, across: Sampling) -> Size {
+  block = (tile + within) % ring_blocks
+  (tile, within) = if within + 1 < across { (tile, within + 1) } else { (tile + per_tile, 0) }
+  block
 }
