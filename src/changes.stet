@@ -1,13 +1,10 @@
 // Finds the parts of the room that changed between shots, on a grid of square cells.
 import parallel
-import ./bracket { Bracket }
-import ./picture { Channel, Picture }
+import ./patches { Patch, Screen, patch_side }
 import ./plane { Side }
-import ./response { Limits, Range, Response }
-
-// Shots are compared by the range of levels in each patch of this many pixels a side. Single
-// pixels differ along every window frame, because of JPEG's ripples and imperfect alignment.
-const patch_side = 4
+import ./response { Response }
+import ./shot { Shot }
+import ./tally { Stretch }
 
 // A cell is a square of patches. It grows with the picture, so that a scene gives much the same
 // regions at any resolution.
@@ -26,8 +23,8 @@ pub data Cell { column: Int, row: Int }
 // The pixels from `start` up to `end`, in either direction.
 pub data Span { start: Int, end: Int }
 
-// The range of each color in a patch.
-pub type Patch = [Range; 3]
+// Cells that are side by side in one row of the grid.
+pub data Run { row: Int, across: Span }
 
 pub fn grid_for(width: Side, height: Side) -> Grid {
   cell_side = min(width, height).ceil_div(cells_on_short_side).round_up(patch_side)
@@ -72,14 +69,74 @@ pub fn Grid.each_near(self, cell: Cell, reach: Int, visit: fn(Cell)) {
   }
 }
 
-// Returns the cells of each region, in reading order of the regions' first cells. No two touch.
-pub fn find_regions(bracket: Bracket, responses: [List<Response>], grid: Grid) -> List<List<Cell>> {
-  limits = responses.map(colors => colors.map(response => response.limits()))
-  changed = parallel.filled_by(grid.rows, row => changed_cells(bracket, limits, grid, row))
+// Returns the longest runs that these cells make, in reading order.
+pub fn Grid.runs(self, cells: [Cell]) -> List<Run> {
+  var numbers = cells.map(cell => cell.row * @columns + cell.column), runs = List<Run>()
+  numbers.sort_by_int(number => number)
+  for number in numbers {
+    (row, across) = (number / @columns, @across(number % @columns))
+    if edit runs.last() is some(run) and run.row == row and run.across.end == across.start {
+      run.across.end = across.end
+    } else {
+      runs.push(Run { row, across })
+    }
+  }
 
+  runs
+}
+
+// Returns the pixels of these cells that are in the rows which a tally counts.
+pub fn Grid.stretches(self, cells: [Cell]) -> List<Stretch> {
+  step = tally.row_step(@height)
+  var stretches = List<Stretch>()
+  for Run { row, across } in @runs(cells) {
+    for y in @down(row).start.round_up(step)..@down(row).end by step {
+      stretches.push(Stretch { y, start: across.start, end: across.end })
+    }
+  }
+
+  stretches
+}
+
+// `misfits[row][column]` has each patch of a cell that doesn't fit a still room, as each shot shows
+// it in turn. `lights` has the sum of each shot's samples.
+pub data Survey { misfits: List<List<List<Patch>>>, lights: List<Int> }
+
+pub fn survey(shots: [Shot], responses: [List<Response>], grid: Grid) -> Survey {
+  screen = Screen(responses)
+  bands = parallel.filled_by(grid.rows.ceil_div(4), band => {
+    var scanner = patches.Scanner(grid.width, shots.size), misfits = List<List<List<Patch>>>()
+    for row in 4 * band..min(4 * band + 4, grid.rows) {
+      var by_column = List.filled(grid.columns, List<Patch>())
+      for top in grid.down(row).start..grid.down(row).end by patch_side {
+        for number in scanner.find_misfits(shots, screen, top) {
+          edit of_cell = by_column[number * patch_side / grid.cell_side]
+          for k in 0..shots.size { of_cell.push(scanner.patch(k, number)) }
+        }
+      }
+
+      misfits.push(by_column)
+    }
+
+    Survey { misfits, lights: scanner.lights }
+  })
+
+  lights = List.filled_by(shots.size, k => bands.sum(band => band.lights[k]))
+  var misfits = List<List<List<Patch>>>()
+  for band in take bands { misfits.append(band.misfits) }
+  Survey { misfits, lights }
+}
+
+// Returns the cells of each region, in reading order of the regions' first cells. No two touch.
+pub fn Survey.regions(self, grid: Grid) -> List<List<Cell>> {
   var is_marked = List.filled(grid.rows, List.filled(grid.columns, false))
-  for cell in changed.flatten() {
-    grid.each_near(cell, margin, near => { is_marked[near.row][near.column] = true })
+  for row, by_column in @misfits {
+    for column, of_cell in by_column {
+      cell = Cell { column, row }
+      if not of_cell.is_empty() and grid.changes_cell(of_cell.size / @lights.size, cell) {
+        grid.each_near(cell, margin, near => { is_marked[near.row][near.column] = true })
+      }
+    }
   }
 
   var regions = List<List<Cell>>()
@@ -94,86 +151,12 @@ pub fn find_regions(bracket: Bracket, responses: [List<Response>], grid: Grid) -
   regions
 }
 
-fn changed_cells(bracket: Bracket, limits: [List<Limits>], grid: Grid, row: Int) -> List<Cell> {
-  var patches = List.filled(grid.columns, 0), changed = List.filled(grid.columns, 0)
-  down = grid.down(row)
-  for top in down.start..down.end by patch_side {
-    for patch, has_changed in changed_patches(bracket, limits, top) {
-      column = patch * patch_side / grid.cell_side
-      patches[column] += 1
-      changed[column] += Int(has_changed)
-    }
-  }
-
-  List
-    .filled_by(grid.columns, column => Cell { column, row })
-    .filter(cell => changes_cell(changed[cell.column], patches[cell.column]))
-}
-
-// Whether this many changed patches are enough, in a cell that has this many in all.
-pub fn changes_cell(changed: Int, patches: Int) -> Bool { changed * changed_part >= patches }
-
-// Returns each patch of a cell, as each shot shows it.
-pub fn patches_in(shots: [Picture], grid: Grid, cell: Cell) -> List<List<Patch>> {
-  (across, down) = (grid.across(cell.column), grid.down(cell.row))
-  var patches = List<List<Patch>>()
-  for top in down.start..down.end by patch_side {
-    for left in across.start..across.end by patch_side {
-      patches.push(shots.map(shot => patch_at(shot, left, top)))
-    }
-  }
-
-  patches
-}
-
-fn patch_at(shot: Picture, left: Int, top: Int) -> Patch {
-  var ranges = [Range { low: 255, high: 0 }; 3]
-  for channel, edit range in ranges {
-    for y in top..min(top + patch_side, shot.height) {
-      for level in shot.channel(y, channel)[left..min(left + patch_side, shot.width)] {
-        range = Range { low: min(range.low, level), high: max(range.high, level) }
-      }
-    }
-  }
-
-  ranges
-}
-
-// Compares each shot with the next, since those two have the most that's visible in both.
-fn changed_patches(bracket: Bracket, limits: [List<Limits>], top: Int) -> List<Bool> {
-  var has_changed = List.filled(bracket.width.ceil_div(patch_side), false)
-  for channel in 0..3 {
-    ranges = bracket.shots.map(shot => patch_ranges(shot, channel, top))
-    for k, colors in limits {
-      for patch, edit flag in has_changed {
-        if not colors[channel].allow(ranges[k][patch], ranges[k + 1][patch]) { flag = true }
-      }
-    }
-  }
-
-  has_changed
-}
-
-simd fn patch_ranges(shot: Picture, channel: Channel, top: Int) -> List<Range> {
-  // The columns that pad the last patch can't be its lowest or its highest.
-  padded = shot.width.round_up(patch_side)
-  var lows = List.filled(padded, u8(255)), highs = List.filled(padded, u8(0))
-  for y in top..min(top + patch_side, shot.height) {
-    row = shot.channel(y, channel)
-    for x in 0..row.size {
-      (lows[x], highs[x]) = (min(lows[x], row[x]), max(highs[x], row[x]))
-    }
-  }
-
-  List.filled_by(padded / patch_side, patch => {
-    var range = Range { low: 255, high: 0 }
-    for i in 0..patch_side {
-      range.low = min(range.low, lows[patch * patch_side + i])
-      range.high = max(range.high, highs[patch * patch_side + i])
-    }
-
-    range
-  })
+// Whether this many changed patches are enough to change a cell.
+pub fn Grid.changes_cell(self, changed: Int, cell: Cell) -> Bool {
+  (across, down) = (@across(cell.column), @down(cell.row))
+  all = (across.end - across.start).ceil_div(patch_side)
+    * (down.end - down.start).ceil_div(patch_side)
+  changed * changed_part >= all
 }
 
 // Unmarks and returns the marked cells that are connected to this one.

@@ -1,11 +1,12 @@
 import random
-import ./fixtures { Visitor, picture_of, room_shots, shots_with }
+import ./fixtures { Visitor, bracket_of, picture_of, room_shots, shots_with }
 import ./formats/jpeg
 import ./picture { Picture }
 
 fn regions_of(shots: List<Picture>) -> List<List<Cell>> {
-  room = bracket.of(shots)
-  find_regions(room, response.learn_all(room.shots), grid_for(room.width, room.height))
+  room = bracket_of(shots)
+  grid = grid_for(room.width, room.height)
+  survey(room.shots, response.learn_all(tally.Tally.of_all(room.shots)), grid).regions(grid)
 }
 
 // Returns a copy in which `change` has been given each sample, with its x, y and channel.
@@ -50,10 +51,10 @@ test "a shot that's a pixel out of line isn't a change" {
 
 type Left = Int where 0 <= it <= 48
 type Top = Int where 0 <= it <= 56
-type Shot = Int where 0 <= it < 3
+type Visited = Int where 0 <= it < 3
 
 test "a visitor anywhere on the wall is one region, which covers it" (
-  shot: Shot,
+  shot: Visited,
   left: Left,
   top: Top,
   is_pale: Bool,

@@ -1,7 +1,6 @@
 // A small room in color, with a window and floorboards, for the tests of passers-by.
 import random
-import ./bracket
-import ./fixtures { picture_of, room_height, room_width }
+import ./fixtures { picture_of, room_height, room_width, study_of }
 import ./fusion { fuse }
 import ./picture { Picture }
 import ./source_map
@@ -60,8 +59,8 @@ pub fn shoot(exposure: Exposure, things: [Thing]) -> Picture {
 // Expects the picture of a room in which just those who are kept stand still, and returns the
 // map's key.
 pub fn expect_as_if_still(visits: [(Exposure, List<Thing>)], kept: [Thing]) -> Text {
-  busy = fuse(bracket.of(visits.map(((exposure, people)) => shoot(exposure, people))))
-  still = fuse(bracket.of(visits.map(((exposure, _)) => shoot(exposure, kept))))
+  busy = fuse(study_of(visits.map(((exposure, people)) => shoot(exposure, people))))
+  still = fuse(study_of(visits.map(((exposure, _)) => shoot(exposure, kept))))
   expect largest_difference(busy.picture, still.picture) <= 4
   source_map.key(busy.weights, busy.motion, visits.map(((exposure, _)) => exposure.name)).join("\n")
 }

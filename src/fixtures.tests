@@ -1,7 +1,10 @@
 // Inputs that several modules' tests share.
 import random
+import ./bracket { Bracket }
 import ./picture { Picture }
 import ./plane { Plane, Side }
+import ./shot { Shot }
+import ./study { Study }
 
 // These sides cover odd and even sizes, and rows that fill several vectors.
 pub type SmallSide = Int where 1 <= it <= 40
@@ -38,6 +41,9 @@ pub fn random_picture(width: Side, height: Side, seed: Int) -> Picture {
   var rng = random.new(seed)
   picture_of(width, height, (_, _) => [rng.below(256), rng.below(256), rng.below(256)])
 }
+
+pub fn study_of(pictures: [Picture]) -> Study { study.of(pictures.map(own => Shot.of(own))) }
+pub fn bracket_of(pictures: [Picture]) -> Bracket { study_of(pictures).bracket }
 
 // A small room, 96 by 64, with a window that's about 25 times as bright as the wall.
 pub const room_width = 96

@@ -1,35 +1,33 @@
 // The whole job, from shots to one picture.
 import parallel
 import ./blend
-import ./bracket { Bracket }
 import ./ghosts
 import ./motion { Motion }
 import ./picture { Picture }
-import ./reexposure
-import ./response
 import ./score
+import ./study { Study }
 import ./weights
 
 // `weights` has the weights of each row, for the shots from dark to bright. A re-exposed copy of a
 // shot counts as that shot.
 pub data Fusion { picture: Picture, weights: List<weights.Row>, motion: Motion }
 
-pub fn fuse(take bracket: Bracket) -> Fusion {
+pub fn fuse(room: Study) -> Fusion {
   // Every pixel has weights, and where something moved they're all on its source.
-  claim result.weights.size == (old bracket).height
+  claim result.weights.size == room.bracket.height
   claim every row in result.weights {
-    row.width == (old bracket).width and row.by_shot.size == (old bracket).shots.size
+    row.width == room.bracket.width and row.by_shot.size == room.bracket.shots.size
   }
 
   claim every y in 0..result.weights.size {
     every x in 0..result.weights[y].width {
-      if result.motion.source_at(x, y) is some(shot) and shot < (old bracket).shots.size {
+      if result.motion.source_at(x, y) is some(shot) and shot < room.bracket.shots.size {
         weights.is_only_from(result.weights[y], x, shot)
       }
     }
   }
 
-  (shots, rows, motion) = hold_still(bracket)
+  (shots, rows, motion) = hold_still(room)
   blended = if motion.objects.is_empty() {
     blend.blend(shots, rows)
   } else {
@@ -39,19 +37,16 @@ pub fn fuse(take bracket: Bracket) -> Fusion {
   Fusion { picture: blended, weights: rows, motion }
 }
 
-// This takes the bracket so that its memory is free again before the layers need theirs.
-fn hold_still(take bracket: Bracket) -> (List<Picture>, List<weights.Row>, Motion) {
-  responses = response.learn_all(bracket.shots)
-  motion = motion.detect(bracket, responses)
+fn hold_still(room: Study) -> (List<Picture>, List<weights.Row>, Motion) {
+  (shots, motion) = (room.bracket.shots.map(own => own.to_picture()), room.motion)
 
   // A score depends on the pixel's neighbors, so weighing the final copies in place of these would
   // change the map just outside each object.
-  rough = ghosts.cover(bracket.shots, motion, reexposure.of(responses))
+  rough = ghosts.cover(shots, motion, room.rough)
   rows = weigh(rough, motion)
   if motion.objects.is_empty() { return (rough, rows, motion) }
 
-  tables = reexposure.from_still_room(bracket.shots, motion, responses)
-  (ghosts.cover(bracket.shots, motion, tables), rows, motion)
+  (ghosts.cover(shots, motion, room.exact), rows, motion)
 }
 
 fn weigh(shots: [Picture], motion: Motion) -> List<weights.Row> {

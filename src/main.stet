@@ -6,12 +6,12 @@ import cores
 import io
 import parallel
 import system
-import ./bracket { Bracket }
 import ./formats/any_format
 import ./formats/writing { Format }
 import ./fusion
-import ./picture { Picture }
+import ./shot { Shot }
 import ./source_map
+import ./study
 
 // Blends aligned dark, medium and bright shots of a room, so that both the interior and the view
 // through its windows are visible.
@@ -46,8 +46,8 @@ fn run(options: Options) {
     fail failure(:bad_request, "the picture and its map need separate files")
   }
 
-  room = read_bracket(options.shots)
-  names = room.given_as.map(position => options.shots[position].text())
+  room = study.of(read_shots(options.shots))
+  names = room.bracket.given_as.map(position => options.shots[position].text())
   fused = fusion.fuse(room)
   (picture_file, map_file) = parallel.both_complete(
     () => writing.encode(fused.picture, out_format),
@@ -76,7 +76,7 @@ fn check_output(path: Path, name: Str, shots: [cli.File]) -> Format {
     else fail failure(:bad_request, "{name}: an output has to end in .png or .ppm")
 }
 
-fn read_bracket(files: [cli.File]) -> Bracket {
+fn read_shots(files: [cli.File]) -> List<Shot> {
   shots = cores.map(files, file => read_shot(file))
   sizes = shots.map(shot => "{shot.width}x{shot.height}")
   if sizes.find_where(size => size != sizes[0]) is some(odd) {
@@ -86,10 +86,10 @@ fn read_bracket(files: [cli.File]) -> Bracket {
     )
   }
 
-  bracket.of(shots)
+  shots
 }
 
-fn read_shot(file: cli.File) -> Picture {
+fn read_shot(file: cli.File) -> Shot {
   bytes = io.read(file.path()) catch e { fail failure(:bad_request, "{e.unquoted()}") }
   any_format.decode(bytes) catch problem {
     fail failure(:bad_shot, "{file.text()}: {problem.message()}")

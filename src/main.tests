@@ -3,7 +3,7 @@ import server/scenarios {
   CommandResult, check_all_or_nothing, read_file_bytes, run_command, write_file,
 }
 import ./fixtures { gray_picture, picture_of }
-import ./formats/writing
+import ./picture { Picture }
 
 fn as_png(shot: Picture) -> List<u8> { writing.encode(shot, :png) }
 fn as_ppm(shot: Picture) -> List<u8> { writing.encode(shot, :ppm) }

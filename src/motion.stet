@@ -1,10 +1,10 @@
 // The things that moved between shots, and the one shot that each is taken from.
 import parallel
-import ./bracket { Bracket }
-import ./changes { Cell, Grid, Span }
+import ./changes { Cell, Grid, Span, Survey }
 import ./odd_shot
 import ./plane { Side }
 import ./response { Response }
+import ./shot { Shot }
 import ./sources { Place }
 
 // The spans are a box around the object and its margin.
@@ -18,13 +18,17 @@ pub inline fn Motion.source_at(self, x: Int, y: Int) -> Size? {
   @objects[try @cells[y / @cell_side][x / @cell_side]].shot
 }
 
-pub fn detect(bracket: Bracket, responses: [List<Response>]) -> Motion {
-  grid = changes.grid_for(bracket.width, bracket.height)
-  regions = changes.find_regions(bracket, responses, grid)
-  odd_shots = odd_shot.find_each(bracket.shots, responses, grid, regions)
-  places =
-    parallel.filled_by(regions.size, at => Place(bracket.shots, grid, regions[at], odd_shots[at]))
-  chosen = sources.choose(places, bracket.shots.size)
+// Chooses a shot for each region, given the responses that were learned outside them.
+pub fn in_regions(
+  shots: [Shot],
+  survey: Survey,
+  outside: [List<Response>],
+  grid: Grid,
+  regions: [List<Cell>],
+) -> Motion {
+  odd_shots = odd_shot.find_each(survey, outside, grid, regions)
+  places = parallel.filled_by(regions.size, at => Place(shots, grid, regions[at], odd_shots[at]))
+  chosen = sources.choose(places, shots.size)
 
   var objects = List<Object>()
   for position, region in regions {

@@ -1,12 +1,9 @@
 import random
 import ./drawn_room { any_paints, any_percents, any_walk, shoot_painted }
-import ./fixtures { Visitor, room_height, room_width, shots_with }
+import ./fixtures { Visitor, room_height, room_width, shots_with, study_of }
 import ./picture { Picture }
 
-fn motion_of(visitors: [Visitor]) -> Motion {
-  room = bracket.of(shots_with(visitors))
-  detect(room, response.learn_all(room.shots))
-}
+fn motion_of(visitors: [Visitor]) -> Motion { study_of(shots_with(visitors)).motion }
 
 test "an object has one source, in a box with a margin" {
   motion = motion_of([Visitor { shot: 1, left: 16, top: 40, light: 0.01 }])
@@ -42,12 +39,13 @@ test "no place comes from a shot that burns it out, unless that's the darkest" (
   var rng = random.new(seed)
   (paints, percents) = (any_paints(edit rng), any_percents(edit rng))
   walk = any_walk(edit rng, percents.size)
-  room = bracket.of(List.filled_by(walk.size, shot => {
+  room = study_of(List.filled_by(walk.size, shot => {
     shoot_painted(paints, percents[shot], walk[shot..shot + rng.below(2)])
   }))
 
-  motion = detect(room, response.learn_all(room.shots))
+  motion = room.motion
   for position, object in motion.objects {
-    expect object.shot == 0 or not burns_out(room.shots[object.shot], motion, position)
+    expect object.shot == 0
+      or not burns_out(room.bracket.shots[object.shot].to_picture(), motion, position)
   }
 }

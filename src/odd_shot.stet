@@ -1,7 +1,7 @@
 // Finds the one shot that differs at a place, by leaving out each in turn and comparing the rest.
 import parallel
-import ./changes { Cell, Grid, Patch }
-import ./picture { Picture }
+import ./changes { Cell, Grid, Survey }
+import ./patches { Patch }
 import ./response { Limits, Response, usual_tolerance }
 
 // Two shots match closely if their levels fit within this much, in either shot.
@@ -40,38 +40,34 @@ fn Comparison.allows(self, by_shot: [Patch], left_out: Int?) -> Bool {
   true
 }
 
-// `detecting` is the comparison that found the places. It was learned with the moving things in
-// view, so it may take a coat for what's behind it. The others are learned from outside the places.
-data Judge { detecting: Comparison, usual: Comparison, close: Comparison }
+// The responses that found the places were learned with the moving things in view, so they may take
+// a coat for what's behind it. These comparisons are learned from outside the places.
+data Judge { shots: Size, usual: Comparison, close: Comparison }
 
 // Returns, for each place, the shot that differs there while the rest agree. It's none if several
 // differ, or if the shots can't tell which one does.
 pub fn find_each(
-  shots: [Picture],
-  responses: [List<Response>],
+  survey: Survey,
+  outside: [List<Response>],
   grid: Grid,
   places: [List<Cell>],
 ) -> List<Size?> {
-  if shots.size < 3 or places.is_empty() { return List<Size?>.filled(places.size, none) }
-
-  positions = grid.positions(places)
-  outside = response.relearn_all(shots, responses, (x, y) => {
-    positions[y / grid.cell_side][x / grid.cell_side] is none
-  })
+  shots = outside.size + 1
+  if shots < 3 or places.is_empty() { return List<Size?>.filled(places.size, none) }
 
   judge = Judge {
-    detecting: Comparison(responses, usual_tolerance),
+    shots,
     usual: Comparison(outside, usual_tolerance),
     close: Comparison(outside, close_tolerance),
   }
 
-  parallel.map(places, place => judge.odd_shot(shots, grid, place))
+  parallel.map(places, place => judge.odd_shot(survey, grid, place))
 }
 
-fn Judge.odd_shot(self, shots: [Picture], grid: Grid, place: [Cell]) -> Size? {
+fn Judge.odd_shot(self, survey: Survey, grid: Grid, place: [Cell]) -> Size? {
   // These are the cells where the rest differ, when each shot is left out.
-  var differing = List.filled(shots.size, Set<Cell>())
-  for at, by_shot in parallel.map(place, cell => @differs_without(shots, grid, cell)) {
+  var differing = List.filled(@shots, Set<Cell>())
+  for at, by_shot in parallel.map(place, cell => @differs_without(survey, grid, cell)) {
     for shot, edit cells in differing {
       if by_shot[shot] { cells.add(place[at]) }
     }
@@ -83,16 +79,14 @@ fn Judge.odd_shot(self, shots: [Picture], grid: Grid, place: [Cell]) -> Size? {
 }
 
 // Returns whether the rest differ in a cell, when each shot is left out.
-fn Judge.differs_without(self, shots: [Picture], grid: Grid, cell: Cell) -> List<Bool> {
-  patches = changes.patches_in(shots, grid, cell)
-  var counts = List.filled(shots.size, 0)
-  for by_shot in patches {
-    if @detecting.allows(by_shot, none) { continue }
+fn Judge.differs_without(self, survey: Survey, grid: Grid, cell: Cell) -> List<Bool> {
+  var counts = List.filled(@shots, 0)
+  for by_shot in survey.misfits[cell.row][cell.column].chunks(@shots) {
     comparison = @comparison_for(by_shot)
     for shot, edit count in counts { count += Int(not comparison.allows(by_shot, shot)) }
   }
 
-  counts.map(count => changes.changes_cell(count, patches.size))
+  counts.map(count => count > 0 and grid.changes_cell(count, cell))
 }
 
 // A dark shot has so little contrast that it often fits both of two shots that differ. So the close

@@ -1,7 +1,8 @@
 import random
-import ./bracket
 import ./drawn_room { Surface, Thing, any_paints, any_walk, shoot_painted, usual_paints }
-import ./fixtures { SmallSide, gray_picture, picture_of }
+import ./fixtures { SmallSide, bracket_of, gray_picture, picture_of }
+import ./picture { Picture }
+import ./tally { Tally }
 
 const three_shots: List<Int> = [100, 210, 430]
 const four_shots: List<Int> = [100, 160, 270, 430]
@@ -9,9 +10,13 @@ const four_shots: List<Int> = [100, 160, 270, 430]
 const person = Thing { surface: :coat, left: 4, top: 8, width: 12, height: 24 }
 
 fn odd_shots_in(shots: List<Picture>) -> List<Size?> {
-  room = bracket.of(shots)
-  (responses, grid) = (response.learn_all(room.shots), changes.grid_for(room.width, room.height))
-  find_each(room.shots, responses, grid, changes.find_regions(room, responses, grid))
+  room = bracket_of(shots)
+  var seen = Tally.of_all(room.shots)
+  (responses, grid) = (response.learn_all(seen), changes.grid_for(room.width, room.height))
+  survey = changes.survey(room.shots, responses, grid)
+  places = survey.regions(grid)
+  seen.remove(Tally.of(room.shots, grid.stretches(places.flatten())))
+  find_each(survey, response.relearn_all(seen, responses), grid, places)
 }
 
 // Returns the odd shot at the only place, given what's in each of three or four shots.

@@ -1,9 +1,9 @@
 // Who is left out of the picture, who is kept, and which shot each place comes from.
 import random
-import ./bracket
 import ./drawn_room {
   Surface, Thing, any_percents, any_walk, between, expect_as_if_still, shoot_painted, usual_paints,
 }
+import ./fixtures { study_of }
 import ./fusion { fuse }
 import ./picture { Picture }
 
@@ -119,6 +119,6 @@ test "wherever someone walks, the picture shows them once at most" (seed: Int) {
   walk = any_walk(edit rng, percents.size)
   shots = List.filled_by(walk.size, shot => shoot_painted(paints, percents[shot], [walk[shot]]))
 
-  coat = purple_pixels(fuse(bracket.of(shots)).picture)
+  coat = purple_pixels(fuse(study_of(shots)).picture)
   expect walk.any(person => coat.all(((x, y)) => person.covers(x, y)))
 }

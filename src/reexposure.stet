@@ -1,8 +1,9 @@
 // Brightens or darkens one shot's levels to what another shot would have shown.
 import parallel
-import ./motion { Motion }
-import ./picture { Channel, Picture }
+import ./picture { Channel }
 import ./response { Response, burnt_out, usual_tolerance }
+import ./shot { Shot }
+import ./tally { Stretch, Tally }
 
 // `tables[target][channel][source]` has an entry for each level.
 pub type Reexposure { tables: List<List<List<List<u8>>>> }
@@ -28,35 +29,59 @@ pub fn of(responses: [List<Response>]) -> Reexposure {
 // The responses that found the moving objects were learned with those objects in view, so they can
 // take the levels of what's behind someone to the colors of their coat. This learns from outside
 // the objects, and then adds the pixels inside that fit, since a margin may hold all that's seen of
-// something.
+// something. Each stretch inside is given with its source.
 pub fn from_still_room(
-  shots: [Picture],
-  motion: Motion,
-  responses: [List<Response>],
+  shots: [Shot],
+  take seen_outside: Tally,
+  outside: [List<Response>],
+  inside: [(Stretch, Size)],
 ) -> Reexposure {
-  outside = response.relearn_all(shots, responses, (x, y) => motion.source_at(x, y) is none)
   guess = of(outside)
-  leeways = parallel.map(shots, shot => leeways_for(shot, motion))
-  of(response.relearn_all(shots, outside, (x, y) => {
-    source = motion.source_at(x, y) else return true
-    guess.fits(shots, leeways, source, x, y)
-  }))
+  leeways = parallel.filled_by(shots.size, k => leeways_for(seen_outside, k))
+  fitting = parallel.map(
+    inside,
+    ((stretch, source)) => guess.fitting_pixels(shots, leeways, stretch, source),
+  )
+  for pixels in fitting {
+    for by_shot in pixels.chunks(shots.size) { seen_outside.add(by_shot) }
+  }
+
+  of(response.relearn_all(seen_outside, outside))
+}
+
+// Returns each pixel that fits, as each shot shows it in turn.
+fn Reexposure.fitting_pixels(
+  self,
+  shots: [Shot],
+  leeways: [Leeways],
+  stretch: Stretch,
+  source: Size,
+) -> List<[u8; 3]> {
+  rows = shots.map(own => {
+    var row = shot.Row(stretch.end - stretch.start)
+    own.read_row(stretch.y, stretch.start, stretch.end, edit row)
+    row
+  })
+
+  var fitting = List<[u8; 3]>(), by_shot = List.filled(shots.size, [u8(0); 3])
+  for x in 0..stretch.end - stretch.start {
+    for k, row in rows {
+      by_shot[k] = [row.colors[0][x], row.colors[1][x], row.colors[2][x]]
+    }
+
+    if @fits(by_shot, leeways, source) { fitting.extend(by_shot) }
+  }
+
+  fitting
 }
 
 // Whether every shot shows a pixel much as the re-exposed source does.
-fn Reexposure.fits(
-  self,
-  shots: [Picture],
-  leeways: [Leeways],
-  source: Int,
-  x: Int,
-  y: Int,
-) -> Bool {
-  for target, shot in shots {
+inline fn Reexposure.fits(self, by_shot: [[u8; 3]], leeways: [Leeways], source: Int) -> Bool {
+  for target, color in by_shot {
+    if target == source { continue }
     for channel in 0..3 {
-      expected = Int(@translate(source, target, channel, shots[source].channel(y, channel)[x]))
-      leeway = leeways[target][channel][expected]
-      if (expected - shot.channel(y, channel)[x]).abs() > leeway { return false }
+      expected = Int(@translate(source, target, channel, by_shot[source][channel]))
+      if (expected - color[channel]).abs() > leeways[target][channel][expected] { return false }
     }
   }
 
@@ -68,23 +93,20 @@ type Leeways = List<List<Int>>
 
 // This allows for noise, and for a camera whose levels aren't quite in proportion. That matters
 // less near a level that the still room has, where more leeway would only let in a coat.
-fn leeways_for(shot: Picture, motion: Motion) -> Leeways {
-  var is_seen = [[false; 256]; 3]
-  for y in 0..shot.height by max(shot.height / 500, 1) {
-    for x in 0..shot.width {
-      if motion.source_at(x, y) is not none { continue }
-      for channel in 0..3 { is_seen[channel][shot.channel(y, channel)[x]] = true }
-    }
-  }
-
-  is_seen.map(seen => List.filled_by(256, level => {
-    var distance = level
-    for known in 0..burnt_out {
-      if seen[known] { distance = min(distance, (level - known).abs()) }
+fn leeways_for(seen: Tally, k: Size) -> Leeways {
+  List.filled_by(3, channel => {
+    is_seen = seen.levels_seen(k, channel)
+    var distances = List.filled(256, 0)
+    for level in 1..256 {
+      if level >= burnt_out or not is_seen[level] { distances[level] = distances[level - 1] + 1 }
     }
 
-    usual_tolerance + distance / 8
-  }))
+    for level in reverse 0..255 {
+      distances[level] = min(distances[level], distances[level + 1] + 1)
+    }
+
+    distances.map(distance => usual_tolerance + distance / 8)
+  })
 }
 
 // Returns a table for each shot, of what its levels would be in the target. It goes by way of the

@@ -1,7 +1,8 @@
 // Learns from two shots how a level in one shows in the other. That depends on the exposures and
 // on the camera, and we know neither.
 import parallel
-import ./picture { Channel, Picture }
+import cpu/simd512
+import ./tally { Tally }
 
 const levels = 256
 
@@ -23,70 +24,72 @@ pub type Curve { points: List<Point> }
 // `forward` goes from the first shot to the second.
 pub data Response { forward: Curve, backward: Curve }
 
-// Compares one color of two shots of the same size, going by 500 rows or so.
-pub fn learn(first: Picture, second: Picture, channel: Channel) -> Response {
-  learn_where(first, second, channel, (_, _) => true)
-}
+// Compares one color of two shots, given a tally's counts.
+fn learn(counts: [Int]) -> Response {
+  require counts.size == levels * levels
 
-fn learn_where(
-  first: Picture,
-  second: Picture,
-  channel: Channel,
-  is_counted: pure fn(Int, Int) -> Bool,
-) -> Response {
-  var counts = List.filled(levels * levels, 0)
-  for y in 0..first.height by max(first.height / 500, 1) {
-    others = second.channel(y, channel)
-    for x, level in first.channel(y, channel) {
-      if is_counted(x, y) { counts[Int(level) * levels + others[x]] += 1 }
+  var turned = List.filled(levels * levels, 0)
+  for first in 0..levels by 8 {
+    for to in 0..levels {
+      for from in first..first + 8 { turned[to * levels + from] = counts[from * levels + to] }
     }
   }
 
-  Response {
-    forward: fit((from, to) => counts[from * levels + to]),
-    backward: fit((from, to) => counts[to * levels + from]),
-  }
+  Response { forward: fit(counts), backward: fit(turned) }
 }
 
 // Finds the rising curve that has the most evidence along it. More light never gives a lower
 // level, so a moving object can't pull the curve far without losing the rest of the room.
-fn fit(count: fn(Int, Int) -> Int) -> Curve {
-  // With the root, a ridge across many levels outweighs the single lump that a plain object makes.
-  evidence = List.filled_by(levels, from => List.filled_by(levels, to => {
-    var nearby = 0
-    for near in max(to - 2, 0)..min(to + 3, levels) {
-      nearby += (3 - (near - to).abs()) * count(from, near)
-    }
+simd fn fit(counts: [Int]) -> Curve {
+  simd512.enable()
 
-    (16 * nearby).isqrt()
-  }))
-
-  // best[from][to] is the most evidence that a curve can have gathered on reaching that point.
-  var best = copy evidence
-  for from in 1..levels {
-    var before = 0
+  // best[from + 1][to] is the most evidence that a curve can have gathered on reaching that point,
+  // or one below it.
+  var best = List.filled(levels + 1, [u32(0); levels])
+  for from in 0..levels {
+    evidence = evidence_for(counts.chunk(from, levels))
+    var most = u32(0)
     for to in 0..levels {
-      before = max(before, best[from - 1][to])
-      best[from][to] += before
+      most = max(most, best[from][to] + evidence[to])
+      best[from + 1][to] = most
     }
   }
 
   var points = List<Point>(), to = levels - 1
   for from in reverse 0..levels {
-    to = best[from][..to + 1].find_max_by(gathered => gathered) else panic("level 0 is in reach")
-    if evidence[from][to] > 0 { points.push(Point { from, to }) }
+    most = best[from + 1][to]
+    to = best[from + 1].partition_point(gathered => gathered < most)
+    if most > best[from][to] { points.push(Point { from, to }) }
   }
 
   Curve { points: points.reversed() }
 }
 
+// With the root, a ridge across many levels outweighs the single lump that a plain object makes.
+// These whole numbers are far too small for an F64 to round them.
+inline fn evidence_for(counts: [Int]) -> [u32; levels] {
+  require counts.size == levels
+
+  var padded = [0.0; levels + 4], evidence = [u32(0); levels]
+  for to in 0..levels { padded[to + 2] = F64(counts[to]) }
+  for to in 0..levels {
+    nearby =
+      padded[to] + padded[to + 4] + 2.0 * (padded[to + 1] + padded[to + 3]) + 3.0 * padded[to + 2]
+    evidence[to] = u32((16.0 * nearby).sqrt().to_int_clamped(0, i32.max_value()))
+  }
+
+  evidence
+}
+
 // The nearest points on each side of a level. Past the last one, that's black or white.
 fn Curve.at_or_below(self, level: Int) -> Point {
-  @points.last_where(point => point.from <= level) else Point { from: 0, to: 0 }
+  @points.get(@points.partition_point(point => point.from <= level) - 1)
+    else Point { from: 0, to: 0 }
 }
 
 fn Curve.at_or_above(self, level: Int) -> Point {
-  @points.first_where(point => point.from >= level) else Point { from: 255, to: 255 }
+  @points.get(@points.partition_point(point => point.from < level))
+    else Point { from: 255, to: 255 }
 }
 
 // Returns what each level most likely is in the other shot.
@@ -148,7 +151,7 @@ fn on_line(low: Point, high: Point, from: Int) -> Int {
 pub data Range { low: u8, high: u8 }
 
 // For each level in either shot, the range that it could have in the other.
-pub type Limits { forward: List<Range>, backward: List<Range> }
+pub type Limits { pub readonly forward: List<Range>, pub readonly backward: List<Range> }
 
 pub fn Response.limits(self, tolerance: Int = usual_tolerance) -> Limits {
   Limits { forward: @forward.ranges(tolerance), backward: @backward.ranges(tolerance) }
@@ -183,22 +186,15 @@ inline fn overlaps(ranges: [Range], from: Range, to: Range) -> Bool {
 }
 
 // Returns the response of each color, from each shot to the next.
-pub fn learn_all(shots: [Picture]) -> List<List<Response>> {
-  parallel.filled_by(
-    shots.size - 1,
-    k => parallel.filled_by(3, channel => learn(shots[k], shots[k + 1], channel)),
-  )
+pub fn learn_all(seen: Tally) -> List<List<Response>> {
+  parallel.map(seen.counts, colors => parallel.map(colors, counts => learn(counts)))
 }
 
-// Learns again from just some of the pixels, given their x and y. If those have nothing that two
-// shots both show, the earlier response stands.
-pub fn relearn_all(
-  shots: [Picture],
-  earlier: [List<Response>],
-  is_counted: pure fn(Int, Int) -> Bool,
-) -> List<List<Response>> {
-  parallel.filled_by(shots.size - 1, k => parallel.filled_by(3, channel => {
-    learned = learn_where(shots[k], shots[k + 1], channel, is_counted)
+// Learns again from just some of the pixels. If those have nothing that two shots both show, the
+// earlier response stands.
+pub fn relearn_all(seen: Tally, earlier: [List<Response>]) -> List<List<Response>> {
+  parallel.filled_by(earlier.size, k => parallel.filled_by(3, channel => {
+    learned = learn(seen.counts[k][channel])
     if learned.forward.last_measured() is none { return earlier[k][channel].completed() }
     learned.completed()
   }))

@@ -43,7 +43,7 @@ pub fn Shot.of(source: Picture) -> Shot {
 pub fn Shot.to_picture(self) -> Picture {
   picture.from_rows(@width, @height, y => {
     var row = Row(@width)
-    @read_row(y, edit row)
+    @read_row(y, 0, @width, edit row)
     concat([row.colors[0][..@width], row.colors[1][..@width], row.colors[2][..@width]])
   })
 }
@@ -56,8 +56,16 @@ pub fn Row.new(width: Side) -> Row {
   Row { colors: [blank, blank, blank] }
 }
 
-pub fn Shot.read_row(self, y: Size, edit row: Row) {
-  @read(y, 0, edit row.colors[0], edit row.colors[1], edit row.colors[2])
+// Puts the pixels from an even column up to `end` at the start of `row`.
+pub fn Shot.read_row(self, y: Size, start: Size, end: Size, edit row: Row) {
+  size = (end - start).round_up(group)
+  @read(
+    y,
+    start,
+    edit row.colors[0][..size],
+    edit row.colors[1][..size],
+    edit row.colors[2][..size],
+  )
 }
 
 // Reads whole groups of pixels from an even column on. Those past the edge may be anything.

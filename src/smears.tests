@@ -1,11 +1,10 @@
 // Compares a room that someone walks through with the same room standing still.
 import random
-import ./bracket
 import ./drawn_room {
   Exposure, Surface, Thing, any_color, any_paints, any_percents, between, expect_as_if_still,
   largest_difference, shoot, shoot_painted, usual_paints,
 }
-import ./fixtures { room_height, room_width }
+import ./fixtures { room_height, room_width, study_of }
 import ./fusion { fuse }
 import ./motion { Motion }
 import ./picture { Picture }
@@ -85,9 +84,9 @@ test "whoever is left out, wherever they stood, the picture is the empty room's"
   var shots = copy empty
   shots[visited] = shoot(exposures[visited], [person])
 
-  busy = fuse(bracket.of(shots))
+  busy = fuse(study_of(shots))
   if clear_source(shots, busy.motion, person) is some(source) and source != visited {
-    expect largest_difference(busy.picture, fuse(bracket.of(empty)).picture) <= 4
+    expect largest_difference(busy.picture, fuse(study_of(empty)).picture) <= 4
   }
 }
 
@@ -95,9 +94,9 @@ test "what was behind someone doesn't take the color of their coat" {
   paints = usual_paints()
   stool = Thing { surface: :stool, left: 50, top: 42, width: 12, height: 12 }
   empty = [100, 210, 430].map(percent => shoot_painted(paints, percent, [stool]))
-  busy = fuse(bracket.of([empty[0], empty[1], shoot_painted(paints, 430, [person_at(48), stool])]))
+  busy = fuse(study_of([empty[0], empty[1], shoot_painted(paints, 430, [person_at(48), stool])]))
   expect busy.motion.objects.map(object => object.shot) == [0]
-  expect largest_difference(busy.picture, fuse(bracket.of(empty)).picture) <= 4
+  expect largest_difference(busy.picture, fuse(study_of(empty)).picture) <= 4
 }
 
 test "people whose margins take in the whole room leave no smear" {
@@ -117,9 +116,9 @@ fn expect_kept_as_if_still(face_paint: [Int; 3]) {
 
   standing = [100, 210, 430].map(percent => shoot_painted(paints, percent, [face, person]))
   medium = shoot_painted(paints, 210, [Thing { ..person, surface: :stool }])
-  busy = fuse(bracket.of([shoot_painted(paints, 100, []), medium, standing[2]]))
+  busy = fuse(study_of([shoot_painted(paints, 100, []), medium, standing[2]]))
   expect busy.motion.objects.map(object => object.shot) == [2]
-  expect largest_difference(busy.picture, fuse(bracket.of(standing)).picture) <= 4
+  expect largest_difference(busy.picture, fuse(study_of(standing)).picture) <= 4
 }
 
 test "a burnt-out patch on someone who is kept doesn't take the colors of the view" {
@@ -144,9 +143,9 @@ fn expect_hidden_stool_restored(seed: Int) {
   var shots = copy empty
   shots[visited] = shoot_painted(paints, percents[visited], [person, stool])
 
-  busy = fuse(bracket.of(shots))
+  busy = fuse(study_of(shots))
   if clear_source(shots, busy.motion, person) is some(source) and source != visited {
-    expect largest_difference(busy.picture, fuse(bracket.of(empty)).picture) <= 10
+    expect largest_difference(busy.picture, fuse(study_of(empty)).picture) <= 10
   }
 }
 

@@ -1,9 +1,8 @@
-import ./bracket
-import ./fixtures { Visitor, shots_with }
+import ./fixtures { Visitor, shots_with, study_of }
 import ./fusion { Fusion }
 
 fn fused_room() -> Fusion {
-  fusion.fuse(bracket.of(shots_with([Visitor { shot: 1, left: 16, top: 40, light: 0.01 }])))
+  fusion.fuse(study_of(shots_with([Visitor { shot: 1, left: 16, top: 40, light: 0.01 }])))
 }
 
 fn color_at(map: Picture, x: Int, y: Int) -> List<u8> {

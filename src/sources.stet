@@ -1,8 +1,8 @@
 // The rule for which shot a place is taken from, when something moved there.
 import parallel
-import ./changes { Cell, Grid }
-import ./picture { Picture }
+import ./changes { Cell, Grid, Run }
 import ./response { burnt_out }
+import ./shot { Row, Shot }
 
 // A shot burns a place out if more than one in this many of its pixels have a burnt-out color.
 const burnt_part = 50
@@ -12,22 +12,27 @@ const darkest = 0
 // `odd_shot` differs there while the rest agree. `is_burnt_in` has a flag for each shot.
 pub data Place { odd_shot: Size?, is_burnt_in: List<Bool> }
 
-pub fn Place.new(shots: [Picture], grid: Grid, cells: [Cell], odd_shot: Size?) -> Place {
+pub fn Place.new(shots: [Shot], grid: Grid, cells: [Cell], odd_shot: Size?) -> Place {
   area = cells.sum(cell => grid.area(cell))
-  is_burnt_in = parallel.map(shots, shot => {
-    cells.sum(cell => burnt_pixels(shot, grid, cell)) * burnt_part > area
-  })
-
+  runs = grid.runs(cells)
+  is_burnt_in = parallel.map(shots, own => burnt_pixels(own, grid, runs) * burnt_part > area)
   Place { odd_shot, is_burnt_in }
 }
 
-fn burnt_pixels(shot: Picture, grid: Grid, cell: Cell) -> Int {
-  (across, down) = (grid.across(cell.column), grid.down(cell.row))
-  var count = 0
-  for y in down.start..down.end {
-    (red, green, blue) = (shot.channel(y, 0), shot.channel(y, 1), shot.channel(y, 2))
-    for x in across.start..across.end {
-      count += Int(max(red[x], max(green[x], blue[x])) >= burnt_out)
+simd fn burnt_pixels(own: Shot, grid: Grid, runs: [Run]) -> Int {
+  var count = 0, pixels = Row(runs.map(run => run.across.end - run.across.start).max() else 1)
+  for Run { row, across } in runs {
+    size = across.end - across.start
+    for y in grid.down(row).start..grid.down(row).end {
+      own.read_row(y, across.start, across.end, edit pixels)
+      (red, green, blue) =
+        (pixels.colors[0][..size], pixels.colors[1][..size], pixels.colors[2][..size])
+      var burnt = 0
+      for x in 0..size {
+        burnt += Int(max(red[x], max(green[x], blue[x])) >= burnt_out)
+      }
+
+      count += burnt
     }
   }
 

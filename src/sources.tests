@@ -33,5 +33,6 @@ test "a shot burns a place out by any color at 250, in over 1 in 50 of the place
     color
   }))
 
-  expect Place(shots, changes.grid_for(16, 16), cells, none).is_burnt_in == [false, false, true]
+  expect Place(shots.map(own => Shot.of(own)), changes.grid_for(16, 16), cells, none).is_burnt_in
+    == [false, false, true]
 }

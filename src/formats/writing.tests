@@ -13,7 +13,7 @@ test "bands of any height make a file that reads back the same" (
   seed: Int,
 ) {
   original = random_picture(width, height, seed)
-  expect any_format.decode(encode(original, format, band_height)) == original
+  expect any_format.decode(encode(original, format, band_height)).to_picture() == original
 }
 
 test "a drawing of several pieces is small, and reads back the same" {

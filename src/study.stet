@@ -1,0 +1,69 @@
+// All that has to be known about a room before it's blended.
+import ./bracket { Bracket }
+import ./changes { Grid, Survey }
+import ./motion { Motion }
+import ./reexposure { Reexposure }
+import ./response { Response }
+import ./shot { Shot }
+import ./tally { Tally }
+
+// The blend re-exposes a moving object by `exact`. A score depends on the pixel's neighbors, and
+// one that's just outside the object sees it as re-exposed by `rough`.
+pub data Study { bracket: Bracket, motion: Motion, rough: Reexposure, exact: Reexposure }
+
+// The shots have to be of one size, and may be in any order.
+pub fn of(take given: List<Shot>) -> Study {
+  require given.size >= 1
+
+  // The order is guessed from a few rows. The survey reads all of them, and so it shows whether
+  // that was right.
+  var room = bracket.of(given, given.map(own => sampled_light(own)))
+  grid = changes.grid_for(room.width, room.height)
+  loop {
+    seen = Tally.of_all(room.shots)
+    responses = response.learn_all(seen)
+    survey = changes.survey(room.shots, responses, grid)
+
+    var lights = List.filled(given.size, 0)
+    for k, position in room.given_as { lights[position] = survey.lights[k] }
+    sorted = bracket.of(given, lights)
+    if sorted.given_as == room.given_as { return with_motion(room, seen, responses, survey, grid) }
+    room = sorted
+  }
+}
+
+simd fn sampled_light(own: Shot) -> Int {
+  var row = shot.Row(own.width), light = 0
+  for y in own.height / 16..own.height by own.height.ceil_div(8) {
+    own.read_row(y, 0, own.width, edit row)
+    for color in row.colors { light += color[..own.width].sum(sample => Int(sample)) }
+  }
+
+  light
+}
+
+fn with_motion(
+  take room: Bracket,
+  take seen: Tally,
+  responses: [List<Response>],
+  survey: Survey,
+  grid: Grid,
+) -> Study {
+  (regions, rough) = (survey.regions(grid), reexposure.of(responses))
+  if regions.is_empty() {
+    still = motion.in_regions(room.shots, survey, responses, grid, [])
+    return Study { bracket: room, motion: still, rough, exact: rough }
+  }
+
+  seen.remove(Tally.of(room.shots, grid.stretches(regions.flatten())))
+  outside = response.relearn_all(seen, responses)
+  moved = motion.in_regions(room.shots, survey, outside, grid, regions)
+
+  var inside = List<(tally.Stretch, Size)>()
+  for at, object in moved.objects {
+    for stretch in grid.stretches(regions[at]) { inside.push((stretch, object.shot)) }
+  }
+
+  exact = reexposure.from_still_room(room.shots, seen, outside, inside)
+  Study { bracket: room, motion: moved, rough, exact }
+}

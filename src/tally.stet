@@ -1,0 +1,97 @@
+// Counts how often each level in one shot goes with each level in the next, in 500 rows or so.
+import parallel
+import ./plane { Side }
+import ./shot { Shot }
+
+// Some of the pixels of row y.
+pub data Stretch { y: Size, start: Size, end: Size }
+
+// `counts[k][channel][256 * a + b]` is how many pixels are at a in shot k, and at b in the next.
+pub data Tally { counts: List<List<List<Int>>> }
+
+const pairs_of_levels = 1 << 16
+
+// Each core counts about this many pixels at a time.
+const part_size = 750_000
+
+pub fn row_step(height: Side) -> Side { max(height / 500, 1) }
+
+pub fn Tally.of_all(shots: [Shot]) -> Tally {
+  (width, height) = (shots[0].width, shots[0].height)
+  step = row_step(height)
+  Tally.of(shots, List.filled_by(height.ceil_div(step), i => Stretch {
+    y: i * step,
+    start: 0,
+    end: width,
+  }))
+}
+
+// The stretches start at even columns.
+pub fn Tally.of(shots: [Shot], stretches: [Stretch]) -> Tally {
+  parts = stretches.chunks(part_size.ceil_div(shots[0].width)).list()
+  Tally {
+    counts: List.filled_by(shots.size - 1, k => {
+      counted = parallel.map(parts, part => count_part(shots[k], shots[k + 1], part))
+      parallel.filled_by(3, channel => {
+        var sums = List.filled(pairs_of_levels, 0)
+        for part in counted { add_counts(part.chunk(channel, pairs_of_levels), edit sums) }
+        sums
+      })
+    }),
+  }
+}
+
+simd fn add_counts(counts: [u32], edit sums: [Int]) {
+  require counts.size == sums.size
+
+  for at in 0..sums.size { sums[at] += counts[at] }
+}
+
+simd fn count_part(first: Shot, second: Shot, stretches: [Stretch]) -> List<u32> {
+  var counts = List.filled(3 * pairs_of_levels, u32(0))
+  var ones = shot.Row(first.width), others = shot.Row(first.width)
+  for stretch in stretches {
+    first.read_row(stretch.y, stretch.start, stretch.end, edit ones)
+    second.read_row(stretch.y, stretch.start, stretch.end, edit others)
+    size = stretch.end - stretch.start
+    for channel in 0..3 {
+      (a, b) = (ones.colors[channel][..size], others.colors[channel][..size])
+      edit of_color = counts.chunk(channel, pairs_of_levels)
+      for x in 0..size { of_color[256 * Int(a[x]) + b[x]] += 1 }
+    }
+  }
+
+  counts
+}
+
+// Takes away the pixels of another tally, which were counted in this one.
+pub fn Tally.remove(edit self, other: Tally) {
+  @counts.parallel_each((k, edit colors) => {
+    for channel, edit counts in colors {
+      for at, count in other.counts[k][channel] { counts[at] -= count }
+    }
+  })
+}
+
+// Counts one more pixel, given its color in each shot.
+pub fn Tally.add(edit self, by_shot: [[u8; 3]]) {
+  for k, edit colors in @counts {
+    for channel in 0..3 {
+      colors[channel][256 * Int(by_shot[k][channel]) + by_shot[k + 1][channel]] += 1
+    }
+  }
+}
+
+// Returns whether any pixel that was counted has each level, in one color of a shot.
+pub simd fn Tally.levels_seen(self, k: Size, channel: Size) -> [Bool; 256] {
+  var is_seen = [false; 256]
+  for a in 0..256 {
+    if k < @counts.size {
+      is_seen[a] = @counts[k][channel].chunk(a, 256).any(count => count > 0)
+    } else {
+      for b, count in @counts[k - 1][channel].chunk(a, 256) { is_seen[b] |= count > 0 }
+    }
+  }
+
+  is_seen
+}
