@@ -1,9 +1,9 @@
 // A small room in color, with a window and floorboards, for the tests of passers-by.
 import random
 import ./fixtures { picture_of, room_height, room_width, study_of }
-import ./fusion { fuse }
+import ./plain/fusion { fuse }
 import ./picture { Picture }
-import ./source_map
+import ./plain/source_map
 
 // These are each surface's colors in the dark, medium and bright shots, from 0 to 127.
 pub table Surface | colors: [[Int; 3]; 3] {

@@ -8,9 +8,9 @@ import parallel
 import system
 import ./formats/any_format
 import ./formats/writing { Format }
-import ./fusion
+import ./plain/fusion
 import ./shot { Shot }
-import ./source_map
+import ./plain/source_map
 import ./study
 
 // Blends aligned dark, medium and bright shots of a room, so that both the interior and the view

@@ -1,4 +1,4 @@
-import ./fixtures { Visitor, room_shots, shots_with, study_of }
+import /src/fixtures { Visitor, room_shots, shots_with, study_of }
 
 test "where nothing moved, the shots are left alone" {
   room = study_of(room_shots())

@@ -1,5 +1,5 @@
 import random
-import ./fixtures { SmallSide }
+import /src/fixtures { SmallSide }
 
 type ShotCount = Int where 1 <= it <= 9
 

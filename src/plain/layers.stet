@@ -1,5 +1,5 @@
 // Splits a plane into layers from fine to coarse (a Laplacian pyramid), and rebuilds it.
-import ./plane { Plane, Side }
+import /src/plane { Plane, Side }
 import ./resample
 
 // Layers hold brightness in eighths, so that their roundings don't add up to a visible step.

@@ -1,6 +1,6 @@
 import random
-import ./fixtures { SmallSide, gray_picture, random_picture }
-import ./plane { Side }
+import /src/fixtures { SmallSide, gray_picture, random_picture }
+import /src/plane { Side }
 
 fn weights_of(
   width: Side,

@@ -1,8 +1,8 @@
 // Blends shots one layer at a time. A fine layer switches between shots within a few pixels, and a
 // coarse one does so gradually, so that a window frame has neither a seam nor a halo.
 import ./layers { Layers }
-import ./picture { Channel, Picture }
-import ./plane { Plane }
+import /src/picture { Channel, Picture }
+import /src/plane { Plane }
 import ./tone
 import ./weights
 

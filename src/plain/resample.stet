@@ -2,7 +2,7 @@
 //
 // Sample i of a half-size plane lies on sample 2i of the full one, and a plane's edge is repeated
 // beyond it. Each result is rounded once, so it's never outside the range of its inputs.
-import ./plane { Plane, Side }
+import /src/plane { Plane, Side }
 
 // Sums of samples whose factors add up to 16 and to 8. Their ranges keep guards out of the loops.
 type SumOf16 = i32 where -32_768 * 16 <= it <= 32_767 * 16

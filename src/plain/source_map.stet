@@ -1,8 +1,8 @@
 // Shows where each part of the picture came from.
 import codec
 import parallel
-import ./motion { Motion }
-import ./picture { Picture }
+import /src/motion { Motion }
+import /src/picture { Picture }
 import ./weights
 
 // The colors run from blue for the darkest shot, through green, to red for the brightest. With

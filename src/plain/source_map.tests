@@ -1,4 +1,4 @@
-import ./fixtures { Visitor, shots_with, study_of }
+import /src/fixtures { Visitor, shots_with, study_of }
 import ./fusion { Fusion }
 
 fn fused_room() -> Fusion {

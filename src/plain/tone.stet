@@ -3,8 +3,8 @@
 // Blending keeps each shot's local contrast, so a window can come out brighter than white, and a
 // corner darker than black. Cutting those off would blank the view again, so they're eased in.
 import ./layers { fraction_bits }
-import ./picture { Picture }
-import ./plane { Plane }
+import /src/picture { Picture }
+import /src/plane { Plane }
 
 const white = 255 << fraction_bits
 const middle = white / 2

@@ -1,4 +1,4 @@
-import ./fixtures { SmallSide, gray_picture, picture_of, random_picture }
+import /src/fixtures { SmallSide, gray_picture, picture_of, random_picture }
 
 fn flat_score(color: [Int; 3]) -> u32 { score_row(picture_of(3, 3, (_, _) => color), 1)[1] }
 

@@ -2,9 +2,9 @@
 //
 // The shots then show a still room, and however they're blended, nothing that the others showed
 // there can leave a ghost.
-import ./motion { Motion }
-import ./picture { Picture }
-import ./reexposure { Reexposure }
+import /src/motion { Motion }
+import /src/picture { Picture }
+import /src/reexposure { Reexposure }
 
 // Returns the shots with their moving objects covered, each at its own exposure.
 pub fn cover(shots: [Picture], motion: Motion, tables: Reexposure) -> List<Picture> {

@@ -2,10 +2,10 @@
 import parallel
 import ./blend
 import ./ghosts
-import ./motion { Motion }
-import ./picture { Picture }
+import /src/motion { Motion }
+import /src/picture { Picture }
 import ./score
-import ./study { Study }
+import /src/study { Study }
 import ./weights
 
 // `weights` has the weights of each row, for the shots from dark to bright. A re-exposed copy of a

@@ -1,4 +1,4 @@
-import ./fixtures { SmallSide, noise, plane_of }
+import /src/fixtures { SmallSide, noise, plane_of }
 
 const white = 255 << fraction_bits
 

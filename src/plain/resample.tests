@@ -1,4 +1,4 @@
-import ./fixtures { SmallSide, noise, plane_of }
+import /src/fixtures { SmallSide, noise, plane_of }
 
 const blur = [1, 4, 6, 4, 1]
 

@@ -1,4 +1,4 @@
-import ./fixtures { plane_of }
+import /src/fixtures { plane_of }
 
 // Returns what becomes of a row of gray levels, which may be beyond black and white.
 fn toned(grays: [Int]) -> List<u8> {

@@ -1,6 +1,6 @@
 // Scores each pixel of a shot for detail and good exposure. A score only matters beside the other
 // shots' scores for the same pixel.
-import ./picture { Picture }
+import /src/picture { Picture }
 
 // Every pixel gets this much credit for detail, so that noise doesn't decide a blank wall.
 const least_detail = 16

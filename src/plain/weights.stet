@@ -1,6 +1,6 @@
 // How much each shot counts at each pixel. The weights are integers, and always add up to `total`.
 import parallel
-import ./plane { Side }
+import /src/plane { Side }
 import ./resample
 
 pub const total_bits = 12

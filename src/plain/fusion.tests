@@ -1,4 +1,4 @@
-import ./fixtures { SmallSide, Visitor, random_picture, room_shots, shots_with, study_of }
+import /src/fixtures { SmallSide, Visitor, random_picture, room_shots, shots_with, study_of }
 
 // Whether two pixels are clearly different, and neither is murky or nearly white.
 fn shows_stripe(shot: Picture, dim: (Int, Int), light: (Int, Int)) -> Bool {
