@@ -23,6 +23,9 @@ pub data Cell { column: Int, row: Int }
 // The pixels from `start` up to `end`, in either direction.
 pub data Span { start: Int, end: Int }
 
+pub fn Span.size(self) -> Size { @end - @start }
+pub fn Span.has(self, at: Int) -> Bool { @start <= at < @end }
+
 // Cells that are side by side in one row of the grid.
 pub data Run { row: Int, across: Span }
 

@@ -8,6 +8,10 @@ import ./weights
 
 // Blends shots of one size, given the weights for each of their rows.
 pub fn blend(shots: [Picture], finest: [weights.Row]) -> Picture {
+  tone.to_picture(blend_colors(shots, finest))
+}
+
+pub fn blend_colors(shots: [Picture], finest: [weights.Row]) -> List<Plane<i16>> {
   require shots.size >= 1, finest.size == shots[0].height
 
   var coarser = List<List<weights.Row>>()
@@ -16,10 +20,10 @@ pub fn blend(shots: [Picture], finest: [weights.Row]) -> Picture {
   }
 
   // Only one color's layers are in memory at a time.
-  tone.to_picture(List.filled_by(3, channel => {
+  List.filled_by(3, channel => {
     split = shots.map(shot => layers.split(widen(shot, channel)))
     layers.rebuild(mix_layers(split, [finest] + coarser.map(rows => rows[..])))
-  }))
+  })
 }
 
 fn widen(shot: Picture, channel: Channel) -> Plane<i16> {

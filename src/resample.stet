@@ -1,0 +1,127 @@
+// Halves and doubles rows, with the binomial blur 1 4 6 4 1 in each direction.
+//
+// Sample i of a half-size layer lies on sample 2i of the full one, and a layer's edge is repeated
+// beyond it. Each result is rounded once, so it's never outside the range of its inputs.
+import cpu/simd512
+import ./plane { Side }
+import ./weights { Weight }
+
+// Layers hold brightness in eighths, so that their roundings don't add up to a visible step.
+pub const fraction_bits = 3
+pub const white = 255 << fraction_bits
+pub type Level = i16 where 0 <= it <= white
+
+// A row of levels or sums has this many spare ones at each end, which keeps its vectors aligned.
+pub const spare = 32
+
+// Sums of samples whose factors add up to 16 and to 8. Their ranges keep guards out of the loops.
+pub type LevelSum = i16 where 0 <= it <= 16 * white
+pub type WeightSum = i16 where 0 <= it <= 4 * weights.total
+pub type SumOf8 = i32 where -32_768 * 8 <= it <= 32_767 * 8
+
+pub fn half_side(side: Side) -> Side { (side + 1) / 2 }
+
+// Returns the five rows of a layer that make row y of its half.
+pub fn rows_under(y: Int, height: Side) -> [Int; 5] {
+  last = height - 1
+  [max(2 * y - 2, 0), max(2 * y - 1, 0), 2 * y, min(2 * y + 1, last), min(2 * y + 2, last)]
+}
+
+// These three blur five rows into one of half their size. The rows may go on past the layer's
+// `width`, and the sums are scratch space.
+pub simd fn halve_bytes(rows: [[u8]; 5], width: Side, edit sums: [LevelSum], edit half: [Level]) {
+  simd512.enable()
+
+  size = rows[0].size
+  (a, b, c, d, e) = (rows[0], rows[1][..size], rows[2][..size], rows[3][..size], rows[4][..size])
+  edit own = sums[spare..spare + size]
+  for x in 0..size {
+    own[x] = binomial(a[x], b[x], c[x], d[x], e[x]) << fraction_bits
+  }
+
+  blur_across(edit sums[..size + 2 * spare], width, edit half)
+}
+
+pub simd fn halve_levels(
+  rows: [[Level]; 5],
+  width: Side,
+  edit sums: [LevelSum],
+  edit half: [Level],
+) {
+  simd512.enable()
+
+  size = rows[0].size
+  (a, b, c, d, e) = (rows[0], rows[1][..size], rows[2][..size], rows[3][..size], rows[4][..size])
+  edit own = sums[..size]
+  for x in spare..size - spare { own[x] = binomial(a[x], b[x], c[x], d[x], e[x]) }
+  blur_across(edit own, width, edit half)
+}
+
+// A whole sum wouldn't fit 16 bits, so it's kept as what counts once and what counts four times.
+pub simd fn halve_weights(
+  rows: [[Weight]; 5],
+  width: Side,
+  edit ones: [WeightSum],
+  edit fours: [WeightSum],
+  edit half: [u32],
+) {
+  require ones.size == rows[0].size + 2 * spare, fours.size == ones.size
+
+  simd512.enable()
+  size = rows[0].size
+  (a, b, c, d, e) = (rows[0], rows[1][..size], rows[2][..size], rows[3][..size], rows[4][..size])
+  for x in 0..size {
+    (ones[spare + x], fours[spare + x]) = (a[x] + 2 * c[x] + e[x], b[x] + c[x] + d[x])
+  }
+
+  repeat_edges(edit ones, width)
+  repeat_edges(edit fours, width)
+  edit own = half[..size / 2]
+  for x in 0..own.size {
+    own[x] = u32((blur_at(ones, spare + 2 * x, 1) + blur_at(fours, spare + 2 * x, 4) + 128) >> 8)
+  }
+}
+
+inline fn binomial(a: i16, b: i16, c: i16, d: i16, e: i16) -> i16 { a + e + 4 * (b + d) + 6 * c }
+
+inline fn blur_across(edit sums: [LevelSum], width: Side, edit half: [Level]) {
+  repeat_edges(edit sums, width)
+  edit own = half[spare..sums.size / 2]
+  for x in 0..own.size { own[x] = i16((blur_at(sums, spare + 2 * x, 1) + 128) >> 8) }
+  repeat_edges(edit half, half_side(width))
+}
+
+inline fn blur_at(sums: [i16], at: Int, times: i32) -> i32 {
+  (times * i32(sums[at - 2]) + 4 * times * i32(sums[at - 1]))
+    + (6 * times * i32(sums[at]) + 4 * times * i32(sums[at + 1]))
+    + times * i32(sums[at + 2])
+}
+
+pub inline fn repeat_edges<T: Plain>(edit row: [T], width: Side) {
+  for beyond in 1..=2 {
+    row[spare - beyond] = row[spare]
+    row[spare + width - 1 + beyond] = row[spare + width - 1]
+  }
+}
+
+// Returns the four samples that a layer's sample `at` stands for when it's doubled: the upper two,
+// and then the lower two. One that lies on a coarse sample takes 1 6 1 of it and its neighbors, and
+// one that lies between two takes 4 4.
+pub inline fn doubled(above: [Level], near: [Level], below: [Level], at: Int) -> [Level; 4] {
+  (left, lower_left) = column_at(above, near, below, at - 1)
+  (middle, lower) = column_at(above, near, below, at)
+  (right, lower_right) = column_at(above, near, below, at + 1)
+
+  // The first is (left + 6 * middle + right + 32) >> 6, within 16 bits.
+  [
+    i16((((left + right) >> 1) + 3 * middle + 16) >> 5),
+    i16((middle + right + 8) >> 4),
+    i16((lower_left + 6 * lower + lower_right + 8) >> 4),
+    i16((lower + lower_right + 2) >> 2),
+  ]
+}
+
+inline fn column_at(above: [Level], near: [Level], below: [Level], at: Int) -> (u16, u16) {
+  lower = u16(near[at]) + u16(below[at])
+  (u16(above[at]) + 5 * u16(near[at]) + lower, lower)
+}
