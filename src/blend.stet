@@ -79,8 +79,10 @@ pub fn Output.new(all: [Extent], shots: Side, ends_in_base: Bool) -> Output {
     ])
   })
 
+  if ends_in_base { return Output { layers, rest: [] } }
+
   Extent { width, down, .. } = all[all.size - 1]
-  rest = List.filled_by(if ends_in_base { 0 } else { down.size() }, _ => Blurred {
+  rest = List.filled_by(down.size(), _ => Blurred {
     levels: List.filled_by(3 * shots, _ => room_for<Level>(width)),
     scores: List.filled_by(shots, _ => room_for<u32>(width)),
   })
@@ -127,11 +129,11 @@ pub inline fn blank<T: Copy>(rows: Size, size: Size, zero: T) -> List<List<T>> {
   List.filled_by(rows, _ => List.filled(size, zero))
 }
 
-// Where to put a shot's scores for the next row.
-pub fn Blender.scores(self, k: Size) -> edit [u32] { @stages[0].scores[k][..] }
-
-// Turns those scores into the weights of row y.
-pub fn Blender.weigh(edit self, y: Size) { @stages[0].weigh(y) }
+// Finds the weights of row y, once `score` has filled in each shot's scores.
+pub inline fn Blender.weigh(edit self, y: Size, score: fn(Pixels, Size, edit [u32])) {
+  for k, edit scores in @stages[0].scores { score(@pixels, k, edit scores) }
+  @stages[0].weigh(y)
+}
 
 pub fn Blender.weights(self, y: Size) -> read weights.Row { @stages[0].weights[y % kept_rows] }
 
@@ -144,8 +146,7 @@ pub fn Blender.add_blurred(edit self, y: Size, row: Blurred, edit out: Output) {
     levels[spare..spare + first.extent.width].copy_from(row.levels[i])
   }
 
-  for k, edit scores in first.scores { scores[..first.extent.width].copy_from(row.scores[k]) }
-  @weigh(y)
+  @weigh(y, (_, k, edit scores) => scores[..row.scores[k].size].copy_from(row.scores[k]))
   @pass_on(y, edit out)
 }
 

@@ -12,13 +12,12 @@ fn blended(shots: [Picture], scores: [List<List<u32>>]) -> Layer {
   var blender = Blender(all, shots.size, true), out = Output(all, shots.size, true)
   for y in 0..height {
     for k, own in shots {
-      blender.scores(k)[..width].copy_from(scores[y][k])
       for c, edit samples in blender.pixels[y % kept_pixel_rows][k].colors {
         samples[..width].copy_from(own.channel(y, c))
       }
     }
 
-    blender.weigh(y)
+    blender.weigh(y, (_, k, edit own) => own[..width].copy_from(scores[y][k]))
     blender.pass_on(y, edit out)
   }
 

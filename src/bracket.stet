@@ -23,3 +23,5 @@ pub fn of(given: [Shot], lights: [Int]) -> Bracket {
   // allow(slow-guard): it only looks at the size of each shot.
   Bracket { width: given[0].width, height: given[0].height, shots, given_as }
 }
+
+pub fn Bracket.into_shots(take self) -> List<Shot> { take @shots }

@@ -1,9 +1,9 @@
 // A small room in color, with a window and floorboards, for the tests of passers-by.
 import random
 import ./fixtures { picture_of, room_height, room_width, study_of }
-import ./plain/fusion { fuse }
+import ./in_memory { fuse }
 import ./picture { Picture }
-import ./plain/source_map
+import ./source_map
 
 // These are each surface's colors in the dark, medium and bright shots, from 0 to 127.
 pub table Surface | colors: [[Int; 3]; 3] {
@@ -62,7 +62,7 @@ pub fn expect_as_if_still(visits: [(Exposure, List<Thing>)], kept: [Thing]) -> T
   busy = fuse(study_of(visits.map(((exposure, people)) => shoot(exposure, people))))
   still = fuse(study_of(visits.map(((exposure, _)) => shoot(exposure, kept))))
   expect largest_difference(busy.picture, still.picture) <= 4
-  source_map.key(busy.weights, busy.motion, visits.map(((exposure, _)) => exposure.name)).join("\n")
+  source_map.key(busy.totals, busy.motion, visits.map(((exposure, _)) => exposure.name)).join("\n")
 }
 
 // Photographs a room whose surfaces have these colors in the dark shot.

@@ -3,14 +3,14 @@
 // This is the only module that touches files. The work is in fusion.stet.
 import cli
 import cores
+import file_changes { Writer }
 import io
-import parallel
 import system
 import ./formats/any_format
-import ./formats/writing { Format }
-import ./plain/fusion
+import ./formats/writing { Format, Sink }
+import ./fusion
 import ./shot { Shot }
-import ./plain/source_map
+import ./source_map
 import ./study
 
 // Blends aligned dark, medium and bright shots of a room, so that both the interior and the view
@@ -48,16 +48,20 @@ fn run(options: Options) {
 
   room = study.of(read_shots(options.shots))
   names = room.bracket.given_as.map(position => options.shots[position].text())
-  fused = fusion.fuse(room)
-  (picture_file, map_file) = parallel.both_complete(
-    () => writing.encode(fused.picture, out_format),
-    () => writing.encode(source_map.draw(fused.weights, fused.motion), map_format),
-  )
+  (width, height) = (room.bracket.width, room.bracket.height)
 
   // The picture comes last, so that a new picture always has its map.
-  save(map, map_file)
-  save(out, picture_file)
-  Console.print(source_map.key(fused.weights, fused.motion, names).join("\n"))
+  fused = save(
+    map,
+    room,
+    (take own, take file) => fusion.fuse(own, writing.start(file, map_format, width, height)),
+  )
+  key = source_map.key(fused.totals, fused.motion, names)
+  save(out, take fused.layers, (take all, take file) => {
+    ((), fusion.write_picture(all, writing.start(file, out_format, width, height)))
+  })
+
+  Console.print(key.join("\n"))
 }
 
 // Refuses an output that would replace a shot, and returns the format that its name asks for.
@@ -96,8 +100,29 @@ fn read_shot(file: cli.File) -> Shot {
   }
 }
 
-fn save(path: Path, bytes: [u8]) {
-  io.save(path, bytes) catch e { fail failure(:not_written, "{e.unquoted()}") }
+data Output { writer: Writer }
+
+Output is Sink {
+  fn write(edit self, bytes: [u8]) { @writer.add(bytes) }
+}
+
+// Saves all that `fill` writes, or nothing. It's given `source` to use up, so as to free its
+// memory.
+fn save<T: Owned, R: Owned>(
+  path: Path,
+  take source: T,
+  fill: fn(take T, take Output) -> (R, Output) fails io.Error,
+) -> R {
+  var waiting: T? = source, made: R? = none
+  file_changes.save_by_writer(path, (edit writer) => {
+    (answer, output) =
+      fill(waiting.take() else panic("a file is filled once"), Output { writer: writer.take() })
+    (made, writer) = (answer, take output.writer)
+  }) catch e {
+    fail failure(:not_written, "{e.unquoted()}")
+  }
+
+  made.take() else panic("the file was filled")
 }
 
 fn main() -> u8 {

@@ -3,10 +3,11 @@ import server/scenarios {
   CommandResult, check_all_or_nothing, read_file_bytes, run_command, write_file,
 }
 import ./fixtures { gray_picture, picture_of }
+import ./in_memory
 import ./picture { Picture }
 
-fn as_png(shot: Picture) -> List<u8> { writing.encode(shot, :png) }
-fn as_ppm(shot: Picture) -> List<u8> { writing.encode(shot, :ppm) }
+fn as_png(shot: Picture) -> List<u8> { in_memory.encode(shot, :png) }
+fn as_ppm(shot: Picture) -> List<u8> { in_memory.encode(shot, :ppm) }
 
 fn flat(level: Int) -> Picture { gray_picture(4, 3, (_, _) => level) }
 

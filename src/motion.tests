@@ -26,7 +26,7 @@ fn burns_out(shot: Picture, motion: Motion, position: Int) -> Bool {
   var pixels = 0, burnt = 0
   for y in 0..room_height {
     for x in 0..room_width {
-      if motion.cells[y / motion.cell_side][x / motion.cell_side] != position { continue }
+      if motion.cells[y / motion.grid.cell_side][x / motion.grid.cell_side] != position { continue }
       pixels += 1
       if [0, 1, 2].any(color => shot.channel(y, color)[x] >= 250) { burnt += 1 }
     }

@@ -4,7 +4,7 @@ import ./drawn_room {
   Surface, Thing, any_percents, any_walk, between, expect_as_if_still, shoot_painted, usual_paints,
 }
 import ./fixtures { study_of }
-import ./plain/fusion { fuse }
+import ./in_memory { fuse }
 import ./picture { Picture }
 
 const at_window = Thing { surface: :coat, left: 64, top: 8, width: 12, height: 24 }

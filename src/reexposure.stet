@@ -18,6 +18,10 @@ pub inline fn Reexposure.translate(
   @tables[target][channel][source][level]
 }
 
+pub fn Reexposure.table(self, source: Int, target: Int, channel: Channel) -> [u8] {
+  @tables[target][channel][source]
+}
+
 pub fn of(responses: [List<Response>]) -> Reexposure {
   Reexposure {
     tables: List.filled_by(responses.size + 1, target => {
@@ -65,9 +69,7 @@ fn Reexposure.fitting_pixels(
 
   var fitting = List<[u8; 3]>(), by_shot = List.filled(shots.size, [u8(0); 3])
   for x in 0..stretch.end - stretch.start {
-    for k, row in rows {
-      by_shot[k] = [row.colors[0][x], row.colors[1][x], row.colors[2][x]]
-    }
+    for k, row in rows { by_shot[k] = row.color_at(x) }
 
     if @fits(by_shot, leeways, source) { fitting.extend(by_shot) }
   }

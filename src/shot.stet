@@ -48,12 +48,27 @@ pub fn Shot.to_picture(self) -> Picture {
   })
 }
 
+// Returns a shot that shares just the strips with these rows.
+pub fn Shot.rows_between(self, top: Size, bottom: Side) -> Shot {
+  components = @components.map(own => {
+    (first, last) = (own.own_row(top) / strip_height, own.own_row(bottom - 1) / strip_height)
+    strips = copy own.strips[first - own.first_strip..last + 1 - own.first_strip]
+    Component { down: own.down, most_down: own.most_down, first_strip: first, strips }
+  })
+
+  Shot { width: @width, height: @height, coloring: @coloring, components }
+}
+
 // Room for the red, green and blue of a whole row.
 pub data Row { colors: [List<u8>; 3] }
 
 pub fn Row.new(width: Side) -> Row {
   blank = List.filled(width.round_up(group), u8(0))
   Row { colors: [blank, blank, blank] }
+}
+
+pub inline fn Row.color_at(self, x: Size) -> [u8; 3] {
+  [@colors[0][x], @colors[1][x], @colors[2][x]]
 }
 
 // Puts the pixels from an even column up to `end` at the start of `row`.
@@ -94,8 +109,12 @@ pub fn Shot.read(self, y: Size, left: Size, edit red: [u8], edit green: [u8], ed
   }
 }
 
+inline fn Component.own_row(self, y: Size) -> Size {
+  if @down == @most_down { y } else { y * @down / @most_down }
+}
+
 inline fn Component.row(self, y: Size) -> [u8] {
-  own = if @down == @most_down { y } else { y * @down / @most_down }
+  own = @own_row(y)
   strip = @strips[own / strip_height - @first_strip].value[..]
   strip.chunk(own % strip_height, strip.size / strip_height)
 }

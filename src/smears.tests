@@ -5,7 +5,7 @@ import ./drawn_room {
   largest_difference, shoot, shoot_painted, usual_paints,
 }
 import ./fixtures { room_height, room_width, study_of }
-import ./plain/fusion { fuse }
+import ./in_memory { fuse }
 import ./motion { Motion }
 import ./picture { Picture }
 

@@ -1,6 +1,7 @@
 // How much each shot counts at each pixel. The weights are integers, and always add up to `total`.
 import cpu/simd512
 import ./plane { Side }
+import ./ratios
 
 pub const total_bits = 12
 pub const total = 1 << total_bits
@@ -54,7 +55,7 @@ inline fn add_up(scores: [List<u32>], edit sums: [List<u32>]) -> Bool {
     }
   }
 
-  largest < 0xf000_0000
+  largest <= ratios.largest_whole
 }
 
 // Returns the largest sum. One that doesn't fit is the largest u32.
@@ -74,18 +75,9 @@ inline fn take_part(scores: [u32], sums: [u32], edit weights: [Weight], edit lef
   require scores.size == left.size, sums.size == left.size, weights.size == left.size
 
   for x in 0..left.size {
-    weights[x] = part_of(left[x], scores[x], sums[x])
+    weights[x] = i16(ratios.part_of(u16(left[x]), scores[x], sums[x]))
     left[x] -= weights[x]
   }
-}
-
-// Returns amount * score / sum, rounded down. Floats give the nearest whole number or so, which is
-// that or one more. What it leaves over is then within about half of the sum, so the low 32 bits
-// are enough to tell its sign.
-inline fn part_of(amount: Weight, score: u32, sum: u32) -> i16 {
-  nearest = u32((F32(amount) * (F32(score) / F32(sum)) + 0.5).to_int_clamped(0, total))
-  over = i32.wrap(u32(amount) *% score -% nearest *% sum)
-  i16(i32(nearest) + (over >> 31))
 }
 
 fn take_part_slowly(scores: [List<u32>], edit weights: [Weight], edit left: [Weight]) {

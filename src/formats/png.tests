@@ -1,6 +1,6 @@
 import random
 import /src/fixtures { SmallSide, gray_picture, picture_of, random_picture }
-import ./writing
+import /src/in_memory
 
 // Makes a file from a header's last five bytes, and rows that each start with their filter.
 fn file_of(
@@ -26,7 +26,7 @@ fn grays(width: Side, levels: [Int]) -> Picture {
 
 test "what's written reads back the same" (width: SmallSide, height: SmallSide, seed: Int) {
   original = random_picture(width, height, seed)
-  expect decode(writing.encode(original, :png)) == original
+  expect decode(in_memory.encode(original, :png)) == original
 }
 
 test "each filter is undone" {

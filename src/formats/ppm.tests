@@ -1,7 +1,7 @@
 import /src/fixtures { SmallSide, picture_of, random_picture }
-import ./writing
+import /src/in_memory
 
-fn encode(source: Picture) -> List<u8> { writing.encode(source, :ppm) }
+fn encode(source: Picture) -> List<u8> { in_memory.encode(source, :ppm) }
 
 test "what's written reads back the same" (width: SmallSide, height: SmallSide, seed: Int) {
   original = random_picture(width, height, seed)

@@ -1,7 +1,6 @@
 // Writes a picture as PNG or PPM, in bands of rows that can be encoded side by side.
-import parallel
+import io
 import cpu/simd512
-import /src/picture { Picture }
 import /src/plane { Side }
 import ./deflate { Checksum }
 import ./png
@@ -14,21 +13,30 @@ pub fn format_for(file_name: Str) -> Format? {
   Format.all.first_where(format => file_name.lower_ascii().ends_with(".{format.name}"))
 }
 
-// A file is its opening, the pieces of each band, and a closing that needs their joint checksum.
+// Where a file's bytes go.
+pub trait Sink { write(edit self, bytes: [u8]) fails io.Error }
+
+// A file is an opening, the pieces of each band, and a closing that needs their joint checksum.
+pub type File<S> { pub readonly format: Format, sink: S, checksum: Checksum = Checksum {} }
 pub data Band { pieces: List<List<u8>> = [], checksum: Checksum = Checksum {} }
 
-pub fn Format.opening(self, width: Side, height: Side) -> List<u8> {
-  match self {
+pub fn start<S: Sink>(take sink: S, format: Format, width: Side, height: Side) -> File<S> {
+  sink.write(match format {
     :png => png.opening(width, height)
     :ppm => ppm.opening(width, height)
-  }
+  })
+
+  File { format, sink }
 }
 
-pub fn Format.closing(self, checksum: Checksum) -> List<u8> {
-  match self {
-    :png => png.closing(checksum)
-    :ppm => []
-  }
+pub fn File.add<S: Sink>(edit self, band: Band) {
+  for piece in band.pieces { @sink.write(piece) }
+  @checksum = @checksum.then(band.checksum)
+}
+
+pub fn File.finish<S: Sink>(take self) -> S {
+  if @format is :png { @sink.write(png.closing(@checksum)) }
+  take @sink
 }
 
 // A PNG's rows are compressed this many bytes at a time, while they're still in the cache.
@@ -93,21 +101,4 @@ simd fn interleave(red: [u8], green: [u8], blue: [u8], edit pixels: [u8]) {
     pixels[3 * x + 1] = green[x]
     pixels[3 * x + 2] = blue[x]
   }
-}
-
-// Returns a whole file.
-pub fn encode(source: Picture, format: Format, band_height: Side = 64) -> List<u8> {
-  bands = parallel.map(source.rows.chunks(band_height).list(), rows => {
-    var writer = BandWriter(format)
-    for row in rows { writer.add(row) }
-    writer.finish()
-  })
-
-  var file = format.opening(source.width, source.height), checksum = Checksum {}
-  for band in take bands {
-    for piece in band.pieces { file.extend(piece) }
-    checksum = checksum.then(band.checksum)
-  }
-
-  file + format.closing(checksum)
 }

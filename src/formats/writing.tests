@@ -1,4 +1,5 @@
 import /src/fixtures { SmallSide, gray_picture, random_picture }
+import /src/in_memory { encode }
 import ./any_format
 
 expect format_for("listing/Kitchen.PNG") == :png

@@ -1,0 +1,123 @@
+// Blends the finest layers of a band of rows, one tile at a time.
+import ./blend { Blender, Output }
+import ./changes { Span }
+import ./ghosts { Ghosts }
+import ./layers
+import ./plane { Side }
+import ./score { Gray }
+import ./shot { Shot, group }
+import ./source_map
+
+// A band has this many of the details. Each one more would double the rows that it shares with its
+// neighbors.
+pub const fine_details = 2
+
+// A tile is blended as if it were a picture by itself, with this many more columns on each side.
+// Their own edges only spoil the nearest 10.
+const margin = 32
+
+// Any sizes give the same picture. With these, a tile's rows stay in a core's own cache.
+pub type TileSide = Side where it % (1 << fine_details) == 0
+pub data Tiling { width: TileSide = 1024, height: TileSide = 128 }
+
+// The shots only have the strips that the band needs.
+pub data Band { down: Span, shots: List<Shot> }
+
+pub fn extents(
+  width: Side,
+  height: Side,
+  across: Span,
+  down: Span,
+  depth: Size,
+) -> List<blend.Extent> {
+  blend.extents(width, height, across, down, min(depth, fine_details))
+}
+
+pub fn Band.blend(self, ghosts: Ghosts, tile_width: TileSide) -> (Output, source_map.Band) {
+  Shot { width, height, .. } = @shots[0]
+  depth = layers.depth_for(width, height)
+  whole = extents(width, height, Span { start: 0, end: width }, @down, depth)
+  var out = Output(whole, @shots.size, depth <= fine_details)
+  var map = source_map.Band(width, @down, @shots.size, tile_width)
+  for start in 0..width by tile_width {
+    @blend_tile(
+      ghosts,
+      Span { start, end: min(start + tile_width, width) },
+      depth,
+      edit out,
+      edit map,
+    )
+  }
+
+  (out, map)
+}
+
+fn Band.blend_tile(
+  self,
+  ghosts: Ghosts,
+  across: Span,
+  depth: Size,
+  edit out: Output,
+  edit map: source_map.Band,
+) {
+  Shot { width, height, .. } = @shots[0]
+  columns = Span { start: max(across.start - margin, 0), end: min(across.end + margin, width) }
+  own = Span { start: across.start - columns.start, end: across.end - columns.start }
+  all = extents(columns.size(), height, own, @down, depth)
+  (colored, weighed) = (all[0].colored, all[0].weighed)
+
+  var blender = Blender(all, @shots.size, true)
+  var grays = List.filled_by(
+    3,
+    _ => blend.blank<Gray>(@shots.size, columns.size().round_up(group) + 2 * score.spare, 0),
+  )
+  for y in colored.start - 1..colored.end {
+    // A row's scores depend on the next one.
+    if colored.has(y + 1) {
+      edit by_shot = blender.pixels[(y + 1) % blend.kept_pixel_rows]
+      for k, edit row in by_shot {
+        @shots[k].read_row(y + 1, columns.start, columns.end, edit row)
+      }
+
+      ghosts.cover(edit by_shot, columns, y + 1)
+      if weighed.start - 1 <= y + 1 <= weighed.end {
+        for k, row in by_shot {
+          score.find_grays(
+            row.colors[0],
+            row.colors[1],
+            row.colors[2],
+            columns.size(),
+            edit grays[(y + 1) % 3][k],
+          )
+        }
+      }
+    }
+
+    if weighed.has(y) { weigh(edit blender, grays, ghosts, columns, y) }
+    if @down.has(y) {
+      map.draw(blender.weights(y), columns.start, across, y, ghosts.motion)
+    }
+
+    if colored.has(y) { blender.pass_on(y, edit out) }
+  }
+}
+
+fn weigh(edit blender: Blender, grays: [List<List<Gray>>], ghosts: Ghosts, columns: Span, y: Size) {
+  (above, below) = (grays[max(y - 1, 0) % 3][..], grays[min(y + 1, ghosts.height - 1) % 3][..])
+  beside = ghosts.motion.border_within(columns, y)
+  blender.weigh(y, (pixels, k, edit scores) => {
+    colors = pixels[y % blend.kept_pixel_rows][k].colors[..]
+    score.score_row(
+      colors[0],
+      colors[1],
+      colors[2],
+      above[k],
+      grays[y % 3][k],
+      below[k],
+      edit scores,
+    )
+    for x in beside {
+      scores[x - columns.start] = ghosts.score_beside(pixels, columns, k, x - columns.start, y)
+    }
+  })
+}

@@ -1,0 +1,130 @@
+// The whole blend, on all cores. The map is written on the way down to the coarsest layer, and the
+// picture on the way back up.
+import cores
+import ./bands { Band, Tiling, fine_details }
+import ./blend { Blender, Output }
+import ./changes { Span }
+import ./formats/writing { BandWriter, File, Sink }
+import ./ghosts { Ghosts }
+import ./layers { Layer }
+import ./motion { Motion }
+import ./plane { Side }
+import ./resample { SumOf8 }
+import ./shot { Shot }
+import ./study { Study }
+import ./tone { Tone }
+
+// `totals` has all of each shot's weight, from dark to bright. A re-exposed copy of a shot counts
+// as that shot.
+pub data Fusion { layers: List<Layer>, totals: List<Int>, motion: Motion }
+
+// Hands out bands from the top down, and lets go of the strips that no later one needs.
+data Cutter { shots: List<Shot>, depth: Size, band_height: Side, top: Size = 0 }
+
+fn Cutter.next(edit self) -> Band? {
+  (width, height) = (@shots[0].width, @shots[0].height)
+  if @top == height { return none }
+
+  down = Span { start: @top, end: min(@top + @band_height, height) }
+  rows = bands.extents(width, height, Span { start: 0, end: width }, down, @depth)[0].colored
+  @top = down.end
+  for edit own in @shots { own = own.rows_between(rows.start, height) }
+  Band { down, shots: @shots.map(own => own.rows_between(rows.start, rows.end)) }
+}
+
+// Gathers the bands' layers in order, and blends the coarser ones from what they leave.
+data Collector {
+  fine: List<Layer>,
+  totals: List<Int>,
+  blender: Blender,
+  coarse: Output,
+  next_row: Size = 0,
+}
+
+fn Collector.new(width: Side, height: Side, shots: Side, depth: Size) -> Collector {
+  all = blend.extents(
+    width,
+    height,
+    Span { start: 0, end: width },
+    Span { start: 0, end: height },
+    depth,
+  )
+  fine = if depth <= fine_details { all.size } else { fine_details }
+  Collector {
+    fine: List.filled(fine, []),
+    totals: List.filled(shots, 0),
+    blender: Blender(all[fine..], shots, false),
+    coarse: Output(all[fine..], shots, true),
+  }
+}
+
+fn Collector.add(edit self, take band: Output, totals: [Int]) {
+  for k, total in totals { @totals[k] += total }
+  for row in band.rest {
+    @blender.add_blurred(@next_row, row, edit @coarse)
+    @next_row += 1
+  }
+
+  for at, layer in take band.layers { @fine[at].append(layer) }
+}
+
+pub fn fuse<S: Sink + Owned>(
+  take room: Study,
+  take map: File<S>,
+  tiling: Tiling = Tiling {},
+) -> (Fusion, S) {
+  Study { bracket, motion, rough, exact } = take room
+  (width, height, format) = (bracket.width, bracket.height, map.format)
+  (ghosts, depth) = (Ghosts { height, motion, rough, exact }, layers.depth_for(width, height))
+  empty = Collector(width, height, bracket.shots.size, depth)
+  ((all, written), _) = cores.fold_stream(
+    Cutter { shots: bracket.into_shots(), depth, band_height: tiling.height },
+    Cutter.next,
+    :in_order,
+    (empty, map),
+    band => {
+      (out, drawn) = band.blend(ghosts, tiling.width)
+      var writer = BandWriter(format)
+      for row in drawn.rows { writer.add(row) }
+      (out, drawn.totals, writer.finish())
+    },
+    (edit so_far, take blended) => {
+      (out, totals, encoded) = take blended
+      so_far.0.add(out, totals)
+      so_far.1.add(encoded)
+    },
+  )
+
+  Collector { fine, totals, coarse, .. } = take all
+  (Fusion { layers: fine + coarse.layers, totals, motion: ghosts.motion }, written.finish())
+}
+
+// The picture is finished this many rows at a time.
+const band_height = 32
+
+pub fn write_picture<S: Sink + Owned>(take all: List<Layer>, take file: File<S>) -> S {
+  detail = all.remove(0)
+  half = layers.rebuild(all)
+  (tone, format) = (Tone(detail, half), file.format)
+  tops = List.filled_by(detail.size.ceil_div(band_height), band => band * band_height)
+  written = cores.fold(
+    tops,
+    :in_order,
+    file,
+    top => {
+      var writer = BandWriter(format), sums = List<SumOf8>()
+      var row = copy detail[top], bytes = List.filled(3 * detail[top][0].size, u8(0))
+      for y in top..min(top + band_height, detail.size) {
+        for c in 0..3 { row[c].copy_from(detail[y][c]) }
+        layers.add_doubled(edit row, y, half, edit sums)
+        tone.apply(row, edit bytes)
+        writer.add(bytes)
+      }
+
+      writer.finish()
+    },
+    (edit so_far, take encoded) => so_far.add(encoded),
+  )
+
+  written.finish()
+}

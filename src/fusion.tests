@@ -1,0 +1,48 @@
+import arrays
+import random
+import ./drawn_room { Thing, any_paints, any_percents, shoot_painted }
+import ./fixtures { SmallSide, picture_of, random_picture, study_of }
+import ./in_memory
+import ./picture { Picture }
+import ./plain/fusion as plain
+import ./plain/source_map as plain_map
+import ./source_map
+
+fn expect_as_plain(shots: [Picture], edit rng: random.Rng) {
+  room = study_of(shots)
+  tiling = Tiling { width: 4 + 4 * rng.below(24), height: 4 + 4 * rng.below(12) }
+  (ours, expected) = (in_memory.fuse(room, tiling), plain.fuse(room))
+  expect ours.picture == expected.picture
+  expect ours.map == plain_map.draw(expected.weights, expected.motion)
+
+  names = List<Str>.filled(shots.size, "shot")
+  expect source_map.key(ours.totals, ours.motion, names)
+    == plain_map.key(expected.weights, expected.motion, names)
+}
+
+test "shots of any size and number blend as the plain code does, in any tiles" (
+  width: SmallSide,
+  height: SmallSide,
+  seed: Int,
+) {
+  var rng = random.new(seed)
+  shots = List.filled_by(2 + rng.below(6), _ => random_picture(width, height, rng.below(1 << 30)))
+  expect_as_plain(shots, edit rng)
+}
+
+test "a grainy room with things moving anywhere blends as the plain code does" (seed: Int) {
+  var rng = random.new(seed)
+  (paints, width, height) = (any_paints(edit rng), 96 - rng.below(8), 64 - rng.below(8))
+  shots = any_percents(edit rng).map(percent => {
+    things = List.filled_by(rng.below(3), _ => {
+      Thing { surface: :coat, left: rng.below(96), top: rng.below(64), width: 9, height: 9 }
+    })
+
+    clean = shoot_painted(paints, percent, things)
+    picture_of(width, height, (x, y) => {
+      arrays.filled_by(c => min(Int(clean.channel(y, c)[x]) + rng.below(6), 255))
+    })
+  })
+
+  expect_as_plain(shots, edit rng)
+}

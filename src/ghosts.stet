@@ -1,0 +1,73 @@
+// Paints a moving object's source over the same place in the other shots.
+//
+// The shots then show a still room, and however they're blended, nothing that the others showed
+// there can leave a ghost.
+import cpu/simd512
+import ./blend { Pixels, kept_pixel_rows }
+import ./changes { Span }
+import ./motion { Motion }
+import ./plane { Side }
+import ./reexposure { Reexposure }
+import ./score
+import ./shot { Row, group }
+import ./tables
+
+pub data Ghosts { height: Side, motion: Motion, rough: Reexposure, exact: Reexposure }
+
+// Covers the moving objects in these columns of each shot's row y, each at its own exposure.
+pub fn Ghosts.cover(self, edit by_shot: [Row], columns: Span, y: Size) {
+  for (across, source) in @motion.runs_within(columns, y) {
+    for target in 0..by_shot.size {
+      if target == source { continue }
+      by_shot.edit_two(source, target, (edit from, edit to) => {
+        for c in 0..3 {
+          paint(from.colors[c], @exact.table(source, target, c), across, edit to.colors[c])
+        }
+      })
+    }
+  }
+}
+
+simd fn paint(source: [u8], levels: [u8], across: Span, edit target: [u8]) {
+  require levels.size == 256, source.size == target.size, source.size % group == 0
+  require 0 <= across.start <= across.end <= source.size
+  tested claim every x in 0..target.size {
+    target[x] == if across.has(x) { levels[source[x]] } else { (old target)[x] }
+  }
+
+  simd512.enable()
+  table = tables.of(level => levels[level])
+  for number in across.start / group..across.end.ceil_div(group) {
+    left = number * group
+    (from, to) = (u8(max(across.start - left, 0)), u8(min(across.end - left, group)))
+    var own = [u8(0); group]
+    for k in 0..group { own[k] = source[left + k] }
+    painted = tables.look_up(table, own)
+    for k in 0..group {
+      own[k] = if (from <= u8(k)) & (u8(k) < to) { painted[k] } else { target[left + k] }
+    }
+
+    for k in 0..group { target[left + k] = own[k] }
+  }
+}
+
+// Returns shot k's score for a pixel that's just outside an object. `x` counts from the first of
+// the columns.
+pub fn Ghosts.score_beside(self, pixels: Pixels, columns: Span, k: Size, x: Size, y: Size) -> u32 {
+  around = @rough_gray(pixels, columns, k, max(x - 1, 0), y)
+    + @rough_gray(pixels, columns, k, min(x + 1, columns.size() - 1), y)
+    + @rough_gray(pixels, columns, k, x, max(y - 1, 0))
+    + @rough_gray(pixels, columns, k, x, min(y + 1, @height - 1))
+  [red, green, blue] = pixels[y % kept_pixel_rows][k].color_at(x)
+  score.score_of(red, green, blue, 4 * score.gray_of(red, green, blue) - around)
+}
+
+inline fn Ghosts.rough_gray(self, pixels: Pixels, columns: Span, k: Size, x: Size, y: Size) -> i16 {
+  source = @motion.source_at(columns.start + x, y) else k
+  var color = pixels[y % kept_pixel_rows][source].color_at(x)
+  if source != k {
+    for c, edit level in color { level = @rough.translate(source, k, c, level) }
+  }
+
+  score.gray_of(color[0], color[1], color[2])
+}

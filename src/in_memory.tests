@@ -1,0 +1,39 @@
+// Runs the code that writes files, and keeps what it writes.
+import ./bands { Tiling }
+import ./formats/ppm
+import ./formats/writing { BandWriter, Format, Sink }
+import ./fusion
+import ./motion { Motion }
+import ./picture { Picture }
+import ./plane { Side }
+import ./study { Study }
+
+data Buffer { bytes: List<u8> = [] }
+
+Buffer is Sink {
+  fn write(edit self, bytes: [u8]) { @bytes.extend(bytes) }
+}
+
+pub fn encode(source: Picture, format: Format, band_height: Side = 64) -> List<u8> {
+  var file = writing.start(Buffer {}, format, source.width, source.height)
+  for rows in source.rows.chunks(band_height) {
+    var writer = BandWriter(format)
+    for row in rows { writer.add(row) }
+    file.add(writer.finish())
+  }
+
+  file.finish().bytes
+}
+
+pub data Fused { picture: Picture, map: Picture, totals: List<Int>, motion: Motion }
+
+pub fn fuse(room: Study, tiling: Tiling = Tiling {}) -> Fused {
+  empty = writing.start(Buffer {}, :ppm, room.bracket.width, room.bracket.height)
+  (fused, map) = fusion.fuse(room, empty, tiling)
+  Fused {
+    picture: ppm.decode(fusion.write_picture(fused.layers, empty).bytes),
+    map: ppm.decode(map.bytes),
+    totals: fused.totals,
+    motion: fused.motion,
+  }
+}

@@ -1,0 +1,98 @@
+// Shows where each part of the picture came from.
+import codec
+import cpu/simd512
+import ./changes { Span }
+import ./motion { Motion, Object }
+import ./plane { Side }
+import ./weights { Sample }
+
+// The colors run from blue for the darkest shot, through green, to red for the brightest. With
+// three shots, each color of the map is the weight of one shot.
+pub fn color_of(shot: Int, shots: Int) -> [u8; 3] {
+  require 0 <= shot < shots, shots >= 2
+
+  along = 510 * shot / (shots - 1) - 255
+  [u8(max(along, 0)), u8(255 - along.abs()), u8(max(-along, 0))]
+}
+
+// Some rows of the map, laid out as a Picture's are, and all of each shot's weight in them.
+// `paints[c][k]` is a row of color c of shot k.
+pub type Band {
+  pub readonly rows: List<List<u8>>,
+  pub readonly totals: List<Int>,
+  top: Size,
+  paints: List<List<List<Sample>>>,
+  mixed: List<i16> = [],
+}
+
+// It will be drawn at most `at_once` pixels at a time.
+pub fn Band.new(width: Side, down: Span, shots: Side, at_once: Side) -> Band {
+  Band {
+    rows: List.filled_by(down.size(), _ => List.filled(3 * width, u8(0))),
+    totals: List.filled(shots, 0),
+    top: down.start,
+    paints: List.filled_by(3, c => List.filled_by(shots, k => {
+      List<Sample>.filled(min(at_once, width), i16(color_of(k, shots)[c]))
+    })),
+  }
+}
+
+// Draws the pixels `across` of row y, given the blend's weights for the columns from `left` on.
+// The blend shares a moving object's weight among copies of its source, which count as the source.
+pub fn Band.draw(
+  edit self,
+  blended: weights.Row,
+  left: Size,
+  across: Span,
+  y: Size,
+  motion: Motion,
+) {
+  (runs, skipped) = (motion.runs_within(across, y), across.start - left)
+  if runs.is_empty() { return @mix(blended, skipped, across, y) }
+
+  var own = copy blended
+  for (run, source) in runs {
+    own.give_all_to(source, skipped + run.start, skipped + run.end)
+  }
+
+  @mix(own, skipped, across, y)
+
+  edit row = @rows[y - @top]
+  for x in motion.outline_within(across, y) {
+    for c in 0..3 { row[c * (row.size / 3) + x] = 255 }
+  }
+}
+
+simd fn Band.mix(edit self, row: weights.Row, skipped: Size, across: Span, y: Size) {
+  simd512.enable()
+  for c, paints in @paints {
+    @mixed.clear()
+    row.mix(skipped, across.size(), paints, edit @mixed)
+    edit all = @rows[y - @top]
+    edit out = all.chunk(c, all.size / 3)[across.start..across.end]
+    for x, level in @mixed[..out.size] { out[x] = u8(level) }
+  }
+
+  for k, of_shot in row.by_shot {
+    @totals[k] += of_shot[skipped..skipped + across.size()].sum(weight => Int(weight))
+  }
+}
+
+// Returns the map's key: a line for each shot and each moving object. Names go from dark to bright.
+pub fn key(totals: [Int], motion: Motion, names: [Str]) -> List<Text> {
+  pixels = F64(totals.sum() / weights.total)
+  var lines = List<Text>()
+  for shot, name in names {
+    percent = 100.0 * F64(totals[shot]) / F64(weights.total) / pixels
+    lines.push(
+      "#{codec.hex(color_of(shot, names.size))} {percent.to_fixed(1).pad_start(5)}% {name}"
+    )
+  }
+
+  for Object { across, down, shot } in motion.objects {
+    size = "{across.size()}x{down.size()}"
+    lines.push("moved: {size} at {across.start},{down.start}, taken from {names[shot]}")
+  }
+
+  lines
+}
