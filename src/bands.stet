@@ -17,8 +17,9 @@ pub const fine_details = 2
 const margin = 32
 
 // Any sizes give the same picture. With these, a tile's rows stay in a core's own cache.
-pub type TileSide = Side where it % (1 << fine_details) == 0
-pub data Tiling { width: TileSide = 1024, height: TileSide = 128 }
+pub data Tiling { width: TileWidth = 1024, height: BandHeight = 128 }
+pub type TileWidth = Side where it % (32 << fine_details) == 0
+pub type BandHeight = Side where it % (2 * shot.strip_height) == 0
 
 // The shots only have the strips that the band needs.
 pub data Band { down: Span, shots: List<Shot> }
@@ -33,13 +34,14 @@ pub fn extents(
   blend.extents(width, height, across, down, min(depth, fine_details))
 }
 
-pub fn Band.blend(self, ghosts: Ghosts, tile_width: TileSide) -> (Output, source_map.Band) {
+pub fn Band.blend(self, ghosts: Ghosts, tile_width: TileWidth) -> (Output, source_map.Band) {
   Shot { width, height, .. } = @shots[0]
   depth = layers.depth_for(width, height)
   whole = extents(width, height, Span { start: 0, end: width }, @down, depth)
-  var out = Output(whole, @shots.size, depth <= fine_details)
+  var out = Output(width, 0, whole, @shots.size, depth <= fine_details)
   var map = source_map.Band(width, @down, @shots.size, tile_width)
   for start in 0..width by tile_width {
+    out.left = start
     @blend_tile(
       ghosts,
       Span { start, end: min(start + tile_width, width) },
@@ -67,15 +69,14 @@ fn Band.blend_tile(
   (colored, weighed) = (all[0].colored, all[0].weighed)
 
   var blender = Blender(all, @shots.size, true)
-  var grays = List.filled_by(
-    3,
-    _ => blend.blank<Gray>(@shots.size, columns.size().round_up(group) + 2 * score.spare, 0),
-  )
+  var grays =
+    List.filled_by(3, _ => blend.blank<Gray>(@shots.size, all[0].row_size() + 2 * score.spare, 0))
   for y in colored.start - 1..colored.end {
     // A row's scores depend on the next one.
     if colored.has(y + 1) {
       edit by_shot = blender.pixels[(y + 1) % blend.kept_pixel_rows]
       for k, edit row in by_shot {
+        @shots[k].prefetch(min(y + 3, colored.end - 1), columns.start, columns.end)
         @shots[k].read_row(y + 1, columns.start, columns.end, edit row)
       }
 

@@ -6,7 +6,9 @@ import arrays
 import ./changes { Span }
 import ./layers { Layer }
 import ./plane { Side }
-import ./resample { Level, LevelSum, WeightSum, half_side, spare }
+import ./resample { Level, LevelSum, half_side, spare }
+import ./score { Score }
+import ./sheet { Sheet }
 import ./shot { group }
 import ./weights { Sample }
 
@@ -18,7 +20,7 @@ pub const kept_pixel_rows = kept_rows + 1
 pub type Pixels = List<List<shot.Row>>
 
 // One row of all the shots, at less than full size. `levels[3 * k + c]` is color c of shot k.
-pub data Blurred { levels: List<List<Level>>, scores: List<List<u32>> }
+pub data Blurred { levels: List<List<Level>>, scores: List<List<Score>> }
 
 // The part of a layer that's blended, and the rows whose colors and whose weights that takes.
 pub data Extent {
@@ -30,21 +32,25 @@ pub data Extent {
   weighed: Span,
 }
 
+// Rows go on past the width, so that they're worked on in whole vectors.
+pub fn Extent.row_size(self) -> Side {
+  max(@width, @across.start + @across.size().round_up(32)).round_up(group)
+}
+
 // The shots at one size. Row y is at `y % kept_rows`, and the rest is scratch space.
 data Stage {
   extent: Extent,
   levels: List<List<List<Level>>>,
   weights: List<weights.Row>,
-  scores: List<List<u32>>,
-  score_sums: List<List<u32>>,
+  scores: List<List<Score>>,
   level_sums: List<LevelSum>,
-  weight_sums: [List<WeightSum>; 2],
+  weight_sums: [List<LevelSum>; 2],
   details: [List<List<Sample>>; 2],
 }
 
 // What blenders add their columns to, from left to right. If they stop short of the base, `rest`
-// has the rows that another has to go on with.
-pub data Output { layers: List<Layer>, rest: List<Blurred> }
+// has the rows that another has to go on with. The next column is `left`.
+pub data Output { layers: List<Layer>, rest: List<Blurred>, left: Size = 0 }
 
 // One that starts at full size has `pixels` in place of its first stage's levels.
 pub type Blender { pub pixels: Pixels, stages: List<Stage> }
@@ -68,15 +74,17 @@ fn under(rows: Span, height: Side) -> Span {
   Span { start: max(2 * rows.start - 2, 0), end: min(2 * rows.end + 1, height) }
 }
 
-// Makes room for all the columns of these extents.
-pub fn Output.new(all: [Extent], shots: Side, ends_in_base: Bool) -> Output {
-  layers = all[..all.size - Int(not ends_in_base)].map(extent => {
-    width = extent.width
-    List.filled_by(extent.down.size(), _ => [
-      room_for<i16>(width),
-      room_for<i16>(width),
-      room_for<i16>(width),
-    ])
+// Makes room for all the columns of these extents. The first is of a picture of this width that has
+// been halved `level` times.
+pub fn Output.new(
+  full_width: Side,
+  level: Size,
+  all: [Extent],
+  shots: Side,
+  ends_in_base: Bool,
+) -> Output {
+  layers = List.filled_by(all.size - Int(not ends_in_base), at => {
+    List.filled_by(3, _ => Sheet(full_width, level + at, all[at].down.size()))
   })
 
   if ends_in_base { return Output { layers, rest: [] } }
@@ -84,7 +92,7 @@ pub fn Output.new(all: [Extent], shots: Side, ends_in_base: Bool) -> Output {
   Extent { width, down, .. } = all[all.size - 1]
   rest = List.filled_by(down.size(), _ => Blurred {
     levels: List.filled_by(3 * shots, _ => room_for<Level>(width)),
-    scores: List.filled_by(shots, _ => room_for<u32>(width)),
+    scores: List.filled_by(shots, _ => room_for<Score>(width)),
   })
 
   Output { layers, rest }
@@ -98,7 +106,7 @@ fn room_for<T>(size: Size) -> List<T> {
 
 pub fn Blender.new(all: [Extent], shots: Side, is_full_size: Bool) -> Blender {
   pixels = List.filled_by(if is_full_size { kept_pixel_rows } else { 0 }, _ => {
-    List.filled_by(shots, _ => shot.Row(all[0].width))
+    List.filled_by(shots, _ => shot.Row(all[0].row_size()))
   })
 
   Blender {
@@ -108,7 +116,7 @@ pub fn Blender.new(all: [Extent], shots: Side, is_full_size: Bool) -> Blender {
 }
 
 fn Stage.new(extent: Extent, shots: Side, has_levels: Bool) -> Stage {
-  (size, pairs) = (extent.width.round_up(group), extent.across.size().ceil_div(2))
+  (size, own) = (extent.row_size(), extent.across.size().round_up(32))
   padded = size + 2 * spare
   Stage {
     extent,
@@ -117,11 +125,10 @@ fn Stage.new(extent: Extent, shots: Side, has_levels: Bool) -> Stage {
       _ => blank<Level>(3 * shots, padded, 0),
     ),
     weights: List.filled_by(kept_rows, _ => weights.Row(size, shots)),
-    scores: blank<u32>(shots, size, 0),
-    score_sums: blank<u32>(shots, size, 0),
+    scores: blank<Score>(shots, size, 0),
     level_sums: List<LevelSum>.filled(padded, 0),
-    weight_sums: [List<WeightSum>.filled(padded, 0), List<WeightSum>.filled(padded, 0)],
-    details: [blank<Sample>(shots, 2 * pairs, 0), blank<Sample>(shots, 2 * pairs, 0)],
+    weight_sums: [List<LevelSum>.filled(padded, 0), List<LevelSum>.filled(padded, 0)],
+    details: [blank<Sample>(shots, own, 0), blank<Sample>(shots, own, 0)],
   }
 }
 
@@ -130,14 +137,14 @@ pub inline fn blank<T: Copy>(rows: Size, size: Size, zero: T) -> List<List<T>> {
 }
 
 // Finds the weights of row y, once `score` has filled in each shot's scores.
-pub inline fn Blender.weigh(edit self, y: Size, score: fn(Pixels, Size, edit [u32])) {
+pub inline fn Blender.weigh(edit self, y: Size, score: fn(Pixels, Size, edit [Score])) {
   for k, edit scores in @stages[0].scores { score(@pixels, k, edit scores) }
   @stages[0].weigh(y)
 }
 
 pub fn Blender.weights(self, y: Size) -> read weights.Row { @stages[0].weights[y % kept_rows] }
 
-fn Stage.weigh(edit self, y: Size) { @weights[y % kept_rows].divide(@scores, edit @score_sums) }
+fn Stage.weigh(edit self, y: Size) { @weights[y % kept_rows].divide(@scores) }
 
 // Goes on with row y of what other blenders left.
 pub fn Blender.add_blurred(edit self, y: Size, row: Blurred, edit out: Output) {
@@ -161,7 +168,13 @@ pub fn Blender.pass_on(edit self, y: Size, edit out: Output, at: Size = 0) {
     @stages[at].halve(@pixels, row, edit @stages[at + 1])
     for near in row - 1..row + Int(row == half.height - 1) {
       if half.down.has(near) {
-        @stages[at].blend_details(@pixels, near, @stages[at + 1], edit out.layers[at])
+        @stages[at].blend_details(
+          @pixels,
+          near,
+          @stages[at + 1],
+          edit out.layers[at],
+          out.left >> at,
+        )
       }
     }
 
@@ -204,7 +217,14 @@ inline fn five<T>(slots: [Int; 5], row: fn(Int) -> [T]) -> [[T]; 5] {
 }
 
 // Blends the details of the two rows that the half's row `near` stands for.
-fn Stage.blend_details(edit self, pixels: Pixels, near: Size, half: Stage, edit layer: Layer) {
+fn Stage.blend_details(
+  edit self,
+  pixels: Pixels,
+  near: Size,
+  half: Stage,
+  edit layer: Layer,
+  left: Size,
+) {
   (upper, lower, across) = (2 * near, min(2 * near + 1, @extent.height - 1), @extent.across)
   above = half.levels[max(near - 1, 0) % kept_rows][..]
   below = half.levels[min(near + 1, half.extent.height - 1) % kept_rows][..]
@@ -225,8 +245,8 @@ fn Stage.blend_details(edit self, pixels: Pixels, near: Size, half: Stage, edit 
     }
 
     for y in upper..=lower {
-      edit out = layer[y - @extent.down.start][c]
-      @weights[y % kept_rows].mix(across.start, across.size(), @details[y - upper], edit out)
+      edit out = layer[c].row(y - @extent.down.start)[left..left + across.size().round_up(32)]
+      @weights[y % kept_rows].mix(across.start, 0, @details[y - upper], edit out)
     }
   }
 }
@@ -246,8 +266,9 @@ fn Stage.hand_over(self, pixels: Pixels, y: Size, at: Size, edit out: Output) {
     return
   }
 
-  for c, edit mixed in out.layers[at][y - down.start] {
-    samples = List.filled_by(@scores.size, k => List<Sample>.filled_by(across.size(), x => {
+  (left, size) = (out.left >> at, across.size().round_up(32))
+  for c, edit mixed in out.layers[at] {
+    samples = List.filled_by(@scores.size, k => List<Sample>.filled_by(size, x => {
       if @levels.is_empty() {
         i16(pixels[y % kept_pixel_rows][k].colors[c][across.start + x]) << resample.fraction_bits
       } else {
@@ -255,6 +276,11 @@ fn Stage.hand_over(self, pixels: Pixels, y: Size, at: Size, edit out: Output) {
       }
     }))
 
-    @weights[y % kept_rows].mix(across.start, across.size(), samples, edit mixed)
+    @weights[y % kept_rows].mix(
+      across.start,
+      0,
+      samples,
+      edit mixed.row(y - down.start)[left..left + size],
+    )
   }
 }

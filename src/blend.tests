@@ -4,12 +4,12 @@ import ./picture { Picture }
 import ./plain/blend as plain
 import ./plain/weights as plain_weights
 
-// `scores[y][k]` has the scores of shot k in row y.
-fn blended(shots: [Picture], scores: [List<List<u32>>]) -> Layer {
+// Returns the rows of each color. `scores[y][k]` has the scores of shot k in row y.
+fn blended(shots: [Picture], scores: [List<List<u32>>]) -> List<List<List<i16>>> {
   (width, height) = (shots[0].width, shots[0].height)
   (across, down) = (Span { start: 0, end: width }, Span { start: 0, end: height })
   all = extents(width, height, across, down, layers.depth_for(width, height))
-  var blender = Blender(all, shots.size, true), out = Output(all, shots.size, true)
+  var blender = Blender(all, shots.size, true), out = Output(width, 0, all, shots.size, true)
   for y in 0..height {
     for k, own in shots {
       for c, edit samples in blender.pixels[y % kept_pixel_rows][k].colors {
@@ -17,11 +17,14 @@ fn blended(shots: [Picture], scores: [List<List<u32>>]) -> Layer {
       }
     }
 
-    blender.weigh(y, (_, k, edit own) => own[..width].copy_from(scores[y][k]))
+    blender.weigh(y, (_, k, edit own) => {
+      for x, score in scores[y][k] { own[x] = score }
+    })
+
     blender.pass_on(y, edit out)
   }
 
-  layers.rebuild(out.layers)
+  layers.rebuild(out.layers).map(color => List.filled_by(height, y => copy color.row(y)[..width]))
 }
 
 // Half of the samples are black or white, where overflows hide.
@@ -39,8 +42,10 @@ test "splitting a picture and rebuilding it returns it exactly" (
   var rng = random.new(seed)
   original = harsh_picture(width, height, edit rng)
   rebuilt = blended([original], List.filled(height, blank<u32>(1, width, 1)))
-  expect rebuilt.map(colors => colors.flatten())
-    == original.rows.map(row => row.map(sample => 8 * i16(sample)))
+  for c, rows in rebuilt {
+    expect rows
+      == List.filled_by(height, y => original.channel(y, c).map(sample => 8 * i16(sample)))
+  }
 }
 
 test "the blend is the plain one" (across: SmallSide, height: SmallSide, seed: Int) {
@@ -53,7 +58,5 @@ test "the blend is the plain one" (across: SmallSide, height: SmallSide, seed: I
 
   rows = scores.map(row => plain_weights.Row.from_scores(width, row, List.filled(width, none)))
   ours = blended(shots, scores)
-  for c, expected in plain.blend_colors(shots, rows) {
-    expect ours.map(colors => colors[c]) == expected.rows
-  }
+  for c, expected in plain.blend_colors(shots, rows) { expect ours[c] == expected.rows }
 }

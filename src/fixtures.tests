@@ -85,3 +85,9 @@ pub fn shots_with(visitors: [Visitor]) -> List<Picture> {
       else room_light(x, y)
   }))
 }
+
+pub fn row_of(source: Picture, y: Size) -> shot.Row {
+  var row = shot.Row(source.width)
+  for c, edit samples in row.colors { samples[..source.width].copy_from(source.channel(y, c)) }
+  row
+}

@@ -6,11 +6,11 @@ import ./blend { Blender, Output }
 import ./changes { Span }
 import ./formats/writing { BandWriter, File, Sink }
 import ./ghosts { Ghosts }
-import ./layers { Layer }
+import ./layers { Doubler, Layer }
 import ./motion { Motion }
 import ./plane { Side }
-import ./resample { SumOf8 }
-import ./shot { Shot }
+import ./sheet { Sheet }
+import ./shot { Row, Shot }
 import ./study { Study }
 import ./tone { Tone }
 
@@ -51,10 +51,10 @@ fn Collector.new(width: Side, height: Side, shots: Side, depth: Size) -> Collect
   )
   fine = if depth <= fine_details { all.size } else { fine_details }
   Collector {
-    fine: List.filled(fine, []),
+    fine: List.filled_by(fine, level => List.filled(3, Sheet(width, level, 0))),
     totals: List.filled(shots, 0),
     blender: Blender(all[fine..], shots, false),
-    coarse: Output(all[fine..], shots, true),
+    coarse: Output(width, fine, all[fine..], shots, true),
   }
 }
 
@@ -65,7 +65,9 @@ fn Collector.add(edit self, take band: Output, totals: [Int]) {
     @next_row += 1
   }
 
-  for at, layer in take band.layers { @fine[at].append(layer) }
+  for at, layer in take band.layers {
+    for c, rows in take layer { @fine[at][c].append(rows) }
+  }
 }
 
 pub fn fuse<S: Sink + Owned>(
@@ -84,7 +86,7 @@ pub fn fuse<S: Sink + Owned>(
     (empty, map),
     band => {
       (out, drawn) = band.blend(ghosts, tiling.width)
-      var writer = BandWriter(format)
+      var writer = BandWriter(format, width)
       for row in drawn.rows { writer.add(row) }
       (out, drawn.totals, writer.finish())
     },
@@ -106,19 +108,18 @@ pub fn write_picture<S: Sink + Owned>(take all: List<Layer>, take file: File<S>)
   detail = all.remove(0)
   half = layers.rebuild(all)
   (tone, format) = (Tone(detail, half), file.format)
-  tops = List.filled_by(detail.size.ceil_div(band_height), band => band * band_height)
+  Sheet { width, height, .. } = detail[0]
+  tops = List.filled_by(height.ceil_div(band_height), band => band * band_height)
   written = cores.fold(
     tops,
     :in_order,
     file,
     top => {
-      var writer = BandWriter(format), sums = List<SumOf8>()
-      var row = copy detail[top], bytes = List.filled(3 * detail[top][0].size, u8(0))
-      for y in top..min(top + band_height, detail.size) {
-        for c in 0..3 { row[c].copy_from(detail[y][c]) }
-        layers.add_doubled(edit row, y, half, edit sums)
-        tone.apply(row, edit bytes)
-        writer.add(bytes)
+      var writer = BandWriter(format, width), doubler = Doubler(width), row = Row(width)
+      for y in top..min(top + band_height, height) {
+        for c, color in detail { doubler.add(color.row(y), y, half, c) }
+        tone.apply(doubler.rows, edit row)
+        writer.add(row)
       }
 
       writer.finish()

@@ -10,7 +10,7 @@ import ./source_map
 
 fn expect_as_plain(shots: [Picture], edit rng: random.Rng) {
   room = study_of(shots)
-  tiling = Tiling { width: 4 + 4 * rng.below(24), height: 4 + 4 * rng.below(12) }
+  tiling = Tiling { width: 128 + 128 * rng.below(2), height: 16 + 16 * rng.below(3) }
   (ours, expected) = (in_memory.fuse(room, tiling), plain.fuse(room))
   expect ours.picture == expected.picture
   expect ours.map == plain_map.draw(expected.weights, expected.motion)
@@ -21,18 +21,22 @@ fn expect_as_plain(shots: [Picture], edit rng: random.Rng) {
 }
 
 test "shots of any size and number blend as the plain code does, in any tiles" (
-  width: SmallSide,
+  across: SmallSide,
   height: SmallSide,
   seed: Int,
 ) {
   var rng = random.new(seed)
+  width = across + [0, 0, 110, 240][rng.below(4)]
   shots = List.filled_by(2 + rng.below(6), _ => random_picture(width, height, rng.below(1 << 30)))
   expect_as_plain(shots, edit rng)
 }
 
 test "a grainy room with things moving anywhere blends as the plain code does" (seed: Int) {
   var rng = random.new(seed)
-  (paints, width, height) = (any_paints(edit rng), 96 - rng.below(8), 64 - rng.below(8))
+
+  // The room is repeated sideways, so that the edge of a tile falls anywhere in it.
+  (paints, shift) = (any_paints(edit rng), rng.below(96))
+  (width, height) = (192 - rng.below(8), 64 - rng.below(8))
   shots = any_percents(edit rng).map(percent => {
     things = List.filled_by(rng.below(3), _ => {
       Thing { surface: :coat, left: rng.below(96), top: rng.below(64), width: 9, height: 9 }
@@ -40,7 +44,7 @@ test "a grainy room with things moving anywhere blends as the plain code does" (
 
     clean = shoot_painted(paints, percent, things)
     picture_of(width, height, (x, y) => {
-      arrays.filled_by(c => min(Int(clean.channel(y, c)[x]) + rng.below(6), 255))
+      arrays.filled_by(c => min(Int(clean.channel(y, c)[(x + shift) % 96]) + rng.below(6), 255))
     })
   })
 

@@ -1,5 +1,6 @@
 // Runs the code that writes files, and keeps what it writes.
 import ./bands { Tiling }
+import ./fixtures { row_of }
 import ./formats/ppm
 import ./formats/writing { BandWriter, Format, Sink }
 import ./fusion
@@ -16,9 +17,9 @@ Buffer is Sink {
 
 pub fn encode(source: Picture, format: Format, band_height: Side = 64) -> List<u8> {
   var file = writing.start(Buffer {}, format, source.width, source.height)
-  for rows in source.rows.chunks(band_height) {
-    var writer = BandWriter(format)
-    for row in rows { writer.add(row) }
+  for top in 0..source.height by band_height {
+    var writer = BandWriter(format, source.width)
+    for y in top..min(top + band_height, source.height) { writer.add(row_of(source, y)) }
     file.add(writer.finish())
   }
 

@@ -2,6 +2,8 @@
 import cpu/simd512
 import ./plane { Side }
 import ./resample { Level, SumOf8, fraction_bits, spare }
+import ./sheet { Sheet }
+import ./shot { group }
 import ./weights { Sample }
 
 // Each detail of a shot is within 255 * 8 of zero, so this many and a base always add up to an
@@ -84,19 +86,25 @@ inline fn split<T: Plain>(
   }
 }
 
-// A blended layer's rows, each with its red, green and blue. Blending keeps each shot's contrast,
-// so they may go beyond black and white.
-pub type Colors = [List<i16>; 3]
-pub type Layer = List<Colors>
+// A blended layer's red, green and blue. Blending keeps each shot's contrast, so they may go beyond
+// black and white.
+pub type Layer = List<Sheet>
 
-// Adds up details and a base, which are given with the finest first.
+// Adds up details and a base, which are given with the finest first. None make an empty layer.
 pub fn rebuild(take layers: List<Layer>) -> Layer {
   var rebuilt = layers.pop() else []
   while layers.pop() is some(next) {
     var detail = next
-    detail.parallel_chunks(16, (top, edit rows) => {
-      var sums = List<SumOf8>()
-      for i, edit row in rows { add_doubled(edit row, top + i, rebuilt, edit sums) }
+    detail.parallel_each((c, edit own) => {
+      (width, stride, strip_height) = (own.width, own.stride, own.strip_height)
+      height = own.height
+      own.strips.parallel_each((number, edit strip) => {
+        var doubler = Doubler(width)
+        for i in 0..min(strip_height, height - number * strip_height) {
+          doubler.add(strip.chunk(i, stride), number * strip_height + i, rebuilt, c)
+          strip.chunk(i, stride)[..width].copy_from(doubler.rows[c][..width])
+        }
+      })
     })
 
     rebuilt = detail
@@ -105,48 +113,58 @@ pub fn rebuild(take layers: List<Layer>) -> Layer {
   rebuilt
 }
 
-// Adds the next coarser layer to row y of a detail. A base has none. `sums` is scratch space.
-pub fn add_doubled(edit row: Colors, y: Size, half: Layer, edit sums: List<SumOf8>) {
-  if half.is_empty() { return }
+// Rebuilds a row of each color. They go on past the layer's width, to a whole group.
+pub type Doubler { pub readonly rows: List<List<i16>>, sums: List<SumOf8> }
+
+pub fn Doubler.new(width: Side) -> Doubler {
+  size = width.round_up(group)
+  Doubler {
+    rows: List.filled_by(3, _ => List.filled(size, i16(0))),
+    sums: List<SumOf8>.filled(size / 2 + 2 * spare, 0),
+  }
+}
+
+// Adds up row y of a detail's color c and the next coarser layer. A base has none.
+pub fn Doubler.add(edit self, detail: [i16], y: Size, coarser: Layer, c: Size) {
+  own = detail[..@rows[c].size]
+  half = coarser.get(c) else return @rows[c].copy_from(own)
 
   // An even row lies on a coarse one, and takes 1 6 1 of it and its neighbors. An odd row lies
   // between two, and takes 4 4, which is 1 6 1 with the middle split as 3 and 3.
   near = y / 2
-  below = min(near + 1, half.size - 1)
+  below = min(near + 1, half.height - 1)
   (above, middle) = if y % 2 == 0 { (max(near - 1, 0), near) } else { (near, below) }
-  size = half[0][0].size + 2 * spare
-  sums.grow_to(size, 0)
-  for c, edit own in row {
-    add_rows(
-      half[above][c],
-      half[near][c],
-      half[middle][c],
-      half[below][c],
-      edit sums[..size],
-      edit own,
-    )
+  mix_rows(half.row(above), half.row(near), half.row(middle), half.row(below), own, edit @sums)
+  resample.repeat_edges(edit @sums, half.width)
+  add_across(@sums, own, edit @rows[c])
+}
+
+// Mixes four rows as 1 3 3 1, while the detail is fetched.
+simd fn mix_rows(a: [i16], b: [i16], c: [i16], d: [i16], detail: [i16], edit sums: [SumOf8]) {
+  simd512.enable()
+
+  size = sums.size - 2 * spare
+  (first, second, third, fourth) = (a[..size], b[..size], c[..size], d[..size])
+  for number in 0..size / 16 {
+    detail.prefetch(32 * number)
+    for x in 16 * number..16 * number + 16 {
+      sums[spare + x] = i32(first[x]) + i32(fourth[x]) + 3 * (i32(second[x]) + i32(third[x]))
+    }
   }
 }
 
-// Mixes four rows as 1 3 3 1, and adds them to one of twice their width.
-simd fn add_rows(a: [i16], b: [i16], c: [i16], d: [i16], edit sums: [SumOf8], edit row: [i16]) {
-  require row.size >= 1, a.size == (row.size + 1) / 2, sums.size == a.size + 2 * spare
-  require b.size == a.size, c.size == a.size, d.size == a.size
+simd fn add_across(sums: [SumOf8], detail: [i16], edit row: [i16]) {
+  require detail.size == row.size, sums.size == row.size / 2 + 2 * spare
 
   simd512.enable()
-  for x in 0..a.size {
-    sums[spare + x] = i32(a[x]) + i32(d[x]) + 3 * (i32(b[x]) + i32(c[x]))
+  for number in 0..row.size / 32 {
+    var doubled = [i16(0); 32]
+    for k in 0..16 {
+      at = spare + 16 * number + k
+      doubled[2 * k] = i16((sums[at - 1] + 6 * sums[at] + sums[at + 1] + 32) >> 6)
+      doubled[2 * k + 1] = i16((sums[at] + sums[at + 1] + 8) >> 4)
+    }
+
+    for k in 0..32 { row[32 * number + k] = detail[32 * number + k] + doubled[k] }
   }
-
-  resample.repeat_edges(edit sums, a.size)
-  for x in 0..row.size / 2 {
-    row[2 * x] += on_sample(sums, spare + x)
-    row[2 * x + 1] += i16((sums[spare + x] + sums[spare + x + 1] + 8) >> 4)
-  }
-
-  if row.size % 2 == 1 { row[row.size - 1] += on_sample(sums, spare + a.size - 1) }
-}
-
-inline fn on_sample(sums: [SumOf8], at: Int) -> i16 {
-  i16((sums[at - 1] + 6 * sums[at] + sums[at + 1] + 32) >> 6)
 }

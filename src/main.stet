@@ -126,6 +126,7 @@ fn save<T: Owned, R: Owned>(
 }
 
 fn main() -> u8 {
+  cores.use_huge_pages()
   options = cli.read<Options>("roomblend") catch e { return cli.report(e) }
   run(options) catch e {
     return io.report(e.trouble.exit_code, "roomblend: {system.unquoted_line(e.message)}")

@@ -112,6 +112,7 @@ simd fn Scanner.read(edit self, k: Size, own: Shot, top: Size) {
     // A patch at an edge is filled out with its last row and column.
     for i in 0..patch_side {
       y = top + min(i, rows - 1)
+      own.prefetch(min(y + patch_side, own.height - 1), left, left + size)
       own.read(
         y,
         left,

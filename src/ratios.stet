@@ -1,16 +1,17 @@
 // Exact division in vectors, which can only divide floats.
 
 pub const largest_whole = 0xf000_0000
+pub type Amount = u32 where it < 1 << 16
 
 // Returns amount * part / whole, rounded down, or 0 if the whole is 0. The part can't be more than
 // the whole, nor that more than `largest_whole`.
 //
 // Floats give the nearest whole number or so, which is the answer or one more. What that leaves
 // over is within about half of the whole, so its low 32 bits are enough to tell its sign.
-pub inline fn part_of(amount: u16, part: u32, whole: u32) -> i32 {
-  nearest = u32((F32(amount) * (F32(part) / F32(whole)) + 0.5).to_int_clamped(0, 1 << 16))
-  over = i32.wrap(u32(amount) *% part -% nearest *% whole)
-  i32(nearest) + (over >> 31)
+pub inline fn part_of(amount: Amount, part: u32, whole: u32) -> u32 {
+  nearest = u32((F32(amount) * (F32(part) / F32(whole)) + 0.5).to_int_clamped(0, 0xffff))
+  over = amount *% part -% nearest *% whole
+  nearest - (over >> 31)
 }
 
 test "a part is exact, even just beside a whole number" (amount: u16, answer: u16, size: u32) {

@@ -4,6 +4,7 @@
 // beyond it. Each result is rounded once, so it's never outside the range of its inputs.
 import cpu/simd512
 import ./plane { Side }
+import ./score { Score }
 import ./weights { Weight }
 
 // Layers hold brightness in eighths, so that their roundings don't add up to a visible step.
@@ -16,7 +17,6 @@ pub const spare = 32
 
 // Sums of samples whose factors add up to 16 and to 8. Their ranges keep guards out of the loops.
 pub type LevelSum = i16 where 0 <= it <= 16 * white
-pub type WeightSum = i16 where 0 <= it <= 4 * weights.total
 pub type SumOf8 = i32 where -32_768 * 8 <= it <= 32_767 * 8
 
 pub fn half_side(side: Side) -> Side { (side + 1) / 2 }
@@ -61,9 +61,9 @@ pub simd fn halve_levels(
 pub simd fn halve_weights(
   rows: [[Weight]; 5],
   width: Side,
-  edit ones: [WeightSum],
-  edit fours: [WeightSum],
-  edit half: [u32],
+  edit ones: [LevelSum],
+  edit fours: [LevelSum],
+  edit half: [Score],
 ) {
   require ones.size == rows[0].size + 2 * spare, fours.size == ones.size
 
@@ -76,9 +76,14 @@ pub simd fn halve_weights(
 
   repeat_edges(edit ones, width)
   repeat_edges(edit fours, width)
-  edit own = half[..size / 2]
-  for x in 0..own.size {
-    own[x] = u32((blur_at(ones, spare + 2 * x, 1) + blur_at(fours, spare + 2 * x, 4) + 128) >> 8)
+  for left in 0..size / 2 by 32 {
+    edit own = half[left..left + 32]
+    for part in 0..2 {
+      (once, four_times) = (blur_16(ones, left + 16 * part), blur_16(fours, left + 16 * part))
+      for k in 0..16 {
+        own[16 * part + k] = u32((once[k] + 4 * four_times[k] + 128) >> 8)
+      }
+    }
   }
 }
 
@@ -86,15 +91,34 @@ inline fn binomial(a: i16, b: i16, c: i16, d: i16, e: i16) -> i16 { a + e + 4 * 
 
 inline fn blur_across(edit sums: [LevelSum], width: Side, edit half: [Level]) {
   repeat_edges(edit sums, width)
-  edit own = half[spare..sums.size / 2]
-  for x in 0..own.size { own[x] = i16((blur_at(sums, spare + 2 * x, 1) + 128) >> 8) }
+  for left in 0..sums.size / 2 - spare by 32 {
+    (first, second) = (blur_16(sums, left), blur_16(sums, left + 16))
+    edit own = half[spare + left..spare + left + 32]
+    for k in 0..32 {
+      blur = if k < 16 { first[k] } else { second[k - 16] }
+      own[k] = i16((blur + 128) >> 8)
+    }
+  }
+
   repeat_edges(edit half, half_side(width))
 }
 
-inline fn blur_at(sums: [i16], at: Int, times: i32) -> i32 {
-  (times * i32(sums[at - 2]) + 4 * times * i32(sums[at - 1]))
-    + (6 * times * i32(sums[at]) + 4 * times * i32(sums[at + 1]))
-    + times * i32(sums[at + 2])
+type Blur = i32 where 0 <= it <= 256 * white
+
+// Returns 16 of the half's samples from `left` on, times 256. It takes the sums in pairs, as the
+// processor multiplies them.
+inline fn blur_16(sums: [LevelSum], left: Size) -> [Blur; 16] {
+  near = sums[spare + 2 * left - 2..spare + 2 * left + 34]
+  var a: [LevelSum; 32] = [0; 32], b: [LevelSum; 32] = [0; 32], c: [LevelSum; 32] = [0; 32]
+  var blurs: [Blur; 16] = [0; 16]
+  for k in 0..32 { (a[k], b[k], c[k]) = (near[k], near[k + 2], near[k + 4]) }
+  for k in 0..16 {
+    blurs[k] = (i32(a[2 * k]) + 4 * i32(a[2 * k + 1]))
+      + (6 * i32(b[2 * k]) + 4 * i32(b[2 * k + 1]))
+      + i32(u16(c[2 * k]))
+  }
+
+  blurs
 }
 
 pub inline fn repeat_edges<T: Plain>(edit row: [T], width: Side) {

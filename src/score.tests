@@ -1,6 +1,7 @@
 import random
-import ./fixtures { SmallSide, picture_of }
+import ./fixtures { SmallSide, picture_of, row_of }
 import ./plain/score as plain
+import ./shot
 
 test "the scores are the plain ones" (width: SmallSide, seed: Int) {
   var rng = random.new(seed)
@@ -11,14 +12,16 @@ test "the scores are the plain ones" (width: SmallSide, seed: Int) {
     low + rng.below(spread),
     rng.below(256),
   ])
-  grays = List.filled_by(3, y => {
-    var row = List<Gray>.filled(width + 2 * spare, 0)
-    find_grays(own.channel(y, 0), own.channel(y, 1), own.channel(y, 2), width, edit row)
-    row
+  size = width.round_up(shot.group)
+  rows = List.filled_by(3, y => row_of(own, y))
+  grays = rows.map(row => {
+    var found = List<Gray>.filled(size + 2 * spare, 0)
+    find_grays(row.colors[0], row.colors[1], row.colors[2], width, edit found)
+    found
   })
 
-  var scores = List.filled(width, u32(0))
-  (red, green, blue) = (own.channel(1, 0), own.channel(1, 1), own.channel(1, 2))
+  var scores = List<Score>.filled(size, 0)
+  [red, green, blue] = rows[1].colors
   score_row(red, green, blue, grays[0], grays[1], grays[2], edit scores)
-  expect scores == plain.score_row(own, 1)
+  expect scores[..width].map(score => u32(score)) == plain.score_row(own, 1)
 }

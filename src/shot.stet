@@ -8,7 +8,10 @@ import ./plane { Side }
 // Rows are read in whole groups of this many pixels, so each is stored with room to spare.
 pub const group = 64
 
+// A strip has this many rows, or twice as many of half the width.
 pub const strip_height = 8
+
+pub fn stride_for(width: Side) -> Size { (width + group).round_up(2 * group) }
 
 // What the three components hold. With `ycc_halved`, two pixels share their blueness and redness.
 pub type Coloring = gray | rgb | ycc | ycc_halved
@@ -18,6 +21,7 @@ pub type Coloring = gray | rgb | ycc | ycc_halved
 pub data Component {
   down: Side = 1,
   most_down: Side = 1,
+  is_halved: Bool = false,
   first_strip: Size = 0,
   strips: List<Frozen<List<u8>>>,
 }
@@ -25,7 +29,7 @@ pub data Component {
 pub data Shot { width: Side, height: Side, coloring: Coloring, components: List<Component> }
 
 pub fn Shot.of(source: Picture) -> Shot {
-  stride = source.width + group
+  stride = stride_for(source.width)
   components = List.filled_by(3, channel => Component {
     strips: parallel.filled_by(source.height.ceil_div(strip_height), number => {
       var strip = List.filled(strip_height * stride, u8(0))
@@ -51,9 +55,15 @@ pub fn Shot.to_picture(self) -> Picture {
 // Returns a shot that shares just the strips with these rows.
 pub fn Shot.rows_between(self, top: Size, bottom: Side) -> Shot {
   components = @components.map(own => {
-    (first, last) = (own.own_row(top) / strip_height, own.own_row(bottom - 1) / strip_height)
+    (first, last) = (own.place_of(top).0, own.place_of(bottom - 1).0)
     strips = copy own.strips[first - own.first_strip..last + 1 - own.first_strip]
-    Component { down: own.down, most_down: own.most_down, first_strip: first, strips }
+    Component {
+      down: own.down,
+      most_down: own.most_down,
+      is_halved: own.is_halved,
+      first_strip: first,
+      strips,
+    }
   })
 
   Shot { width: @width, height: @height, coloring: @coloring, components }
@@ -109,14 +119,33 @@ pub fn Shot.read(self, y: Size, left: Size, edit red: [u8], edit green: [u8], ed
   }
 }
 
-inline fn Component.own_row(self, y: Size) -> Size {
-  if @down == @most_down { y } else { y * @down / @most_down }
+// Returns which strip has the shot's row y, and which of its rows that is.
+inline fn Component.place_of(self, y: Size) -> (Size, Size) {
+  own = if @down == @most_down {
+    y
+  } else if 2 * @down == @most_down {
+    y / 2
+  } else {
+    y * @down / @most_down
+  }
+
+  (own >> @strip_bits(), own & ((1 << @strip_bits()) - 1))
 }
 
+inline fn Component.strip_bits(self) -> Int { strip_height.trailing_zeros() + Int(@is_halved) }
+
 inline fn Component.row(self, y: Size) -> [u8] {
-  own = @own_row(y)
-  strip = @strips[own / strip_height - @first_strip].value[..]
-  strip.chunk(own % strip_height, strip.size / strip_height)
+  (number, within) = @place_of(y)
+  strip = @strips[number - @first_strip].value[..]
+  strip.chunk(within, strip.size >> @strip_bits())
+}
+
+// Starts to fetch some pixels of row y. The processor can't foresee such short stretches.
+pub fn Shot.prefetch(self, y: Size, start: Size, end: Size) {
+  for own in @components {
+    row = own.row(y)
+    for x in start >> Int(own.is_halved)..(end >> Int(own.is_halved)) + 32 by 64 { row.prefetch(x) }
+  }
 }
 
 // Returns how far red, green and blue are from the luma. These give exactly what JFIF's factors do,

@@ -4,6 +4,7 @@ import cpu/simd512
 import ./changes { Span }
 import ./motion { Motion, Object }
 import ./plane { Side }
+import ./shot { Row }
 import ./weights { Sample }
 
 // The colors run from blue for the darkest shot, through green, to red for the brightest. With
@@ -15,25 +16,30 @@ pub fn color_of(shot: Int, shots: Int) -> [u8; 3] {
   [u8(max(along, 0)), u8(255 - along.abs()), u8(max(-along, 0))]
 }
 
-// Some rows of the map, laid out as a Picture's are, and all of each shot's weight in them.
-// `paints[c][k]` is a row of color c of shot k.
+// One color of the map. It has a row of that color for each shot that has any, from `first` on.
+data Paint { first: Size, rows: List<List<Sample>> }
+
+// Some rows of the map, and all of each shot's weight in them.
 pub type Band {
-  pub readonly rows: List<List<u8>>,
+  pub readonly rows: List<Row>,
   pub readonly totals: List<Int>,
   top: Size,
-  paints: List<List<List<Sample>>>,
-  mixed: List<i16> = [],
+  paints: List<Paint>,
+  mixed: List<i16>,
 }
 
 // It will be drawn at most `at_once` pixels at a time.
 pub fn Band.new(width: Side, down: Span, shots: Side, at_once: Side) -> Band {
   Band {
-    rows: List.filled_by(down.size(), _ => List.filled(3 * width, u8(0))),
+    rows: List.filled_by(down.size(), _ => Row(width)),
     totals: List.filled(shots, 0),
     top: down.start,
-    paints: List.filled_by(3, c => List.filled_by(shots, k => {
-      List<Sample>.filled(min(at_once, width), i16(color_of(k, shots)[c]))
-    })),
+    paints: List.filled_by(3, c => {
+      levels = List.filled_by(shots, k => i16(color_of(k, shots)[c]))
+      rows = levels.filter(level => level > 0).map(level => List<Sample>.filled(at_once, level))
+      Paint { first: levels.find_where(level => level > 0) else 0, rows }
+    }),
+    mixed: List.filled(at_once, i16(0)),
   }
 }
 
@@ -59,17 +65,15 @@ pub fn Band.draw(
 
   edit row = @rows[y - @top]
   for x in motion.outline_within(across, y) {
-    for c in 0..3 { row[c * (row.size / 3) + x] = 255 }
+    for c in 0..3 { row.colors[c][x] = 255 }
   }
 }
 
 simd fn Band.mix(edit self, row: weights.Row, skipped: Size, across: Span, y: Size) {
   simd512.enable()
-  for c, paints in @paints {
-    @mixed.clear()
-    row.mix(skipped, across.size(), paints, edit @mixed)
-    edit all = @rows[y - @top]
-    edit out = all.chunk(c, all.size / 3)[across.start..across.end]
+  for c, paint in @paints {
+    row.mix(skipped, paint.first, paint.rows, edit @mixed[..across.size().round_up(32)])
+    edit out = @rows[y - @top].colors[c][across.start..across.end]
     for x, level in @mixed[..out.size] { out[x] = u8(level) }
   }
 

@@ -2,6 +2,7 @@
 import cpu/simd512
 import ./plane { Side }
 import ./ratios
+import ./score { Score }
 
 pub const total_bits = 12
 pub const total = 1 << total_bits
@@ -20,70 +21,64 @@ pub fn Row.new(width: Side, shots: Side) -> Row {
   Row { width, by_shot }
 }
 
-// Divides the total among the shots at each pixel, in proportion to their scores. `sums` is scratch
-// space.
+// Divides the total among the shots at each pixel, in proportion to their scores.
 //
 // Each shot in turn takes its part of what's left, and the last keeps the rest, so rounding never
 // loses any.
-pub simd fn Row.divide(edit self, scores: [List<u32>], edit sums: [List<u32>]) {
-  require scores.size == @by_shot.size, sums.size == scores.size
+pub simd fn Row.divide(edit self, scores: [List<Score>]) {
+  require scores.size == @by_shot.size, @width % 32 == 0
 
   simd512.enable()
-  last = scores.size - 1
-  fits = add_up(scores, edit sums)
-  @by_shot.edit_split(last, (edit firsts, edit rest) => {
-    rest[0].fill(total)
-    for k in 0..last {
-      if fits {
-        take_part(scores[k], sums[k], edit firsts[k], edit rest[0])
-      } else {
-        take_part_slowly(scores[k..], edit firsts[k], edit rest[0])
+  match scores.size {
+    2 => divide_few<2>(scores, @width, edit @by_shot)
+    3 => divide_few<3>(scores, @width, edit @by_shot)
+    4 => divide_few<4>(scores, @width, edit @by_shot)
+    5 => divide_few<5>(scores, @width, edit @by_shot)
+    6 => divide_few<6>(scores, @width, edit @by_shot)
+    else => divide_many(scores, @width, edit @by_shot)
+  }
+}
+
+inline fn divide_few<n>(scores: [List<Score>], width: Side, edit by_shot: [List<Weight>]) {
+  require scores.size == n, by_shot.size == n
+
+  for start in 0..width by 32 {
+    var own: [[Score; 32]; n] = [[0; 32]; n], sums = [u32(0); 32], left: [Part; 32] = [total; 32]
+    for shot in 0..n {
+      row = scores[shot][start..start + 32]
+      for k in 0..32 { own[shot][k] = row[k] }
+    }
+
+    for k in 0..32 {
+      var sum = u32(0)
+      for shot in 0..n { sum += own[shot][k] }
+      sums[k] = sum
+    }
+
+    for shot in 0..n - 1 {
+      edit row = by_shot[shot][start..start + 32]
+      for k in 0..32 {
+        part = ratios.part_of(left[k], own[shot][k], sums[k])
+        (left[k], sums[k], row[k]) = (left[k] - part, sums[k] - own[shot][k], i16(part))
       }
     }
-  })
+
+    edit row = by_shot[n - 1][start..start + 32]
+    for k in 0..32 { row[k] = i16(left[k]) }
+  }
 }
 
-// Adds up the scores from each shot on, apart from the last. Returns whether the sums are all small
-// enough for `part_of`.
-inline fn add_up(scores: [List<u32>], edit sums: [List<u32>]) -> Bool {
-  var largest = u32(0)
-  for k in reverse 0..scores.size - 1 {
-    largest = if k == scores.size - 2 {
-      add_rows(scores[k], scores[k + 1], edit sums[k])
-    } else {
-      add_rows(scores[k], sums[k + 1], edit sums[k])
+type Part = u32 where it <= total
+
+fn divide_many(scores: [List<Score>], width: Side, edit by_shot: [List<Weight>]) {
+  for x in 0..width {
+    var sum = scores.sum(row => Int(row[x])), left: Weight = total
+    for shot in 0..scores.size - 1 {
+      part = i16(Int(left) * scores[shot][x] / max(sum, 1))
+      (by_shot[shot][x], left, sum) = (part, left - part, sum - scores[shot][x])
     }
-  }
 
-  largest <= ratios.largest_whole
-}
-
-// Returns the largest sum. One that doesn't fit is the largest u32.
-inline fn add_rows(first: [u32], second: [u32], edit sums: [u32]) -> u32 {
-  require first.size == sums.size, second.size == sums.size
-
-  var largest = u32(0)
-  for x in 0..sums.size {
-    sums[x] = first[x].saturating_add(second[x])
-    largest = max(largest, sums[x])
-  }
-
-  largest
-}
-
-inline fn take_part(scores: [u32], sums: [u32], edit weights: [Weight], edit left: [Weight]) {
-  require scores.size == left.size, sums.size == left.size, weights.size == left.size
-
-  for x in 0..left.size {
-    weights[x] = i16(ratios.part_of(u16(left[x]), scores[x], sums[x]))
-    left[x] -= weights[x]
-  }
-}
-
-fn take_part_slowly(scores: [List<u32>], edit weights: [Weight], edit left: [Weight]) {
-  for x in 0..left.size {
-    weights[x] = i16(Int(left[x]) * scores[0][x] / max(scores.sum(row => Int(row[x])), 1))
-    left[x] -= weights[x]
+    by_shot[scores.size - 1][x] = left
   }
 }
 
@@ -106,44 +101,63 @@ pub simd fn Row.give_all_to(edit self, shot: Size, start: Size, end: Size) {
 // A layer's sample, or a color of the map.
 pub type Sample = i16 where -2040 <= it <= 2040
 
-// Appends the weighted averages of the shots' samples, which are those of the pixels from `start`.
-pub simd fn Row.mix(self, start: Size, size: Size, samples: [List<Sample>], edit out: List<i16>) {
-  require samples.size == @by_shot.size
+// Finds the weighted averages of the pixels from `start` on. The samples are those of the shots
+// from `first` on, and any other shots count as 0.
+pub simd fn Row.mix(self, start: Size, first: Size, samples: [List<Sample>], edit out: [i16]) {
+  require out.size % 32 == 0
 
   simd512.enable()
+  weights = @by_shot[first..first + samples.size]
   match samples.size {
-    2 => @mix_few<2>(start, size, samples, edit out)
-    3 => @mix_few<3>(start, size, samples, edit out)
-    4 => @mix_few<4>(start, size, samples, edit out)
-    5 => @mix_few<5>(start, size, samples, edit out)
-    else => {
-      var sums = List.filled(size, i32(total / 2))
-      for k, of_shot in samples {
-        (own, weights) = (of_shot[..size], @by_shot[k][start..start + size])
-        for x in 0..size { sums[x] += i32(own[x]) * i32(weights[x]) }
-      }
+    1 => mix_few<1>(weights, start, samples, edit out)
+    2 => mix_few<2>(weights, start, samples, edit out)
+    3 => mix_few<3>(weights, start, samples, edit out)
+    4 => mix_few<4>(weights, start, samples, edit out)
+    5 => mix_few<5>(weights, start, samples, edit out)
+    else => mix_many(weights, start, samples, edit out)
+  }
+}
 
-      for sum in sums { out.push(i16(sum >> total_bits)) }
+inline fn mix_many(weights: [List<Weight>], start: Size, samples: [List<Sample>], edit out: [i16]) {
+  for left in 0..out.size by 32 {
+    var sums = [i32(total / 2); 32]
+    for shot, of_shot in samples {
+      more = products_of(of_shot[left..], weights[shot][start + left..])
+      for k in 0..32 { sums[k] += more[k] }
+    }
+
+    edit mixed = out[left..left + 32]
+    for k in 0..32 { mixed[k] = i16(sums[k] >> total_bits) }
+  }
+}
+
+// With the number of shots known, the sums need no guards.
+inline fn mix_few<n>(
+  weights: [List<Weight>],
+  start: Size,
+  samples: [List<Sample>],
+  edit out: [i16],
+) {
+  for left in 0..out.size by 32 {
+    var products: [[Product; 32]; n] = [[0; 32]; n]
+    for shot in 0..n {
+      products[shot] = products_of(samples[shot][left..], weights[shot][start + left..])
+    }
+
+    edit mixed = out[left..left + 32]
+    for k in 0..32 {
+      var sum = i32(total / 2)
+      for shot in 0..n { sum += products[shot][k] }
+      mixed[k] = i16(sum >> total_bits)
     }
   }
 }
 
-// With the number of shots known, the sums stay in registers.
-inline fn Row.mix_few<n>(
-  self,
-  start: Size,
-  size: Size,
-  samples: [List<Sample>],
-  edit out: List<i16>,
-) {
-  var own = [samples[0][..size]; n], weights = [@by_shot[0][start..start + size]; n]
-  for k in 1..n {
-    (own[k], weights[k]) = (samples[k][..size], @by_shot[k][start..start + size])
-  }
+type Product = i32 where -2040 * total <= it <= 2040 * total
 
-  for x in 0..size {
-    var sum = i32(total / 2)
-    for k in 0..n { sum += i32(own[k][x]) * i32(weights[k][x]) }
-    out.push(i16(sum >> total_bits))
-  }
+inline fn products_of(samples: [Sample], weights: [Weight]) -> [Product; 32] {
+  (own, factors) = (samples[..32], weights[..32])
+  var products: [Product; 32] = [0; 32]
+  for k in 0..32 { products[k] = i32(own[k]) * i32(factors[k]) }
+  products
 }

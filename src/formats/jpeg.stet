@@ -23,12 +23,14 @@ data Frame {
   most_down: Sampling,
 }
 
+fn Frame.is_halved(self, component: Component) -> Bool { 2 * component.across == @most_across }
+
 // What the segments have said so far. The Maps go by the ids that the file gives.
 type Decoder {
   frame: Frame? = none,
   steps: Map<u8, Steps> = Map(),
   codes: Map<u8, Huffman> = Map(),
-  scanned: Map<u8, List<Frozen<List<u8>>>> = Map(),
+  scanned: Map<u8, List<List<u8>>> = Map(),
   restart_interval: Int = 0,
   is_rgb: Bool = false,
   orientation: exif.Orientation = :upright,
@@ -150,7 +152,16 @@ fn Decoder.read_scan(edit self, edit segment: cursor.Cursor, take coded: Coded) 
     ac = @codes.get(16 + (tables & 15)) else fail Problem.damaged("a table is missing")
     steps = @steps.get(component.steps_id) else fail Problem.damaged("a table is missing")
     codes = Codes { dc, ac }
-    var part = Part { id, across: component.across, down: component.down, codes, steps }
+    times = if frame.is_halved(component) { 2 } else { 1 }
+    var part = Part {
+      id,
+      across: component.across,
+      down: component.down,
+      codes,
+      steps,
+      stride: shot.stride_for(frame.width) / times,
+      strip_height: strip_height * times,
+    }
 
     // In a scan of just one component, each block is a tile.
     if count == 1 {
@@ -173,10 +184,13 @@ fn Decoder.to_shot(edit self) -> Shot {
   components = frame.components.map(component => {
     var strips = @scanned.swap_remove(component.id) else fail Problem.truncated
     if component.across < frame.most_across and coloring is not :ycc_halved {
-      strips = parallel.map(strips, strip => Frozen.of(widened(strip.value, component, frame)))
+      strips = parallel.map(strips, strip => widened(strip, component, frame)).flatten()
     }
 
-    shot.Component { down: component.down, most_down: frame.most_down, strips }
+    var frozen = List<Frozen<List<u8>>>()
+    for strip in take strips { frozen.push(Frozen.of(strip)) }
+    is_halved = coloring is :ycc_halved and frame.is_halved(component)
+    shot.Component { down: component.down, most_down: frame.most_down, is_halved, strips: frozen }
   })
 
   Shot { width: frame.width, height: frame.height, coloring, components }
@@ -192,14 +206,17 @@ fn Decoder.coloring(self, frame: Frame) -> shot.Coloring {
   }
 }
 
-// Returns a strip with a sample for each pixel in its rows.
-fn widened(strip: [u8], component: Component, frame: Frame) -> List<u8> {
-  var wide = List.filled(strip_height * (frame.width + group), u8(0))
-  for y in 0..strip_height {
-    samples = strip.chunk(y, strip.size / strip_height)
-    edit row = wide.chunk(y, frame.width + group)
-    for x in 0..frame.width { row[x] = samples[x * component.across / frame.most_across] }
-  }
+// Returns the same rows in strips that have a sample for each pixel.
+fn widened(strip: [u8], component: Component, frame: Frame) -> List<List<u8>> {
+  stride = shot.stride_for(frame.width)
+  narrow = if frame.is_halved(component) { stride / 2 } else { stride }
+  columns = List.filled_by(frame.width, x => x * component.across / frame.most_across)
+  strip.chunks(strip_height * narrow).map(rows => {
+    var wide = List.filled(strip_height * stride, u8(0))
+    for y in 0..strip_height {
+      for x, column in columns { wide[y * stride + x] = rows[y * narrow + column] }
+    }
 
-  wide
+    wide
+  })
 }

@@ -1,7 +1,6 @@
 // Decodes one of a JPEG's scans, which has the blocks of one or more components.
 import cpu/simd512
 import /src/plane { Side }
-import /src/shot { group, strip_height }
 import ./cosines { Steps }
 import ./jpeg_blocks { block_size }
 import ./jpeg_guesses { Guesses, Ring, lanes, ring_blocks }
@@ -19,14 +18,22 @@ const least_interval = 16
 pub type Sampling = Int where 1 <= it <= 4
 
 // One component's part in a scan. Each of the scan's tiles has `across` by `down` of its blocks.
-pub data Part { id: u8, across: Sampling, down: Sampling, codes: Codes, steps: Steps }
+// Its samples go in strips of `strip_height` rows, which are `stride` apart.
+pub data Part {
+  id: u8,
+  across: Sampling,
+  down: Sampling,
+  codes: Codes,
+  steps: Steps,
+  stride: Side,
+  strip_height: Side,
+}
 
 // The coded data without its markers, and where each interval between restart markers ends.
 pub data Coded { bytes: List<u8>, ends: List<Size> }
 
-// What has been decoded of a part. `open` has the strips of the current row of tiles, and
-// `previous` is the last block's first coefficient.
-data Samples { done: List<Frozen<List<u8>>> = [], open: List<List<u8>> = [], previous: i16 = 0 }
+// What has been decoded of a part. `previous` is the last block's first coefficient.
+data Samples { strips: List<List<u8>> = [], previous: i16 = 0 }
 
 // The samples grow with the data, so a header alone can't use up memory.
 pub type Canvas {
@@ -57,8 +64,8 @@ pub fn Scan.new(
 pub fn Scan.is_done(self) -> Bool { @canvas.tiles_left() == 0 }
 
 // Returns each component's id and strips.
-pub fn Scan.finish(take self) -> List<(u8, List<Frozen<List<u8>>>)> {
-  List.filled_by(@canvas.parts.size, i => (@canvas.parts[i].id, @canvas.samples[i].done.take()))
+pub fn Scan.finish(take self) -> List<(u8, List<List<u8>>)> {
+  List.filled_by(@canvas.parts.size, i => (@canvas.parts[i].id, @canvas.samples[i].strips.take()))
 }
 
 // Decodes one tile or more.
@@ -176,18 +183,16 @@ fn Canvas.draw(edit self, ring: Ring, first: Size, last: Size) {
     var start = next
     for i, part in @parts {
       edit samples = @samples[i]
-
-      // An odd block is drawn with a spare one, and a row may be read for a group past its end.
-      stride = (8 * part.across * @columns + group).round_up(group)
       for down in 0..part.down {
-        if column == 0 { samples.open.push(List.filled(strip_height * stride, u8(0))) }
-        edit out = samples.open[down][8 * part.across * column..]
-        draw_strip(ring, start, per_tile, tiles, part, edit out, stride)
-        start += part.across
-      }
+        top = 8 * (@tiles_done / @columns * part.down + down)
+        (number, y) = (top / part.strip_height, top % part.strip_height)
+        if number == samples.strips.size {
+          samples.strips.push(List.filled(part.strip_height * part.stride, u8(0)))
+        }
 
-      if column + tiles == @columns {
-        for strip in take samples.open.take() { samples.done.push(Frozen.of(strip)) }
+        edit out = samples.strips[number][y * part.stride + 8 * part.across * column..]
+        draw_strip(ring, start, per_tile, tiles, part, edit out)
+        start += part.across
       }
     }
 
@@ -196,7 +201,8 @@ fn Canvas.draw(edit self, ring: Ring, first: Size, last: Size) {
   }
 }
 
-// Draws `part.across` blocks of each tile side by side, from the block `start` on.
+// Draws `part.across` blocks of each tile side by side, from the block `start` on. An odd one out
+// is drawn with a spare, which the next covers.
 simd fn draw_strip(
   ring: Ring,
   start: Size,
@@ -204,7 +210,6 @@ simd fn draw_strip(
   tiles: Size,
   part: Part,
   edit out: [u8],
-  stride: Side,
 ) {
   simd512.enable()
 
@@ -220,7 +225,7 @@ simd fn draw_strip(
 
     for edit pair in pairs { cosines.transform_across(edit pair) }
     for i, pair in pairs {
-      cosines.transform_down(pair, edit out[8 * first + 16 * i..], stride)
+      cosines.transform_down(pair, edit out[8 * first + 16 * i..], part.stride)
     }
   }
 }

@@ -2,6 +2,7 @@
 import io
 import cpu/simd512
 import /src/plane { Side }
+import /src/shot { Row }
 import ./deflate { Checksum }
 import ./png
 import ./png_filters
@@ -44,6 +45,7 @@ const piece_size = 300_000
 
 pub type BandWriter {
   format: Format,
+  width: Side,
   band: Band = Band {},
   above: List<u8> = [],
   pixels: List<u8> = [],
@@ -52,20 +54,24 @@ pub type BandWriter {
   scratch: List<u8> = [],
 }
 
-pub fn BandWriter.new(format: Format) -> BandWriter { BandWriter { format } }
+pub fn BandWriter.new(format: Format, width: Side) -> BandWriter { BandWriter { format, width } }
 
-// Adds a row that's laid out as a Picture's is.
-pub fn BandWriter.add(edit self, row: [u8]) {
-  width = row.size / 3
-  @pixels.grow_to(row.size, 0)
-  interleave(row.chunk(0, width), row.chunk(1, width), row.chunk(2, width), edit @pixels)
+pub fn BandWriter.add(edit self, row: Row) {
+  size = 3 * @width
+  @pixels.grow_to(size, 0)
+  interleave(
+    row.colors[0][..@width],
+    row.colors[1][..@width],
+    row.colors[2][..@width],
+    edit @pixels,
+  )
   if @format is :ppm {
     @band.pieces.push(@pixels.take())
     return
   }
 
-  if @filtered_size + row.size >= piece_size { @compress() }
-  end = @filtered_size + 1 + row.size
+  if @filtered_size + size >= piece_size { @compress() }
+  end = @filtered_size + 1 + size
   @filtered.grow_to(end, 0)
   if @above.is_empty() {
     png_filters.apply_alone(@pixels, edit @filtered[@filtered_size..end])
