@@ -100,10 +100,15 @@ fn read_shot(file: cli.File) -> Shot {
   }
 }
 
-data Output { writer: Writer }
+type Output = file(Writer) | memory(List<u8>)
 
 Output is Sink {
-  fn write(edit self, bytes: [u8]) { @writer.add(bytes) }
+  fn write(edit self, bytes: [u8]) {
+    match edit self {
+      :file(writer) => writer.add(bytes)
+      :memory(held) => held.extend(bytes)
+    }
+  }
 }
 
 // Saves all that `fill` writes, or nothing. It's given `source` to use up, so as to free its
@@ -116,10 +121,18 @@ fn save<T: Owned, R: Owned>(
   var waiting: T? = source, made: R? = none
   file_changes.save_by_writer(path, (edit writer) => {
     (answer, output) =
-      fill(waiting.take() else panic("a file is filled once"), Output { writer: writer.take() })
-    (made, writer) = (answer, take output.writer)
+      fill(waiting.take() else panic("a file is filled once"), :file(writer.take()))
+    made = answer
+    if take output is :file(used) { writer = used }
   }) catch e {
-    fail failure(:not_written, "{e.unquoted()}")
+    // A device, such as /dev/null behind a link, can only be saved to all at once.
+    unused = waiting.take() else fail failure(:not_written, "{e.unquoted()}")
+    (answer, output) = fill(unused, :memory([])) catch _ { panic("memory takes any bytes") }
+    if output is :memory(held) {
+      io.save(path, held) catch again { fail failure(:not_written, "{again.unquoted()}") }
+    }
+
+    made = answer
   }
 
   made.take() else panic("the file was filled")

@@ -32,5 +32,10 @@ for link in soft.ppm hard.ppm; do
 done
 cmp shot.ppm kept.ppm
 
+# A link to a device is written through.
+ln -s /dev/null unwanted.png
+expect_exit 0 "$PROGRAM" shot.ppm shot.ppm -o alone.ppm -m unwanted.png
+cmp shot.ppm alone.ppm
+
 expect_exit 0 "$PROGRAM" --help
 expect_text out usage
