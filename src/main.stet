@@ -81,7 +81,13 @@ fn check_output(path: Path, name: Str, shots: [cli.File]) -> Format {
 }
 
 fn read_shots(files: [cli.File]) -> List<Shot> {
-  shots = cores.map(files, file => read_shot(file))
+  outcomes = any_format.finish_all(cores.map(files, start_reading), min(cores.count(), files.size))
+  shots = List.filled_by(files.size, at => match outcomes[at] {
+    :read(shot) => shot
+    :failed(:unreadable(why)) => fail failure(:bad_request, why)
+    :failed(problem) => fail failure(:bad_shot, "{files[at].text()}: {problem.message()}")
+  })
+
   sizes = shots.map(shot => "{shot.width}x{shot.height}")
   if sizes.find_where(size => size != sizes[0]) is some(odd) {
     fail failure(
@@ -93,11 +99,9 @@ fn read_shots(files: [cli.File]) -> List<Shot> {
   shots
 }
 
-fn read_shot(file: cli.File) -> Shot {
-  bytes = io.read(file.path()) catch e { fail failure(:bad_request, "{e.unquoted()}") }
-  any_format.decode(bytes) catch problem {
-    fail failure(:bad_shot, "{file.text()}: {problem.message()}")
-  }
+fn start_reading(file: cli.File) -> any_format.Reading {
+  bytes = io.read(file.path()) catch e { return :over(:failed(:unreadable("{e.unquoted()}"))) }
+  any_format.start(bytes)
 }
 
 type Output = file(Writer) | memory(List<u8>)

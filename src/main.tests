@@ -52,6 +52,8 @@ test "a shot that can't be used is named, and nothing is written" with scenarios
       == refusal(2, "gone.ppm: no such file or folder")
     expect run_command("dark.ppm notes.txt -o out.ppm -m map.ppm")
       == refusal(1, "notes.txt: it isn't a JPEG, PNG or binary PPM picture")
+    expect run_command("notes.txt gone.ppm -o out.ppm -m map.ppm")
+      == refusal(1, "notes.txt: it isn't a JPEG, PNG or binary PPM picture")
     expect run_command("dark.ppm tall.ppm -o out.ppm -m map.ppm")
       == refusal(1, "tall.ppm is 3x4, but dark.ppm is 4x3")
     expect read_file_bytes("out.ppm") is none

@@ -26,23 +26,54 @@ data Frame {
 fn Frame.is_halved(self, component: Component) -> Bool { 2 * component.across == @most_across }
 
 // What the segments have said so far. The Maps go by the ids that the file gives.
-type Decoder {
+//
+// All the segments are read before any scan is decoded. A `problem` with them is held back, since
+// damage to a scan would have come earlier in the file.
+pub type Decoder {
   frame: Frame? = none,
   steps: Map<u8, Steps> = Map(),
   codes: Map<u8, Huffman> = Map(),
+  scans: List<Scan> = [],
   scanned: Map<u8, List<List<u8>>> = Map(),
   restart_interval: Int = 0,
   is_rgb: Bool = false,
   orientation: exif.Orientation = :upright,
+  problem: Problem? = none,
 }
 
-pub fn decode(file: [u8]) -> Shot {
+pub fn decode(file: [u8]) -> Shot { Decoder(file).finish() }
+
+pub fn Decoder.new(file: [u8]) -> Decoder {
   var decoder = Decoder {}
+  decoder.read_file(file) catch problem { decoder.problem = problem }
+  decoder
+}
+
+// Returns about how much work is left, which is 0 once the scans are decoded.
+pub fn Decoder.bytes_left(self) -> Size { @scans.sum(scan => 1 + scan.bytes_left()) }
+
+// Does a millisecond or two of the work.
+pub fn Decoder.advance(edit self) {
+  if @scans.is_empty() { return }
+
+  @scans[0].advance()
+  if @scans[0].is_done() {
+    for (id, strips) in take @scans.remove(0).finish() { @scanned[id] = strips }
+  }
+}
+
+pub fn Decoder.finish(take self) -> Shot {
+  while not @scans.is_empty() { @advance() }
+  if @problem is some(problem) { fail problem }
+
+  stored = @to_shot()
+  if @orientation is :upright { return stored }
+  Shot.of(exif.set_upright(stored.to_picture(), @orientation))
+}
+
+fn Decoder.read_file(edit self, file: [u8]) {
   var input = cursor.new(file.strip_prefix(signature) else fail Problem.unknown_format)
-  decoder.read_segments(edit input) catch cursor.Error(_) { fail Problem.truncated }
-  stored = decoder.to_shot()
-  if decoder.orientation is :upright { return stored }
-  Shot.of(exif.set_upright(stored.to_picture(), decoder.orientation))
+  @read_segments(edit input) catch cursor.Error(_) { fail Problem.truncated }
 }
 
 fn Decoder.read_segments(edit self, edit input: cursor.Cursor) {
@@ -173,9 +204,8 @@ fn Decoder.read_scan(edit self, edit segment: cursor.Cursor, take coded: Coded) 
     parts.push(part)
   }
 
-  var scan = Scan(parts, columns, rows, coded, @restart_interval)
-  while not scan.is_done() { scan.advance() }
-  for (id, strips) in take scan.finish() { @scanned[id] = strips }
+  for part in parts { @scanned[part.id] = [] }
+  @scans.push(Scan(parts, columns, rows, coded, @restart_interval))
 }
 
 fn Decoder.to_shot(edit self) -> Shot {

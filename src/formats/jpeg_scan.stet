@@ -63,6 +63,8 @@ pub fn Scan.new(
 
 pub fn Scan.is_done(self) -> Bool { @canvas.tiles_left() == 0 }
 
+pub fn Scan.bytes_left(self) -> Size { @coded.bytes.size - @canvas.position / 8 }
+
 // Returns each component's id and strips.
 pub fn Scan.finish(take self) -> List<(u8, List<List<u8>>)> {
   List.filled_by(@canvas.parts.size, i => (@canvas.parts[i].id, @canvas.samples[i].strips.take()))

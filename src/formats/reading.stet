@@ -2,10 +2,11 @@
 import /src/plane { Side }
 
 // Why a file can't be read as a picture.
-pub type Problem = unknown_format | truncated | damaged(Text) | unsupported(Text)
+pub type Problem = unreadable(Text) | unknown_format | truncated | damaged(Text) | unsupported(Text)
 
 pub fn Problem.message(self) -> Text {
   match self {
+    :unreadable(why) => why
     :unknown_format => "it isn't a JPEG, PNG or binary PPM picture"
     :truncated => "the picture is cut short"
     :damaged(why) => "the picture is damaged: {why}"

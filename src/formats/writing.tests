@@ -1,6 +1,5 @@
 import /src/fixtures { SmallSide, gray_picture, random_picture }
 import /src/in_memory { encode }
-import ./any_format
 
 expect format_for("listing/Kitchen.PNG") == :png
 expect format_for("a.png.ppm") == :ppm
@@ -14,7 +13,11 @@ test "bands of any height make a file that reads back the same" (
   seed: Int,
 ) {
   original = random_picture(width, height, seed)
-  expect any_format.decode(encode(original, format, band_height)).to_picture() == original
+  file = encode(original, format, band_height)
+  expect original == match format {
+    :png => png.decode(file)
+    :ppm => ppm.decode(file)
+  }
 }
 
 test "a drawing of several pieces is small, and reads back the same" {
