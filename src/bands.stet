@@ -17,7 +17,7 @@ pub const fine_details = 2
 const margin = 32
 
 // Any sizes give the same picture. With these, a tile's rows stay in a core's own cache.
-pub data Tiling { width: TileWidth = 1024, height: BandHeight = 128 }
+pub data Tiling { width: TileWidth = 2048, height: BandHeight = 64 }
 pub type TileWidth = Side where it % (32 << fine_details) == 0
 pub type BandHeight = Side where it % (2 * shot.strip_height) == 0
 

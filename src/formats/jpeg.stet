@@ -7,7 +7,8 @@ import ./cosines { Steps }
 import ./exif
 import ./jpeg_blocks { Huffman, block_size }
 import ./jpeg_steps { Codes }
-import ./jpeg_scan { Coded, Part, Sampling, Scan }
+import ./jpeg_coded { Coded }
+import ./jpeg_scan { Part, Sampling, Scan }
 import ./reading { Problem }
 
 pub const signature: [u8; 2] = [0xff, 0xd8]
@@ -91,7 +92,7 @@ fn Decoder.read_segments(edit self, edit input: cursor.Cursor) {
       0xc2 => fail Problem.unsupported("progressive JPEG")
       0xc4 => while not segment.is_at_end() { @read_codes(edit segment) }
       0xc3..=0xcf => fail Problem.unsupported("lossless or arithmetic JPEG")
-      0xda => @read_scan(edit segment, read_intervals(edit input))
+      0xda => @read_scan(edit segment, Coded.read(edit input, @strip_size()))
       0xdb => while not segment.is_at_end() { @read_steps(edit segment) }
       0xdd => @restart_interval = segment.be16()
       0xe1 => if exif.orientation_in(segment.rest) is some(found) { @orientation = found }
@@ -140,27 +141,9 @@ fn Decoder.read_steps(edit self, edit segment: cursor.Cursor) {
   @steps[kind & 15] = cosines.steps_of(listed)
 }
 
-// Reads the coded data after a scan's header. It's cut at its restart markers, and loses the zero
-// that follows each 0xff.
-fn read_intervals(edit input: cursor.Cursor) -> Coded {
-  var ends = List<Size>(), coded = List<u8>()
-  coded.reserve_exact(input.rest.size)
-  loop {
-    coded.extend(input.bytes(input.rest.find_or_end(0xff)))
-    marker = input.rest.get(1) else fail Problem.truncated
-    match marker {
-      0 => coded.push(0xff)
-      0xff => {}  // Any number of these may come before a marker.
-      0xd0..=0xd7 if marker - 0xd0 == ends.size % 8 => ends.push(coded.size)
-      0xd0..=0xd7 => fail Problem.damaged("a restart marker is out of order")
-      else => break
-    }
-
-    _ = input.bytes(if marker == 0xff { 1 } else { 2 })
-  }
-
-  ends.push(coded.size)
-  Coded { bytes: coded, ends }
+fn Decoder.strip_size(self) -> Size {
+  width = if @frame is some(frame) { frame.width } else { 1 }
+  strip_height * shot.stride_for(width)
 }
 
 fn Decoder.read_scan(edit self, edit segment: cursor.Cursor, take coded: Coded) {

@@ -3,6 +3,7 @@ import cpu/simd512
 import /src/plane { Side }
 import ./cosines { Steps }
 import ./jpeg_blocks { block_size }
+import ./jpeg_coded { Coded }
 import ./jpeg_guesses { Guesses, Ring, lanes, ring_blocks }
 import ./jpeg_steps { Codes }
 import ./reading { Problem }
@@ -28,9 +29,6 @@ pub data Part {
   stride: Side,
   strip_height: Side,
 }
-
-// The coded data without its markers, and where each interval between restart markers ends.
-pub data Coded { bytes: List<u8>, ends: List<Size> }
 
 // What has been decoded of a part. `previous` is the last block's first coefficient.
 data Samples { strips: List<List<u8>> = [], previous: i16 = 0 }
@@ -63,7 +61,7 @@ pub fn Scan.new(
 
 pub fn Scan.is_done(self) -> Bool { @canvas.tiles_left() == 0 }
 
-pub fn Scan.bytes_left(self) -> Size { @coded.bytes.size - @canvas.position / 8 }
+pub fn Scan.bytes_left(self) -> Size { @coded.size - @canvas.position / 8 }
 
 // Returns each component's id and strips.
 pub fn Scan.finish(take self) -> List<(u8, List<List<u8>>)> {
@@ -74,12 +72,12 @@ pub fn Scan.finish(take self) -> List<(u8, List<List<u8>>)> {
 pub fn Scan.advance(edit self) {
   var ring = [i16(0); ring_blocks * block_size]
   (skipped, first_bit) = (@canvas.position / 8, @canvas.position % 8)
-  ahead = @coded.bytes[skipped..].first_items((lanes + 1) * most_spacing / 8)
-  spacing = min((8 * ahead.size - jpeg_guesses.margin - first_bit) / lanes, most_spacing)
+  ahead = min(@coded.size - skipped, (lanes + 1) * most_spacing / 8)
+  spacing = min((8 * ahead - jpeg_guesses.margin - first_bit) / lanes, most_spacing)
   if spacing < least_spacing
       or @canvas.tiles_per_interval < least_interval
       or @canvas.blocks_per_tile() > jpeg_guesses.most_blocks {
-    for _ in 0..min(@canvas.tiles_left(), 4000) { @canvas.read_tile(@coded, edit ring) }
+    for _ in 0..min(@canvas.tiles_left(), 4000) { @canvas.read_tile(edit @coded, edit ring) }
     return
   }
 
@@ -88,14 +86,15 @@ pub fn Scan.advance(edit self) {
   }
 
   edit guesses = @guesses else panic("it was just made")
-  guesses.make(ahead, first_bit, spacing, overlap)
+  @coded.reach(skipped, ahead + @canvas.most_tile_size())
+  guesses.make(@coded.from(skipped)[..ahead], first_bit, spacing, overlap)
 
   // The tiles that no lane got right are read one by one, and any damage is among those.
-  @canvas.read_tile(@coded, edit ring)
+  @canvas.read_tile(edit @coded, edit ring)
   for lane in 0..lanes {
     while @canvas.tiles_left() > 0 and guesses.goes_past(lane, @canvas.position - 8 * skipped) {
       if not @canvas.take_run(guesses, lane, @coded, 8 * skipped, edit ring) {
-        @canvas.read_tile(@coded, edit ring)
+        @canvas.read_tile(edit @coded, edit ring)
       }
     }
   }
@@ -131,15 +130,17 @@ fn Canvas.take_run(
   true
 }
 
-fn Canvas.read_tile(edit self, coded: Coded, edit ring: Ring) {
+fn Canvas.read_tile(edit self, edit coded: Coded, edit ring: Ring) {
   interval = @tiles_done / @tiles_per_interval
-  start = coded.ends.get(interval - 1) else 0
-  bytes = coded.bytes[start..(coded.ends.get(interval) else fail Problem.truncated)]
+  end = coded.ends.get(interval) else fail Problem.truncated
   if @tiles_done % @tiles_per_interval == 0 {
-    @position = 8 * start
+    @position = 8 * (coded.ends.get(interval - 1) else 0)
     for edit samples in @samples { samples.previous = 0 }
   }
 
+  start = @position / 8
+  coded.reach(start, @most_tile_size())
+  bytes = coded.from(start).first_items(end - start)
   var position = @position - 8 * start, blocks = 0
   for i, part in @parts {
     Codes { dc, ac } = part.codes
@@ -174,6 +175,9 @@ fn Canvas.add_differences(edit self, edit ring: Ring, first: Size, last: Size) {
 }
 
 fn Canvas.blocks_per_tile(self) -> Side { @parts.sum(part => part.across * part.down) }
+
+// A coefficient takes at most 31 bits, which leaves room to look at the code after the last.
+fn Canvas.most_tile_size(self) -> Size { 4 * block_size * @blocks_per_tile() }
 
 // Draws the next tiles, which are the ring's blocks from `first` up to `last`.
 fn Canvas.draw(edit self, ring: Ring, first: Size, last: Size) {
