@@ -49,6 +49,7 @@ simd fn add_counts(counts: [u32], edit sums: [Int]) {
 
 simd fn count_part(first: Shot, second: Shot, stretches: [Stretch]) -> List<u32> {
   var counts = List.filled(3 * pairs_of_levels, u32(0))
+  var pairs = List.filled(3 * first.width, u16(0))
   var ones = shot.Row(first.width), others = shot.Row(first.width)
   for stretch in stretches {
     first.read_row(stretch.y, stretch.start, stretch.end, edit ones)
@@ -56,12 +57,26 @@ simd fn count_part(first: Shot, second: Shot, stretches: [Stretch]) -> List<u32>
     size = stretch.end - stretch.start
     for channel in 0..3 {
       (a, b) = (ones.colors[channel][..size], others.colors[channel][..size])
-      edit of_color = counts.chunk(channel, pairs_of_levels)
-      for x in 0..size { of_color[256 * Int(a[x]) + b[x]] += 1 }
+      edit of_color = pairs.chunk(channel, size)
+      for x in 0..size { of_color[x] = 256 * u16(a[x]) + b[x] }
     }
+
+    count_pairs(pairs.chunk(0, size), pairs.chunk(1, size), pairs.chunk(2, size), edit counts)
   }
 
   counts
+}
+
+// Neighbors often add to the same count. Taking the colors in turn gives each sum time to be
+// stored.
+fn count_pairs(red: [u16], green: [u16], blue: [u16], edit counts: [u32]) {
+  require green.size == red.size, blue.size == red.size, counts.size == 3 * pairs_of_levels
+
+  for x in 0..red.size {
+    counts[red[x]] += 1
+    counts[pairs_of_levels + Int(green[x])] += 1
+    counts[2 * pairs_of_levels + Int(blue[x])] += 1
+  }
 }
 
 // Takes away the pixels of another tally, which were counted in this one.
