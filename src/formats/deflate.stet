@@ -198,8 +198,8 @@ inline fn Batch.write(edit self, groups: Int, pen: Pen, edit out: [u8]) -> Pen {
 
     last_bits = tails
     for k in 0..8 {
-      ends[k] = before[k] +% sums[k]
-      start = ends[k] -% lengths[k]
+      ends[k] = before[k] + sums[k]
+      start = ends[k] - lengths[k]
       @starts[8 * number + k] = start >> 3
       high[k] = (high[k] <<% Int(start & 7)) | ((low[k] >> 56) >> Int(8 - (start & 7)))
       low[k] = (low[k] <<% Int(start & 7)) | (shared[k] >> Int(8 - (start & 7)))
@@ -235,7 +235,7 @@ inline fn add_earlier(numbers: [u64; 8], distance: Int) -> [u64; 8] {
     earlier[k] = if k >= distance { numbers[k - distance] } else { 0 }
   }
 
-  for k in 0..8 { sums[k] = numbers[k] +% earlier[k] }
+  for k in 0..8 { sums[k] = numbers[k] + earlier[k] }
   sums
 }
 

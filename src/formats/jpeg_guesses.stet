@@ -196,8 +196,8 @@ inline fn Vector.step(
     fits = (steps[k] != 0) & (jpeg_steps.second_at(steps[k]) < room) & (@position[k] < last)
     passed = if fits { min(jpeg_steps.reach(steps[k]), room) } else { 0 }
     steps[k] = if fits { steps[k] } else { 0 }
-    first = u16.wrap(@at[k] +% jpeg_steps.first_at(steps[k]))
-    places[k] = u32(first) | ((@at[k] +% jpeg_steps.second_at(steps[k])) <<% 16)
+    first = u16.wrap(@at[k] + jpeg_steps.first_at(steps[k]))
+    places[k] = u32(first) | ((@at[k] + jpeg_steps.second_at(steps[k])) <<% 16)
 
     length = jpeg_steps.length(steps[k])
     high[k] = (high[k] <<% Int(length)) | ((low[k] >> 16) >> Int(16 - length))
@@ -209,9 +209,9 @@ inline fn Vector.step(
 }
 
 inline fn Vector.pass(edit self, lane: Size, bits: u32, coefficients: u32, tile_size: u32) {
-  @position[lane] +%= bits
-  @at[lane] +%= coefficients
-  in_tile = @at_in_tile[lane] +% coefficients
+  @position[lane] += bits
+  @at[lane] += coefficients
+  in_tile = @at_in_tile[lane] + coefficients
   @at_in_tile[lane] = if in_tile == tile_size { 0 } else { in_tile }
   @tile_position[lane] = if in_tile == tile_size { @position[lane] } else { @tile_position[lane] }
 }
