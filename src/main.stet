@@ -1,14 +1,13 @@
 // roomblend SHOT... --out FILE --map FILE
 //
-// This is the only module that touches files. The work is in fusion.stet.
+// Only this and saving.stet touch files. The work is in study.stet and fusion.stet.
 import cli
 import cores
-import file_changes { Writer }
 import io
 import system
 import ./formats/any_format
-import ./formats/writing { Format, Sink }
-import ./fusion
+import ./formats/writing { Format }
+import ./saving
 import ./shot { Shot }
 import ./source_map
 import ./study
@@ -48,20 +47,11 @@ fn run(options: Options) {
 
   room = study.of(read_shots(options.shots))
   names = room.bracket.given_as.map(position => options.shots[position].text())
-  (width, height) = (room.bracket.width, room.bracket.height)
+  (totals, motion) = saving.blend_into(room, map, map_format, out, out_format) catch e {
+    fail failure(:not_written, "{e.unquoted()}")
+  }
 
-  // The picture comes last, so that a new picture always has its map.
-  fused = save(
-    map,
-    room,
-    (take own, take file) => fusion.fuse(own, writing.start(file, map_format, width, height)),
-  )
-  key = source_map.key(fused.totals, fused.motion, names)
-  save(out, take fused.layers, (take all, take file) => {
-    ((), fusion.write_picture(all, writing.start(file, out_format, width, height)))
-  })
-
-  Console.print(key.join("\n"))
+  Console.print(source_map.key(totals, motion, names).join("\n"))
 }
 
 // Refuses an output that would replace a shot, and returns the format that its name asks for.
@@ -102,44 +92,6 @@ fn read_shots(files: [cli.File]) -> List<Shot> {
 fn start_reading(file: cli.File) -> any_format.Reading {
   bytes = io.read(file.path()) catch e { return :over(:failed(:unreadable("{e.unquoted()}"))) }
   any_format.start(bytes)
-}
-
-type Output = file(Writer) | memory(List<u8>)
-
-Output is Sink {
-  fn write(edit self, bytes: [u8]) {
-    match edit self {
-      :file(writer) => writer.add(bytes)
-      :memory(held) => held.extend(bytes)
-    }
-  }
-}
-
-// Saves all that `fill` writes, or nothing. It's given `source` to use up, so as to free its
-// memory.
-fn save<T: Owned, R: Owned>(
-  path: Path,
-  take source: T,
-  fill: fn(take T, take Output) -> (R, Output) fails io.Error,
-) -> R {
-  var waiting: T? = source, made: R? = none
-  file_changes.save_by_writer(path, (edit writer) => {
-    (answer, output) =
-      fill(waiting.take() else panic("a file is filled once"), :file(writer.take()))
-    made = answer
-    if take output is :file(used) { writer = used }
-  }) catch e {
-    // A device, such as /dev/null behind a link, can only be saved to all at once.
-    unused = waiting.take() else fail failure(:not_written, "{e.unquoted()}")
-    (answer, output) = fill(unused, :memory([])) catch _ { panic("memory takes any bytes") }
-    if output is :memory(held) {
-      io.save(path, held) catch again { fail failure(:not_written, "{again.unquoted()}") }
-    }
-
-    made = answer
-  }
-
-  made.take() else panic("the file was filled")
 }
 
 fn main() -> u8 {

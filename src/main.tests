@@ -88,6 +88,16 @@ test "an output that can't be written is reported" with scenarios {
   with_shots(() => {
     expect run_command("dark.ppm bright.ppm -o gone/out.ppm -m map.ppm")
       == refusal(3, "gone/out.ppm: no such file or folder")
+    expect read_file_bytes("map.ppm") is not none
+  })
+}
+
+test "the picture isn't replaced unless its map has been" with scenarios {
+  with_shots(() => {
+    write_file("out.ppm", "an earlier picture")
+    expect run_command("dark.ppm bright.ppm -o out.ppm -m gone/map.ppm")
+      == refusal(3, "gone/map.ppm: no such file or folder")
+    expect read_file_bytes("out.ppm") == "an earlier picture".bytes
   })
 }
 
