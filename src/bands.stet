@@ -17,9 +17,14 @@ pub const fine_details = 2
 const margin = 32
 
 // Any sizes give the same picture. With these, a tile's rows stay in a core's own cache.
-pub data Tiling { width: TileWidth = 2048, height: BandHeight = 64 }
+pub data Tiling { width: TileWidth = 2048, height: BandHeight = 64, least_pixels: Side = 4096 }
 pub type TileWidth = Side where it % (32 << fine_details) == 0
 pub type BandHeight = Side where it % (2 * shot.strip_height) == 0
+
+// A very narrow picture has taller bands, so that each is worth setting up.
+pub fn Tiling.band_height(self, width: Side) -> Side {
+  @least_pixels.ceil_div(width).round_up(@height)
+}
 
 // The shots only have the strips that the band needs.
 pub data Band { down: Span, shots: List<Shot> }

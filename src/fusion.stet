@@ -28,7 +28,7 @@ fn Cutter.next(edit self) -> Band? {
   down = Span { start: @top, end: min(@top + @band_height, height) }
   rows = bands.extents(width, height, Span { start: 0, end: width }, down, @depth)[0].colored
   @top = down.end
-  for edit own in @shots { own = own.rows_between(rows.start, height) }
+  for edit own in @shots { own.free_above(rows.start) }
   Band { down, shots: @shots.map(own => own.rows_between(rows.start, rows.end)) }
 }
 
@@ -80,7 +80,7 @@ pub fn fuse<S: Sink + Owned>(
   (ghosts, depth) = (Ghosts { height, motion, rough, exact }, layers.depth_for(width, height))
   empty = Collector(width, height, bracket.shots.size, depth)
   ((all, written), _) = cores.fold_stream(
-    Cutter { shots: bracket.into_shots(), depth, band_height: tiling.height },
+    Cutter { shots: bracket.into_shots(), depth, band_height: tiling.band_height(width) },
     Cutter.next,
     :in_order,
     (empty, map),
@@ -101,14 +101,12 @@ pub fn fuse<S: Sink + Owned>(
   (Fusion { layers: fine + coarse.layers, totals, motion: ghosts.motion }, written.finish())
 }
 
-// The picture is finished this many rows at a time.
-const band_height = 32
-
 pub fn write_picture<S: Sink + Owned>(take all: List<Layer>, take file: File<S>) -> S {
   detail = all.remove(0)
   half = layers.rebuild(all)
   (tone, format) = (Tone(detail, half), file.format)
   Sheet { width, height, .. } = detail[0]
+  band_height = Tiling { height: 32 }.band_height(width)
   tops = List.filled_by(height.ceil_div(band_height), band => band * band_height)
   written = cores.fold(
     tops,

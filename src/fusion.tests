@@ -10,7 +10,12 @@ import ./source_map
 
 fn expect_as_plain(shots: [Picture], edit rng: random.Rng) {
   room = study_of(shots)
-  tiling = Tiling { width: 128 + 128 * rng.below(2), height: 16 + 16 * rng.below(3) }
+  tiling = Tiling {
+    width: 128 + 128 * rng.below(2),
+    height: 16 + 16 * rng.below(3),
+    least_pixels: 1,
+  }
+
   (ours, expected) = (in_memory.fuse(room, tiling), plain.fuse(room))
   expect ours.picture == expected.picture
   expect ours.map == plain_map.draw(expected.weights, expected.motion)

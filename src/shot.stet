@@ -69,6 +69,16 @@ pub fn Shot.rows_between(self, top: Size, bottom: Side) -> Shot {
   Shot { width: @width, height: @height, coloring: @coloring, components }
 }
 
+// Lets go of the strips above row y, which can't be read after that.
+pub fn Shot.free_above(edit self, y: Size) {
+  for edit own in @components {
+    for at in reverse 0..own.place_of(y).0 - own.first_strip {
+      if own.strips[at].value.is_empty() { break }
+      own.strips[at] = Frozen.of(List<u8>())
+    }
+  }
+}
+
 // Room for the red, green and blue of a whole row.
 pub data Row { colors: [List<u8>; 3] }
 

@@ -9,6 +9,17 @@ test "a picture that's made a shot reads back the same" (
   expect Shot.of(original).to_picture() == original
 }
 
+test "freeing the rows above one leaves the rest" (height: SmallSide, seed: Int) {
+  original = random_picture(5, height, seed)
+  var own = Shot.of(original), row = Row(5)
+  for y in 0..height {
+    own.free_above(y)
+    own.read_row(y, 0, 5, edit row)
+    expect row.colors[1][..5] == original.channel(y, 1)
+    expect own.components[1].strips[..y / strip_height].all(strip => strip.value.is_empty())
+  }
+}
+
 test "every color has the tints that JFIF's factors give" {
   for blue in -128..128 {
     for red in -128..128 {

@@ -32,6 +32,11 @@ for link in soft.ppm hard.ppm; do
 done
 cmp shot.ppm kept.ppm
 
+# The time mustn't grow with the square of the height.
+{ printf 'P6\n1 300000\n255\n'; head -c 900000 /dev/zero; } > tall.ppm
+expect_exit 0 timeout 10 "$PROGRAM" tall.ppm tall.ppm -o blend.ppm -m map.ppm
+cmp tall.ppm blend.ppm
+
 # A link to a device is written through.
 ln -s /dev/null unwanted.png
 expect_exit 0 "$PROGRAM" shot.ppm shot.ppm -o alone.ppm -m unwanted.png
