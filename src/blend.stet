@@ -2,7 +2,6 @@
 // coarse one does so gradually, so that a window frame has neither a seam nor a halo.
 //
 // Rows go in from the top down. Each layer only keeps its last few, so that they stay in the cache.
-import arrays
 import ./changes { Span }
 import ./layers { Layer }
 import ./plane { Side }
@@ -184,8 +183,11 @@ pub fn Blender.pass_on(edit self, y: Size, edit out: Output, at: Size = 0) {
 
 fn Stage.halve(edit self, pixels: Pixels, row: Size, edit half: Stage) {
   ys = resample.rows_under(row, @extent.height)
-  (pixel_slots, slots) =
-    (arrays.map(ys, y => y % kept_pixel_rows), arrays.map(ys, y => y % kept_rows))
+  var pixel_slots = [0; 5], slots = [0; 5]
+  for at, y in ys {
+    (pixel_slots[at], slots[at]) = (y % kept_pixel_rows, y % kept_rows)
+  }
+
   for i, edit levels in half.levels[row % kept_rows] {
     if @levels.is_empty() {
       rows = five(pixel_slots, slot => pixels[slot][i / 3].colors[i % 3][..])

@@ -1,4 +1,3 @@
-import arrays
 import random
 import ./drawn_room { Thing, any_paints, any_percents, shoot_painted }
 import ./fixtures { SmallSide, picture_of, random_picture, study_of }
@@ -49,7 +48,12 @@ test "a grainy room with things moving anywhere blends as the plain code does" (
 
     clean = shoot_painted(paints, percent, things)
     picture_of(width, height, (x, y) => {
-      arrays.filled_by(c => min(Int(clean.channel(y, c)[(x + shift) % 96]) + rng.below(6), 255))
+      var color = [0; 3]
+      for c in 0..3 {
+        color[c] = min(Int(clean.channel(y, c)[(x + shift) % 96]) + rng.below(6), 255)
+      }
+
+      color
     })
   })
 

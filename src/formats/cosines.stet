@@ -2,7 +2,6 @@
 //
 // Each sum is added up in order of frequency. A quicker factoring would round differently, and so
 // change a level here and there.
-import arrays
 import math { pi }
 import ./jpeg_blocks { block_size, zigzag }
 
@@ -23,15 +22,28 @@ pub fn steps_of(listed: [u16]) -> Steps {
 }
 
 // Where each coefficient is in a block, column by column.
-const by_column: [u8; block_size] = arrays.filled_by(at => {
-  u8(zigzag.find(8 * (at % 8) + at / 8) else panic("every place has a coefficient"))
-})
+const by_column = find_columns()
+
+fn find_columns() -> [u8; block_size] {
+  var places = [u8(0); block_size]
+  for at, place in zigzag { places[8 * (place % 8) + place / 8] = u8(at) }
+  places
+}
 
 // waves[u][x] is what a coefficient of frequency u adds to sample x. The other half mirrors it.
-const waves: [[F32; 4]; 8] = arrays.filled_by(u => arrays.filled_by(x => {
-  scale = if u == 0 { 0.125.sqrt() } else { 0.5 }
-  F32(scale * (F64(u * (2 * x + 1)) * pi / 16.0).cos())
-}))
+const waves = find_waves()
+
+fn find_waves() -> [[F32; 4]; 8] {
+  var all = [[F32(0); 4]; 8]
+  for u in 0..8 {
+    scale = if u == 0 { 0.125.sqrt() } else { 0.5 }
+    for x in 0..4 {
+      all[u][x] = F32(scale * (F64(u * (2 * x + 1)) * pi / 16.0).cos())
+    }
+  }
+
+  all
+}
 
 // Two blocks, part of the way from coefficients to samples. Each of the three stages is quickest
 // if it's done for several of these before the next.

@@ -3,7 +3,6 @@
 // Each lane guesses that a tile starts at its first bit. That's usually wrong, but Huffman codes
 // soon fall into step, and from then on it has the real tiles. The scan only takes a lane's tiles
 // from one that starts at just the bit that it has reached, so a wrong guess only costs time.
-import hint
 import masks
 import cpu/simd
 import cpu/simd512
@@ -224,7 +223,6 @@ simd fn Guesses.read_singles(
   waiting: u64,
   coded: [u8],
 ) -> [Vector; vectors] {
-  hint.no_inline()
   simd512.enable()
 
   var state = start, rest = waiting
