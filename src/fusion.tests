@@ -1,6 +1,7 @@
 import random
 import ./drawn_room { Thing, any_paints, any_percents, shoot_painted }
 import ./fixtures { SmallSide, picture_of, random_picture, study_of }
+import ./formats/jpeg
 import ./in_memory
 import ./picture { Picture }
 import ./plain/fusion as plain
@@ -57,5 +58,23 @@ test "a grainy room with things moving anywhere blends as the plain code does" (
     })
   })
 
+  expect_as_plain(shots, edit rng)
+}
+
+const busy_shots = embed "../test/busy/"
+
+test "part of the owner's busy room blends as the plain code does" {
+  set_time_limit(120s)
+  var rng = random.new(0)
+  shots = busy_shots.map(((_, file)) => {
+    whole = jpeg.decode(file).to_picture()
+    picture_of(300, 150, (x, y) => {
+      var color = [0; 3]
+      for c in 0..3 { color[c] = whole.channel(560 + y, c)[280 + x] }
+      color
+    })
+  })
+
+  expect not study_of(shots).motion.objects.is_empty()
   expect_as_plain(shots, edit rng)
 }

@@ -1,8 +1,71 @@
-import ./fixtures { gray_picture }
+import random
+import ./drawn_room { any_paints, any_percents, any_walk, shoot_painted }
+import ./fixtures { gray_picture, study_of }
+import ./motion { Motion }
+import ./picture { Picture }
 
 test "levels are translated through the shots between" {
   shots = [1, 2, 4].map(gain => Shot.of(gray_picture(64, 1, (x, _) => gain * x)))
   responses = response.learn_all(Tally.of_all(shots))
   expect translations_to(2, responses, 0).map(levels => Int(levels[40])) == [160, 80, 40]
   expect translations_to(0, responses, 0).map(levels => Int(levels[40])) == [40, 20, 10]
+}
+
+// The rest is the plain way to learn from the still room, a pixel at a time.
+fn colors_at(shots: [Picture], x: Int, y: Int) -> List<[u8; 3]> {
+  shots.map(own => [own.channel(y, 0)[x], own.channel(y, 1)[x], own.channel(y, 2)[x]])
+}
+
+fn plain_tally(shots: [Picture], counts: fn(Int, Int) -> Bool) -> Tally {
+  var seen = Tally.of(shots.map(own => Shot.of(own)), [])
+  for y in 0..shots[0].height {
+    for x in 0..shots[0].width {
+      if counts(x, y) { seen.add(colors_at(shots, x, y)) }
+    }
+  }
+
+  seen
+}
+
+fn plain_leeways(own: Picture, moved: Motion) -> Leeways {
+  var is_seen = [[false; 256]; 3]
+  for y in 0..own.height {
+    for x in 0..own.width {
+      if moved.source_at(x, y) is not none { continue }
+      for channel in 0..3 { is_seen[channel][own.channel(y, channel)[x]] = true }
+    }
+  }
+
+  is_seen.map(seen => List.filled_by(256, level => {
+    var distance = level
+    for known in 0..burnt_out {
+      if seen[known] { distance = min(distance, (level - known).abs()) }
+    }
+
+    usual_tolerance + distance / 8
+  }))
+}
+
+fn plain_from_still_room(shots: [Picture], moved: Motion) -> Reexposure {
+  responses = response.learn_all(plain_tally(shots, (_, _) => true))
+  outside =
+    response.relearn_all(plain_tally(shots, (x, y) => moved.source_at(x, y) is none), responses)
+  (guess, leeways) = (of(outside), shots.map(own => plain_leeways(own, moved)))
+  fitting = plain_tally(shots, (x, y) => {
+    source = moved.source_at(x, y) else return true
+    guess.fits(colors_at(shots, x, y), leeways, source)
+  })
+
+  of(response.relearn_all(fitting, outside))
+}
+
+test "the tables for a passer-by are the plain ones" (seed: Int) {
+  var rng = random.new(seed)
+  (paints, percents) = (any_paints(edit rng), any_percents(edit rng))
+  walk = any_walk(edit rng, percents.size)
+  room = study_of(List.filled_by(percents.size, k => shoot_painted(paints, percents[k], [walk[k]])))
+  if room.motion.objects.is_empty() { return }
+
+  shots = room.bracket.shots.map(own => own.to_picture())
+  expect room.exact.tables == plain_from_still_room(shots, room.motion).tables
 }
