@@ -11,7 +11,7 @@ pub type Weight = i16 where 0 <= it <= total
 
 // The weights of one row of pixels. Pixel x takes `by_shot[k][x]` from shot k.
 pub type Row { pub readonly width: Side, pub readonly by_shot: List<List<Weight>> }
-  tested claim @by_shot.size >= 1 and every weights in @by_shot { weights.size == @width }
+  claim @by_shot.size >= 1 and every weights in @by_shot { weights.size == @width }
   tested claim every x in 0..@width { @by_shot.sum(weights => Int(weights[x])) == total }
 
 // Starts with all of the weight on the last shot.
@@ -91,7 +91,7 @@ pub spec fn is_only_from(row: Row, x: Int, shot: Int) -> Bool {
 // Gives one shot all of the weight at the pixels from `start` up to `end`.
 pub simd fn Row.give_all_to(edit self, shot: Size, start: Size, end: Size) {
   require shot < @by_shot.size, start <= end <= @width
-  tested claim every x in start..end { is_only_from(self, x, shot) }
+  claim every x in start..end { is_only_from(self, x, shot) }
 
   for k, edit weights in @by_shot {
     weights[start..end].fill(if k == shot { total } else { 0 })
