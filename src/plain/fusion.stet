@@ -1,4 +1,5 @@
-// The whole job, from shots to one picture.
+// The whole blend, done plainly. This folder is the model that the tests compare the command with,
+// and isn't part of it.
 import parallel
 import ./blend
 import ./ghosts

@@ -1,4 +1,13 @@
 import /src/fixtures { SmallSide, Visitor, random_picture, room_shots, shots_with, study_of }
+import /src/in_memory
+
+// What these tests find in the picture goes for the command's too.
+fn fuse_both(shots: [Picture]) -> Fusion {
+  room = study_of(shots)
+  fused = fuse(room)
+  expect in_memory.fuse(room).picture == fused.picture
+  fused
+}
 
 // Whether two pixels are clearly different, and neither is murky or nearly white.
 fn shows_stripe(shot: Picture, dim: (Int, Int), light: (Int, Int)) -> Bool {
@@ -12,19 +21,19 @@ fn shows_view(shot: Picture) -> Bool { shows_stripe(shot, (72, 21), (72, 22)) }
 test "the picture shows both the room and the view, as no shot does" {
   shots = room_shots()
   expect not shots.any(shot => shows_room(shot) and shows_view(shot))
-  fused = fuse(study_of(shots)).picture
+  fused = fuse_both(shots).picture
   expect shows_room(fused)
   expect shows_view(fused)
 }
 
 test "the order of the shots doesn't matter" {
   shots = room_shots()
-  expect fuse(study_of([shots[2], shots[0], shots[1]])).picture == fuse(study_of(shots)).picture
+  expect fuse_both([shots[2], shots[0], shots[1]]).picture == fuse_both(shots).picture
 }
 
 test "the same shot twice comes out unchanged" (width: SmallSide, height: SmallSide, seed: Int) {
   shot = random_picture(width, height, seed)
-  expect fuse(study_of([shot, shot])).picture == shot
+  expect fuse_both([shot, shot]).picture == shot
 }
 
 type Left = Int where 0 <= it <= 48
@@ -32,7 +41,7 @@ type Top = Int where 0 <= it <= 56
 type Shot = Int where 0 <= it < 3
 
 test "a visitor takes its weight from just one shot" (shot: Shot, left: Left, top: Top) {
-  fused = fuse(study_of(shots_with([Visitor { shot, left, top, light: 2.0 }])))
+  fused = fuse_both(shots_with([Visitor { shot, left, top, light: 2.0 }]))
   source = fused.motion.objects[0].shot
   for row in fused.weights[top..top + 8] {
     for k, of_shot in row.by_shot {
@@ -44,7 +53,7 @@ test "a visitor takes its weight from just one shot" (shot: Shot, left: Left, to
 test "a visitor that's left out leaves no trace, however it looked" {
   (shot, left, top) = each((1, 20, 40), (2, 68, 16))
   pictures = [0.01, 0.04].map(light => {
-    fuse(study_of(shots_with([Visitor { shot, left, top, light }]))).picture
+    fuse_both(shots_with([Visitor { shot, left, top, light }])).picture
   })
 
   expect pictures[0] == pictures[1]
@@ -52,7 +61,7 @@ test "a visitor that's left out leaves no trace, however it looked" {
 
 test "something that crosses the wall is left out everywhere" {
   visitors = List.filled_by(3, shot => Visitor { shot, left: 4 + 32 * shot, top: 52, light: 0.01 })
-  fused = fuse(study_of(shots_with(visitors)))
+  fused = fuse_both(shots_with(visitors))
   expect fused.motion.objects.size == 3
   expect visitors.map(visitor => fused.picture.channel(56, 1)[visitor.left + 4] < 70)
     == [false, false, false]
@@ -64,7 +73,7 @@ test "where nothing moved, the blend has the weights that the map shows" (
   top: Top,
 ) {
   shots = shots_with([Visitor { shot, left, top, light: 2.0 }])
-  fused = fuse(study_of(shots))
+  fused = fuse_both(shots)
   for y, row in share_among_copies(fused.weights, shots, fused.motion) {
     for k, of_shot in row.by_shot {
       for x, weight in of_shot {
