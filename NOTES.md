@@ -27,4 +27,5 @@
 - The coarse layers reach across the picture, so a moving object shifts the still parts a little too.
 - The brightest and the darkest 0.2% of the blend may be cut off at white and black.
 - An existing output is replaced. The map is saved first, so a failed run may leave a new map beside an old picture.
+- A run that's killed may leave a hidden, unfinished file beside each output. The next run that writes that output removes it.
 - The picture and the map can't be the same file.

@@ -23,7 +23,10 @@ It prints the map's key:
 - **The map** mixes the shots' colors by their weights, from blue for the darkest to red for the brightest. A moving object has one shot's color, and a white outline.
 - **Exit codes:** 1 for a shot that's damaged, unsupported or of another size, 2 for a wrong command line or a file that can't be read, and 3 for an output that can't be written.
 
-Three JPEGs of 24 megapixels took about 1.5 seconds and 840 MB on four cores. If something moved, it takes about 0.3 seconds and 150 MB more.
+Three to five JPEGs of 24 megapixels take 0.1 to 0.2 seconds and 240 to 320 MB, on four cores with AVX-512. Without AVX-512 they take about 60% longer. To time a house of ten rooms:
+
+    cc -O2 bench/house.c -o tmp/house -ljpeg -lm && tmp/house tmp
+    bench/house.sh tmp/roomblend tmp
 
 ## Things that moved
 Each `moved:` line stands for a *place*: its own pixels, margin included, and not its whole box. A shot *burns a place out* if more than 1 in 50 of those pixels have any color at 250 or above. Each place comes from one shot, by this rule:
@@ -41,22 +44,34 @@ So a detected passer-by who is somewhere else in each shot appears once at most.
 ## How it works
 | Step | In src/ |
 |-|-|
-| Learn how each shot's levels show in the next, and find the places that don't fit | response, changes |
+| Decode each JPEG from 64 places at once, and keep its samples as the file had them | formats/, shot |
+| Learn how each shot's levels show in the next, and find the places that don't fit | study, tally, response, patches, changes |
 | Find which shot differs at each place, and choose the shot that the place comes from | odd_shot, sources, motion |
-| Paint a re-exposed copy of that shot over the place in the others | reexposure, ghosts |
+| Hand out bands of rows to the cores, which take the next four steps a tile at a time | fusion, bands |
+| Paint a re-exposed copy of the chosen shot over the place in the others | reexposure, ghosts |
 | Score each pixel for detail and good exposure, and divide a weight of 4,096 among the shots | score, weights |
-| Share a moving object's weight among the copies of its shot | fusion |
-| Split each shot into layers, with vector code for the blurring and resampling | layers, resample |
-| Blend each layer, rebuild the picture, and ease in whatever is beyond black or white | blend, tone |
+| Draw the map, in which the copies of a shot count as that shot | source_map |
+| Split each shot into layers and blend them, with vector code for the blurring and resampling | blend, layers, resample |
+| Rebuild the picture, and ease in whatever is beyond black or white | layers, sheet, tone |
+| Compress and write both files as their rows are made | formats/, saving |
+
+src/plain/ has a plain version of the blend and of the JPEG reader. It isn't part of the command, and the tests expect the two to give exactly the same pixels.
 
 ## What's proved
-- The weights are never negative, and add up to 4,096 at every pixel of every layer.
+Of the command:
+
 - Given which shot differs at each place and which shots burn it out, the choice follows the rule above. No place comes from a shot that burns it out, unless that's the darkest, and all the places that may show a passer-by come from the same shot. Telling which shot differs, and counting burnt-out pixels, are only tested, as is that each place is given the shot that was chosen.
+- When the map gives a run of pixels to one shot, that shot has all of the weight there, and the others have none. That this is done for each moving object is only tested.
+
+Of the plain version alone, so that for the command they're only tested:
+
+- The weights are never negative, and add up to 4,096 at every pixel of every layer.
 - At each pixel of a detected moving object, the weights that the map shows are all on the shot that was chosen for it. The blend shares that weight among copies of the shot.
 - Once a moving object is painted over, every shot holds the chosen shot's own samples there, passed through a table of levels. Finding the objects and learning the tables are only tested, as is that the blend is given those copies.
 - Splitting a color of a picture into layers and rebuilding it returns the original exactly, whenever the two steps finish. That they don't overflow on a picture is tested, and checked at run time.
 
 ## What's only tested
+- The command's picture, map and key are the plain version's, on generated shots in tiles of several sizes, and on part of test/busy.
 - The vector code matches a plain blur, and the blend applies the weights.
 - Both the room and the view are visible, a still room has no moving objects, and an object that's left out leaves no ghost in the coarse layers. These tests use drawn rooms, and no real camera's shots.
 - A passer-by appears once at most in the finished picture, on the drawn shots in test/ and on generated walks.
