@@ -36,6 +36,12 @@ test "shots of any size and number blend as the plain code does, in any tiles" (
   expect_as_plain(shots, edit rng)
 }
 
+test "the lowest bands can hold a narrow picture's base" {
+  room = study_of([random_picture(5, 17, 1), random_picture(5, 17, 2)])
+  ours = in_memory.fuse(room, Tiling { height: 16, least_pixels: 1 })
+  expect ours.picture == plain.fuse(room).picture
+}
+
 test "a grainy room with things moving anywhere blends as the plain code does" (seed: Int) {
   var rng = random.new(seed)
 

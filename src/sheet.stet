@@ -18,7 +18,7 @@ pub data Sheet {
 // Returns this many rows of zeros, of a picture that has been halved `level` times.
 pub fn Sheet.new(full_width: Side, level: Size, height: Size) -> Sheet {
   stride = shot.stride_for(full_width).ceil_div(1 << level).round_up(shot.group)
-  strip_height = if level == 0 { shot.strip_height / 2 } else { shot.strip_height }
+  strip_height = if level == 1 { shot.strip_height } else { shot.strip_height / 2 }
   strips =
     List.filled_by(height.ceil_div(strip_height), _ => List.filled(strip_height * stride, i16(0)))
   Sheet { width: full_width.ceil_div(1 << level), height, stride, strip_height, strips }
