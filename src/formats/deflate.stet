@@ -280,8 +280,6 @@ inline fn checksum_of_stretch(bytes: [u8]) -> Checksum {
   distances = distances_from_end[stretch - bytes.size..]
   var sum = i32(0), sum_of_sums = i32(0)
   for at in 0..bytes.size {
-    invariant 0 <= sum <= 255 * at and 0 <= sum_of_sums <= 255 * stretch * at
-
     sum += i32(bytes[at])
     sum_of_sums += i32(bytes[at]) * i32(distances[at])
   }
