@@ -12,7 +12,15 @@ pub type Weight = i16 where 0 <= it <= total
 // The weights of one row of pixels. Pixel x takes `by_shot[k][x]` from shot k.
 pub type Row { pub readonly width: Side, pub readonly by_shot: List<List<Weight>> }
   claim @by_shot.size >= 1 and every weights in @by_shot { weights.size == @width }
-  tested claim every x in 0..@width { @by_shot.sum(weights => Int(weights[x])) == total }
+  claim every x in 0..@width { sum_at(@by_shot, x) == total }
+  // `Weight` says this too, but could be widened without a word.
+  claim every weights in @by_shot {
+    every weight in weights { weight >= 0 }
+  }
+
+spec fn sum_at(by_shot: [List<Weight>], x: Int) -> Int {
+  by_shot.sum(weights => Int(weights.get(x) else 0))
+}
 
 // Starts with all of the weight on the last shot.
 pub fn Row.new(width: Side, shots: Side) -> Row {
@@ -27,6 +35,7 @@ pub fn Row.new(width: Side, shots: Side) -> Row {
 // loses any.
 pub simd fn Row.divide(edit self, scores: [List<Score>]) {
   require scores.size == @by_shot.size, @width % 32 == 0
+  claim @width == old @width and @by_shot.size == old @by_shot.size
 
   simd512.enable()
   match scores.size {
@@ -41,39 +50,97 @@ pub simd fn Row.divide(edit self, scores: [List<Score>]) {
 
 inline fn divide_few<n>(scores: [List<Score>], width: Side, edit by_shot: [List<Weight>]) {
   require scores.size == n, by_shot.size == n
+  proved require width % 32 == 0, every weights in by_shot { weights.size == width }
+  claim every weights in by_shot { weights.size == width }
+  claim every x in 0..width { sum_at(by_shot, x) == total }
 
   for start in 0..width by 32 {
-    var own: [[Score; 32]; n] = [[0; 32]; n], sums = [u32(0); 32], left: [Part; 32] = [total; 32]
-    for shot in 0..n {
-      row = scores[shot][start..start + 32]
-      for k in 0..32 { own[shot][k] = row[k] }
-    }
+    invariant every weights in by_shot { weights.size == width }
+    invariant every x in 0..start { sum_at(by_shot, x) == total }
 
-    for k in 0..32 {
-      var sum = u32(0)
-      for shot in 0..n { sum += own[shot][k] }
-      sums[k] = sum
-    }
-
-    for shot in 0..n - 1 {
-      edit row = by_shot[shot][start..start + 32]
-      for k in 0..32 {
-        part = ratios.part_of(left[k], own[shot][k], sums[k])
-        (left[k], sums[k], row[k]) = (left[k] - part, sums[k] - own[shot][k], i16(part))
-      }
-    }
-
-    edit row = by_shot[n - 1][start..start + 32]
-    for k in 0..32 { row[k] = i16(left[k]) }
+    spec before = by_shot
+    divide_32<n>(scores, start, edit by_shot)
+    proof same_sums(before, by_shot, 0, start)
   }
+}
+
+inline fn divide_32<n>(scores: [List<Score>], start: Size, edit by_shot: [List<Weight>]) {
+  require scores.size == n, by_shot.size == n
+  claim agree_in(old by_shot, by_shot, 0, start)
+  claim every x in start..start + 32 { sum_at(by_shot, x) == total }
+
+  var own: [[Score; 32]; n] = [[0; 32]; n], sums = [u32(0); 32], left: [Part; 32] = [total; 32]
+  for shot in 0..n {
+    row = scores[shot][start..start + 32]
+    for k in 0..32 { own[shot][k] = row[k] }
+  }
+
+  for k in 0..32 {
+    var sum = u32(0)
+    for shot in 0..n { sum += own[shot][k] }
+    sums[k] = sum
+  }
+
+  for shot in 0..n - 1 {
+    invariant agree_in(old by_shot, by_shot, 0, start)
+    invariant every k in 0..32 { sum_at(by_shot[..shot], start + k) + left[k] == total }
+
+    spec before = by_shot
+    take_parts(own[shot], edit sums, edit left, start, edit by_shot[shot])
+    prove by_shot[..shot + 1] == before[..shot] + [by_shot[shot]]
+  }
+
+  spec before = by_shot
+  take_rest(left, start, edit by_shot[n - 1])
+  prove by_shot == before[..n - 1] + [by_shot[n - 1]]
+}
+
+// Gives one shot its parts of what's left. `sums` has its scores and those of the later shots.
+inline fn take_parts(
+  scores: [Score; 32],
+  edit sums: [u32; 32],
+  edit left: [Part; 32],
+  start: Size,
+  edit weights: [Weight],
+) {
+  claim every x in 0..start { weights[x] == (old weights)[x] }
+  claim start + 32 <= weights.size
+  claim every k in 0..32 { weights[start + k] + left[k] == (old left)[k] }
+
+  edit row = weights[start..start + 32]
+  for k in 0..32 {
+    part = ratios.part_of(left[k], scores[k], sums[k])
+    (left[k], sums[k], row[k]) = (left[k] - part, sums[k] - scores[k], i16(part))
+  }
+}
+
+inline fn take_rest(left: [Part; 32], start: Size, edit weights: [Weight]) {
+  claim every x in 0..start { weights[x] == (old weights)[x] }
+  claim start + 32 <= weights.size
+  claim every k in 0..32 { weights[start + k] == left[k] }
+
+  edit row = weights[start..start + 32]
+  for k in 0..32 { row[k] = i16(left[k]) }
 }
 
 type Part = u32 where it <= total
 
 fn divide_many(scores: [List<Score>], width: Side, edit by_shot: [List<Weight>]) {
+  require scores.size == by_shot.size, scores.size >= 1
+  proved require every weights in by_shot { weights.size == width }
+  claim every weights in by_shot { weights.size == width }
+  claim every x in 0..width { sum_at(by_shot, x) == total }
+
   for x in 0..width {
+    invariant every weights in by_shot { weights.size == width }
+    invariant every done in 0..x { sum_at(by_shot, done) == total }
+
     var sum = scores.sum(row => Int(row[x])), left: Weight = total
     for shot in 0..scores.size - 1 {
+      invariant every weights in by_shot { weights.size == width }
+      invariant every done in 0..x { sum_at(by_shot, done) == total }
+      invariant sum_at(by_shot[..shot], x) + left == total
+
       part = i16(Int(left) * scores[shot][x] / max(sum, 1))
       (by_shot[shot][x], left, sum) = (part, left - part, sum - scores[shot][x])
     }
@@ -91,11 +158,21 @@ pub spec fn is_only_from(row: Row, x: Int, shot: Int) -> Bool {
 // Gives one shot all of the weight at the pixels from `start` up to `end`.
 pub simd fn Row.give_all_to(edit self, shot: Size, start: Size, end: Size) {
   require shot < @by_shot.size, start <= end <= @width
+  claim @width == old @width and @by_shot.size == old @by_shot.size
   claim every x in start..end { is_only_from(self, x, shot) }
+  claim every k in 0..@by_shot.size {
+    every x in 0..@width {
+      if not start <= x < end { @by_shot[k][x] == (old @by_shot)[k][x] }
+    }
+  }
 
   for k, edit weights in @by_shot {
     weights[start..end].fill(if k == shot { total } else { 0 })
   }
+
+  proof same_sums(old @by_shot, @by_shot, 0, start)
+  proof same_sums(old @by_shot, @by_shot, end, @width)
+  prove every x in start..end { sum_at(@by_shot, x) == total } by { sum_of_one(@by_shot, x, shot) }
 }
 
 // A layer's sample, or a color of the map.
@@ -160,4 +237,28 @@ inline fn products_of(samples: [Sample], weights: [Weight]) -> [Product; 32] {
   var products: [Product; 32] = [0; 32]
   for k in 0..32 { products[k] = i32(own[k]) * i32(factors[k]) }
   products
+}
+
+// Whether two rows have the same sizes, and the same weights from `start` up to `end`.
+spec fn agree_in(a: [List<Weight>], b: [List<Weight>], start: Int, end: Int) -> Bool {
+  a.size == b.size and every k in 0..a.size {
+    a[k].size == b[k].size and every x in start..end { a[k].get(x) == b[k].get(x) }
+  }
+}
+
+proof fn same_sums(a: [List<Weight>], b: [List<Weight>], start: Int, end: Int) {
+  require agree_in(a, b, start, end)
+  claim every x in start..end { sum_at(a, x) == sum_at(b, x) }
+
+  if a.size > 0 { same_sums(a[..a.size - 1], b[..b.size - 1], start, end) }
+}
+
+proof fn sum_of_one(by_shot: [List<Weight>], x: Int, shot: Size) {
+  require every k in 0..by_shot.size {
+    by_shot[k].get(x) == if k == shot { total } else { 0 }
+  }
+
+  claim sum_at(by_shot, x) == if shot < by_shot.size { total } else { 0 }
+
+  if by_shot.size > 0 { sum_of_one(by_shot[..by_shot.size - 1], x, shot) }
 }
