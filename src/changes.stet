@@ -18,6 +18,8 @@ const margin = 2
 
 // The cells in the last column and row may be smaller than the rest.
 pub data Grid { width: Side, height: Side, cell_side: Side, columns: Side, rows: Side }
+  where columns == width.ceil_div(cell_side) and rows == height.ceil_div(cell_side)
+
 pub data Cell { column: Int, row: Int }
 
 // The pixels from `start` up to `end`, in either direction.
@@ -40,6 +42,8 @@ pub fn grid_for(width: Side, height: Side) -> Grid {
   }
 }
 
+pub spec fn Grid.has_pixel(self, x: Int, y: Int) -> Bool { 0 <= x < @width and 0 <= y < @height }
+
 pub fn Grid.across(self, column: Int) -> Span {
   Span { start: column * @cell_side, end: min((column + 1) * @cell_side, @width) }
 }
@@ -55,12 +59,44 @@ pub fn Grid.area(self, cell: Cell) -> Int {
 
 // Returns the position of the region that each cell is in, row by row.
 pub fn Grid.positions(self, regions: [List<Cell>]) -> List<List<Int?>> {
+  claim result.size == @rows and every row in result { row.size == @columns }
+  claim are_within(result, regions)
+  claim every region in regions { are_placed(region, result) }
+
   var positions = List.filled(@rows, List<Int?>.filled(@columns, none))
   for position, region in regions {
-    for cell in region { positions[cell.row][cell.column] = position }
+    invariant are_within(positions, regions)
+    invariant every earlier in regions[..position] { are_placed(earlier, positions) }
+
+    for at, cell in region {
+      invariant are_within(positions, regions)
+      invariant every earlier in regions[..position] { are_placed(earlier, positions) }
+      invariant are_placed(region[..at], positions)
+
+      positions[cell.row][cell.column] = position
+    }
   }
 
   positions
+}
+
+// Whether each cell that has a position is in that region.
+spec fn are_within(positions: [List<Int?>], regions: [List<Cell>]) -> Bool {
+  every row, by_column in positions {
+    every column, found in by_column {
+      if found is some(at) {
+        0 <= at < regions.size and regions[at].has(Cell { column, row })
+      }
+    }
+  }
+}
+
+spec fn are_placed(cells: [Cell], positions: [List<Int?>]) -> Bool {
+  every cell in cells {
+    0 <= cell.row < positions.size
+      and 0 <= cell.column < positions[cell.row].size
+      and positions[cell.row][cell.column] is not none
+  }
 }
 
 // Calls `visit` with each cell that's within `reach` of this one, itself included.
@@ -132,6 +168,8 @@ pub fn survey(shots: [Shot], responses: [List<Response>], grid: Grid) -> Survey 
 
 // Returns the cells of each region, in reading order of the regions' first cells. No two touch.
 pub fn Survey.regions(self, grid: Grid) -> List<List<Cell>> {
+  claim are_apart(result)
+
   var is_marked = List.filled(grid.rows, List.filled(grid.columns, false))
   for row, by_column in @misfits {
     for column, of_cell in by_column {
@@ -144,7 +182,11 @@ pub fn Survey.regions(self, grid: Grid) -> List<List<Cell>> {
 
   var regions = List<List<Cell>>()
   for row in 0..grid.rows {
+    invariant are_apart(regions) and every region in regions { are_unmarked(region, is_marked) }
+
     for column in 0..grid.columns {
+      invariant are_apart(regions) and every region in regions { are_unmarked(region, is_marked) }
+
       if is_marked[row][column] {
         regions.push(take_region(edit is_marked, grid, Cell { column, row }))
       }
@@ -152,6 +194,32 @@ pub fn Survey.regions(self, grid: Grid) -> List<List<Cell>> {
   }
 
   regions
+}
+
+// Whether no cell is in two regions.
+pub spec fn are_apart(regions: [List<Cell>]) -> Bool {
+  every b in 0..regions.size {
+    every a in 0..b {
+      every cell in regions[a] { not regions[b].has(cell) }
+    }
+  }
+}
+
+spec fn has_mark(is_marked: [List<Bool>], cell: Cell) -> Bool {
+  0 <= cell.row < is_marked.size
+    and 0 <= cell.column < is_marked[cell.row].size
+    and is_marked[cell.row][cell.column]
+}
+
+spec fn are_unmarked(cells: [Cell], is_marked: [List<Bool>]) -> Bool {
+  every cell in cells { not has_mark(is_marked, cell) }
+}
+
+// Whether these cells have lost their marks, and no cell has gained one.
+spec fn were_taken(cells: [Cell], before: [List<Bool>], after: [List<Bool>]) -> Bool {
+  (every cell in cells { has_mark(before, cell) })
+    and are_unmarked(cells, after)
+    and every cell: Cell { has_mark(before, cell) or not has_mark(after, cell) }
 }
 
 // Whether this many changed patches are enough to change a cell.
@@ -164,11 +232,18 @@ pub fn Grid.changes_cell(self, changed: Int, cell: Cell) -> Bool {
 
 // Unmarks and returns the marked cells that are connected to this one.
 fn take_region(edit is_marked: List<List<Bool>>, grid: Grid, first: Cell) -> List<Cell> {
+  proved require has_mark(is_marked, first)
+  claim were_taken(result, old is_marked, is_marked)
+
   var region: List<Cell> = [first], visited = 0
   is_marked[first.row][first.column] = false
   while visited < region.size {
+    invariant were_taken(region, old is_marked, is_marked)
+
     cell = region[visited]
     grid.each_near(cell, 1, near => {
+      invariant were_taken(region, old is_marked, is_marked)
+
       if replace(edit is_marked[near.row][near.column], false) { region.push(near) }
     })
 

@@ -75,7 +75,7 @@ pub fn fuse<S: Sink + Owned>(
   take map: File<S>,
   tiling: Tiling = Tiling {},
 ) -> (Fusion, S) {
-  Study { bracket, motion, rough, exact } = take room
+  (bracket, motion, rough, exact) = room.into_parts()
   (width, height, format) = (bracket.width, bracket.height, map.format)
   (ghosts, depth) = (Ghosts { height, motion, rough, exact }, layers.depth_for(width, height))
   empty = Collector(width, height, bracket.shots.size, depth)

@@ -13,18 +13,60 @@ pub data Object { across: Span, down: Span, shot: Size }
 // `runs` has the same for each stretch of a row of cells.
 pub type Motion {
   pub readonly objects: List<Object>,
-  grid: Grid,
+  pub readonly grid: Grid,
   cells: List<List<Int?>>,
   runs: List<List<(Span, Int)>>,
+}
+  claim @cells.size == @grid.rows and @runs.size == @grid.rows
+  claim every row in @cells {
+    row.size == @grid.columns and every cell in row {
+      if cell is some(position) { 0 <= position < @objects.size }
+    }
+  }
+  // The runs and the cells give each pixel the same object.
+  claim every row in 0..@grid.rows { are_runs_of(@runs[row], @cells[row], @grid, @grid.width) }
+
+// Whether the runs have just the objects that a row of cells has, in the pixels up to `end`.
+spec fn are_runs_of(runs: [(Span, Int)], cells: [Int?], grid: Grid, end: Int) -> Bool {
+  (every (across, position) in runs {
+    0 <= across.start < across.end <= end
+      and every x in across.start..across.end { position_at(cells, grid, x) == position }
+  })
+    and every x in 0..end {
+      position_at(cells, grid, x) is none
+        or any (across, _) in runs { across.start <= x < across.end }
+    }
+}
+
+spec fn position_at(cells: [Int?], grid: Grid, x: Int) -> Int? {
+  if 0 <= x / grid.cell_side < cells.size { cells[x / grid.cell_side] } else { none }
+}
+
+// This is `source_at` for claims, in which a pixel may be beyond the picture.
+pub spec fn Motion.source(self, x: Int, y: Int) -> Size? {
+  if not @grid.has_pixel(x, y) { return none }
+  @objects.get(try position_at(try @cells.get(y / @grid.cell_side), @grid, x))?.shot
 }
 
 // Returns the shot that a pixel has to come from, or none if nothing moved there.
 pub inline fn Motion.source_at(self, x: Int, y: Int) -> Size? {
+  claim if @grid.has_pixel(x, y) { result == @source(x, y) }
+
   @objects[try @cells[y / @grid.cell_side][x / @grid.cell_side]].shot
 }
 
 // Returns what each object has of these columns of row y, counted from the first, and its shot.
 pub fn Motion.runs_within(self, columns: Span, y: Size) -> List<(Span, Size)> {
+  require y < @grid.height
+  claim every (run, source) in result {
+    0 <= run.start < run.end <= columns.end - columns.start
+      and every x in run.start..run.end { @source(columns.start + x, y) == source }
+  }
+
+  claim every x in 0..columns.end - columns.start {
+    @source(columns.start + x, y) is none or any (run, _) in result { run.start <= x < run.end }
+  }
+
   @runs[y / @grid.cell_side].filter_map(((across, position)) => {
     (start, end) = (max(across.start, columns.start), min(across.end, columns.end))
     if start >= end { return none }
@@ -72,23 +114,87 @@ pub fn in_regions(
   grid: Grid,
   regions: [List<Cell>],
 ) -> Motion {
-  odd_shots = odd_shot.find_each(survey, outside, grid, regions)
-  places = parallel.filled_by(regions.size, at => Place(shots, grid, regions[at], odd_shots[at]))
-  chosen = sources.choose(places, shots.size)
+  proved require changes.are_apart(regions)
+  claim result.grid == grid and every object in result.objects { object.shot < shots.size }
 
-  var objects = List<Object>(), runs = List.filled(grid.rows, List<(Span, Int)>())
-  for position, region in regions {
-    var across = grid.across(region[0].column), down = grid.down(region[0].row)
-    for cell in region {
-      across = around(across, grid.across(cell.column))
-      down = around(down, grid.down(cell.row))
-    }
-
-    for run in grid.runs(region) { runs[run.row].push((run.across, position)) }
-    objects.push(Object { across, down, shot: chosen[position] })
+  // Each place gets the shot that the rule chooses for it.
+  claim if places_in(shots, survey, outside, grid, regions) returns places
+      and sources.choose(places, shots.size) returns chosen {
+    result.takes(regions, chosen)
   }
 
-  Motion { objects, grid, cells: grid.positions(regions), runs }
+  places = places_in(shots, survey, outside, grid, regions)
+  Motion(grid, regions, sources.choose(places, shots.size))
+}
+
+fn places_in(
+  shots: [Shot],
+  survey: Survey,
+  outside: [List<Response>],
+  grid: Grid,
+  regions: [List<Cell>],
+) -> List<Place> {
+  odd_shots = odd_shot.find_each(survey, outside, grid, regions)
+  parallel.filled_by(regions.size, at => Place(shots, grid, regions[at], odd_shots[at]))
+}
+
+// Whether each region is an object whose pixels all come from its chosen shot, and no other pixel
+// has a source.
+spec fn Motion.takes(self, regions: [List<Cell>], chosen: [Size]) -> Bool {
+  @objects.size == regions.size
+    and chosen.size == regions.size
+    and (every at, object in @objects { object.shot == chosen[at] })
+    and every y in 0..@grid.height {
+      every x in 0..@grid.width {
+        cell = Cell { column: x / @grid.cell_side, row: y / @grid.cell_side }
+        (@source(x, y) is none or any region in regions { region.has(cell) })
+          and every at, region in regions {
+            if region.has(cell) { @source(x, y) == chosen[at] }
+          }
+      }
+    }
+}
+
+fn Motion.new(grid: Grid, regions: [List<Cell>], chosen: [Size]) -> Motion {
+  require chosen.size == regions.size
+  proved require changes.are_apart(regions)
+  claim result.grid == grid and result.takes(regions, chosen)
+
+  objects = List.filled_by(regions.size, at => Object(grid, regions[at], chosen[at]))
+  cells = grid.positions(regions)
+  Motion { objects, grid, cells, runs: cells.map(row => runs_in(row, grid)) }
+}
+
+fn Object.new(grid: Grid, region: [Cell], shot: Size) -> Object {
+  var across = grid.across(region[0].column), down = grid.down(region[0].row)
+  for cell in region {
+    across = around(across, grid.across(cell.column))
+    down = around(down, grid.down(cell.row))
+  }
+
+  Object { across, down, shot }
+}
+
+fn runs_in(cells: [Int?], grid: Grid) -> List<(Span, Int)> {
+  require cells.size == grid.columns
+  claim are_runs_of(result, cells, grid, grid.width)
+
+  var runs = List<(Span, Int)>()
+  for column, cell in cells {
+    invariant are_runs_of(runs, cells, grid, min(column * grid.cell_side, grid.width))
+
+    across = grid.across(column)
+    prove across.start < across.end
+    prove every x in across.start..across.end { position_at(cells, grid, x) == cell }
+    position = cell else continue
+    if edit runs.last() is some(run) and run.1 == position and run.0.end == across.start {
+      run.0.end = across.end
+    } else {
+      runs.push((across, position))
+    }
+  }
+
+  runs
 }
 
 fn around(a: Span, b: Span) -> Span {

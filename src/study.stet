@@ -9,7 +9,20 @@ import ./tally { Tally }
 
 // The blend re-exposes a moving object by `exact`. A score depends on the pixel's neighbors, and
 // one that's just outside the object sees it as re-exposed by `rough`.
-pub data Study { bracket: Bracket, motion: Motion, rough: Reexposure, exact: Reexposure }
+pub type Study {
+  pub readonly bracket: Bracket,
+  pub readonly motion: Motion,
+  pub readonly rough: Reexposure,
+  pub readonly exact: Reexposure,
+}
+  // What moved is known for every pixel, and each object's source is one of the shots.
+  claim @motion.grid.width == @bracket.width and @motion.grid.height == @bracket.height
+  claim every object in @motion.objects { object.shot < @bracket.shots.size }
+
+pub fn Study.into_parts(take self) -> (Bracket, Motion, Reexposure, Reexposure) {
+  Study { bracket, motion, rough, exact } = take self
+  (bracket, motion, rough, exact)
+}
 
 // The shots have to be of one size, and may be in any order.
 pub fn of(take given: List<Shot>) -> Study {
@@ -20,6 +33,8 @@ pub fn of(take given: List<Shot>) -> Study {
   var room = bracket.of(given, given.map(own => sampled_light(own)))
   grid = changes.grid_for(room.width, room.height)
   loop {
+    invariant grid.width == room.width and grid.height == room.height
+
     seen = Tally.of_all(room.shots)
     responses = response.learn_all(seen)
     survey = changes.survey(room.shots, responses, grid)
@@ -49,6 +64,8 @@ fn with_motion(
   survey: Survey,
   grid: Grid,
 ) -> Study {
+  proved require grid.width == room.width and grid.height == room.height
+
   (regions, rough) = (survey.regions(grid), reexposure.of(responses))
   if regions.is_empty() {
     still = motion.in_regions(room.shots, survey, responses, grid, [])
