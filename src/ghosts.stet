@@ -16,14 +16,91 @@ pub data Ghosts { height: Side, motion: Motion, rough: Reexposure, exact: Reexpo
 
 // Covers the moving objects in these columns of each shot's row y, each at its own exposure.
 pub fn Ghosts.cover(self, edit by_shot: [Row], columns: Span, y: Size) {
-  for (across, source) in @motion.runs_within(columns, y) {
-    for target in 0..by_shot.size {
-      if target == source { continue }
-      by_shot.edit_two(source, target, (edit from, edit to) => {
-        for c in 0..3 {
-          paint(from.colors[c], @exact.table(source, target, c), across, edit to.colors[c])
+  claim @is_cover_of(by_shot, old by_shot, columns, y)
+
+  runs = @motion.runs_within(columns, y)
+  for at, (across, source) in runs {
+    invariant have_same_sizes(by_shot, old by_shot)
+    invariant every k in 0..by_shot.size {
+      every c in 0..3 {
+        every x in 0..by_shot[k].colors[c].size {
+          by_shot[k].colors[c][x]
+            == if any (run, _) in runs[..at] { run.start <= x < run.end } {
+              @covered_sample(old by_shot, columns, y, k, c, x)
+            } else {
+              (old by_shot)[k].colors[c][x]
+            }
         }
-      })
+      }
+    }
+
+    @cover_run(edit by_shot, across, source)
+  }
+}
+
+// Whether `covered` is what these rows of the shots should become.
+pub spec fn Ghosts.is_cover_of(self, covered: [Row], shots: [Row], columns: Span, y: Int) -> Bool {
+  have_same_sizes(covered, shots) and every k in 0..covered.size {
+    every c in 0..3 {
+      every x in 0..covered[k].colors[c].size {
+        covered[k].colors[c][x] == @covered_sample(shots, columns, y, k, c, x)
+      }
+    }
+  }
+}
+
+// Where something moved, a sample is the source's own, re-exposed. Any other is left as it was.
+spec fn Ghosts.covered_sample(
+  self,
+  shots: [Row],
+  columns: Span,
+  y: Int,
+  k: Int,
+  c: Int,
+  x: Int,
+) -> u8? {
+  source = if x < columns.end - columns.start {
+    @motion.source(columns.start + x, y) else k
+  } else {
+    k
+  }
+
+  @exact.as_in(source, k, c, try shots.get(source)?.colors.get(c)?.get(x))
+}
+
+spec fn have_same_sizes(a: [Row], b: [Row]) -> Bool {
+  a.size == b.size and every k in 0..a.size {
+    every c in 0..3 { a[k].colors[c].size == b[k].colors[c].size }
+  }
+}
+
+fn Ghosts.cover_run(self, edit by_shot: [Row], across: Span, source: Size) {
+  require source < by_shot.size
+  claim have_same_sizes(by_shot, old by_shot)
+  claim every k in 0..by_shot.size { @is_painted(by_shot[k], old by_shot, across, source, k) }
+
+  for target in 0..by_shot.size {
+    invariant have_same_sizes(by_shot, old by_shot)
+    invariant every k in 0..target { @is_painted(by_shot[k], old by_shot, across, source, k) }
+    invariant every k in 0..by_shot.size {
+      if k >= target or k == source { by_shot[k] == (old by_shot)[k] }
+    }
+
+    if target == source { continue }
+    by_shot.edit_two(source, target, (edit from, edit to) => {
+      for c in 0..3 {
+        paint(from.colors[c], @exact.table(source, target, c), across, edit to.colors[c])
+      }
+    })
+  }
+}
+
+spec fn Ghosts.is_painted(self, row: Row, shots: [Row], across: Span, source: Int, k: Int) -> Bool {
+  every c in 0..3 {
+    every x in 0..row.colors[c].size {
+      from = if across.start <= x < across.end { source } else { k }
+      shots.get(from)?.colors.get(c)?.get(x) is some(level)
+        and row.colors[c][x] == @exact.as_in(from, k, c, level)
     }
   }
 }
@@ -31,13 +108,18 @@ pub fn Ghosts.cover(self, edit by_shot: [Row], columns: Span, y: Size) {
 simd fn paint(source: [u8], levels: [u8], across: Span, edit target: [u8]) {
   require levels.size == 256, source.size == target.size, source.size % group == 0
   require 0 <= across.start <= across.end <= source.size
-  tested claim every x in 0..target.size {
+  claim every x in 0..target.size {
     target[x] == if across.has(x) { levels[source[x]] } else { (old target)[x] }
   }
 
   simd512.enable()
   table = tables.of(level => levels[level])
   for number in across.start / group..across.end.ceil_div(group) {
+    invariant every x in 0..target.size {
+      target[x]
+        == if across.has(x) and x < number * group { levels[source[x]] } else { (old target)[x] }
+    }
+
     left = number * group
     (from, to) = (u8(max(across.start - left, 0)), u8(min(across.end - left, group)))
     var own = [u8(0); group]

@@ -8,6 +8,12 @@ import ./tally { Stretch, Tally }
 // `tables[target][channel][source]` has an entry for each level.
 pub type Reexposure { tables: List<List<List<List<u8>>>> }
 
+// What a level of the source is in the target. A shot's own levels stay as they are.
+pub spec fn Reexposure.as_in(self, source: Int, target: Int, channel: Int, level: u8) -> u8? {
+  if source == target { return level }
+  @tables.get(target)?.get(channel)?.get(source)?.get(level)
+}
+
 pub inline fn Reexposure.translate(
   self,
   source: Int,

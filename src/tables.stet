@@ -4,6 +4,8 @@
 pub type Table = [[u8; 128]; 2]
 
 pub inline fn of(entry: fn(u8) -> u8) -> Table {
+  claim every key: u8 { result[key / 128][key % 128] == entry(key) }
+
   var table = [[u8(0); 128]; 2]
   for half in 0..2 {
     for k in 0..128 { table[half][k] = entry(u8(128 * half + k)) }
@@ -13,6 +15,8 @@ pub inline fn of(entry: fn(u8) -> u8) -> Table {
 }
 
 pub inline fn look_up(table: Table, keys: [u8; 64]) -> [u8; 64] {
+  claim every k in 0..64 { result[k] == table[keys[k] / 128][keys[k] % 128] }
+
   var low = [u8(0); 128], high = [u8(0); 128], found = [u8(0); 64]
   for k in 0..128 { (low[k], high[k]) = (table[0][k], table[1][k]) }
   for k in 0..64 {
