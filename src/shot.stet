@@ -91,8 +91,58 @@ pub inline fn Row.color_at(self, x: Size) -> [u8; 3] {
   [@colors[0][x], @colors[1][x], @colors[2][x]]
 }
 
+// One color of a pixel, as JFIF defines it. It's none if the shot doesn't hold that row.
+pub spec fn Shot.sample(self, x: Int, y: Int, c: Int) -> Int? {
+  opaque
+
+  match @coloring {
+    :gray => @stored(0, x, y)
+    :rgb => @stored(c, x, y)
+    :ycc => from_ycc(try @stored(0, x, y), try @stored(1, x, y), try @stored(2, x, y), c)
+    :ycc_halved =>
+      from_ycc(try @stored(0, x, y), try @stored(1, x / 2, y), try @stored(2, x / 2, y), c)
+  }
+}
+
+spec fn Shot.stored(self, component: Int, x: Int, y: Int) -> Int? {
+  Int(try @components.get(component)?.stored_row(y)?.get(x))
+}
+
+spec fn Component.stored_row(self, y: Int) -> [u8]? {
+  opaque
+
+  (own, rows) = (y * @down / @most_down, if @is_halved { 2 * strip_height } else { strip_height })
+  strip = try @strips.get(own / rows - @first_strip)
+  stride = strip.value.size / rows
+  if y < 0 { return none }
+  strip.value[own % rows * stride..(own % rows + 1) * stride]
+}
+
+spec fn from_ycc(luma: Int, blueness: Int, redness: Int, c: Int) -> Int {
+  (blue, red) = (blueness - 128, redness - 128)
+  tint = if c == 0 {
+    91_881 * red
+  } else if c == 1 {
+    -22_554 * blue - 46_802 * red
+  } else {
+    116_130 * blue
+  }
+
+  max(0, min(luma + (tint + 32_768).floor_div(65_536), 255))
+}
+
+// Whether a row starts with the shot's pixels from `start` up to `end`.
+pub spec fn Row.shows(self, own: Shot, y: Int, start: Int, end: Int) -> Bool {
+  every c in 0..3 {
+    end - start <= @colors[c].size
+      and every x in 0..end - start { own.sample(start + x, y, c) == Int(@colors[c][x]) }
+  }
+}
+
 // Puts the pixels from an even column up to `end` at the start of `row`.
 pub fn Shot.read_row(self, y: Size, start: Size, end: Size, edit row: Row) {
+  claim row.shows(self, y, start, end)
+
   size = (end - start).round_up(group)
   @read(
     y,
@@ -106,6 +156,9 @@ pub fn Shot.read_row(self, y: Size, start: Size, end: Size, edit row: Row) {
 // Reads whole groups of pixels from an even column on. Those past the edge may be anything.
 pub fn Shot.read(self, y: Size, left: Size, edit red: [u8], edit green: [u8], edit blue: [u8]) {
   require left % 2 == 0, red.size % group == 0, green.size == red.size, blue.size == red.size
+  claim every x in 0..red.size { @sample(left + x, y, 0) == Int(red[x]) }
+  claim every x in 0..red.size { @sample(left + x, y, 1) == Int(green[x]) }
+  claim every x in 0..red.size { @sample(left + x, y, 2) == Int(blue[x]) }
 
   right = left + red.size
   first = @components[0].row(y)[left..right]
@@ -145,6 +198,8 @@ inline fn Component.place_of(self, y: Size) -> (Size, Size) {
 inline fn Component.strip_bits(self) -> Int { strip_height.trailing_zeros() + Int(@is_halved) }
 
 inline fn Component.row(self, y: Size) -> [u8] {
+  claim @stored_row(y) == result
+
   (number, within) = @place_of(y)
   strip = @strips[number - @first_strip].value[..]
   strip.chunk(within, strip.size >> @strip_bits())
@@ -161,6 +216,12 @@ pub fn Shot.prefetch(self, y: Size, start: Size, end: Size) {
 // Returns how far red, green and blue are from the luma. These give exactly what JFIF's factors do,
 // when they're taken times 65,536, but in narrower numbers.
 inline fn tints(blueness: u8, redness: u8) -> (i16, i16, i16) {
+  claim every luma: u8 {
+    tinted(luma, result.0) == from_ycc(luma, blueness, redness, 0)
+      and tinted(luma, result.1) == from_ycc(luma, blueness, redness, 1)
+      and tinted(luma, result.2) == from_ycc(luma, blueness, redness, 2)
+  }
+
   (blue, red) = (i16(blueness) - 128, i16(redness) - 128)
   (
     red + i16((i32(red) * 13_173 + 16_384) >> 15),
@@ -181,6 +242,11 @@ simd fn to_rgb(
 ) {
   require blueness.size >= luma.size, redness.size >= luma.size
   require red.size == luma.size, green.size == luma.size, blue.size == luma.size
+  claim every x in 0..luma.size {
+    red[x] == from_ycc(luma[x], blueness[x], redness[x], 0)
+      and green[x] == from_ycc(luma[x], blueness[x], redness[x], 1)
+      and blue[x] == from_ycc(luma[x], blueness[x], redness[x], 2)
+  }
 
   simd512.enable()
   for x in 0..luma.size {
@@ -199,6 +265,12 @@ simd fn halved_to_rgb(
 ) {
   require blueness.size >= luma.size / 2, redness.size >= luma.size / 2
   require red.size == luma.size, green.size == luma.size, blue.size == luma.size
+  proved require luma.size % 2 == 0
+  claim every x in 0..luma.size {
+    red[x] == from_ycc(luma[x], blueness[x / 2], redness[x / 2], 0)
+      and green[x] == from_ycc(luma[x], blueness[x / 2], redness[x / 2], 1)
+      and blue[x] == from_ycc(luma[x], blueness[x / 2], redness[x / 2], 2)
+  }
 
   simd512.enable()
   for pair in 0..luma.size / 2 {
