@@ -47,45 +47,51 @@ pub fn Band.blend(self, ghosts: Ghosts, tile_width: TileWidth) -> (Output, sourc
   var map = source_map.Band(width, @down, @shots.size, tile_width)
   for start in 0..width by tile_width {
     out.left = start
-    @blend_tile(
-      ghosts,
-      Span { start, end: min(start + tile_width, width) },
-      depth,
-      edit out,
-      edit map,
-    )
+    across = Span { start, end: min(start + tile_width, width) }
+    columns = Span { start: max(start - margin, 0), end: min(across.end + margin, width) }
+    @blend_tile(ghosts, across, columns, depth, edit out, edit map)
   }
 
   (out, map)
 }
 
+// Blends the pixels `across`, which `columns` has with their margins.
 fn Band.blend_tile(
   self,
   ghosts: Ghosts,
   across: Span,
+  columns: Span,
   depth: Size,
   edit out: Output,
   edit map: source_map.Band,
 ) {
-  Shot { width, height, .. } = @shots[0]
-  columns = Span { start: max(across.start - margin, 0), end: min(across.end + margin, width) }
+  // The blend only ever takes rows in which every moving object has been covered.
+  claim before Blender.pass_on(blender, y, _) {
+    holds_copies(blender, ghosts, @shots, columns, max(y - 4, blender.first_row), y + 1)
+  }
+
   own = Span { start: across.start - columns.start, end: across.end - columns.start }
-  all = extents(columns.size(), height, own, @down, depth)
+  all = extents(columns.size(), @shots[0].height, own, @down, depth)
   (colored, weighed) = (all[0].colored, all[0].weighed)
 
   var blender = Blender(all, @shots.size, true)
   var grays =
     List.filled_by(3, _ => blend.blank<Gray>(@shots.size, all[0].row_size() + 2 * score.spare, 0))
   for y in colored.start - 1..colored.end {
+    invariant blender.pixels.size == blend.kept_pixel_rows and blender.first_row == colored.start
+    invariant holds_copies(
+      blender,
+      ghosts,
+      @shots,
+      columns,
+      max(y - 4, colored.start),
+      min(y + 1, colored.end),
+    )
+
     // A row's scores depend on the next one.
     if colored.has(y + 1) {
       edit by_shot = blender.pixels[(y + 1) % blend.kept_pixel_rows]
-      for k, edit row in by_shot {
-        @shots[k].prefetch(min(y + 3, colored.end - 1), columns.start, columns.end)
-        @shots[k].read_row(y + 1, columns.start, columns.end, edit row)
-      }
-
-      ghosts.cover(edit by_shot, columns, y + 1)
+      ghosts.read_copies(@shots, columns, y + 1, min(y + 3, colored.end - 1), edit by_shot)
       if weighed.start - 1 <= y + 1 <= weighed.end {
         for k, row in by_shot {
           score.find_grays(
@@ -108,7 +114,23 @@ fn Band.blend_tile(
   }
 }
 
+spec fn holds_copies(
+  blender: Blender,
+  ghosts: Ghosts,
+  shots: [Shot],
+  columns: Span,
+  top: Int,
+  bottom: Int,
+) -> Bool {
+  every y in top..bottom {
+    blender.pixels.get(y % blend.kept_pixel_rows) is some(by_shot)
+      and ghosts.are_copies(by_shot, shots, columns, y)
+  }
+}
+
 fn weigh(edit blender: Blender, grays: [List<List<Gray>>], ghosts: Ghosts, columns: Span, y: Size) {
+  claim blender.pixels == old blender.pixels and blender.first_row == old blender.first_row
+
   (above, below) = (grays[max(y - 1, 0) % 3][..], grays[min(y + 1, ghosts.height - 1) % 3][..])
   beside = ghosts.motion.border_within(columns, y)
   blender.weigh(y, (pixels, k, edit scores) => {

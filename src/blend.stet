@@ -51,8 +51,9 @@ data Stage {
 // has the rows that another has to go on with. The next column is `left`.
 pub data Output { layers: List<Layer>, rest: List<Blurred>, left: Size = 0 }
 
-// One that starts at full size has `pixels` in place of its first stage's levels.
-pub type Blender { pub pixels: Pixels, stages: List<Stage> }
+// One that starts at full size has `pixels` in place of its first stage's levels. It's given the
+// rows from `first_row` on.
+pub type Blender { pub pixels: Pixels, pub readonly first_row: Int, stages: List<Stage> }
 
 // Returns the extents of this many details and their last half, given the finest one's. Its spans
 // have to start at multiples of 2 to that power.
@@ -110,6 +111,7 @@ pub fn Blender.new(all: [Extent], shots: Side, is_full_size: Bool) -> Blender {
 
   Blender {
     pixels,
+    first_row: all.first()?.colored.start else 0,
     stages: List.filled_by(all.size, at => Stage(all[at], shots, at > 0 or not is_full_size)),
   }
 }
@@ -156,8 +158,10 @@ pub fn Blender.add_blurred(edit self, y: Size, row: Blurred, edit out: Output) {
   @pass_on(y, edit out)
 }
 
-// Does all that can be done once a stage has row y.
-pub fn Blender.pass_on(edit self, y: Size, edit out: Output, at: Size = 0) {
+// Does all that can be done once the first stage has row y, and the four rows above it.
+pub fn Blender.pass_on(edit self, y: Size, edit out: Output) { @pass_on_from(0, y, edit out) }
+
+fn Blender.pass_on_from(edit self, at: Size, y: Size, edit out: Output) {
   if at == @stages.size - 1 { return @stages[at].hand_over(@pixels, y, at, edit out) }
 
   (height, half) = (@stages[at].extent.height, @stages[at + 1].extent)
@@ -177,7 +181,7 @@ pub fn Blender.pass_on(edit self, y: Size, edit out: Output, at: Size = 0) {
       }
     }
 
-    @pass_on(row, edit out, at + 1)
+    @pass_on_from(at + 1, row, edit out)
   }
 }
 

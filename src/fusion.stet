@@ -75,6 +75,9 @@ pub fn fuse<S: Sink + Owned>(
   take map: File<S>,
   tiling: Tiling = Tiling {},
 ) -> (Fusion, S) {
+  // Shots only get into the blend by way of a tile, which covers what moved.
+  claim never uses Blender.pass_on except [Band.blend_tile, Blender.add_blurred]
+
   (bracket, motion, rough, exact) = room.into_parts()
   (width, height, format) = (bracket.width, bracket.height, map.format)
   (ghosts, depth) = (Ghosts { height, motion, rough, exact }, layers.depth_for(width, height))

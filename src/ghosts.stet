@@ -9,13 +9,51 @@ import ./motion { Motion }
 import ./plane { Side }
 import ./reexposure { Reexposure }
 import ./score
-import ./shot { Row, group }
+import ./shot { Row, Shot, group }
 import ./tables
 
 pub data Ghosts { height: Side, motion: Motion, rough: Reexposure, exact: Reexposure }
 
+// Whether each row has these columns of its shot's row y, in a room that stands still. Where
+// something moved, that's the source's own pixels, re-exposed, and nothing of any other shot.
+pub spec fn Ghosts.are_copies(self, by_shot: [Row], shots: [Shot], columns: Span, y: Int) -> Bool {
+  opaque
+
+  by_shot.size == shots.size and every k in 0..shots.size {
+    every c in 0..3 {
+      every x in 0..columns.end - columns.start {
+        source = @motion.source(columns.start + x, y) else k
+        shots.get(source)?.sample(columns.start + x, y, c) is some(level)
+          and 0 <= level < 256
+          and x < by_shot[k].colors[c].size
+          and by_shot[k].colors[c][x] == @exact.as_in(source, k, c, u8(level))
+      }
+    }
+  }
+}
+
+// Reads these columns of each shot's row y, and covers what moved. Row `soon` is fetched meanwhile.
+pub fn Ghosts.read_copies(
+  self,
+  shots: [Shot],
+  columns: Span,
+  y: Size,
+  soon: Size,
+  edit by_shot: [Row],
+) {
+  require by_shot.size == shots.size
+  claim @are_copies(by_shot, shots, columns, y)
+
+  for k, edit row in by_shot {
+    shots[k].prefetch(soon, columns.start, columns.end)
+    shots[k].read_row(y, columns.start, columns.end, edit row)
+  }
+
+  @cover(edit by_shot, columns, y)
+}
+
 // Covers the moving objects in these columns of each shot's row y, each at its own exposure.
-pub fn Ghosts.cover(self, edit by_shot: [Row], columns: Span, y: Size) {
+fn Ghosts.cover(self, edit by_shot: [Row], columns: Span, y: Size) {
   claim @is_cover_of(by_shot, old by_shot, columns, y)
 
   runs = @motion.runs_within(columns, y)
@@ -39,7 +77,7 @@ pub fn Ghosts.cover(self, edit by_shot: [Row], columns: Span, y: Size) {
 }
 
 // Whether `covered` is what these rows of the shots should become.
-pub spec fn Ghosts.is_cover_of(self, covered: [Row], shots: [Row], columns: Span, y: Int) -> Bool {
+spec fn Ghosts.is_cover_of(self, covered: [Row], shots: [Row], columns: Span, y: Int) -> Bool {
   have_same_sizes(covered, shots) and every k in 0..covered.size {
     every c in 0..3 {
       every x in 0..covered[k].colors[c].size {

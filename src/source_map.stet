@@ -53,11 +53,35 @@ pub fn Band.draw(
   y: Size,
   motion: Motion,
 ) {
+  // What's drawn and counted has a moving object's weight on its source alone, and the blend's
+  // weights everywhere else.
+  claim Band.mix.calls.size == 1
+  claim before Band.mix(_, shown, from, drawn, drawn_y) {
+    from == across.start - left
+      and drawn == across
+      and drawn_y == y
+      and every x in across.start..across.end {
+        match motion.source(x, y) {
+          some(source) => weights.is_only_from(shown, x - left, source)
+          none => weights.are_alike_at(shown, blended, x - left)
+        }
+      }
+  }
+
   (runs, skipped) = (motion.runs_within(across, y), across.start - left)
   if runs.is_empty() { return @mix(blended, skipped, across, y) }
 
   var own = copy blended
-  for (run, source) in runs {
+  for at, (run, source) in runs {
+    invariant own.width == blended.width and own.by_shot.size == blended.by_shot.size
+    invariant every x in across.start..across.end {
+      if any (done, _) in runs[..at] { done.start <= x - across.start < done.end } {
+        motion.source(x, y) is some(shot) and weights.is_only_from(own, x - left, shot)
+      } else {
+        weights.are_alike_at(own, blended, x - left)
+      }
+    }
+
     own.give_all_to(source, skipped + run.start, skipped + run.end)
   }
 

@@ -150,9 +150,14 @@ fn divide_many(scores: [List<Score>], width: Side, edit by_shot: [List<Weight>])
 }
 
 pub spec fn is_only_from(row: Row, x: Int, shot: Int) -> Bool {
-  every k in 0..row.by_shot.size {
+  0 <= shot < row.by_shot.size and every k in 0..row.by_shot.size {
     row.by_shot[k].get(x) == if k == shot { total } else { 0 }
   }
+}
+
+pub spec fn are_alike_at(a: Row, b: Row, x: Int) -> Bool {
+  a.by_shot.size == b.by_shot.size
+    and every k in 0..a.by_shot.size { a.by_shot[k].get(x) == b.by_shot[k].get(x) }
 }
 
 // Gives one shot all of the weight at the pixels from `start` up to `end`.
