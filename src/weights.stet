@@ -1,4 +1,6 @@
 // How much each shot counts at each pixel. The weights are integers, and always add up to `total`.
+part proofs/weights
+
 import cpu/simd512
 import ./plane { Side }
 import ./ratios
@@ -186,7 +188,20 @@ pub type Sample = i16 where -2040 <= it <= 2040
 // Finds the weighted averages of the pixels from `start` on. The samples are those of the shots
 // from `first` on, and any other shots count as 0.
 pub simd fn Row.mix(self, start: Size, first: Size, samples: [List<Sample>], edit out: [i16]) {
-  require out.size % 32 == 0
+  require out.size % 32 == 0, first + samples.size <= @by_shot.size, start + out.size <= @width
+  claim every x in 0..out.size {
+    out[x] == mixed_at(@by_shot[first..first + samples.size], start, samples, x)
+  }
+
+  // A mix is a sample too. Where all of the shots have the same one, it comes out exactly.
+  claim every x in 0..out.size { -2040 <= out[x] <= 2040 }
+  claim every x in 0..out.size {
+    every sample: Sample {
+      if samples.size == @by_shot.size and every own in samples { own.get(x) == sample } {
+        out[x] == sample
+      }
+    }
+  }
 
   simd512.enable()
   weights = @by_shot[first..first + samples.size]
@@ -198,12 +213,56 @@ pub simd fn Row.mix(self, start: Size, first: Size, samples: [List<Sample>], edi
     5 => mix_few<5>(weights, start, samples, edit out)
     else => mix_many(weights, start, samples, edit out)
   }
+
+  prove every x in 0..out.size { -2040 <= out[x] <= 2040 } by {
+    products_between(weights, start, samples, x, -2040, 2040)
+    part_of_sum(@by_shot, first, first + samples.size, start + x)
+  }
+
+  prove every x in 0..out.size {
+    every sample: Sample {
+      if samples.size == @by_shot.size and every own in samples { own.get(x) == sample } {
+        out[x] == sample
+      }
+    }
+  } by {
+    products_between(weights, start, samples, x, sample, sample)
+  }
+}
+
+// The weighted average, to the nearest whole number.
+spec fn mixed_at(weights: [List<Weight>], start: Int, samples: [List<Sample>], x: Int) -> Int {
+  (products_at(weights, start, samples, x, samples.size) + total / 2).floor_div(total)
+}
+
+// Adds up the samples of the first few shots, times their weights.
+spec fn products_at(
+  weights: [List<Weight>],
+  start: Int,
+  samples: [List<Sample>],
+  x: Int,
+  shots: Int,
+) -> Int {
+  if shots <= 0 { return 0 }
+  products_at(weights, start, samples, x, shots - 1)
+    + Int(samples.get(shots - 1)?.get(x) else 0) * Int(
+      weights.get(shots - 1)?.get(start + x) else 0
+    )
 }
 
 inline fn mix_many(weights: [List<Weight>], start: Size, samples: [List<Sample>], edit out: [i16]) {
+  proved require out.size % 32 == 0
+  claim every x in 0..out.size { out[x] == mixed_at(weights, start, samples, x) }
+
   for left in 0..out.size by 32 {
+    invariant every x in 0..left { out[x] == mixed_at(weights, start, samples, x) }
+
     var sums = [i32(total / 2); 32]
     for shot, of_shot in samples {
+      invariant every k in 0..32 {
+        sums[k] == total / 2 + products_at(weights, start, samples, left + k, shot)
+      }
+
       more = products_of(of_shot[left..], weights[shot][start + left..])
       for k in 0..32 { sums[k] += more[k] }
     }
@@ -220,16 +279,38 @@ inline fn mix_few<n>(
   samples: [List<Sample>],
   edit out: [i16],
 ) {
+  proved require out.size % 32 == 0, samples.size == n
+  claim every x in 0..out.size { out[x] == mixed_at(weights, start, samples, x) }
+
   for left in 0..out.size by 32 {
+    invariant every x in 0..left { out[x] == mixed_at(weights, start, samples, x) }
+
     var products: [[Product; 32]; n] = [[0; 32]; n]
     for shot in 0..n {
+      invariant every done in 0..shot {
+        every k in 0..32 {
+          products[done][k]
+            == products_at(weights, start, samples, left + k, done + 1)
+              - products_at(weights, start, samples, left + k, done)
+        }
+      }
+
       products[shot] = products_of(samples[shot][left..], weights[shot][start + left..])
     }
 
     edit mixed = out[left..left + 32]
     for k in 0..32 {
+      invariant every done in 0..k {
+        mixed[done] == mixed_at(weights, start, samples, left + done)
+      }
+
       var sum = i32(total / 2)
-      for shot in 0..n { sum += products[shot][k] }
+      for shot in 0..n {
+        invariant sum == total / 2 + products_at(weights, start, samples, left + k, shot)
+
+        sum += products[shot][k]
+      }
+
       mixed[k] = i16(sum >> total_bits)
     }
   }
@@ -238,32 +319,11 @@ inline fn mix_few<n>(
 type Product = i32 where -2040 * total <= it <= 2040 * total
 
 inline fn products_of(samples: [Sample], weights: [Weight]) -> [Product; 32] {
+  claim samples.size >= 32 and weights.size >= 32
+  claim every k in 0..32 { result[k] == Int(samples[k]) * Int(weights[k]) }
+
   (own, factors) = (samples[..32], weights[..32])
   var products: [Product; 32] = [0; 32]
   for k in 0..32 { products[k] = i32(own[k]) * i32(factors[k]) }
   products
-}
-
-// Whether two rows have the same sizes, and the same weights from `start` up to `end`.
-spec fn agree_in(a: [List<Weight>], b: [List<Weight>], start: Int, end: Int) -> Bool {
-  a.size == b.size and every k in 0..a.size {
-    a[k].size == b[k].size and every x in start..end { a[k].get(x) == b[k].get(x) }
-  }
-}
-
-proof fn same_sums(a: [List<Weight>], b: [List<Weight>], start: Int, end: Int) {
-  require agree_in(a, b, start, end)
-  claim every x in start..end { sum_at(a, x) == sum_at(b, x) }
-
-  if a.size > 0 { same_sums(a[..a.size - 1], b[..b.size - 1], start, end) }
-}
-
-proof fn sum_of_one(by_shot: [List<Weight>], x: Int, shot: Size) {
-  require every k in 0..by_shot.size {
-    by_shot[k].get(x) == if k == shot { total } else { 0 }
-  }
-
-  claim sum_at(by_shot, x) == if shot < by_shot.size { total } else { 0 }
-
-  if by_shot.size > 0 { sum_of_one(by_shot[..by_shot.size - 1], x, shot) }
 }

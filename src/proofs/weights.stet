@@ -1,0 +1,47 @@
+// Facts about sums of weights.
+part of weights
+
+// Whether two rows have the same sizes, and the same weights from `start` up to `end`.
+spec fn agree_in(a: [List<Weight>], b: [List<Weight>], start: Int, end: Int) -> Bool {
+  a.size == b.size and every k in 0..a.size {
+    a[k].size == b[k].size and every x in start..end { a[k].get(x) == b[k].get(x) }
+  }
+}
+
+proof fn same_sums(a: [List<Weight>], b: [List<Weight>], start: Int, end: Int) {
+  require agree_in(a, b, start, end)
+  claim every x in start..end { sum_at(a, x) == sum_at(b, x) }
+
+  if a.size > 0 { same_sums(a[..a.size - 1], b[..b.size - 1], start, end) }
+}
+
+proof fn sum_of_one(by_shot: [List<Weight>], x: Int, shot: Size) {
+  require every k in 0..by_shot.size {
+    by_shot[k].get(x) == if k == shot { total } else { 0 }
+  }
+
+  claim sum_at(by_shot, x) == if shot < by_shot.size { total } else { 0 }
+
+  if by_shot.size > 0 { sum_of_one(by_shot[..by_shot.size - 1], x, shot) }
+}
+
+proof fn part_of_sum(by_shot: [List<Weight>], from: Int, to: Int, x: Int) {
+  require 0 <= from <= to <= by_shot.size
+  claim 0 <= sum_at(by_shot[from..to], x) <= sum_at(by_shot, x)
+}
+
+proof fn products_between(
+  weights: [List<Weight>],
+  start: Int,
+  samples: [List<Sample>],
+  x: Int,
+  low: Int,
+  high: Int,
+) {
+  require weights.size == samples.size, every own in samples { low <= (own.get(x) else 0) <= high }
+  claim every shots in 0..=samples.size {
+    low * sum_at(weights[..shots], start + x)
+      <= products_at(weights, start, samples, x, shots)
+      <= high * sum_at(weights[..shots], start + x)
+  }
+}
