@@ -1,7 +1,7 @@
 // Splits rows into a half and the detail that it lacks (a Laplacian pyramid), and rebuilds them.
 import cpu/simd512
 import ./plane { Side }
-import ./resample { Level, SumOf8, fraction_bits, spare }
+import ./resample { Level, SumOf8, fraction_bits, has_edges, own_part, spare }
 import ./sheet { Sheet }
 import ./shot { group }
 import ./weights { Sample }
@@ -33,6 +33,19 @@ pub simd fn split_bytes(
   edit upper: [Sample],
   edit lower: [Sample],
 ) {
+  require start % 2 == 0, lower.size == upper.size, upper.size % 2 == 0
+  require every row in fine { row.size >= start + upper.size }
+  require every row in half { row.size > spare + (start + upper.size) / 2 }
+  claim never panics
+  claim every width: Side {
+    if every row in half { has_edges(row, width) } {
+      every x in 0..min(upper.size, 2 * width - start) {
+        upper[x] + doubled_from(half, width, start + x, false) == 8 * fine[0][start + x]
+          and lower[x] + doubled_from(half, width, start + x, true) == 8 * fine[1][start + x]
+      }
+    }
+  }
+
   simd512.enable()
   split(
     fine[0][start..],
@@ -52,6 +65,19 @@ pub simd fn split_levels(
   edit upper: [Sample],
   edit lower: [Sample],
 ) {
+  require start % 2 == 0, lower.size == upper.size, upper.size % 2 == 0
+  require every row in fine { row.size >= spare + start + upper.size }
+  require every row in half { row.size > spare + (start + upper.size) / 2 }
+  claim never panics
+  claim every width: Side {
+    if every row in half { has_edges(row, width) } {
+      every x in 0..min(upper.size, 2 * width - start) {
+        upper[x] + doubled_from(half, width, start + x, false) == fine[0][spare + start + x]
+          and lower[x] + doubled_from(half, width, start + x, true) == fine[1][spare + start + x]
+      }
+    }
+  }
+
   simd512.enable()
   split(
     fine[0][spare + start..],
@@ -61,6 +87,16 @@ pub simd fn split_levels(
     start,
     edit upper,
     edit lower,
+  )
+}
+
+spec fn doubled_from(half: [[Level]; 3], width: Int, x: Int, is_lower: Bool) -> Int {
+  resample.doubled_in(
+    own_part(half[0], width),
+    own_part(half[1], width),
+    own_part(half[2], width),
+    x,
+    is_lower,
   )
 }
 
@@ -74,11 +110,27 @@ inline fn split<T: Plain>(
   edit lower: [Sample],
 ) {
   require lower.size == upper.size, first.size >= upper.size, second.size >= upper.size
+  proved require start % 2 == 0, upper.size % 2 == 0
+  claim every width: Side {
+    if every row in half { has_edges(row, width) } {
+      every x in 0..min(upper.size, 2 * width - start) {
+        upper[x] + doubled_from(half, width, start + x, false) == level_of(first[x])
+          and lower[x] + doubled_from(half, width, start + x, true) == level_of(second[x])
+      }
+    }
+  }
 
   (from, pairs) = (spare + start / 2 - 1, upper.size / 2)
   to = from + pairs + 2
   (above, near, below) = (half[0][from..to], half[1][from..to], half[2][from..to])
   for x in 0..pairs {
+    invariant every done in 0..2 * x {
+      upper[done] + resample.doubled_in(above, near, below, done + 2, false)
+          == level_of(first[done])
+        and lower[done] + resample.doubled_in(above, near, below, done + 2, true)
+          == level_of(second[done])
+    }
+
     [a, b, c, d] = resample.doubled(above, near, below, x + 1)
     (upper[2 * x], upper[2 * x + 1]) = (level_of(first[2 * x]) - a, level_of(first[2 * x + 1]) - b)
     (lower[2 * x], lower[2 * x + 1]) =

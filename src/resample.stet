@@ -27,9 +27,81 @@ pub fn rows_under(y: Int, height: Side) -> [Int; 5] {
   [max(2 * y - 2, 0), max(2 * y - 1, 0), 2 * y, min(2 * y + 1, last), min(2 * y + 2, last)]
 }
 
+spec fn at_or_edge(row: [i16], x: Int) -> Int { row.get(max(0, min(x, row.size - 1))) else 0 }
+
+// Sample x of the row that these five make when they're halved.
+pub spec fn halved_in(a: [i16], b: [i16], c: [i16], d: [i16], e: [i16], x: Int) -> Int {
+  opaque
+
+  (
+    blurred_down(a, b, c, d, e, 2 * x - 2)
+      + 4 * blurred_down(a, b, c, d, e, 2 * x - 1)
+      + 6 * blurred_down(a, b, c, d, e, 2 * x)
+      + 4 * blurred_down(a, b, c, d, e, 2 * x + 1)
+      + blurred_down(a, b, c, d, e, 2 * x + 2)
+      + 128
+  ).floor_div(256)
+}
+
+spec fn blurred_down(a: [i16], b: [i16], c: [i16], d: [i16], e: [i16], x: Int) -> Int {
+  at_or_edge(a, x)
+    + 4 * at_or_edge(b, x)
+    + 6 * at_or_edge(c, x)
+    + 4 * at_or_edge(d, x)
+    + at_or_edge(e, x)
+}
+
+// Sample x of the row that lies on `near` when it's doubled, or of the lower row that follows it.
+pub spec fn doubled_in(above: [i16], near: [i16], below: [i16], x: Int, is_lower: Bool) -> Int {
+  opaque
+
+  left = doubled_down(above, near, below, x / 2 - 1, is_lower)
+  middle = doubled_down(above, near, below, x / 2, is_lower)
+  right = doubled_down(above, near, below, x / 2 + 1, is_lower)
+  (between(left, middle, right, x % 2 == 1) + 32).floor_div(64)
+}
+
+pub spec fn doubled_down(above: [i16], near: [i16], below: [i16], x: Int, is_lower: Bool) -> Int {
+  between(at_or_edge(above, x), at_or_edge(near, x), at_or_edge(below, x), is_lower)
+}
+
+spec fn between(before: Int, on: Int, after: Int, is_past: Bool) -> Int {
+  if is_past { 4 * on + 4 * after } else { before + 6 * on + after }
+}
+
+// A row of levels without its spare ones.
+pub spec fn own_part(row: [Level], width: Int) -> [i16] {
+  if 0 <= width <= row.size - spare { row[spare..spare + width] } else { [] }
+}
+
+// Whether a row's first and last levels are repeated beside it.
+pub spec fn has_edges(row: [Level], width: Int) -> Bool {
+  1 <= width < row.size - spare
+    and row[spare - 1] == row[spare]
+    and row[spare + width] == row[spare + width - 1]
+}
+
 // These three blur five rows into one of half their size. The rows may go on past the layer's
 // `width`, and the sums are scratch space.
 pub simd fn halve_bytes(rows: [[u8]; 5], width: Side, edit sums: [LevelSum], edit half: [Level]) {
+  require rows[0].size % 64 == 0,
+    width <= rows[0].size,
+    every row in rows { row.size >= rows[0].size }
+  require sums.size >= rows[0].size + 2 * spare,
+    half.size >= spare + max(rows[0].size / 2, (width + 1) / 2 + 2)
+  claim never panics
+  claim has_edges(half, half_side(width))
+  claim every x in 0..half_side(width) {
+    half[spare + x] == halved_in(
+      widened(rows[0], width),
+      widened(rows[1], width),
+      widened(rows[2], width),
+      widened(rows[3], width),
+      widened(rows[4], width),
+      x,
+    )
+  }
+
   simd512.enable()
 
   size = rows[0].size
@@ -42,12 +114,34 @@ pub simd fn halve_bytes(rows: [[u8]; 5], width: Side, edit sums: [LevelSum], edi
   blur_across(edit sums[..size + 2 * spare], width, edit half)
 }
 
+// The levels that a row of a shot stands for.
+pub spec fn widened(row: [u8], width: Int) -> [i16] {
+  row[..max(0, min(width, row.size))].map(byte => 8 * i16(byte))
+}
+
 pub simd fn halve_levels(
   rows: [[Level]; 5],
   width: Side,
   edit sums: [LevelSum],
   edit half: [Level],
 ) {
+  require rows[0].size % 64 == 0,
+    width <= rows[0].size - 2 * spare,
+    every row in rows { row.size >= rows[0].size }
+  require sums.size >= rows[0].size, half.size >= max(rows[0].size / 2, spare + (width + 1) / 2 + 2)
+  claim never panics
+  claim has_edges(half, half_side(width))
+  claim every x in 0..half_side(width) {
+    half[spare + x] == halved_in(
+      own_part(rows[0], width),
+      own_part(rows[1], width),
+      own_part(rows[2], width),
+      own_part(rows[3], width),
+      own_part(rows[4], width),
+      x,
+    )
+  }
+
   simd512.enable()
 
   size = rows[0].size
@@ -90,8 +184,21 @@ pub simd fn halve_weights(
 inline fn binomial(a: i16, b: i16, c: i16, d: i16, e: i16) -> i16 { a + e + 4 * (b + d) + 6 * c }
 
 inline fn blur_across(edit sums: [LevelSum], width: Side, edit half: [Level]) {
+  require sums.size % 64 == 0,
+    width <= sums.size - 2 * spare,
+    half.size >= max(sums.size / 2, spare + (width + 1) / 2 + 2)
+  claim never panics
+  claim has_edges(half, half_side(width))
+  claim every x in 0..half_side(width) {
+    half[spare + x] == (blur_at((old sums)[spare..spare + width], 2 * x) + 128) / 256
+  }
+
   repeat_edges(edit sums, width)
   for left in 0..sums.size / 2 - spare by 32 {
+    invariant every x in 0..left {
+      half[spare + x] == (blur_at(sums, spare + 2 * x) + 128) / 256
+    }
+
     (first, second) = (blur_16(sums, left), blur_16(sums, left + 16))
     edit own = half[spare + left..spare + left + 32]
     for k in 0..32 {
@@ -103,11 +210,21 @@ inline fn blur_across(edit sums: [LevelSum], width: Side, edit half: [Level]) {
   repeat_edges(edit half, half_side(width))
 }
 
+spec fn blur_at(row: [i16], x: Int) -> Int {
+  at_or_edge(row, x - 2)
+    + 4 * at_or_edge(row, x - 1)
+    + 6 * at_or_edge(row, x)
+    + 4 * at_or_edge(row, x + 1)
+    + at_or_edge(row, x + 2)
+}
+
 type Blur = i32 where 0 <= it <= 256 * white
 
 // Returns 16 of the half's samples from `left` on, times 256. It takes the sums in pairs, as the
 // processor multiplies them.
 inline fn blur_16(sums: [LevelSum], left: Size) -> [Blur; 16] {
+  claim every k in 0..16 { result[k] == blur_at(sums, spare + 2 * (left + k)) }
+
   near = sums[spare + 2 * left - 2..spare + 2 * left + 34]
   var a: [LevelSum; 32] = [0; 32], b: [LevelSum; 32] = [0; 32], c: [LevelSum; 32] = [0; 32]
   var blurs: [Blur; 16] = [0; 16]
@@ -132,6 +249,10 @@ pub inline fn repeat_edges<T: Plain>(edit row: [T], width: Side) {
 // and then the lower two. One that lies on a coarse sample takes 1 6 1 of it and its neighbors, and
 // one that lies between two takes 4 4.
 pub inline fn doubled(above: [Level], near: [Level], below: [Level], at: Int) -> [Level; 4] {
+  claim every k in 0..4 {
+    result[k] == doubled_in(above, near, below, 2 * at + k % 2, k >= 2)
+  }
+
   (left, lower_left) = column_at(above, near, below, at - 1)
   (middle, lower) = column_at(above, near, below, at)
   (right, lower_right) = column_at(above, near, below, at + 1)
