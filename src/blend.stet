@@ -251,8 +251,13 @@ fn Stage.blend_details(
     }
 
     for y in upper..=lower {
-      edit out = layer[c].row(y - @extent.down.start)[left..left + across.size().round_up(32)]
-      @weights[y % kept_rows].mix(across.start, 0, @details[y - upper], edit out)
+      layer[c].mix(
+        y - @extent.down.start,
+        left,
+        @weights[y % kept_rows],
+        across.start,
+        @details[y - upper],
+      )
     }
   }
 }
@@ -282,11 +287,6 @@ fn Stage.hand_over(self, pixels: Pixels, y: Size, at: Size, edit out: Output) {
       }
     }))
 
-    @weights[y % kept_rows].mix(
-      across.start,
-      0,
-      samples,
-      edit mixed.row(y - down.start)[left..left + size],
-    )
+    mixed.mix(y - down.start, left, @weights[y % kept_rows], across.start, samples)
   }
 }

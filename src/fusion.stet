@@ -118,7 +118,7 @@ pub fn write_picture<S: Sink + Owned>(take all: List<Layer>, take file: File<S>)
     top => {
       var writer = BandWriter(format, width), doubler = Doubler(width), row = Row(width)
       for y in top..min(top + band_height, height) {
-        for c, color in detail { doubler.add(color.row(y), y, half, c) }
+        for c, color in detail { doubler.add(color, y, half, c) }
         tone.apply(doubler.rows, edit row)
         writer.add(row)
       }

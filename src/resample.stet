@@ -4,6 +4,7 @@
 // beyond it. Each result is rounded once, so it's never outside the range of its inputs.
 import cpu/simd512
 import ./plane { Side }
+import ./pyramid { at_or_edge, doubled_in, halved_in }
 import ./score { Score }
 import ./weights { Weight }
 
@@ -27,50 +28,8 @@ pub fn rows_under(y: Int, height: Side) -> [Int; 5] {
   [max(2 * y - 2, 0), max(2 * y - 1, 0), 2 * y, min(2 * y + 1, last), min(2 * y + 2, last)]
 }
 
-spec fn at_or_edge(row: [i16], x: Int) -> Int { row.get(max(0, min(x, row.size - 1))) else 0 }
-
-// Sample x of the row that these five make when they're halved.
-pub spec fn halved_in(a: [i16], b: [i16], c: [i16], d: [i16], e: [i16], x: Int) -> Int {
-  opaque
-
-  (
-    blurred_down(a, b, c, d, e, 2 * x - 2)
-      + 4 * blurred_down(a, b, c, d, e, 2 * x - 1)
-      + 6 * blurred_down(a, b, c, d, e, 2 * x)
-      + 4 * blurred_down(a, b, c, d, e, 2 * x + 1)
-      + blurred_down(a, b, c, d, e, 2 * x + 2)
-      + 128
-  ).floor_div(256)
-}
-
-spec fn blurred_down(a: [i16], b: [i16], c: [i16], d: [i16], e: [i16], x: Int) -> Int {
-  at_or_edge(a, x)
-    + 4 * at_or_edge(b, x)
-    + 6 * at_or_edge(c, x)
-    + 4 * at_or_edge(d, x)
-    + at_or_edge(e, x)
-}
-
-// Sample x of the row that lies on `near` when it's doubled, or of the lower row that follows it.
-pub spec fn doubled_in(above: [i16], near: [i16], below: [i16], x: Int, is_lower: Bool) -> Int {
-  opaque
-
-  left = doubled_down(above, near, below, x / 2 - 1, is_lower)
-  middle = doubled_down(above, near, below, x / 2, is_lower)
-  right = doubled_down(above, near, below, x / 2 + 1, is_lower)
-  (between(left, middle, right, x % 2 == 1) + 32).floor_div(64)
-}
-
-pub spec fn doubled_down(above: [i16], near: [i16], below: [i16], x: Int, is_lower: Bool) -> Int {
-  between(at_or_edge(above, x), at_or_edge(near, x), at_or_edge(below, x), is_lower)
-}
-
-spec fn between(before: Int, on: Int, after: Int, is_past: Bool) -> Int {
-  if is_past { 4 * on + 4 * after } else { before + 6 * on + after }
-}
-
 // A row of levels without its spare ones.
-pub spec fn own_part(row: [Level], width: Int) -> [i16] {
+pub spec fn own_part(row: [Level], width: Int) -> [Int] {
   if 0 <= width <= row.size - spare { row[spare..spare + width] } else { [] }
 }
 
@@ -115,8 +74,8 @@ pub simd fn halve_bytes(rows: [[u8]; 5], width: Side, edit sums: [LevelSum], edi
 }
 
 // The levels that a row of a shot stands for.
-pub spec fn widened(row: [u8], width: Int) -> [i16] {
-  row[..max(0, min(width, row.size))].map(byte => 8 * i16(byte))
+pub spec fn widened(row: [u8], width: Int) -> [Int] {
+  row[..max(0, min(width, row.size))].map(byte => 8 * Int(byte))
 }
 
 pub simd fn halve_levels(
@@ -210,7 +169,7 @@ inline fn blur_across(edit sums: [LevelSum], width: Side, edit half: [Level]) {
   repeat_edges(edit half, half_side(width))
 }
 
-spec fn blur_at(row: [i16], x: Int) -> Int {
+spec fn blur_at(row: [Int], x: Int) -> Int {
   at_or_edge(row, x - 2)
     + 4 * at_or_edge(row, x - 1)
     + 6 * at_or_edge(row, x)

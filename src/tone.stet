@@ -32,14 +32,17 @@ pub fn Tone.new(detail: Layer, half: Layer) -> Tone {
   parts = parallel.filled_by(height.ceil_div(125 * step), part => {
     var doubler = Doubler(width), own = List.filled(levels, 0)
     for y in 125 * step * part..min(125 * step * (part + 1), height) by step {
-      for c, color in detail { doubler.add(color.row(y), y, half, c) }
+      for c, color in detail { doubler.add(color, y, half, c) }
       count(doubler.rows[0][..width], doubler.rows[1][..width], doubler.rows[2][..width], edit own)
     }
 
     own
   })
 
-  counts = List.filled_by(levels, at => parts.sum(own => own[at]))
+  Tone.from_counts(List.filled_by(levels, at => parts.sum(own => own[at])))
+}
+
+fn Tone.from_counts(counts: [Int]) -> Tone {
   allowed = counts.sum() / outliers
   darkest = lowest + first_beyond(counts, allowed)
   brightest = lowest + levels - 1 - first_beyond(counts.reversed(), allowed)
