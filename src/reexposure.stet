@@ -7,8 +7,16 @@ import ./tally { Stretch, Tally }
 
 // `tables[target][channel][source]` has an entry for each level.
 pub type Reexposure { tables: List<List<List<List<u8>>>> }
+  // A shot's own levels stay as they are.
+  claim every target, colors in @tables {
+    every by_source in colors { keeps_levels(by_source, target) }
+  }
 
-// What a level of the source is in the target. A shot's own levels stay as they are.
+spec fn keeps_levels(by_source: [List<u8>], shot: Int) -> Bool {
+  by_source.get(shot) is some(levels) and every level, entry in levels { entry == level }
+}
+
+// What a level of the source is in the target.
 pub spec fn Reexposure.as_in(self, source: Int, target: Int, channel: Int, level: u8) -> u8? {
   if source == target { return level }
   @tables.get(target)?.get(channel)?.get(source)?.get(level)
@@ -21,6 +29,8 @@ pub inline fn Reexposure.translate(
   channel: Channel,
   level: u8,
 ) -> u8 {
+  claim result == @as_in(source, target, channel, level)
+
   @tables[target][channel][source][level]
 }
 
@@ -120,6 +130,9 @@ fn leeways_for(seen: Tally, k: Size) -> Leeways {
 // Returns a table for each shot, of what its levels would be in the target. It goes by way of the
 // shots between them.
 fn translations_to(target: Int, responses: [List<Response>], channel: Channel) -> List<List<u8>> {
+  require 0 <= target <= responses.size
+  claim keeps_levels(result, target)
+
   var tables = List.filled(responses.size + 1, List.filled_by(256, level => u8(level)))
   for source in reverse 0..target {
     tables[source] =

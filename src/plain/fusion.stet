@@ -22,10 +22,14 @@ pub fn fuse(room: Study) -> Fusion {
 
   claim every y in 0..result.weights.size {
     every x in 0..result.weights[y].width {
-      if result.motion.source_at(x, y) is some(shot) and shot < room.bracket.shots.size {
-        weights.is_only_from(result.weights[y], x, shot)
-      }
+      if room.motion.source(x, y) is some(shot) { weights.is_only_from(result.weights[y], x, shot) }
     }
+  }
+
+  // The picture is a blend of the covered copies.
+  claim blend.blend returned result.picture
+  claim before blend.blend(copies, _) {
+    ghosts.are_covered(copies, pictures_of(room), room.motion, room.exact)
   }
 
   (shots, rows, motion) = hold_still(room)
@@ -38,19 +42,32 @@ pub fn fuse(room: Study) -> Fusion {
   Fusion { picture: blended, weights: rows, motion }
 }
 
+fn pictures_of(room: Study) -> List<Picture> { room.bracket.shots.map(own => own.to_picture()) }
+
 fn hold_still(room: Study) -> (List<Picture>, List<weights.Row>, Motion) {
-  (shots, motion) = (room.bracket.shots.map(own => own.to_picture()), room.motion)
+  (shots, motion) = (pictures_of(room), room.motion)
 
   // A score depends on the pixel's neighbors, so weighing the final copies in place of these would
   // change the map just outside each object.
   rough = ghosts.cover(shots, motion, room.rough)
   rows = weigh(rough, motion)
-  if motion.objects.is_empty() { return (rough, rows, motion) }
-
   (ghosts.cover(shots, motion, room.exact), rows, motion)
 }
 
 fn weigh(shots: [Picture], motion: Motion) -> List<weights.Row> {
+  claim result.size == shots[0].height
+  claim every row in result {
+    row.width == shots[0].width and row.by_shot.size == shots.size
+  }
+
+  claim every y, row in result {
+    every x in 0..row.width {
+      if motion.source(x, y) is some(shot) and shot < shots.size {
+        weights.is_only_from(row, x, shot)
+      }
+    }
+  }
+
   width = shots[0].width
   parallel.filled_by(shots[0].height, y => {
     scores = shots.map(shot => score.score_row(shot, y))
