@@ -4,6 +4,7 @@ import ./resample
 
 // Layers hold brightness in eighths, so that their roundings don't add up to a visible step.
 pub const fraction_bits = 3
+const white = 255 << fraction_bits
 
 // Each detail of a shot is within 255 * 8 of zero, so this many and a base always add up to an
 // i16, however they were blended. It's only reached if both sides are over 65,000 pixels.
@@ -18,6 +19,8 @@ pub data Layers { details: List<Plane<i16>>, base: Plane<i16> }
 
 // Returns how many details a plane of this size is split into.
 pub fn depth_for(width: Side, height: Side) -> Size {
+  claim result <= max_details
+
   var side: Side = min(width, height), depth = 0
   while side > base_side and depth < max_details {
     side = resample.half_side(side)
@@ -27,14 +30,34 @@ pub fn depth_for(width: Side, height: Side) -> Size {
   depth
 }
 
+// Whether no sample is beyond black or white.
+fn is_picture(own: Plane<i16>) -> Bool { resample.is_within(own, 0, white) }
+
+// Whether each layer is half the size of the one before, and has samples that a picture's could.
+fn are_stacked(details: [Plane<i16>], base: Plane<i16>) -> Bool {
+  details.size <= max_details
+    and resample.is_within(base, -white, white)
+    and every at, detail in details {
+      half = details.get(at + 1) else base
+      resample.is_within(detail, -white, white)
+        and half.width == (detail.width + 1) / 2
+        and half.height == (detail.height + 1) / 2
+    }
+}
+
 pub fn split(take original: Plane<i16>) -> Layers {
+  require is_picture(original)
+  claim never panics
+  claim terminates
   claim are_layers_of(result.details, result.base, old original)
+  claim are_stacked(result.details, result.base)
 
   depth = depth_for(original.width, original.height)
   var details = List<Plane<i16>>(), base = original
-  for _ in 0..depth {
+  for level in 0..depth {
     // Each step trades the base for a detail and a half that add up to it.
     invariant are_layers_of(details, base, old original)
+    invariant is_picture(base) and details.size == level and are_stacked(details, base)
 
     half = resample.halve(base)
     details.push(detail_of(base, half))
@@ -45,6 +68,9 @@ pub fn split(take original: Plane<i16>) -> Layers {
 }
 
 pub fn rebuild(layers: Layers) -> Plane<i16> {
+  require are_stacked(layers.details, layers.base)
+  claim never panics
+  claim terminates
   claim every whole: Plane<i16> {
     if are_layers_of(layers.details, layers.base, whole) { result == whole }
   }
@@ -57,15 +83,24 @@ pub fn rebuild(layers: Layers) -> Plane<i16> {
       }
     }
 
+    invariant resample.is_within(
+      rebuilt,
+      -white * (layers.details.size + 1 - at),
+      white * (layers.details.size + 1 - at),
+    )
+    invariant rebuilt.width == (layers.details.get(at) else layers.base).width
+    invariant rebuilt.height == (layers.details.get(at) else layers.base).height
+
     rebuilt = with_detail(rebuilt, detail)
   }
 
   rebuilt
 }
 
-// Samples that are far outside a picture's range can overflow, and then `split` panics.
 pub proof fn rebuilding_returns_the_original(original: Plane<i16>) {
-  claim if rebuild(split(original)) returns rebuilt { rebuilt == original }
+  require is_picture(original)
+  claim split(original) returns _ and rebuild(split(original)) returns _
+  claim rebuild(split(original)) == original
 }
 
 spec fn are_layers_of(details: [Plane<i16>], base: Plane<i16>, whole: Plane<i16>) -> Bool {
@@ -90,7 +125,10 @@ spec fn add_up_to(half: Plane<i16>, detail: Plane<i16>, fine: Plane<i16>) -> Boo
 fn detail_of(fine: Plane<i16>, half: Plane<i16>) -> Plane<i16> {
   require half.width == resample.half_side(fine.width),
     half.height == resample.half_side(fine.height)
+  proved require is_picture(fine), is_picture(half)
+  claim never panics
   claim add_up_to(half, result, fine)
+  claim resample.is_within(result, -white, white)
 
   plane.from_rows(fine.width, fine.height, y => {
     subtract_from(fine.rows[y], resample.doubled_row(half, y, fine.width))
@@ -98,6 +136,17 @@ fn detail_of(fine: Plane<i16>, half: Plane<i16>) -> Plane<i16> {
 }
 
 fn with_detail(half: Plane<i16>, detail: Plane<i16>) -> Plane<i16> {
+  proved require half.width == (detail.width + 1) / 2, half.height == (detail.height + 1) / 2
+  proved require resample.is_within(detail, -white, white),
+    resample.is_within(half, -white * max_details, white * max_details)
+  claim never panics
+  claim result.width == detail.width and result.height == detail.height
+  claim every most in 0..=white * max_details {
+    if resample.is_within(half, -most, most) {
+      resample.is_within(result, -most - white, most + white)
+    }
+  }
+
   claim every fine: Plane<i16> {
     if add_up_to(half, detail, fine) { result == fine }
   }

@@ -1,7 +1,5 @@
 import /src/fixtures { SmallSide, noise, plane_of }
 
-const white = 255 << fraction_bits
-
 test "rebuilding returns the original exactly" (width: SmallSide, height: SmallSide, seed: Int) {
   original = noise(width, height, 0, white, seed)
   expect rebuild(split(original)) == original

@@ -10,8 +10,22 @@ type SumOf8 = i32 where -32_768 * 8 <= it <= 32_767 * 8
 
 pub fn half_side(side: Side) -> Side { (side + 1) / 2 }
 
+pub fn is_within(own: Plane<i16>, low: Int, high: Int) -> Bool {
+  own.rows.all(row => is_row_within(row, low, high))
+}
+
+fn is_row_within(row: [i16], low: Int, high: Int) -> Bool {
+  row.all(sample => low <= sample <= high)
+}
+
 // Blurs a plane, and keeps every second row and column.
 pub fn halve(fine: Plane<i16>) -> Plane<i16> {
+  claim never panics
+  claim result.width == half_side(fine.width) and result.height == half_side(fine.height)
+  claim every low: Int, high: Int {
+    if is_within(fine, low, high) { is_within(result, low, high) }
+  }
+
   plane.from_rows(half_side(fine.width), half_side(fine.height), y => {
     [a, b, c, d, e] = rows_under(y, fine.height)
     halve_rows(fine.rows[a], fine.rows[b], fine.rows[c], fine.rows[d], fine.rows[e])
@@ -27,6 +41,16 @@ pub fn rows_under(y: Int, height: Side) -> [Int; 5] {
 // Blurs five rows into one of half their width.
 pub simd fn halve_rows(a: [i16], b: [i16], c: [i16], d: [i16], e: [i16]) -> List<i16> {
   require c.size >= 1, a.size == c.size, b.size == c.size, d.size == c.size, e.size == c.size
+  claim result.size == (c.size + 1) / 2
+  claim every low: Int, high: Int {
+    if is_row_within(a, low, high)
+        and is_row_within(b, low, high)
+        and is_row_within(c, low, high)
+        and is_row_within(d, low, high)
+        and is_row_within(e, low, high) {
+      is_row_within(result, low, high)
+    }
+  }
 
   // The sums have two more columns on each side, so that the second loop has no edge cases.
   width = c.size
@@ -56,6 +80,9 @@ pub fn doubled_row(coarse: Plane<i16>, y: Int, width: Side) -> List<i16> {
   claim never panics
   claim terminates
   claim result.size == width
+  claim every low: Int, high: Int {
+    if is_within(coarse, low, high) { is_row_within(result, low, high) }
+  }
 
   // An even row lies on a coarse one, and takes 1 6 1 of it and its neighbors. An odd row lies
   // between two, and takes 4 4, which is 1 6 1 with the middle split as 3 and 3.
@@ -71,6 +98,15 @@ pub fn doubled_row(coarse: Plane<i16>, y: Int, width: Side) -> List<i16> {
 // Mixes four rows as 1 3 3 1, into one of twice their width.
 simd fn double_rows(a: [i16], b: [i16], c: [i16], d: [i16]) -> List<i16> {
   require a.size >= 1, b.size == a.size, c.size == a.size, d.size == a.size
+  claim result.size == 2 * a.size
+  claim every low: Int, high: Int {
+    if is_row_within(a, low, high)
+        and is_row_within(b, low, high)
+        and is_row_within(c, low, high)
+        and is_row_within(d, low, high) {
+      is_row_within(result, low, high)
+    }
+  }
 
   width = a.size
   var sums = List<SumOf8>.filled(width + 2, 0)
