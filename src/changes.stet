@@ -8,7 +8,7 @@ import ./tally { Stretch }
 
 // A cell is a square of patches. It grows with the picture, so that a scene gives much the same
 // regions at any resolution.
-const cells_on_short_side = 256
+pub const cells_on_short_side = 256
 
 // A cell has changed if one in this many of its patches has.
 const changed_part = 3
@@ -31,8 +31,8 @@ pub fn Span.has(self, at: Int) -> Bool { @start <= at < @end }
 // Cells that are side by side in one row of the grid.
 pub data Run { row: Int, across: Span }
 
-pub fn grid_for(width: Side, height: Side) -> Grid {
-  cell_side = min(width, height).ceil_div(cells_on_short_side).round_up(patch_side)
+pub fn grid_for(width: Side, height: Side, most_cells: Side = cells_on_short_side) -> Grid {
+  cell_side = min(width, height).ceil_div(most_cells).round_up(patch_side)
   Grid {
     width,
     height,

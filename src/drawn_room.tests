@@ -3,6 +3,7 @@ import random
 import ./fixtures { picture_of, room_height, room_width, study_of }
 import ./in_memory { fuse }
 import ./picture { Picture }
+import ./plane { Side }
 import ./source_map
 
 // These are each surface's colors in the dark, medium and bright shots, from 0 to 127.
@@ -99,6 +100,28 @@ pub fn any_paints(edit rng: random.Rng) -> List<[Int; 3]> {
 pub fn any_percents(edit rng: random.Rng) -> List<Int> {
   brackets: List<List<Int>> = [[100, 430], [100, 210, 430], [100, 160, 270, 430]]
   brackets[rng.below(brackets.size)]
+}
+
+// Returns the exposures of three to five shots, as a photographer usually takes.
+pub fn ordinary_percents(edit rng: random.Rng) -> List<Int> {
+  brackets: List<List<Int>> = [[100, 210, 430], [100, 160, 270, 430], [100, 145, 210, 300, 430]]
+  brackets[rng.below(brackets.size)]
+}
+
+// Stretches a shot to this size, and moves each sample by up to `grain`.
+pub fn enlarged(
+  shot: Picture,
+  width: Side,
+  height: Side,
+  grain: Int,
+  edit rng: random.Rng,
+) -> Picture {
+  rows = List.filled_by(height, y => List.filled_by(3 * width, at => {
+    level = shot.channel(y * shot.height / height, at / width)[at % width * shot.width / width]
+    u8((Int(level) + if grain == 0 { 0 } else { between(edit rng, -grain, grain) }).clamp(0, 255))
+  }))
+
+  Picture { width, height, rows }
 }
 
 // Returns where one person is in each shot. They're at least two patches from where they are in any

@@ -1,6 +1,7 @@
 // Inputs that several modules' tests share.
 import random
 import ./bracket { Bracket }
+import ./changes
 import ./picture { Picture }
 import ./plane { Plane, Side }
 import ./shot { Shot }
@@ -42,7 +43,10 @@ pub fn random_picture(width: Side, height: Side, seed: Int) -> Picture {
   picture_of(width, height, (_, _) => [rng.below(256), rng.below(256), rng.below(256)])
 }
 
-pub fn study_of(pictures: [Picture]) -> Study { study.of(pictures.map(own => Shot.of(own))) }
+pub fn study_of(pictures: [Picture], most_cells: Side = changes.cells_on_short_side) -> Study {
+  study.of(pictures.map(own => Shot.of(own)), most_cells)
+}
+
 pub fn bracket_of(pictures: [Picture]) -> Bracket { study_of(pictures).bracket }
 
 // A small room, 96 by 64, with a window that's about 25 times as bright as the wall.

@@ -2,6 +2,7 @@
 import ./bracket { Bracket }
 import ./changes { Grid, Survey }
 import ./motion { Motion }
+import ./plane { Side }
 import ./reexposure { Reexposure }
 import ./response { Response }
 import ./shot { Shot }
@@ -24,14 +25,15 @@ pub fn Study.into_parts(take self) -> (Bracket, Motion, Reexposure, Reexposure) 
   (bracket, motion, rough, exact)
 }
 
-// The shots have to be of one size, and may be in any order.
-pub fn of(take given: List<Shot>) -> Study {
+// The shots have to be of one size, and may be in any order. Their short side is cut into at most
+// `most_cells`, which tests lower to give a small picture large cells.
+pub fn of(take given: List<Shot>, most_cells: Side = changes.cells_on_short_side) -> Study {
   require given.size >= 1
 
   // The order is guessed from a few rows. The survey reads all of them, and so it shows whether
   // that was right.
   var room = bracket.of(given, given.map(own => sampled_light(own)))
-  grid = changes.grid_for(room.width, room.height)
+  grid = changes.grid_for(room.width, room.height, most_cells)
   loop {
     invariant grid.width == room.width and grid.height == room.height
 

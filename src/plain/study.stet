@@ -1,0 +1,291 @@
+// Finds what moved plainly, a pixel at a time. It shares only the fitting of curves with the
+// command, which response.tests checks, and the rule in `sources.choose`, which is proved.
+import parallel
+import /src/changes { Span }
+import /src/motion { Object }
+import /src/picture { Picture }
+import /src/reexposure { Reexposure }
+import /src/response { Limits, Range, Response }
+import /src/sources { Place }
+import /src/study { Study }
+import /src/tally { Tally }
+
+// `places[row][column]` is the position of the object that a cell is in.
+pub data Findings {
+  given_as: List<Int>,
+  cell_side: Int,
+  places: List<List<Int?>>,
+  objects: List<Object>,
+  rough: Reexposure,
+  exact: Reexposure,
+}
+
+// Returns the first thing that the command's study has otherwise, if there's any.
+pub fn Findings.difference_from(self, room: Study) -> Text? {
+  if room.bracket.given_as != @given_as { return "the order of the shots" }
+  if room.motion.objects != @objects { return "the objects" }
+  for y in 0..room.bracket.height {
+    for x in 0..room.bracket.width {
+      source = @places[y / @cell_side][x / @cell_side].map(position => @objects[position].shot)
+      if room.motion.source_at(x, y) != source { return "the source at {x},{y}" }
+    }
+  }
+
+  if room.rough != @rough { return "the rough tables" }
+  if room.exact != @exact { "the exact tables" } else { none }
+}
+
+// The shots from dark to bright, and the side of their cells.
+data Room { shots: List<Picture>, width: Int, height: Int, side: Int }
+
+pub fn of(given: [Picture], most_cells: Int = 256) -> Findings {
+  lights = given.map(own => own.rows.sum(row => row.sum(sample => Int(sample))))
+  given_as = List.filled_by(given.size, k => k).sorted_by(k => lights[k])
+  (width, height) = (given[0].width, given[0].height)
+  var side = 4
+  while side * most_cells < min(width, height) { side += 4 }
+
+  room = Room { shots: given_as.map(k => given[k]), width, height, side }
+  responses = response.learn_all(room.tally((_, _) => true))
+  (misfits, rough) = (room.misfits(responses), reexposure.of(responses))
+  (places, count) = number_places(room.marks(misfits))
+  if count == 0 {
+    return Findings { given_as, cell_side: side, places, objects: [], rough, exact: rough }
+  }
+
+  still = room.tally((x, y) => places[y / side][x / side] is none)
+  outside = response.relearn_all(still, responses)
+  regions = List.filled_by(
+    count,
+    position => room.cells().filter(cell => places[cell.1][cell.0] == position),
+  )
+  facts = regions.map(cells => Place {
+    odd_shot: room.odd_shot(cells, misfits, outside),
+    is_burnt_in: room.shots.map(own => room.burns_out(own, cells)),
+  })
+
+  chosen = sources.choose(facts, given.size)
+  (guess, leeways) = (reexposure.of(outside), room.shots.map(own => room.leeways(own, places)))
+  fitting = room.tally((x, y) => {
+    position = places[y / side][x / side] else return true
+    room.fits(x, y, chosen[position], guess, leeways)
+  })
+
+  Findings {
+    given_as,
+    cell_side: side,
+    places,
+    objects: List.filled_by(count, position => room.object(regions[position], chosen[position])),
+    rough,
+    exact: reexposure.of(response.relearn_all(fitting, outside)),
+  }
+}
+
+// A column and a row.
+type Cell = (Int, Int)
+
+fn Room.cells(self) -> List<Cell> {
+  columns = @width.ceil_div(@side)
+  List.filled_by(columns * @height.ceil_div(@side), at => (at % columns, at / columns))
+}
+
+// Returns every `step`th pixel of a cell, in both directions.
+fn Room.pixels(self, cell: Cell, step: Int = 1) -> List<(Int, Int)> {
+  var pixels = List<(Int, Int)>()
+  for y in cell.1 * @side..min((cell.1 + 1) * @side, @height) by step {
+    for x in cell.0 * @side..min((cell.0 + 1) * @side, @width) by step { pixels.push((x, y)) }
+  }
+
+  pixels
+}
+
+fn distance(a: Cell, b: Cell) -> Int { max((a.0 - b.0).abs(), (a.1 - b.1).abs()) }
+
+// Calls `visit` with each pixel of the 500 rows or so that curves are learned from.
+fn Room.each_sampled(self, visit: fn(Int, Int)) {
+  for y in 0..@height by max(@height / 500, 1) {
+    for x in 0..@width { visit(x, y) }
+  }
+}
+
+fn Room.tally(self, is_counted: fn(Int, Int) -> Bool) -> Tally {
+  var counts = List.filled(@shots.size - 1, List.filled(3, List.filled(256 * 256, 0)))
+  @each_sampled((x, y) => {
+    if not is_counted(x, y) { return }
+    for k, edit colors in counts {
+      for c, edit pairs in colors {
+        pairs[256 * Int(@shots[k].channel(y, c)[x]) + @shots[k + 1].channel(y, c)[x]] += 1
+      }
+    }
+  })
+
+  Tally { counts }
+}
+
+// The range of each color in a patch, by shot.
+type Patches = List<List<Range>>
+
+// Returns each cell's patches that a still room couldn't have, by row and column.
+fn Room.misfits(self, responses: [List<Response>]) -> List<List<List<Patches>>> {
+  limits = limits_between(responses, 8, none)
+  parallel.filled_by(
+    @height.ceil_div(@side),
+    row => List.filled_by(@width.ceil_div(@side), column => {
+      patches = @pixels((column, row), 4).map(((x, y)) => @shots.map(own => ranges_at(own, x, y)))
+      patches.filter(by_shot => not is_still(by_shot, limits))
+    }),
+  )
+}
+
+fn ranges_at(own: Picture, left: Int, top: Int) -> List<Range> {
+  List.filled_by(3, c => {
+    var range = Range { low: 255, high: 0 }
+    for y in top..min(top + 4, own.height) {
+      for level in own.channel(y, c)[left..min(left + 4, own.width)] {
+        range = Range { low: min(range.low, level), high: max(range.high, level) }
+      }
+    }
+
+    range
+  })
+}
+
+// Two shots that are compared, and the limits of each color.
+data Link { from: Int, to: Int, limits: List<Limits> }
+
+// Links each shot to the next, passing over one that's left out.
+fn limits_between(responses: [List<Response>], tolerance: Int, left_out: Int?) -> List<Link> {
+  kept = List.filled_by(responses.size + 1, k => k).filter(k => k != left_out)
+  List.filled_by(kept.size - 1, at => {
+    (from, to) = (kept[at], kept[at + 1])
+    limits = List.filled_by(3, c => {
+      if to == from + 1 { return responses[from][c].limits(tolerance) }
+      responses[from][c].then(responses[from + 1][c]).limits(tolerance)
+    })
+
+    Link { from, to, limits }
+  })
+}
+
+fn is_still(by_shot: Patches, links: [Link]) -> Bool {
+  links.all(link => every c in 0..3 {
+    link.limits[c].allow(by_shot[link.from][c], by_shot[link.to][c])
+  })
+}
+
+fn Room.is_changed(self, cell: Cell, misfits: Int) -> Bool { 3 * misfits >= @pixels(cell, 4).size }
+
+// Marks each cell that's within two of one that changed.
+fn Room.marks(self, misfits: [List<List<Patches>>]) -> List<List<Bool>> {
+  var marks = misfits.map(row => row.map(_ => false))
+  for (column, row) in @cells() {
+    if not @is_changed((column, row), misfits[row][column].size) { continue }
+    for edit near in marks[max(row - 2, 0)..min(row + 3, marks.size)] {
+      near[max(column - 2, 0)..min(column + 3, misfits[row].size)].fill(true)
+    }
+  }
+
+  marks
+}
+
+// Gives marked cells that touch the same number, in reading order, and returns how many there are.
+fn number_places(marks: [List<Bool>]) -> (List<List<Int?>>, Int) {
+  var places = marks.map(row => List<Int?>.filled(row.size, none)), count = 0
+  for row, by_column in marks {
+    for column, is_marked in by_column {
+      if not is_marked or places[row][column] is not none { continue }
+      var waiting: List<Cell> = [(column, row)]
+      while waiting.pop() is some((x, y)) {
+        if marks.get(y)?.get(x) != true or places[y][x] is not none { continue }
+        places[y][x] = count
+        for near in 0..9 { waiting.push((x + near % 3 - 1, y + near / 3 - 1)) }
+      }
+
+      count += 1
+    }
+  }
+
+  (places, count)
+}
+
+// Returns the shot without which only a few strays differ, if leaving out any other is far worse.
+fn Room.odd_shot(
+  self,
+  cells: [Cell],
+  misfits: [List<List<Patches>>],
+  outside: [List<Response>],
+) -> Size? {
+  if @shots.size < 3 { return none }
+
+  usual = List.filled_by(@shots.size, k => limits_between(outside, 8, k))
+  close = List.filled_by(@shots.size, k => limits_between(outside, 2, k))
+  differing = List.filled_by(@shots.size, k => cells.filter(cell => {
+    @is_changed(cell, misfits[cell.1][cell.0].count(by_shot => {
+      is_singled_out = close.count(links => is_still(by_shot, links)) == 1
+      not is_still(by_shot, if is_singled_out { close[k] } else { usual[k] })
+    }))
+  }))
+
+  for k, own in differing {
+    is_clear = every other in 0..@shots.size { other == k or differing[other].size > 4 * own.size }
+    if is_clear and own.all(cell => own.count(near => distance(cell, near) <= 2) <= 3) { return k }
+  }
+
+  none
+}
+
+fn Room.burns_out(self, own: Picture, cells: [Cell]) -> Bool {
+  pixels = cells.flat_map(cell => @pixels(cell))
+  50 * pixels.count(((x, y)) => any c in 0..3 { own.channel(y, c)[x] >= 250 }) > pixels.size
+}
+
+fn Room.object(self, cells: [Cell], shot: Size) -> Object {
+  pixels = cells.flat_map(cell => @pixels(cell))
+  Object {
+    across: span_of(pixels.map(pixel => pixel.0)),
+    down: span_of(pixels.map(pixel => pixel.1)),
+    shot,
+  }
+}
+
+fn span_of(numbers: [Int]) -> Span {
+  sorted = numbers.sorted()
+  Span { start: sorted[0], end: sorted[sorted.size - 1] + 1 }
+}
+
+// Returns how far off a guess may be, for each color and level. That grows with the distance from
+// the levels that the still room has.
+fn Room.leeways(self, own: Picture, places: [List<Int?>]) -> List<List<Int>> {
+  List.filled_by(3, c => {
+    var is_seen = [false; 256]
+    @each_sampled((x, y) => {
+      if places[y / @side][x / @side] is none { is_seen[own.channel(y, c)[x]] = true }
+    })
+
+    List.filled_by(256, level => {
+      var nearest = level
+      for known in 0..250 {
+        if is_seen[known] { nearest = min(nearest, (level - known).abs()) }
+      }
+
+      8 + nearest / 8
+    })
+  })
+}
+
+// Whether every shot shows a pixel much as the re-exposed source does.
+fn Room.fits(
+  self,
+  x: Int,
+  y: Int,
+  source: Int,
+  guess: Reexposure,
+  leeways: [List<List<Int>>],
+) -> Bool {
+  every k, own in @shots {
+    every c in 0..3 {
+      expected = Int(guess.translate(source, k, c, @shots[source].channel(y, c)[x]))
+      (expected - own.channel(y, c)[x]).abs() <= leeways[k][c][expected]
+    }
+  }
+}

@@ -1,0 +1,55 @@
+// Compares what the command finds with what the plain code does, which is given only the pictures.
+import random
+import ./drawn_room { Thing, any_paints, between, enlarged, ordinary_percents, shoot_painted }
+import ./fixtures { SmallSide, gray_picture, random_picture, study_of }
+import ./picture { Picture }
+import ./plain/study as plain
+
+fn expect_as_plain(shots: [Picture], most_cells: Side = 256) {
+  expect plain.of(shots, most_cells).difference_from(study_of(shots, most_cells)) is none
+}
+
+// Returns three to five shots in any order, with up to two things in each.
+fn busy_shots(edit rng: random.Rng) -> List<Picture> {
+  paints = any_paints(edit rng)
+  var shots = ordinary_percents(edit rng).map(percent => {
+    things = List.filled_by(max(rng.below(4) - 1, 0), _ => {
+      (width, height) = (between(edit rng, 2, 16), between(edit rng, 2, 24))
+      Thing { surface: :coat, left: rng.below(96), top: rng.below(64), width, height }
+    })
+
+    shoot_painted(paints, percent, things)
+  })
+
+  rng.shuffle(edit shots)
+  shots
+}
+
+test "what moved is what the plain code finds, with cells of any size" (seed: Int) {
+  var rng = random.new(seed)
+  (width, height) = (between(edit rng, 120, 200), between(edit rng, 90, 140))
+  shots = busy_shots(edit rng).map(own => enlarged(own, width, height, 3, edit rng))
+  expect_as_plain(shots, most_cells: height.ceil_div(4 * between(edit rng, 1, 4)))
+}
+
+test "the same goes for shots so tall that only some rows are sampled" (seed: Int) {
+  var rng = random.new(seed)
+  (width, height) = (between(edit rng, 17, 28), between(edit rng, 1000, 1600))
+  shots = busy_shots(edit rng).map(own => enlarged(own, width, height, 0, edit rng))
+  expect_as_plain(shots, most_cells: between(edit rng, 2, 7))
+}
+
+test "the same goes for shots of noise" (width: SmallSide, height: SmallSide, seed: i32) {
+  expect_as_plain(
+    List.filled_by(2 + Int(seed).floor_mod(4), k => random_picture(width, height, Int(seed) + k))
+  )
+}
+
+test "shots are ordered by all of their rows, and equal ones stay as given" {
+  // The first guess goes by the rows 2, 6, 10 and so on, in which this one is black.
+  striped = gray_picture(8, 32, (_, y) => if y % 4 == 2 { 0 } else { 200 })
+  (dim, bright) = (gray_picture(8, 32, (_, _) => 90), gray_picture(8, 32, (_, _) => 150))
+  expect study_of([striped, dim]).bracket.given_as == [1, 0]
+  expect study_of([bright, striped, dim, bright]).bracket.given_as == [2, 0, 1, 3]
+  expect_as_plain([bright, striped, dim, bright])
+}
