@@ -47,6 +47,19 @@ pub fn largest_difference(a: Picture, b: Picture) -> Int {
   largest
 }
 
+// Nothing in the room is this purple, not even a cloud that the blend tints beside the coat.
+pub fn purple_pixels(shown: Picture) -> List<(Int, Int)> {
+  var pixels = List<(Int, Int)>()
+  for y in 0..shown.height {
+    (red, green, blue) = (shown.channel(y, 0), shown.channel(y, 1), shown.channel(y, 2))
+    for x in 0..shown.width {
+      if 2 * Int(min(red[x], blue[x])) > 3 * Int(green[x]) { pixels.push((x, y)) }
+    }
+  }
+
+  pixels
+}
+
 pub type Exposure = dark | medium | bright
 
 pub fn shoot(exposure: Exposure, things: [Thing]) -> Picture {
@@ -106,6 +119,22 @@ pub fn any_percents(edit rng: random.Rng) -> List<Int> {
 pub fn ordinary_percents(edit rng: random.Rng) -> List<Int> {
   brackets: List<List<Int>> = [[100, 210, 430], [100, 160, 270, 430], [100, 145, 210, 300, 430]]
   brackets[rng.below(brackets.size)]
+}
+
+// Returns three to five shots in any order, with up to two things in each.
+pub fn busy_shots(edit rng: random.Rng) -> List<Picture> {
+  paints = any_paints(edit rng)
+  var shots = ordinary_percents(edit rng).map(percent => {
+    things = List.filled_by(max(rng.below(4) - 1, 0), _ => {
+      (width, height) = (between(edit rng, 2, 16), between(edit rng, 2, 24))
+      Thing { surface: :coat, left: rng.below(96), top: rng.below(64), width, height }
+    })
+
+    shoot_painted(paints, percent, things)
+  })
+
+  rng.shuffle(edit shots)
+  shots
 }
 
 // Stretches a shot to this size, and moves each sample by up to `grain`.

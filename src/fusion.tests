@@ -1,5 +1,7 @@
 import random
-import ./drawn_room { Thing, any_paints, any_percents, shoot_painted }
+import ./drawn_room {
+  Thing, any_paints, any_percents, between, busy_shots, enlarged, shoot_painted,
+}
 import ./fixtures { SmallSide, picture_of, random_picture, study_of }
 import ./formats/jpeg
 import ./in_memory
@@ -8,8 +10,8 @@ import ./plain/fusion as plain
 import ./plain/source_map as plain_map
 import ./source_map
 
-fn expect_as_plain(shots: [Picture], edit rng: random.Rng) {
-  room = study_of(shots)
+fn expect_as_plain(shots: [Picture], edit rng: random.Rng, most_cells: Side = 256) {
+  room = study_of(shots, most_cells)
   tiling = Tiling {
     width: 128 + 128 * rng.below(2),
     height: 16 + 16 * rng.below(3),
@@ -67,12 +69,19 @@ test "a grainy room with things moving anywhere blends as the plain code does" (
   expect_as_plain(shots, edit rng)
 }
 
-const busy_shots = embed "../test/busy/"
+test "a room in color with large cells blends as the plain code does" (seed: Int) {
+  var rng = random.new(seed)
+  (width, height) = (between(edit rng, 130, 280), between(edit rng, 50, 90))
+  shots = busy_shots(edit rng).map(own => enlarged(own, width, height, 3, edit rng))
+  expect_as_plain(shots, edit rng, most_cells: height.ceil_div(4 * between(edit rng, 2, 4)))
+}
+
+const busy_files = embed "../test/busy/"
 
 test "part of the owner's busy room blends as the plain code does" {
   set_time_limit(120s)
   var rng = random.new(0)
-  shots = busy_shots.map(((_, file)) => {
+  shots = busy_files.map(((_, file)) => {
     whole = jpeg.decode(file).to_picture()
     picture_of(300, 150, (x, y) => {
       var color = [0; 3]

@@ -1,11 +1,11 @@
 // Who is left out of the picture, who is kept, and which shot each place comes from.
 import random
 import ./drawn_room {
-  Surface, Thing, any_percents, any_walk, between, expect_as_if_still, shoot_painted, usual_paints,
+  Surface, Thing, any_percents, any_walk, between, expect_as_if_still, purple_pixels, shoot_painted,
+  usual_paints,
 }
 import ./fixtures { study_of }
 import ./in_memory { fuse }
-import ./picture { Picture }
 
 const at_window = Thing { surface: :coat, left: 64, top: 8, width: 12, height: 24 }
 const in_corner = Thing { surface: :coat, left: 0, top: 40, width: 12, height: 24 }
@@ -93,19 +93,6 @@ test "one pixel more than 1 in 50 burns a place out" {
     #ff0000  27.0% bright
     moved: 20x60 at 0,0, taken from dark
     """
-}
-
-// Nothing in the room is this purple, not even a cloud that the blend tints beside the coat.
-fn purple_pixels(shown: Picture) -> List<(Int, Int)> {
-  var pixels = List<(Int, Int)>()
-  for y in 0..shown.height {
-    (red, green, blue) = (shown.channel(y, 0), shown.channel(y, 1), shown.channel(y, 2))
-    for x in 0..shown.width {
-      if 2 * Int(min(red[x], blue[x])) > 3 * Int(green[x]) { pixels.push((x, y)) }
-    }
-  }
-
-  pixels
 }
 
 test "wherever someone walks, the picture shows them once at most" (seed: Int) {

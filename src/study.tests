@@ -1,28 +1,12 @@
 // Compares what the command finds with what the plain code does, which is given only the pictures.
 import random
-import ./drawn_room { Thing, any_paints, between, enlarged, ordinary_percents, shoot_painted }
+import ./drawn_room { between, busy_shots, enlarged }
 import ./fixtures { SmallSide, gray_picture, random_picture, study_of }
 import ./picture { Picture }
 import ./plain/study as plain
 
 fn expect_as_plain(shots: [Picture], most_cells: Side = 256) {
   expect plain.of(shots, most_cells).difference_from(study_of(shots, most_cells)) is none
-}
-
-// Returns three to five shots in any order, with up to two things in each.
-fn busy_shots(edit rng: random.Rng) -> List<Picture> {
-  paints = any_paints(edit rng)
-  var shots = ordinary_percents(edit rng).map(percent => {
-    things = List.filled_by(max(rng.below(4) - 1, 0), _ => {
-      (width, height) = (between(edit rng, 2, 16), between(edit rng, 2, 24))
-      Thing { surface: :coat, left: rng.below(96), top: rng.below(64), width, height }
-    })
-
-    shoot_painted(paints, percent, things)
-  })
-
-  rng.shuffle(edit shots)
-  shots
 }
 
 test "what moved is what the plain code finds, with cells of any size" (seed: Int) {
