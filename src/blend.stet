@@ -2,14 +2,17 @@
 // coarse one does so gradually, so that a window frame has neither a seam nor a halo.
 //
 // Rows go in from the top down. Each layer only keeps its last few, so that they stay in the cache.
+part proofs/blend
+
 import ./changes { Span }
 import ./layers { Layer }
 import ./plane { Side }
-import ./resample { Level, LevelSum, half_side, spare }
+import ./pyramid { Image, doubled_in, halved_in }
+import ./resample { Level, LevelSum, half_side, own_part, spare }
 import ./score { Score }
 import ./sheet { Sheet }
 import ./shot { group }
-import ./weights { Sample }
+import ./weights { Sample, is_average }
 
 // A blur needs five rows, and the scores of the last of those need one more of the shots'.
 const kept_rows = 5
@@ -37,7 +40,7 @@ pub fn Extent.row_size(self) -> Side {
 }
 
 // The shots at one size. Row y is at `y % kept_rows`, and the rest is scratch space.
-data Stage {
+type Stage {
   extent: Extent,
   levels: List<List<List<Level>>>,
   weights: List<weights.Row>,
@@ -46,6 +49,12 @@ data Stage {
   weight_sums: [List<LevelSum>; 2],
   details: [List<List<Sample>>; 2],
 }
+  claim @levels.size == 0 or @levels.size == kept_rows
+  claim every rows in @levels { rows.size == 3 * @scores.size }
+  claim every rows in @details {
+    rows.size == @scores.size
+      and every row in rows { row.size >= @extent.across.end - @extent.across.start }
+  }
 
 // What blenders add their columns to, from left to right. If they stop short of the base, `rest`
 // has the rows that another has to go on with. The next column is `left`.
@@ -159,53 +168,198 @@ pub fn Blender.add_blurred(edit self, y: Size, row: Blurred, edit out: Output) {
 }
 
 // Does all that can be done once the first stage has row y, and the four rows above it.
-pub fn Blender.pass_on(edit self, y: Size, edit out: Output) { @pass_on_from(0, y, edit out) }
+pub fn Blender.pass_on(edit self, y: Size, edit out: Output) {
+  claim @pixels == old @pixels and @first_row == old @first_row and @is_like(old self, 0)
+  claim every view: View {
+    if (old self).is_ready(0, old out, view, y) { @has_written(0, out, view, y + 1) }
+  }
+
+  @pass_on_from(0, y, edit out)
+}
 
 fn Blender.pass_on_from(edit self, at: Size, y: Size, edit out: Output) {
-  if at == @stages.size - 1 { return @stages[at].hand_over(@pixels, y, at, edit out) }
+  claim @pixels == old @pixels and @first_row == old @first_row and @is_like(old self, at)
+  claim out.is_like(old out, at)
+  claim every view: View {
+    if (old self).is_ready(at, old out, view, y) { @has_written(at, out, view, y + 1) }
+  }
+
+  if at == @stages.size - 1 {
+    down = @stages[at].extent.down
+    if not down.has(y) { return }
+    if at == out.layers.size {
+      return @stages[at].hand_over(y, edit out.rest[y - down.start])
+    }
+
+    return @stages[at].blend_base(@pixels, y, edit out.layers[at], out.left >> at)
+  }
 
   (height, half) = (@stages[at].extent.height, @stages[at + 1].extent)
-  for row in max(y - 1, 0) / 2..=y / 2 {
-    if resample.rows_under(row, height)[4] != y or not half.colored.has(row) { continue }
-
-    @stages[at].halve(@pixels, row, edit @stages[at + 1])
-    for near in row - 1..row + Int(row == half.height - 1) {
-      if half.down.has(near) {
-        @stages[at].blend_details(
-          @pixels,
-          near,
-          @stages[at + 1],
-          edit out.layers[at],
-          out.left >> at,
-        )
+  for row in half.rows_made(y, height)..half.rows_made(y + 1, height) {
+    invariant @pixels == old @pixels and @first_row == old @first_row and @is_like(old self, at)
+    invariant out.is_like(old out, at)
+    invariant every view: View {
+      if (old self).is_ready(at, old out, view, y) {
+        @has_halved(at, out, view, row) and @has_written(at + 1, out, view.half(), row)
       }
+    }
+
+    spec (blender, written) = (self, out)
+    @stages[at].go_down(@pixels, row, edit @stages[at + 1], edit out.layers[at], out.left >> at)
+    prove every view: View {
+      if (old self).is_ready(at, old out, view, y) {
+        @has_halved(at, out, view, row + 1) and @is_ready(at + 1, out, view.half(), row)
+      }
+    } by {
+      written_alike(blender, written, self, out, at + 1, view.half(), row)
     }
 
     @pass_on_from(at + 1, row, edit out)
   }
 }
 
-fn Stage.halve(edit self, pixels: Pixels, row: Size, edit half: Stage) {
-  ys = resample.rows_under(row, @extent.height)
-  var pixel_slots = [0; 5], slots = [0; 5]
-  for at, y in ys {
-    (pixel_slots[at], slots[at]) = (y % kept_pixel_rows, y % kept_rows)
-  }
+// Returns the row that a half has come to, once the layer above it has come to `fine_row`.
+fn Extent.rows_made(self, fine_row: Int, fine_height: Side) -> Int {
+  claim result == rows_made(self, fine_row, fine_height)
 
-  for i, edit levels in half.levels[row % kept_rows] {
-    if @levels.is_empty() {
-      rows = five(pixel_slots, slot => pixels[slot][i / 3].colors[i % 3][..])
-      resample.halve_bytes(rows, @extent.width, edit @level_sums, edit levels)
-    } else {
-      rows = five(slots, slot => @levels[slot][i][..])
-      resample.halve_levels(rows, @extent.width, edit @level_sums, edit levels)
+  made = if fine_row >= fine_height { @height } else { max(fine_row - 1, 0) / 2 }
+  max(@colored.start, min(made, @colored.end))
+}
+
+// Makes a row of the half, and blends the details that were waiting for it.
+fn Stage.go_down(
+  edit self,
+  pixels: Pixels,
+  row: Size,
+  edit half: Stage,
+  edit layer: Layer,
+  left: Size,
+) {
+  claim @is_like(old self) and @levels == old @levels and half.is_like(old half)
+  claim every view: View {
+    if (old self).can_go_down(pixels, old half, old layer, left, view, row) {
+      has_halved(@extent, half, layer, view, row + 1)
     }
   }
 
-  // Blurring rounds each shot's weights separately, so the total is divided afresh.
-  if not half.extent.weighed.has(row) { return }
+  @halve(pixels, row, edit half)
+  prove every view: View {
+    if (old self).can_go_down(pixels, old half, old layer, left, view, row) {
+      every y in max(row + 1 - kept_rows, half.extent.colored.start)..row + 1 {
+        half.has_half_row(view.half(), y)
+      }
+    }
+  }
+
+  for near in row - 1..row + Int(row == half.extent.height - 1) {
+    invariant @is_like(old self) and @levels == old @levels
+    invariant every view: View {
+      if (old self).can_go_down(pixels, old half, old layer, left, view, row) {
+        has_blend(layer, view, @extent.down, false, view.front(@extent, 2 * near))
+      }
+    }
+
+    if not half.extent.down.has(near) { continue }
+    prove every view: View {
+      if (old self).can_go_down(pixels, old half, old layer, left, view, row) {
+        @can_split(pixels, near, half, view)
+      }
+    } by {
+      prove (old self).has_row(pixels, view, 2 * near)
+        and (old self).has_row(pixels, view, min(2 * near + 1, @extent.height - 1))
+      prove half.has_half_row(view.half(), max(near - 1, 0))
+        and half.has_half_row(view.half(), near)
+      prove half.has_half_row(view.half(), min(near + 1, half.extent.height - 1))
+    }
+
+    spec before = layer
+    @blend_details(pixels, near, half, edit layer, left)
+    prove every view: View {
+      if (old self).can_go_down(pixels, old half, old layer, left, view, row) {
+        has_blend(layer, view, @extent.down, false, view.front(@extent, 2 * near + 2))
+      }
+    } by {
+      blend_goes_on(before, layer, view, @extent, 2 * near, 2 * near + 2)
+    }
+  }
+}
+
+fn Stage.halve(edit self, pixels: Pixels, row: Size, edit half: Stage) {
+  claim @is_like(old self) and @levels == old @levels and half.is_like(old half)
+  claim half.levels.size == old half.levels.size and every slot in 0..kept_rows {
+    slot == row % kept_rows or half.levels.get(slot) == (old half).levels.get(slot)
+  }
+
+  claim every view: View {
+    if @extent.halves_to(half.extent)
+        and half.scores.size == @scores.size
+        and @has_rows_under(pixels, view, row) {
+      half.has_half_row(view.half(), row)
+    }
+  }
+
+  ys = resample.rows_under(row, @extent.height)
+  for i in 0..3 * half.scores.size {
+    invariant @is_like(old self) and @levels == old @levels and half.is_like(old half)
+    invariant half.levels.size == (old half).levels.size and every slot in 0..half.levels.size {
+      half.levels[slot].size == 3 * half.scores.size
+        and (slot == row % kept_rows or half.levels[slot] == (old half).levels[slot])
+    }
+
+    invariant every done in 0..i {
+      half.levels.get(row % kept_rows)?.get(done) is some(levels)
+        and @is_halved(pixels, row, done, levels)
+    }
+
+    @halve_color(pixels, row, i, edit half.levels[row % kept_rows][i])
+  }
+
+  if half.extent.weighed.has(row) { @halve_weights(ys, row, edit half) }
+}
+
+fn Stage.halve_color(edit self, pixels: Pixels, row: Size, i: Size, edit levels: [Level]) {
+  claim @is_like(old self) and @levels == old @levels
+  claim @is_halved(pixels, row, i, levels)
+
+  ys = resample.rows_under(row, @extent.height)
+  if @levels.is_empty() {
+    rows = five(ys, y => pixels[y % kept_pixel_rows][i / 3].colors[i % 3][..])
+    resample.halve_bytes(rows, @extent.width, edit @level_sums, edit levels)
+  } else {
+    rows = five(ys, y => @levels[y % kept_rows][i][..])
+    resample.halve_levels(rows, @extent.width, edit @level_sums, edit levels)
+  }
+
+  prove @is_halved(pixels, row, i, levels) by {
+    prove every view: View {
+      if view.c == i % 3 and @has_rows_under(pixels, view, row) and i / 3 < view.images.size {
+        view.half().has_row(own_part(levels, (@extent.width + 1) / 2), i / 3, row)
+      }
+    } by {
+      half_of_rows(
+        view,
+        i / 3,
+        row,
+        @row(pixels, ys[0], i / 3, i % 3),
+        @row(pixels, ys[1], i / 3, i % 3),
+        @row(pixels, ys[2], i / 3, i % 3),
+        @row(pixels, ys[3], i / 3, i % 3),
+        @row(pixels, ys[4], i / 3, i % 3),
+        own_part(levels, (@extent.width + 1) / 2),
+      )
+    }
+  }
+}
+
+// Blurring rounds each shot's weights separately, so the total is divided afresh.
+fn Stage.halve_weights(edit self, ys: [Int; 5], row: Size, edit half: Stage) {
+  claim @is_like(old self)
+    and @levels == old @levels
+    and half.is_like(old half)
+    and half.levels == old half.levels
+
   for k, edit scores in half.scores {
-    rows = five(slots, slot => @weights[slot].by_shot[k][..])
+    rows = five(ys, y => @weights[y % kept_rows].by_shot[k][..])
     resample.halve_weights(
       rows,
       @extent.width,
@@ -218,8 +372,8 @@ fn Stage.halve(edit self, pixels: Pixels, row: Size, edit half: Stage) {
   half.weigh(row)
 }
 
-inline fn five<T>(slots: [Int; 5], row: fn(Int) -> [T]) -> [[T]; 5] {
-  [row(slots[0]), row(slots[1]), row(slots[2]), row(slots[3]), row(slots[4])]
+inline fn five<T>(ys: [Int; 5], row: fn(Int) -> [T]) -> [[T]; 5] {
+  [row(ys[0]), row(ys[1]), row(ys[2]), row(ys[3]), row(ys[4])]
 }
 
 // Blends the details of the two rows that the half's row `near` stands for.
@@ -231,62 +385,169 @@ fn Stage.blend_details(
   edit layer: Layer,
   left: Size,
 ) {
-  (upper, lower, across) = (2 * near, min(2 * near + 1, @extent.height - 1), @extent.across)
-  above = half.levels[max(near - 1, 0) % kept_rows][..]
-  below = half.levels[min(near + 1, half.extent.height - 1) % kept_rows][..]
+  claim @is_like(old self) and @levels == old @levels
+  claim layer.size >= 3
+    and differ_only_in(
+      layer,
+      old layer,
+      left,
+      2 * near - @extent.down.start,
+      2 * near + 2 - @extent.down.start,
+    )
+  claim every view: View {
+    if @can_split(pixels, near, half, view) and left == view.offset + @extent.across.start {
+      every y in 2 * near..min(2 * near + 2, @extent.height) {
+        is_row_blended(layer[view.c], view, @extent, false, y)
+      }
+    }
+  }
+
   for c in 0..3 {
-    for k in 0..@scores.size {
-      i = 3 * k + c
-      coarse = [above[i][..], half.levels[near % kept_rows][i][..], below[i][..]]
-      if @levels.is_empty() {
-        fine = [
-          pixels[upper % kept_pixel_rows][k].colors[c][..],
-          pixels[lower % kept_pixel_rows][k].colors[c][..],
-        ]
-        layers.split_bytes(fine, coarse, across.start, edit @details[0][k], edit @details[1][k])
-      } else {
-        fine = [@levels[upper % kept_rows][i][..], @levels[lower % kept_rows][i][..]]
-        layers.split_levels(fine, coarse, across.start, edit @details[0][k], edit @details[1][k])
+    invariant @is_like(old self) and @levels == old @levels
+    invariant layer.size >= c
+      and differ_only_in(
+        layer,
+        old layer,
+        left,
+        2 * near - @extent.down.start,
+        2 * near + 2 - @extent.down.start,
+      )
+    invariant every view: View {
+      if view.c < c
+          and (old self).can_split(pixels, near, half, view)
+          and left == view.offset + @extent.across.start {
+        every y in 2 * near..min(2 * near + 2, @extent.height) {
+          is_row_blended(layer[view.c], view, @extent, false, y)
+        }
       }
     }
 
-    for y in upper..=lower {
-      layer[c].mix(
-        y - @extent.down.start,
-        left,
-        @weights[y % kept_rows],
-        across.start,
-        @details[y - upper],
-      )
+    @split(pixels, near, half, c)
+    @mix(2 * near, @details[0], left, edit layer[c])
+    if 2 * near + 1 < @extent.height { @mix(2 * near + 1, @details[1], left, edit layer[c]) }
+  }
+}
+
+// Finds each shot's details of color c in those two rows.
+fn Stage.split(edit self, pixels: Pixels, near: Size, half: Stage, c: Size) {
+  require c < 3
+  claim @is_like(old self) and @levels == old @levels
+  claim (old self).are_details(@details, pixels, near, half, c, @scores.size)
+
+  (upper, lower, start) = (2 * near, min(2 * near + 1, @extent.height - 1), @extent.across.start)
+  above = half.levels[max(near - 1, 0) % kept_rows][..]
+  below = half.levels[min(near + 1, half.extent.height - 1) % kept_rows][..]
+  for k in 0..@scores.size {
+    invariant (old self).are_details(@details, pixels, near, half, c, k)
+
+    i = 3 * k + c
+    coarse = [above[i][..], half.levels[near % kept_rows][i][..], below[i][..]]
+    if @levels.is_empty() {
+      fine = [
+        pixels[upper % kept_pixel_rows][k].colors[c][..],
+        pixels[lower % kept_pixel_rows][k].colors[c][..],
+      ]
+      layers.split_bytes(fine, coarse, start, edit @details[0][k], edit @details[1][k])
+    } else {
+      fine = [@levels[upper % kept_rows][i][..], @levels[lower % kept_rows][i][..]]
+      layers.split_levels(fine, coarse, start, edit @details[0][k], edit @details[1][k])
+    }
+
+    proof details_of_rows(old self, pixels, near, half, k, c)
+  }
+}
+
+// Mixes the shots' samples of row y into a sheet.
+inline fn Stage.mix(self, y: Size, samples: [List<Sample>], left: Size, edit sheet: Sheet) {
+  claim sheet.differs_only_in(old sheet, left, y - @extent.down.start, y + 1 - @extent.down.start)
+  claim every view: View, is_base: Bool {
+    if are_samples(samples, view, @extent, is_base, y)
+        and left == view.offset + @extent.across.start {
+      is_row_blended(sheet, view, @extent, is_base, y)
+    }
+  }
+
+  sheet.mix(y - @extent.down.start, left, @weights[y % kept_rows], @extent.across.start, samples)
+  prove every view: View, is_base: Bool {
+    if are_samples(samples, view, @extent, is_base, y) {
+      every x in 0..@extent.across.end - @extent.across.start {
+        samples.map(own => Int(own.get(x) else 0))
+          == view.samples_at(is_base, view.offset + @extent.across.start + x, y)
+      }
     }
   }
 }
 
-// Blends a row of the last stage if that's the base, and otherwise leaves it for another blender.
-fn Stage.hand_over(self, pixels: Pixels, y: Size, at: Size, edit out: Output) {
-  Extent { across, down, .. } = @extent
-  if not down.has(y) { return }
+// Leaves a row of the last stage for another blender.
+fn Stage.hand_over(self, y: Size, edit row: Blurred) {
+  claim every view: View {
+    if @has_row([], view, y)
+        and view.fits(@extent)
+        and starts_rows(old row, view, y, view.offset + @extent.across.start) {
+      starts_rows(row, view, y, view.offset + @extent.across.end)
+    }
+  }
 
-  if at == out.layers.size {
-    edit row = out.rest[y - down.start]
-    for i, levels in @levels[y % kept_rows] {
-      row.levels[i].extend(levels[spare + across.start..spare + across.end])
+  across = @extent.across
+  for i, levels in @levels[y % kept_rows] {
+    invariant row.levels.size == old row.levels.size and i <= row.levels.size
+    invariant every at in 0..row.levels.size {
+      if at < i {
+        row.levels[at]
+          == (old row).levels[at]
+            + @levels[y % kept_rows][at][spare + across.start..spare + across.end]
+      } else {
+        row.levels[at] == (old row).levels[at]
+      }
     }
 
-    for k, scores in @scores { row.scores[k].extend(scores[across.start..across.end]) }
-    return
+    row.levels[i].extend(levels[spare + across.start..spare + across.end])
   }
 
-  (left, size) = (out.left >> at, across.size().round_up(32))
-  for c, edit mixed in out.layers[at] {
-    samples = List.filled_by(@scores.size, k => List<Sample>.filled_by(size, x => {
-      if @levels.is_empty() {
-        i16(pixels[y % kept_pixel_rows][k].colors[c][across.start + x]) << resample.fraction_bits
-      } else {
-        @levels[y % kept_rows][3 * k + c][spare + across.start + x]
+  for k, scores in @scores { row.scores[k].extend(scores[across.start..across.end]) }
+}
+
+// Blends a row of the last stage, when that's the base.
+fn Stage.blend_base(self, pixels: Pixels, y: Size, edit layer: Layer, left: Size) {
+  claim layer.size >= 3
+    and differ_only_in(layer, old layer, left, y - @extent.down.start, y + 1 - @extent.down.start)
+  claim every view: View {
+    if @has_row(pixels, view, y)
+        and view.fits(@extent)
+        and left == view.offset + @extent.across.start {
+      is_row_blended(layer[view.c], view, @extent, true, y)
+    }
+  }
+
+  for c in 0..3 {
+    invariant layer.size >= c
+      and differ_only_in(layer, old layer, left, y - @extent.down.start, y + 1 - @extent.down.start)
+    invariant every view: View {
+      if view.c < c
+          and @has_row(pixels, view, y)
+          and view.fits(@extent)
+          and left == view.offset + @extent.across.start {
+        is_row_blended(layer[view.c], view, @extent, true, y)
       }
-    }))
+    }
 
-    mixed.mix(y - down.start, left, @weights[y % kept_rows], across.start, samples)
+    @mix(y, @base_samples(pixels, y, c), left, edit layer[c])
   }
+}
+
+fn Stage.base_samples(self, pixels: Pixels, y: Size, c: Size) -> List<List<Sample>> {
+  claim every view: View {
+    if view.c == c and @has_row(pixels, view, y) and view.fits(@extent) {
+      are_samples(result, view, @extent, true, y)
+    }
+  }
+
+  across = @extent.across
+  List.filled_by(@scores.size, k => List<Sample>.filled_by(across.size().round_up(32), x => {
+    if @levels.is_empty() {
+      i16(pixels[y % kept_pixel_rows][k].colors[c][across.start + x]) << resample.fraction_bits
+    } else {
+      @levels[y % kept_rows][3 * k + c][spare + across.start + x]
+    }
+  }))
 }

@@ -37,8 +37,8 @@ pub simd fn split_bytes(
   edit lower: [Sample],
 ) {
   require start % 2 == 0, lower.size == upper.size, upper.size % 2 == 0
-  require every row in fine { row.size >= start + upper.size }
-  require every row in half { row.size > spare + (start + upper.size) / 2 }
+  require min(fine[0].size, fine[1].size) >= start + upper.size
+  require min(half[0].size, min(half[1].size, half[2].size)) > spare + (start + upper.size) / 2
   claim never panics
   claim every width: Side {
     if every row in half { has_edges(row, width) } {
@@ -69,8 +69,8 @@ pub simd fn split_levels(
   edit lower: [Sample],
 ) {
   require start % 2 == 0, lower.size == upper.size, upper.size % 2 == 0
-  require every row in fine { row.size >= spare + start + upper.size }
-  require every row in half { row.size > spare + (start + upper.size) / 2 }
+  require min(fine[0].size, fine[1].size) >= spare + start + upper.size
+  require min(half[0].size, min(half[1].size, half[2].size)) > spare + (start + upper.size) / 2
   claim never panics
   claim every width: Side {
     if every row in half { has_edges(row, width) } {

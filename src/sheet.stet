@@ -8,7 +8,7 @@ import ./plane { Side }
 import ./pyramid { Image }
 import ./resample { white }
 import ./shot
-import ./weights { Sample }
+import ./weights { Sample, is_average }
 
 // How many layers have been added up. More might not fit in 16 bits.
 pub type LayerCount = Int where 1 <= it <= max_details + 1
@@ -64,6 +64,15 @@ pub spec fn Sheet.is_layer_of(self, image: Image, is_base: Bool) -> Bool {
   }
 }
 
+// Whether only the rows from `top` up to `bottom` have changed, from column `left` on.
+pub spec fn Sheet.differs_only_in(self, before: Sheet, left: Int, top: Int, bottom: Int) -> Bool {
+  @width == before.width and @height == before.height and every y in 0..@height {
+    every x in 0..@width {
+      (x >= left and top <= y < bottom) or @at(x, y) == before.at(x, y)
+    }
+  }
+}
+
 pub inline fn Sheet.row(self, y: Size) -> [i16] {
   require y < @height
   claim never panics
@@ -83,7 +92,11 @@ pub fn Sheet.mix(
   start: Size,
   samples: [List<Sample>],
 ) {
-  require y < @height, left + samples[0].size <= @stride
+  require y < @height, samples.size == parts.by_shot.size, left + samples[0].size <= @stride
+  claim @differs_only_in(old self, left, y, y + 1)
+  claim every x in 0..samples[0].size {
+    is_average(@at(left + x, y), samples.map(own => Int(own.get(x) else 0)))
+  }
 
   edit row = @strips[y / @strip_height].chunk(y % @strip_height, @stride)
   parts.mix(start, 0, samples, edit row[left..left + samples[0].size])

@@ -193,6 +193,12 @@ pub simd fn Row.mix(self, start: Size, first: Size, samples: [List<Sample>], edi
     out[x] == mixed_at(@by_shot[first..first + samples.size], start, samples, x)
   }
 
+  claim every x in 0..out.size {
+    if samples.size == @by_shot.size {
+      is_average(out[x], samples.map(own => Int(own.get(x) else 0)))
+    }
+  }
+
   // A mix is a sample too. Where all of the shots have the same one, it comes out exactly.
   claim every x in 0..out.size { -2040 <= out[x] <= 2040 }
   claim every x in 0..out.size {
@@ -214,6 +220,14 @@ pub simd fn Row.mix(self, start: Size, first: Size, samples: [List<Sample>], edi
     else => mix_many(weights, start, samples, edit out)
   }
 
+  prove every x in 0..out.size {
+    if samples.size == @by_shot.size {
+      is_average(out[x], samples.map(own => Int(own.get(x) else 0)))
+    }
+  } by {
+    mix_is_average(@by_shot, start, samples, x)
+  }
+
   prove every x in 0..out.size { -2040 <= out[x] <= 2040 } by {
     products_between(weights, start, samples, x, -2040, 2040)
     part_of_sum(@by_shot, first, first + samples.size, start + x)
@@ -228,6 +242,26 @@ pub simd fn Row.mix(self, start: Size, first: Size, samples: [List<Sample>], edi
   } by {
     products_between(weights, start, samples, x, sample, sample)
   }
+}
+
+// Whether some weights that add up to the total mix the shots' samples to this value.
+pub spec fn is_average(value: Int, samples: [Int]) -> Bool {
+  opaque
+
+  any parts: Parts {
+    parts.by_shot.size == samples.size
+      and parts.by_shot.sum() == total
+      and (every part in parts.by_shot { part >= 0 })
+      and value == (weighted(parts.by_shot, samples, samples.size) + total / 2).floor_div(total)
+  }
+}
+
+spec data Parts { by_shot: List<Int> }
+
+spec fn weighted(parts: [Int], samples: [Int], shots: Int) -> Int {
+  if shots <= 0 { return 0 }
+  weighted(parts, samples, shots - 1)
+    + (samples.get(shots - 1) else 0) * (parts.get(shots - 1) else 0)
 }
 
 // The weighted average, to the nearest whole number.

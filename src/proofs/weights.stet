@@ -45,3 +45,34 @@ proof fn products_between(
       <= high * sum_at(weights[..shots], start + x)
   }
 }
+
+proof fn mix_is_average(weights: [List<Weight>], start: Int, samples: [List<Sample>], x: Int) {
+  require weights.size == samples.size, sum_at(weights, start + x) == total
+  claim is_average(mixed_at(weights, start, samples, x), samples.map(own => Int(own.get(x) else 0)))
+
+  parts = Parts { by_shot: weights.map(own => Int(own.get(start + x) else 0)) }
+  column = samples.map(own => Int(own.get(x) else 0))
+  prove parts.by_shot.sum() == total
+  prove every shots in 0..samples.size + 1 {
+    weighted(parts.by_shot, column, shots) == products_at(weights, start, samples, x, shots)
+  }
+
+  unfold is_average(mixed_at(weights, start, samples, x), column)
+}
+
+// Copies of one sample mix to that sample.
+pub proof fn average_of_copies(value: Int, samples: [Int], sample: Int) {
+  require is_average(value, samples), every own in samples { own == sample }
+  claim value == sample
+
+  unfold is_average(value, samples)
+  prove every parts: Parts {
+    if parts.by_shot.size == samples.size {
+      weighted(parts.by_shot, samples, samples.size) == sample * parts.by_shot.sum()
+    }
+  } by {
+    prove every shots in 0..samples.size + 1 {
+      weighted(parts.by_shot, samples, shots) == sample * parts.by_shot[..shots].sum()
+    }
+  }
+}
