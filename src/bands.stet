@@ -1,8 +1,9 @@
 // Blends the finest layers of a band of rows, one tile at a time.
-import ./blend { Blender, Output }
+part proofs/bands
+
+import ./blend { Blender, Output, View }
 import ./changes { Span }
 import ./ghosts { Ghosts }
-import ./layers
 import ./plane { Side }
 import ./score { Gray }
 import ./shot { Shot, group }
@@ -39,17 +40,54 @@ pub fn extents(
   blend.extents(width, height, across, down, min(depth, fine_details))
 }
 
-pub fn Band.blend(self, ghosts: Ghosts, tile_width: TileWidth) -> (Output, source_map.Band) {
+// Whether these images are one color of the shots, with what moved covered, in the rows that a band
+// has of them.
+pub spec fn Band.shows(self, ghosts: Ghosts, view: View) -> Bool {
+  @shots.size == view.images.size >= 1
+    and @shots[0].width == view.width
+    and @shots[0].height == view.height
+    and @down.start % (1 << fine_details) == 0
+    and 0 <= @down.start < @down.end <= view.height
+    and every k, image in view.images {
+      every y in 0..view.height {
+        every x in 0..view.width {
+          if ghosts.copy_at(@shots, k, view.c, x, y) is some(level) {
+            image.rows[y][x] == 8 * Int(level)
+          }
+        }
+      }
+    }
+}
+
+pub fn Band.blend(
+  self,
+  ghosts: Ghosts,
+  depth: Size,
+  tile_width: TileWidth,
+) -> (Output, source_map.Band) {
+  // Whatever the tiles, each sample is an average of the covered shots' own samples of that layer.
+  claim every view: View {
+    if @shows(ghosts, view) {
+      result.0.is_filled(view, min(depth, fine_details), @down, view.width)
+    }
+  }
+
   Shot { width, height, .. } = @shots[0]
-  depth = layers.depth_for(width, height)
   whole = extents(width, height, Span { start: 0, end: width }, @down, depth)
   var out = Output(width, 0, whole, @shots.size, depth <= fine_details)
   var map = source_map.Band(width, @down, @shots.size, tile_width)
-  for start in 0..width by tile_width {
+  var start: Size = 0
+  while start < width {
+    invariant start == width or (start < width and start % (32 << fine_details) == 0)
+    invariant every view: View {
+      if @shows(ghosts, view) { out.is_filled(view, min(depth, fine_details), @down, start) }
+    }
+
     out.left = start
     across = Span { start, end: min(start + tile_width, width) }
     columns = Span { start: max(start - margin, 0), end: min(across.end + margin, width) }
     @blend_tile(ghosts, across, columns, depth, edit out, edit map)
+    start = across.end
   }
 
   (out, map)
@@ -70,6 +108,12 @@ fn Band.blend_tile(
     holds_copies(blender, ghosts, @shots, columns, max(y - 4, blender.first_row), y + 1)
   }
 
+  claim every view: View {
+    if @shows(ghosts, view) and @is_next(view, across, columns, depth, old out) {
+      out.is_filled(view, min(depth, fine_details), @down, across.end)
+    }
+  }
+
   own = Span { start: across.start - columns.start, end: across.end - columns.start }
   all = extents(columns.size(), @shots[0].height, own, @down, depth)
   (colored, weighed) = (all[0].colored, all[0].weighed)
@@ -77,7 +121,24 @@ fn Band.blend_tile(
   var blender = Blender(all, @shots.size, true)
   var grays =
     List.filled_by(3, _ => blend.blank<Gray>(@shots.size, all[0].row_size() + 2 * score.spare, 0))
+  prove every view: View {
+    if @shows(ghosts, view) and @is_next(view, across, columns, depth, old out) {
+      view.within(columns).fits_all(all, out.left)
+        and blender.has_written(0, out, view.within(columns), colored.start)
+    }
+  } by {
+    tile_fits(self, view, across, columns, all)
+    blend.starts_written(blender, all, true, out, view, view.within(columns), 0)
+  }
+
   for y in colored.start - 1..colored.end {
+    invariant blender.is_for(all, @shots.size, true) and out.is_like(old out, 0)
+    invariant every view: View {
+      if @shows(ghosts, view) and @is_next(view, across, columns, depth, old out) {
+        blender.has_written(0, out, view.within(columns), max(y, colored.start))
+      }
+    }
+
     invariant blender.pixels.size == blend.kept_pixel_rows and blender.first_row == colored.start
     invariant holds_copies(
       blender,
@@ -87,6 +148,8 @@ fn Band.blend_tile(
       max(y - 4, colored.start),
       min(y + 1, colored.end),
     )
+
+    spec before = blender
 
     // A row's scores depend on the next one.
     if colored.has(y + 1) {
@@ -110,26 +173,39 @@ fn Band.blend_tile(
       map.draw(blender.weights(y), columns.start, across, y, ghosts.motion)
     }
 
+    prove every view: View {
+      if @shows(ghosts, view) and @is_next(view, across, columns, depth, old out) {
+        blender.has_written(0, out, view.within(columns), max(y, colored.start))
+          and (y < colored.start or blender.is_ready(0, out, view.within(columns), y))
+      }
+    } by {
+      blend.stays_written(before, blender, out, view.within(columns), max(y, colored.start))
+      if y >= colored.start {
+        prove every row in max(y - 4, colored.start)..y + 1 {
+          view.within(columns).is_in(blender.pixels, all[0].width, row)
+        } by {
+          copies_are_in(self, ghosts, view, blender.pixels, columns, row)
+        }
+
+        blend.becomes_ready(blender, all, out, view.within(columns), y)
+      }
+    }
+
     if colored.has(y) { blender.pass_on(y, edit out) }
   }
-}
 
-spec fn holds_copies(
-  blender: Blender,
-  ghosts: Ghosts,
-  shots: [Shot],
-  columns: Span,
-  top: Int,
-  bottom: Int,
-) -> Bool {
-  every y in top..bottom {
-    blender.pixels.get(y % blend.kept_pixel_rows) is some(by_shot)
-      and ghosts.are_copies(by_shot, shots, columns, y)
+  prove every view: View {
+    if @shows(ghosts, view) and @is_next(view, across, columns, depth, old out) {
+      out.is_filled(view, min(depth, fine_details), @down, across.end)
+    }
+  } by {
+    blend.ends_filled(blender, all, true, out, view, view.within(columns), 0)
   }
 }
 
 fn weigh(edit blender: Blender, grays: [List<List<Gray>>], ghosts: Ghosts, columns: Span, y: Size) {
   claim blender.pixels == old blender.pixels and blender.first_row == old blender.first_row
+  claim blender.has_same_rows(old blender)
 
   (above, below) = (grays[max(y - 1, 0) % 3][..], grays[min(y + 1, ghosts.height - 1) % 3][..])
   beside = ghosts.motion.border_within(columns, y)

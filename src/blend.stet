@@ -2,12 +2,12 @@
 // coarse one does so gradually, so that a window frame has neither a seam nor a halo.
 //
 // Rows go in from the top down. Each layer only keeps its last few, so that they stay in the cache.
-part proofs/blend
+part proofs/blend, proofs/tiles
 
 import ./changes { Span }
 import ./layers { Layer }
 import ./plane { Side }
-import ./pyramid { Image, doubled_in, halved_in }
+import ./pyramid { Image, doubled_in, halved_in, shrunk }
 import ./resample { Level, LevelSum, half_side, own_part, spare }
 import ./score { Score }
 import ./sheet { Sheet }
@@ -67,6 +67,18 @@ pub type Blender { pub pixels: Pixels, pub readonly first_row: Int, stages: List
 // Returns the extents of this many details and their last half, given the finest one's. Its spans
 // have to start at multiples of 2 to that power.
 pub fn extents(width: Side, height: Side, across: Span, down: Span, details: Size) -> List<Extent> {
+  claim result.size == details + 1
+  claim result[0].width == width
+    and result[0].height == height
+    and result[0].across == across
+    and result[0].down == down
+  claim if is_aligned(across.start, details)
+      and is_aligned(down.start, details)
+      and across.start < across.end
+      and down.start < down.end <= height {
+    are_chained(result)
+  }
+
   if details == 0 {
     colored = Span { start: max(down.start - 1, 0), end: min(down.end + 1, height) }
     return [Extent { width, height, across, down, colored, weighed: down }]
@@ -92,6 +104,19 @@ pub fn Output.new(
   shots: Side,
   ends_in_base: Bool,
 ) -> Output {
+  claim result.left == 0 and result.layers.size == all.size - if ends_in_base { 0 } else { 1 }
+  claim every view: View {
+    if all.size > 0
+        and are_chained(all)
+        and view.width == shrunk(full_width, level)
+        and view.images.size == shots {
+      result.is_filled(view, all.size - 1, all[0].down, 0)
+    }
+  } by {
+    if are_chained(all) { chain_shrinks(all) }
+    shrinks_twice(full_width, level, all.size)
+  }
+
   layers = List.filled_by(all.size - Int(not ends_in_base), at => {
     List.filled_by(3, _ => Sheet(full_width, level + at, all[at].down.size()))
   })
@@ -114,6 +139,8 @@ fn room_for<T>(size: Size) -> List<T> {
 }
 
 pub fn Blender.new(all: [Extent], shots: Side, is_full_size: Bool) -> Blender {
+  claim result.is_for(all, shots, is_full_size)
+
   pixels = List.filled_by(if is_full_size { kept_pixel_rows } else { 0 }, _ => {
     List.filled_by(shots, _ => shot.Row(all[0].row_size()))
   })
@@ -126,6 +153,10 @@ pub fn Blender.new(all: [Extent], shots: Side, is_full_size: Bool) -> Blender {
 }
 
 fn Stage.new(extent: Extent, shots: Side, has_levels: Bool) -> Stage {
+  claim result.extent == extent
+    and result.scores.size == shots
+    and (result.levels.size > 0) == has_levels
+
   (size, own) = (extent.row_size(), extent.across.size().round_up(32))
   padded = size + 2 * spare
   Stage {
@@ -148,6 +179,8 @@ pub inline fn blank<T: Copy>(rows: Size, size: Size, zero: T) -> List<List<T>> {
 
 // Finds the weights of row y, once `score` has filled in each shot's scores.
 pub inline fn Blender.weigh(edit self, y: Size, score: fn(Pixels, Size, edit [Score])) {
+  claim @pixels == old @pixels and @first_row == old @first_row and @has_same_rows(old self)
+
   for k, edit scores in @stages[0].scores { score(@pixels, k, edit scores) }
   @stages[0].weigh(y)
 }
@@ -170,6 +203,7 @@ pub fn Blender.add_blurred(edit self, y: Size, row: Blurred, edit out: Output) {
 // Does all that can be done once the first stage has row y, and the four rows above it.
 pub fn Blender.pass_on(edit self, y: Size, edit out: Output) {
   claim @pixels == old @pixels and @first_row == old @first_row and @is_like(old self, 0)
+  claim out.is_like(old out, 0)
   claim every view: View {
     if (old self).is_ready(0, old out, view, y) { @has_written(0, out, view, y + 1) }
   }
@@ -255,7 +289,14 @@ fn Stage.go_down(
     invariant @is_like(old self) and @levels == old @levels
     invariant every view: View {
       if (old self).can_go_down(pixels, old half, old layer, left, view, row) {
-        has_blend(layer, view, @extent.down, false, view.front(@extent, 2 * near))
+        has_blend(
+          layer,
+          view,
+          @extent.down.start,
+          @extent.down.end,
+          false,
+          view.front(@extent, 2 * near),
+        )
       }
     }
 
@@ -276,7 +317,14 @@ fn Stage.go_down(
     @blend_details(pixels, near, half, edit layer, left)
     prove every view: View {
       if (old self).can_go_down(pixels, old half, old layer, left, view, row) {
-        has_blend(layer, view, @extent.down, false, view.front(@extent, 2 * near + 2))
+        has_blend(
+          layer,
+          view,
+          @extent.down.start,
+          @extent.down.end,
+          false,
+          view.front(@extent, 2 * near + 2),
+        )
       }
     } by {
       blend_goes_on(before, layer, view, @extent, 2 * near, 2 * near + 2)

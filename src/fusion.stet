@@ -88,7 +88,7 @@ pub fn fuse<S: Sink + Owned>(
     :in_order,
     (empty, map),
     band => {
-      (out, drawn) = band.blend(ghosts, tiling.width)
+      (out, drawn) = band.blend(ghosts, depth, tiling.width)
       var writer = BandWriter(format, width)
       for row in drawn.rows { writer.add(row) }
       (out, drawn.totals, writer.finish())

@@ -14,22 +14,25 @@ import ./tables
 
 pub data Ghosts { height: Side, motion: Motion, rough: Reexposure, exact: Reexposure }
 
-// Whether each row has these columns of its shot's row y, in a room that stands still. Where
-// something moved, that's the source's own pixels, re-exposed, and nothing of any other shot.
+// Whether each row has these columns of its shot's row y, as `copy_at` gives them.
 pub spec fn Ghosts.are_copies(self, by_shot: [Row], shots: [Shot], columns: Span, y: Int) -> Bool {
   opaque
 
   by_shot.size == shots.size and every k in 0..shots.size {
     every c in 0..3 {
       every x in 0..columns.end - columns.start {
-        source = @motion.source(columns.start + x, y) else k
-        shots.get(source)?.sample(columns.start + x, y, c) is some(level)
-          and 0 <= level < 256
-          and x < by_shot[k].colors[c].size
-          and by_shot[k].colors[c][x] == @exact.as_in(source, k, c, u8(level))
+        @copy_at(shots, k, c, columns.start + x, y) is some(level)
+          and by_shot[k].colors[c].get(x) == level
       }
     }
   }
+}
+
+// Color c of a pixel of shot k, in a room that stands still. Where something moved, that's the
+// source's own, re-exposed, and nothing of any other shot.
+pub spec fn Ghosts.copy_at(self, shots: [Shot], k: Int, c: Int, x: Int, y: Int) -> u8? {
+  source = @motion.source(x, y) else k
+  @exact.as_in(source, k, c, try u8.of(try shots.get(source)?.sample(x, y, c)))
 }
 
 // Reads these columns of each shot's row y, and covers what moved. Row `soon` is fetched meanwhile.

@@ -83,3 +83,14 @@ pub spec fn doubled_down(above: [Int], near: [Int], below: [Int], x: Int, is_low
 pub spec fn between(before: Int, on: Int, after: Int, is_past: Bool) -> Int {
   if is_past { 4 * on + 4 * after } else { before + 6 * on + after }
 }
+
+// A side or a position, once it has been halved this many times.
+pub spec fn shrunk(side: Int, level: Int) -> Int {
+  if level <= 0 { side } else { (shrunk(side, level - 1) + 1) / 2 }
+}
+
+pub proof fn shrunk_by_shift(side: Size, level: Size) {
+  claim shrunk(side, level) == (side + (1 << level) - 1) / (1 << level)
+
+  if level > 0 { shrunk_by_shift(side, level - 1) }
+}

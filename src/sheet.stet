@@ -37,10 +37,11 @@ pub spec fn is_sum_of(samples: [i16], layers: Int) -> Bool {
 
 // Returns this many rows of zeros, of a picture that has been halved `level` times.
 pub fn Sheet.new(full_width: Side, level: Size, height: RowCount) -> Sheet {
-  claim result.width == full_width.ceil_div(1 << level)
+  claim result.width == pyramid.shrunk(full_width, level)
     and result.height == height
     and result.layers == 1
 
+  proof pyramid.shrunk_by_shift(full_width, level)
   stride = shot.stride_for(full_width).ceil_div(1 << level).round_up(shot.group)
   strip_height = if level == 1 { shot.strip_height } else { shot.strip_height / 2 }
   strips =

@@ -237,7 +237,7 @@ spec fn Stage.are_details(
 }
 
 // Whether a row has each image's row y, up to column `end`.
-spec fn starts_rows(row: Blurred, view: View, y: Int, end: Int) -> Bool {
+pub spec fn starts_rows(row: Blurred, view: View, y: Int, end: Int) -> Bool {
   every k, image in view.images {
     row.levels.get(3 * k + view.c) is some(levels)
       and levels.size == end
@@ -311,22 +311,28 @@ spec fn View.front(self, extent: Extent, bottom: Int) -> Front {
 }
 
 // Whether a layer holds these rows of the blend, as far as the front.
-spec fn has_blend(layer: Layer, view: View, down: Span, is_base: Bool, front: Front) -> Bool {
+pub spec fn has_blend(
+  layer: Layer,
+  view: View,
+  top: Int,
+  bottom: Int,
+  is_base: Bool,
+  front: Front,
+) -> Bool {
   layer.size == 3
     and layer[view.c].width == view.width
-    and layer[view.c].height == down.end - down.start
-    and every y in down.start..down.end {
+    and layer[view.c].height == bottom - top
+    and every y in top..bottom {
       every x in 0..min(front.end_of(y), view.width) {
-        is_average(layer[view.c].at(x, y - down.start), view.samples_at(is_base, x, y))
+        is_average(layer[view.c].at(x, y - top), view.samples_at(is_base, x, y))
       }
     }
 }
 
 // The same for the rows that are left to another blender.
-spec fn has_rest(rest: [Blurred], view: View, down: Span, front: Front) -> Bool {
-  rest.size == down.end - down.start and every y in down.start..down.end {
-    starts_rows(rest[y - down.start], view, y, front.end_of(y))
-  }
+spec fn has_rest(rest: [Blurred], view: View, top: Int, bottom: Int, front: Front) -> Bool {
+  rest.size == bottom - top
+    and every y in top..bottom { starts_rows(rest[y - top], view, y, front.end_of(y)) }
 }
 
 // Whether the colored rows take in those that are blended, and one more on each side.
@@ -347,7 +353,14 @@ spec fn has_halved(extent: Extent, half: Stage, layer: Layer, view: View, next: 
   extent.halves_to(half.extent)
     and view.offset % 2 == 0
     and half.scores.size == view.images.size
-    and has_blend(layer, view, extent.down, false, view.front(extent, bottom))
+    and has_blend(
+      layer,
+      view,
+      extent.down.start,
+      extent.down.end,
+      false,
+      view.front(extent, bottom),
+    )
     and every y in max(next - kept_rows, half.extent.colored.start)..next {
       half.has_half_row(view.half(), y)
     }
@@ -395,10 +408,17 @@ pub spec fn Blender.has_written(self, at: Int, out: Output, view: View, next: In
   }
 
   if at == out.layers.size {
-    return has_rest(out.rest, view, extent.down, view.front(extent, next))
+    return has_rest(out.rest, view, extent.down.start, extent.down.end, view.front(extent, next))
   }
 
-  has_blend(out.layers[at], view, extent.down, true, view.front(extent, next))
+  has_blend(
+    out.layers[at],
+    view,
+    extent.down.start,
+    extent.down.end,
+    true,
+    view.front(extent, next),
+  )
 }
 
 // Whether stage `at` holds row y and the four above it, and has passed on all but that one.
@@ -420,7 +440,7 @@ pub spec fn Blender.is_like(self, before: Blender, at: Int) -> Bool {
 }
 
 // Whether nothing has changed before layer `at`.
-spec fn Output.is_like(self, before: Output, at: Int) -> Bool {
+pub spec fn Output.is_like(self, before: Output, at: Int) -> Bool {
   @left == before.left
     and @layers.size == before.layers.size
     and every level in 0..min(at, @layers.size) { @layers[level] == before.layers[level] }
@@ -468,7 +488,8 @@ proof fn blend_goes_on(
   top: Int,
   bottom: Int,
 ) {
-  require top <= bottom, has_blend(before, view, extent.down, false, view.front(extent, top))
+  require top <= bottom,
+    has_blend(before, view, extent.down.start, extent.down.end, false, view.front(extent, top))
   require differ_only_in(
     layer,
     before,
@@ -480,5 +501,12 @@ proof fn blend_goes_on(
     is_row_blended(layer[view.c], view, extent, false, y)
   }
 
-  claim has_blend(layer, view, extent.down, false, view.front(extent, bottom))
+  claim has_blend(
+    layer,
+    view,
+    extent.down.start,
+    extent.down.end,
+    false,
+    view.front(extent, bottom),
+  )
 }
