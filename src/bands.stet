@@ -65,6 +65,8 @@ pub fn Band.blend(
   depth: Size,
   tile_width: TileWidth,
 ) -> (Output, source_map.Band) {
+  claim result.0.layers.size == if depth <= fine_details { depth + 1 } else { fine_details }
+
   // Whatever the tiles, each sample is an average of the covered shots' own samples of that layer.
   claim every view: View {
     if @shows(ghosts, view) {
@@ -78,6 +80,7 @@ pub fn Band.blend(
   var map = source_map.Band(width, @down, @shots.size, tile_width)
   var start: Size = 0
   while start < width {
+    invariant out.layers.size == if depth <= fine_details { depth + 1 } else { fine_details }
     invariant start == width or (start < width and start % (32 << fine_details) == 0)
     invariant every view: View {
       if @shows(ghosts, view) { out.is_filled(view, min(depth, fine_details), @down, start) }
@@ -103,6 +106,8 @@ fn Band.blend_tile(
   edit out: Output,
   edit map: source_map.Band,
 ) {
+  claim out.layers.size == old out.layers.size
+
   // The blend only ever takes rows in which every moving object has been covered.
   claim before Blender.pass_on(blender, y, _) {
     holds_copies(blender, ghosts, @shots, columns, max(y - 4, blender.first_row), y + 1)

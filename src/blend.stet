@@ -191,13 +191,47 @@ fn Stage.weigh(edit self, y: Size) { @weights[y % kept_rows].divide(@scores) }
 
 // Goes on with row y of what other blenders left.
 pub fn Blender.add_blurred(edit self, y: Size, row: Blurred, edit out: Output) {
-  edit first = @stages[0]
-  for i, edit levels in first.levels[y % kept_rows] {
-    levels[spare..spare + first.extent.width].copy_from(row.levels[i])
+  claim out.is_like(old out, 0)
+  claim every view: View, details: Int {
+    if (old self).awaits(old out, view, details, y)
+        and y < view.height
+        and starts_rows(row, view, y, view.width) {
+      @awaits(out, view, details, y + 1)
+    }
   }
 
+  @stages[0].load(y, row)
   @weigh(y, (_, k, edit scores) => scores[..row.scores[k].size].copy_from(row.scores[k]))
+  prove every view: View, details: Int {
+    if (old self).awaits(out, view, details, y)
+        and y < view.height
+        and starts_rows(row, view, y, view.width) {
+      @is_ready(0, out, view, y)
+    }
+  } by {
+    written_alike(old self, out, self, out, 0, view, y)
+    prove every held in max(y - 4, 0)..y + 1 { @stages[0].has_row(@pixels, view, held) }
+  }
+
   @pass_on(y, edit out)
+  prove @extents() == (old self).extents()
+}
+
+fn Stage.load(edit self, y: Size, row: Blurred) {
+  claim @is_like(old self) and @levels.size == kept_rows == old @levels.size
+  claim every slot in 0..kept_rows {
+    slot == y % kept_rows or @levels[slot] == (old @levels)[slot]
+  }
+
+  claim every i in 0..3 * @scores.size {
+    row.levels.get(i) is some(own)
+      and own_part(@levels[y % kept_rows][i], @extent.width) == own.map(level => Int(level))
+  }
+
+  width = @extent.width
+  for i, edit levels in @levels[y % kept_rows] {
+    levels[spare..spare + width].copy_from(row.levels[i])
+  }
 }
 
 // Does all that can be done once the first stage has row y, and the four rows above it.

@@ -1,18 +1,22 @@
 // The whole blend, on all cores. The map is written on the way down to the coarsest layer, and the
 // picture on the way back up.
+part proofs/fusion
+
 import cores
 import ./bands { Band, Tiling, fine_details }
-import ./blend { Blender, Output }
+import ./blend { Blender, Output, View }
 import ./changes { Span }
 import ./formats/writing { BandWriter, File, Sink }
 import ./ghosts { Ghosts }
 import ./layers { Doubler, Layer }
 import ./motion { Motion }
 import ./plane { Side }
+import ./pyramid { shrunk }
 import ./sheet { Sheet }
 import ./shot { Row, Shot }
 import ./study { Study }
 import ./tone { Tone }
+import ./weights
 
 // `totals` has all of each shot's weight, from dark to bright. A re-exposed copy of a shot counts
 // as that shot.
@@ -22,6 +26,15 @@ pub data Fusion { layers: List<Layer>, totals: List<Int>, motion: Motion }
 data Cutter { shots: List<Shot>, depth: Size, band_height: Side, top: Size = 0 }
 
 fn Cutter.next(edit self) -> Band? {
+  // Each band starts where the last one ended, and has nothing but the shots' own pixels.
+  claim (result is none) == (old @top == (old @shots)[0].height)
+    and shot.are_parts_of(@shots, old @shots)
+  claim if result is some(band) {
+    band.down.start == old @top
+      and band.down.end == @top
+      and shot.are_parts_of(band.shots, old @shots)
+  }
+
   (width, height) = (@shots[0].width, @shots[0].height)
   if @top == height { return none }
 
@@ -42,6 +55,10 @@ data Collector {
 }
 
 fn Collector.new(width: Side, height: Side, shots: Side, depth: Size) -> Collector {
+  claim every view: View {
+    if view.is_whole(width, height, shots) { result.has_gathered(view, depth, 0) }
+  }
+
   all = blend.extents(
     width,
     height,
@@ -50,23 +67,136 @@ fn Collector.new(width: Side, height: Side, shots: Side, depth: Size) -> Collect
     depth,
   )
   fine = if depth <= fine_details { all.size } else { fine_details }
+  (blender, coarse) =
+    (Blender(all[fine..], shots, false), Output(width, fine, all[fine..], shots, true))
+  prove every view: View {
+    if view.is_whole(width, height, shots) and depth > fine_details {
+      blender.awaits(coarse, view.shrunk(fine_details), depth - fine_details, 0)
+    }
+  } by {
+    prove all[2].width == shrunk(width, 2) and all[2].height == shrunk(height, 2)
+    blend.starts_awaiting(blender, all[fine..], coarse, view.shrunk(fine_details))
+  }
+
   Collector {
     fine: List.filled_by(fine, level => List.filled(3, Sheet(width, level, 0))),
     totals: List.filled(shots, 0),
-    blender: Blender(all[fine..], shots, false),
-    coarse: Output(width, fine, all[fine..], shots, true),
+    blender,
+    coarse,
   }
 }
 
 fn Collector.add(edit self, take band: Output, totals: [Int]) {
+  claim every view: View, depth: Size, down: Span {
+    if (old self).is_due(band, view, depth, down) { @has_gathered(view, depth, down.end) }
+  }
+
   for k, total in totals { @totals[k] += total }
-  for row in band.rest {
+  for done, row in band.rest {
+    invariant @next_row == old @next_row + done and @coarse.is_like(old @coarse, 0)
+    invariant every view: View, depth: Size, down: Span {
+      if (old self).is_due(old band, view, depth, down) and depth > fine_details {
+        @blender.awaits(@coarse, view.shrunk(fine_details), depth - fine_details, @next_row)
+      }
+    }
+
+    prove every view: View, depth: Size, down: Span {
+      if (old self).is_due(old band, view, depth, down) and depth > fine_details {
+        own = view.shrunk(fine_details)
+        @next_row < own.height and blend.starts_rows(row, own, @next_row, own.width)
+      }
+    }
+
     @blender.add_blurred(@next_row, row, edit @coarse)
     @next_row += 1
   }
 
-  for at, layer in take band.layers {
-    for c, rows in take layer { @fine[at][c].append(rows) }
+  append(edit @fine, take band.layers)
+  prove every view: View, depth: Size, down: Span {
+    if (old self).is_due(old band, view, depth, down) {
+      blend.have_blend(@fine, view, depth, 0, down.end, view.width)
+    }
+  } by {
+    prove every level in 0..@fine.size {
+      blend.has_level(@fine[level], view, level, depth, 0, down.end, view.width)
+    } by {
+      levels_join(
+        old @fine[level],
+        (old band).layers[level],
+        @fine[level],
+        view,
+        level,
+        depth,
+        down,
+      )
+    }
+  }
+}
+
+fn append(edit layers: [Layer], take below: List<Layer>) {
+  require below.size == layers.size
+  claim every at in 0..layers.size { is_joined(layers[at], (old layers)[at], below[at]) }
+
+  for at, layer in take below {
+    invariant every level in 0..layers.size {
+      if level < at {
+        is_joined(layers[level], (old layers)[level], (old below)[level])
+      } else {
+        layers[level] == (old layers)[level]
+      }
+    }
+
+    append_colors(edit layers[at], layer)
+  }
+}
+
+fn append_colors(edit layer: Layer, take below: Layer) {
+  require below.size == layer.size
+  claim is_joined(layer, old layer, below)
+
+  for c, rows in take below {
+    invariant layer.size == old layer.size and every color in 0..layer.size {
+      if color < c {
+        layer[color].is_joined((old layer)[color], (old below)[color])
+      } else {
+        layer[color] == (old layer)[color]
+      }
+    }
+
+    layer[c].append(rows)
+  }
+}
+
+// Returns the layers and each shot's weight, once all of the bands have been added.
+fn Collector.finish(take self) -> (List<Layer>, List<Int>) {
+  claim every view: View, depth: Size {
+    if @has_gathered(view, depth, view.height) { are_blend_of(result.0, view) }
+  } by {
+    if @has_gathered(view, depth, view.height) { gathered_all(self, view, depth) }
+  }
+
+  Collector { fine, totals, coarse, .. } = take self
+  (fine + coarse.layers, totals)
+}
+
+// Whether each sample of each layer is an average of the images' own samples of that layer.
+spec fn are_blend_of(layers: [Layer], view: View) -> Bool {
+  layers.size >= 1 and blend.have_blend(layers, view, layers.size - 1, 0, view.height, view.width)
+}
+
+// The blend of one picture, or of copies of it, is that picture's layers, which `layers.rebuild`
+// turns back into it.
+pub proof fn copies_are_only_split(all: [Layer], view: View, original: pyramid.Image) {
+  require are_blend_of(all, view),
+    view.images.size >= 1,
+    every image in view.images { image == original }
+  claim layers.are_layers_of(all, view.c, original)
+
+  prove every level in 0..all.size {
+    all[level].size == 3
+      and all[level][view.c].is_layer_of(original.shrunk(level), level == all.size - 1)
+  } by {
+    level_of_copies(all[level], view, original, level, all.size - 1)
   }
 }
 
@@ -100,8 +230,8 @@ pub fn fuse<S: Sink + Owned>(
     },
   )
 
-  Collector { fine, totals, coarse, .. } = take all
-  (Fusion { layers: fine + coarse.layers, totals, motion: ghosts.motion }, written.finish())
+  (blended, totals) = all.finish()
+  (Fusion { layers: blended, totals, motion: ghosts.motion }, written.finish())
 }
 
 pub fn write_picture<S: Sink + Owned>(take all: List<Layer>, take file: File<S>) -> S {

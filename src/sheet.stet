@@ -103,10 +103,19 @@ pub fn Sheet.mix(
   parts.mix(start, 0, samples, edit row[left..left + samples[0].size])
 }
 
+pub spec fn Sheet.is_joined(self, above: Sheet, below: Sheet) -> Bool {
+  @width == above.width and @height == above.height + below.height and every y in 0..@height {
+    every x in 0..@width {
+      @at(x, y) == if y < above.height { above.at(x, y) } else { below.at(x, y - above.height) }
+    }
+  }
+}
+
 // Adds the rows that come next.
 pub fn Sheet.append(edit self, take below: Sheet) {
   require @height % @strip_height == 0
   require below.stride == @stride, below.strip_height == @strip_height, below.layers == @layers
+  claim @is_joined(old self, below)
 
   @height += below.height
   @strips.append(below.strips)

@@ -52,8 +52,42 @@ pub fn Shot.to_picture(self) -> Picture {
   })
 }
 
+// Whether each of these has some of the rows of the shot in its position.
+pub spec fn are_parts_of(parts: [Shot], shots: [Shot]) -> Bool {
+  parts.size == shots.size and every k in 0..parts.size { parts[k].is_part_of(shots[k]) }
+}
+
+spec fn Shot.is_part_of(self, whole: Shot) -> Bool {
+  @width == whole.width
+    and @height == whole.height
+    and @coloring == whole.coloring
+    and @components.size == whole.components.size
+    and every at, own in @components { own.is_part_of(whole.components[at]) }
+}
+
+spec fn Component.is_part_of(self, whole: Component) -> Bool {
+  @down == whole.down
+    and @most_down == whole.most_down
+    and @is_halved == whole.is_halved
+    and every at, strip in @strips {
+      strip.value.size == 0 or whole.strips.get(@first_strip + at - whole.first_strip) == strip
+    }
+}
+
+// Any pixel that a part has is the whole shot's.
+pub proof fn parts_agree(own: Shot, whole: Shot, x: Int, y: Int, c: Int) {
+  require own.is_part_of(whole)
+  claim own.sample(x, y, c) is none or own.sample(x, y, c) == whole.sample(x, y, c)
+
+  prove every at: Int, column: Int {
+    own.stored(at, column, y) is none or own.stored(at, column, y) == whole.stored(at, column, y)
+  }
+}
+
 // Returns a shot that shares just the strips with these rows.
 pub fn Shot.rows_between(self, top: Size, bottom: Side) -> Shot {
+  claim result.is_part_of(self)
+
   components = @components.map(own => {
     (first, last) = (own.place_of(top).0, own.place_of(bottom - 1).0)
     strips = copy own.strips[first - own.first_strip..last + 1 - own.first_strip]
@@ -71,11 +105,19 @@ pub fn Shot.rows_between(self, top: Size, bottom: Side) -> Shot {
 
 // Lets go of the strips above row y, which can't be read after that.
 pub fn Shot.free_above(edit self, y: Size) {
-  for edit own in @components {
-    for at in reverse 0..own.place_of(y).0 - own.first_strip {
-      if own.strips[at].value.is_empty() { break }
-      own.strips[at] = Frozen.of(List<u8>())
-    }
+  claim @is_part_of(old self)
+
+  for edit own in @components { own.free_above(y) }
+}
+
+fn Component.free_above(edit self, y: Size) {
+  claim @is_part_of(old self)
+
+  for at in reverse 0..@place_of(y).0 - @first_strip {
+    invariant @is_part_of(old self)
+
+    if @strips[at].value.is_empty() { break }
+    @strips[at] = Frozen.of(List<u8>())
   }
 }
 

@@ -241,3 +241,61 @@ pub proof fn becomes_ready(blender: Blender, all: [Extent], out: Output, tile: V
 
   claim blender.is_ready(0, out, tile, y)
 }
+
+pub spec fn View.is_whole(self, width: Int, height: Int, shots: Int) -> Bool {
+  @offset == 0 and not @is_cut and @width == width and @height == height and @images.size == shots
+}
+
+spec fn Blender.extents(self) -> [Extent] { @stages.map(stage => stage.extent) }
+
+spec fn Extent.is_all_of(self, view: View) -> Bool {
+  view.offset == 0
+    and not view.is_cut
+    and @width == view.width
+    and @height == view.height
+    and @across.start == 0
+    and @across.end == @width
+    and @down.start == 0
+    and @down.end == @height
+}
+
+// Whether a blender of whole images, with this many details, has been given the rows above `next`.
+pub spec fn Blender.awaits(self, out: Output, view: View, details: Int, next: Int) -> Bool {
+  all = @extents()
+  details >= 0
+    and all.size == details + 1 == out.layers.size
+    and out.left == 0
+    and all[0].is_all_of(view)
+    and view.fits_all(all, 0)
+    and @is_for(all, view.images.size, false)
+    and @has_written(0, out, view, next)
+    and every y in max(next - 4, 0)..next { @stages[0].has_row([], view, y) }
+}
+
+pub proof fn starts_awaiting(blender: Blender, all: [Extent], out: Output, view: View) {
+  require all.size >= 1,
+    are_chained(all),
+    all[0].is_all_of(view),
+    blender.is_for(all, view.images.size, false)
+  require out.left == 0,
+    out.layers.size == all.size,
+    out.is_filled(view, all.size - 1, all[0].down, 0)
+  claim blender.awaits(out, view, all.size - 1, 0)
+
+  prove blender.extents() == all
+  prove every at in 0..all.size { all[at].is_all_of(view.shrunk(at)) }
+
+  starts_written(blender, all, false, out, view, view, 0)
+}
+
+pub proof fn ends_awaiting(blender: Blender, out: Output, view: View, details: Int) {
+  require blender.awaits(out, view, details, view.height)
+  claim have_blend(out.layers, view, details, 0, view.height, view.width)
+
+  ends_filled(blender, blender.extents(), false, out, view, view, 0)
+}
+
+pub proof fn view_shrinks_twice(view: View, level: Int, more: Int) {
+  require level >= 0, more >= 0
+  claim view.shrunk(level).shrunk(more) == view.shrunk(level + more)
+}
