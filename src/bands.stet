@@ -24,6 +24,8 @@ pub type BandHeight = Side where it % (2 * shot.strip_height) == 0
 
 // A very narrow picture has taller bands, so that each is worth setting up.
 pub fn Tiling.band_height(self, width: Side) -> Side {
+  claim result % (2 * shot.strip_height) == 0
+
   @least_pixels.ceil_div(width).round_up(@height)
 }
 
@@ -40,23 +42,10 @@ pub fn extents(
   blend.extents(width, height, across, down, min(depth, fine_details))
 }
 
-// Whether these images are one color of the shots, with what moved covered, in the rows that a band
-// has of them.
 pub spec fn Band.shows(self, ghosts: Ghosts, view: View) -> Bool {
-  @shots.size == view.images.size >= 1
-    and @shots[0].width == view.width
-    and @shots[0].height == view.height
+  ghosts.shows(@shots, view)
     and @down.start % (1 << fine_details) == 0
     and 0 <= @down.start < @down.end <= view.height
-    and every k, image in view.images {
-      every y in 0..view.height {
-        every x in 0..view.width {
-          if ghosts.copy_at(@shots, k, view.c, x, y) is some(level) {
-            image.rows[y][x] == 8 * Int(level)
-          }
-        }
-      }
-    }
 }
 
 pub fn Band.blend(

@@ -234,9 +234,48 @@ pub fn fuse<S: Sink + Owned>(
   (Fusion { layers: blended, totals, motion: ghosts.motion }, written.finish())
 }
 
+// The same steps as `fuse` takes, in a plain loop. A proof can't follow a fold on several cores, so
+// this shows that their claims fit together, and a test that the two agree.
+pub fn blend_in_turn(shots: [Shot], ghosts: Ghosts, tiling: Tiling) -> List<Layer> {
+  require shots.size >= 1
+  claim every view: View {
+    if view.offset == 0 and not view.is_cut and ghosts.shows(shots, view) {
+      are_blend_of(result, view)
+    }
+  }
+
+  (width, height) = (shots[0].width, shots[0].height)
+  depth = layers.depth_for(width, height)
+  var cutter = Cutter { shots: copy shots, depth, band_height: tiling.band_height(width) }
+  var all = Collector(width, height, shots.size, depth)
+  loop {
+    invariant shot.are_parts_of(cutter.shots, shots) and cutter.band_height % 16 == 0
+    invariant cutter.top == height or (cutter.top < height and cutter.top % 16 == 0)
+    invariant every view: View {
+      if view.is_whole(width, height, shots.size) and ghosts.shows(shots, view) {
+        all.has_gathered(view, depth, cutter.top)
+      }
+    }
+
+    band = cutter.next() else break
+    prove shot.are_parts_of(band.shots, shots)
+    (out, drawn) = band.blend(ghosts, depth, tiling.width)
+    prove every view: View {
+      if view.is_whole(width, height, shots.size) and ghosts.shows(shots, view) {
+        all.is_due(out, view, depth, band.down)
+      }
+    } by {
+      parts_show(ghosts, band.shots, shots, view)
+    }
+
+    all.add(out, drawn.totals)
+  }
+
+  all.finish().0
+}
+
 pub fn write_picture<S: Sink + Owned>(take all: List<Layer>, take file: File<S>) -> S {
-  detail = all.remove(0)
-  half = layers.rebuild(all)
+  (detail, half) = layers.rebuild_half(all)
   (tone, format) = (Tone(detail, half), file.format)
   Sheet { width, height, .. } = detail[0]
   band_height = Tiling { height: 32 }.band_height(width)

@@ -38,6 +38,18 @@ test "shots of any size and number blend as the plain code does, in any tiles" (
   expect_as_plain(shots, edit rng)
 }
 
+test "the cores make the layers that a plain loop does" (
+  across: SmallSide,
+  down: SmallSide,
+  seed: i32,
+) {
+  room = study_of(List.filled_by(3, k => random_picture(4 * across, 3 * down, Int(seed) + k)))
+  Study { bracket, motion, rough, exact } = room
+  tiling = Tiling { width: 128, height: 16, least_pixels: 1 }
+  expect in_memory.layers_of(room, tiling)
+    == blend_in_turn(bracket.shots, Ghosts { height: bracket.height, motion, rough, exact }, tiling)
+}
+
 test "the lowest bands can hold a narrow picture's base" {
   room = study_of([random_picture(5, 17, 1), random_picture(5, 17, 2)])
   ours = in_memory.fuse(room, Tiling { height: 16, least_pixels: 1 })

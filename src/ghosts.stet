@@ -3,7 +3,7 @@
 // The shots then show a still room, and however they're blended, nothing that the others showed
 // there can leave a ghost.
 import cpu/simd512
-import ./blend { Pixels, kept_pixel_rows }
+import ./blend { Pixels, View, kept_pixel_rows }
 import ./changes { Span }
 import ./motion { Motion }
 import ./plane { Side }
@@ -33,6 +33,20 @@ pub spec fn Ghosts.are_copies(self, by_shot: [Row], shots: [Shot], columns: Span
 pub spec fn Ghosts.copy_at(self, shots: [Shot], k: Int, c: Int, x: Int, y: Int) -> u8? {
   source = @motion.source(x, y) else k
   @exact.as_in(source, k, c, try u8.of(try shots.get(source)?.sample(x, y, c)))
+}
+
+// Whether a view's images are one color of those copies, in all the rows that the shots hold.
+pub spec fn Ghosts.shows(self, shots: [Shot], view: View) -> Bool {
+  shots.size == view.images.size >= 1
+    and shots[0].width == view.width
+    and shots[0].height == view.height
+    and every k, image in view.images {
+      every y in 0..view.height {
+        every x in 0..view.width {
+          if @copy_at(shots, k, view.c, x, y) is some(level) { image.rows[y][x] == 8 * Int(level) }
+        }
+      }
+    }
 }
 
 // Reads these columns of each shot's row y, and covers what moved. Row `soon` is fetched meanwhile.

@@ -4,6 +4,7 @@ import ./fixtures { row_of }
 import ./formats/ppm
 import ./formats/writing { BandWriter, Format, Sink }
 import ./fusion
+import ./layers { Layer }
 import ./motion { Motion }
 import ./picture { Picture }
 import ./plane { Side }
@@ -37,4 +38,9 @@ pub fn fuse(room: Study, tiling: Tiling = Tiling {}) -> Fused {
     totals: fused.totals,
     motion: fused.motion,
   }
+}
+
+pub fn layers_of(room: Study, tiling: Tiling) -> List<Layer> {
+  empty = writing.start(Buffer {}, :ppm, room.bracket.width, room.bracket.height)
+  fusion.fuse(room, empty, tiling).0.layers
 }

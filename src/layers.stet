@@ -197,6 +197,37 @@ pub fn rebuild(take layers: List<Layer>) -> Layer {
   rebuilt
 }
 
+// Returns the finest layer, and the rest rebuilt. A `Doubler` adds those up a row at a time.
+pub fn rebuild_half(take layers: List<Layer>) -> (Layer, Layer) {
+  claim every c in 0..3 {
+    every image: Image {
+      if are_layers_of(layers, c, image) { add_up_to(result.0[c], result.1, c, image) }
+    }
+  }
+
+  spec all = layers
+  detail = layers.remove(0)
+  prove every image: Image, level: Size {
+    image.half().shrunk(level) == image.shrunk(level + 1)
+  } by {
+    pyramid.half_shrinks(image, level)
+  }
+
+  prove every c in 0..3 {
+    every image: Image {
+      if are_layers_of(all, c, image) and layers.size > 0 { are_layers_of(layers, c, image.half()) }
+    }
+  }
+
+  (detail, rebuild(layers))
+}
+
+// Whether these are an image's finest detail and its half, or just its base.
+spec fn add_up_to(detail: Sheet, coarser: Layer, c: Size, image: Image) -> Bool {
+  detail.is_layer_of(image, c >= coarser.size)
+    and (c >= coarser.size or coarser[c].shows(image.half()))
+}
+
 // Whether each is a single layer in three colors, and half the size of the one before.
 fn are_stacked(layers: [Layer]) -> Bool {
   layers.all(layer => layer.size == 3 and layer.all(own => own.layers == 1))
@@ -236,10 +267,7 @@ pub fn Doubler.add(edit self, detail: Sheet, y: Size, coarser: Layer, c: Size) {
   claim @width == old @width
     and every other in 0..3 { other == c or @rows[other] == (old @rows)[other] }
   claim every image: Image {
-    if detail.is_layer_of(image, c >= coarser.size)
-        and (c >= coarser.size or coarser[c].shows(image.half())) {
-      @rows[c][..@width] == image.rows[y]
-    }
+    if add_up_to(detail, coarser, c, image) { @rows[c][..@width] == image.rows[y] }
   }
 
   half = coarser.get(c) else return @rows[c].copy_from(detail.row(y)[..@rows[c].size])

@@ -36,6 +36,10 @@ pub spec fn Image.shrunk(self, level: Int) -> Image {
   if level <= 0 { self } else { @shrunk(level - 1).half() }
 }
 
+pub proof fn half_shrinks(image: Image, level: Size) {
+  claim image.half().shrunk(level) == image.shrunk(level + 1)
+}
+
 // A sample of an image's layer. A detail is what the image has that its half lacks, and a base is
 // the image itself.
 pub spec fn Image.layer_at(self, is_base: Bool, x: Int, y: Int) -> Int {

@@ -90,3 +90,16 @@ proof fn level_of_copies(
     )
   }
 }
+
+proof fn parts_show(ghosts: Ghosts, parts: [Shot], shots: [Shot], view: View) {
+  require shot.are_parts_of(parts, shots), ghosts.shows(shots, view)
+  claim ghosts.shows(parts, view)
+
+  prove every k: Size, x: Int, y: Int {
+    k >= parts.size
+      or parts[k].sample(x, y, view.c) is none
+      or parts[k].sample(x, y, view.c) == shots[k].sample(x, y, view.c)
+  } by {
+    shot.parts_agree(parts[k], shots[k], x, y, view.c)
+  }
+}
