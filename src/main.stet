@@ -34,7 +34,18 @@ type Failure { trouble: Trouble, message: Text }
 
 fn failure(trouble: Trouble, take message: Text) -> Failure { Failure { trouble, message } }
 
+// Only `blend_into` writes files.
+claim never uses files except [files.read, saving.blend_into]
+
 fn run(options: Options) {
+  // Neither is written until it's known not to be a shot, and every shot has been read.
+  claim before saving.blend_into(_, to_map, _, to_picture, _) {
+    read_shots returned _ and every shot in options.shots {
+      io.is_same_file(to_map, shot.path()) returned false
+        and io.is_same_file(to_picture, shot.path()) returned false
+    }
+  }
+
   (out, map) = (options.out.path(), options.map.path())
   out_format = check_output(out, options.out.text(), options.shots)
   map_format = check_output(map, options.map.text(), options.shots)
@@ -56,7 +67,13 @@ fn run(options: Options) {
 
 // Refuses an output that would replace a shot, and returns the format that its name asks for.
 fn check_output(path: Path, name: Str, shots: [cli.File]) -> Format {
-  for shot in shots {
+  claim if succeeds {
+    every shot in shots { io.is_same_file(path, shot.path()) returned false }
+  }
+
+  for at, shot in shots {
+    invariant every earlier in shots[..at] { io.is_same_file(path, earlier.path()) returned false }
+
     is_same = io.is_same_file(path, shot.path()) catch e {
       fail failure(:bad_request, "{e.unquoted()}")
     }
