@@ -37,3 +37,15 @@ test "shots are ordered by all of their rows, and equal ones stay as given" {
   expect study_of([bright, striped, dim, bright]).bracket.given_as == [2, 0, 1, 3]
   expect_as_plain([bright, striped, dim, bright])
 }
+
+test "changes of less than a third of a cell don't hide which shot differs" {
+  // The cells have 16 patches. The medium shot differs in one patch of each of the person's four.
+  shots = [1, 2, 4].map(gain => gray_picture(160, 160, (x, y) => {
+    is_person = 64 <= x < 96 and 64 <= y < 96
+    is_speck = is_person and x % 16 < 4 and y % 16 < 4
+    if (gain == 4 and is_person) or (gain == 2 and is_speck) { 5 } else { (30 + x / 8) * gain }
+  }))
+
+  expect study_of(shots, most_cells: 10).motion.objects.map(object => object.shot) == [1]
+  expect_as_plain(shots, most_cells: 10)
+}
