@@ -121,7 +121,6 @@ fn Band.blend_tile(
         and blender.has_written(0, out, view.within(columns), colored.start)
     }
   } by {
-    tile_fits(self, view, across, columns, all)
     blend.starts_written(blender, all, true, out, view, view.within(columns), 0)
   }
 

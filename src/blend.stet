@@ -601,20 +601,7 @@ fn Stage.blend_base(self, pixels: Pixels, y: Size, edit layer: Layer, left: Size
     }
   }
 
-  for c in 0..3 {
-    invariant layer.size >= c
-      and differ_only_in(layer, old layer, left, y - @extent.down.start, y + 1 - @extent.down.start)
-    invariant every view: View {
-      if view.c < c
-          and @has_row(pixels, view, y)
-          and view.fits(@extent)
-          and left == view.offset + @extent.across.start {
-        is_row_blended(layer[view.c], view, @extent, true, y)
-      }
-    }
-
-    @mix(y, @base_samples(pixels, y, c), left, edit layer[c])
-  }
+  for c in 0..3 { @mix(y, @base_samples(pixels, y, c), left, edit layer[c]) }
 }
 
 fn Stage.base_samples(self, pixels: Pixels, y: Size, c: Size) -> List<List<Sample>> {

@@ -66,15 +66,8 @@ pub fn Grid.positions(self, regions: [List<Cell>]) -> List<List<Int?>> {
   var positions = List.filled(@rows, List<Int?>.filled(@columns, none))
   for position, region in regions {
     invariant are_within(positions, regions)
-    invariant every earlier in regions[..position] { are_placed(earlier, positions) }
 
-    for at, cell in region {
-      invariant are_within(positions, regions)
-      invariant every earlier in regions[..position] { are_placed(earlier, positions) }
-      invariant are_placed(region[..at], positions)
-
-      positions[cell.row][cell.column] = position
-    }
+    for cell in region { positions[cell.row][cell.column] = position }
   }
 
   positions
@@ -185,8 +178,6 @@ pub fn Survey.regions(self, grid: Grid) -> List<List<Cell>> {
     invariant are_apart(regions) and every region in regions { are_unmarked(region, is_marked) }
 
     for column in 0..grid.columns {
-      invariant are_apart(regions) and every region in regions { are_unmarked(region, is_marked) }
-
       if is_marked[row][column] {
         regions.push(take_region(edit is_marked, grid, Cell { column, row }))
       }
@@ -238,12 +229,8 @@ fn take_region(edit is_marked: List<List<Bool>>, grid: Grid, first: Cell) -> Lis
   var region: List<Cell> = [first], visited = 0
   is_marked[first.row][first.column] = false
   while visited < region.size {
-    invariant were_taken(region, old is_marked, is_marked)
-
     cell = region[visited]
     grid.each_near(cell, 1, near => {
-      invariant were_taken(region, old is_marked, is_marked)
-
       if replace(edit is_marked[near.row][near.column], false) { region.push(near) }
     })
 

@@ -137,34 +137,14 @@ fn append(edit layers: [Layer], take below: List<Layer>) {
   require below.size == layers.size
   claim every at in 0..layers.size { is_joined(layers[at], (old layers)[at], below[at]) }
 
-  for at, layer in take below {
-    invariant every level in 0..layers.size {
-      if level < at {
-        is_joined(layers[level], (old layers)[level], (old below)[level])
-      } else {
-        layers[level] == (old layers)[level]
-      }
-    }
-
-    append_colors(edit layers[at], layer)
-  }
+  for at, layer in take below { append_colors(edit layers[at], layer) }
 }
 
 fn append_colors(edit layer: Layer, take below: Layer) {
   require below.size == layer.size
   claim is_joined(layer, old layer, below)
 
-  for c, rows in take below {
-    invariant layer.size == old layer.size and every color in 0..layer.size {
-      if color < c {
-        layer[color].is_joined((old layer)[color], (old below)[color])
-      } else {
-        layer[color] == (old layer)[color]
-      }
-    }
-
-    layer[c].append(rows)
-  }
+  for c, rows in take below { layer[c].append(rows) }
 }
 
 // Returns the layers and each shot's weight, once all of the bands have been added.

@@ -75,7 +75,6 @@ fn Ghosts.cover(self, edit by_shot: [Row], columns: Span, y: Size) {
 
   runs = @motion.runs_within(columns, y)
   for at, (across, source) in runs {
-    invariant have_same_sizes(by_shot, old by_shot)
     invariant every k in 0..by_shot.size {
       every c in 0..3 {
         every x in 0..by_shot[k].colors[c].size {

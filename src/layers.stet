@@ -205,18 +205,11 @@ pub fn rebuild_half(take layers: List<Layer>) -> (Layer, Layer) {
     }
   }
 
-  spec all = layers
   detail = layers.remove(0)
   prove every image: Image, level: Size {
     image.half().shrunk(level) == image.shrunk(level + 1)
   } by {
     pyramid.half_shrinks(image, level)
-  }
-
-  prove every c in 0..3 {
-    every image: Image {
-      if are_layers_of(all, c, image) and layers.size > 0 { are_layers_of(layers, c, image.half()) }
-    }
   }
 
   (detail, rebuild(layers))
@@ -346,8 +339,6 @@ simd fn add_across(sums: [SumOf8], detail: [i16], edit row: [i16]) {
 
   simd512.enable()
   for number in 0..row.size / 32 {
-    invariant every x in 0..32 * number { row[x] == detail[x] + doubled_across(sums, x) }
-
     var doubled = [i16(0); 32]
     for k in 0..16 {
       invariant every x in 0..2 * k { doubled[x] == doubled_across(sums, 32 * number + x) }

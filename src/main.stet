@@ -71,9 +71,7 @@ fn check_output(path: Path, name: Str, shots: [cli.File]) -> Format {
     every shot in shots { io.is_same_file(path, shot.path()) returned false }
   }
 
-  for at, shot in shots {
-    invariant every earlier in shots[..at] { io.is_same_file(path, earlier.path()) returned false }
-
+  for shot in shots {
     is_same = io.is_same_file(path, shot.path()) catch e {
       fail failure(:bad_request, "{e.unquoted()}")
     }

@@ -181,11 +181,7 @@ fn runs_in(cells: [Int?], grid: Grid) -> List<(Span, Int)> {
 
   var runs = List<(Span, Int)>()
   for column, cell in cells {
-    invariant are_runs_of(runs, cells, grid, min(column * grid.cell_side, grid.width))
-
     across = grid.across(column)
-    prove across.start < across.end
-    prove every x in across.start..across.end { position_at(cells, grid, x) == cell }
     position = cell else continue
     if edit runs.last() is some(run) and run.1 == position and run.0.end == across.start {
       run.0.end = across.end

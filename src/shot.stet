@@ -114,8 +114,6 @@ fn Component.free_above(edit self, y: Size) {
   claim @is_part_of(old self)
 
   for at in reverse 0..@place_of(y).0 - @first_strip {
-    invariant @is_part_of(old self)
-
     if @strips[at].value.is_empty() { break }
     @strips[at] = Frozen.of(List<u8>())
   }

@@ -73,7 +73,6 @@ pub fn Band.draw(
 
   var own = copy blended
   for at, (run, source) in runs {
-    invariant own.width == blended.width and own.by_shot.size == blended.by_shot.size
     invariant every x in across.start..across.end {
       if any (done, _) in runs[..at] { done.start <= x - across.start < done.end } {
         motion.source(x, y) is some(shot) and weights.is_only_from(own, x - left, shot)

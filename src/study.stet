@@ -35,8 +35,6 @@ pub fn of(take given: List<Shot>, most_cells: Side = changes.cells_on_short_side
   var room = bracket.of(given, given.map(own => sampled_light(own)))
   grid = changes.grid_for(room.width, room.height, most_cells)
   loop {
-    invariant grid.width == room.width and grid.height == room.height
-
     seen = Tally.of_all(room.shots)
     responses = response.learn_all(seen)
     survey = changes.survey(room.shots, responses, grid)

@@ -56,14 +56,7 @@ inline fn divide_few<n>(scores: [List<Score>], width: Side, edit by_shot: [List<
   claim every weights in by_shot { weights.size == width }
   claim every x in 0..width { sum_at(by_shot, x) == total }
 
-  for start in 0..width by 32 {
-    invariant every weights in by_shot { weights.size == width }
-    invariant every x in 0..start { sum_at(by_shot, x) == total }
-
-    spec before = by_shot
-    divide_32<n>(scores, start, edit by_shot)
-    proof same_sums(before, by_shot, 0, start)
-  }
+  for start in 0..width by 32 { divide_32<n>(scores, start, edit by_shot) }
 }
 
 inline fn divide_32<n>(scores: [List<Score>], start: Size, edit by_shot: [List<Weight>]) {
@@ -84,17 +77,12 @@ inline fn divide_32<n>(scores: [List<Score>], start: Size, edit by_shot: [List<W
   }
 
   for shot in 0..n - 1 {
-    invariant agree_in(old by_shot, by_shot, 0, start)
     invariant every k in 0..32 { sum_at(by_shot[..shot], start + k) + left[k] == total }
 
-    spec before = by_shot
     take_parts(own[shot], edit sums, edit left, start, edit by_shot[shot])
-    prove by_shot[..shot + 1] == before[..shot] + [by_shot[shot]]
   }
 
-  spec before = by_shot
   take_rest(left, start, edit by_shot[n - 1])
-  prove by_shot == before[..n - 1] + [by_shot[n - 1]]
 }
 
 // Gives one shot its parts of what's left. `sums` has its scores and those of the later shots.
@@ -134,13 +122,8 @@ fn divide_many(scores: [List<Score>], width: Side, edit by_shot: [List<Weight>])
   claim every x in 0..width { sum_at(by_shot, x) == total }
 
   for x in 0..width {
-    invariant every weights in by_shot { weights.size == width }
-    invariant every done in 0..x { sum_at(by_shot, done) == total }
-
     var sum = scores.sum(row => Int(row[x])), left: Weight = total
     for shot in 0..scores.size - 1 {
-      invariant every weights in by_shot { weights.size == width }
-      invariant every done in 0..x { sum_at(by_shot, done) == total }
       invariant sum_at(by_shot[..shot], x) + left == total
 
       part = i16(Int(left) * scores[shot][x] / max(sum, 1))
@@ -177,8 +160,6 @@ pub simd fn Row.give_all_to(edit self, shot: Size, start: Size, end: Size) {
     weights[start..end].fill(if k == shot { total } else { 0 })
   }
 
-  proof same_sums(old @by_shot, @by_shot, 0, start)
-  proof same_sums(old @by_shot, @by_shot, end, @width)
   prove every x in start..end { sum_at(@by_shot, x) == total } by { sum_of_one(@by_shot, x, shot) }
 }
 
@@ -289,8 +270,6 @@ inline fn mix_many(weights: [List<Weight>], start: Size, samples: [List<Sample>]
   claim every x in 0..out.size { out[x] == mixed_at(weights, start, samples, x) }
 
   for left in 0..out.size by 32 {
-    invariant every x in 0..left { out[x] == mixed_at(weights, start, samples, x) }
-
     var sums = [i32(total / 2); 32]
     for shot, of_shot in samples {
       invariant every k in 0..32 {
@@ -317,8 +296,6 @@ inline fn mix_few<n>(
   claim every x in 0..out.size { out[x] == mixed_at(weights, start, samples, x) }
 
   for left in 0..out.size by 32 {
-    invariant every x in 0..left { out[x] == mixed_at(weights, start, samples, x) }
-
     var products: [[Product; 32]; n] = [[0; 32]; n]
     for shot in 0..n {
       invariant every done in 0..shot {

@@ -32,22 +32,6 @@ spec fn Band.is_next(
     and out.is_filled(view, min(depth, fine_details), @down, across.start)
 }
 
-proof fn tile_fits(band: Band, view: View, across: Span, columns: Span, all: [blend.Extent]) {
-  require 1 <= all.size <= fine_details + 1, blend.are_chained(all)
-  require across.start % (32 << fine_details) == 0, 0 <= across.start < across.end <= view.width
-  require columns.start == max(across.start - margin, 0),
-    columns.end == min(across.end + margin, view.width)
-  require all[0].width == columns.end - columns.start, all[0].height == view.height
-  require all[0].across.start == across.start - columns.start,
-    all[0].across.end == across.end - columns.start
-  claim view.within(columns).fits_all(all, across.start)
-
-  tile = view.within(columns)
-  prove tile.shrunk(0) == tile
-    and tile.shrunk(1) == tile.half()
-    and tile.shrunk(2) == tile.half().half()
-}
-
 proof fn copies_are_in(
   band: Band,
   ghosts: Ghosts,

@@ -39,8 +39,6 @@ proof fn levels_join(
   require blend.has_level(above, view, level, depth, 0, down.start, view.width)
   require blend.has_level(below, view, level, depth, down.start, down.end, view.width)
   claim blend.has_level(layer, view, level, depth, 0, down.end, view.width)
-
-  prove shrunk(0, level) == 0
 }
 
 proof fn gathered_all(all: Collector, view: View, depth: Size) {

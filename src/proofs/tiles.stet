@@ -282,7 +282,6 @@ pub proof fn starts_awaiting(blender: Blender, all: [Extent], out: Output, view:
     out.is_filled(view, all.size - 1, all[0].down, 0)
   claim blender.awaits(out, view, all.size - 1, 0)
 
-  prove blender.extents() == all
   prove every at in 0..all.size { all[at].is_all_of(view.shrunk(at)) }
 
   starts_written(blender, all, false, out, view, view, 0)

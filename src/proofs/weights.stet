@@ -8,13 +8,6 @@ spec fn agree_in(a: [List<Weight>], b: [List<Weight>], start: Int, end: Int) -> 
   }
 }
 
-proof fn same_sums(a: [List<Weight>], b: [List<Weight>], start: Int, end: Int) {
-  require agree_in(a, b, start, end)
-  claim every x in start..end { sum_at(a, x) == sum_at(b, x) }
-
-  if a.size > 0 { same_sums(a[..a.size - 1], b[..b.size - 1], start, end) }
-}
-
 proof fn sum_of_one(by_shot: [List<Weight>], x: Int, shot: Size) {
   require every k in 0..by_shot.size {
     by_shot[k].get(x) == if k == shot { total } else { 0 }
@@ -65,7 +58,6 @@ pub proof fn average_of_copies(value: Int, samples: [Int], sample: Int) {
   require is_average(value, samples), every own in samples { own == sample }
   claim value == sample
 
-  unfold is_average(value, samples)
   prove every parts: Parts {
     if parts.by_shot.size == samples.size {
       weighted(parts.by_shot, samples, samples.size) == sample * parts.by_shot.sum()
