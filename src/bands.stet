@@ -97,11 +97,6 @@ fn Band.blend_tile(
 ) {
   claim out.layers.size == old out.layers.size
 
-  // The blend only ever takes rows in which every moving object has been covered.
-  claim before Blender.pass_on(blender, y, _) {
-    holds_copies(blender, ghosts, @shots, columns, max(y - 4, blender.first_row), y + 1)
-  }
-
   claim every view: View {
     if @shows(ghosts, view) and @is_next(view, across, columns, depth, old out) {
       out.is_filled(view, min(depth, fine_details), @down, across.end)
@@ -115,32 +110,14 @@ fn Band.blend_tile(
   var blender = Blender(all, @shots.size, true)
   var grays =
     List.filled_by(3, _ => blend.blank<Gray>(@shots.size, all[0].row_size() + 2 * score.spare, 0))
-  prove every view: View {
-    if @shows(ghosts, view) and @is_next(view, across, columns, depth, old out) {
-      view.within(columns).fits_all(all, out.left)
-        and blender.has_written(0, out, view.within(columns), colored.start)
-    }
-  } by {
-    blend.starts_written(blender, all, true, out, view, view.within(columns), 0)
-  }
-
+  spec tile = Tile { band: self, ghosts, across, columns, depth, all, out }
+  prove tile.is_laid_out(blender)
+  proof tile_starts(tile, blender)
   for y in colored.start - 1..colored.end {
     invariant blender.is_for(all, @shots.size, true) and out.is_like(old out, 0)
-    invariant every view: View {
-      if @shows(ghosts, view) and @is_next(view, across, columns, depth, old out) {
-        blender.has_written(0, out, view.within(columns), max(y, colored.start))
-      }
-    }
-
-    invariant blender.pixels.size == blend.kept_pixel_rows and blender.first_row == colored.start
-    invariant holds_copies(
-      blender,
-      ghosts,
-      @shots,
-      columns,
-      max(y - 4, colored.start),
-      min(y + 1, colored.end),
-    )
+    invariant tile.has_written(blender, out, max(y, colored.start))
+    invariant tile.holds_copies(blender, max(y - 4, colored.start), min(y + 1, colored.end))
+    invariant blender.pixels.size == blend.kept_pixel_rows
 
     spec before = blender
 
@@ -166,38 +143,15 @@ fn Band.blend_tile(
       map.draw(blender.weights(y), columns.start, across, y, ghosts.motion)
     }
 
-    prove every view: View {
-      if @shows(ghosts, view) and @is_next(view, across, columns, depth, old out) {
-        blender.has_written(0, out, view.within(columns), max(y, colored.start))
-          and (y < colored.start or blender.is_ready(0, out, view.within(columns), y))
-      }
-    } by {
-      blend.stays_written(before, blender, out, view.within(columns), max(y, colored.start))
-      if y >= colored.start {
-        prove every row in max(y - 4, colored.start)..y + 1 {
-          view.within(columns).is_in(blender.pixels, all[0].width, row)
-        } by {
-          copies_are_in(self, ghosts, view, blender.pixels, columns, row)
-        }
-
-        blend.becomes_ready(blender, all, out, view.within(columns), y)
-      }
-    }
-
+    proof tile_goes_on(tile, before, blender, out, y)
     if colored.has(y) { blender.pass_on(y, edit out) }
   }
 
-  prove every view: View {
-    if @shows(ghosts, view) and @is_next(view, across, columns, depth, old out) {
-      out.is_filled(view, min(depth, fine_details), @down, across.end)
-    }
-  } by {
-    blend.ends_filled(blender, all, true, out, view, view.within(columns), 0)
-  }
+  proof tile_ends(tile, blender, out)
 }
 
 fn weigh(edit blender: Blender, grays: [List<List<Gray>>], ghosts: Ghosts, columns: Span, y: Size) {
-  claim blender.pixels == old blender.pixels and blender.first_row == old blender.first_row
+  claim blender.pixels == old blender.pixels
   claim blender.has_same_rows(old blender)
 
   (above, below) = (grays[max(y - 1, 0) % 3][..], grays[min(y + 1, ghosts.height - 1) % 3][..])

@@ -60,9 +60,8 @@ type Stage {
 // has the rows that another has to go on with. The next column is `left`.
 pub data Output { layers: List<Layer>, rest: List<Blurred>, left: Size = 0 }
 
-// One that starts at full size has `pixels` in place of its first stage's levels. It's given the
-// rows from `first_row` on.
-pub type Blender { pub pixels: Pixels, pub readonly first_row: Int, stages: List<Stage> }
+// One that starts at full size has `pixels` in place of its first stage's levels.
+pub type Blender { pub pixels: Pixels, stages: List<Stage> }
 
 // Returns the extents of this many details and their last half, given the finest one's. Its spans
 // have to start at multiples of 2 to that power.
@@ -147,7 +146,6 @@ pub fn Blender.new(all: [Extent], shots: Side, is_full_size: Bool) -> Blender {
 
   Blender {
     pixels,
-    first_row: all.first()?.colored.start else 0,
     stages: List.filled_by(all.size, at => Stage(all[at], shots, at > 0 or not is_full_size)),
   }
 }
@@ -179,7 +177,7 @@ pub inline fn blank<T: Copy>(rows: Size, size: Size, zero: T) -> List<List<T>> {
 
 // Finds the weights of row y, once `score` has filled in each shot's scores.
 pub inline fn Blender.weigh(edit self, y: Size, score: fn(Pixels, Size, edit [Score])) {
-  claim @pixels == old @pixels and @first_row == old @first_row and @has_same_rows(old self)
+  claim @pixels == old @pixels and @has_same_rows(old self)
 
   for k, edit scores in @stages[0].scores { score(@pixels, k, edit scores) }
   @stages[0].weigh(y)
@@ -236,7 +234,7 @@ fn Stage.load(edit self, y: Size, row: Blurred) {
 
 // Does all that can be done once the first stage has row y, and the four rows above it.
 pub fn Blender.pass_on(edit self, y: Size, edit out: Output) {
-  claim @pixels == old @pixels and @first_row == old @first_row and @is_like(old self, 0)
+  claim @pixels == old @pixels and @is_like(old self, 0)
   claim out.is_like(old out, 0)
   claim every view: View {
     if (old self).is_ready(0, old out, view, y) { @has_written(0, out, view, y + 1) }
@@ -246,7 +244,7 @@ pub fn Blender.pass_on(edit self, y: Size, edit out: Output) {
 }
 
 fn Blender.pass_on_from(edit self, at: Size, y: Size, edit out: Output) {
-  claim @pixels == old @pixels and @first_row == old @first_row and @is_like(old self, at)
+  claim @pixels == old @pixels and @is_like(old self, at)
   claim out.is_like(old out, at)
   claim every view: View {
     if (old self).is_ready(at, old out, view, y) { @has_written(at, out, view, y + 1) }
@@ -264,7 +262,7 @@ fn Blender.pass_on_from(edit self, at: Size, y: Size, edit out: Output) {
 
   (height, half) = (@stages[at].extent.height, @stages[at + 1].extent)
   for row in half.rows_made(y, height)..half.rows_made(y + 1, height) {
-    invariant @pixels == old @pixels and @first_row == old @first_row and @is_like(old self, at)
+    invariant @pixels == old @pixels and @is_like(old self, at)
     invariant out.is_like(old out, at)
     invariant every view: View {
       if (old self).is_ready(at, old out, view, y) {
@@ -311,58 +309,16 @@ fn Stage.go_down(
   }
 
   @halve(pixels, row, edit half)
-  prove every view: View {
-    if (old self).can_go_down(pixels, old half, old layer, left, view, row) {
-      every y in max(row + 1 - kept_rows, half.extent.colored.start)..row + 1 {
-        half.has_half_row(view.half(), y)
-      }
-    }
-  }
-
+  spec start = Descent { stage: old self, pixels, half: old half, layer: old layer, left, row }
+  prove start.has_made(half)
   for near in row - 1..row + Int(row == half.extent.height - 1) {
-    invariant @is_like(old self) and @levels == old @levels
-    invariant every view: View {
-      if (old self).can_go_down(pixels, old half, old layer, left, view, row) {
-        has_blend(
-          layer,
-          view,
-          @extent.down.start,
-          @extent.down.end,
-          false,
-          view.front(@extent, 2 * near),
-        )
-      }
-    }
+    invariant @is_like(old self) and @levels == old @levels and start.has_blended(layer, 2 * near)
 
     if not half.extent.down.has(near) { continue }
-    prove every view: View {
-      if (old self).can_go_down(pixels, old half, old layer, left, view, row) {
-        @can_split(pixels, near, half, view)
-      }
-    } by {
-      prove (old self).has_row(pixels, view, 2 * near)
-        and (old self).has_row(pixels, view, min(2 * near + 1, @extent.height - 1))
-      prove half.has_half_row(view.half(), max(near - 1, 0))
-        and half.has_half_row(view.half(), near)
-      prove half.has_half_row(view.half(), min(near + 1, half.extent.height - 1))
-    }
-
+    proof can_split_at(start, self, half, near)
     spec before = layer
     @blend_details(pixels, near, half, edit layer, left)
-    prove every view: View {
-      if (old self).can_go_down(pixels, old half, old layer, left, view, row) {
-        has_blend(
-          layer,
-          view,
-          @extent.down.start,
-          @extent.down.end,
-          false,
-          view.front(@extent, 2 * near + 2),
-        )
-      }
-    } by {
-      blend_goes_on(before, layer, view, @extent, 2 * near, 2 * near + 2)
-    }
+    proof blend_goes_on(start, before, layer, near)
   }
 }
 
@@ -412,25 +368,7 @@ fn Stage.halve_color(edit self, pixels: Pixels, row: Size, i: Size, edit levels:
     resample.halve_levels(rows, @extent.width, edit @level_sums, edit levels)
   }
 
-  prove @is_halved(pixels, row, i, levels) by {
-    prove every view: View {
-      if view.c == i % 3 and @has_rows_under(pixels, view, row) and i / 3 < view.images.size {
-        view.half().has_row(own_part(levels, (@extent.width + 1) / 2), i / 3, row)
-      }
-    } by {
-      half_of_rows(
-        view,
-        i / 3,
-        row,
-        @row(pixels, ys[0], i / 3, i % 3),
-        @row(pixels, ys[1], i / 3, i % 3),
-        @row(pixels, ys[2], i / 3, i % 3),
-        @row(pixels, ys[3], i / 3, i % 3),
-        @row(pixels, ys[4], i / 3, i % 3),
-        own_part(levels, (@extent.width + 1) / 2),
-      )
-    }
-  }
+  proof formula_halves(self, pixels, row, i, levels)
 }
 
 // Blurring rounds each shot's weights separately, so the total is divided afresh.

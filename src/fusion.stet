@@ -112,25 +112,7 @@ fn Collector.add(edit self, take band: Output, totals: [Int]) {
   }
 
   append(edit @fine, take band.layers)
-  prove every view: View, depth: Size, down: Span {
-    if (old self).is_due(old band, view, depth, down) {
-      blend.have_blend(@fine, view, depth, 0, down.end, view.width)
-    }
-  } by {
-    prove every level in 0..@fine.size {
-      blend.has_level(@fine[level], view, level, depth, 0, down.end, view.width)
-    } by {
-      levels_join(
-        old @fine[level],
-        (old band).layers[level],
-        @fine[level],
-        view,
-        level,
-        depth,
-        down,
-      )
-    }
-  }
+  proof bands_join(old self, old band, @fine)
 }
 
 fn append(edit layers: [Layer], take below: List<Layer>) {

@@ -480,33 +480,82 @@ proof fn written_alike(
   }
 }
 
-proof fn blend_goes_on(
-  before: Layer,
-  layer: Layer,
-  view: View,
-  extent: Extent,
-  top: Int,
-  bottom: Int,
-) {
-  require top <= bottom,
-    has_blend(before, view, extent.down.start, extent.down.end, false, view.front(extent, top))
-  require differ_only_in(
-    layer,
-    before,
-    view.offset + extent.across.start,
-    top - extent.down.start,
-    bottom - extent.down.start,
-  )
-  require every y in top..min(bottom, extent.down.end) {
-    is_row_blended(layer[view.c], view, extent, false, y)
+// What a call of `go_down` was given.
+spec data Descent { stage: Stage, pixels: Pixels, half: Stage, layer: Layer, left: Int, row: Int }
+
+spec fn Descent.suits(self, view: View) -> Bool {
+  @stage.can_go_down(@pixels, @half, @layer, @left, view, @row)
+}
+
+spec fn Descent.has_made(self, half: Stage) -> Bool {
+  half.is_like(@half) and every view: View {
+    if @suits(view) {
+      every y in max(@row + 1 - kept_rows, half.extent.colored.start)..@row + 1 {
+        half.has_half_row(view.half(), y)
+      }
+    }
+  }
+}
+
+spec fn Descent.has_blended(self, layer: Layer, bottom: Int) -> Bool {
+  (extent, down) = (@stage.extent, @stage.extent.down)
+  every view: View {
+    if @suits(view) {
+      has_blend(layer, view, down.start, down.end, false, view.front(extent, bottom))
+    }
+  }
+}
+
+proof fn can_split_at(start: Descent, stage: Stage, half: Stage, near: Int) {
+  require stage.is_like(start.stage), stage.levels == start.stage.levels, start.has_made(half)
+  require half.extent.down.start <= near < half.extent.down.end
+  require near == start.row - 1 or near == start.row == half.extent.height - 1
+  claim every view: View {
+    if start.suits(view) { stage.can_split(start.pixels, near, half, view) }
+  } by {
+    prove start.stage.has_row(start.pixels, view, 2 * near)
+    prove start.stage.has_row(start.pixels, view, min(2 * near + 1, stage.extent.height - 1))
+    prove half.has_half_row(view.half(), max(near - 1, 0)) and half.has_half_row(view.half(), near)
+    prove half.has_half_row(view.half(), min(near + 1, half.extent.height - 1))
+  }
+}
+
+proof fn blend_goes_on(start: Descent, before: Layer, layer: Layer, near: Int) {
+  spec extent = start.stage.extent
+  spec top = 2 * near - extent.down.start
+
+  require start.has_blended(before, 2 * near),
+    differ_only_in(layer, before, start.left, top, top + 2)
+  require every view: View {
+    if start.suits(view) {
+      every y in 2 * near..min(2 * near + 2, extent.height) {
+        is_row_blended(layer[view.c], view, extent, false, y)
+      }
+    }
   }
 
-  claim has_blend(
-    layer,
-    view,
-    extent.down.start,
-    extent.down.end,
-    false,
-    view.front(extent, bottom),
-  )
+  claim start.has_blended(layer, 2 * near + 2)
+}
+
+// The kernels' formula gives a row of the half.
+proof fn formula_halves(stage: Stage, pixels: Pixels, row: Size, i: Size, levels: [Level]) {
+  spec (k, c, width) = (i / 3, i % 3, (stage.extent.width + 1) / 2)
+  spec a = stage.row(pixels, max(2 * row - 2, 0), k, c)
+  spec b = stage.row(pixels, max(2 * row - 1, 0), k, c)
+  spec on = stage.row(pixels, 2 * row, k, c)
+  spec d = stage.row(pixels, min(2 * row + 1, stage.extent.height - 1), k, c)
+  spec e = stage.row(pixels, min(2 * row + 2, stage.extent.height - 1), k, c)
+
+  require resample.has_edges(levels, width)
+  require every x in 0..width { levels[spare + x] == halved_in(a, b, on, d, e, x) }
+
+  claim stage.is_halved(pixels, row, i, levels)
+
+  prove every view: View {
+    if view.c == c and stage.has_rows_under(pixels, view, row) and k < view.images.size {
+      view.half().has_row(own_part(levels, width), k, row)
+    }
+  } by {
+    half_of_rows(view, k, row, a, b, on, d, e, own_part(levels, width))
+  }
 }

@@ -101,3 +101,19 @@ proof fn parts_show(ghosts: Ghosts, parts: [Shot], shots: [Shot], view: View) {
     shot.parts_agree(parts[k], shots[k], x, y, view.c)
   }
 }
+
+proof fn bands_join(before: Collector, band: Output, fine: [Layer]) {
+  require fine.size == before.fine.size == band.layers.size
+  require every at in 0..fine.size { is_joined(fine[at], before.fine[at], band.layers[at]) }
+  claim every view: View, depth: Size, down: Span {
+    if before.is_due(band, view, depth, down) {
+      blend.have_blend(fine, view, depth, 0, down.end, view.width)
+    }
+  } by {
+    prove every level in 0..fine.size {
+      blend.has_level(fine[level], view, level, depth, 0, down.end, view.width)
+    } by {
+      levels_join(before.fine[level], band.layers[level], fine[level], view, level, depth, down)
+    }
+  }
+}
