@@ -170,6 +170,8 @@ pub type Sample = i16 where -2040 <= it <= 2040
 // from `first` on, and any other shots count as 0.
 pub simd fn Row.mix(self, start: Size, first: Size, samples: [List<Sample>], edit out: [i16]) {
   require out.size % 32 == 0, first + samples.size <= @by_shot.size, start + out.size <= @width
+  require every own in samples { own.size >= out.size }
+  claim never panics
   claim every x in 0..out.size {
     out[x] == mixed_at(@by_shot[first..first + samples.size], start, samples, x)
   }
@@ -192,6 +194,10 @@ pub simd fn Row.mix(self, start: Size, first: Size, samples: [List<Sample>], edi
 
   simd512.enable()
   weights = @by_shot[first..first + samples.size]
+  prove every x in 0..out.size { fits_at(weights, start, samples, x) } by {
+    products_fit(@by_shot, first, start, samples, x)
+  }
+
   match samples.size {
     1 => mix_few<1>(weights, start, samples, edit out)
     2 => mix_few<2>(weights, start, samples, edit out)
@@ -266,7 +272,8 @@ spec fn products_at(
 }
 
 inline fn mix_many(weights: [List<Weight>], start: Size, samples: [List<Sample>], edit out: [i16]) {
-  proved require out.size % 32 == 0
+  proved require out.size % 32 == 0, can_mix(weights, start, samples, out.size)
+  claim never panics
   claim every x in 0..out.size { out[x] == mixed_at(weights, start, samples, x) }
 
   for left in 0..out.size by 32 {
@@ -292,7 +299,8 @@ inline fn mix_few<n>(
   samples: [List<Sample>],
   edit out: [i16],
 ) {
-  proved require out.size % 32 == 0, samples.size == n
+  proved require out.size % 32 == 0, samples.size == n, can_mix(weights, start, samples, out.size)
+  claim never panics
   claim every x in 0..out.size { out[x] == mixed_at(weights, start, samples, x) }
 
   for left in 0..out.size by 32 {

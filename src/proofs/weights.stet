@@ -68,3 +68,35 @@ pub proof fn average_of_copies(value: Int, samples: [Int], sample: Int) {
     }
   }
 }
+
+// Whether each sum on the way to a mix is small enough.
+spec fn fits_at(weights: [List<Weight>], start: Int, samples: [List<Sample>], x: Int) -> Bool {
+  every shots in 0..samples.size + 1 {
+    -2040 * total <= products_at(weights, start, samples, x, shots) <= 2040 * total
+  }
+}
+
+spec fn can_mix(weights: [List<Weight>], start: Int, samples: [List<Sample>], size: Int) -> Bool {
+  weights.size == samples.size
+    and (every own in weights { own.size >= start + size })
+    and (every own in samples { own.size >= size })
+    and every x in 0..size { fits_at(weights, start, samples, x) }
+}
+
+proof fn products_fit(
+  by_shot: [List<Weight>],
+  first: Size,
+  start: Int,
+  samples: [List<Sample>],
+  x: Int,
+) {
+  require first + samples.size <= by_shot.size, sum_at(by_shot, start + x) == total
+  claim fits_at(by_shot[first..first + samples.size], start, samples, x)
+
+  weights = by_shot[first..first + samples.size]
+  products_between(weights, start, samples, x, -2040, 2040)
+  prove every shots in 0..samples.size + 1 { sum_at(weights[..shots], start + x) <= total } by {
+    prove weights[..shots] == by_shot[first..first + shots]
+    part_of_sum(by_shot, first, first + shots, start + x)
+  }
+}
