@@ -55,26 +55,38 @@ So a detected passer-by who is somewhere else in each shot appears once at most.
 | Rebuild the picture, and ease in whatever is beyond black or white | layers, sheet, tone |
 | Compress and write both files as their rows are made | formats/, saving |
 
-src/plain/ has a plain version of the blend and of the JPEG reader. It isn't part of the command, and the tests expect the two to give exactly the same pixels.
+src/plain/ has a plain version of the search for what moved, of the blend and of the JPEG reader. It isn't part of the command, and the tests expect the two to give exactly the same answers. pyramid.stet says what a picture's layers are, and src/proofs/ has the longer proofs. Neither runs.
 
 ## What's proved
-Of the command:
+These are about the command's own code. Except where overflow is named, they cover the runs that finish: indexes, sizes and other arithmetic are checked at run time.
 
-- Given which shot differs at each place and which shots burn it out, the choice follows the rule above. No place comes from a shot that burns it out, unless that's the darkest, and all the places that may show a passer-by come from the same shot. Telling which shot differs, and counting burnt-out pixels, are only tested, as is that each place is given the shot that was chosen.
-- When the map gives a run of pixels to one shot, that shot has all of the weight there, and the others have none. That this is done for each moving object is only tested.
+**The weights**
+- They're never negative, and add up to 4,096 at every pixel of every layer. That they follow the scores is only tested, as is the division in floats that finds them.
+- Each sample of each blended layer is an average of the covered shots' own samples of that layer, by weights that add up to 4,096. That holds for any size of picture, tile and band. That those are the weights of that very pixel is only tested.
 
-Of the plain version alone, so that for the command they're only tested:
+**One source for a moving object**
+- Given which shot differs at each place and which shots burn it out, the choice follows the rule above. No place comes from a shot that burns it out, unless that's the darkest, and all the places that may show a passer-by come from the same shot.
+- Every pixel of a place has the shot that was chosen for it, which is one of the shots. No pixel is in two places, and no other pixel has a source.
+- In a place, each covered shot holds the source's own pixels, passed through a table of levels, and nothing of any other shot. Everywhere else it's as it was. The layers are blended from those copies.
+- The weights that the map is drawn from are all on the source in a place, and are the blend's everywhere else.
+- Finding the places, telling which shot differs, counting burnt-out pixels, learning the tables and turning weights into the map's colors are only tested.
 
-- The weights are never negative, and add up to 4,096 at every pixel of every layer.
-- At each pixel of a detected moving object, the weights that the map shows are all on the shot that was chosen for it. The blend shares that weight among copies of the shot.
-- Once a moving object is painted over, every shot holds the chosen shot's own samples there, passed through a table of levels. Finding the objects and learning the tables are only tested, as is that the blend is given those copies.
-- Splitting a color of a picture into layers and rebuilding it returns the original exactly, whenever the two steps finish. That they don't overflow on a picture is tested, and checked at run time.
+**Splitting and rebuilding**
+- If the covered shots are all one picture, the blend is exactly that picture's layers, and rebuilding those returns it exactly. Easing the result into black and white, and writing it, are only tested.
+- Halving a shot's rows, splitting off their details and mixing those never overflow, on any picture. Nor does rebuilding, however the layers were blended.
+
+**The files**
+- Only the step that saves the two outputs writes files. It doesn't start until all of the shots have been read, and the system has said that neither output is one of them.
+
+**Where the proof of the blend stops.** Cutting a band, blending it and gathering it are each proved, and so is a plain loop of those steps. The command takes the same steps on several cores, which a proof can't follow, and a test checks that the layers are the same. Handing the study to that step, its layers to the rebuild, and the rebuilt rows to the file are only tested too.
+
+The plain blend has its own proofs of the total, of the one source, and of the exact rebuild, which never overflows on a picture.
 
 ## What's only tested
-- The command's picture, map and key are the plain version's, on generated shots in tiles of several sizes, and on part of test/busy.
-- The vector code matches a plain blur, and the blend applies the weights.
-- Both the room and the view are visible, a still room has no moving objects, and an object that's left out leaves no ghost in the coarse layers. These tests use drawn rooms, and no real camera's shots.
+- The command's picture, map and key are the plain version's, on generated shots in tiles of several sizes, and on part of test/busy. test/full_size.stet checks that of the built program, on five shots of 6000 by 4000, and that copies of a harsh shot of that size come back exactly.
+- The order of the shots, the places, their sources and the tables are those of a plain search that's given only the pictures, with cells of 4 to 28 pixels and at full size. The two share the code that fits curves, which is compared with a plain search of its own, and that makes limits and tables from them, which is tested on examples.
+- Both the room and the view are visible, a still room has no moving objects, and an object that's left out leaves no ghost in the coarse layers. These tests use drawn rooms, gray and in color, with two to five shots, and no real camera's shots.
 - A passer-by appears once at most in the finished picture, on the drawn shots in test/ and on generated walks.
 - Someone who is left out leaves no smear: in test/busy, each square of 20 by 20 pixels averages within 10 levels of the empty room's. So do those around the sofa in test/back, apart from two with an undetected piece of coat. Generated rooms check the same for other places and colors, and for someone who is kept.
 - Pictures are read and written correctly, and damaged ones are refused without a crash.
-- A shot is never overwritten, and a crash or a power cut leaves each output whole.
+- A link to a shot is known to be that shot, and a crash or a power cut leaves each output whole.
