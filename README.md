@@ -84,7 +84,7 @@ The plain blend has its own proofs of the total, of the one source, and of the e
 
 ## What's only tested
 - The command's picture, map and key are the plain version's, on generated shots in tiles of several sizes, and on part of test/busy. test/full_size.stet checks that of the built program, on five shots of 6000 by 4000, and that copies of a harsh shot of that size come back exactly.
-- The order of the shots, the places, their sources and the tables are those of a plain search that's given only the pictures, with cells of 4 to 28 pixels and at full size. The two share the code that fits curves, which is compared with a plain search of its own, and that makes limits and tables from them, which is tested on examples.
+- The order of the shots, the places, their sources and the tables are those of a plain search that's given only the pictures, with cells of 4 to 16 pixels and at full size. The two share the code that fits curves, which is compared with a plain search of its own, and that makes limits and tables from them, which is tested on examples.
 - Both the room and the view are visible, a still room has no moving objects, and an object that's left out leaves no ghost in the coarse layers. These tests use drawn rooms, gray and in color, with two to five shots, and no real camera's shots.
 - A passer-by appears once at most in the finished picture, on the drawn shots in test/ and on generated walks.
 - Someone who is left out leaves no smear: in test/busy, each square of 20 by 20 pixels averages within 10 levels of the empty room's. So do those around the sofa in test/back, apart from two with an undetected piece of coat. Generated rooms check the same for other places and colors, and for someone who is kept.

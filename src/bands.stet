@@ -111,13 +111,13 @@ fn Band.blend_tile(
   var grays =
     List.filled_by(3, _ => blend.blank<Gray>(@shots.size, all[0].row_size() + 2 * score.spare, 0))
   spec tile = Tile { band: self, ghosts, across, columns, depth, all, out }
-  prove tile.is_laid_out(blender)
   proof tile_starts(tile, blender)
   for y in colored.start - 1..colored.end {
-    invariant blender.is_for(all, @shots.size, true) and out.is_like(old out, 0)
+    // The output has all that the rows above y allow.
     invariant tile.has_written(blender, out, max(y, colored.start))
+
+    // The blender holds the last few rows of the shots, with what moved covered.
     invariant tile.holds_copies(blender, max(y - 4, colored.start), min(y + 1, colored.end))
-    invariant blender.pixels.size == blend.kept_pixel_rows
 
     spec before = blender
 

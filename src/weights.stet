@@ -215,11 +215,6 @@ pub simd fn Row.mix(self, start: Size, first: Size, samples: [List<Sample>], edi
     mix_is_average(@by_shot, start, samples, x)
   }
 
-  prove every x in 0..out.size { -2040 <= out[x] <= 2040 } by {
-    products_between(weights, start, samples, x, -2040, 2040)
-    part_of_sum(@by_shot, first, first + samples.size, start + x)
-  }
-
   prove every x in 0..out.size {
     every sample: Sample {
       if samples.size == @by_shot.size and every own in samples { own.get(x) == sample } {

@@ -104,6 +104,7 @@ proof fn tile_goes_on(tile: Tile, before: Blender, blender: Blender, out: Output
     (own, first) = (view.within(tile.columns), tile.all[0].colored.start)
     blend.stays_written(before, blender, out, own, max(y, first))
     if y >= first {
+      // The covered rows are those of the images.
       prove every row in max(y - 4, first)..y + 1 {
         own.is_in(blender.pixels, tile.all[0].width, row)
       } by {

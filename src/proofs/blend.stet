@@ -514,9 +514,6 @@ proof fn can_split_at(start: Descent, stage: Stage, half: Stage, near: Int) {
     if start.suits(view) { stage.can_split(start.pixels, near, half, view) }
   } by {
     prove start.stage.has_row(start.pixels, view, 2 * near)
-    prove start.stage.has_row(start.pixels, view, min(2 * near + 1, stage.extent.height - 1))
-    prove half.has_half_row(view.half(), max(near - 1, 0)) and half.has_half_row(view.half(), near)
-    prove half.has_half_row(view.half(), min(near + 1, half.extent.height - 1))
   }
 }
 

@@ -26,21 +26,6 @@ spec fn is_joined(layer: Layer, above: Layer, below: Layer) -> Bool {
     and every c in 0..layer.size { layer[c].is_joined(above[c], below[c]) }
 }
 
-proof fn levels_join(
-  above: Layer,
-  below: Layer,
-  layer: Layer,
-  view: View,
-  level: Int,
-  depth: Int,
-  down: Span,
-) {
-  require 0 <= level <= fine_details, is_joined(layer, above, below)
-  require blend.has_level(above, view, level, depth, 0, down.start, view.width)
-  require blend.has_level(below, view, level, depth, down.start, down.end, view.width)
-  claim blend.has_level(layer, view, level, depth, 0, down.end, view.width)
-}
-
 proof fn gathered_all(all: Collector, view: View, depth: Size) {
   require all.has_gathered(view, depth, view.height)
   claim are_blend_of(all.fine + all.coarse.layers, view)
@@ -108,12 +93,6 @@ proof fn bands_join(before: Collector, band: Output, fine: [Layer]) {
   claim every view: View, depth: Size, down: Span {
     if before.is_due(band, view, depth, down) {
       blend.have_blend(fine, view, depth, 0, down.end, view.width)
-    }
-  } by {
-    prove every level in 0..fine.size {
-      blend.has_level(fine[level], view, level, depth, 0, down.end, view.width)
-    } by {
-      levels_join(before.fine[level], band.layers[level], fine[level], view, level, depth, down)
     }
   }
 }

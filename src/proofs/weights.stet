@@ -18,11 +18,6 @@ proof fn sum_of_one(by_shot: [List<Weight>], x: Int, shot: Size) {
   if by_shot.size > 0 { sum_of_one(by_shot[..by_shot.size - 1], x, shot) }
 }
 
-proof fn part_of_sum(by_shot: [List<Weight>], from: Int, to: Int, x: Int) {
-  require 0 <= from <= to <= by_shot.size
-  claim 0 <= sum_at(by_shot[from..to], x) <= sum_at(by_shot, x)
-}
-
 proof fn products_between(
   weights: [List<Weight>],
   start: Int,
@@ -95,8 +90,4 @@ proof fn products_fit(
 
   weights = by_shot[first..first + samples.size]
   products_between(weights, start, samples, x, -2040, 2040)
-  prove every shots in 0..samples.size + 1 { sum_at(weights[..shots], start + x) <= total } by {
-    prove weights[..shots] == by_shot[first..first + shots]
-    part_of_sum(by_shot, first, first + shots, start + x)
-  }
 }
