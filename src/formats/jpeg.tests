@@ -34,6 +34,11 @@ test "shots are read exactly as the plain reader does" {
   for (_, file) in window_shots { expect_as_plain(file) }
 }
 
+test "a shot in which a sector was written twice is refused" {
+  file = window_shots[0].1
+  expect pixels_of(concat([file[..1712], file[1200..]])) fails :damaged("data is left over")
+}
+
 // How `flat_blocks` lays out a file. The first component has the sampling, and the others 1 by 1.
 data Layout {
   width: SmallSide,

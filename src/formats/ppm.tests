@@ -26,6 +26,10 @@ test "a file that's cut anywhere is refused" {
   expect decode(file[..each(2..file.size)]) fails :truncated
 }
 
+test "a file whose line ends were turned into CR LF is refused" {
+  expect decode("P6\r\n2 1\r\n255\r\nabcdef") fails :damaged("data is left over")
+}
+
 expect decode("P6 2147483647 2147483647 65535 abc") fails :truncated
 expect decode("P6 0 1 255 ") fails :damaged("its size is impossible")
 expect decode("P6 1 1 0 abc") fails :damaged("its largest sample is impossible")
