@@ -110,3 +110,12 @@ pub fn any_file(blocks: Int, edit rng: random.Rng) -> List<u8> {
 
   file + [0xff, 0xd9]
 }
+
+// Puts more bytes in one of those files, just before a restart marker or the end.
+pub fn with_more(file: [u8], more: [u8], edit rng: random.Rng) -> List<u8> {
+  ends = List
+    .filled_by(file.size - 1, at => at)
+    .filter(at => file[at] == 0xff and file[at + 1] is 0xd0..=0xd7 | 0xd9)
+  end = ends[rng.below(ends.size)]
+  concat([file[..end], more, file[end..]])
+}
