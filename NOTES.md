@@ -3,6 +3,7 @@
 ## Open questions about the spec
 - How many are "a few stray patches"? Here they're groups of up to three cells, which come to less than a quarter of what changed in the one shot that differs. Any more might be a second, small passer-by. A speck that's a place by itself does count as differing, and so is left out.
 - Should a place take in the undetected gaps in someone's outline? In test/back, a piece of red coat stays on the red painting, and slivers of trousers on the sofa. That falls short of rule 7, but mending it would change which places are found.
+- Should a JPEG be refused for even one stray byte after its pixels? Here it is, unless the byte is all zeros or all ones, since it's often the only sign of damage. A camera that pads with other bytes would have its sound shots refused. The alternative is a warning.
 
 ## Rules that must always hold
 1. The blending weights add up to the same total at every pixel, in every layer.
@@ -19,6 +20,7 @@
 - Shots are ordered by their average brightness, and equal ones stay as given.
 - Copies of one shot blend to exactly that shot.
 - Shots are brought to 8 bits a color. Transparency, color profiles and other metadata are ignored, and aren't copied to the outputs.
+- A shot with more data than its pixels take is damaged. But a JPEG may have padding, and anything after its end marker, and a PPM may have a newline or more pictures after its first. Those are ignored.
 - A JPEG is turned upright as its Exif notes say, before sizes are compared.
 - Motion is judged in patches of 4 by 4 pixels, which are grouped in cells of at least 1/256 of the short side. Something that changes less than a third of a cell, or that looks like what's behind it, isn't detected.
 - Each place where something was is listed as its own moving object, unless the places touch.

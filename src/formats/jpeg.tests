@@ -1,3 +1,4 @@
+import random
 import cursor/bits
 import /src/fixtures { SmallSide, picture_of }
 import /src/picture { Picture }
@@ -37,6 +38,22 @@ test "shots are read exactly as the plain reader does" {
 test "a shot in which a sector was written twice is refused" {
   file = window_shots[0].1
   expect pixels_of(concat([file[..1712], file[1200..]])) fails :damaged("data is left over")
+}
+
+test "padding before a marker, and anything after the end, are ignored" (seed: Int) {
+  var rng = random.new(seed)
+  file = made_up_jpeg.any_file(1 + rng.below(900), edit rng)
+  fillers: List<List<u8>> = [[0], [0xff, 0]]
+  padding = fillers[rng.below(2)].repeat(1 + rng.below(3000))
+  padded = made_up_jpeg.with_more(file, padding, edit rng) + rng.bytes(9)
+  expect pixels_of(padded) == pixels_of(file)
+  expect_as_plain(padded)
+}
+
+test "a spare restart marker at the end is only refused if data follows it" {
+  body = balloon[..balloon.size - 2]
+  expect pixels_of(concat([body, [0xff, 0xd0, 0xff, 0xd9]])) == pixels_of(balloon)
+  expect pixels_of(concat([body, [0xff, 0xd0, 7, 0xff, 0xd9]])) fails :damaged("data is left over")
 }
 
 // How `flat_blocks` lays out a file. The first component has the sampling, and the others 1 by 1.

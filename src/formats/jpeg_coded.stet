@@ -61,6 +61,14 @@ pub fn Coded.reach(edit self, start: Size, count: Size) {
   while @skipped + @window.size < start + count { @window.extend(@pieces.pop() else return) }
 }
 
+// Passes the rest of an interval, from the bit after its last tile up to the byte `end`. Some
+// cameras pad it with bytes of zeros or of ones.
+pub fn Coded.skip_padding(edit self, position: Size, end: Size) {
+  start = position.ceil_div(8)
+  @reach(start, end - start)
+  if @from(start)[..end - start].any(byte => byte is not 0 | 0xff) { fail reading.left_over() }
+}
+
 // Returns the window's bytes from `start` on.
 pub inline fn Coded.from(self, start: Size) -> [u8] { @window[start - @skipped..] }
 

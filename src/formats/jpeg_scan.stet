@@ -65,6 +65,7 @@ pub fn Scan.bytes_left(self) -> Size { @coded.size - @canvas.position / 8 }
 
 // Returns each component's id and strips.
 pub fn Scan.finish(take self) -> List<(u8, List<List<u8>>)> {
+  @coded.skip_padding(@canvas.position, @coded.size)
   List.filled_by(@canvas.parts.size, i => (@canvas.parts[i].id, @canvas.samples[i].strips.take()))
 }
 
@@ -134,7 +135,9 @@ fn Canvas.read_tile(edit self, edit coded: Coded, edit ring: Ring) {
   interval = @tiles_done / @tiles_per_interval
   end = coded.ends.get(interval) else fail Problem.truncated
   if @tiles_done % @tiles_per_interval == 0 {
-    @position = 8 * (coded.ends.get(interval - 1) else 0)
+    last_end = coded.ends.get(interval - 1) else 0
+    coded.skip_padding(@position, last_end)
+    @position = 8 * last_end
     for edit samples in @samples { samples.previous = 0 }
   }
 

@@ -8,18 +8,36 @@ pub const signature = "P6"
 const spaces = ascii_set(" \t\r\n")
 const digits = ascii_set("0123456789")
 
+// One of a file's pictures. No sample is above `most`, and `header_end` is the space before them.
+data Stored { width: Side, height: Side, most: Int, header_end: u8, samples: [u8] }
+
+// Returns the file's first picture. Only more pictures may follow it, or a newline.
 pub fn decode(file: [u8]) -> Picture {
   if not file.starts_with(signature) { fail Problem.unknown_format }
-  var at = signature.size
+  var at = 0
+  Stored { width, height, most, header_end, samples } = read_stored(file, edit at)
+  while file[at..].starts_with(signature) { _ = read_stored(file, edit at) }
+
+  // After a header that ends in CR LF, what looks like a newline is the last sample.
+  is_newline = file[at..] == "\n".bytes and header_end == '\n'
+  if at < file.size and not is_newline { fail reading.left_over() }
+
+  row_size = samples.size / height
+  picture.from_rows(width, height, y => decode_row(samples.chunk(y, row_size), width, most))
+}
+
+fn read_stored(file: [u8], edit at: Int) -> Stored {
+  at += signature.size
   width = reading.side(header_number(file, edit at))
   height = reading.side(header_number(file, edit at))
   most = header_number(file, edit at)
   if most < 1 or most > 65_535 { fail Problem.damaged("its largest sample is impossible") }
 
-  samples = file[at..]
+  start = at
   row_size = 3 * width * if most > 255 { 2 } else { 1 }
-  if samples.size / row_size < height { fail Problem.truncated }
-  picture.from_rows(width, height, y => decode_row(samples.chunk(y, row_size), width, most))
+  if (file.size - start) / row_size < height { fail Problem.truncated }
+  at += height * row_size
+  Stored { width, height, most, header_end: file[start - 1], samples: file[start..at] }
 }
 
 // Reads a number with the spaces and comments before it, and the one space after it.

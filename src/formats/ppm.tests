@@ -28,6 +28,13 @@ test "a file that's cut anywhere is refused" {
 
 test "a file whose line ends were turned into CR LF is refused" {
   expect decode("P6\r\n2 1\r\n255\r\nabcdef") fails :damaged("data is left over")
+  expect decode("P6\r\n2 1\r\n255\r\nabcde\n") fails :damaged("data is left over")
+}
+
+test "a newline or more pictures may follow the first" {
+  file = "P6\n1 1\n255\nabc"
+  expect decode(file + each("\n", "P6 2 1 255 uvwxyz", file + file + "\n")) == decode(file)
+  expect decode(file + "P6 2 1 255 uvw") fails :truncated
 }
 
 expect decode("P6 2147483647 2147483647 65535 abc") fails :truncated

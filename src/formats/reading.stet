@@ -14,6 +14,9 @@ pub fn Problem.message(self) -> Text {
   }
 }
 
+// A file with more data than its pixels take has been misread from somewhere on.
+pub fn left_over() -> Problem { :damaged("data is left over") }
+
 pub fn side(pixels: Int) -> Side {
   Side.of(pixels) else fail Problem.damaged("its size is impossible")
 }

@@ -188,7 +188,11 @@ fn read_tiles(
   for tile in 0..columns * rows {
     (row, column) = (tile / columns, tile % columns)
     coded = intervals.get(tile / interval) else fail Problem.truncated
-    if tile % interval == 0 { (position, previous) = (0, [0; 3]) }
+    if tile > 0 and tile % interval == 0 {
+      refuse_left_over(intervals[tile / interval - 1][position.ceil_div(8)..])
+      (position, previous) = (0, [0; 3])
+    }
+
     for i, part in parts {
       for down in 0..part.down {
         if column == 0 {
@@ -211,7 +215,12 @@ fn read_tiles(
     }
   }
 
+  refuse_left_over(intervals[(columns * rows - 1) / interval..].flatten()[position.ceil_div(8)..])
   blocks
+}
+
+fn refuse_left_over(unread: [u8]) {
+  if not unread.all(byte => byte == 0 or byte == 0xff) { fail Problem.damaged("data is left over") }
 }
 
 fn Decoder.to_picture(self) -> Picture {
