@@ -1,0 +1,20 @@
+// The memory that a blend takes goes by the number of pixels, whatever the shots show.
+import tasks
+import ./fixtures { gray_picture, study_of }
+import ./in_memory
+import ./plane { Side }
+
+// Blends two shots that differ in a speck every `gap` pixels, and returns the number of places. It
+// fails if that takes more than 64 MB.
+fn places_among_specks(width: Side, height: Side, gap: Int) -> Int {
+  tasks.isolated(limits: tasks.Limits { memory: 64 << 20 }, () => {
+    dark = gray_picture(width, height, (_, _) => 60)
+    bright =
+      gray_picture(width, height, (x, y) => if x % gap < 4 and y % gap < 4 { 20 } else { 120 })
+    in_memory.fuse(study_of([dark, bright])).motion.objects.size
+  })
+}
+
+test "a strip of a panorama with many small places fits in memory" {
+  expect places_among_specks(12_000, 48, 24) == 1000
+}
