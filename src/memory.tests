@@ -18,3 +18,10 @@ fn places_among_specks(width: Side, height: Side, gap: Int) -> Int {
 test "a strip of a panorama with many small places fits in memory" {
   expect places_among_specks(12_000, 48, 24) == 1000
 }
+
+test "half a megapixel fits in memory in any shape, with few places or many" {
+  set_time_limit(120s)
+  (height, gap) = (each(24, 96, 384, 1536, 24_576), each(24, 96, 960))
+  width = (1 << 19) / height
+  expect places_among_specks(width, height, gap) == width.ceil_div(gap) * height.ceil_div(gap)
+}
