@@ -11,7 +11,7 @@ pub data Tally { counts: List<List<List<Int>>> }
 
 const pairs_of_levels = 1 << 16
 
-// Each core counts about this many pixels at a time.
+// Each core counts about this many pixels at a time, into tables of its own.
 const part_size = 750_000
 
 pub fn row_step(height: Side) -> Side { max(height / 500, 1) }
@@ -28,7 +28,8 @@ pub fn Tally.of_all(shots: [Shot]) -> Tally {
 
 // The stretches start at even columns.
 pub fn Tally.of(shots: [Shot], stretches: [Stretch]) -> Tally {
-  parts = stretches.chunks(part_size.ceil_div(shots[0].width)).list()
+  pixels = stretches.sum(stretch => stretch.end - stretch.start)
+  parts = stretches.chunks(max(stretches.size * part_size / max(pixels, 1), 1)).list()
   Tally {
     counts: List.filled_by(shots.size - 1, k => {
       counted = parallel.map(parts, part => count_part(shots[k], shots[k + 1], part))
