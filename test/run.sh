@@ -32,6 +32,11 @@ for link in soft.ppm hard.ppm; do
 done
 cmp shot.ppm kept.ppm
 
+# Nor does a link to a picture that isn't there yet get the map past its check.
+ln -s new.ppm ahead.ppm
+expect_exit 2 "$PROGRAM" shot.ppm shot.ppm -o new.ppm -m ahead.ppm
+expect_text err "the picture and its map need separate files"
+
 # The time mustn't grow with the square of the height.
 { printf 'P6\n1 300000\n255\n'; head -c 900000 /dev/zero; } > tall.ppm
 expect_exit 0 timeout 10 "$PROGRAM" tall.ppm tall.ppm -o blend.ppm -m map.ppm
