@@ -1,6 +1,7 @@
 // These tests run the real main on a simulated machine.
+import file_details
 import server/scenarios {
-  CommandResult, check_all_or_nothing, read_file_bytes, run_command, write_file,
+  CommandResult, check_all_or_nothing, main_host, read_file_bytes, run_command, write_file,
 }
 import ./fixtures { gray_picture, picture_of }
 import ./in_memory
@@ -81,6 +82,45 @@ test "the map can't replace the picture" with scenarios {
   with_shots(() => {
     expect run_command("dark.ppm bright.ppm -o out.ppm -m ./out.ppm")
       == refusal(2, "the picture and its map need separate files")
+  })
+}
+
+// The ways that another name can lead to out.ppm.
+type Alias = link | link_to_link | linked_folder | capitals
+
+fn make_alias(alias: Alias) -> Str {
+  match alias {
+    :link => {
+      file_details.make_symlink("out.ppm", "other.ppm")
+      "other.ppm"
+    }
+    :link_to_link => {
+      file_details.make_symlink("out.ppm", "between.ppm")
+      file_details.make_symlink("between.ppm", "other.ppm")
+      "other.ppm"
+    }
+    :linked_folder => {
+      file_details.make_symlink(".", "again")
+      "again/out.ppm"
+    }
+    :capitals => {
+      main_host().edit_disk(disk => { disk.ignores_case = true })
+      "OUT.ppm"
+    }
+  }
+}
+
+test "two names for one output are refused, and an earlier picture is kept" with scenarios {
+  (alias, is_map, was_there) = (each(Alias.all), each(true, false), each(false, true))
+  with_shots(() => {
+    other = make_alias(alias)
+    if was_there { write_file("out.ppm", "an earlier picture") }
+    outputs = if is_map { "-o out.ppm -m {other}" } else { "-o {other} -m out.ppm" }
+    expect run_command("dark.ppm bright.ppm {outputs}")
+      == refusal(2, "the picture and its map need separate files")
+    if was_there {
+      expect read_file_bytes("out.ppm") == "an earlier picture".bytes
+    }
   })
 }
 
