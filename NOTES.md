@@ -30,4 +30,4 @@
 - The brightest and the darkest 0.2% of the blend may be cut off at white and black.
 - An existing output is replaced. The map is saved first, so a failed run may leave a new map beside an old picture.
 - A run that's killed may leave a hidden, unfinished file beside each output. The next run that writes that output removes it.
-- The picture and the map can't be the same file.
+- The picture and the map can't be the same file. If that only shows once the file is there, as with a link to a new file, the run is refused after the map has been saved.

@@ -34,6 +34,10 @@ type Failure { trouble: Trouble, message: Text }
 
 fn failure(trouble: Trouble, take message: Text) -> Failure { Failure { trouble, message } }
 
+fn one_file() -> Failure {
+  failure(:bad_request, "the picture and its map need separate files")
+}
+
 // Only `blend_into` writes files.
 claim never uses files except [files.read, saving.blend_into]
 
@@ -50,16 +54,20 @@ fn run(options: Options) {
   out_format = check_output(out, options.out.text(), options.shots)
   map_format = check_output(map, options.map.text(), options.shots)
 
-  // Unlike `is_same_file`, this works before the files exist.
-  is_one_file = io.is_within(map, out) catch e { fail failure(:bad_request, "{e.unquoted()}") }
-  if is_one_file {
-    fail failure(:bad_request, "the picture and its map need separate files")
+  // Unlike `is_same_file`, `is_within` works before the files exist, if they're spelled alike.
+  is_one_file = (io.is_same_file(map, out) or io.is_within(map, out)) catch e {
+    fail failure(:bad_request, "{e.unquoted()}")
   }
+
+  if is_one_file { fail one_file() }
 
   room = study.of(read_shots(options.shots))
   names = room.bracket.given_as.map(position => options.shots[position].text())
   (totals, motion) = saving.blend_into(room, map, map_format, out, out_format) catch e {
-    fail failure(:not_written, "{e.unquoted()}")
+    fail match e {
+      saving.OneFile(_) => one_file()
+      io.Error(why) => failure(:not_written, "{why.unquoted()}")
+    }
   }
 
   Console.print(source_map.key(totals, motion, names).join("\n"))

@@ -7,6 +7,9 @@ import ./fusion
 import ./motion { Motion }
 import ./study { Study }
 
+// The map and the picture turned out to be one file, which now has the map.
+pub data OneFile {}
+
 // Returns all of each shot's weight, and what moved.
 //
 // The map's save is inside the picture's and so ends first. A new picture always has its map.
@@ -22,6 +25,9 @@ pub fn blend_into(
       (study, file) = take both
       fill_both(study, map_file, map_format, file, out_format)
     })
+
+    // A link to a new file, or other capitals, can't be told from another file until it's there.
+    if io.is_same_file(map, out) { fail OneFile {} }
 
     Made { totals, motion, picture } = take made
     match take picture {
@@ -100,10 +106,10 @@ Output is Sink {
 
 // Saves all that `fill` writes, or nothing. It's given `source` to use up, so as to free its
 // memory.
-fn save<T: Owned, R: Owned>(
+fn save<T: Owned, R: Owned, E>(
   path: Path,
   take source: T,
-  fill: fn(take T, take Output) -> (R, Output) fails io.Error,
+  fill: fn(take T, take Output) -> (R, Output) fails E,
 ) -> R {
   var waiting: T? = source, made: R? = none
   file_changes.save_by_writer(path, (edit writer) => {
