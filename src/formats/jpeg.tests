@@ -168,3 +168,17 @@ test "a picture that was taken sideways is set upright" {
   file = concat([signature, segment_of(0xe1, notes), segment_of(0xe1, "other notes"), balloon[2..]])
   expect pixels_of(file) == exif.set_upright(pixels_of(balloon), :turned_left)
 }
+
+fn jfif_segment() -> List<u8> {
+  segment_of(0xe0, concat(["JFIF", [0, 1, 1, 0, 0, 1, 0, 1, 0, 0]]))
+}
+
+// A transform of 0 stands for red, green and blue.
+fn adobe_segment(transform: u8) -> List<u8> {
+  segment_of(0xee, concat(["Adobe", [0, 100, 0, 0, 0, 0, transform]]))
+}
+
+test "a JFIF file keeps its colors beside Adobe's note that they're RGB" {
+  expect pixels_of(concat([signature, jfif_segment(), adobe_segment(0), balloon[2..]]))
+    == pixels_of(balloon)
+}
