@@ -182,3 +182,17 @@ test "a JFIF file keeps its colors beside Adobe's note that they're RGB" {
   expect pixels_of(concat([signature, jfif_segment(), adobe_segment(0), balloon[2..]]))
     == pixels_of(balloon)
 }
+
+test "no notes but Exif's change the pixels of a JFIF file" (seed: Int) {
+  var rng = random.new(seed)
+  var notes = List.filled_by(rng.below(4), _ => match rng.below(3) {
+    0 => adobe_segment(u8(rng.below(3)))
+    1 => segment_of(u8(0xe0 + rng.below(16)), rng.bytes(rng.below(20)))
+    else => segment_of(0xfe, rng.bytes(rng.below(20)))
+  })
+
+  notes.insert(rng.below(notes.size + 1), jfif_segment())
+  file = concat([signature, notes.flatten(), balloon[2..]])
+  expect pixels_of(file) == pixels_of(balloon)
+  expect_as_plain(file)
+}
