@@ -37,7 +37,8 @@ pub type Decoder {
   scans: List<Scan> = [],
   scanned: Map<u8, List<List<u8>>> = Map(),
   restart_interval: Int = 0,
-  is_rgb: Bool = false,
+  is_jfif: Bool = false,
+  is_noted_as_rgb: Bool = false,
   orientation: exif.Orientation = :upright,
   problem: Problem? = none,
 }
@@ -95,8 +96,9 @@ fn Decoder.read_segments(edit self, edit input: cursor.Cursor) {
       0xda => @read_scan(edit segment, Coded.read(edit input, @strip_size()))
       0xdb => while not segment.is_at_end() { @read_steps(edit segment) }
       0xdd => @restart_interval = segment.be16()
+      0xe0 if segment.rest.starts_with("JFIF") => @is_jfif = true
       0xe1 => if exif.orientation_in(segment.rest) is some(found) { @orientation = found }
-      0xee if segment.rest.starts_with("Adobe") => @is_rgb = segment.rest.get(11) == 0
+      0xee if segment.rest.starts_with("Adobe") => @is_noted_as_rgb = segment.rest.get(11) == 0
       else => {}
     }
   }
@@ -211,7 +213,10 @@ fn Decoder.to_shot(edit self) -> Shot {
 
 fn Decoder.coloring(self, frame: Frame) -> shot.Coloring {
   [first, second, third] = frame.components[..] else return :gray
-  if @is_rgb or [first.id, second.id, third.id] == "RGB".bytes { return :rgb }
+  if [first.id, second.id, third.id] == "RGB".bytes { return :rgb }
+
+  // JFIF has no RGB, so there Adobe's note has come from some other file.
+  if @is_noted_as_rgb and not @is_jfif { return :rgb }
   if first.across == 2 * second.across and second.across == third.across {
     :ycc_halved
   } else {

@@ -196,3 +196,8 @@ test "no notes but Exif's change the pixels of a JFIF file" (seed: Int) {
   expect pixels_of(file) == pixels_of(balloon)
   expect_as_plain(file)
 }
+
+test "without a JFIF header, Adobe's note says whether the colors are RGB" {
+  expect decode(concat([signature, adobe_segment(0), balloon[2..]])).coloring is :rgb
+  expect decode(concat([signature, adobe_segment(1), balloon[2..]])).coloring is :ycc_halved
+}

@@ -33,7 +33,8 @@ type Decoder {
   codes: Map<u8, Huffman> = Map(),
   scanned: Map<u8, Coefficients> = Map(),
   restart_interval: Int = 0,
-  is_rgb: Bool = false,
+  is_jfif: Bool = false,
+  is_noted_as_rgb: Bool = false,
   orientation: exif.Orientation = :upright,
 }
 
@@ -62,8 +63,9 @@ fn Decoder.read_segments(edit self, edit input: cursor.Cursor) {
       0xda => @read_scan(edit segment, read_intervals(edit input))
       0xdb => while not segment.is_at_end() { @read_steps(edit segment) }
       0xdd => @restart_interval = segment.be16()
+      0xe0 if segment.rest.starts_with("JFIF") => @is_jfif = true
       0xe1 => if exif.orientation_in(segment.rest) is some(found) { @orientation = found }
-      0xee if segment.rest.starts_with("Adobe") => @is_rgb = segment.rest.get(11) == 0
+      0xee if segment.rest.starts_with("Adobe") => @is_noted_as_rgb = segment.rest.get(11) == 0
       else => {}
     }
   }
@@ -230,7 +232,8 @@ fn Decoder.to_picture(self) -> Picture {
     parallel.map(scanned.rows, blocks => jpeg_blocks.to_samples(blocks, scanned.steps))
   })
 
-  is_rgb = @is_rgb or frame.components.map(component => component.id) == "RGB".bytes
+  is_rgb = (@is_noted_as_rgb and not @is_jfif)
+    or frame.components.map(component => component.id) == "RGB".bytes
   picture.from_rows(frame.width, frame.height, y => {
     rows = List.filled_by(strips.size, i => full_row(strips[i], frame.components[i], frame, y))
     if rows.size == 1 { return rows[0].repeat(3) }
