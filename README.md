@@ -23,7 +23,7 @@ It prints the map's key:
 - **The map** mixes the shots' colors by their weights, from blue for the darkest to red for the brightest. A moving object has one shot's color, and a white outline.
 - **Exit codes:** 1 for a shot that's damaged, unsupported or of another size, 2 for a wrong command line or a file that can't be read, and 3 for an output that can't be written.
 
-Three to five JPEGs of 24 megapixels take 0.1 to 0.2 seconds and 240 to 320 MB, on four cores with AVX-512. Without AVX-512 they take about 60% longer. To time a house of ten rooms:
+Three to five JPEGs of 24 megapixels take 0.1 to 0.2 seconds and 240 to 320 MB, on four cores with AVX-512. Without AVX-512 they take about 60% longer, and shots that have to be turned upright take about twice the time and memory. To time a house of ten rooms:
 
     cc -O2 bench/house.c -o tmp/house -ljpeg -lm && tmp/house tmp
     bench/house.sh tmp/roomblend tmp
@@ -39,7 +39,8 @@ So a detected passer-by who is somewhere else in each shot appears once at most.
 - **Someone who hides the view in the only shot that shows it is kept.**
 - **Someone who stood still for most of the shots counts as the room,** and so may be seen twice. Moving only a few pixels may count as standing still.
 - What the chosen shot has burnt out or left black can't be brought back. It comes out flat, and gray or off color.
-- A part of someone that looks like what's behind it may not be detected. It can leave a trace, or tint what it hid.
+- A part of someone that looks like what's behind it may not be detected. It can leave a trace, or tint what it hid, and someone who is kept can come out with parts missing.
+- A camera that bends bright colors, as by fading them to white, can make still things seem to have moved.
 
 ## How it works
 | Step | In src/ |
@@ -62,14 +63,14 @@ These are about the command's own code. Except where overflow is named, they cov
 
 **The weights**
 - They're never negative, and add up to 4,096 at every pixel of every layer. That they follow the scores is only tested, as is the division in floats that finds them.
-- Each sample of each blended layer is an average of the covered shots' own samples of that layer, by weights that add up to 4,096. That holds for any size of picture, tile and band. That those are the weights of that very pixel is only tested.
+- Each sample of each blended layer is an average of the covered shots' own samples of that layer, by weights that add up to 4,096. That holds for any size of picture, tile and band. It would allow any value between the shots' own: that the weights are those of that very pixel is only tested.
 
 **One source for a moving object**
 - Given which shot differs at each place and which shots burn it out, the choice follows the rule above. No place comes from a shot that burns it out, unless that's the darkest, and all the places that may show a passer-by come from the same shot.
 - Every pixel of a place has the shot that was chosen for it, which is one of the shots. No pixel is in two places, and no other pixel has a source.
 - In a place, each covered shot holds the source's own pixels, passed through a table of levels, and nothing of any other shot. Everywhere else it's as it was. The layers are blended from those copies.
 - The weights that the map is drawn from are all on the source in a place, and are the blend's everywhere else.
-- Finding the places, telling which shot differs, counting burnt-out pixels, learning the tables and turning weights into the map's colors are only tested.
+- Finding the places, telling which shot differs, counting burnt-out pixels, learning the tables, turning weights into the map's colors and printing its key are only tested.
 
 **Splitting and rebuilding**
 - If the covered shots are all one picture, the blend is exactly that picture's layers, and rebuilding those returns it exactly. Easing the result into black and white, and writing it, are only tested.
@@ -88,5 +89,6 @@ The plain blend has its own proofs of the total, of the one source, and of the e
 - Both the room and the view are visible, a still room has no moving objects, and an object that's left out leaves no ghost in the coarse layers. These tests use drawn rooms, gray and in color, with two to five shots, and no real camera's shots.
 - A passer-by appears once at most in the finished picture, on the drawn shots in test/ and on generated walks.
 - Someone who is left out leaves no smear: in test/busy, each square of 20 by 20 pixels averages within 10 levels of the empty room's. So do those around the sofa in test/back, apart from two with an undetected piece of coat. Generated rooms check the same for other places and colors, and for someone who is kept.
-- Pictures are read and written correctly, and damaged ones are refused without a crash.
-- A link to a shot is known to be that shot, and a crash or a power cut leaves each output whole.
+- Pictures are read and written correctly. One that's cut short, breaks its format or has data left over is refused without a crash. JPEG and PPM have no checksum, so a changed byte often goes unnoticed.
+- A blend's memory goes by its pixels, whatever their shape and however many places moved.
+- A link to a shot is known to be that shot, two names for one output are refused, and a crash or a power cut leaves each output whole.
