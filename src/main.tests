@@ -61,6 +61,16 @@ test "a shot that can't be used is named, and nothing is written" with scenarios
   })
 }
 
+test "a PPM may have a comment right after each of its numbers" with scenarios {
+  with_shots(() => {
+    write_file("noted.ppm", "P6\n2#wide\n1#high\n255#most\nABCDEF")
+    write_file("plain.ppm", "P6\n2 1\n255\nABCDEF")
+    expect run_command("noted.ppm plain.ppm --out room.ppm --map map.ppm")
+      == CommandResult { stdout: "#0000ff  50.0% noted.ppm\n#ff0000  50.0% plain.ppm\n" }
+    expect read_file_bytes("room.ppm") == "P6\n2 1\n255\nABCDEF".bytes
+  })
+}
+
 test "one shot isn't enough" with scenarios {
   with_shots(() => {
     result = run_command("dark.ppm -o out.ppm -m map.ppm")
