@@ -1,3 +1,4 @@
+import random
 import /src/fixtures { SmallSide, picture_of, random_picture }
 import /src/in_memory
 
@@ -13,6 +14,25 @@ expect encode(picture_of(2, 1, (x, _) => [65 + x, 75 + x, 85 + x])) == "P6\n2 1\
 test "the header may have comments, and the pixels may start with a space" {
   expect decode("P6 # made by hand\n1\t1\r\n#\n255\n #\n")
     == picture_of(1, 1, (_, _) => [32, 35, 10])
+}
+
+// Returns a space, or a comment and the line end that it counts as.
+fn any_space(edit rng: random.Rng) -> List<u8> {
+  if rng.below(2) == 0 { return [" \t\r\n"[rng.below(4)]] }
+  words = List.filled_by(rng.below(6), _ => "a7 #\t"[rng.below(5)])
+  concat(["#", words, ["\r\n"[rng.below(2)]]])
+}
+
+test "no spaces or comments in a header change the picture" (width: SmallSide, seed: Int) {
+  var rng = random.new(seed), file = copy signature.bytes
+  for number in [Int(width), 2, 255] {
+    for _ in 0..=rng.below(3) { file.append(any_space(edit rng)) }
+    file.extend("{number}")
+  }
+
+  original = random_picture(width, 2, seed)
+  samples = encode(original)[opening(width, 2).size..]
+  expect decode(concat([file, any_space(edit rng), samples])) == original
 }
 
 test "other depths are scaled to 8 bits" {
