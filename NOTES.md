@@ -24,6 +24,7 @@
 - Copies of one shot blend to exactly that shot.
 - Shots are brought to 8 bits a color. Transparency, color profiles and other metadata are ignored, and aren't copied to the outputs.
 - A shot with more data than its pixels take is damaged. But a JPEG may have padding, and anything after its end marker, and a PPM may have a newline or more pictures after its first. Those are ignored.
+- A comment in a PPM's header may directly follow a number, and counts as the newline that ends it.
 - A JPEG is turned upright as its Exif notes say, before sizes are compared.
 - Motion is judged in patches of 4 by 4 pixels, which are grouped in cells of at least 1/256 of the short side. Something that changes less than a third of a cell, or that looks like what's behind it, isn't detected.
 - Each place where something was is listed as its own moving object, unless the places touch.

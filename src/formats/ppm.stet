@@ -43,19 +43,23 @@ fn read_stored(file: [u8], edit at: Int) -> Stored {
 // Reads a number with the spaces and comments before it, and the one space after it.
 fn header_number(file: [u8], edit at: Int) -> Int {
   at = file.skip(at, spaces)
-  while file.get(at) == '#' {
-    comment = file[at..].find_where(byte => byte is '\n' | '\r') else fail Problem.truncated
-    at = file.skip(at + comment, spaces)
-  }
+  while file.get(at) == '#' { at = file.skip(skip_comment(file, at), spaces) }
 
   end = file.skip(at, digits)
-  after = file.get(end) else fail Problem.truncated
+  space_at = skip_comment(file, end)
+  after = file.get(space_at) else fail Problem.truncated
   if file[at..end].parse_digits(10) is some(number) and spaces.has(after) {
-    at = end + 1
+    at = space_at + 1
     return number
   }
 
   fail Problem.damaged("its header isn't three numbers")
+}
+
+// If a comment starts here, returns where the newline is that it counts as.
+fn skip_comment(file: [u8], at: Int) -> Int {
+  if file.get(at) != '#' { return at }
+  at + (file[at..].find_where(byte => byte is '\n' | '\r') else fail Problem.truncated)
 }
 
 fn decode_row(samples: [u8], width: Side, most: Int) -> List<u8> {

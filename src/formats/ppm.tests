@@ -42,13 +42,14 @@ test "other depths are scaled to 8 bits" {
 }
 
 test "a file that's cut anywhere is refused" {
-  file = "P6 #\n2 1 255 abcdef"
+  file = each("P6 #\n2 1 255 abcdef", "P6 2#a\n1#b\n255#c\nabcdef")
   expect decode(file[..each(2..file.size)]) fails :truncated
 }
 
 test "a file whose line ends were turned into CR LF is refused" {
   expect decode("P6\r\n2 1\r\n255\r\nabcdef") fails :damaged("data is left over")
   expect decode("P6\r\n2 1\r\n255\r\nabcde\n") fails :damaged("data is left over")
+  expect decode("P6\r\n2 1\r\n255#most\r\nabcde\n") fails :damaged("data is left over")
 }
 
 test "a newline or more pictures may follow the first" {
