@@ -61,6 +61,18 @@ test "a shot that can't be used is named, and nothing is written" with scenarios
   })
 }
 
+test "a shot of over 250,000,000 pixels is refused, even if they're missing" with scenarios {
+  with_shots(() => {
+    write_file("vast.ppm", "P6\n25001 10000\n255\nABC")
+    write_file("largest.ppm", "P6\n25000 10000\n255\nABC")
+    expect run_command("vast.ppm vast.ppm --out room.ppm --map map.ppm")
+      == refusal(1, "vast.ppm: the picture is too large: 25001x10000 is over 250,000,000 pixels")
+    expect run_command("largest.ppm largest.ppm --out room.ppm --map map.ppm")
+      == refusal(1, "largest.ppm: the picture is cut short")
+    expect read_file_bytes("room.ppm") is none and read_file_bytes("map.ppm") is none
+  })
+}
+
 test "a PPM may have a comment right after each of its numbers" with scenarios {
   with_shots(() => {
     write_file("noted.ppm", "P6\n2#wide\n1#high\n255#most\nABCDEF")
