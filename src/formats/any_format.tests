@@ -2,7 +2,7 @@ import random
 import /src/fixtures { SmallSide, random_picture }
 import /src/in_memory { encode }
 import /src/plain/jpeg as plain
-import ./made_up_jpeg
+import ./made_up_jpeg { segment_of }
 import ./writing { Format }
 
 test "files of any kind are read side by side, each with its own outcome" (seed: Int) {
@@ -57,4 +57,34 @@ test "a JPEG with more data before any restart marker, or before its end, is ref
   file = made_up_jpeg.any_file(1 + rng.below(900), edit rng)
   more = List.filled_by(1 + rng.below(1 + rng.below(2000)), _ => u8(1 + rng.below(254)))
   expect is_called_damaged(made_up_jpeg.with_more(file, more, edit rng))
+}
+
+// Returns a file of each format that can state this size, with none of its pixels.
+fn headers_of(width: Side, height: Side) -> List<List<u8>> {
+  var files: List<List<u8>> = [png.opening(width, height), ppm.opening(width, height)]
+  if (u16.of(width), u16.of(height)) is (some(across), some(down)) {
+    frame = concat([[8], down.be_bytes(), across.be_bytes(), [1, 0, 0x11, 0]])
+    files.push(concat([jpeg.signature, segment_of(0xfe, "a note"), segment_of(0xc0, frame)]))
+  }
+
+  files
+}
+
+test "in any format and shape, just the shots of over 250,000,000 pixels are too large" (
+  seed: Int,
+) {
+  var rng = random.new(seed)
+  width = 1 + rng.below([65_535, 250_000_000, (1 << 31) - 1][rng.below(3)])
+  tallest = 250_000_000 / width
+  for height in [max(tallest, 1), tallest + 1, 65_535, 1 + rng.below((1 << 31) - 1)] {
+    expected = if width * height > 250_000_000 {
+      "the picture is too large: {width}x{height} is over 250,000,000 pixels"
+    } else {
+      "the picture is cut short"
+    }
+
+    for file in headers_of(width, height) {
+      expect finish_all([start(file)], 1) is [:failed(problem)] and problem.message() == expected
+    }
+  }
 }
