@@ -5,7 +5,6 @@
 - Should a place take in the undetected gaps in someone's outline? In test/back, a piece of red coat stays on the red painting, and slivers of trousers on the sofa. That falls short of rule 7, but mending it would change which places are found.
 - Should someone who is kept be kept whole? Someone who is only in a very dark shot may be found as several places, and the rule chooses for each by itself. Their top half can be kept at the window while their legs are left out.
 - Should a color count as changed where another color of that pixel is burnt out? Each is judged by itself. With a made-up camera that fades bright colors to white, a still room's floor and sofa were taken for moving, and came out blotchy from the darkest shot. Mending it would change which places are found, and needs a real camera's shots to judge by.
-- Should there be a largest shot? There's none, so a small PNG of a vast picture can use up the memory, which falls short of rule 6. Two of 31 KB, at 16,000 by 16,000 pixels, take 2.5 GB.
 - Should a JPEG be refused for even one stray byte after its pixels? Here it is, unless the byte is all zeros or all ones, since it's often the only sign of damage. A camera that pads with other bytes would have its sound shots refused. The alternative is a warning.
 
 ## Rules that must always hold
@@ -18,6 +17,7 @@
 7. Someone who is left out leaves no smear, wherever the chosen shot shows what was behind them.
 8. A detected passer-by who is somewhere else in each shot appears once at most.
 9. No place is taken from a shot that burns it out, unless that's the darkest shot.
+10. A shot that's too large is refused before it can use up the memory.
 
 ## Other rules
 - Shots are ordered by their average brightness, and equal ones stay as given.

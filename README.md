@@ -18,10 +18,10 @@ It prints the map's key:
     moved: 52x52 at 304,332, taken from bright.ppm
     moved: 52x52 at 384,336, taken from medium.ppm
 
-- **Shots:** two or more of one size, in any order, as JPEG (not progressive or CMYK), PNG or binary PPM.
+- **Shots:** two or more of one size, in any order, as JPEG (not progressive or CMYK), PNG or binary PPM. A shot may have up to 250,000,000 pixels, going by the size that its file states.
 - **Outputs:** PNG or PPM, going by their names.
 - **The map** mixes the shots' colors by their weights, from blue for the darkest to red for the brightest. A moving object has one shot's color, and a white outline.
-- **Exit codes:** 1 for a shot that's damaged, unsupported or of another size, 2 for a wrong command line or a file that can't be read, and 3 for an output that can't be written.
+- **Exit codes:** 1 for a shot that's damaged, unsupported, too large or of another size, 2 for a wrong command line or a file that can't be read, and 3 for an output that can't be written.
 
 Three to five JPEGs of 24 megapixels take 0.1 to 0.2 seconds and 240 to 320 MB, on four cores with AVX-512. Without AVX-512 they take about 60% longer, and shots that have to be turned upright take about twice the time and memory. To time a house of ten rooms:
 
@@ -90,5 +90,6 @@ The plain blend has its own proofs of the total, of the one source, and of the e
 - A passer-by appears once at most in the finished picture, on the drawn shots in test/ and on generated walks.
 - Someone who is left out leaves no smear: in test/busy, each square of 20 by 20 pixels averages within 10 levels of the empty room's. So do those around the sofa in test/back, apart from two with an undetected piece of coat. Generated rooms check the same for other places and colors, and for someone who is kept.
 - Pictures are read and written correctly. One that's cut short, breaks its format or has data left over is refused without a crash. JPEG and PPM have no checksum, so a changed byte often goes unnoticed.
+- A shot that's too large is refused from its header, before the rest of its file is read.
 - A blend's memory goes by its pixels, whatever their shape and however many places moved.
 - A link to a shot is known to be that shot, two names for one output are refused, and a crash or a power cut leaves each output whole.

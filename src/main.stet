@@ -113,8 +113,23 @@ fn read_shots(files: [cli.File]) -> List<Shot> {
 }
 
 fn start_reading(file: cli.File) -> any_format.Reading {
-  bytes = io.read(file.path()) catch e { return :over(:failed(:unreadable("{e.unquoted()}"))) }
+  bytes = read_shot(file.path()) catch e { return :over(:failed(:unreadable("{e.unquoted()}"))) }
   any_format.start(bytes)
+}
+
+// Returns a shot's file, or just its start if that's enough to refuse it.
+fn read_shot(path: Path) -> List<u8> {
+  var input = io.reader(path), wanted = 4096
+  while input.fill(wanted) >= wanted {
+    match any_format.look_at(input.buffered()) {
+      :incomplete => wanted *= 2
+      :readable => break
+      :refused(_) => return copy input.buffered()
+    }
+  }
+
+  // A pipe can't be read again from its start.
+  if input.size() is none { input.read_all() } else { io.read(path) }
 }
 
 fn main() -> u8 {

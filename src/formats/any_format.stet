@@ -1,4 +1,5 @@
 // Reads a picture in the format that its contents show.
+import cursor
 import parallel
 import /src/picture { Picture }
 import /src/plane { Side }
@@ -11,7 +12,27 @@ import ./reading { Problem }
 pub type Outcome = read(Shot) | failed(Problem)
 pub type Reading = over(Outcome) | under_way(jpeg.Decoder)
 
+// What the start of a file shows. A file with a damaged header is left for its decoder to refuse.
+pub type Opening = incomplete | readable | refused(Problem)
+
+pub fn look_at(opening: [u8]) -> Opening {
+  (width, height) = stated_size(opening) catch e {
+    return if e is cursor.Error(_) | Problem(:truncated) { :incomplete } else { :readable }
+  }
+
+  if i128(width) * i128(height) <= reading.most_pixels { return :readable }
+  :refused(:too_large(width, height))
+}
+
+fn stated_size(opening: [u8]) -> (Int, Int) {
+  if opening.starts_with(jpeg.signature) { return jpeg.stated_size(opening) }
+  if opening.starts_with(png.signature) { return png.stated_size(opening) }
+  if opening.starts_with(ppm.signature) { return ppm.stated_size(opening) }
+  fail Problem.unknown_format
+}
+
 pub fn start(file: [u8]) -> Reading {
+  if look_at(file) is :refused(problem) { return :over(:failed(problem)) }
   if file.starts_with(jpeg.signature) { return :under_way(jpeg.Decoder(file)) }
   :over(:read(Shot.of(decode_whole(file) catch problem { return :over(:failed(problem)) })))
 }

@@ -88,3 +88,13 @@ test "in any format and shape, just the shots of over 250,000,000 pixels are too
     }
   }
 }
+
+test "a size is judged once all of it has been read, and not before" {
+  for file in headers_of(25_001, 10_000) + headers_of(25_000, 10_000) {
+    for end in png.signature.size..file.size {
+      expect look_at(file[..end]) == :incomplete or look_at(file[..end]) == look_at(file)
+    }
+  }
+}
+
+expect look_at("P6 9000000000 9000000000 ") == :refused(:too_large(9_000_000_000, 9_000_000_000))

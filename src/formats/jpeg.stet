@@ -79,14 +79,8 @@ fn Decoder.read_file(edit self, file: [u8]) {
 }
 
 fn Decoder.read_segments(edit self, edit input: cursor.Cursor) {
-  loop {
-    if input.u8() != 0xff { fail Problem.damaged("a marker is missing") }
-    var marker = input.u8()
-    while marker == 0xff { marker = input.u8() }
-    if marker == 0xd9 { return }
-
-    size = Size.of(Int(input.be16()) - 2) else fail Problem.damaged("a segment is too short")
-    var segment = cursor.new(input.bytes(size))
+  while read_segment(edit input) is some((marker, contents)) {
+    var segment = cursor.new(contents)
     match marker {
       0xc0 | 0xc1 if @frame is none => @frame = read_frame(edit segment)
       0xc0 | 0xc1 => fail Problem.damaged("it has two headers")
@@ -100,6 +94,30 @@ fn Decoder.read_segments(edit self, edit input: cursor.Cursor) {
       0xe1 => if exif.orientation_in(segment.rest) is some(found) { @orientation = found }
       0xee if segment.rest.starts_with("Adobe") => @is_noted_as_rgb = segment.rest.get(11) == 0
       else => {}
+    }
+  }
+}
+
+// Returns the next marker and its segment, or none at the picture's end.
+fn read_segment(edit input: cursor.Cursor) -> (u8, [u8])? {
+  if input.u8() != 0xff { fail Problem.damaged("a marker is missing") }
+  var marker = input.u8()
+  while marker == 0xff { marker = input.u8() }
+  if marker == 0xd9 { return none }
+
+  size = Size.of(Int(input.be16()) - 2) else fail Problem.damaged("a segment is too short")
+  (marker, input.bytes(size))
+}
+
+// Returns the width and height that the start of a file gives, in any kind of JPEG.
+pub fn stated_size(opening: [u8]) -> (Int, Int) {
+  var input = cursor.new(opening[signature.size..])
+  loop {
+    (marker, contents) = read_segment(edit input) else fail Problem.truncated
+    if marker is 0xc0..=0xcf and marker is not 0xc4 | 0xc8 | 0xcc {
+      var frame = cursor.new(contents)
+      (_, height, width) = (frame.u8(), frame.be16(), frame.be16())
+      return (width, height)
     }
   }
 }

@@ -72,11 +72,16 @@ pub fn decode(file: [u8]) -> Picture {
   })
 }
 
+// Returns the width and height that the start of a file gives.
+pub fn stated_size(opening: [u8]) -> (Int, Int) {
+  var input = cursor.new(opening[signature.size..])
+  var fields = cursor.new(read_first_chunk(edit input))
+  (fields.be32(), fields.be32())
+}
+
 fn read_chunks(file: [u8]) -> Chunks {
   var input = cursor.new(file.strip_prefix(signature) else fail Problem.unknown_format)
-  (first, fields) = read_chunk(edit input)
-  if first != "IHDR".bytes { fail Problem.damaged("it doesn't start with a header") }
-
+  fields = read_first_chunk(edit input)
   var chunks = Chunks { header: read_header(fields), palette: [], compressed: [] }
   loop {
     (name, contents) = read_chunk(edit input)
@@ -90,6 +95,13 @@ fn read_chunks(file: [u8]) -> Chunks {
       fail Problem.unsupported("an extension of PNG")
     }
   }
+}
+
+// Returns the header's fields.
+fn read_first_chunk(edit input: cursor.Cursor) -> [u8] {
+  (name, fields) = read_chunk(edit input)
+  if name != "IHDR".bytes { fail Problem.damaged("it doesn't start with a header") }
+  fields
 }
 
 // Returns a chunk's name and contents.

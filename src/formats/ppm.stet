@@ -26,6 +26,13 @@ pub fn decode(file: [u8]) -> Picture {
   picture.from_rows(width, height, y => decode_row(samples.chunk(y, row_size), width, most))
 }
 
+// Returns the width and height that the start of a file gives.
+pub fn stated_size(opening: [u8]) -> (Int, Int) {
+  var at = signature.size
+  width = header_number(opening, edit at)
+  (width, header_number(opening, edit at))
+}
+
 fn read_stored(file: [u8], edit at: Int) -> Stored {
   at += signature.size
   width = reading.side(header_number(file, edit at))

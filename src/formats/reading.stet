@@ -1,8 +1,16 @@
 // What the readers of the picture formats have in common.
 import /src/plane { Side }
 
+pub const most_pixels = 250_000_000
+
 // Why a file can't be read as a picture.
-pub type Problem = unreadable(Text) | unknown_format | truncated | damaged(Text) | unsupported(Text)
+pub type Problem =
+  | unreadable(Text)
+  | unknown_format
+  | truncated
+  | damaged(Text)
+  | unsupported(Text)
+  | too_large(width: Int, height: Int)
 
 pub fn Problem.message(self) -> Text {
   match self {
@@ -11,6 +19,8 @@ pub fn Problem.message(self) -> Text {
     :truncated => "the picture is cut short"
     :damaged(why) => "the picture is damaged: {why}"
     :unsupported(what) => "{what} isn't supported"
+    :too_large(width, height) =>
+      "the picture is too large: {width}x{height} is over {most_pixels.with_commas()} pixels"
   }
 }
 
