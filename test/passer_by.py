@@ -14,10 +14,10 @@ def load(path):
     return samples
 
 
-def blend(name):
+def blend(name, shots=("dark", "medium", "bright")):
     """Returns the picture, the map and the lines of its key."""
     outputs = ["-o", os.path.abspath("out.ppm"), "-m", os.path.abspath("map.ppm")]
-    command = [os.environ["PROGRAM"], "dark.jpg", "medium.jpg", "bright.jpg", *outputs]
+    command = [os.environ["PROGRAM"], *(f"{shot}.jpg" for shot in shots), *outputs]
     folder = os.path.join(os.path.dirname(__file__), name)
     key = subprocess.run(command, cwd=folder, check=True, stdout=subprocess.PIPE, text=True).stdout
     return load("out.ppm"), load("map.ppm"), key.splitlines()
@@ -34,11 +34,11 @@ def average(samples, left, top):
     return [sum(square[channel::3]) / SQUARE**2 for channel in range(3)]
 
 
-def squares_unlike_empty(picture, up_to):
-    """Yields the squares, left of this x, that are over 10 levels from the empty room's."""
+def squares_unlike(still, picture, up_to=WIDTH):
+    """Yields the squares, left of this x, that are over 10 levels from the still room's."""
     for top in range(0, HEIGHT, SQUARE):
         for left in range(0, up_to, SQUARE):
-            got, wanted = average(picture, left, top), average(empty, left, top)
+            got, wanted = average(picture, left, top), average(still, left, top)
             if any(abs(a - b) > 10 for a, b in zip(got, wanted)):
                 yield left, top
 
@@ -63,7 +63,7 @@ assert key == [
     "moved: 148x164 at 376,456, taken from bright.jpg",
     "moved: 44x88 at 392,596, taken from bright.jpg",
 ], key
-traces = set(squares_unlike_empty(busy, up_to=WIDTH))
+traces = set(squares_unlike(empty, busy))
 assert not traces, traces
 
 # Someone walks from the window to the sofa, and is only seen at the window.
@@ -76,7 +76,7 @@ assert key[3:] == [
 ], key
 
 # These two squares hold a piece of red coat in front of the red painting, which isn't detected.
-traces = set(squares_unlike_empty(back, up_to=680))
+traces = set(squares_unlike(empty, back, up_to=680))
 assert traces <= {(460, 460), (480, 460)}, traces
 
 # Someone hides the view in the only shot that shows it, and is kept, with the view around them.
@@ -86,3 +86,14 @@ assert sky[0] + 10 < sky[1] < sky[2], sky
 assert lawn[0] < lawn[1], lawn
 assert has_coat(window, 990)
 assert key[3:] == ["moved: 144x456 at 928,392, taken from dark.jpg"], key
+
+# These two cameras fade bright colors toward white, which isn't movement.
+faded, _, key = blend("fade", [1, 2, 3, 4, 5])
+assert key[5:] == [], key
+_, _, key = blend("soft")
+assert key[3:] == [], key
+
+walked, _, key = blend("fade", [1, 2, "walker", 4, 5])
+assert len(key[5:]) == 1 and key[5].endswith("taken from 4.jpg"), key
+traces = set(squares_unlike(faded, walked))
+assert not traces, traces
