@@ -1,4 +1,5 @@
 // A small room in color, with a window and floorboards, for the tests of passers-by.
+import arrays
 import random
 import ./fixtures { picture_of, room_height, room_width, study_of }
 import ./in_memory { fuse }
@@ -170,4 +171,25 @@ pub fn any_walk(edit rng: random.Rng, shots: Int) -> List<Thing> {
   }
 
   walk
+}
+
+// Once a pixel has a color at 224 or above, this camera brings the others toward it. They go
+// `at_once` percent of the way, and the rest as the light grows by `span` levels.
+pub data Fading { at_once: Int, span: Int }
+
+pub fn any_fading(edit rng: random.Rng) -> Fading {
+  Fading { at_once: rng.below(2) * rng.below(60), span: between(edit rng, 30, 600) }
+}
+
+pub fn Fading.shoot(self, paints: [[Int; 3]], percent: Int, things: [Thing]) -> Picture {
+  faded = paints.map(paint => {
+    lit = arrays.map(paint, level => (level * percent + 50) / 100)
+    top = max(lit[0], max(lit[1], lit[2]))
+    if top < 224 { return lit }
+
+    part = min(@at_once + 100 * (top - 224) / @span, 100)
+    arrays.map(lit, level => level + max(min(top, 255) - level, 0) * part / 100)
+  })
+
+  shoot_painted(faded, 100, things)
 }

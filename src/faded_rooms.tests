@@ -1,6 +1,10 @@
 // Rooms from a camera that fades bright colors toward white.
 import arrays
-import ./drawn_room { Exposure, Surface, Thing, shoot }
+import random
+import ./drawn_room {
+  Exposure, Surface, Thing, any_color, any_fading, any_paints, any_percents, between, enlarged,
+  largest_difference, ordinary_percents, shoot, shoot_painted, usual_paints,
+}
 import ./fixtures { picture_of, study_of }
 import ./in_memory { fuse }
 import ./picture { Picture }
@@ -78,4 +82,42 @@ test "something white counts where no color should be near white" {
     #ff0000  21.2% bright
     moved: 32x20 at 52,44, taken from medium
     """
+}
+
+// Two things of any color, which stand on the floor and against the wall.
+const furniture = [
+  Thing { surface: :stool, left: 56, top: 40, width: 40, height: 24 },
+  Thing { surface: :face, left: 0, top: 0, width: 20, height: 28 },
+]
+
+fn colorful_paints(edit rng: random.Rng) -> List<[Int; 3]> {
+  var paints = any_paints(edit rng)
+  for surface in [Surface.stool, :face, :sky] { paints[Int(surface)] = any_color(edit rng, 5, 130) }
+  paints[Int(Surface.pale_board)] = any_color(edit rng, 10, 70)
+  paints
+}
+
+test "whatever its colors and however they fade, nothing moves in a still room" (seed: Int) {
+  var rng = random.new(seed)
+  (paints, camera, grain) = (colorful_paints(edit rng), any_fading(edit rng), rng.below(3))
+  shots = any_percents(edit rng).map(percent => {
+    enlarged(camera.shoot(paints, percent, furniture), 96, 64, grain, edit rng)
+  })
+
+  expect study_of(shots).motion.objects.is_empty()
+}
+
+test "fading doesn't change where someone is found, or which shot replaces them" (seed: Int) {
+  var rng = random.new(seed), paints = usual_paints()
+  for thing in furniture { paints[Int(thing.surface)] = any_color(edit rng, 25, 70) }
+  (percents, camera) = (ordinary_percents(edit rng), any_fading(edit rng))
+  person = Thing { surface: :coat, left: 4 * rng.below(22), top: 44, width: 12, height: 20 }
+  visited = percents[rng.below(percents.size)]
+  scenes = percents.map(percent => {
+    (percent, if percent == visited { [person] + furniture.list() } else { furniture.list() })
+  })
+
+  faded = study_of(scenes.map(((percent, things)) => camera.shoot(paints, percent, things)))
+  vivid = study_of(scenes.map(((percent, things)) => shoot_painted(paints, percent, things)))
+  expect faded.motion.objects == vivid.motion.objects
 }
