@@ -1,11 +1,7 @@
 # Notes
 
 ## Open questions about the spec
-- How many are "a few stray patches"? Here they're groups of up to three cells, which come to less than a quarter of what changed in the one shot that differs. Any more might be a second, small passer-by. A speck that's a place by itself does count as differing, and so is left out. So someone in the bright shot is kept if a speck of 2 by 2 cells changes behind them in another.
-- Should a place take in the undetected gaps in someone's outline? In test/back, a piece of red coat stays on the red painting, and slivers of trousers on the sofa. That falls short of rule 7, but mending it would change which places are found.
-- Should someone who is kept be kept whole? Someone who is only in a very dark shot may be found as several places, and the rule chooses for each by itself. Their top half can be kept at the window while their legs are left out.
-- Should a color count as changed where another color of that pixel is burnt out? Each is judged by itself. With a made-up camera that fades bright colors to white, a still room's floor and sofa were taken for moving, and came out blotchy from the darkest shot. Mending it would change which places are found, and needs a real camera's shots to judge by.
-- Should a JPEG be refused for even one stray byte after its pixels? Here it is, unless the byte is all zeros or all ones, since it's often the only sign of damage. A camera that pads with other bytes would have its sound shots refused. The alternative is a warning.
+- Should a place fade like the room around it? Its re-exposed copies don't fade, since each color has one table of levels. So where a brighter shot faded the view, a place at the window can be a little more colorful than the rest of it, which falls short of rule 7. Mending that needs tables that go by all three colors.
 
 ## Rules that must always hold
 1. The blending weights add up to the same total at every pixel, in every layer.
@@ -14,19 +10,21 @@
 4. I can see both the room and the view through its windows.
 5. My shots are never overwritten, and a failed run leaves no half-written picture.
 6. A mismatched shot, or one whose damage can be told from its format, is refused with a message. No shot crashes the command.
-7. Someone who is left out leaves no smear, wherever the chosen shot shows what was behind them.
+7. Someone who is left out leaves no smear of the parts that were detected, wherever the chosen shot shows what was behind them.
 8. A detected passer-by who is somewhere else in each shot appears once at most.
 9. No place is taken from a shot that burns it out, unless that's the darkest shot.
 10. A shot that's too large is refused before it can use up the memory.
+11. Nothing is taken for moving just because my camera fades bright colors toward white.
 
 ## Other rules
 - Shots are ordered by their average brightness, and equal ones stay as given.
 - Copies of one shot blend to exactly that shot.
 - Shots are brought to 8 bits a color. Transparency, color profiles and other metadata are ignored, and aren't copied to the outputs.
-- A shot with more data than its pixels take is damaged. But a JPEG may have padding, and anything after its end marker, and a PPM may have a newline or more pictures after its first. Those are ignored.
+- A shot with more data than its pixels take is damaged. But a JPEG may have padding, and anything after its end marker, and a PPM may have a newline or more pictures after its first. Those are ignored. A JPEG's padding is bytes of all zeros or all ones, and any other stray byte after its pixels is refused.
 - A comment in a PPM's header may directly follow a number, and counts as the newline that ends it.
 - A JPEG is turned upright as its Exif notes say, before sizes are compared.
 - Motion is judged in patches of 4 by 4 pixels, which are grouped in cells of at least 1/256 of the short side. Something that changes less than a third of a cell, or that looks like what's behind it, isn't detected.
+- "A few stray patches" are groups of up to three cells, which come to less than a quarter of what changed in the one shot that differs. A speck that's a place by itself counts as differing.
 - Each place where something was is listed as its own moving object, unless the places touch.
 - A place that's taken from one shot matches the room around it in color, brightness and contrast. It may have more grain.
 - In such a place, white that's burnt out is darkened like the level just below it.

@@ -34,19 +34,23 @@ Each `moved:` line stands for a *place*: its own pixels, margin included, and no
 1. With three or more shots, where one differs at a place and the rest agree, the place comes from the brightest of the rest that doesn't burn it out. Grain and a few stray patches don't count as differing.
 2. All other places share one shot: the brightest that burns out none of them, or else the darkest. That takes in every place when there are two shots, a place that all of the rest burn out, and one where the shots can't tell which of them differs.
 
-So a detected passer-by who is somewhere else in each shot appears once at most. The chosen shot is brightened or darkened to match the room around it, which can add grain. The limits are:
+Some cameras fade bright colors. Where a still thing has one color near white in a shot, at 224 or above, its other colors there may have faded toward white. That isn't movement, and doesn't make the shot differ. A color that's far darker than the other shots allow still counts, and so does something near white where they show that no color should be.
+
+A detected passer-by who is somewhere else in each shot appears once at most. The chosen shot is brightened or darkened to match the room around it, which can add grain. The limits are:
 
 - **Someone who hides the view in the only shot that shows it is kept.**
 - **Someone who stood still for most of the shots counts as the room,** and so may be seen twice. Moving only a few pixels may count as standing still.
 - What the chosen shot has burnt out or left black can't be brought back. It comes out flat, and gray or off color.
 - A part of someone that looks like what's behind it may not be detected. It can leave a trace, or tint what it hid, and someone who is kept can come out with parts missing.
-- A camera that bends bright colors, as by fading them to white, can make still things seem to have moved.
+- The shots can't tell fading from someone who differs only as fading would, so such a part of them may be missed.
+- The chosen shot doesn't fade as it's brightened, so a place can be a little more colorful than faded things around it.
 
 ## How it works
 | Step | In src/ |
 |-|-|
 | Decode each JPEG from 64 places at once, and keep its samples as the file had them | formats/, shot |
 | Learn how each shot's levels show in the next, and find the places that don't fit | study, tally, response, patches, changes |
+| Look at those again, allowing for colors that faded toward white | comparison |
 | Find which shot differs at each place, and choose the shot that the place comes from | odd_shot, sources, motion |
 | Hand out bands of rows to the cores, which take the next four steps a tile at a time | fusion, bands |
 | Paint a re-exposed copy of the chosen shot over the place in the others | reexposure, ghosts |
@@ -85,8 +89,9 @@ The plain blend has its own proofs of the total, of the one source, and of the e
 
 ## What's only tested
 - The command's picture, map and key are the plain version's, on generated shots in tiles of several sizes, and on part of test/busy. test/full_size.stet checks that of the built program, on five shots of 6000 by 4000, and that copies of a harsh shot of that size come back exactly.
-- The order of the shots, the places, their sources and the tables are those of a plain search that's given only the pictures, with cells of 4 to 16 pixels and at full size. The two share the code that fits curves, which is compared with a plain search of its own, and that makes limits and tables from them, which is tested on examples.
+- The order of the shots, the places, their sources and the tables are those of a plain search that's given only the pictures, with cells of 4 to 16 pixels and at full size. The two share the code that fits curves, which is compared with a plain search of its own, and that makes limits and tables from them and leaves faded colors out, which is tested on examples.
 - Both the room and the view are visible, a still room has no moving objects, and an object that's left out leaves no ghost in the coarse layers. These tests use drawn rooms, gray and in color, with two to five shots, and no real camera's shots.
+- Fading isn't taken for movement, in test/fade and test/soft, and in generated rooms with made-up cameras. The walker in test/fade is left out, within 10 levels in each square of 20 by 20 pixels.
 - A passer-by appears once at most in the finished picture, on the drawn shots in test/ and on generated walks.
 - Someone who is left out leaves no smear: in test/busy, each square of 20 by 20 pixels averages within 10 levels of the empty room's. So do those around the sofa in test/back, apart from two with an undetected piece of coat. Generated rooms check the same for other places and colors, and for someone who is kept.
 - Pictures are read and written correctly. One that's cut short, breaks its format or has data left over is refused without a crash. JPEG and PPM have no checksum, so a changed byte often goes unnoticed.

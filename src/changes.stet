@@ -1,5 +1,6 @@
 // Finds the parts of the room that changed between shots, on a grid of square cells.
 import parallel
+import ./comparison { Comparison }
 import ./patches { Patch, Screen, patch_side }
 import ./plane { Side }
 import ./response { Response }
@@ -159,18 +160,44 @@ pub fn survey(shots: [Shot], responses: [List<Response>], grid: Grid) -> Survey 
   Survey { misfits, lights }
 }
 
+// Drops the misfits that a still room could have after all.
+pub fn Survey.excuse(edit self, comparison: Comparison) {
+  shots = @lights.size
+  @misfits.parallel_each((_, edit by_column) => {
+    for edit of_cell in by_column {
+      if of_cell.is_empty() { continue }
+      var kept = List<Patch>()
+      for by_shot in of_cell.chunks(shots) {
+        if not comparison.allows(by_shot) { kept.extend(by_shot) }
+      }
+
+      of_cell = kept
+    }
+  })
+}
+
+// Returns the cells that have enough misfits to count as changed.
+pub fn Survey.changed_cells(self, grid: Grid) -> List<Cell> {
+  var changed = List<Cell>()
+  for row, by_column in @misfits {
+    for column, of_cell in by_column {
+      cell = Cell { column, row }
+      if not of_cell.is_empty() and grid.changes_cell(of_cell.size / @lights.size, cell) {
+        changed.push(cell)
+      }
+    }
+  }
+
+  changed
+}
+
 // Returns the cells of each region, in reading order of the regions' first cells. No two touch.
 pub fn Survey.regions(self, grid: Grid) -> List<List<Cell>> {
   claim are_apart(result)
 
   var is_marked = List.filled(grid.rows, List.filled(grid.columns, false))
-  for row, by_column in @misfits {
-    for column, of_cell in by_column {
-      cell = Cell { column, row }
-      if not of_cell.is_empty() and grid.changes_cell(of_cell.size / @lights.size, cell) {
-        grid.each_near(cell, margin, near => { is_marked[near.row][near.column] = true })
-      }
-    }
+  for cell in @changed_cells(grid) {
+    grid.each_near(cell, margin, near => { is_marked[near.row][near.column] = true })
   }
 
   var regions = List<List<Cell>>()

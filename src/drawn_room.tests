@@ -123,7 +123,7 @@ pub fn ordinary_percents(edit rng: random.Rng) -> List<Int> {
 }
 
 // Returns three to five shots in any order, with up to two things in each.
-pub fn busy_shots(edit rng: random.Rng) -> List<Picture> {
+pub fn busy_shots(edit rng: random.Rng, camera: Fading? = none) -> List<Picture> {
   paints = any_paints(edit rng)
   var shots = ordinary_percents(edit rng).map(percent => {
     things = List.filled_by(max(rng.below(4) - 1, 0), _ => {
@@ -131,7 +131,7 @@ pub fn busy_shots(edit rng: random.Rng) -> List<Picture> {
       Thing { surface: :coat, left: rng.below(96), top: rng.below(64), width, height }
     })
 
-    shoot_painted(paints, percent, things)
+    camera?.shoot(paints, percent, things) else shoot_painted(paints, percent, things)
   })
 
   rng.shuffle(edit shots)

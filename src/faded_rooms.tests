@@ -2,8 +2,8 @@
 import arrays
 import random
 import ./drawn_room {
-  Exposure, Surface, Thing, any_color, any_fading, any_paints, any_percents, between, enlarged,
-  largest_difference, ordinary_percents, shoot, shoot_painted, usual_paints,
+  Exposure, Fading, Surface, Thing, any_color, any_fading, any_paints, any_percents, between,
+  enlarged, largest_difference, ordinary_percents, shoot, shoot_painted, usual_paints,
 }
 import ./fixtures { picture_of, study_of }
 import ./in_memory { fuse }
@@ -120,4 +120,30 @@ test "fading doesn't change where someone is found, or which shot replaces them"
   faded = study_of(scenes.map(((percent, things)) => camera.shoot(paints, percent, things)))
   vivid = study_of(scenes.map(((percent, things)) => shoot_painted(paints, percent, things)))
   expect faded.motion.objects == vivid.motion.objects
+}
+
+// Returns whether something in the brightest shot is found, in front of a stool of this color.
+fn is_found(stool: [Int; 3], thing: [Int; 3], percents: [Int], camera: Fading) -> Bool {
+  var paints = usual_paints()
+  paints[Int(Surface.stool)] = stool
+  var shots = percents.map(percent => camera.shoot(paints, percent, furniture[..1]))
+  box = Thing { surface: :coat, left: 72, top: 48, width: 8, height: 8 }
+  shots[shots.size - 1] = painted(shots[shots.size - 1], box, thing)
+  study_of(shots).motion.source_at(box.left, box.top) is not none
+}
+
+test "whatever fades, a color that's no brighter for twice the light is found" (seed: Int) {
+  var rng = random.new(seed), stool = any_color(edit rng, 110, 200), thing = [127; 3]
+
+  // The medium shot is near white too, so only the dark one says how bright this color should be.
+  weak = rng.below(3)
+  stool[weak] = between(edit rng, 45, 48)
+  thing[weak] = stool[weak]
+  expect is_found(stool, thing, [100, 210, 430], any_fading(edit rng))
+}
+
+test "whatever fades, something near white is found in front of what's dim" (seed: Int) {
+  var rng = random.new(seed), thing = any_color(edit rng, 90, 127)
+  thing[rng.below(3)] = between(edit rng, 112, 127)
+  expect is_found(any_color(edit rng, 5, 38), thing, any_percents(edit rng), any_fading(edit rng))
 }

@@ -1,11 +1,9 @@
 // Finds the one shot that differs at a place, by leaving out each in turn and comparing the rest.
 import parallel
 import ./changes { Cell, Grid, Survey }
+import ./comparison { Comparison }
 import ./patches { Patch }
-import ./response { Limits, Response, usual_tolerance }
-
-// Two shots match closely if their levels fit within this much, in either shot.
-const close_tolerance = 2
+import ./response { Response, close_tolerance, usual_tolerance }
 
 // A cell that differs is a stray if at most this many do within `stray_reach`, itself included.
 const most_strays = 3
@@ -13,32 +11,6 @@ const stray_reach = 2
 
 // Leaving out any shot but the odd one has to leave over this many times as many cells differing.
 const clear_lead = 4
-
-// The limits of each color from each shot to the next, and to the one after that.
-data Comparison { to_next: List<List<Limits>>, past_next: List<List<Limits>> }
-
-fn Comparison.new(responses: [List<Response>], tolerance: Int) -> Comparison {
-  Comparison {
-    to_next: responses.map(colors => colors.map(color => color.limits(tolerance))),
-    past_next: List.filled_by(responses.size - 1, k => List.filled_by(3, channel => {
-      responses[k][channel].then(responses[k + 1][channel]).limits(tolerance)
-    })),
-  }
-}
-
-// Whether each shot's patch fits the next one's, apart from a shot that's left out.
-fn Comparison.allows(self, by_shot: [Patch], left_out: Int?) -> Bool {
-  for shot, patch in by_shot {
-    next = if left_out == shot + 1 { shot + 2 } else { shot + 1 }
-    if left_out == shot or next >= by_shot.size { continue }
-    limits = if next == shot + 1 { @to_next[shot][..] } else { @past_next[shot][..] }
-    for channel in 0..3 {
-      if not limits[channel].allow(patch[channel], by_shot[next][channel]) { return false }
-    }
-  }
-
-  true
-}
 
 // The responses that found the places were learned with the moving things in view, so they may take
 // a coat for what's behind it. These comparisons are learned from outside the places.

@@ -16,47 +16,53 @@ fn colors_at(shots: [Picture], x: Int, y: Int) -> List<[u8; 3]> {
   shots.map(own => [own.channel(y, 0)[x], own.channel(y, 1)[x], own.channel(y, 2)[x]])
 }
 
-fn plain_tally(shots: [Picture], counts: fn(Int, Int) -> Bool) -> Tally {
-  var seen = Tally.of(shots.map(own => Shot.of(own)), [])
+fn add_pixels(edit seen: Tally, shots: [Picture], counts: fn(Int, Int) -> Bool) {
   for y in 0..shots[0].height {
     for x in 0..shots[0].width {
       if counts(x, y) { seen.add(colors_at(shots, x, y)) }
     }
   }
-
-  seen
 }
 
-fn plain_leeways(own: Picture, moved: Motion) -> Leeways {
-  var is_seen = [[false; 256]; 3]
-  for y in 0..own.height {
-    for x in 0..own.width {
-      if moved.source_at(x, y) is not none { continue }
-      for channel in 0..3 { is_seen[channel][own.channel(y, channel)[x]] = true }
+// Counts the pixels where nothing moved, apart from their faded colors.
+fn plain_still_tally(shots: [Picture], moved: Motion) -> Tally {
+  var still = List<Stretch>()
+  for y in 0..shots[0].height {
+    for x in 0..shots[0].width by 2 {
+      if moved.source_at(x, y) is none { still.push(Stretch { y, start: x, end: x + 2 }) }
     }
   }
 
-  is_seen.map(seen => List.filled_by(256, level => {
-    var distance = level
-    for known in 0..burnt_out {
-      if seen[known] { distance = min(distance, (level - known).abs()) }
-    }
+  given = shots.map(own => Shot.of(own))
+  var seen = Tally.of(given, still)
+  response.remove_faded(edit seen, Tally.of(given, still, :unfaded))
+  seen
+}
 
-    usual_tolerance + distance / 8
-  }))
+fn plain_leeways(still: Tally, k: Size) -> Leeways {
+  List.filled_by(3, channel => {
+    seen = still.levels_seen(k, channel)
+    List.filled_by(256, level => {
+      var distance = level
+      for known in 0..burnt_out {
+        if seen[known] { distance = min(distance, (level - known).abs()) }
+      }
+
+      usual_tolerance + distance / 8
+    })
+  })
 }
 
 fn plain_from_still_room(shots: [Picture], moved: Motion) -> Reexposure {
-  responses = response.learn_all(plain_tally(shots, (_, _) => true))
-  outside =
-    response.relearn_all(plain_tally(shots, (x, y) => moved.source_at(x, y) is none), responses)
-  (guess, leeways) = (of(outside), shots.map(own => plain_leeways(own, moved)))
-  fitting = plain_tally(shots, (x, y) => {
-    source = moved.source_at(x, y) else return true
-    guess.fits(colors_at(shots, x, y), leeways, source)
+  responses = response.learn_all(Tally.of_all(shots.map(own => Shot.of(own))))
+  var seen = plain_still_tally(shots, moved)
+  outside = response.relearn_all(seen, responses)
+  (guess, leeways) = (of(outside), List.filled_by(shots.size, k => plain_leeways(seen, k)))
+  add_pixels(edit seen, shots, (x, y) => {
+    moved.source_at(x, y) is some(source) and guess.fits(colors_at(shots, x, y), leeways, source)
   })
 
-  of(response.relearn_all(fitting, outside))
+  of(response.relearn_all(seen, outside))
 }
 
 test "the tables for a passer-by are the plain ones" (seed: Int) {

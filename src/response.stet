@@ -9,9 +9,12 @@ const levels = 256
 // Noise and compression may move a level this far, in either shot.
 pub const usual_tolerance = 8
 
+// Two shots match closely if their levels fit within this much, in either shot.
+pub const close_tolerance = 2
+
 // Near white, cameras bend colors and JPEG scatters burnt-out pixels, so a higher level than this
 // isn't trusted to say any more.
-const nearly_white = 224
+pub const nearly_white = 224
 
 pub const burnt_out = 250
 
@@ -197,5 +200,17 @@ pub fn relearn_all(seen: Tally, earlier: [List<Response>]) -> List<List<Response
     learned = learn(seen.counts[k][channel])
     if learned.forward.last_measured() is none { return earlier[k][channel].completed() }
     learned.completed()
+  }))
+}
+
+// Takes the faded colors out of a tally, given the same pixels' unfaded ones. A camera that doesn't
+// fade loses next to nothing, and so keeps the levels that only its bright colors have.
+pub fn remove_faded(edit seen: Tally, unfaded: Tally) {
+  seen.counts.parallel_each((k, edit colors) => colors.parallel_each((channel, edit counts) => {
+    sure = unfaded.counts[k][channel]
+    for from, range in fit(sure).completed().ranges(close_tolerance) {
+      too_bright = Int(range.high) + 1
+      counts.chunk(from, levels)[too_bright..].copy_from(sure.chunk(from, levels)[too_bright..])
+    }
   }))
 }

@@ -125,3 +125,12 @@ test "the curves are those of a plain search" (pairs: List<(u8, u8)>, scale: u32
     backward: plain_fit((from, to) => counts[to * levels + from]),
   }
 }
+
+test "faded colors are taken out of a tally, and other bright ones stay" {
+  // The unfaded colors double, apart from one stray. The last two are near white, and one has
+  // faded.
+  sure: List<(u8, u8)> = [(20, 40), (30, 90), (40, 80), (50, 100)]
+  var seen = Tally { counts: [[counts_of(sure + [(90, 180), (45, 170)])]] }
+  remove_faded(edit seen, Tally { counts: [[counts_of(sure)]] })
+  expect seen.counts[0][0] == counts_of(sure + [(90, 180)])
+}

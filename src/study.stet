@@ -1,6 +1,7 @@
 // All that has to be known about a room before it's blended.
 import ./bracket { Bracket }
 import ./changes { Grid, Survey }
+import ./comparison { Comparison }
 import ./motion { Motion }
 import ./plane { Side }
 import ./reexposure { Reexposure }
@@ -61,18 +62,24 @@ fn with_motion(
   take room: Bracket,
   take seen: Tally,
   responses: [List<Response>],
-  survey: Survey,
+  take survey: Survey,
   grid: Grid,
 ) -> Study {
   proved require grid.width == room.width and grid.height == room.height
 
-  (regions, rough) = (survey.regions(grid), reexposure.of(responses))
-  if regions.is_empty() {
-    still = motion.in_regions(room.shots, survey, responses, grid, [])
-    return Study { bracket: room, motion: still, rough, exact: rough }
-  }
+  if survey.changed_cells(grid).is_empty() { return standing_still(room, survey, responses, grid) }
 
-  seen.remove(Tally.of(room.shots, grid.stretches(regions.flatten())))
+  // Fading makes misfits of its own, and more by bending the responses. So a patch only counts if
+  // it fails a second look too, which allows for both.
+  var unfaded = Tally.of_all(room.shots, :unfaded)
+  survey.excuse(Comparison(response.learn_all(unfaded)))
+  regions = survey.regions(grid)
+  if regions.is_empty() { return standing_still(room, survey, responses, grid) }
+
+  stretches = grid.stretches(regions.flatten())
+  seen.remove(Tally.of(room.shots, stretches))
+  unfaded.remove(Tally.of(room.shots, stretches, :unfaded))
+  response.remove_faded(edit seen, unfaded)
   outside = response.relearn_all(seen, responses)
   moved = motion.in_regions(room.shots, survey, outside, grid, regions)
 
@@ -82,5 +89,18 @@ fn with_motion(
   }
 
   exact = reexposure.from_still_room(room.shots, seen, outside, inside)
-  Study { bracket: room, motion: moved, rough, exact }
+  Study { bracket: room, motion: moved, rough: reexposure.of(responses), exact }
+}
+
+fn standing_still(
+  take room: Bracket,
+  survey: Survey,
+  responses: [List<Response>],
+  grid: Grid,
+) -> Study {
+  proved require grid.width == room.width and grid.height == room.height
+
+  still = motion.in_regions(room.shots, survey, responses, grid, [])
+  rough = reexposure.of(responses)
+  Study { bracket: room, motion: still, rough, exact: rough }
 }

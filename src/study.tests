@@ -1,6 +1,6 @@
 // Compares what the command finds with what the plain code does, which is given only the pictures.
 import random
-import ./drawn_room { between, busy_shots, enlarged }
+import ./drawn_room { any_fading, between, busy_shots, enlarged }
 import ./fixtures { SmallSide, gray_picture, random_picture, study_of }
 import ./picture { Picture }
 import ./plain/study as plain
@@ -14,6 +14,12 @@ test "what moved is what the plain code finds, with cells of any size" (seed: In
   (width, height) = (between(edit rng, 120, 200), between(edit rng, 90, 140))
   shots = busy_shots(edit rng).map(own => enlarged(own, width, height, 3, edit rng))
   expect_as_plain(shots, most_cells: height.ceil_div(4 * between(edit rng, 1, 4)))
+}
+
+test "the same goes for a camera that fades bright colors" (seed: Int) {
+  var rng = random.new(seed)
+  camera = any_fading(edit rng)
+  expect_as_plain(busy_shots(edit rng, camera).map(own => enlarged(own, 96, 64, 3, edit rng)))
 }
 
 test "the same goes for shots so tall that only some rows are sampled" (seed: Int) {

@@ -1,5 +1,5 @@
-// Finds what moved plainly, a pixel at a time. It shares only the fitting of curves with the
-// command, which response.tests checks, and the rule in `sources.choose`, which is proved.
+// Finds what moved plainly, a pixel at a time. It shares only the work on curves with the command,
+// which response.tests checks, and the rule in `sources.choose`, which is proved.
 import parallel
 import /src/changes { Span }
 import /src/motion { Object }
@@ -47,13 +47,18 @@ pub fn of(given: [Picture], most_cells: Int = 256) -> Findings {
 
   room = Room { shots: given_as.map(k => given[k]), width, height, side }
   responses = response.learn_all(room.tally((_, _) => true))
-  (misfits, rough) = (room.misfits(responses), reexposure.of(responses))
+  unfaded = response.learn_all(room.tally((_, _) => true, is_unfaded: true))
+  (misfits, rough) = (room.misfits(responses, unfaded), reexposure.of(responses))
   (places, count) = number_places(room.marks(misfits))
   if count == 0 {
     return Findings { given_as, cell_side: side, places, objects: [], rough, exact: rough }
   }
 
-  still = room.tally((x, y) => places[y / side][x / side] is none)
+  var still = room.tally((x, y) => places[y / side][x / side] is none)
+  response.remove_faded(
+    edit still,
+    room.tally((x, y) => places[y / side][x / side] is none, is_unfaded: true),
+  )
   outside = response.relearn_all(still, responses)
   regions = List.filled_by(
     count,
@@ -65,11 +70,17 @@ pub fn of(given: [Picture], most_cells: Int = 256) -> Findings {
   })
 
   chosen = sources.choose(facts, given.size)
-  (guess, leeways) = (reexposure.of(outside), room.shots.map(own => room.leeways(own, places)))
-  fitting = room.tally((x, y) => {
-    position = places[y / side][x / side] else return true
+  (guess, leeways) = (reexposure.of(outside), List.filled_by(given.size, k => leeways_of(still, k)))
+  var fitting = room.tally((x, y) => {
+    position = places[y / side][x / side] else return false
     room.fits(x, y, chosen[position], guess, leeways)
   })
+
+  for k, edit colors in fitting.counts {
+    for c, edit pairs in colors {
+      for at, edit pixels in pairs { pixels += still.counts[k][c][at] }
+    }
+  }
 
   Findings {
     given_as,
@@ -108,13 +119,18 @@ fn Room.each_sampled(self, visit: fn(Int, Int)) {
   }
 }
 
-fn Room.tally(self, is_counted: fn(Int, Int) -> Bool) -> Tally {
+// If `is_unfaded`, the weaker colors of a pixel that's near white count as white in both shots.
+fn Room.tally(self, is_counted: fn(Int, Int) -> Bool, is_unfaded: Bool = false) -> Tally {
   var counts = List.filled(@shots.size - 1, List.filled(3, List.filled(256 * 256, 0)))
   @each_sampled((x, y) => {
     if not is_counted(x, y) { return }
     for k, edit colors in counts {
+      (darker, brighter) = (color_at(@shots[k], x, y), color_at(@shots[k + 1], x, y))
       for c, edit pairs in colors {
-        pairs[256 * Int(@shots[k].channel(y, c)[x]) + @shots[k + 1].channel(y, c)[x]] += 1
+        is_in_doubt = is_unfaded
+          and brighter.any(level => level >= 224)
+          and darker.any(level => level > darker[c])
+        pairs[if is_in_doubt { 256 * 255 + 255 } else { 256 * darker[c] + brighter[c] }] += 1
       }
     }
   })
@@ -122,17 +138,27 @@ fn Room.tally(self, is_counted: fn(Int, Int) -> Bool) -> Tally {
   Tally { counts }
 }
 
+fn color_at(own: Picture, x: Int, y: Int) -> [Int; 3] {
+  [own.channel(y, 0)[x], own.channel(y, 1)[x], own.channel(y, 2)[x]]
+}
+
 // The range of each color in a patch, by shot.
 type Patches = List<List<Range>>
 
 // Returns each cell's patches that a still room couldn't have, by row and column.
-fn Room.misfits(self, responses: [List<Response>]) -> List<List<List<Patches>>> {
-  limits = limits_between(responses, 8, none)
+fn Room.misfits(
+  self,
+  responses: [List<Response>],
+  unfaded: [List<Response>],
+) -> List<List<List<Patches>>> {
+  (limits, unfaded_limits) = (limits_between(responses, 8, none), limits_between(unfaded, 8, none))
   parallel.filled_by(
     @height.ceil_div(@side),
     row => List.filled_by(@width.ceil_div(@side), column => {
       patches = @pixels((column, row), 4).map(((x, y)) => @shots.map(own => ranges_at(own, x, y)))
-      patches.filter(by_shot => not is_still(by_shot, limits))
+      patches.filter(
+        by_shot => not is_still(by_shot, limits) and not is_still_or_faded(by_shot, unfaded_limits)
+      )
     }),
   )
 }
@@ -171,6 +197,40 @@ fn is_still(by_shot: Patches, links: [Link]) -> Bool {
   links.all(link => every c in 0..3 {
     link.limits[c].allow(by_shot[link.from][c], by_shot[link.to][c])
   })
+}
+
+// Where a color is near white, and should be, the others may be brighter than the darker shot says.
+// None may be far darker than that shot shows it, or than the last one that can't have faded says.
+fn is_still_or_faded(by_shot: Patches, links: [Link]) -> Bool {
+  first = by_shot[links[0].from]
+  var lowest =
+    first.map(range => if first.any(other => other.high >= 224) { u8(0) } else { range.low })
+  for Link { from, to, limits } in links {
+    (darker, brighter) = (by_shot[from], by_shot[to])
+    has_faded = any c in 0..3 {
+      brighter[c].high >= 224 and not is_too_bright(224, darker[c].high, limits[c])
+    }
+
+    for c, Range { low, high } in brighter {
+      if not has_faded and is_too_bright(low, darker[c].high, limits[c]) { return false }
+      if is_too_dark(high, lowest[c], limits[c]) { return false }
+      if is_too_dark(high, darker[c].low, limits[c]) and high < min(Int(darker[c].low), 224) - 8 {
+        return false
+      }
+
+      lowest[c] = if has_faded { min(low, limits[c].forward[lowest[c]].low) } else { low }
+    }
+  }
+
+  true
+}
+
+fn is_too_bright(level: u8, darker: u8, limits: Limits) -> Bool {
+  level > limits.forward[darker].high or darker < limits.backward[level].low
+}
+
+fn is_too_dark(level: u8, darker: u8, limits: Limits) -> Bool {
+  level < limits.forward[darker].low or darker > limits.backward[level].high
 }
 
 fn Room.is_changed(self, cell: Cell, misfits: Int) -> Bool { 3 * misfits >= @pixels(cell, 4).size }
@@ -221,8 +281,8 @@ fn Room.odd_shot(
   close = List.filled_by(@shots.size, k => limits_between(outside, 2, k))
   differing = List.filled_by(@shots.size, k => cells.filter(cell => {
     @is_changed(cell, misfits[cell.1][cell.0].count(by_shot => {
-      is_singled_out = close.count(links => is_still(by_shot, links)) == 1
-      not is_still(by_shot, if is_singled_out { close[k] } else { usual[k] })
+      is_singled_out = close.count(links => is_still_or_faded(by_shot, links)) == 1
+      not is_still_or_faded(by_shot, if is_singled_out { close[k] } else { usual[k] })
     }))
   }))
 
@@ -255,12 +315,15 @@ fn span_of(numbers: [Int]) -> Span {
 
 // Returns how far off a guess may be, for each color and level. That grows with the distance from
 // the levels that the still room has.
-fn Room.leeways(self, own: Picture, places: [List<Int?>]) -> List<List<Int>> {
+fn leeways_of(still: Tally, k: Int) -> List<List<Int>> {
   List.filled_by(3, c => {
     var is_seen = [false; 256]
-    @each_sampled((x, y) => {
-      if places[y / @side][x / @side] is none { is_seen[own.channel(y, c)[x]] = true }
-    })
+    is_brightest = k == still.counts.size
+    for at, count in still.counts[if is_brightest { k - 1 } else { k }][c] {
+      if count > 0 {
+        is_seen[if is_brightest { at % 256 } else { at / 256 }] = true
+      }
+    }
 
     List.filled_by(256, level => {
       var nearest = level
