@@ -13,7 +13,6 @@ It prints the map's key:
     #00ff00  10.2% medium.ppm
     #ff0000  76.4% bright.ppm
     moved: 36x36 at 388,80, taken from dark.ppm
-    moved: 36x36 at 348,88, taken from dark.ppm
     moved: 48x32 at 228,328, taken from bright.ppm
     moved: 52x52 at 304,332, taken from bright.ppm
     moved: 52x52 at 384,336, taken from medium.ppm

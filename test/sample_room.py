@@ -68,7 +68,10 @@ def check_room(scale):
     # The balloon is only left where the dark shot has it.
     for number, (x, y, _) in enumerate(room.BALLOON):
         assert (out(x, y)[0] > out(x, y)[2] + 50) == (number == 0), out(x, y)
-    assert sources_at(*room.BALLOON[0][:2]) == ["dark.ppm"], objects
+    assert sources_at(*room.BALLOON[1][:2]) == ["dark.ppm"], objects
+
+    # Where it's left, its red would burn out in the next shot, so the white there may be fading.
+    assert not sources_at(*room.BALLOON[0][:2]), objects
     assert not sources_at(150, 240) and not sources_at(490, 165), objects
 
     # The map's three colors are the three weights, each rounded, apart from the white outlines.
