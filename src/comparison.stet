@@ -1,6 +1,5 @@
 // Tells whether a still room could show a patch as the shots do, even if the camera fades bright
 // colors toward white.
-import arrays
 import ./patches { Patch }
 import ./response { Limits, Range, Response, nearly_white, usual_tolerance }
 
@@ -22,7 +21,9 @@ pub fn Comparison.allows(self, by_shot: [Patch], left_out: Int? = none) -> Bool 
   // `unfaded` has the levels that this shot's patch could have had before it faded. Only a darker
   // shot can say how low those are.
   var shot = Int(left_out == 0), unfaded = by_shot[shot]
-  if unfaded.any(range => range.high >= nearly_white) { unfaded = arrays.map(unfaded, or_lower) }
+  if unfaded.any(range => range.high >= nearly_white) {
+    for edit range in unfaded { range = or_lower(range) }
+  }
 
   for next in shot + 1..by_shot.size {
     if next == left_out { continue }

@@ -1,5 +1,4 @@
 // A small room in color, with a window and floorboards, for the tests of passers-by.
-import arrays
 import random
 import ./fixtures { picture_of, room_height, room_width, study_of }
 import ./in_memory { fuse }
@@ -183,12 +182,14 @@ pub fn any_fading(edit rng: random.Rng) -> Fading {
 
 pub fn Fading.shoot(self, paints: [[Int; 3]], percent: Int, things: [Thing]) -> Picture {
   faded = paints.map(paint => {
-    lit = arrays.map(paint, level => (level * percent + 50) / 100)
+    var lit = paint
+    for edit level in lit { level = (level * percent + 50) / 100 }
     top = max(lit[0], max(lit[1], lit[2]))
     if top < 224 { return lit }
 
     part = min(@at_once + 100 * (top - 224) / @span, 100)
-    arrays.map(lit, level => level + max(min(top, 255) - level, 0) * part / 100)
+    for edit level in lit { level += max(min(top, 255) - level, 0) * part / 100 }
+    lit
   })
 
   shoot_painted(faded, 100, things)

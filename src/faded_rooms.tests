@@ -1,5 +1,4 @@
 // Rooms from a camera that fades bright colors toward white.
-import arrays
 import random
 import ./drawn_room {
   Exposure, Fading, Surface, Thing, any_color, any_fading, any_paints, any_percents, between,
@@ -12,9 +11,14 @@ import ./source_map
 
 // Returns a shot with this box painted over, in a color from 0 to 127.
 fn painted(shot: Picture, box: Thing, color: [Int; 3]) -> Picture {
-  picture_of(shot.width, shot.height, (x, y) => arrays.map([0, 1, 2], c => {
-    if box.covers(x, y) { (255 * color[c] + 63) / 127 } else { Int(shot.channel(y, c)[x]) }
-  }))
+  picture_of(shot.width, shot.height, (x, y) => {
+    var levels = color
+    for c, edit level in levels {
+      level = if box.covers(x, y) { (255 * level + 63) / 127 } else { Int(shot.channel(y, c)[x]) }
+    }
+
+    levels
+  })
 }
 
 // The rug's red burns out in the bright shot, where its green and blue have faded.
