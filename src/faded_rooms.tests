@@ -2,7 +2,7 @@
 import random
 import ./drawn_room {
   Exposure, Fading, Surface, Thing, any_color, any_fading, any_paints, any_percents, between,
-  enlarged, largest_difference, ordinary_percents, shoot, shoot_painted, usual_paints,
+  enlarged, ordinary_percents, shoot, shoot_painted, usual_paints,
 }
 import ./fixtures { picture_of, study_of }
 import ./in_memory { fuse }
