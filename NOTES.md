@@ -1,7 +1,7 @@
 # Notes
 
 ## Open questions about the spec
-- Should a place fade like the room around it? Its re-exposed copies don't fade, since each color has one table of levels. So where a brighter shot faded the view, a place at the window can be a little more colorful than the rest of it, which falls short of rule 7. Mending that needs tables that go by all three colors.
+- Should a JPEG under another name be kept too? The ticket guards files with a JPEG's name, but also says that someone else's JPEG is never overwritten. So a picture or a map named `.png` or `.ppm` is refused if that file holds such a JPEG, or can't be read to tell. Those runs used to replace it.
 
 ## Rules that must always hold
 1. The blending weights add up to the same total at every pixel, in every layer.
@@ -10,11 +10,13 @@
 4. I can see both the room and the view through its windows.
 5. My shots are never overwritten, and a failed run leaves no half-written picture.
 6. A mismatched shot, or one whose damage can be told from its format, is refused with a message. No shot crashes the command.
-7. Someone who is left out leaves no smear of the parts that were detected, wherever the chosen shot shows what was behind them.
+7. Someone who is left out leaves no smear of the parts that were detected, wherever the chosen shot shows what was behind them. A place needn't fade like the room around it, and that isn't a smear.
 8. A detected passer-by who is somewhere else in each shot appears once at most.
 9. No place is taken from a shot that burns it out, unless that's the darkest shot.
 10. A shot that's too large is refused before it can use up the memory.
 11. Nothing is taken for moving just because my camera fades bright colors toward white.
+12. Brightening never washes out the view. Before any JPEG's losses, no pixel gets darker, none newly reaches 250, and two pixels' levels stay in order and at least half as far apart, rounded down.
+13. A JPEG that this command didn't write is never overwritten.
 
 ## Other rules
 - Shots are ordered by their average brightness, and equal ones stay as given.
@@ -26,10 +28,15 @@
 - Motion is judged in patches of 4 by 4 pixels, which are grouped in cells of at least 1/256 of the short side. Something that changes less than a third of a cell, or that looks like what's behind it, isn't detected.
 - "A few stray patches" are groups of up to three cells, which come to less than a quarter of what changed in the one shot that differs. A speck that's a place by itself counts as differing.
 - Each place where something was is listed as its own moving object, unless the places touch.
-- A place that's taken from one shot matches the room around it in color, brightness and contrast. It may have more grain.
+- A place that's taken from one shot matches the room around it in color, brightness and contrast. It may have more grain, and be less faded.
 - In such a place, white that's burnt out is darkened like the level just below it.
 - The coarse layers reach across the picture, so a moving object shifts the still parts a little too.
 - The brightest and the darkest 0.2% of the blend may be cut off at white and black.
-- An existing output is replaced. The map is saved first, so a failed run may leave a new map beside an old picture.
+- `--fit` takes digits, a small `x` and digits. It prints the size even if nothing shrank.
+- The level that `--brighten` goes by, and a JPEG's limit of 65,500, are those of the fitted picture.
+- A JPEG counts as this command's only while every byte is as it was written. A copy counts, but not one that another program has edited, tagged or cut short.
+- A file has a JPEG's name if the output has one, or is a link to a file that has.
+- An existing output is replaced, unless rule 5 or 13 or its JPEG's name keeps it. The map is saved first, so a failed run may leave a new map beside an old picture.
+- If someone else's JPEG arrives at an output during a run, the run is refused just before it would be replaced. The map may have been saved by then.
 - A run that's killed may leave a hidden, unfinished file beside each output. The next run that writes that output removes it.
 - The picture and the map can't be the same file. If that only shows once the file is there, as with a link to a new file, the run is refused after the map has been saved.
