@@ -19,7 +19,7 @@ It prints the map's key:
 
 - **Shots:** two or more of one size, in any order, as JPEG (not progressive or CMYK), PNG or binary PPM. A shot may have up to 250,000,000 pixels, going by the size that its file states.
 - **Outputs:** PNG or PPM, going by their names.
-- **The map** mixes the shots' colors by their weights, from blue for the darkest to red for the brightest. A moving object has one shot's color, and a white outline.
+- **The map** is optional, and its key is printed either way. It mixes the shots' colors by their weights, from blue for the darkest to red for the brightest. A moving object has one shot's color, and a white outline.
 - **Exit codes:** 1 for a shot that's damaged, unsupported, too large or of another size, 2 for a wrong command line or a file that can't be read, and 3 for an output that can't be written.
 
 Three to five JPEGs of 24 megapixels take 0.1 to 0.2 seconds and 240 to 320 MB, on four cores with AVX-512. Without AVX-512 they take about 60% longer, and shots that have to be turned upright take about twice the time and memory. To time a house of ten rooms:

@@ -164,14 +164,14 @@ pub proof fn copies_are_only_split(all: [Layer], view: View, original: pyramid.I
 
 pub fn fuse<S: Sink + Owned>(
   take room: Study,
-  take map: File<S>,
+  take map: File<S>?,
   tiling: Tiling = Tiling {},
-) -> (Fusion, S) {
+) -> (Fusion, S?) {
   // Shots only get into the blend by way of a tile, which covers what moved.
   claim never uses Blender.pass_on except [Band.blend_tile, Blender.add_blurred]
 
   (bracket, motion, rough, exact) = room.into_parts()
-  (width, height, format) = (bracket.width, bracket.height, map.format)
+  (width, height, map_format) = (bracket.width, bracket.height, map?.format)
   (ghosts, depth) = (Ghosts { height, motion, rough, exact }, layers.depth_for(width, height))
   empty = Collector(width, height, bracket.shots.size, depth)
   ((all, written), _) = cores.fold_stream(
@@ -181,6 +181,7 @@ pub fn fuse<S: Sink + Owned>(
     (empty, map),
     band => {
       (out, drawn) = band.blend(ghosts, depth, tiling.width)
+      format = map_format else return (out, drawn.totals, writing.Band {})
       var writer = BandWriter(format, width)
       for row in drawn.rows { writer.add(row) }
       (out, drawn.totals, writer.finish())
@@ -188,12 +189,13 @@ pub fn fuse<S: Sink + Owned>(
     (edit so_far, take blended) => {
       (out, totals, encoded) = take blended
       so_far.0.add(out, totals)
-      so_far.1.add(encoded)
+      if edit so_far.1 is some(file) { file.add(encoded) }
     },
   )
 
   (blended, totals) = all.finish()
-  (Fusion { layers: blended, totals, motion: ghosts.motion }, written.finish())
+  sink = if take written is some(file) { file.finish() } else { none }
+  (Fusion { layers: blended, totals, motion: ghosts.motion }, sink)
 }
 
 // The same steps as `fuse` takes, in a plain loop. A proof can't follow a fold on several cores, so

@@ -34,7 +34,7 @@ pub fn fuse(room: Study, tiling: Tiling = Tiling {}) -> Fused {
   (fused, map) = fusion.fuse(room, empty, tiling)
   Fused {
     picture: ppm.decode(fusion.write_picture(fused.layers, empty).bytes),
-    map: ppm.decode(map.bytes),
+    map: ppm.decode(map?.bytes else panic("a map was asked for")),
     totals: fused.totals,
     motion: fused.motion,
   }

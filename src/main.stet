@@ -1,4 +1,4 @@
-// roomblend SHOT... --out FILE --map FILE
+// roomblend SHOT... --out FILE [--map FILE]
 //
 // Only this and saving.stet touch files. The work is in study.stet and fusion.stet.
 import cli
@@ -7,7 +7,7 @@ import io
 import system
 import ./formats/any_format
 import ./formats/writing { Format }
-import ./saving
+import ./saving { Target }
 import ./shot { Shot }
 import ./source_map
 import ./study
@@ -17,7 +17,7 @@ import ./study
 data Options {
   shots: List<cli.File>,  // two or more, in any order
   out: cli.File,          // where to write the picture, as .png or .ppm
-  map: cli.File,          // where to write the map of which shot each part came from
+  map: cli.File?,         // where to write the map of which shot each part came from
 } where shots.size >= 2, "give at least two shots"
 
 Options is cli.Cli {
@@ -43,34 +43,41 @@ claim never uses files except [files.read, saving.blend_into]
 
 fn run(options: Options) {
   // Neither is written until it's known not to be a shot, and every shot has been read.
-  claim before saving.blend_into(_, to_map, _, to_picture, _) {
+  claim before saving.blend_into(_, to_map, to_picture) {
     read_shots returned _ and every shot in options.shots {
-      io.is_same_file(to_map, shot.path()) returned false
-        and io.is_same_file(to_picture, shot.path()) returned false
+      io.is_same_file(to_picture.path, shot.path()) returned false
+        and if to_map is some(wanted) { io.is_same_file(wanted.path, shot.path()) returned false }
     }
   }
 
-  (out, map) = (options.out.path(), options.map.path())
-  out_format = check_output(out, options.out.text(), options.shots)
-  map_format = check_output(map, options.map.text(), options.shots)
-
-  // Unlike `is_same_file`, `is_within` works before the files exist, if they're spelled alike.
-  is_one_file = (io.is_same_file(map, out) or io.is_within(map, out)) catch e {
-    fail failure(:bad_request, "{e.unquoted()}")
+  path = options.out.path()
+  out = Target { path, format: check_output(path, options.out.text(), options.shots) }
+  var map: Target? = none
+  if options.map is some(file) {
+    map_path = file.path()
+    map = Target { path: map_path, format: check_output(map_path, file.text(), options.shots) }
+    check_separate(map_path, path)
   }
-
-  if is_one_file { fail one_file() }
 
   room = study.of(read_shots(options.shots))
   names = room.bracket.given_as.map(position => options.shots[position].text())
-  (totals, motion) = saving.blend_into(room, map, map_format, out, out_format) catch e {
+  report = saving.blend_into(room, map, out) catch e {
     fail match e {
       saving.OneFile(_) => one_file()
       io.Error(why) => failure(:not_written, "{why.unquoted()}")
     }
   }
 
-  Console.print(source_map.key(totals, motion, names).join("\n"))
+  Console.print(source_map.key(report.totals, report.motion, names).join("\n"))
+}
+
+fn check_separate(map: Path, out: Path) {
+  // Unlike `is_same_file`, `is_within` works before the files exist, if they're spelled alike.
+  is_one_file = (io.is_same_file(map, out) or io.is_within(map, out)) catch e {
+    fail failure(:bad_request, "{e.unquoted()}")
+  }
+
+  if is_one_file { fail one_file() }
 }
 
 // Refuses an output that would replace a shot, and returns the format that its name asks for.

@@ -34,6 +34,16 @@ test "it writes the blend and its map, and prints the map's key" with scenarios 
   })
 }
 
+test "without a map, it writes just the blend, and still prints the key" with scenarios {
+  with_shots(() => {
+    names = io.list_names(".")
+    expect run_command("bright.ppm dark.ppm -o out.ppm")
+      == CommandResult { stdout: "#0000ff  50.0% dark.ppm\n#ff0000  50.0% bright.ppm\n" }
+    expect read_file_bytes("out.ppm") == as_ppm(flat(128))
+    expect io.list_names(".") == names + ["out.ppm"]
+  })
+}
+
 test "a shot's format goes by its contents, and an output's by its name" with scenarios {
   with_shots(() => {
     write_file("bright", as_png(flat(200)))

@@ -3,43 +3,41 @@ import file_changes { Writer }
 import io
 import tasks
 import ./formats/writing { Format, Sink }
-import ./fusion
+import ./fusion { Fusion }
 import ./motion { Motion }
+import ./sheet { Sheet }
 import ./study { Study }
 
 // The map and the picture turned out to be one file, which now has the map.
 pub data OneFile {}
 
-// Returns all of each shot's weight, and what moved.
-//
-// The map's save is inside the picture's and so ends first. A new picture always has its map.
-pub fn blend_into(
-  take room: Study,
-  map: Path,
-  map_format: Format,
-  out: Path,
-  out_format: Format,
-) -> (List<Int>, Motion) {
-  save(out, room, (take own, take out_file) => {
-    made = save(map, (own, out_file), (take both, take map_file) => {
+pub data Target { path: Path, format: Format }
+
+// `totals` has all of each shot's weight.
+pub data Report { totals: List<Int>, motion: Motion }
+
+// The map's save is inside the picture's and so ends first. A new picture always has its map, if
+// one was asked for.
+pub fn blend_into(take room: Study, map: Target?, out: Target) -> Report {
+  save(out.path, room, (take own, take out_file) => {
+    wanted = map else return fill_picture(fusion.fuse<Output>(own, none).0, out_file, out.format)
+    made = save(wanted.path, (own, out_file), (take both, take map_file) => {
       (study, file) = take both
-      fill_both(study, map_file, map_format, file, out_format)
+      fill_both(study, map_file, wanted.format, file, out.format)
     })
 
     // A link to a new file, or other capitals, can't be told from another file until it's there.
-    if io.is_same_file(map, out) { fail OneFile {} }
+    if io.is_same_file(wanted.path, out.path) { fail OneFile {} }
 
-    Made { totals, motion, picture } = take made
-    match take picture {
-      :written(file) => ((totals, motion), file)
+    match take made {
+      :written(report, file) => (report, file)
       :failed(e) => fail e
     }
   })
 }
 
 // The map is saved even if the picture can't be.
-data Made { totals: List<Int>, motion: Motion, picture: Attempt }
-type Attempt = written(Output) | failed(io.Error)
+type Attempt = written(Report, Output) | failed(io.Error)
 
 fn fill_both(
   take room: Study,
@@ -47,21 +45,22 @@ fn fill_both(
   map_format: Format,
   take out: Output,
   out_format: Format,
-) -> (Made, Output) {
+) -> (Attempt, Output) {
   (width, height) = (room.bracket.width, room.bracket.height)
   (fused, drawn) = fusion.fuse(room, writing.start(map, map_format, width, height))
-  var all = take fused.layers, empty = out
-  (picture, synced) = while_syncing(drawn, () => {
-    var file = Output.memory([])
-    swap(edit file, edit empty)
-    Attempt.written(
-      fusion.write_picture(all.take(), writing.start(file, out_format, width, height))
-    ) catch e {
-      Attempt.failed(e)
-    }
+  var waiting: (Fusion, Output)? = (fused, out)
+  while_syncing(take drawn else panic("a map was asked for"), () => {
+    (blend, empty) = waiting.take() else panic("the picture is written once")
+    (report, file) = fill_picture(blend, empty, out_format) catch e { return Attempt.failed(e) }
+    Attempt.written(report, file)
   })
+}
 
-  (Made { totals: fused.totals, motion: fused.motion, picture }, synced)
+fn fill_picture(take fused: Fusion, take out: Output, format: Format) -> (Report, Output) {
+  Fusion { layers, totals, motion } = take fused
+  Sheet { width, height, .. } = layers[0][0]
+  file = fusion.write_picture(layers, writing.start(out, format, width, height))
+  (Report { totals, motion }, file)
 }
 
 shared port Shelf = Shelved { exchange }
