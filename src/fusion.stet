@@ -10,6 +10,7 @@ import ./formats/writing { BandWriter, File, Sink }
 import ./ghosts { Ghosts }
 import ./layers { Doubler, Layer }
 import ./motion { Motion }
+import ./picture { Picture }
 import ./plane { Side }
 import ./pyramid { shrunk }
 import ./sheet { Sheet }
@@ -262,4 +263,23 @@ pub fn write_picture<S: Sink + Owned>(take all: List<Layer>, take file: File<S>)
   )
 
   written.finish()
+}
+
+// Returns the picture that `write_picture` writes.
+pub fn to_picture(take all: List<Layer>) -> Picture {
+  (detail, half) = layers.rebuild_half(all)
+  tone = Tone(detail, half)
+  Sheet { width, height, .. } = detail[0]
+  band_height = Tiling { height: 32 }.band_height(width)
+  var rows = List.filled(height, List<u8>())
+  rows.parallel_chunks(band_height, (top, edit band) => {
+    var doubler = Doubler(width), row = Row(width)
+    for i, edit samples in band {
+      for c, color in detail { doubler.add(color, top + i, half, c) }
+      tone.apply(doubler.rows, edit row)
+      samples = row.joined(width)
+    }
+  })
+
+  Picture { width, height, rows }
 }

@@ -20,6 +20,7 @@ fn expect_as_plain(shots: [Picture], edit rng: random.Rng, most_cells: Side = 25
 
   (ours, expected) = (in_memory.fuse(room, tiling), plain.fuse(room))
   expect ours.picture == expected.picture
+  expect to_picture(in_memory.layers_of(room, tiling)) == expected.picture
   expect ours.map == plain_map.draw(expected.weights, expected.motion)
 
   names = List<Str>.filled(shots.size, "shot")

@@ -27,6 +27,10 @@ pub fn encode(source: Picture, format: Format, band_height: Side = 64) -> List<u
   file.finish().bytes
 }
 
+pub fn encode_whole(source: Picture, format: Format) -> List<u8> {
+  writing.write_whole(source, format, Buffer {}).bytes
+}
+
 pub data Fused { picture: Picture, map: Picture, totals: List<Int>, motion: Motion }
 
 pub fn fuse(room: Study, tiling: Tiling = Tiling {}) -> Fused {

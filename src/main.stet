@@ -1,10 +1,12 @@
-// roomblend SHOT... --out FILE [--map FILE]
+// roomblend SHOT... --out FILE [--map FILE] [--fit WxH]
 //
 // Only this and saving.stet touch files. The work is in study.stet and fusion.stet.
 import cli
 import cores
 import io
 import system
+import ./finishing { Finish }
+import ./fitting { Bounds }
 import ./formats/any_format
 import ./formats/writing { Format }
 import ./saving { Target }
@@ -18,10 +20,11 @@ data Options {
   shots: List<cli.File>,  // two or more, in any order
   out: cli.File,          // where to write the picture, as .png or .ppm
   map: cli.File?,         // where to write the map of which shot each part came from
+  fit: Bounds?,           // shrink the picture until it fits this box
 } where shots.size >= 2, "give at least two shots"
 
 Options is cli.Cli {
-  shots as "SHOT", out as "-o --out FILE", map as "-m --map FILE"
+  shots as "SHOT", out as "-o --out FILE", map as "-m --map FILE", fit as "--fit WxH"
 }
 
 table Trouble | exit_code: u8 {
@@ -43,25 +46,30 @@ claim never uses files except [files.read, saving.blend_into]
 
 fn run(options: Options) {
   // Neither is written until it's known not to be a shot, and every shot has been read.
-  claim before saving.blend_into(_, to_map, to_picture) {
+  claim before saving.blend_into(_, to_map, to_picture, _) {
     read_shots returned _ and every shot in options.shots {
-      io.is_same_file(to_picture.path, shot.path()) returned false
+      io.is_same_file(to_picture, shot.path()) returned false
         and if to_map is some(wanted) { io.is_same_file(wanted.path, shot.path()) returned false }
     }
   }
 
-  path = options.out.path()
-  out = Target { path, format: check_output(path, options.out.text(), options.shots) }
+  out = options.out.path()
+  finish = Finish {
+    format: check_output(out, options.out.text(), options.shots),
+    bounds: options.fit,
+  }
+
   var map: Target? = none
   if options.map is some(file) {
     map_path = file.path()
     map = Target { path: map_path, format: check_output(map_path, file.text(), options.shots) }
-    check_separate(map_path, path)
+    check_separate(map_path, out)
   }
 
   room = study.of(read_shots(options.shots))
+  (width, height) = finish.size_for(room.bracket.width, room.bracket.height)
   names = room.bracket.given_as.map(position => options.shots[position].text())
-  report = saving.blend_into(room, map, out) catch e {
+  report = saving.blend_into(room, map, out, finish) catch e {
     fail match e {
       saving.OneFile(_) => one_file()
       io.Error(why) => failure(:not_written, "{why.unquoted()}")
@@ -69,6 +77,7 @@ fn run(options: Options) {
   }
 
   Console.print(source_map.key(report.totals, report.motion, names).join("\n"))
+  if options.fit is not none { Console.print("size: {width}x{height}") }
 }
 
 fn check_separate(map: Path, out: Path) {

@@ -4,6 +4,7 @@ import server/scenarios {
   CommandResult, check_all_or_nothing, main_host, read_file_bytes, run_command, write_file,
 }
 import ./fixtures { gray_picture, picture_of }
+import ./formats/ppm
 import ./in_memory
 import ./picture { Picture }
 
@@ -20,6 +21,8 @@ fn with_shots(scene: fn()) {
     scene()
   })
 }
+
+fn contents(name: Str) -> List<u8> { read_file_bytes(name) else panic("{name} is missing") }
 
 fn refusal(exit_code: Int, message: Str) -> CommandResult {
   CommandResult { exit_code, stderr: "roomblend: {message}\n" }
@@ -41,6 +44,31 @@ test "without a map, it writes just the blend, and still prints the key" with sc
       == CommandResult { stdout: "#0000ff  50.0% dark.ppm\n#ff0000  50.0% bright.ppm\n" }
     expect read_file_bytes("out.ppm") == as_ppm(flat(128))
     expect io.list_names(".") == names + ["out.ppm"]
+  })
+}
+
+test "the picture is fitted, and the map and its key stay in the shots' pixels" with scenarios {
+  (extension, format) = each(("ppm", Format.ppm), ("png", Format.png))
+  with_shots(() => {
+    visitor = fixtures.Visitor { shot: 1, left: 16, top: 40, light: 0.01 }
+    for k, own in fixtures.shots_with([visitor]) { write_file("{k}.ppm", as_ppm(own)) }
+    key = run_command("0.ppm 1.ppm 2.ppm -o whole.ppm -m whole-map.ppm").stdout
+    expect key.contains("moved: ")
+    expect run_command("0.ppm 1.ppm 2.ppm -o room.{extension} -m map.ppm --fit 200x31")
+      == CommandResult { stdout: key + "size: 47x31\n" }
+
+    fitted = fitting.fit(ppm.decode(contents("whole.ppm")), Bounds { width: 47, height: 31 })
+    expect contents("room.{extension}") == in_memory.encode(fitted, format)
+    expect contents("map.ppm") == contents("whole-map.ppm")
+  })
+}
+
+test "a malformed or out-of-range value is refused, and nothing is written" with scenarios {
+  (option, value) = each(("--fit", "2048"), ("--fit", "0x5"), ("--fit", "5x1000001"))
+  with_shots(() => {
+    result = run_command("dark.ppm bright.ppm -o out.png -m map.ppm {option} {value}")
+    expect result.exit_code == 2 and result.stdout == "" and result.stderr.contains(option)
+    expect read_file_bytes("out.png") is none and read_file_bytes("map.ppm") is none
   })
 }
 

@@ -2,10 +2,10 @@
 import file_changes { Writer }
 import io
 import tasks
+import ./finishing { Finish }
 import ./formats/writing { Format, Sink }
 import ./fusion { Fusion }
 import ./motion { Motion }
-import ./sheet { Sheet }
 import ./study { Study }
 
 // The map and the picture turned out to be one file, which now has the map.
@@ -18,16 +18,16 @@ pub data Report { totals: List<Int>, motion: Motion }
 
 // The map's save is inside the picture's and so ends first. A new picture always has its map, if
 // one was asked for.
-pub fn blend_into(take room: Study, map: Target?, out: Target) -> Report {
-  save(out.path, room, (take own, take out_file) => {
-    wanted = map else return fill_picture(fusion.fuse<Output>(own, none).0, out_file, out.format)
+pub fn blend_into(take room: Study, map: Target?, out: Path, finish: Finish) -> Report {
+  save(out, room, (take own, take out_file) => {
+    wanted = map else return fill_picture(fusion.fuse<Output>(own, none).0, out_file, finish)
     made = save(wanted.path, (own, out_file), (take both, take map_file) => {
       (study, file) = take both
-      fill_both(study, map_file, wanted.format, file, out.format)
+      fill_both(study, map_file, wanted.format, file, finish)
     })
 
     // A link to a new file, or other capitals, can't be told from another file until it's there.
-    if io.is_same_file(wanted.path, out.path) { fail OneFile {} }
+    if io.is_same_file(wanted.path, out) { fail OneFile {} }
 
     match take made {
       :written(report, file) => (report, file)
@@ -44,23 +44,21 @@ fn fill_both(
   take map: Output,
   map_format: Format,
   take out: Output,
-  out_format: Format,
+  finish: Finish,
 ) -> (Attempt, Output) {
   (width, height) = (room.bracket.width, room.bracket.height)
   (fused, drawn) = fusion.fuse(room, writing.start(map, map_format, width, height))
   var waiting: (Fusion, Output)? = (fused, out)
   while_syncing(take drawn else panic("a map was asked for"), () => {
     (blend, empty) = waiting.take() else panic("the picture is written once")
-    (report, file) = fill_picture(blend, empty, out_format) catch e { return Attempt.failed(e) }
+    (report, file) = fill_picture(blend, empty, finish) catch e { return Attempt.failed(e) }
     Attempt.written(report, file)
   })
 }
 
-fn fill_picture(take fused: Fusion, take out: Output, format: Format) -> (Report, Output) {
+fn fill_picture(take fused: Fusion, take out: Output, finish: Finish) -> (Report, Output) {
   Fusion { layers, totals, motion } = take fused
-  Sheet { width, height, .. } = layers[0][0]
-  file = fusion.write_picture(layers, writing.start(out, format, width, height))
-  (Report { totals, motion }, file)
+  (Report { totals, motion }, finish.write(layers, out))
 }
 
 shared port Shelf = Shelved { exchange }

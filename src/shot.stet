@@ -48,7 +48,7 @@ pub fn Shot.to_picture(self) -> Picture {
   picture.from_rows(@width, @height, y => {
     var row = Row(@width)
     @read_row(y, 0, @width, edit row)
-    concat([row.colors[0][..@width], row.colors[1][..@width], row.colors[2][..@width]])
+    row.joined(@width)
   })
 }
 
@@ -125,6 +125,11 @@ pub data Row { colors: [List<u8>; 3] }
 pub fn Row.new(width: Side) -> Row {
   blank = List.filled(width.round_up(group), u8(0))
   Row { colors: [blank, blank, blank] }
+}
+
+// Returns it as a row of a Picture.
+pub fn Row.joined(self, width: Side) -> List<u8> {
+  concat([@colors[0][..width], @colors[1][..width], @colors[2][..width]])
 }
 
 pub inline fn Row.color_at(self, x: Size) -> [u8; 3] {

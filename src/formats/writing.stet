@@ -1,6 +1,8 @@
 // Writes a picture as PNG or PPM, in bands of rows that can be encoded side by side.
+import cores
 import io
 import cpu/simd512
+import /src/picture { Picture }
 import /src/plane { Side }
 import /src/shot { Row }
 import ./deflate { Checksum }
@@ -40,6 +42,30 @@ pub fn File.finish<S: Sink>(take self) -> S {
   take @sink
 }
 
+// A picture that's all there is cut into bands of about this many pixels.
+const band_pixels = 200_000
+
+pub fn write_whole<S: Sink + Owned>(source: Picture, format: Format, take sink: S) -> S {
+  Picture { width, height, .. } = source
+  band_height = band_pixels.ceil_div(width)
+  written = cores.fold(
+    List.filled_by(height.ceil_div(band_height), band => band * band_height),
+    :in_order,
+    start(sink, format, width, height),
+    top => {
+      var writer = BandWriter(format, width)
+      for y in top..min(top + band_height, height) {
+        writer.add_colors(source.channel(y, 0), source.channel(y, 1), source.channel(y, 2))
+      }
+
+      writer.finish()
+    },
+    (edit so_far, take encoded) => so_far.add(encoded),
+  )
+
+  written.finish()
+}
+
 // A PNG's rows are compressed this many bytes at a time, while they're still in the cache.
 const piece_size = 300_000
 
@@ -57,14 +83,13 @@ pub type BandWriter {
 pub fn BandWriter.new(format: Format, width: Side) -> BandWriter { BandWriter { format, width } }
 
 pub fn BandWriter.add(edit self, row: Row) {
+  @add_colors(row.colors[0][..@width], row.colors[1][..@width], row.colors[2][..@width])
+}
+
+fn BandWriter.add_colors(edit self, red: [u8], green: [u8], blue: [u8]) {
   size = 3 * @width
   @pixels.grow_to(size, 0)
-  interleave(
-    row.colors[0][..@width],
-    row.colors[1][..@width],
-    row.colors[2][..@width],
-    edit @pixels,
-  )
+  interleave(red, green, blue, edit @pixels)
   if @format is :ppm {
     @band.pieces.push(@pixels.take())
     return

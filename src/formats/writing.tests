@@ -26,3 +26,9 @@ test "a drawing of several pieces is small, and reads back the same" {
   expect png.decode(file) == drawing
   expect file.size < 8000
 }
+
+test "a whole picture of several bands reads back the same" {
+  original = random_picture(700, 600, 1)
+  expect png.decode(in_memory.encode_whole(original, :png)) == original
+  expect ppm.decode(in_memory.encode_whole(original, :ppm)) == original
+}
