@@ -1,24 +1,35 @@
 // Makes the blend ready to list, and writes it.
+import ./brightening { Brightness, Levels }
 import ./fitting { Bounds }
 import ./formats/writing { Format, Sink }
 import ./fusion
 import ./layers { Layer }
+import ./picture { Picture }
 import ./plane { Side }
 import ./sheet { Sheet }
 
-pub data Finish { format: Format, bounds: Bounds? }
+pub data Finish { format: Format, bounds: Bounds?, brightness: Brightness? }
 
 // Returns the size that shots of this size are saved at.
 pub fn Finish.size_for(self, width: Side, height: Side) -> (Side, Side) {
   if @bounds is some(bounds) { bounds.size_for(width, height) } else { (width, height) }
 }
 
-pub fn Finish.write<S: Sink + Owned>(self, take all: List<Layer>, take sink: S) -> S {
+// Also returns the picture's level before and after, if it was to be brightened.
+pub fn Finish.write<S: Sink + Owned>(self, take all: List<Layer>, take sink: S) -> (S, Levels?) {
   // A blend that's saved as it is can be written as it's rebuilt, without holding all of it.
-  bounds = @bounds else {
+  if @bounds is none and @brightness is none {
     Sheet { width, height, .. } = all[0][0]
-    return fusion.write_picture(all, writing.start(sink, @format, width, height))
+    return (fusion.write_picture(all, writing.start(sink, @format, width, height)), none)
   }
 
-  writing.write_whole(fitting.fit(fusion.to_picture(all), bounds), @format, sink)
+  (finished, levels) = @apply(fusion.to_picture(all))
+  (writing.write_whole(finished, @format, sink), levels)
+}
+
+fn Finish.apply(self, take blend: Picture) -> (Picture, Levels?) {
+  fitted = if @bounds is some(bounds) { fitting.fit(blend, bounds) } else { blend }
+  wanted = @brightness else return (fitted, none)
+  (brightened, levels) = brightening.brighten(fitted, wanted)
+  (brightened, levels)
 }

@@ -1,10 +1,11 @@
-// roomblend SHOT... --out FILE [--map FILE] [--fit WxH]
+// roomblend SHOT... --out FILE [--map FILE] [--fit WxH] [--brighten N]
 //
 // Only this and saving.stet touch files. The work is in study.stet and fusion.stet.
 import cli
 import cores
 import io
 import system
+import ./brightening { Brightness }
 import ./finishing { Finish }
 import ./fitting { Bounds }
 import ./formats/any_format
@@ -21,10 +22,15 @@ data Options {
   out: cli.File,          // where to write the picture, as .png or .ppm
   map: cli.File?,         // where to write the map of which shot each part came from
   fit: Bounds?,           // shrink the picture until it fits this box
+  brighten: Brightness?,  // bring a dim picture up toward this level
 } where shots.size >= 2, "give at least two shots"
 
 Options is cli.Cli {
-  shots as "SHOT", out as "-o --out FILE", map as "-m --map FILE", fit as "--fit WxH"
+  shots as "SHOT",
+  out as "-o --out FILE",
+  map as "-m --map FILE",
+  fit as "--fit WxH",
+  brighten as "--brighten N"
 }
 
 table Trouble | exit_code: u8 {
@@ -57,6 +63,7 @@ fn run(options: Options) {
   finish = Finish {
     format: check_output(out, options.out.text(), options.shots),
     bounds: options.fit,
+    brightness: options.brighten,
   }
 
   var map: Target? = none
@@ -78,6 +85,7 @@ fn run(options: Options) {
 
   Console.print(source_map.key(report.totals, report.motion, names).join("\n"))
   if options.fit is not none { Console.print("size: {width}x{height}") }
+  if report.levels is some(levels) { Console.print("level: {levels.before} to {levels.after}") }
 }
 
 fn check_separate(map: Path, out: Path) {

@@ -63,8 +63,60 @@ test "the picture is fitted, and the map and its key stay in the shots' pixels" 
   })
 }
 
+// Blends two copies of a row of pixels, whose colors go up to 127. Expects these lines after the
+// key, and these pixels in the picture.
+fn expect_finished(pixels: [u8], options: Str, lines: Str, expected: [u8]) {
+  for name in ["a.ppm", "b.ppm"] {
+    write_file(name, concat(["P6\n{pixels.size / 3} 1\n127\n", pixels]))
+  }
+
+  expect run_command("a.ppm b.ppm --out room.ppm {options}")
+    == CommandResult { stdout: "#0000ff  50.0% a.ppm\n#ff0000  50.0% b.ppm\n{lines}\n" }
+  expect contents("room.ppm") == concat(["P6\n{expected.size / 3} 1\n255\n", expected])
+}
+
+test "brightening goes at most halfway to 249, and leaves what's above that" with scenarios {
+  with_shots(
+    () => expect_finished(
+      [20, 10, 0, 50, 45, 30, 60, 80, 100, 127, 120, 100],
+      "--brighten 200",
+      "level: 100 to 174",
+      [70, 35, 0, 174, 157, 104, 134, 180, 225, 255, 241, 201],
+    )
+  )
+}
+
+test "brightening at most triples the level, and fitting never enlarges" with scenarios {
+  with_shots(
+    () => expect_finished(
+      [10, 5, 0, 0, 0, 124],
+      "--fit 2048x2048 --brighten 170",
+      "size: 2x1\nlevel: 20 to 60",
+      [60, 30, 0, 0, 0, 249],
+    )
+  )
+}
+
+test "brightening goes by the fitted picture, which stays if it's bright enough" with scenarios {
+  with_shots(
+    () => expect_finished(
+      [0, 0, 0, 127, 127, 127, 127, 127, 127],
+      "--fit 2x2 --brighten 80",
+      "size: 2x1\nlevel: 85 to 85",
+      [85, 85, 85, 255, 255, 255],
+    )
+  )
+}
+
 test "a malformed or out-of-range value is refused, and nothing is written" with scenarios {
-  (option, value) = each(("--fit", "2048"), ("--fit", "0x5"), ("--fit", "5x1000001"))
+  (option, value) = each(
+    ("--fit", "2048"),
+    ("--fit", "0x5"),
+    ("--fit", "5x1000001"),
+    ("--brighten", "0"),
+    ("--brighten", "201"),
+    ("--brighten", "1.5"),
+  )
   with_shots(() => {
     result = run_command("dark.ppm bright.ppm -o out.png -m map.ppm {option} {value}")
     expect result.exit_code == 2 and result.stdout == "" and result.stderr.contains(option)

@@ -2,6 +2,7 @@
 import file_changes { Writer }
 import io
 import tasks
+import ./brightening { Levels }
 import ./finishing { Finish }
 import ./formats/writing { Format, Sink }
 import ./fusion { Fusion }
@@ -14,7 +15,7 @@ pub data OneFile {}
 pub data Target { path: Path, format: Format }
 
 // `totals` has all of each shot's weight.
-pub data Report { totals: List<Int>, motion: Motion }
+pub data Report { totals: List<Int>, motion: Motion, levels: Levels? }
 
 // The map's save is inside the picture's and so ends first. A new picture always has its map, if
 // one was asked for.
@@ -58,7 +59,8 @@ fn fill_both(
 
 fn fill_picture(take fused: Fusion, take out: Output, finish: Finish) -> (Report, Output) {
   Fusion { layers, totals, motion } = take fused
-  (Report { totals, motion }, finish.write(layers, out))
+  (file, levels) = finish.write(layers, out)
+  (Report { totals, motion, levels }, file)
 }
 
 shared port Shelf = Shelved { exchange }
