@@ -1,4 +1,4 @@
-// JPEG's inverse cosine transform, on two blocks at once.
+// JPEG's cosine transform, and its inverse on two blocks at once.
 //
 // Each sum is added up in order of frequency. A quicker factoring would round differently, and so
 // change a level here and there.
@@ -135,4 +135,40 @@ inline fn swap_bit(pairs: [Pair; 8], bit: Int) -> [Pair; 8] {
   }
 
   swapped
+}
+
+// One block's samples or coefficients, row by row.
+pub type Square = [[F32; 8]; 8]
+
+// These have the whole of each wave, in rows and in columns.
+const wave_rows = square_of((u, x) => wave_at(u, x))
+const wave_columns = square_of((x, u) => wave_at(u, x))
+
+fn wave_at(u: Int, x: Int) -> F32 {
+  if x < 4 { waves[u][x] } else if u % 2 == 0 { waves[u][7 - x] } else { -waves[u][7 - x] }
+}
+
+fn square_of(entry: fn(Int, Int) -> F32) -> Square {
+  var square = [[F32(0); 8]; 8]
+  for row in 0..8 {
+    for column in 0..8 { square[row][column] = entry(row, column) }
+  }
+
+  square
+}
+
+// Returns the coefficients of a block's samples.
+pub inline fn analyze(samples: Square) -> Square {
+  product(wave_rows, product(samples, wave_columns))
+}
+
+inline fn product(left: Square, right: Square) -> Square {
+  var sums = [[F32(0); 8]; 8]
+  for row in 0..8 {
+    for i in 0..8 {
+      for k in 0..8 { sums[row][k] += left[row][i] * right[i][k] }
+    }
+  }
+
+  sums
 }
