@@ -1,6 +1,6 @@
 // roomblend SHOT... --out FILE [--map FILE] [--fit WxH] [--brighten N]
 //
-// Only this and saving.stet touch files. The work is in study.stet and fusion.stet.
+// Only this, originals.stet and saving.stet touch files. The work is in study.stet and fusion.stet.
 import cli
 import cores
 import io
@@ -10,6 +10,7 @@ import ./finishing { Finish }
 import ./fitting { Bounds }
 import ./formats/any_format
 import ./formats/writing { Format }
+import ./originals { Original }
 import ./saving { Target }
 import ./shot { Shot }
 import ./source_map
@@ -47,6 +48,13 @@ fn one_file() -> Failure {
   failure(:bad_request, "the picture and its map need separate files")
 }
 
+fn not_replaced(original: Original) -> Failure {
+  failure(
+    :bad_request,
+    "{original.name}: it's already there, and isn't a JPEG that this command wrote",
+  )
+}
+
 // Only `blend_into` writes files.
 claim never uses files except [files.read, saving.blend_into]
 
@@ -57,6 +65,12 @@ fn run(options: Options) {
       io.is_same_file(to_picture, shot.path()) returned false
         and if to_map is some(wanted) { io.is_same_file(wanted.path, shot.path()) returned false }
     }
+  }
+
+  // Nor is either written until both are known not to be someone else's JPEG.
+  claim before saving.blend_into(_, to_map, to_picture, _) {
+    originals.check_replaceable(to_picture) returned _
+      and if to_map is some(wanted) { originals.check_replaceable(wanted.path) returned _ }
   }
 
   out = options.out.path()
@@ -79,6 +93,7 @@ fn run(options: Options) {
   report = saving.blend_into(room, map, out, finish) catch e {
     fail match e {
       saving.OneFile(_) => one_file()
+      Original(kept) => not_replaced(kept)
       io.Error(why) => failure(:not_written, "{why.unquoted()}")
     }
   }
@@ -97,10 +112,12 @@ fn check_separate(map: Path, out: Path) {
   if is_one_file { fail one_file() }
 }
 
-// Refuses an output that would replace a shot, and returns the format that its name asks for.
+// Refuses an output that would replace a shot or an original, and returns the format that its name
+// asks for.
 fn check_output(path: Path, name: Str, shots: [cli.File]) -> Format {
   claim if succeeds {
-    every shot in shots { io.is_same_file(path, shot.path()) returned false }
+    originals.check_replaceable(path) returned _
+      and every shot in shots { io.is_same_file(path, shot.path()) returned false }
   }
 
   for shot in shots {
@@ -110,6 +127,13 @@ fn check_output(path: Path, name: Str, shots: [cli.File]) -> Format {
 
     if is_same {
       fail failure(:bad_request, "{shot.text()}: a shot can't be an output too")
+    }
+  }
+
+  originals.check_replaceable(path) catch e {
+    fail match e {
+      Original(kept) => not_replaced(kept)
+      io.Error(why) => failure(:bad_request, "{why.unquoted()}")
     }
   }
 

@@ -1,5 +1,6 @@
 // These tests run the real main on a simulated machine.
 import file_details
+import sim
 import server/scenarios {
   CommandResult, check_all_or_nothing, main_host, read_file_bytes, run_command, write_file,
 }
@@ -187,6 +188,65 @@ test "a shot is never overwritten" with scenarios {
     expect run_command("dark.ppm bright.ppm -o out.ppm -m bright.ppm")
       == refusal(2, "bright.ppm: a shot can't be an output too")
     expect read_file_bytes("bright.ppm") == as_ppm(flat(200))
+  })
+}
+
+const original: [u8] = embed "formats/samples/balloon.jpg"
+
+fn kept(name: Str) -> CommandResult {
+  refusal(2, "{name}: it's already there, and isn't a JPEG that this command wrote")
+}
+
+test "someone else's JPEG isn't replaced under another name" with scenarios {
+  (is_linked, outputs) = (each(false, true), each("-o old.png -m new.png", "-o new.png -m old.png"))
+  with_shots(() => {
+    holder = if is_linked { "camera" } else { "old.png" }
+    write_file(holder, original)
+    if is_linked { file_details.make_symlink("camera", "old.png") }
+    expect run_command("dark.ppm bright.ppm {outputs}") == kept("old.png")
+    expect contents(holder) == original and read_file_bytes("new.png") is none
+  })
+}
+
+test "a link doesn't get an output past a JPEG's name" with scenarios {
+  with_shots(() => {
+    write_file("camera.jpg", "a damaged original")
+    file_details.make_symlink("camera.jpg", "out.png")
+    expect run_command("dark.ppm bright.ppm -o out.png") == kept("out.png")
+    expect contents("camera.jpg") == "a damaged original".bytes
+  })
+}
+
+type Arrival = refused | replaced | after_saving
+
+test "a JPEG that arrives during a run is kept, unless it comes after the last look"
+    with scenarios {
+  name = each("out.png", "map.png")
+  with_shots(() => {
+    var outcomes = List<Arrival>()
+    loop {
+      for output in ["out.png", "map.png"] { io.remove("./{output}") }
+      (result, arrived) = sim.pause_at_file_operation(
+        outcomes.size + 1,
+        1m,
+        () => run_command("dark.ppm bright.ppm -o out.png -m map.png"),
+        _ => write_file(name, original),
+      )
+
+      if arrived is none { break }
+      if result == kept(name) {
+        expect contents(name) == original
+        outcomes.push(:refused)
+      } else {
+        expect result.exit_code == 0
+        outcomes.push(if contents(name) == original { :after_saving } else { :replaced })
+      }
+    }
+
+    // Just the two file operations that end a save come after that look.
+    expect outcomes.count(outcome => outcome is :replaced) == 2
+    outcomes.dedup()
+    expect outcomes == [:refused, :replaced, :after_saving]
   })
 }
 

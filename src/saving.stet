@@ -7,6 +7,7 @@ import ./finishing { Finish }
 import ./formats/writing { Format, Sink }
 import ./fusion { Fusion }
 import ./motion { Motion }
+import ./originals
 import ./study { Study }
 
 // The map and the picture turned out to be one file, which now has the map.
@@ -116,10 +117,16 @@ fn save<T: Owned, R: Owned, E>(
       fill(waiting.take() else panic("a file is filled once"), :file(writer.take()))
     made = answer
     if take output is :file(used) { writer = used }
+
+    // An original may have arrived since the run began. Syncing first leaves little time for one to
+    // arrive after this last look.
+    writer.sync()
+    originals.check_replaceable(path)
   }) catch e {
     // A device, such as /dev/null behind a link, can only be saved to all at once.
     unused = waiting.take() else fail e
     (answer, output) = fill(unused, :memory([]))
+    originals.check_replaceable(path)
     if output is :memory(held) { io.save(path, held) }
 
     made = answer

@@ -1,6 +1,8 @@
 // Writes a baseline JPEG, with a color for every pixel.
 //
 // Each row of blocks follows a restart marker, so that the rows can be coded side by side.
+import codec
+import crc
 import parallel
 import cursor/bits
 import /src/picture { Picture }
@@ -12,12 +14,17 @@ import ./jpeg_tables { Code, Quality, Tables, for_color, for_luma }
 // The format allows a little more, but libjpeg doesn't.
 pub const longest_side = 65_500
 
+pub fn is_name(file_name: Str) -> Bool {
+  [".jpg", ".jpeg"].any(ending => file_name.lower_ascii().ends_with(ending))
+}
+
 pub fn encode(source: Picture, quality: Quality) -> List<u8> {
   require source.width <= longest_side, source.height <= longest_side
 
   (luma, color) = (Coder(for_luma, quality), Coder(for_color, quality))
   rows = parallel.filled_by(source.height.ceil_div(8), at => code_row(source, 8 * at, luma, color))
-  var file = opening + header(u16(source.width), u16(source.height), quality)
+  var file =
+    concat([opening, [0; seal_size], header(u16(source.width), u16(source.height), quality)])
   file.reserve(rows.sum(row => row.size + 2))
   for at, row in take rows {
     if at > 0 { file.extend([0xff, u8(0xd0 + (at - 1) % 8)]) }
@@ -25,12 +32,32 @@ pub fn encode(source: Picture, quality: Quality) -> List<u8> {
   }
 
   file.extend([0xff, 0xd9])
+  sealed_from = opening.size + seal_size
+  seal = seal_of(file[sealed_from..])
+  file[opening.size..sealed_from].copy_from(seal.bytes)
   file
 }
 
-// This is JFIF 1.1, with square pixels and no thumbnail.
-const opening =
-  concat([jpeg.signature, segment(0xe0, concat(["JFIF", [0, 1, 1, 0, 0, 1, 0, 1, 0, 0]]))])
+// Whether this is a file that `encode` made, just as it made it. A note alone wouldn't show that,
+// since editors keep a picture's notes.
+pub fn is_own(file: [u8]) -> Bool {
+  sealed = file.strip_prefix(opening) else return false
+  sealed.size > seal_size and sealed[..seal_size] == seal_of(sealed[seal_size..]).bytes
+}
+
+// A file is JFIF 1.1, with square pixels and no thumbnail. Its opening ends partway through a
+// comment, whose rest is a checksum of all that follows.
+pub const opening = concat([
+  jpeg.signature,
+  segment(0xe0, concat(["JFIF", [0, 1, 1, 0, 0, 1, 0, 1, 0, 0]])),
+  [0xff, 0xfe, 0, u8(2 + maker.size + seal_size)],
+  maker,
+])
+
+const maker = "roomblend "
+const seal_size = 8
+
+fn seal_of(rest: [u8]) -> Text { codec.hex(crc.crc32(0, rest).be_bytes()) }
 
 fn segment(marker: u8, contents: [u8]) -> List<u8> {
   concat([[0xff, marker], u16(contents.size + 2).be_bytes(), contents])

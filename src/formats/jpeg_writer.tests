@@ -45,3 +45,32 @@ test "a better quality takes more room, and loses less" {
   expect encode(source, low).size < encode(source, low + 25).size
   expect losses(source, low).sum() > losses(source, low + 25).sum()
 }
+
+test "a file is only its own until any byte is changed, added or removed" (
+  quality: Quality,
+  place: u16,
+  flipped: u8,
+  seed: Int,
+) {
+  file = encode(random_picture(9, 9, seed), quality)
+  expect is_own(file)
+
+  at = Int(place) % file.size
+  var changed = copy file
+  changed[at] ^= max(flipped, 1)
+  expect not is_own(changed) and not is_own(file[..at]) and not is_own(file + [flipped])
+  expect not is_own(concat([file[..at], [flipped], file[at..]]))
+}
+
+expect not is_own(photo)
+
+// A later version has to know the files that this one wrote.
+expect is_own(concat([
+  [0xff, 0xd8, 0xff, 0xe0, 0, 16, 'J', 'F', 'I', 'F', 0, 1, 1, 0, 0, 1, 0, 1, 0, 0],
+  [0xff, 0xfe, 0, 20],
+  "roomblend cbf43926",
+  "123456789",
+]))
+
+expect is_name("a.jpg") and is_name("a.png.JPG") and is_name("listing/Kitchen.Jpeg")
+expect not is_name("jpg") and not is_name("a.jpg.png")
