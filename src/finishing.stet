@@ -1,6 +1,8 @@
 // Makes the blend ready to list, and writes it.
 import ./brightening { Brightness, Levels }
 import ./fitting { Bounds }
+import ./formats/jpeg_tables { Quality }
+import ./formats/jpeg_writer
 import ./formats/writing { Format, Sink }
 import ./fusion
 import ./layers { Layer }
@@ -8,7 +10,8 @@ import ./picture { Picture }
 import ./plane { Side }
 import ./sheet { Sheet }
 
-pub data Finish { format: Format, bounds: Bounds?, brightness: Brightness? }
+pub type Encoding = lossless(Format) | jpeg(Quality)
+pub data Finish { encoding: Encoding, bounds: Bounds?, brightness: Brightness? }
 
 // Returns the size that shots of this size are saved at.
 pub fn Finish.size_for(self, width: Side, height: Side) -> (Side, Side) {
@@ -18,13 +21,19 @@ pub fn Finish.size_for(self, width: Side, height: Side) -> (Side, Side) {
 // Also returns the picture's level before and after, if it was to be brightened.
 pub fn Finish.write<S: Sink + Owned>(self, take all: List<Layer>, take sink: S) -> (S, Levels?) {
   // A blend that's saved as it is can be written as it's rebuilt, without holding all of it.
-  if @bounds is none and @brightness is none {
+  if @encoding is :lossless(format) and @bounds is none and @brightness is none {
     Sheet { width, height, .. } = all[0][0]
-    return (fusion.write_picture(all, writing.start(sink, @format, width, height)), none)
+    return (fusion.write_picture(all, writing.start(sink, format, width, height)), none)
   }
 
   (finished, levels) = @apply(fusion.to_picture(all))
-  (writing.write_whole(finished, @format, sink), levels)
+  match @encoding {
+    :lossless(format) => (writing.write_whole(finished, format, sink), levels)
+    :jpeg(quality) => {
+      sink.write(jpeg_writer.encode(finished, quality))
+      (sink, levels)
+    }
+  }
 }
 
 fn Finish.apply(self, take blend: Picture) -> (Picture, Levels?) {

@@ -1,4 +1,4 @@
-// roomblend SHOT... --out FILE [--map FILE] [--fit WxH] [--brighten N]
+// roomblend SHOT... --out FILE [--map FILE] [--fit WxH] [--brighten N] [--quality Q]
 //
 // Only this, originals.stet and saving.stet touch files. The work is in study.stet and fusion.stet.
 import cli
@@ -6,10 +6,12 @@ import cores
 import io
 import system
 import ./brightening { Brightness }
-import ./finishing { Finish }
+import ./finishing { Encoding, Finish }
 import ./fitting { Bounds }
 import ./formats/any_format
-import ./formats/writing { Format }
+import ./formats/jpeg_tables { Quality }
+import ./formats/jpeg_writer
+import ./formats/writing
 import ./originals { Original }
 import ./saving { Target }
 import ./shot { Shot }
@@ -20,10 +22,11 @@ import ./study
 // through its windows are visible.
 data Options {
   shots: List<cli.File>,  // two or more, in any order
-  out: cli.File,          // where to write the picture, as .png or .ppm
+  out: cli.File,          // where to write the picture, as .jpg, .png or .ppm
   map: cli.File?,         // where to write the map of which shot each part came from
   fit: Bounds?,           // shrink the picture until it fits this box
   brighten: Brightness?,  // bring a dim picture up toward this level
+  quality: Quality?,      // a JPEG's quality, which is otherwise 90
 } where shots.size >= 2, "give at least two shots"
 
 Options is cli.Cli {
@@ -31,8 +34,11 @@ Options is cli.Cli {
   out as "-o --out FILE",
   map as "-m --map FILE",
   fit as "--fit WxH",
-  brighten as "--brighten N"
+  brighten as "--brighten N",
+  quality as "--quality Q"
 }
+
+const usual_quality = 90
 
 table Trouble | exit_code: u8 {
   bad_shot    | 1
@@ -74,21 +80,28 @@ fn run(options: Options) {
   }
 
   out = options.out.path()
-  finish = Finish {
-    format: check_output(out, options.out.text(), options.shots),
-    bounds: options.fit,
-    brightness: options.brighten,
-  }
+  encoding = encoding_for(options.out.text(), options.quality)
+  check_output(out, options.shots)
 
   var map: Target? = none
   if options.map is some(file) {
-    map_path = file.path()
-    map = Target { path: map_path, format: check_output(map_path, file.text(), options.shots) }
-    check_separate(map_path, out)
+    path = file.path()
+    format = writing.format_for(file.text())
+      else fail failure(:bad_request, "{file.text()}: the map has to end in .png or .ppm")
+    check_output(path, options.shots)
+    check_separate(path, out)
+    map = Target { path, format }
   }
 
   room = study.of(read_shots(options.shots))
+  finish = Finish { encoding, bounds: options.fit, brightness: options.brighten }
   (width, height) = finish.size_for(room.bracket.width, room.bracket.height)
+  if encoding is :jpeg(_) and max(width, height) > jpeg_writer.longest_side {
+    why =
+      "{width}x{height} has a side over a JPEG's {jpeg_writer.longest_side.with_commas()} pixels"
+    fail failure(:bad_request, "{options.out.text()}: {why}")
+  }
+
   names = room.bracket.given_as.map(position => options.shots[position].text())
   report = saving.blend_into(room, map, out, finish) catch e {
     fail match e {
@@ -103,6 +116,18 @@ fn run(options: Options) {
   if report.levels is some(levels) { Console.print("level: {levels.before} to {levels.after}") }
 }
 
+fn encoding_for(name: Str, quality: Quality?) -> Encoding {
+  if jpeg_writer.is_name(name) { return :jpeg(quality else usual_quality) }
+
+  format = writing.format_for(name)
+    else fail failure(:bad_request, "{name}: the picture has to end in .jpg, .jpeg, .png or .ppm")
+  if quality is not none {
+    fail failure(:bad_request, "{name}: --quality is only for a JPEG")
+  }
+
+  :lossless(format)
+}
+
 fn check_separate(map: Path, out: Path) {
   // Unlike `is_same_file`, `is_within` works before the files exist, if they're spelled alike.
   is_one_file = (io.is_same_file(map, out) or io.is_within(map, out)) catch e {
@@ -112,9 +137,8 @@ fn check_separate(map: Path, out: Path) {
   if is_one_file { fail one_file() }
 }
 
-// Refuses an output that would replace a shot or an original, and returns the format that its name
-// asks for.
-fn check_output(path: Path, name: Str, shots: [cli.File]) -> Format {
+// Refuses an output that would replace a shot or an original.
+fn check_output(path: Path, shots: [cli.File]) {
   claim if succeeds {
     originals.check_replaceable(path) returned _
       and every shot in shots { io.is_same_file(path, shot.path()) returned false }
@@ -136,9 +160,6 @@ fn check_output(path: Path, name: Str, shots: [cli.File]) -> Format {
       io.Error(why) => failure(:bad_request, "{why.unquoted()}")
     }
   }
-
-  writing.format_for(name)
-    else fail failure(:bad_request, "{name}: an output has to end in .png or .ppm")
 }
 
 fn read_shots(files: [cli.File]) -> List<Shot> {

@@ -2,10 +2,14 @@
 import file_details
 import sim
 import server/scenarios {
-  CommandResult, check_all_or_nothing, main_host, read_file_bytes, run_command, write_file,
+  CommandResult, check_all_or_nothing, check_concurrent, main_host, read_file_bytes, run_command,
+  write_file,
 }
 import ./fixtures { gray_picture, picture_of }
+import ./formats/jpeg
+import ./formats/made_up_jpeg
 import ./formats/ppm
+import ./formats/writing { Format }
 import ./in_memory
 import ./picture { Picture }
 
@@ -117,11 +121,14 @@ test "a malformed or out-of-range value is refused, and nothing is written" with
     ("--brighten", "0"),
     ("--brighten", "201"),
     ("--brighten", "1.5"),
+    ("--quality", "0"),
+    ("--quality", "101"),
+    ("--quality", "best"),
   )
   with_shots(() => {
-    result = run_command("dark.ppm bright.ppm -o out.png -m map.ppm {option} {value}")
+    result = run_command("dark.ppm bright.ppm -o out.jpg -m map.ppm {option} {value}")
     expect result.exit_code == 2 and result.stdout == "" and result.stderr.contains(option)
-    expect read_file_bytes("out.png") is none and read_file_bytes("map.ppm") is none
+    expect read_file_bytes("out.jpg") is none and read_file_bytes("map.ppm") is none
   })
 }
 
@@ -132,7 +139,7 @@ test "a shot's format goes by its contents, and an output's by its name" with sc
       == CommandResult { stdout: "#0000ff  50.0% dark.ppm\n#ff0000  50.0% bright\n" }
     expect read_file_bytes("out.png") == as_png(flat(128))
     expect run_command("dark.ppm bright -o out.gif -m map.ppm")
-      == refusal(2, "out.gif: an output has to end in .png or .ppm")
+      == refusal(2, "out.gif: the picture has to end in .jpg, .jpeg, .png or .ppm")
   })
 }
 
@@ -191,10 +198,76 @@ test "a shot is never overwritten" with scenarios {
   })
 }
 
+test "a JPEG is written at quality 90, and a later run replaces it" with scenarios {
+  name = each("room.jpg", "room.JPG", "room.jpeg")
+  with_shots(() => {
+    for k, own in fixtures.room_shots() { write_file("{k}.ppm", as_ppm(own)) }
+    key = run_command("0.ppm 1.ppm 2.ppm --out room.ppm").stdout
+    expect run_command("0.ppm 1.ppm 2.ppm --out {name}") == CommandResult { stdout: key }
+    expect contents(name) == jpeg_writer.encode(ppm.decode(contents("room.ppm")), 90)
+
+    options = "--fit 50x50 --brighten 160"
+    lines = run_command("0.ppm 1.ppm 2.ppm --out room.ppm {options}").stdout
+    expect lines.starts_with(key + "size: 50x33\nlevel: ") and lines.ends_with(" to 160\n")
+    expect run_command("0.ppm 1.ppm 2.ppm --out {name} --quality 80 {options}")
+      == CommandResult { stdout: lines }
+    expect contents(name) == jpeg_writer.encode(ppm.decode(contents("room.ppm")), 80)
+  })
+}
+
+test "only the picture can be a JPEG, and only a JPEG has a quality" with scenarios {
+  with_shots(() => {
+    names = io.list_names(".")
+    expect run_command("dark.ppm bright.ppm --out room.jpg --map map.jpg")
+      == refusal(2, "map.jpg: the map has to end in .png or .ppm")
+    expect run_command("dark.ppm bright.ppm --out room.png --map map.png --quality 90")
+      == refusal(2, "room.png: --quality is only for a JPEG")
+    expect io.list_names(".") == names
+  })
+}
+
+test "a JPEG with a side over 65,500 is refused, going by its fitted size" with scenarios {
+  set_time_limit(120s)
+  with_shots(() => {
+    write_file("wide.ppm", as_ppm(gray_picture(65_501, 1, (_, _) => 9)))
+    expect run_command("wide.ppm wide.ppm -o room.jpg -m map.ppm")
+      == refusal(2, "room.jpg: 65501x1 has a side over a JPEG's 65,500 pixels")
+    expect read_file_bytes("room.jpg") is none and read_file_bytes("map.ppm") is none
+    expect run_command("wide.ppm wide.ppm -o room.jpg --fit 65500x9").exit_code == 0
+    expect jpeg.stated_size(contents("room.jpg")) == (65_500, 1)
+  })
+}
+
 const original: [u8] = embed "formats/samples/balloon.jpg"
 
 fn kept(name: Str) -> CommandResult {
   refusal(2, "{name}: it's already there, and isn't a JPEG that this command wrote")
+}
+
+test "a file with a JPEG's name is only replaced if it's empty or as we wrote it" with scenarios {
+  with_shots(() => {
+    write_file("dark.jpg", "")
+    expect run_command("dark.ppm bright.ppm --out dark.jpg").exit_code == 0
+
+    // An editor has kept our note in the second, and the third has one of ours as its thumbnail.
+    ours = contents("dark.jpg")
+    edited = concat([ours[..42], original[2..]])
+    holder = concat([original[..2], made_up_jpeg.segment_of(0xe1, ours), original[2..]])
+    for other in [copy original, edited, holder, copy ours[..ours.size - 1], as_ppm(flat(55))] {
+      write_file("dark.jpg", other)
+      expect run_command("--out dark.jpg dark.ppm bright.ppm --map map.png") == kept("dark.jpg")
+      expect contents("dark.jpg") == other and read_file_bytes("map.png") is none
+    }
+
+    io.make_folders("folder.jpg")
+    expect run_command("dark.ppm bright.ppm --out folder.jpg") == kept("folder.jpg")
+  })
+}
+
+test "two runs can write one JPEG at once" with scenarios {
+  with_shots(() => {
+    check_concurrent("dark.ppm bright.ppm -o room.jpg", "dark.ppm dark.ppm -o room.jpg")
+  })
 }
 
 test "someone else's JPEG isn't replaced under another name" with scenarios {
@@ -319,5 +392,12 @@ test "whatever fails, each output is the old one or the new one" with scenarios 
     write_file("out.ppm", "an earlier picture")
     write_file("map.ppm", "an earlier map")
     check_all_or_nothing("dark.ppm bright.ppm -o out.ppm -m map.ppm", ignored_files: [other])
+  })
+}
+
+test "whatever fails, a JPEG is the old one or the new one" with scenarios {
+  with_shots(() => {
+    expect run_command("dark.ppm dark.ppm -o room.jpg").exit_code == 0
+    check_all_or_nothing("dark.ppm bright.ppm -o room.jpg --fit 2x2 --brighten 170")
   })
 }
