@@ -52,14 +52,40 @@ test "without a map, it writes just the blend, and still prints the key" with sc
   })
 }
 
+// The colors of the wall, the view's two stripes and the floor's two, in each shot of a small room.
+const small_room: [(Text, [[u8; 3]; 5]); 3] = [
+  ("dark.ppm", [[24, 23, 21], [102, 102, 102], [52, 72, 102], [18, 13, 9], [13, 9, 6]]),
+  ("medium.ppm", [[52, 50, 46], [127, 127, 127], [102, 127, 127], [39, 28, 19], [28, 19, 13]]),
+  ("bright.ppm", [[102, 99, 92], [127, 127, 127], [127, 127, 127], [80, 58, 40], [58, 40, 27]]),
+]
+
+// Writes that room's shots, and returns the start of a command that blends them.
+fn write_small_room(has_visitor: Bool) -> Str {
+  for (name, colors) in small_room {
+    var file = copy "P6\n96 64\n127\n".bytes
+    for at in 0..96 * 64 {
+      (x, y) = (at % 96, at / 96)
+      is_visitor = has_visitor and name == "medium.ppm" and 48 <= x < 64 and 8 <= y < 56
+      is_view = 24 <= x < 88 and 4 <= y < 36
+      surface = if is_view { 2 - y / 4 % 2 } else if y >= 44 { 3 + x / 4 % 2 } else { 0 }
+      file.extend(if is_visitor { [2, 2, 39] } else { colors[surface] })
+    }
+
+    write_file(name, file)
+  }
+
+  "dark.ppm medium.ppm bright.ppm"
+}
+
 test "the picture is fitted, and the map and its key stay in the shots' pixels" with scenarios {
   (extension, format) = each(("ppm", Format.ppm), ("png", Format.png))
   with_shots(() => {
-    visitor = fixtures.Visitor { shot: 1, left: 16, top: 40, light: 0.01 }
-    for k, own in fixtures.shots_with([visitor]) { write_file("{k}.ppm", as_ppm(own)) }
-    key = run_command("0.ppm 1.ppm 2.ppm -o whole.ppm -m whole-map.ppm").stdout
-    expect key.contains("moved: ")
-    expect run_command("0.ppm 1.ppm 2.ppm -o room.{extension} -m map.ppm --fit 200x31")
+    shots = write_small_room(has_visitor: true)
+    key = "#0000ff  51.3% dark.ppm\n#00ff00  25.4% medium.ppm\n#ff0000  23.3% bright.ppm\n"
+      + "moved: 32x64 at 40,0, taken from dark.ppm\n"
+    expect run_command("{shots} -o whole.ppm -m whole-map.ppm") == CommandResult { stdout: key }
+    expect run_command("{shots} -o whole.ppm") == CommandResult { stdout: key }
+    expect run_command("{shots} -o room.{extension} -m map.ppm --fit 200x31")
       == CommandResult { stdout: key + "size: 47x31\n" }
 
     fitted = fitting.fit(ppm.decode(contents("whole.ppm")), Bounds { width: 47, height: 31 })
@@ -201,15 +227,16 @@ test "a shot is never overwritten" with scenarios {
 test "a JPEG is written at quality 90, and a later run replaces it" with scenarios {
   name = each("room.jpg", "room.JPG", "room.jpeg")
   with_shots(() => {
-    for k, own in fixtures.room_shots() { write_file("{k}.ppm", as_ppm(own)) }
-    key = run_command("0.ppm 1.ppm 2.ppm --out room.ppm").stdout
-    expect run_command("0.ppm 1.ppm 2.ppm --out {name}") == CommandResult { stdout: key }
+    shots = write_small_room(has_visitor: false)
+    key = "#0000ff  35.0% dark.ppm\n#00ff00  31.3% medium.ppm\n#ff0000  33.8% bright.ppm\n"
+    expect run_command("{shots} --out room.ppm") == CommandResult { stdout: key }
+    expect run_command("{shots} --out {name}") == CommandResult { stdout: key }
     expect contents(name) == jpeg_writer.encode(ppm.decode(contents("room.ppm")), 90)
 
     options = "--fit 50x50 --brighten 160"
-    lines = run_command("0.ppm 1.ppm 2.ppm --out room.ppm {options}").stdout
-    expect lines.starts_with(key + "size: 50x33\nlevel: ") and lines.ends_with(" to 160\n")
-    expect run_command("0.ppm 1.ppm 2.ppm --out {name} --quality 80 {options}")
+    lines = key + "size: 50x33\nlevel: 107 to 160\n"
+    expect run_command("{shots} --out room.ppm {options}") == CommandResult { stdout: lines }
+    expect run_command("{shots} --out {name} --quality 80 {options}")
       == CommandResult { stdout: lines }
     expect contents(name) == jpeg_writer.encode(ppm.decode(contents("room.ppm")), 80)
   })

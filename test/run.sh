@@ -47,5 +47,21 @@ ln -s /dev/null unwanted.png
 expect_exit 0 "$PROGRAM" shot.ppm shot.ppm -o alone.ppm -m unwanted.png
 cmp shot.ppm alone.ppm
 
+# A JPEG that was written by the program is replaced, until anything else touches it.
+expect_exit 0 "$PROGRAM" shot.ppm shot.ppm -o room.jpg
+expect_exit 0 "$PROGRAM" shot.ppm shot.ppm -o room.jpg --quality 50
+echo tagged >> room.jpg
+cp room.jpg kept.jpg
+ln -s room.jpg soft.png
+for name in room.jpg soft.png; do
+  expect_exit 2 "$PROGRAM" shot.ppm shot.ppm -o $name
+  expect_text err "$name: it's already there"
+done
+cmp room.jpg kept.jpg
+
+# Looking at what an output holds doesn't wait for a pipe.
+mkfifo pipe.jpg
+expect_exit 3 timeout 10 "$PROGRAM" shot.ppm shot.ppm -o pipe.jpg
+
 expect_exit 0 "$PROGRAM" --help
 expect_text out usage
