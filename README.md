@@ -18,14 +18,26 @@ It prints the map's key:
     moved: 52x52 at 384,336, taken from medium.ppm
 
 - **Shots:** two or more of one size, in any order, as JPEG (not progressive or CMYK), PNG or binary PPM. A shot may have up to 250,000,000 pixels, going by the size that its file states.
-- **Outputs:** PNG or PPM, going by their names.
+- **Outputs:** PNG or PPM, going by their names. The picture can also be a JPEG.
 - **The map** is optional, and its key is printed either way. It mixes the shots' colors by their weights, from blue for the darkest to red for the brightest. A moving object has one shot's color, and a white outline.
-- **Exit codes:** 1 for a shot that's damaged, unsupported, too large or of another size, 2 for a wrong command line or a file that can't be read, and 3 for an output that can't be written.
+- **Exit codes:** 1 for a shot that's damaged, unsupported, too large or of another size, 2 for a wrong command line, a file that can't be read or an output that's refused, and 3 for an output that can't be written.
 
 Three to five JPEGs of 24 megapixels take 0.1 to 0.2 seconds and 240 to 320 MB, on four cores with AVX-512. Without AVX-512 they take about 60% longer, and shots that have to be turned upright take about twice the time and memory. To time a house of ten rooms:
 
     cc -O2 bench/house.c -o tmp/house -ljpeg -lm && tmp/house tmp
     bench/house.sh tmp/roomblend tmp
+
+## A picture that's ready to list
+    roomblend shots/*.jpg --out room.jpg --fit 2048x2048 --brighten 170
+
+The blend is fitted, then brightened, then saved. Both steps work for every format, and round halves up. The map and its key stay in the shots' own pixels.
+
+- **`--fit WxH`** shrinks the picture in proportion until it just fits that box, whose sides are from 1 to 1,000,000. It never enlarges or crops. Each new pixel is the average of the area that it covers. After the key, it prints `size: 2048x1365`.
+- **`--brighten N`**, from 1 to 200, brings rooms to one brightness, and prints `level: 114 to 170`. A pixel's level is its highest color, and the picture's is the lower median of those. The goal is the least of N, three times the picture's level, and halfway from there to 249, rounded down. A picture that's below its goal has its lower levels spread evenly from 0 to the goal, and those up to 249 from the goal to 249. Higher ones stay, and a pixel's colors keep their proportions.
+- **A name that ends in `.jpg` or `.jpeg`** gets a baseline JPEG, with a color for every pixel. `--quality Q` is from 1 to 100, and is 90 by default. It's refused with another format, and so is a JPEG with a side over 65,500.
+- **Your originals are safe.** An existing file with a JPEG's name is only replaced if it's empty, or a JPEG that this command wrote and that nothing has changed since. A checksum in the JPEG's comment tells. Any other JPEG is kept whatever its name. The last look is just before the new file takes its place, so only a JPEG that arrives in that instant could be lost.
+
+That example takes no longer than a run that writes two PNGs.
 
 ## Things that moved
 Each `moved:` line stands for a *place*: its own pixels, margin included, and not its whole box. A shot *burns a place out* if more than 1 in 50 of those pixels have any color at 250 or above. Each place comes from one shot, by this rule:
@@ -42,7 +54,7 @@ A detected passer-by who is somewhere else in each shot appears once at most. Th
 - What the chosen shot has burnt out or left black can't be brought back. It comes out flat, and gray or off color.
 - A part of someone that looks like what's behind it may not be detected. It can leave a trace, or tint what it hid, and someone who is kept can come out with parts missing.
 - The shots can't tell fading from someone who differs only as fading would, so such a part of them may be missed.
-- The chosen shot doesn't fade as it's brightened, so a place can be a little more colorful than faded things around it.
+- The chosen shot doesn't fade as it's brightened, so a place can be a little more colorful than faded things around it. That isn't a smear.
 
 ## How it works
 | Step | In src/ |
@@ -57,7 +69,8 @@ A detected passer-by who is somewhere else in each shot appears once at most. Th
 | Draw the map, in which the copies of a shot count as that shot | source_map |
 | Split each shot into layers and blend them, with vector code for the blurring and resampling | blend, layers, resample |
 | Rebuild the picture, and ease in whatever is beyond black or white | layers, sheet, tone |
-| Compress and write both files as their rows are made | formats/, saving |
+| Fit and brighten the picture, if that was asked for | finishing, fitting, brightening |
+| Compress and write both files, as their rows are made unless the picture is fitted, brightened or a JPEG | formats/, saving, originals |
 
 src/plain/ has a plain version of the search for what moved, of the blend and of the JPEG reader. It isn't part of the command, and the tests expect the two to give exactly the same answers. pyramid.stet says what a picture's layers are, and src/proofs/ has the longer proofs. Neither runs.
 
@@ -79,8 +92,14 @@ These are about the command's own code. Except where overflow is named, they cov
 - If the covered shots are all one picture, the blend is exactly that picture's layers, and rebuilding those returns it exactly. Easing the result into black and white, and writing it, are only tested.
 - Halving a shot's rows, splitting off their details and mixing those never overflow, on any picture. Nor does rebuilding, however the layers were blended.
 
+**Fitting and brightening**
+- A fitted picture fits its box and is never enlarged. If it had to shrink, one side just fits, and the other is rounded in proportion and at least 1. Its pixels are only tested.
+- Brightening never washes out the view: no pixel gets darker, none newly reaches 250, and two pixels' levels stay in order and at least half as far apart, rounded down.
+- Given the picture's level, each color of each brightened pixel is just what the rule above says. Finding that level, the level that's printed for afterward, and handing the picture from one step to the next and to its file are only tested.
+
 **The files**
 - Only the step that saves the two outputs writes files. It doesn't start until all of the shots have been read, and the system has said that neither output is one of them.
+- Nor does it start until both outputs have passed the check for someone else's JPEG. That the check tells those apart, and that it's made again at the end, are only tested.
 
 **Where the proof of the blend stops.** Cutting a band, blending it and gathering it are each proved, and so is a plain loop of those steps. The command takes the same steps on several cores, which a proof can't follow, and a test checks that the layers are the same. Handing the study to that step, its layers to the rebuild, and the rebuilt rows to the file are only tested too.
 
@@ -94,6 +113,9 @@ The plain blend has its own proofs of the total, of the one source, and of the e
 - A passer-by appears once at most in the finished picture, on the drawn shots in test/ and on generated walks.
 - Someone who is left out leaves no smear: in test/busy, each square of 20 by 20 pixels averages within 10 levels of the empty room's. So do those around the sofa in test/back, apart from two with an undetected piece of coat. Generated rooms check the same for other places and colors, and for someone who is kept.
 - Pictures are read and written correctly. One that's cut short, breaks its format or has data left over is refused without a crash. JPEG and PPM have no checksum, so a changed byte often goes unnoticed.
+- Fitted and brightened pictures are those of plain versions, on generated pictures. test/listing.py tries the built program at 24 megapixels.
+- A JPEG reads back close to its picture, in both of our readers, and has the tables that other programs write. With `--brighten 170`, test/busy takes under 250 KB and averages within 2 levels of its PNG. That libjpeg and Go's library open it was only tried by hand.
+- A camera's JPEG, or one of ours with a byte changed, added or removed, isn't replaced, even through a link or if it arrives during the run.
 - A shot that's too large is refused from its header, before the rest of its file is read.
 - A blend's memory goes by its pixels, whatever their shape and however many places moved.
 - A link to a shot is known to be that shot, two names for one output are refused, and a crash or a power cut leaves each output whole.
