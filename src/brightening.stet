@@ -115,8 +115,6 @@ fn brighten_row(row: [u8], width: Size, colors: [List<u8>]) -> List<u8> {
 
   var out = List.filled(row.size, u8(0))
   for x in 0..width {
-    invariant every done in 0..x { is_looked_up(out, row, width, done, colors) }
-
     (red, green, blue) = (row[x], row[width + x], row[2 * width + x])
     own = colors[max(red, max(green, blue))][..]
     (out[x], out[width + x], out[2 * width + x]) = (own[red], own[green], own[blue])

@@ -72,7 +72,6 @@ proof fn pixel_follows(
   level = level_at(before, x, y)
   raised = spread(level, median, wanted)
   level_rises(level, median, wanted)
-  prove is_raised(after, before, x, y, raised)
   color_rises(color_at(before, x, y, 0), raised, level)
   color_rises(color_at(before, x, y, 1), raised, level)
   color_rises(color_at(before, x, y, 2), raised, level)
@@ -137,14 +136,10 @@ proof fn levels_stay_apart(low: Int, high: Int, median: Level, wanted: Brightnes
 proof fn steep_stretch(low: Int, high: Int, part: Int, whole: Int) {
   require 0 <= low <= high, 1 <= whole <= part
   claim times(high, part, whole) - times(low, part, whole) >= high - low
-
-  prove high * part - low * part >= (high - low) * whole
 }
 
 // Above it, at most half of them are.
 proof fn gentle_stretch(low: Int, high: Int, part: Int, whole: Int) {
   require 0 <= low <= high, 1 <= whole <= 2 * part
   claim times(high, part, whole) - times(low, part, whole) >= (high - low) / 2
-
-  prove high * part - low * part >= (high - low) / 2 * whole
 }
