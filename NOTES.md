@@ -1,7 +1,7 @@
 # Notes
 
 ## Open questions about the spec
-- Should a JPEG under another name be kept too? The ticket guards files with a JPEG's name, but also says that someone else's JPEG is never overwritten. So a picture or a map named `.png` or `.ppm` is refused if that file holds such a JPEG, or can't be read to tell. Those runs used to replace it.
+- Should `--prefer` win even if it burns a place out, or could show a passer-by twice? The ticket makes it the first choice for every place, but doesn't name rules 8 and 9, so they still hold. A place keeps its usual shot if the preferred one burns it out and isn't the darkest. If such a place may show a passer-by, every place where the preferred shot may show one keeps its usual shot too. Then someone who is only in the preferred shot can be left out.
 
 ## Rules that must always hold
 1. The blending weights add up to the same total at every pixel, in every layer.
@@ -16,7 +16,8 @@
 10. A shot that's too large is refused before it can use up the memory.
 11. Nothing is taken for moving just because my camera fades bright colors toward white.
 12. Brightening never washes out the view. Before any JPEG's losses, no pixel gets darker, none newly reaches 250, and two pixels' levels stay in order and at least half as far apart, rounded down.
-13. A JPEG that this command didn't write is never overwritten.
+13. A JPEG that this command didn't write is never overwritten, whatever its name.
+14. `--prefer` only changes which shot a place comes from. The same places are listed in the same order, and where nothing moved at all, the picture, the map and the key are as without it.
 
 ## Other rules
 - Shots are ordered by their average brightness, and equal ones stay as given.
@@ -32,10 +33,13 @@
 - In such a place, white that's burnt out is darkened like the level just below it.
 - The coarse layers reach across the picture, so a moving object shifts the still parts a little too.
 - The brightest and the darkest 0.2% of the blend may be cut off at white and black.
+- `--prefer` goes by the file, so a link to a shot is that shot, and a copy isn't. If the file was given twice, it means the first. It's checked before any shot is read.
+- Only the `moved:` lines and the map tell that a place didn't come from the preferred shot. There's no warning.
 - `--fit` takes digits, a small `x` and digits. It prints the size even if nothing shrank.
 - The level that `--brighten` goes by, and a JPEG's limit of 65,500, are those of the fitted picture.
 - A JPEG counts as this command's only while every byte is as it was written. A copy counts, but not one that another program has edited, tagged or cut short.
 - A file has a JPEG's name if the output has one, or is a link to a file that has.
+- An output that can't be read, to tell whether it's someone else's JPEG, is refused.
 - An existing output is replaced, unless rule 5 or 13 or its JPEG's name keeps it. The map is saved first, so a failed run may leave a new map beside an old picture.
 - If someone else's JPEG arrives at an output during a run, the run is refused just before it would be replaced. The map may have been saved by then.
 - A run that's killed may leave a hidden, unfinished file beside each output. The next run that writes that output removes it.
