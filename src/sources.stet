@@ -40,23 +40,78 @@ simd fn burnt_pixels(own: Shot, grid: Grid, runs: [Run]) -> Int {
 }
 
 // Returns the shot for each place, out of this many from dark to bright.
-pub fn choose(places: [Place], shots: Size) -> List<Size> {
+pub fn choose(places: [Place], shots: Size, preferred: Size? = none) -> List<Size> {
+  require shots >= 1, every place in places { place.is_burnt_in.size == shots }
+  require if preferred is some(first) { first < shots }
+  claim result.size == places.size
+
+  // Whichever shot is preferred, no place is burnt out needlessly, and nobody is seen twice.
+  claim every at, place in places { result[at] < shots and not is_barred(place, result[at]) }
+  claim show_one_moment(places, result)
+
+  // Each place takes the preferred shot unless that would do one of those harms, and otherwise its
+  // usual one.
+  claim if usual_shots(places, shots) returns usual {
+    every at, place in places {
+      if preferred is some(first) and is_harmless(place, first, places, usual) {
+        result[at] == first
+      } else {
+        result[at] == usual[at]
+      }
+    }
+  }
+
+  usual = usual_shots(places, shots)
+  first = preferred else return usual
+  is_someone_kept = any at, place in places {
+    not place.can_take(first) and not place.agrees(usual[at])
+  }
+
+  List.filled_by(places.size, at => {
+    could_repeat = is_someone_kept and not places[at].agrees(first)
+    if places[at].can_take(first) and not could_repeat { first } else { usual[at] }
+  })
+}
+
+fn Place.can_take(self, shot: Size) -> Bool { shot == darkest or not @is_burnt_in[shot] }
+
+// Whether a shot is one of the rest, at a place where one differs.
+fn Place.agrees(self, shot: Size) -> Bool { @odd_shot is some(odd) and shot != odd }
+
+spec fn is_barred(place: Place, shot: Int) -> Bool {
+  shot != darkest and place.is_burnt_in.get(shot) != false
+}
+
+spec fn show_one_moment(places: [Place], chosen: [Size]) -> Bool {
+  chosen.size == places.size and every a in 0..places.size {
+    every b in 0..places.size {
+      if may_show_passer_by(places[a], chosen[a]) and may_show_passer_by(places[b], chosen[b]) {
+        chosen[a] == chosen[b]
+      }
+    }
+  }
+}
+
+// A place that the preferred shot is barred from stays as usual, with any passer-by that it shows.
+spec fn is_harmless(place: Place, preferred: Int, places: [Place], usual: [Size]) -> Bool {
+  is_seen_elsewhere = any at, other in places {
+    is_barred(other, preferred) and usual.get(at) is some(shot) and may_show_passer_by(other, shot)
+  }
+
+  not is_barred(place, preferred)
+    and not (may_show_passer_by(place, preferred) and is_seen_elsewhere)
+}
+
+// Returns the shot for each place when none is preferred.
+fn usual_shots(places: [Place], shots: Size) -> List<Size> {
   require shots >= 1, every place in places { place.is_burnt_in.size == shots }
   claim result.size == places.size
 
   // No place is taken from a shot that burns it out, unless that's the darkest.
-  claim every at, place in places {
-    result[at] < shots and (result[at] == darkest or not place.is_burnt_in[result[at]])
-  }
+  claim every at, place in places { result[at] < shots and not is_barred(place, result[at]) }
 
   // All the places that may show a passer-by show the same moment, so nobody is seen twice.
-  claim every a in 0..places.size {
-    every b in 0..places.size {
-      if may_show_passer_by(places[a], result[a]) and may_show_passer_by(places[b], result[b]) {
-        result[a] == result[b]
-      }
-    }
-  }
+  claim show_one_moment(places, result)
 
   // A passer-by is left out wherever one of the rest doesn't burn the place out, and the brightest
   // of those is taken.

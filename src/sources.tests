@@ -19,6 +19,29 @@ test "a place that all of the rest burn out shares too" {
   expect choose([place(none, 3), place(0, 1), place(1, 3)], 3) == [0, 0, 2]
 }
 
+test "the preferred shot comes first, even if it's darker or is the one that differs" {
+  preferred = each(0..3)
+  places = [place(0, 3), place(1, 3), place(2, 3), place(none, 3)]
+  expect choose(places, 3, preferred) == [preferred; 4]
+  expect choose([], 3, preferred).is_empty()
+}
+
+test "a place that the preferred shot burns out stays as usual, unless that's the darkest" {
+  expect choose([place(0, 2), place(2, 3), place(none, 3)], 3, preferred: 2) == [1, 2, 2]
+  expect choose([place(1, 0), place(0, 3)], 3, preferred: 0) == [0, 0]
+}
+
+test "if such a place may show a passer-by, the preferred shot only goes where it can't" {
+  kept = each(place(0, 1), place(none, 1))
+  places = [kept, place(1, 3), place(none, 3), place(0, 3)]
+  expect choose(places, 3) == [0, 2, 0, 2]
+  expect choose(places, 3, preferred: 1) == [0, 2, 0, 1]
+}
+
+test "a place that every shot burns out doesn't hold the others back, if it shows nobody" {
+  expect choose([place(2, 0), place(1, 3), place(none, 3)], 3, preferred: 1) == [0, 1, 1]
+}
+
 test "a shot burns a place out by any color at 250, in over 1 in 50 of the place's own pixels" {
   // The place is an L of 112 pixels, and the rest of its box is white.
   cells = [(0, 0), (0, 1), (0, 2), (0, 3), (1, 3), (2, 3), (3, 3)].map(((column, row)) => Cell {
