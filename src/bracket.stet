@@ -24,4 +24,9 @@ pub fn of(given: [Shot], lights: [Int]) -> Bracket {
   Bracket { width: given[0].width, height: given[0].height, shots, given_as }
 }
 
+// Returns where the shot that was given at this position comes, from dark to bright.
+pub fn Bracket.rank_of(self, position: Size) -> Size {
+  @given_as.find(position) else panic("a bracket has every shot that was given")
+}
+
 pub fn Bracket.into_shots(take self) -> List<Shot> { take @shots }

@@ -72,8 +72,13 @@ pub fn shoot(exposure: Exposure, things: [Thing]) -> Picture {
 
 // Expects the picture of a room in which just those who are kept stand still, and returns the
 // map's key.
-pub fn expect_as_if_still(visits: [(Exposure, List<Thing>)], kept: [Thing]) -> Text {
-  busy = fuse(study_of(visits.map(((exposure, people)) => shoot(exposure, people))))
+pub fn expect_as_if_still(
+  visits: [(Exposure, List<Thing>)],
+  kept: [Thing],
+  preferred: Exposure? = none,
+) -> Text {
+  shots = visits.map(((exposure, people)) => shoot(exposure, people))
+  busy = fuse(study_of(shots, preferred: visits.find_where(visit => visit.0 == preferred)))
   still = fuse(study_of(visits.map(((exposure, _)) => shoot(exposure, kept))))
   expect largest_difference(busy.picture, still.picture) <= 4
   source_map.key(busy.totals, busy.motion, visits.map(((exposure, _)) => exposure.name)).join("\n")

@@ -43,8 +43,12 @@ pub fn random_picture(width: Side, height: Side, seed: Int) -> Picture {
   picture_of(width, height, (_, _) => [rng.below(256), rng.below(256), rng.below(256)])
 }
 
-pub fn study_of(pictures: [Picture], most_cells: Side = changes.cells_on_short_side) -> Study {
-  study.of(pictures.map(own => Shot.of(own)), most_cells)
+pub fn study_of(
+  pictures: [Picture],
+  most_cells: Side = changes.cells_on_short_side,
+  preferred: Size? = none,
+) -> Study {
+  study.of(pictures.map(own => Shot.of(own)), most_cells, preferred)
 }
 
 pub fn bracket_of(pictures: [Picture]) -> Bracket { study_of(pictures).bracket }

@@ -113,18 +113,19 @@ pub fn in_regions(
   outside: [List<Response>],
   grid: Grid,
   regions: [List<Cell>],
+  preferred: Size?,
 ) -> Motion {
   proved require changes.are_apart(regions)
   claim result.grid == grid and every object in result.objects { object.shot < shots.size }
 
   // Each place gets the shot that the rule chooses for it.
   claim if places_in(shots, survey, outside, grid, regions) returns places
-      and sources.choose(places, shots.size) returns chosen {
+      and sources.choose(places, shots.size, preferred) returns chosen {
     result.takes(regions, chosen)
   }
 
   places = places_in(shots, survey, outside, grid, regions)
-  Motion(grid, regions, sources.choose(places, shots.size))
+  Motion(grid, regions, sources.choose(places, shots.size, preferred))
 }
 
 fn places_in(

@@ -35,17 +35,26 @@ fn burns_out(shot: Picture, motion: Motion, position: Int) -> Bool {
   50 * burnt > pixels
 }
 
-test "no place comes from a shot that burns it out, unless that's the darkest" (seed: Int) {
+fn expect_nothing_burnt_out(seed: Int, has_preferred: Bool) {
   var rng = random.new(seed)
   (paints, percents) = (any_paints(edit rng), any_percents(edit rng))
   walk = any_walk(edit rng, percents.size)
-  room = study_of(List.filled_by(walk.size, shot => {
+  shots = List.filled_by(walk.size, shot => {
     shoot_painted(paints, percents[shot], walk[shot..shot + rng.below(2)])
-  }))
+  })
 
+  room = study_of(shots, preferred: if has_preferred { rng.below(shots.size) } else { none })
   motion = room.motion
   for position, object in motion.objects {
     expect object.shot == 0
       or not burns_out(room.bracket.shots[object.shot].to_picture(), motion, position)
   }
+}
+
+test "no place comes from a shot that burns it out, unless that's the darkest" (seed: Int) {
+  expect_nothing_burnt_out(seed, has_preferred: false)
+}
+
+test "nor does one if that shot is preferred" (seed: Int) {
+  expect_nothing_burnt_out(seed, has_preferred: true)
 }

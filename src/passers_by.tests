@@ -95,7 +95,7 @@ test "one pixel more than 1 in 50 burns a place out" {
     """
 }
 
-test "wherever someone walks, the picture shows them once at most" (seed: Int) {
+fn expect_seen_once_at_most(seed: Int, has_preferred: Bool) {
   var rng = random.new(seed), paints = usual_paints()
   paints[Int(Surface.coat)] = [
     between(edit rng, 36, 50),
@@ -106,6 +106,15 @@ test "wherever someone walks, the picture shows them once at most" (seed: Int) {
   walk = any_walk(edit rng, percents.size)
   shots = List.filled_by(walk.size, shot => shoot_painted(paints, percents[shot], [walk[shot]]))
 
-  coat = purple_pixels(fuse(study_of(shots)).picture)
+  preferred: Size? = if has_preferred { rng.below(shots.size) } else { none }
+  coat = purple_pixels(fuse(study_of(shots, preferred: preferred)).picture)
   expect walk.any(person => coat.all(((x, y)) => person.covers(x, y)))
+}
+
+test "wherever someone walks, the picture shows them once at most" (seed: Int) {
+  expect_seen_once_at_most(seed, has_preferred: false)
+}
+
+test "they're shown once at most whichever shot is preferred" (seed: Int) {
+  expect_seen_once_at_most(seed, has_preferred: true)
 }

@@ -27,9 +27,14 @@ pub fn Study.into_parts(take self) -> (Bracket, Motion, Reexposure, Reexposure) 
 }
 
 // The shots have to be of one size, and may be in any order. Their short side is cut into at most
-// `most_cells`, which tests lower to give a small picture large cells.
-pub fn of(take given: List<Shot>, most_cells: Side = changes.cells_on_short_side) -> Study {
-  require given.size >= 1
+// `most_cells`, which tests lower to give a small picture large cells. `preferred` is the position
+// of the one that's the first choice for what moved.
+pub fn of(
+  take given: List<Shot>,
+  most_cells: Side = changes.cells_on_short_side,
+  preferred: Size? = none,
+) -> Study {
+  require given.size >= 1, if preferred is some(position) { position < given.size }
 
   // The order is guessed from a few rows. The survey reads all of them, and so it shows whether
   // that was right.
@@ -43,7 +48,11 @@ pub fn of(take given: List<Shot>, most_cells: Side = changes.cells_on_short_side
     var lights = List.filled(given.size, 0)
     for k, position in room.given_as { lights[position] = survey.lights[k] }
     sorted = bracket.of(given, lights)
-    if sorted.given_as == room.given_as { return with_motion(room, seen, responses, survey, grid) }
+    if sorted.given_as == room.given_as {
+      rank = preferred.map(position => room.rank_of(position))
+      return with_motion(room, seen, responses, survey, grid, rank)
+    }
+
     room = sorted
   }
 }
@@ -64,6 +73,7 @@ fn with_motion(
   responses: [List<Response>],
   take survey: Survey,
   grid: Grid,
+  preferred: Size?,
 ) -> Study {
   proved require grid.width == room.width and grid.height == room.height
 
@@ -81,7 +91,7 @@ fn with_motion(
   unfaded.remove(Tally.of(room.shots, stretches, :unfaded))
   response.remove_faded(edit seen, unfaded)
   outside = response.relearn_all(seen, responses)
-  moved = motion.in_regions(room.shots, survey, outside, grid, regions)
+  moved = motion.in_regions(room.shots, survey, outside, grid, regions, preferred)
 
   var inside = List<(tally.Stretch, Size)>()
   for at, object in moved.objects {
@@ -100,7 +110,7 @@ fn standing_still(
 ) -> Study {
   proved require grid.width == room.width and grid.height == room.height
 
-  still = motion.in_regions(room.shots, survey, responses, grid, [])
+  still = motion.in_regions(room.shots, survey, responses, grid, [], none)
   rough = reexposure.of(responses)
   Study { bracket: room, motion: still, rough, exact: rough }
 }

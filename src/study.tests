@@ -5,8 +5,9 @@ import ./fixtures { SmallSide, gray_picture, random_picture, study_of }
 import ./picture { Picture }
 import ./plain/study as plain
 
-fn expect_as_plain(shots: [Picture], most_cells: Side = 256) {
-  expect plain.of(shots, most_cells).difference_from(study_of(shots, most_cells)) is none
+fn expect_as_plain(shots: [Picture], most_cells: Side = 256, preferred: Size? = none) {
+  room = study_of(shots, most_cells, preferred)
+  expect plain.of(shots, most_cells, preferred).difference_from(room) is none
 }
 
 test "what moved is what the plain code finds, with cells of any size" (seed: Int) {
@@ -14,6 +15,12 @@ test "what moved is what the plain code finds, with cells of any size" (seed: In
   (width, height) = (between(edit rng, 120, 200), between(edit rng, 90, 140))
   shots = busy_shots(edit rng).map(own => enlarged(own, width, height, 3, edit rng))
   expect_as_plain(shots, most_cells: height.ceil_div(4 * between(edit rng, 1, 4)))
+}
+
+test "the same goes for a preferred shot, wherever it's given" (seed: Int) {
+  var rng = random.new(seed)
+  shots = busy_shots(edit rng).map(own => enlarged(own, 96, 64, 3, edit rng))
+  expect_as_plain(shots, preferred: rng.below(shots.size))
 }
 
 test "the same goes for a camera that fades bright colors" (seed: Int) {
@@ -42,6 +49,15 @@ test "shots are ordered by all of their rows, and equal ones stay as given" {
   expect study_of([striped, dim]).bracket.given_as == [1, 0]
   expect study_of([bright, striped, dim, bright]).bracket.given_as == [2, 0, 1, 3]
   expect_as_plain([bright, striped, dim, bright])
+}
+
+test "a preferred shot is still that shot when the first guess at the order was wrong" {
+  striped = gray_picture(96, 64, (_, y) => if y % 8 == 4 { 0 } else { 200 })
+  dim = gray_picture(96, 64, (x, y) => if x < 8 and y < 8 { 5 } else { 90 })
+  preferred = each(0, 1)
+  room = study_of([striped, dim], preferred: preferred)
+  expect room.bracket.given_as == [1, 0]
+  expect room.motion.objects.map(object => room.bracket.given_as[object.shot]) == [preferred]
 }
 
 test "changes of less than a third of a cell don't hide which shot differs" {

@@ -38,7 +38,7 @@ pub fn Findings.difference_from(self, room: Study) -> Text? {
 // The shots from dark to bright, and the side of their cells.
 data Room { shots: List<Picture>, width: Int, height: Int, side: Int }
 
-pub fn of(given: [Picture], most_cells: Int = 256) -> Findings {
+pub fn of(given: [Picture], most_cells: Int = 256, preferred: Size? = none) -> Findings {
   lights = given.map(own => own.rows.sum(row => row.sum(sample => Int(sample))))
   given_as = List.filled_by(given.size, k => k).sorted_by(k => lights[k])
   (width, height) = (given[0].width, given[0].height)
@@ -69,7 +69,7 @@ pub fn of(given: [Picture], most_cells: Int = 256) -> Findings {
     is_burnt_in: room.shots.map(own => room.burns_out(own, cells)),
   })
 
-  chosen = sources.choose(facts, given.size)
+  chosen = sources.choose(facts, given.size, given_as.find_where(k => k == preferred))
   (guess, leeways) = (reexposure.of(outside), List.filled_by(given.size, k => leeways_of(still, k)))
   var fitting = room.tally((x, y) => {
     position = places[y / side][x / side] else return false
