@@ -1,4 +1,5 @@
-// roomblend SHOT... --out FILE [--map FILE] [--fit WxH] [--brighten N] [--quality Q]
+// roomblend SHOT... --out FILE [--map FILE] [--prefer SHOT]
+//   [--fit WxH] [--brighten N] [--quality Q]
 //
 // Only this, originals.stet and saving.stet touch files. The work is in study.stet and fusion.stet.
 import cli
@@ -24,6 +25,7 @@ data Options {
   shots: List<cli.File>,  // two or more, in any order
   out: cli.File,          // where to write the picture, as .jpg, .png or .ppm
   map: cli.File?,         // where to write the map of which shot each part came from
+  prefer: cli.File?,      // the shot that's the first choice wherever something moved
   fit: Bounds?,           // shrink the picture until it fits this box
   brighten: Brightness?,  // bring a dim picture up toward this level
   quality: Quality?,      // a JPEG's quality, which is otherwise 90
@@ -33,6 +35,7 @@ Options is cli.Cli {
   shots as "SHOT",
   out as "-o --out FILE",
   map as "-m --map FILE",
+  prefer as "--prefer SHOT",
   fit as "--fit WxH",
   brighten as "--brighten N",
   quality as "--quality Q"
@@ -93,7 +96,8 @@ fn run(options: Options) {
     map = Target { path, format }
   }
 
-  room = study.of(read_shots(options.shots))
+  preferred = options.prefer.map(file => position_among(options.shots, file))
+  room = study.of(read_shots(options.shots), preferred: preferred)
   finish = Finish { encoding, bounds: options.fit, brightness: options.brighten }
   (width, height) = finish.size_for(room.bracket.width, room.bracket.height)
   if encoding is :jpeg(_) and max(width, height) > jpeg_writer.longest_side {
@@ -160,6 +164,19 @@ fn check_output(path: Path, shots: [cli.File]) {
       io.Error(why) => failure(:bad_request, "{why.unquoted()}")
     }
   }
+}
+
+// Returns the position of the preferred file among the shots, however its path is spelled.
+fn position_among(shots: [cli.File], preferred: cli.File) -> Size {
+  for position, shot in shots {
+    is_same = io.is_same_file(preferred.path(), shot.path()) catch e {
+      fail failure(:bad_request, "{e.unquoted()}")
+    }
+
+    if is_same { return position }
+  }
+
+  fail failure(:bad_request, "{preferred.text()}: --prefer needs one of this run's shots")
 }
 
 fn read_shots(files: [cli.File]) -> List<Shot> {

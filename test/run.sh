@@ -37,6 +37,13 @@ ln -s new.ppm ahead.ppm
 expect_exit 2 "$PROGRAM" shot.ppm shot.ppm -o new.ppm -m ahead.ppm
 expect_text err "the picture and its map need separate files"
 
+# A link to a shot can be preferred, but a copy can't.
+for link in soft.ppm hard.ppm "$PWD/shot.ppm"; do
+  expect_exit 0 "$PROGRAM" shot.ppm shot.ppm -o blend.ppm --prefer "$link"
+done
+expect_exit 2 "$PROGRAM" shot.ppm shot.ppm -o blend.ppm --prefer kept.ppm
+expect_text err "kept.ppm: --prefer needs one of this run's shots"
+
 # The time mustn't grow with the square of the height.
 { printf 'P6\n1 300000\n255\n'; head -c 900000 /dev/zero; } > tall.ppm
 expect_exit 0 timeout 10 "$PROGRAM" tall.ppm tall.ppm -o blend.ppm -m map.ppm
@@ -65,3 +72,4 @@ expect_exit 3 timeout 10 "$PROGRAM" shot.ppm shot.ppm -o pipe.jpg
 
 expect_exit 0 "$PROGRAM" --help
 expect_text out usage
+expect_text out "--prefer SHOT"
