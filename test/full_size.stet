@@ -64,21 +64,29 @@ fn save(name: Str, own: Picture) {
 }
 
 // Returns the picture, the map and its key.
-fn run(shots: [Picture]) -> (Picture, Picture, Text) {
+fn run(shots: [Picture], preferred: Size? = none) -> (Picture, Picture, Text) {
   names = List.filled_by(shots.size, k => "{k}.ppm")
   for k, own in shots { save(names[k], own) }
 
   program = Env.get("PROGRAM") else fail error.other("PROGRAM isn't set")
-  key = exec.output("{program} {exec.any_argument(names)} -o out.ppm -m map.ppm", timeout: 120s)
+  key = if preferred is some(k) {
+    exec.output(
+      "{program} {exec.any_argument(names)} -o out.ppm -m map.ppm --prefer {exec.any_argument(names[k])}",
+      timeout: 120s,
+    )
+  } else {
+    exec.output("{program} {exec.any_argument(names)} -o out.ppm -m map.ppm", timeout: 120s)
+  }
+
   (ppm.decode(io.read("out.ppm")), ppm.decode(io.read("map.ppm")), key)
 }
 
-fn check_room(width: Int, height: Int, cell_side: Int, percents: [Int]) {
+fn check_room(width: Int, height: Int, cell_side: Int, percents: [Int], preferred: Size? = none) {
   shots = List.filled_by(percents.size, k => shoot(width, height, k, percents[k]))
-  (blend, map, key) = run(shots)
+  (blend, map, key) = run(shots, preferred)
 
-  room = study.of(shots.map(own => Shot.of(own)))
-  if plain_study.of(shots).difference_from(room) is some(what) {
+  room = study.of(shots.map(own => Shot.of(own)), preferred: preferred)
+  if plain_study.of(shots, preferred: preferred).difference_from(room) is some(what) {
     fail error.other("the plain search differs in {what}")
   }
 
@@ -120,5 +128,6 @@ fn check_rebuilt(width: Int, height: Int) {
 fn main() {
   check_room(6000, 4000, 16, [210, 430, 100, 300, 145])
   check_room(2303, 3455, 12, [100, 210, 430])
+  check_room(3000, 2000, 8, [210, 430, 100], preferred: 0)
   check_rebuilt(6000, 4000)
 }

@@ -14,10 +14,12 @@ def load(path):
     return samples
 
 
-def blend(name, shots=("dark", "medium", "bright")):
+def blend(name, shots=("dark", "medium", "bright"), prefer=None):
     """Returns the picture, the map and the lines of its key."""
     outputs = ["-o", os.path.abspath("out.ppm"), "-m", os.path.abspath("map.ppm")]
     command = [os.environ["PROGRAM"], *(f"{shot}.jpg" for shot in shots), *outputs]
+    if prefer:
+        command += ["--prefer", f"{prefer}.jpg"]
     folder = os.path.join(os.path.dirname(__file__), name)
     key = subprocess.run(command, cwd=folder, check=True, stdout=subprocess.PIPE, text=True).stdout
     return load("out.ppm"), load("map.ppm"), key.splitlines()
@@ -66,6 +68,12 @@ assert key == [
 traces = set(squares_unlike(empty, busy))
 assert not traces, traces
 
+# The medium shot burns out the two places at the window, so only the other three come from it.
+preferred, _, key = blend("busy", prefer="medium")
+assert [line.split()[-1] for line in key[3:]] == 2 * ["dark.jpg"] + 3 * ["medium.jpg"], key
+traces = set(squares_unlike(empty, preferred))
+assert not traces, traces
+
 # Someone walks from the window to the sofa, and is only seen at the window.
 back, _, key = blend("back")
 assert [has_coat(back, left) for left in (440, 740, 1040)] == [False, False, True]
@@ -74,6 +82,9 @@ assert key[3:] == [
     "moved: 140x456 at 680,392, taken from dark.jpg",
     "moved: 148x456 at 976,392, taken from dark.jpg",
 ], key
+
+# The bright shot has them by the sofa, so preferring it can't show them there as well.
+assert blend("back", prefer="bright")[0] == back
 
 # These two squares hold a piece of red coat in front of the red painting, which isn't detected.
 traces = set(squares_unlike(empty, back, up_to=680))
