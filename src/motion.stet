@@ -135,8 +135,8 @@ fn places_in(
   grid: Grid,
   regions: [List<Cell>],
 ) -> List<Place> {
-  odd_shots = odd_shot.find_each(survey, outside, grid, regions)
-  parallel.filled_by(regions.size, at => Place(shots, grid, regions[at], odd_shots[at]))
+  verdicts = odd_shot.find_each(survey, outside, grid, regions)
+  parallel.filled_by(regions.size, at => Place(shots, grid, regions[at], verdicts[at]))
 }
 
 // Whether each region is an object whose pixels all come from its chosen shot, and no other pixel

@@ -3,7 +3,7 @@ import parallel
 import ./changes { Cell, Grid, Survey }
 import ./comparison { Comparison }
 import ./patches { Patch }
-import ./response { Response, close_tolerance, usual_tolerance }
+import ./response { Response, close_tolerance, nearly_white, usual_tolerance }
 
 // A cell that differs is a stray if at most this many do within `stray_reach`, itself included.
 const most_strays = 3
@@ -16,16 +16,18 @@ const clear_lead = 4
 // a coat for what's behind it. These comparisons are learned from outside the places.
 data Judge { shots: Size, usual: Comparison, close: Comparison }
 
-// Returns, for each place, the shot that differs there while the rest agree. It's none if several
-// differ, or if the shots can't tell which one does.
+// `odd_shot` differs at a place while the rest agree. It's none if several differ, or if the shots
+// can't tell which one does. Even if it's another shot, the darkest may be in doubt.
+pub data Verdict { odd_shot: Size? = none, is_darkest_in_doubt: Bool = false }
+
 pub fn find_each(
   survey: Survey,
   outside: [List<Response>],
   grid: Grid,
   places: [List<Cell>],
-) -> List<Size?> {
+) -> List<Verdict> {
   shots = outside.size + 1
-  if shots < 3 or places.is_empty() { return List<Size?>.filled(places.size, none) }
+  if shots < 3 or places.is_empty() { return List.filled(places.size, Verdict {}) }
 
   judge = Judge {
     shots,
@@ -33,7 +35,10 @@ pub fn find_each(
     close: Comparison(outside, close_tolerance),
   }
 
-  parallel.map(places, place => judge.odd_shot(survey, grid, place))
+  parallel.map(places, place => Verdict {
+    odd_shot: judge.odd_shot(survey, grid, place),
+    is_darkest_in_doubt: judge.doubts_darkest(survey, grid, place),
+  })
 }
 
 fn Judge.odd_shot(self, survey: Survey, grid: Grid, place: [Cell]) -> Size? {
@@ -48,6 +53,22 @@ fn Judge.odd_shot(self, survey: Survey, grid: Grid, place: [Cell]) -> Size? {
   odd = differing.find_min_by(cells => cells.size) else panic("a bracket has shots")
   is_clear = differing.count(cells => cells.size <= clear_lead * differing[odd].size) == 1
   if is_clear and are_strays(differing[odd], grid) { odd } else { none }
+}
+
+// Whether the darkest shot may be what changed, in a part of a place where all the others are near
+// white. Those can agree with almost anything once the shot next to it is left out.
+fn Judge.doubts_darkest(self, survey: Survey, grid: Grid, place: [Cell]) -> Bool {
+  cells = place.filter(cell => {
+    var count = 0
+    for by_shot in survey.misfits[cell.row][cell.column].chunks(@shots) {
+      are_white = by_shot[1..].all(patch => patch.any(range => range.low >= nearly_white))
+      count += Int(are_white and @usual.allows(by_shot, left_out: 0))
+    }
+
+    count > 0 and grid.changes_cell(count, cell)
+  })
+
+  not are_strays(Set.of(cells), grid)
 }
 
 // Returns whether the rest differ in a cell, when each shot is left out.

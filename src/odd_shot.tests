@@ -10,6 +10,10 @@ const four_shots: List<Int> = [100, 160, 270, 430]
 const person = Thing { surface: :coat, left: 4, top: 8, width: 12, height: 24 }
 
 fn odd_shots_in(shots: List<Picture>) -> List<Size?> {
+  verdicts_in(shots).map(verdict => verdict.odd_shot)
+}
+
+fn verdicts_in(shots: List<Picture>) -> List<Verdict> {
   room = bracket_of(shots)
   var seen = Tally.of_all(room.shots)
   (responses, grid) = (response.learn_all(seen), changes.grid_for(room.width, room.height))
@@ -59,6 +63,18 @@ test "someone who stood still for most of the shots counts as the room" {
 test "no shot is odd if the third is too burnt out to side with either" {
   bird = Thing { surface: :coat, left: 48, top: 16, width: 16, height: 4 }
   expect odd_one([[bird], [], []], coat: [70, 144, 204]) is none
+}
+
+test "the darkest shot isn't in doubt just because someone hides the view in another" {
+  (visited, coat) = (each(1, 2), each([2, 2, 36], [60, 40, 30]))
+  var paints = usual_paints()
+  paints[Int(Surface.coat)] = coat
+  visitor = Thing { ..person, left: 48, height: 40 }
+  shots = List.filled_by(
+    3,
+    k => shoot_painted(paints, three_shots[k], List.filled(Int(k == visited), visitor)),
+  )
+  expect verdicts_in(shots) == [Verdict { odd_shot: visited, is_darkest_in_doubt: false }]
 }
 
 test "a few stray patches don't count as differing, but four together do" {

@@ -1,11 +1,12 @@
 // What the picture shows when one shot is preferred for what moved.
 import random
 import ./drawn_room {
-  Exposure, Thing, any_paints, any_percents, between, busy_shots, expect_as_if_still,
-  largest_difference, shoot_painted,
+  Exposure, Surface, Thing, any_paints, any_percents, between, busy_shots, expect_as_if_still,
+  largest_difference, purple_pixels, shoot_painted, usual_paints,
 }
 import ./fixtures { room_height, room_width, study_of }
 import ./in_memory { fuse }
+import ./plain/study as plain
 
 const agent = Thing { surface: :coat, left: 4, top: 12, width: 8, height: 40 }
 const at_window = Thing { surface: :coat, left: 56, top: 8, width: 16, height: 40 }
@@ -48,6 +49,26 @@ test "someone who has to be kept at the window isn't shown again from the prefer
   ]) == ["dark", "medium"]
   expect sources_for([(:dark, [at_window]), (:bright, [agent])], :bright, kept: [at_window])
     == ["dark", "dark"]
+}
+
+test "nor are they if the bright shot's view is too burnt out to tell that the dark one has them" {
+  var paints = usual_paints()
+  paints[Int(Surface.coat)] = [50, 14, 41]
+  walk = [(39, 13), (32, 44), (78, 41)].map(((left, top)) => Thing {
+    surface: :coat,
+    left,
+    top,
+    width: 16,
+    height: 20,
+  })
+
+  shots = List.filled_by(3, k => shoot_painted(paints, [100, 210, 430][k], [walk[k]]))
+
+  // The first two are in one place, where the medium shot passes for the odd one.
+  room = study_of(shots, preferred: 2)
+  expect room.motion.objects.map(object => object.shot) == [0, 1]
+  expect purple_pixels(fuse(room).picture).all(((x, y)) => walk[0].covers(x, y))
+  expect plain.of(shots, preferred: 2).difference_from(room) is none
 }
 
 test "the same places are found, and the map only changes in and just beside them" (seed: Int) {

@@ -1,6 +1,7 @@
 // The rule for which shot a place is taken from, when something moved there.
 import parallel
 import ./changes { Cell, Grid, Run }
+import ./odd_shot { Verdict }
 import ./response { burnt_out }
 import ./shot { Row, Shot }
 
@@ -9,14 +10,19 @@ const burnt_part = 50
 
 const darkest = 0
 
-// `odd_shot` differs there while the rest agree. `is_burnt_in` has a flag for each shot.
-pub data Place { odd_shot: Size?, is_burnt_in: List<Bool> }
+// `odd_shot` differs there while the rest agree. `is_burnt_in` has a flag for each shot. If the
+// darkest is in doubt, it may have someone in a part that no other shot shows.
+pub data Place { odd_shot: Size?, is_burnt_in: List<Bool>, is_darkest_in_doubt: Bool = false }
 
-pub fn Place.new(shots: [Shot], grid: Grid, cells: [Cell], odd_shot: Size?) -> Place {
+pub fn Place.new(shots: [Shot], grid: Grid, cells: [Cell], verdict: Verdict) -> Place {
   area = cells.sum(cell => grid.area(cell))
   runs = grid.runs(cells)
   is_burnt_in = parallel.map(shots, own => burnt_pixels(own, grid, runs) * burnt_part > area)
-  Place { odd_shot, is_burnt_in }
+  Place {
+    odd_shot: verdict.odd_shot,
+    is_burnt_in,
+    is_darkest_in_doubt: verdict.is_darkest_in_doubt,
+  }
 }
 
 simd fn burnt_pixels(own: Shot, grid: Grid, runs: [Run]) -> Int {
@@ -64,7 +70,8 @@ pub fn choose(places: [Place], shots: Size, preferred: Size? = none) -> List<Siz
   usual = usual_shots(places, shots)
   first = preferred else return usual
   is_someone_kept = any at, place in places {
-    not place.can_take(first) and not place.agrees(usual[at])
+    is_in_doubt = usual[at] == darkest and place.is_darkest_in_doubt
+    not place.can_take(first) and (is_in_doubt or not place.agrees(usual[at]))
   }
 
   List.filled_by(places.size, at => {
@@ -95,7 +102,9 @@ spec fn show_one_moment(places: [Place], chosen: [Size]) -> Bool {
 // A place that the preferred shot is barred from stays as usual, with any passer-by that it shows.
 spec fn is_harmless(place: Place, preferred: Int, places: [Place], usual: [Size]) -> Bool {
   is_seen_elsewhere = any at, other in places {
-    is_barred(other, preferred) and usual.get(at) is some(shot) and may_show_passer_by(other, shot)
+    is_barred(other, preferred)
+      and usual.get(at) is some(shot)
+      and (may_show_passer_by(other, shot) or (shot == darkest and other.is_darkest_in_doubt))
   }
 
   not is_barred(place, preferred)

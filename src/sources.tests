@@ -38,6 +38,12 @@ test "if such a place may show a passer-by, the preferred shot only goes where i
   expect choose(places, 3, preferred: 1) == [0, 2, 0, 1]
 }
 
+test "so it does if that place comes from the darkest shot, and that's in doubt" {
+  doubtful = Place { ..place(2, 1), is_darkest_in_doubt: true }
+  expect choose([place(2, 1), place(1, 3)], 3, preferred: 1) == [0, 1]
+  expect choose([doubtful, place(1, 3), place(0, 3)], 3, preferred: 1) == [0, 2, 1]
+}
+
 test "a place that every shot burns out doesn't hold the others back, if it shows nobody" {
   expect choose([place(2, 0), place(1, 3), place(none, 3)], 3, preferred: 1) == [0, 1, 1]
 }
@@ -56,6 +62,10 @@ test "a shot burns a place out by any color at 250, in over 1 in 50 of the place
     color
   }))
 
-  expect Place(shots.map(own => Shot.of(own)), changes.grid_for(16, 16), cells, none).is_burnt_in
-    == [false, false, true]
+  expect Place(
+    shots.map(own => Shot.of(own)),
+    changes.grid_for(16, 16),
+    cells,
+    Verdict {},
+  ).is_burnt_in == [false, false, true]
 }

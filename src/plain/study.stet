@@ -67,6 +67,7 @@ pub fn of(given: [Picture], most_cells: Int = 256, preferred: Size? = none) -> F
   facts = regions.map(cells => Place {
     odd_shot: room.odd_shot(cells, misfits, outside),
     is_burnt_in: room.shots.map(own => room.burns_out(own, cells)),
+    is_darkest_in_doubt: room.doubts_darkest(cells, misfits, outside),
   })
 
   chosen = sources.choose(facts, given.size, given_as.find_where(k => k == preferred))
@@ -292,6 +293,26 @@ fn Room.odd_shot(
   }
 
   none
+}
+
+// Whether more than a few strays changed where the other shots are near white, and agree.
+fn Room.doubts_darkest(
+  self,
+  cells: [Cell],
+  misfits: [List<List<Patches>>],
+  outside: [List<Response>],
+) -> Bool {
+  if @shots.size < 3 { return false }
+
+  links = limits_between(outside, 8, 0)
+  found = cells.filter(cell => {
+    @is_changed(cell, misfits[cell.1][cell.0].count(by_shot => {
+      is_still_or_faded(by_shot, links)
+        and every k in 1..@shots.size { by_shot[k].any(range => range.low >= 224) }
+    }))
+  })
+
+  found.any(cell => found.count(near => distance(cell, near) <= 2) > 3)
 }
 
 fn Room.burns_out(self, own: Picture, cells: [Cell]) -> Bool {
