@@ -62,7 +62,7 @@ fn Judge.doubts_darkest(self, survey: Survey, grid: Grid, place: [Cell]) -> Bool
     var count = 0
     for by_shot in survey.misfits[cell.row][cell.column].chunks(@shots) {
       are_white = by_shot[1..].all(patch => patch.any(range => range.low >= nearly_white))
-      count += Int(are_white and @usual.allows(by_shot, left_out: 0))
+      count += Int(are_white and @usual.allows(by_shot, left_out: 0) and not @usual.allows(by_shot))
     }
 
     count > 0 and grid.changes_cell(count, cell)

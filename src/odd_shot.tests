@@ -77,6 +77,17 @@ test "the darkest shot isn't in doubt just because someone hides the view in ano
   expect verdicts_in(shots) == [Verdict { odd_shot: visited, is_darkest_in_doubt: false }]
 }
 
+test "nor is it if a coat only bent the first curves, so that the view seemed to change" {
+  var rng = random.new(each(17, 115, 150))
+  percents = if rng.below(2) == 0 { three_shots } else { four_shots }
+  (paints, walk) = (any_paints(edit rng), any_walk(edit rng, percents.size))
+  shots = List.filled_by(percents.size, k => {
+    shoot_painted(paints, percents[k], List.filled(if k == 0 { 0 } else { rng.below(2) }, walk[k]))
+  })
+
+  expect not verdicts_in(shots).any(verdict => verdict.is_darkest_in_doubt)
+}
+
 test "a few stray patches don't count as differing, but four together do" {
   expect odd_one([[], [speck(8, 4, 12)], [person]]) == 2
   expect odd_one([[speck(8, 4, 8)], [speck(28, 8, 4)], [person]]) == 2

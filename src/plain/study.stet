@@ -304,10 +304,11 @@ fn Room.doubts_darkest(
 ) -> Bool {
   if @shots.size < 3 { return false }
 
-  links = limits_between(outside, 8, 0)
+  (all, others) = (limits_between(outside, 8, none), limits_between(outside, 8, 0))
   found = cells.filter(cell => {
     @is_changed(cell, misfits[cell.1][cell.0].count(by_shot => {
-      is_still_or_faded(by_shot, links)
+      not is_still_or_faded(by_shot, all)
+        and is_still_or_faded(by_shot, others)
         and every k in 1..@shots.size { by_shot[k].any(range => range.low >= 224) }
     }))
   })
