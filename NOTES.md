@@ -34,7 +34,7 @@
 - The coarse layers reach across the picture, so a moving object shifts the still parts a little too.
 - The brightest and the darkest 0.2% of the blend may be cut off at white and black.
 - `--prefer` goes by the file, so a link to a shot is that shot, and a copy isn't. If the file was given twice, it means the first. It's checked before any shot is read.
-- For `--prefer`, a place from the darkest shot also counts as one that may show a passer-by if more than a few stray patches changed where all the other shots are near white and agree.
+- For `--prefer`, a place from the darkest shot also counts as one that may show a passer-by if it differs, by more than a few stray patches, where all the other shots are near white and agree.
 - Only the `moved:` lines and the map tell that a place didn't come from the preferred shot. There's no warning.
 - `--fit` takes digits, a small `x` and digits. It prints the size even if nothing shrank.
 - The level that `--brighten` goes by, and a JPEG's limit of 65,500, are those of the fitted picture.

@@ -40,7 +40,7 @@ The blend is fitted, then brightened, then saved. Both steps work for every form
 That example takes no longer than a run that writes two PNGs.
 
 ## Things that moved
-Each `moved:` line stands for a *place*: its own pixels, margin included, and not its whole box. A shot *burns a place out* if more than 1 in 50 of those pixels have any color at 250 or above. Each place comes from one shot, by this rule:
+Each `moved:` line stands for a *place*: its own pixels, margin included, and not its whole box. A shot *burns a place out* if more than 1 in 50 of those pixels have any color at 250 or above. Each place comes from one shot. Unless you prefer one, that goes by this rule:
 
 1. With three or more shots, where one differs at a place and the rest agree, the place comes from the brightest of the rest that doesn't burn it out. Grain and a few stray patches don't count as differing.
 2. All other places share one shot: the brightest that burns out none of them, or else the darkest. That takes in every place when there are two shots, a place that all of the rest burn out, and one where the shots can't tell which of them differs.
@@ -50,11 +50,25 @@ Some cameras fade bright colors. Where a still thing has one color near white in
 A detected passer-by who is somewhere else in each shot appears once at most. The chosen shot is brightened or darkened to match the room around it, which can add grain. The limits are:
 
 - **Someone who hides the view in the only shot that shows it is kept.**
-- **Someone who stood still for most of the shots counts as the room,** and so may be seen twice. Moving only a few pixels may count as standing still.
+- **Someone who stood still for most of the shots counts as the room,** and so may be seen twice. Moving only a few pixels may count as standing still. `--prefer` can leave them out.
 - What the chosen shot has burnt out or left black can't be brought back. It comes out flat, and gray or off color.
 - A part of someone that looks like what's behind it may not be detected. It can leave a trace, or tint what it hid, and someone who is kept can come out with parts missing.
 - The shots can't tell fading from someone who differs only as fading would, so such a part of them may be missed.
 - The chosen shot doesn't fade as it's brightened, so a place can be a little more colorful than faded things around it. That isn't a smear.
+
+## Choosing the shot for what moved
+    roomblend shots/*.jpg --out room.jpg --prefer shots/dark.jpg
+
+**`--prefer SHOT`** makes that shot the first choice for every place, even if it's darker than the usual one, or is the shot that differs. So an agent who had left by then is gone, and someone who is only in that shot is kept. The same places are listed in the same order, and each is matched to the room as usual. The shot gets no extra say in the still parts.
+
+SHOT has to be one of the run's shots, by any path or link. Otherwise the command names it, exits with 2 and writes nothing.
+
+A place keeps its usual shot in two cases, and its `moved:` line shows that:
+
+1. **The preferred shot burns it out,** and isn't the darkest.
+2. **A passer-by could be seen twice.** That's when some place of the first kind may show a passer-by, and the preferred shot may show one here. A shot may show one unless it's among the rest that agree. For a place of the first kind, so may the darkest, if it differs in a part where all the others are near white.
+
+Neither happens if you prefer the darkest shot. The limits above still apply. So someone who is kept from the preferred shot can have parts missing, or be seen again where another shot has them undetected, as can happen against the view in the darkest.
 
 ## How it works
 | Step | In src/ |
@@ -82,11 +96,12 @@ These are about the command's own code. Except where overflow is named, they cov
 - Each sample of each blended layer is an average of the covered shots' own samples of that layer, by weights that add up to 4,096. That holds for any size of picture, tile and band. It would allow any value between the shots' own: that the weights are those of that very pixel is only tested.
 
 **One source for a moving object**
-- Given which shot differs at each place and which shots burn it out, the choice follows the rule above. No place comes from a shot that burns it out, unless that's the darkest, and all the places that may show a passer-by come from the same shot.
+- Given which shot differs at each place and which shots burn it out, the choice follows the rule above. No place comes from a shot that burns it out, unless that's the darkest, and all the places that may show a passer-by come from the same shot. Both hold whichever shot is preferred.
+- Given those facts, and where the darkest shot is in doubt, every place comes from the preferred shot except in the two cases above, and then from its usual one.
 - Every pixel of a place has the shot that was chosen for it, which is one of the shots. No pixel is in two places, and no other pixel has a source.
 - In a place, each covered shot holds the source's own pixels, passed through a table of levels, and nothing of any other shot. Everywhere else it's as it was. The layers are blended from those copies.
 - The weights that the map is drawn from are all on the source in a place, and are the blend's everywhere else.
-- Finding the places, telling which shot differs, counting burnt-out pixels, learning the tables, turning weights into the map's colors and printing its key are only tested.
+- Telling which shot `--prefer` names, finding the places, telling which shot differs or is in doubt, counting burnt-out pixels, learning the tables, turning weights into the map's colors and printing its key are only tested.
 
 **Splitting and rebuilding**
 - If the covered shots are all one picture, the blend is exactly that picture's layers, and rebuilding those returns it exactly. Easing the result into black and white, and writing it, are only tested.
@@ -110,7 +125,8 @@ The plain blend has its own proofs of the total, of the one source, and of the e
 - The order of the shots, the places, their sources and the tables are those of a plain search that's given only the pictures, with cells of 4 to 16 pixels and at full size. The two share the code that fits curves, which is compared with a plain search of its own, and that makes limits and tables from them and leaves faded colors out, which is tested on examples.
 - Both the room and the view are visible, a still room has no moving objects, and an object that's left out leaves no ghost in the coarse layers. These tests use drawn rooms, gray and in color, with two to five shots, and no real camera's shots.
 - Fading isn't taken for movement, in test/fade and test/soft, and in generated rooms with made-up cameras. The walker in test/fade is left out, within 10 levels in each square of 20 by 20 pixels.
-- A passer-by appears once at most in the finished picture, on the drawn shots in test/ and on generated walks.
+- A passer-by appears once at most in the finished picture, on the drawn shots in test/ and on generated walks. With a preferred shot, those walks let off a walker who wasn't wholly detected in the darkest.
+- With `--prefer`, the same places are found, the map only changes in them and one pixel around, and a still room's picture, map and key don't change. Someone who stood still in all the other shots leaves no smear, in drawn rooms.
 - Someone who is left out leaves no smear: in test/busy, each square of 20 by 20 pixels averages within 10 levels of the empty room's. So do those around the sofa in test/back, apart from two with an undetected piece of coat. Generated rooms check the same for other places and colors, and for someone who is kept.
 - Pictures are read and written correctly. One that's cut short, breaks its format or has data left over is refused without a crash. JPEG and PPM have no checksum, so a changed byte often goes unnoticed.
 - Fitted and brightened pictures are those of plain versions, on generated pictures. test/listing.py tries the built program at 24 megapixels.
