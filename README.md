@@ -96,7 +96,7 @@ These are about the command's own code. Except where overflow is named, they cov
 - Each sample of each blended layer is an average of the covered shots' own samples of that layer, by weights that add up to 4,096. That holds for any size of picture, tile and band. It would allow any value between the shots' own: that the weights are those of that very pixel is only tested.
 
 **One source for a moving object**
-- Given which shot differs at each place and which shots burn it out, the choice follows the rule above. No place comes from a shot that burns it out, unless that's the darkest, and all the places that may show a passer-by come from the same shot. Both hold whichever shot is preferred.
+- Given which shot differs at each place and which shots burn it out, the usual choice follows the rule above. No place comes from a shot that burns it out, unless that's the darkest, and all the places that may show a passer-by come from the same shot. Both hold whichever shot is preferred.
 - Given those facts, and where the darkest shot is in doubt, every place comes from the preferred shot except in the two cases above, and then from its usual one.
 - Every pixel of a place has the shot that was chosen for it, which is one of the shots. No pixel is in two places, and no other pixel has a source.
 - In a place, each covered shot holds the source's own pixels, passed through a table of levels, and nothing of any other shot. Everywhere else it's as it was. The layers are blended from those copies.
