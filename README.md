@@ -91,17 +91,23 @@ src/plain/ has a plain version of the search for what moved, of the blend and of
 ## What's proved
 These are about the command's own code. Except where overflow is named, they cover the runs that finish: indexes, sizes and other arithmetic are checked at run time.
 
+The blend works on *covered shots*. Those are the shots with each place painted over, from the shot that was chosen for it.
+
 **The weights**
 - They're never negative, and add up to 4,096 at every pixel of every layer. That they follow the scores is only tested, as is the division in floats that finds them.
 - Each sample of each blended layer is an average of the covered shots' own samples of that layer, by weights that add up to 4,096. That holds for any size of picture, tile and band. It would allow any value between the shots' own: that the weights are those of that very pixel is only tested.
 
 **One source for a moving object**
-- Given which shot differs at each place and which shots burn it out, the usual choice follows the rule above. No place comes from a shot that burns it out, unless that's the darkest, and all the places that may show a passer-by come from the same shot. Both hold whichever shot is preferred.
-- Given those facts, and where the darkest shot is in doubt, every place comes from the preferred shot except in the two cases above, and then from its usual one.
-- Every pixel of a place has the shot that was chosen for it, which is one of the shots. No pixel is in two places, and no other pixel has a source.
-- In a place, each covered shot holds the source's own pixels, passed through a table of levels, and nothing of any other shot. Everywhere else it's as it was. The layers are blended from those copies.
-- The weights that the map is drawn from are all on the source in a place, and are the blend's everywhere else.
-- Telling which shot `--prefer` names, finding the places, telling which shot differs or is in doubt, counting burnt-out pixels, learning the tables, turning weights into the map's colors and printing its key are only tested.
+
+These rules start from what the command found in the shots, and finding it is only tested: which shot is the darkest, where the places are, which shot differs at each, which burn it out, and which may show a passer-by. So it isn't proved that someone is left out of the picture, or is seen only once.
+
+- Without `--prefer`, each place's shot is chosen by the two rules under "Things that moved".
+- With it, each place comes from the preferred shot, except in the two cases under "Choosing the shot for what moved". There it comes from its usual shot. Telling which shot `--prefer` names is only tested.
+- Either way, no place comes from a shot that burns it out, unless that's the darkest.
+- Either way, a place comes from one of the shots that agree there, or else from one shot that all the remaining places share.
+- Every pixel of a place has the shot that was chosen for it. No pixel is in two places, and no other pixel has a chosen shot.
+- In a place, each covered shot holds only the chosen shot's pixels, passed through a table of levels. Everywhere else it's as it was. The tables are learned from all the shots, and that they give a place the room's colors is only tested.
+- The map is drawn from weights that are all on the chosen shot in a place, and are the blend's everywhere else. Turning those into colors, and printing the key, are only tested.
 
 **Splitting and rebuilding**
 - If the covered shots are all one picture, the blend is exactly that picture's layers, and rebuilding those returns it exactly. Easing the result into black and white, and writing it, are only tested.
@@ -109,7 +115,7 @@ These are about the command's own code. Except where overflow is named, they cov
 
 **Fitting and brightening**
 - A fitted picture fits its box and is never enlarged. If it had to shrink, one side just fits, and the other is rounded in proportion and at least 1. Its pixels are only tested.
-- Brightening never washes out the view: no pixel gets darker, none newly reaches 250, and two pixels' levels stay in order and at least half as far apart, rounded down.
+- Brightening never washes out the view: no pixel gets darker, none newly reaches 250, and two pixels' levels stay in order and at least half as far apart, rounded down. That's before a JPEG's losses, which can take a few more pixels to 250.
 - Given the picture's level, each color of each brightened pixel is just what the rule above says. Finding that level, the level that's printed for afterward, and handing the picture from one step to the next and to its file are only tested.
 
 **The files**
