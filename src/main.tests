@@ -416,6 +416,25 @@ test "a link doesn't get an output past a JPEG's name" with scenarios {
   })
 }
 
+test "a shot isn't lost if the name after --out is forgotten" with scenarios {
+  with_shots(() => {
+    for (name, level) in [("dark", "\u{14}"), ("medium", "2"), ("bright", "d")] {
+      write_file("{name}.ppm", "P6\n2 1\n127\n{level.repeat(6)}")
+    }
+
+    expect run_command("--out bright.ppm dark.ppm medium.ppm") == kept("bright.ppm")
+    expect contents("bright.ppm") == "P6\n2 1\n127\ndddddd".bytes
+  })
+}
+
+test "the map doesn't replace someone else's file" with scenarios {
+  with_shots(() => {
+    write_file("plan.png", "my floor plan\n")
+    expect run_command("dark.ppm bright.ppm --out room.jpg --map plan.png") == kept("plan.png")
+    expect contents("plan.png") == "my floor plan\n".bytes and read_file_bytes("room.jpg") is none
+  })
+}
+
 type Arrival = refused | replaced | after_saving
 
 test "a JPEG that arrives during a run is kept, unless it comes after the last look"
