@@ -1,5 +1,6 @@
 // These tests run the real main on a simulated machine.
 import file_details
+import random
 import sim
 import server/scenarios {
   CommandResult, check_all_or_nothing, check_concurrent, main_host, read_file_bytes, run_command,
@@ -435,11 +436,60 @@ test "the map doesn't replace someone else's file" with scenarios {
   })
 }
 
+const original_png: [u8] = embed "formats/samples/balloon.png"
+
+// Every kind of output, as the options that write it and its name.
+const all_outputs: List<(Text, Text)> = [
+  ("-o old.jpg -m new.png", "old.jpg"),
+  ("-o old.png -m new.png", "old.png"),
+  ("-o old.ppm -m new.png", "old.ppm"),
+  ("-o old.png -m new.png --fit 2x2", "old.png"),
+  ("-o old.ppm -m new.png --brighten 170", "old.ppm"),
+  ("-o new.png -m old.png", "old.png"),
+  ("-o new.png -m old.ppm", "old.ppm"),
+]
+
+test "no output replaces a file that it didn't write, whatever that holds" (
+  some_bytes: List<u8>,
+  seed: Int,
+) with scenarios {
+  var rng = random.new(seed)
+  others: List<List<u8>> = [
+    copy original,
+    copy original_png,
+    copy "P6\n1 1\n255\nabc".bytes,
+    copy "P6\n# roomblend is next\n1 1\n255\nabc".bytes,
+    [u8(rng.below(256))],
+  ]
+
+  with_shots(() => {
+    for whole in others {
+      size = if rng.below(2) == 0 { whole.size } else { 1 + rng.below(whole.size) }
+      other = concat([whole[..size], some_bytes])
+      (outputs, name) = all_outputs[rng.below(all_outputs.size)]
+      write_file(name, other)
+      expect run_command("dark.ppm bright.ppm {outputs}") == kept(name)
+      expect contents(name) == other and read_file_bytes("new.png") is none
+    }
+  })
+}
+
+test "every output replaces an empty file, and one that it wrote" with scenarios {
+  (outputs, name) = each(all_outputs)
+  with_shots(() => {
+    write_file(name, "")
+    expect run_command("dark.ppm dark.ppm dark.ppm {outputs}").exit_code == 0
+    first = contents(name)
+    expect run_command("dark.ppm bright.ppm {outputs}").exit_code == 0
+    expect not first.is_empty() and contents(name) != first
+  })
+}
+
 type Arrival = refused | replaced | after_saving
 
-test "a JPEG that arrives during a run is kept, unless it comes after the last look"
+test "an original that arrives during a run is kept, unless it comes after the last look"
     with scenarios {
-  name = each("out.png", "map.png")
+  (name, other) = (each("out.png", "map.png"), each(original, original_png))
   with_shots(() => {
     var outcomes = List<Arrival>()
     loop {
@@ -448,16 +498,16 @@ test "a JPEG that arrives during a run is kept, unless it comes after the last l
         outcomes.size + 1,
         1m,
         () => run_command("dark.ppm bright.ppm -o out.png -m map.png"),
-        _ => write_file(name, original),
+        _ => write_file(name, other),
       )
 
       if arrived is none { break }
       if result == kept(name) {
-        expect contents(name) == original
+        expect contents(name) == other
         outcomes.push(:refused)
       } else {
         expect result.exit_code == 0
-        outcomes.push(if contents(name) == original { :after_saving } else { :replaced })
+        outcomes.push(if contents(name) == other { :after_saving } else { :replaced })
       }
     }
 
