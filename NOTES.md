@@ -16,7 +16,7 @@
 10. A shot that's too large is refused before it can use up the memory.
 11. Nothing is taken for moving just because my camera fades bright colors toward white.
 12. Brightening never washes out the view. Before any JPEG's losses, no pixel gets darker, none newly reaches 250, and two pixels' levels stay in order and at least half as far apart, rounded down.
-13. A JPEG that this command didn't write is never overwritten, whatever its name.
+13. A file that this command didn't write is never overwritten, unless it's empty.
 14. `--prefer` only changes which shot a place comes from. The same places are listed in the same order, and where nothing moved at all, the picture, the map and the key are as without it.
 
 ## Other rules
@@ -39,9 +39,9 @@
 - `--fit` takes digits, a small `x` and digits. It prints the size even if nothing shrank.
 - The level that `--brighten` goes by, and a JPEG's limit of 65,500, are those of the fitted picture.
 - A JPEG counts as this command's only while every byte is as it was written. A copy counts, but not one that another program has edited, tagged or cut short.
-- A file has a JPEG's name if the output has one, or is a link to a file that has.
-- An output that can't be read, to tell whether it's someone else's JPEG, is refused.
-- An existing output is replaced, unless rule 5 or 13 or its JPEG's name keeps it. The map is saved first, so a failed run may leave a new map beside an old picture.
-- If someone else's JPEG arrives at an output during a run, the run is refused just before it would be replaced. The map may have been saved by then.
+- A PNG or PPM counts as this command's if it has the command's note at its start, even if it was edited afterward. Any of its files may be replaced by one of another format.
+- An output that's a folder, or that can't be read to tell whose it is, is refused.
+- The map is saved first, so a failed run may leave a new map beside an old picture.
+- If someone else's file arrives at an output during a run, the run is refused just before it would be replaced. The map may have been saved by then.
 - A run that's killed may leave a hidden, unfinished file beside each output. The next run that writes that output removes it.
 - The picture and the map can't be the same file. If that only shows once the file is there, as with a link to a new file, the run is refused after the map has been saved.

@@ -19,6 +19,7 @@ It prints the map's key:
 
 - **Shots:** two or more of one size, in any order, as JPEG (not progressive or CMYK), PNG or binary PPM. A shot may have up to 250,000,000 pixels, going by the size that its file states.
 - **Outputs:** PNG or PPM, going by their names. The picture can also be a JPEG.
+- **Your originals are safe.** The picture or the map only replaces a file that's empty, or that this command wrote. A note at the start of each file tells, so a PNG or PPM from a version that wrote none is kept. A JPEG's note has a checksum, so it's also kept once anything has changed it. The last look is just before the new file takes its place, so only a file that arrives in that instant could be lost.
 - **The map** is optional, and its key is printed either way. It mixes the shots' colors by their weights, from blue for the darkest to red for the brightest. A moving object has one shot's color, and a white outline.
 - **Exit codes:** 1 for a shot that's damaged, unsupported, too large or of another size, 2 for a wrong command line, a file that can't be read or an output that's refused, and 3 for an output that can't be written.
 
@@ -35,7 +36,6 @@ The blend is fitted, then brightened, then saved. Both steps work for every form
 - **`--fit WxH`** shrinks the picture in proportion until it just fits that box, whose sides are from 1 to 1,000,000. It never enlarges or crops. Each new pixel is the average of the area that it covers. After the key, it prints `size: 2048x1365`.
 - **`--brighten N`**, from 1 to 200, brings rooms to one brightness, and prints `level: 114 to 170`. A pixel's level is its highest color, and the picture's is the lower median of those. The goal is the least of N, three times the picture's level, and halfway from there to 249, rounded down. A picture that's below its goal has its lower levels spread evenly from 0 to the goal, and those up to 249 from the goal to 249. Higher ones stay, and a pixel's colors keep their proportions.
 - **A name that ends in `.jpg` or `.jpeg`** gets a baseline JPEG, with a color for every pixel. `--quality Q` is from 1 to 100, and is 90 by default. It's refused with another format, and so is a JPEG with a side over 65,500.
-- **Your originals are safe.** An existing file with a JPEG's name is only replaced if it's empty, or a JPEG that this command wrote and that nothing has changed since. A checksum in the JPEG's comment tells. Any other JPEG is kept whatever its name. The last look is just before the new file takes its place, so only a JPEG that arrives in that instant could be lost.
 
 That example takes no longer than a run that writes two PNGs.
 
@@ -120,7 +120,7 @@ These rules start from what the command found in the shots, and finding it is on
 
 **The files**
 - Only the step that saves the two outputs writes files. It doesn't start until all of the shots have been read, and the system has said that neither output is one of them.
-- Nor does it start until both outputs have passed the check for someone else's JPEG. That the check tells those apart, and that it's made again at the end, are only tested.
+- Nor does it start until both outputs have passed the check for someone else's file. That the check tells those apart, and that it's made again at the end, are only tested.
 
 **Where the proof of the blend stops.** Cutting a band, blending it and gathering it are each proved, and so is a plain loop of those steps. The command takes the same steps on several cores, which a proof can't follow, and a test checks that the layers are the same. Handing the study to that step, its layers to the rebuild, and the rebuilt rows to the file are only tested too.
 
@@ -137,7 +137,7 @@ The plain blend has its own proofs of the total, of the one source, and of the e
 - Pictures are read and written correctly. One that's cut short, breaks its format or has data left over is refused without a crash. JPEG and PPM have no checksum, so a changed byte often goes unnoticed.
 - Fitted and brightened pictures are those of plain versions, on generated pictures. test/listing.py tries the built program at 24 megapixels.
 - A JPEG reads back close to its picture, in both of our readers, and has the tables that other programs write. With `--brighten 170`, test/busy takes under 250 KB and averages within 2 levels of its PNG. That libjpeg and Go's library open it was only tried by hand.
-- A camera's JPEG, or one of ours with a byte changed, added or removed, isn't replaced, even through a link or if it arrives during the run.
+- Someone else's file, or a JPEG of ours with a byte changed, added or removed, isn't replaced, even through a link or if it arrives during the run.
 - A shot that's too large is refused from its header, before the rest of its file is read.
 - A blend's memory goes by its pixels, whatever their shape and however many places moved.
 - A link to a shot is known to be that shot, two names for one output are refused, and a crash or a power cut leaves each output whole.

@@ -60,7 +60,7 @@ fn one_file() -> Failure {
 fn not_replaced(original: Original) -> Failure {
   failure(
     :bad_request,
-    "{original.name}: it's already there, and isn't a JPEG that this command wrote",
+    "{original.name}: it's already there, and isn't a file that this command wrote",
   )
 }
 
@@ -76,7 +76,7 @@ fn run(options: Options) {
     }
   }
 
-  // Nor is either written until both are known not to be someone else's JPEG.
+  // Nor is either written until both are known not to be someone else's file.
   claim before saving.blend_into(_, to_map, to_picture, _) {
     originals.check_replaceable(to_picture) returned _
       and if to_map is some(wanted) { originals.check_replaceable(wanted.path) returned _ }

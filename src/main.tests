@@ -15,8 +15,12 @@ import ./formats/writing { Format }
 import ./in_memory
 import ./picture { Picture }
 
-fn as_png(shot: Picture) -> List<u8> { in_memory.encode(shot, :png) }
-fn as_ppm(shot: Picture) -> List<u8> { in_memory.encode(shot, :ppm) }
+fn our_png(shown: Picture) -> List<u8> { in_memory.encode(shown, :png) }
+fn our_ppm(shown: Picture) -> List<u8> { in_memory.encode(shown, :ppm) }
+
+// These two lack our note, as the files of earlier versions and of other programs do.
+fn as_png(shot: Picture) -> List<u8> { concat([our_png(shot)[..33], our_png(shot)[63..]]) }
+fn as_ppm(shot: Picture) -> List<u8> { our_ppm(shot).replace("# Made by roomblend\n", "") }
 
 fn flat(level: Int) -> Picture { gray_picture(4, 3, (_, _) => level) }
 
@@ -39,8 +43,8 @@ test "it writes the blend and its map, and prints the map's key" with scenarios 
   with_shots(() => {
     expect run_command("bright.ppm dark.ppm -o out.ppm -m map.ppm")
       == CommandResult { stdout: "#0000ff  50.0% dark.ppm\n#ff0000  50.0% bright.ppm\n" }
-    expect read_file_bytes("map.ppm") == as_ppm(picture_of(4, 3, (_, _) => [128, 0, 128]))
-    expect read_file_bytes("out.ppm") == as_ppm(flat(128))
+    expect read_file_bytes("map.ppm") == our_ppm(picture_of(4, 3, (_, _) => [128, 0, 128]))
+    expect read_file_bytes("out.ppm") == our_ppm(flat(128))
   })
 }
 
@@ -49,7 +53,7 @@ test "without a map, it writes just the blend, and still prints the key" with sc
     names = io.list_names(".")
     expect run_command("bright.ppm dark.ppm -o out.ppm")
       == CommandResult { stdout: "#0000ff  50.0% dark.ppm\n#ff0000  50.0% bright.ppm\n" }
-    expect read_file_bytes("out.ppm") == as_ppm(flat(128))
+    expect read_file_bytes("out.ppm") == our_ppm(flat(128))
     expect io.list_names(".") == names + ["out.ppm"]
   })
 }
@@ -203,7 +207,8 @@ fn expect_finished(pixels: [u8], options: Str, lines: Str, expected: [u8]) {
 
   expect run_command("a.ppm b.ppm --out room.ppm {options}")
     == CommandResult { stdout: "#0000ff  50.0% a.ppm\n#ff0000  50.0% b.ppm\n{lines}\n" }
-  expect contents("room.ppm") == concat(["P6\n{expected.size / 3} 1\n255\n", expected])
+  expect contents("room.ppm")
+    == concat(["P6\n# Made by roomblend\n{expected.size / 3} 1\n255\n", expected])
 }
 
 test "brightening goes at most halfway to 249, and leaves what's above that" with scenarios {
@@ -263,7 +268,7 @@ test "a shot's format goes by its contents, and an output's by its name" with sc
     write_file("bright", as_png(flat(200)))
     expect run_command("dark.ppm bright -o out.png -m map.ppm")
       == CommandResult { stdout: "#0000ff  50.0% dark.ppm\n#ff0000  50.0% bright\n" }
-    expect read_file_bytes("out.png") == as_png(flat(128))
+    expect read_file_bytes("out.png") == our_png(flat(128))
     expect run_command("dark.ppm bright -o out.gif -m map.ppm")
       == refusal(2, "out.gif: the picture has to end in .jpg, .jpeg, .png or .ppm")
   })
@@ -303,7 +308,7 @@ test "a PPM may have a comment right after each of its numbers" with scenarios {
     write_file("plain.ppm", "P6\n2 1\n255\nABCDEF")
     expect run_command("noted.ppm plain.ppm --out room.ppm --map map.ppm")
       == CommandResult { stdout: "#0000ff  50.0% noted.ppm\n#ff0000  50.0% plain.ppm\n" }
-    expect read_file_bytes("room.ppm") == "P6\n2 1\n255\nABCDEF".bytes
+    expect read_file_bytes("room.ppm") == "P6\n# Made by roomblend\n2 1\n255\nABCDEF".bytes
   })
 }
 
@@ -368,7 +373,7 @@ test "a JPEG with a side over 65,500 is refused, going by its fitted size" with 
 const original: [u8] = embed "formats/samples/balloon.jpg"
 
 fn kept(name: Str) -> CommandResult {
-  refusal(2, "{name}: it's already there, and isn't a JPEG that this command wrote")
+  refusal(2, "{name}: it's already there, and isn't a file that this command wrote")
 }
 
 test "a file with a JPEG's name is only replaced if it's empty or as we wrote it" with scenarios {
@@ -457,6 +462,7 @@ test "no output replaces a file that it didn't write, whatever that holds" (
   others: List<List<u8>> = [
     copy original,
     copy original_png,
+    as_png(flat(9)),
     copy "P6\n1 1\n255\nabc".bytes,
     copy "P6\n# roomblend is next\n1 1\n255\nabc".bytes,
     [u8(rng.below(256))],
@@ -554,13 +560,11 @@ test "two names for one output are refused, and an earlier picture is kept" with
   (alias, is_map, was_there) = (each(Alias.all), each(true, false), each(false, true))
   with_shots(() => {
     other = make_alias(alias)
-    if was_there { write_file("out.ppm", "an earlier picture") }
+    if was_there { write_file("out.ppm", our_ppm(flat(9))) }
     outputs = if is_map { "-o out.ppm -m {other}" } else { "-o {other} -m out.ppm" }
     expect run_command("dark.ppm bright.ppm {outputs}")
       == refusal(2, "the picture and its map need separate files")
-    if was_there {
-      expect read_file_bytes("out.ppm") == "an earlier picture".bytes
-    }
+    if was_there { expect read_file_bytes("out.ppm") == our_ppm(flat(9)) }
   })
 }
 
@@ -574,18 +578,18 @@ test "an output that can't be written is reported" with scenarios {
 
 test "the picture isn't replaced unless its map has been" with scenarios {
   with_shots(() => {
-    write_file("out.ppm", "an earlier picture")
+    write_file("out.ppm", our_ppm(flat(9)))
     expect run_command("dark.ppm bright.ppm -o out.ppm -m gone/map.ppm")
       == refusal(3, "gone/map.ppm: no such file or folder")
-    expect read_file_bytes("out.ppm") == "an earlier picture".bytes
+    expect read_file_bytes("out.ppm") == our_ppm(flat(9))
   })
 }
 
 test "whatever fails, each output is the old one or the new one" with scenarios {
   other = each("map.ppm", "out.ppm")
   with_shots(() => {
-    write_file("out.ppm", "an earlier picture")
-    write_file("map.ppm", "an earlier map")
+    write_file("out.ppm", our_ppm(flat(9)))
+    write_file("map.ppm", our_ppm(flat(7)))
     check_all_or_nothing("dark.ppm bright.ppm -o out.ppm -m map.ppm", ignored_files: [other])
   })
 }

@@ -17,7 +17,7 @@ def samples_of(name):
     """Reads a picture with the program, since copies of a shot blend to exactly that shot."""
     run(name, name, "--out", "read.ppm")
     with open("read.ppm", "rb") as file:
-        return file.read().split(b"\n", 3)[3]
+        return file.read().split(b"\n", 4)[4]
 
 
 def average_loss(jpeg, png):

@@ -9,7 +9,7 @@ WIDTH, HEIGHT, SQUARE = 1500, 1000, 20
 
 def load(path):
     with open(path, "rb") as file:
-        samples = file.read().split(b"\n", 3)[3]
+        samples = file.read().split(b"\n", 4)[4]
     assert len(samples) == 3 * WIDTH * HEIGHT
     return samples
 

@@ -18,10 +18,15 @@ expect_text() {
   grep -qF -- "$2" "$1" || { echo "expected '$2' in $1, but got: $(cat "$1")"; exit 1; }
 }
 
+# Checks that the second file is the first, with the program's note.
+expect_copy() {
+  { printf 'P6\n# Made by roomblend\n'; tail -c +4 "$1"; } | cmp - "$2"
+}
+
 printf 'P6\n2 1\n255\nabcdef' > shot.ppm
 cp shot.ppm kept.ppm
 expect_exit 0 "$PROGRAM" shot.ppm shot.ppm -o blend.ppm -m map.ppm
-cmp shot.ppm blend.ppm
+expect_copy shot.ppm blend.ppm
 
 # A link doesn't get an output past the check that it isn't a shot.
 ln -s shot.ppm soft.ppm
@@ -47,12 +52,12 @@ expect_text err "kept.ppm: --prefer needs one of this run's shots"
 # The time mustn't grow with the square of the height.
 { printf 'P6\n1 300000\n255\n'; head -c 900000 /dev/zero; } > tall.ppm
 expect_exit 0 timeout 10 "$PROGRAM" tall.ppm tall.ppm -o blend.ppm -m map.ppm
-cmp tall.ppm blend.ppm
+expect_copy tall.ppm blend.ppm
 
 # A link to a device is written through.
 ln -s /dev/null unwanted.png
 expect_exit 0 "$PROGRAM" shot.ppm shot.ppm -o alone.ppm -m unwanted.png
-cmp shot.ppm alone.ppm
+expect_copy shot.ppm alone.ppm
 
 # A JPEG that was written by the program is replaced, until anything else touches it.
 expect_exit 0 "$PROGRAM" shot.ppm shot.ppm -o room.jpg
@@ -65,6 +70,13 @@ for name in room.jpg soft.png; do
   expect_text err "$name: it's already there"
 done
 cmp room.jpg kept.jpg
+
+# Nor is any other file replaced, even through a link.
+for name in shot.ppm soft.ppm hard.ppm; do
+  expect_exit 2 "$PROGRAM" --out $name tall.ppm tall.ppm
+  expect_text err "$name: it's already there"
+done
+cmp shot.ppm kept.ppm
 
 # Looking at what an output holds doesn't wait for a pipe.
 mkfifo pipe.jpg

@@ -24,7 +24,7 @@ def blend(extension):
 def load(path, scale):
     """Returns a function from a place in the room to its color in this picture."""
     with open(path, "rb") as file:
-        samples = file.read().split(b"\n", 3)[3]
+        samples = file.read().split(b"\n", 4)[4]
     width = room.WIDTH * scale
     assert len(samples) == 3 * width * room.HEIGHT * scale
 

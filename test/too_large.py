@@ -58,4 +58,4 @@ os.remove("vast")
 # Looking at the start of a pipe loses none of it.
 assert blend_from_pipe("small.ppm") == (0, "")
 with open("out.ppm", "rb") as out, open("small.ppm", "rb") as shot:
-    assert out.read() == shot.read()
+    assert out.read() == b"P6\n# Made by roomblend\n" + shot.read()[3:]

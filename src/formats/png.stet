@@ -197,8 +197,19 @@ pub fn opening(width: Side, height: Side) -> List<u8> {
   var file = signature.list()
   size = concat([u32(width).be_bytes(), u32(height).be_bytes()])
   put_chunk(edit file, "IHDR", concat([size, [8, Color.rgb.code, 0, 0, 0]]))
+  put_chunk(edit file, "tEXt", own_note)
   put_chunk(edit file, "IDAT", deflate.opening)
   file
+}
+
+const own_note = concat(["Software", [0], "roomblend"])
+
+// Whether a file has our note where `opening` puts it.
+pub fn is_own(file: [u8]) -> Bool {
+  var input = cursor.new(file.strip_prefix(signature) else return false)
+  _ = read_first_chunk(edit input) catch _ { return false }
+  (name, contents) = read_chunk(edit input) catch _ { return false }
+  name == "tEXt".bytes and contents == own_note
 }
 
 // Returns a chunk that has these filtered rows.

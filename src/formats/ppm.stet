@@ -83,5 +83,9 @@ fn decode_row(samples: [u8], width: Side, most: Int) -> List<u8> {
 
 // Returns what comes before a picture's rows.
 pub fn opening(width: Side, height: Side) -> List<u8> {
-  "{signature}\n{width} {height}\n255\n".into_bytes()
+  "{own_start}{width} {height}\n255\n".into_bytes()
 }
+
+const own_start = "{signature}\n# Made by roomblend\n"
+
+pub fn is_own(file: [u8]) -> Bool { file.starts_with(own_start) }

@@ -9,7 +9,8 @@ test "what's written reads back the same" (width: SmallSide, height: SmallSide, 
   expect decode(encode(original)) == original
 }
 
-expect encode(picture_of(2, 1, (x, _) => [65 + x, 75 + x, 85 + x])) == "P6\n2 1\n255\nAKUBLV".bytes
+expect encode(picture_of(2, 1, (x, _) => [65 + x, 75 + x, 85 + x]))
+  == "P6\n# Made by roomblend\n2 1\n255\nAKUBLV".bytes
 
 test "the header may have comments, and the pixels may start with a space" {
   expect decode("P6 # made by hand\n1\t1\r\n#\n255\n #\n")
