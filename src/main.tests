@@ -524,6 +524,28 @@ test "an original that arrives during a run is kept, unless it comes after the l
   })
 }
 
+fn mixed_in(name: Str) -> CommandResult {
+  refusal(1, "{name}: this command wrote it, so it can't be blended with a camera's shots")
+}
+
+test "a second run doesn't take the first one's picture or map for a shot" with scenarios {
+  with_shots(() => {
+    shots = write_small_room(has_visitor: false)
+    key = "#0000ff  35.0% dark.ppm\n#00ff00  31.3% medium.ppm\n#ff0000  33.8% bright.ppm\n"
+    write_file("room.ppm", "")
+    expect run_command("{shots} --out room.ppm --map map.png") == CommandResult { stdout: key }
+    expect run_command("{shots} --out room.jpg --map map.png") == CommandResult { stdout: key }
+
+    expect run_command("{shots} room.jpg --out again.png") == mixed_in("room.jpg")
+    expect run_command("{shots} map.png room.ppm --out again.png") == mixed_in("map.png")
+    expect read_file_bytes("again.png") is none
+
+    expect run_command("{shots} --out room.ppm") == CommandResult { stdout: key }
+    expect run_command("room.ppm room.ppm --out copy.png")
+      == CommandResult { stdout: "#0000ff  50.0% room.ppm\n#ff0000  50.0% room.ppm\n" }
+  })
+}
+
 test "the map can't replace the picture" with scenarios {
   with_shots(() => {
     expect run_command("dark.ppm bright.ppm -o out.ppm -m ./out.ppm")
