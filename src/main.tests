@@ -546,6 +546,36 @@ test "a second run doesn't take the first one's picture or map for a shot" with 
   })
 }
 
+test "any mix of our files and others is refused, and either kind alone is blended" (seed: Int)
+    with scenarios {
+  var rng = random.new(seed)
+  shown = jpeg.decode(original).to_picture()
+  ours = [our_png(shown), our_ppm(shown), jpeg_writer.encode(shown, 90)]
+  others = [as_png(shown), as_ppm(shown), copy original]
+  are_ours = List.filled_by(2 + rng.below(3), _ => rng.below(2) == 0)
+  with_shots(() => {
+    names = List.filled_by(are_ours.size, at => "shot{at}")
+    for at, name in names {
+      write_file(name, if are_ours[at] { ours[rng.below(3)] } else { others[rng.below(3)] })
+    }
+
+    result = run_command("{names.join(" ")} -o out.png -m map.png")
+    if are_ours.find(true) is some(first) and are_ours.has(false) {
+      expect result == mixed_in(names[first])
+      expect read_file_bytes("out.png") is none and read_file_bytes("map.png") is none
+    } else {
+      expect result.exit_code == 0
+    }
+  })
+}
+
+test "a fitted picture among the shots is named as ours, and not for its size" with scenarios {
+  with_shots(() => {
+    expect run_command("dark.ppm bright.ppm -o a.jpg --fit 2x2").exit_code == 0
+    expect run_command("a.jpg bright.ppm dark.ppm -o again.png") == mixed_in("a.jpg")
+  })
+}
+
 test "the map can't replace the picture" with scenarios {
   with_shots(() => {
     expect run_command("dark.ppm bright.ppm -o out.ppm -m ./out.ppm")
