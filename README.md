@@ -18,10 +18,11 @@ It prints the map's key:
     moved: 52x52 at 384,336, taken from medium.ppm
 
 - **Shots:** two or more of one size, in any order, as JPEG (not progressive or CMYK), PNG or binary PPM. A shot may have up to 250,000,000 pixels, going by the size that its file states.
+- **An earlier picture or map isn't a shot.** If this command wrote some of the shots but not all, it names the first that it wrote, and writes nothing.
 - **Outputs:** PNG or PPM, going by their names. The picture can also be a JPEG.
 - **Your originals are safe.** The picture or the map only replaces a file that's empty, or that this command wrote. A note at the start of each file tells, so a PNG or PPM from a version that wrote none is kept. A JPEG's note has a checksum, so it's also kept once anything has changed it. The last look is just before the new file takes its place, so only a file that arrives in that instant could be lost.
 - **The map** is optional, and its key is printed either way. It mixes the shots' colors by their weights, from blue for the darkest to red for the brightest. A moving object has one shot's color, and a white outline.
-- **Exit codes:** 1 for a shot that's damaged, unsupported, too large or of another size, 2 for a wrong command line, a file that can't be read or an output that's refused, and 3 for an output that can't be written.
+- **Exit codes:** 1 for a shot that's damaged, unsupported, too large, of another size or an earlier output, 2 for a wrong command line, a file that can't be read or an output that's refused, and 3 for an output that can't be written.
 
 Three to five JPEGs of 24 megapixels take 0.1 to 0.2 seconds and 240 to 320 MB, on four cores with AVX-512. Without AVX-512 they take about 60% longer, and shots that have to be turned upright take about twice the time and memory. To time a house of ten rooms:
 
@@ -138,6 +139,7 @@ The plain blend has its own proofs of the total, of the one source, and of the e
 - Fitted and brightened pictures are those of plain versions, on generated pictures. test/listing.py tries the built program at 24 megapixels.
 - A JPEG reads back close to its picture, in both of our readers, and has the tables that other programs write. With `--brighten 170`, test/busy takes under 250 KB and averages within 2 levels of its PNG. That libjpeg and Go's library open it was only tried by hand.
 - Someone else's file, or a JPEG of ours with a byte changed, added or removed, isn't replaced, even through a link or if it arrives during the run.
+- A mix of this command's files and other shots is refused, in any formats.
 - A shot that's too large is refused from its header, before the rest of its file is read.
 - A blend's memory goes by its pixels, whatever their shape and however many places moved.
 - A link to a shot is known to be that shot, two names for one output are refused, and a crash or a power cut leaves each output whole.

@@ -180,12 +180,24 @@ fn position_among(shots: [cli.File], preferred: cli.File) -> Size {
 }
 
 fn read_shots(files: [cli.File]) -> List<Shot> {
-  outcomes = any_format.finish_all(cores.map(files, start_reading), min(cores.count(), files.size))
+  var readings = List<any_format.Reading>(), are_own = List<Bool>()
+  for (reading, is_own) in cores.map(files, start_reading) {
+    readings.push(reading)
+    are_own.push(is_own)
+  }
+
+  outcomes = any_format.finish_all(readings, min(cores.count(), files.size))
   shots = List.filled_by(files.size, at => match outcomes[at] {
     :read(shot) => shot
     :failed(:unreadable(why)) => fail failure(:bad_request, why)
     :failed(problem) => fail failure(:bad_shot, "{files[at].text()}: {problem.message()}")
   })
+
+  // A blend isn't an exposure, so beside real ones it would seem to have moved everywhere.
+  if are_own.find(true) is some(own) and are_own.has(false) {
+    why = "this command wrote it, so it can't be blended with a camera's shots"
+    fail failure(:bad_shot, "{files[own].text()}: {why}")
+  }
 
   sizes = shots.map(shot => "{shot.width}x{shot.height}")
   if sizes.find_where(size => size != sizes[0]) is some(odd) {
@@ -198,9 +210,14 @@ fn read_shots(files: [cli.File]) -> List<Shot> {
   shots
 }
 
-fn start_reading(file: cli.File) -> any_format.Reading {
-  bytes = read_shot(file.path()) catch e { return :over(:failed(:unreadable("{e.unquoted()}"))) }
-  any_format.start(bytes)
+// Also returns whether this command wrote the file.
+fn start_reading(file: cli.File) -> (any_format.Reading, Bool) {
+  bytes = read_shot(file.path()) catch e {
+    return (:over(:failed(:unreadable("{e.unquoted()}"))), false)
+  }
+
+  is_own = any_format.is_own(bytes)
+  (any_format.start(bytes), is_own)
 }
 
 // Returns a shot's file, or just its start if that's enough to refuse it.
