@@ -1,7 +1,7 @@
 # Notes
 
 ## Open questions about the spec
-- Should `--prefer` win even if it burns a place out, or could show a passer-by twice? The ticket makes it the first choice for every place, but doesn't name rules 8 and 9, so they still hold. A place keeps its usual shot if the preferred one burns it out and isn't the darkest. If such a place may show a passer-by, every place where the preferred shot may show one keeps its usual shot too. Then someone who is only in the preferred shot can be left out.
+- How much is "the view", in rule 15? The shots don't say what's outdoors, so it's taken to be whatever the bright shot burns out, and its color to be its hue. A thing outside that's darker than that can still take a tint from the walls.
 
 ## Rules that must always hold
 1. The blending weights add up to the same total at every pixel, in every layer.
@@ -17,7 +17,8 @@
 11. Nothing is taken for moving just because my camera fades bright colors toward white.
 12. Brightening never washes out the view. Before any JPEG's losses, no pixel gets darker, none newly reaches 250, and two pixels' levels stay in order and at least half as far apart, rounded down.
 13. A file that this command didn't write is never overwritten, unless it's empty.
-14. `--prefer` only changes which shot a place comes from. The same places are listed in the same order, and where nothing moved at all, the picture, the map and the key are as without it.
+14. `--prefer` only changes which shot a place comes from. The same places are listed in the same order, and where nothing moved at all, the picture, the map and the key are as without it. Rules 8 and 9 outrank it.
+15. The color of my walls doesn't change the color of the view.
 
 ## Other rules
 - Shots are ordered by their average brightness, and equal ones stay as given.

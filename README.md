@@ -29,6 +29,12 @@ Three to five JPEGs of 24 megapixels take 0.1 to 0.2 seconds and 240 to 320 MB, 
     cc -O2 bench/house.c -o tmp/house -ljpeg -lm && tmp/house tmp
     bench/house.sh tmp/roomblend tmp
 
+## The view's colors
+Walls of any color leave the view its own hue. The *view* is whatever the bright shot burns out, so it takes in lamps and sunlit patches too. The bright shot is the brightest of up to four, and the one three quarters of the way up in a longer bracket. There a pixel's color comes from that pixel of the shots alone, and the layers only say how bright it is. That fades in as the bright shot's level goes from 218 to 250. The limits are:
+
+- The walls still have a say in how bright the view is.
+- Something outside that's too dark for the bright shot to burn out counts as the room, and can take a tint from the walls.
+
 ## A picture that's ready to list
     roomblend shots/*.jpg --out room.jpg --fit 2048x2048 --brighten 170
 
@@ -84,6 +90,7 @@ Neither happens if you prefer the darkest shot. The limits above still apply. So
 | Draw the map, in which the copies of a shot count as that shot | source_map |
 | Split each shot into layers and blend them, with vector code for the blurring and resampling | blend, layers, resample |
 | Rebuild the picture, and ease in whatever is beyond black or white | layers, sheet, tone |
+| Give the view its own colors back | view_colors |
 | Fit and brighten the picture, if that was asked for | finishing, fitting, brightening |
 | Compress and write both files, as their rows are made unless the picture is fitted, brightened or a JPEG | formats/, saving, originals |
 
@@ -111,8 +118,11 @@ These rules start from what the command found in the shots, and finding it is on
 - The map is drawn from weights that are all on the chosen shot in a place, and are the blend's everywhere else. Turning those into colors, and printing the key, are only tested.
 
 **Splitting and rebuilding**
-- If the covered shots are all one picture, the blend is exactly that picture's layers, and rebuilding those returns it exactly. Easing the result into black and white, and writing it, are only tested.
+- If the covered shots are all one picture, the blend is exactly that picture's layers, and rebuilding those returns it exactly. Easing the result into black and white, recoloring the view and writing it, are only tested.
 - Halving a shot's rows, splitting off their details and mixing those never overflow, on any picture. Nor does rebuilding, however the layers were blended.
+
+**The view**
+- Giving the view its own colors never raises a pixel's highest color, so nothing newly burns out. That the colors are right is only tested.
 
 **Fitting and brightening**
 - A fitted picture fits its box and is never enlarged. If it had to shrink, one side just fits, and the other is rounded in proportion and at least 1. Its pixels are only tested.
@@ -131,6 +141,7 @@ The plain blend has its own proofs of the total, of the one source, and of the e
 - The command's picture, map and key are the plain version's, on generated shots in tiles of several sizes, and on part of test/busy. test/full_size.stet checks that of the built program, on five shots of 6000 by 4000, and that copies of a harsh shot of that size come back exactly.
 - The order of the shots, the places, their sources and the tables are those of a plain search that's given only the pictures, with cells of 4 to 16 pixels and at full size. The two share the code that fits curves, which is compared with a plain search of its own, and that makes limits and tables from them and leaves faded colors out, which is tested on examples.
 - Both the room and the view are visible, a still room has no moving objects, and an object that's left out leaves no ghost in the coarse layers. These tests use drawn rooms, gray and in color, with two to five shots, and no real camera's shots.
+- The view is within 10 degrees of the dark shot's hue, in test/red and in generated rooms with walls of any color. Outside the window and the sunlit patch, recoloring moves no square of 20 by 20 pixels in test/empty by more than 10 levels.
 - Fading isn't taken for movement, in test/fade and test/soft, and in generated rooms with made-up cameras. The walker in test/fade is left out, within 10 levels in each square of 20 by 20 pixels.
 - A passer-by appears once at most in the finished picture, on the drawn shots in test/ and on generated walks. With a preferred shot, those walks let off a walker who wasn't wholly detected in the darkest.
 - With `--prefer`, the same places are found, the map only changes in them and one pixel around, and a still room's picture, map and key don't change. Someone who stood still in all the other shots leaves no smear, in drawn rooms.

@@ -8,6 +8,7 @@ import ./plane { Side }
 import ./score { Gray }
 import ./shot { Shot, group }
 import ./source_map
+import ./view_colors { ViewColors }
 
 // A band has this many of the details. Each one more would double the rows that it shares with its
 // neighbors.
@@ -53,7 +54,7 @@ pub fn Band.blend(
   ghosts: Ghosts,
   depth: Size,
   tile_width: TileWidth,
-) -> (Output, source_map.Band) {
+) -> (Output, source_map.Band, ViewColors) {
   claim result.0.layers.size == if depth <= fine_details { depth + 1 } else { fine_details }
 
   // Whatever the tiles, each sample is an average of the covered shots' own samples of that layer.
@@ -67,7 +68,7 @@ pub fn Band.blend(
   whole = extents(width, height, Span { start: 0, end: width }, @down, depth)
   var out = Output(width, 0, whole, @shots.size, depth <= fine_details)
   var map = source_map.Band(width, @down, @shots.size, tile_width)
-  var start: Size = 0
+  var colors = ViewColors(@down.size()), start: Size = 0
   while start < width {
     invariant out.layers.size == if depth <= fine_details { depth + 1 } else { fine_details }
     invariant start == width or (start < width and start % (32 << fine_details) == 0)
@@ -78,11 +79,11 @@ pub fn Band.blend(
     out.left = start
     across = Span { start, end: min(start + tile_width, width) }
     columns = Span { start: max(start - margin, 0), end: min(across.end + margin, width) }
-    @blend_tile(ghosts, across, columns, depth, edit out, edit map)
+    @blend_tile(ghosts, across, columns, depth, edit out, edit map, edit colors)
     start = across.end
   }
 
-  (out, map)
+  (out, map, colors)
 }
 
 // Blends the pixels `across`, which `columns` has with their margins.
@@ -94,6 +95,7 @@ fn Band.blend_tile(
   depth: Size,
   edit out: Output,
   edit map: source_map.Band,
+  edit colors: ViewColors,
 ) {
   claim out.layers.size == old out.layers.size
 
@@ -141,6 +143,8 @@ fn Band.blend_tile(
     if weighed.has(y) { weigh(edit blender, grays, ghosts, columns, y) }
     if @down.has(y) {
       map.draw(blender.weights(y), columns.start, across, y, ghosts.motion)
+      covered = blender.pixels[y % blend.kept_pixel_rows][..]
+      colors.note(covered, blender.weights(y), columns.start, across, y - @down.start)
     }
 
     proof tile_goes_on(tile, before, blender, out, y)

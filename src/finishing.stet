@@ -4,8 +4,7 @@ import ./fitting { Bounds }
 import ./formats/jpeg_tables { Quality }
 import ./formats/jpeg_writer
 import ./formats/writing { Format, Sink }
-import ./fusion
-import ./layers { Layer }
+import ./fusion { Blended }
 import ./picture { Picture }
 import ./plane { Side }
 import ./sheet { Sheet }
@@ -19,14 +18,14 @@ pub fn Finish.size_for(self, width: Side, height: Side) -> (Side, Side) {
 }
 
 // Also returns the picture's level before and after, if it was to be brightened.
-pub fn Finish.write<S: Sink + Owned>(self, take all: List<Layer>, take sink: S) -> (S, Levels?) {
+pub fn Finish.write<S: Sink + Owned>(self, take blended: Blended, take sink: S) -> (S, Levels?) {
   // A blend that's saved as it is can be written as it's rebuilt, without holding all of it.
   if @encoding is :lossless(format) and @bounds is none and @brightness is none {
-    Sheet { width, height, .. } = all[0][0]
-    return (fusion.write_picture(all, writing.start(sink, format, width, height)), none)
+    Sheet { width, height, .. } = blended.layers[0][0]
+    return (fusion.write_picture(blended, writing.start(sink, format, width, height)), none)
   }
 
-  (finished, levels) = @apply(fusion.to_picture(all))
+  (finished, levels) = @apply(fusion.to_picture(blended))
   match @encoding {
     :lossless(format) => (writing.write_whole(finished, format, sink), levels)
     :jpeg(quality) => {

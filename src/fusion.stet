@@ -17,11 +17,15 @@ import ./sheet { Sheet }
 import ./shot { Row, Shot }
 import ./study { Study }
 import ./tone { Tone }
+import ./view_colors { ViewColors }
 import ./weights
+
+// All that the picture is rebuilt from.
+pub data Blended { layers: List<Layer>, view_colors: ViewColors }
 
 // `totals` has all of each shot's weight, from dark to bright. A re-exposed copy of a shot counts
 // as that shot.
-pub data Fusion { layers: List<Layer>, totals: List<Int>, motion: Motion }
+pub data Fusion { blended: Blended, totals: List<Int>, motion: Motion }
 
 // Hands out bands from the top down, and lets go of the strips that no later one needs.
 data Cutter { shots: List<Shot>, depth: Size, band_height: Side, top: Size = 0 }
@@ -175,28 +179,30 @@ pub fn fuse<S: Sink + Owned>(
   (width, height, map_format) = (bracket.width, bracket.height, map?.format)
   (ghosts, depth) = (Ghosts { height, motion, rough, exact }, layers.depth_for(width, height))
   empty = Collector(width, height, bracket.shots.size, depth)
-  ((all, written), _) = cores.fold_stream(
+  ((all, written, colors), _) = cores.fold_stream(
     Cutter { shots: bracket.into_shots(), depth, band_height: tiling.band_height(width) },
     Cutter.next,
     :in_order,
-    (empty, map),
+    (empty, map, ViewColors(0)),
     band => {
-      (out, drawn) = band.blend(ghosts, depth, tiling.width)
-      format = map_format else return (out, drawn.totals, writing.Band {})
+      (out, drawn, noted) = band.blend(ghosts, depth, tiling.width)
+      format = map_format else return (out, drawn.totals, writing.Band {}, noted)
       var writer = BandWriter(format, width)
       for row in drawn.rows { writer.add(row) }
-      (out, drawn.totals, writer.finish())
+      (out, drawn.totals, writer.finish(), noted)
     },
     (edit so_far, take blended) => {
-      (out, totals, encoded) = take blended
+      (out, totals, encoded, noted) = take blended
       so_far.0.add(out, totals)
       if edit so_far.1 is some(file) { file.add(encoded) }
+      so_far.2.append(noted)
     },
   )
 
-  (blended, totals) = all.finish()
+  (mixed, totals) = all.finish()
+  blended = Blended { layers: mixed, view_colors: colors }
   sink = if take written is some(file) { file.finish() } else { none }
-  (Fusion { layers: blended, totals, motion: ghosts.motion }, sink)
+  (Fusion { blended, totals, motion: ghosts.motion }, sink)
 }
 
 // The same steps as `fuse` takes, in a plain loop. A proof can't follow a fold on several cores, so
@@ -224,7 +230,7 @@ pub fn blend_in_turn(shots: [Shot], ghosts: Ghosts, tiling: Tiling) -> List<Laye
 
     band = cutter.next() else break
     prove shot.are_parts_of(band.shots, shots)
-    (out, drawn) = band.blend(ghosts, depth, tiling.width)
+    (out, drawn, _) = band.blend(ghosts, depth, tiling.width)
     prove every view: View {
       if view.is_whole(width, height, shots.size) and ghosts.shows(shots, view) {
         all.is_due(out, view, depth, band.down)
@@ -239,8 +245,8 @@ pub fn blend_in_turn(shots: [Shot], ghosts: Ghosts, tiling: Tiling) -> List<Laye
   all.finish().0
 }
 
-pub fn write_picture<S: Sink + Owned>(take all: List<Layer>, take file: File<S>) -> S {
-  (detail, half) = layers.rebuild_half(all)
+pub fn write_picture<S: Sink + Owned>(take blended: Blended, take file: File<S>) -> S {
+  (detail, half) = layers.rebuild_half(take blended.layers)
   (tone, format) = (Tone(detail, half), file.format)
   Sheet { width, height, .. } = detail[0]
   band_height = Tiling { height: 32 }.band_height(width)
@@ -254,6 +260,7 @@ pub fn write_picture<S: Sink + Owned>(take all: List<Layer>, take file: File<S>)
       for y in top..min(top + band_height, height) {
         for c, color in detail { doubler.add(color, y, half, c) }
         tone.apply(doubler.rows, edit row)
+        blended.view_colors.restore(y, edit row)
         writer.add(row)
       }
 
@@ -266,8 +273,8 @@ pub fn write_picture<S: Sink + Owned>(take all: List<Layer>, take file: File<S>)
 }
 
 // Returns the picture that `write_picture` writes.
-pub fn to_picture(take all: List<Layer>) -> Picture {
-  (detail, half) = layers.rebuild_half(all)
+pub fn to_picture(take blended: Blended) -> Picture {
+  (detail, half) = layers.rebuild_half(take blended.layers)
   tone = Tone(detail, half)
   Sheet { width, height, .. } = detail[0]
   band_height = Tiling { height: 32 }.band_height(width)
@@ -277,6 +284,7 @@ pub fn to_picture(take all: List<Layer>) -> Picture {
     for i, edit samples in band {
       for c, color in detail { doubler.add(color, top + i, half, c) }
       tone.apply(doubler.rows, edit row)
+      blended.view_colors.restore(top + i, edit row)
       samples = row.joined(width)
     }
   })

@@ -20,7 +20,7 @@ fn expect_as_plain(shots: [Picture], edit rng: random.Rng, most_cells: Side = 25
 
   (ours, expected) = (in_memory.fuse(room, tiling), plain.fuse(room))
   expect ours.picture == expected.picture
-  expect to_picture(in_memory.layers_of(room, tiling)) == expected.picture
+  expect to_picture(in_memory.blend(room, tiling)) == expected.picture
   expect ours.map == plain_map.draw(expected.weights, expected.motion)
 
   names = List<Str>.filled(shots.size, "shot")
@@ -47,7 +47,7 @@ test "the cores make the layers that a plain loop does" (
   room = study_of(List.filled_by(3, k => random_picture(4 * across, 3 * down, Int(seed) + k)))
   Study { bracket, motion, rough, exact } = room
   tiling = Tiling { width: 128, height: 16, least_pixels: 1 }
-  expect in_memory.layers_of(room, tiling)
+  expect in_memory.blend(room, tiling).layers
     == blend_in_turn(bracket.shots, Ghosts { height: bracket.height, motion, rough, exact }, tiling)
 }
 

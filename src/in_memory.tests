@@ -3,8 +3,7 @@ import ./bands { Tiling }
 import ./fixtures { row_of }
 import ./formats/ppm
 import ./formats/writing { BandWriter, Format, Sink }
-import ./fusion
-import ./layers { Layer }
+import ./fusion { Blended }
 import ./motion { Motion }
 import ./picture { Picture }
 import ./plane { Side }
@@ -37,14 +36,14 @@ pub fn fuse(room: Study, tiling: Tiling = Tiling {}) -> Fused {
   empty = writing.start(Buffer {}, :ppm, room.bracket.width, room.bracket.height)
   (fused, map) = fusion.fuse(room, empty, tiling)
   Fused {
-    picture: ppm.decode(fusion.write_picture(fused.layers, empty).bytes),
+    picture: ppm.decode(fusion.write_picture(fused.blended, empty).bytes),
     map: ppm.decode(map?.bytes else panic("a map was asked for")),
     totals: fused.totals,
     motion: fused.motion,
   }
 }
 
-pub fn layers_of(room: Study, tiling: Tiling) -> List<Layer> {
+pub fn blend(room: Study, tiling: Tiling) -> Blended {
   empty = writing.start(Buffer {}, :ppm, room.bracket.width, room.bracket.height)
-  fusion.fuse(room, empty, tiling).0.layers
+  fusion.fuse(room, empty, tiling).0.blended
 }

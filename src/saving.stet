@@ -59,8 +59,8 @@ fn fill_both(
 }
 
 fn fill_picture(take fused: Fusion, take out: Output, finish: Finish) -> (Report, Output) {
-  Fusion { layers, totals, motion } = take fused
-  (file, levels) = finish.write(layers, out)
+  Fusion { blended, totals, motion } = take fused
+  (file, levels) = finish.write(blended, out)
   (Report { totals, motion, levels }, file)
 }
 

@@ -52,8 +52,19 @@ def has_coat(picture, left):
 
 (empty, _, _), (busy, busy_map, key) = blend("empty"), blend("busy")
 
+# The view's own colors burn no more of it out, and leave the room as the layers alone blend it.
+assert sum(max(pixel) >= 250 for pixel in zip(empty[::3], empty[1::3], empty[2::3])) <= 26779
+with open(os.path.join(os.path.dirname(__file__), "empty", "squares.ppm"), "rb") as file:
+    squares = iter(file.read().split(b"\n", 4)[4])
+for top in range(0, HEIGHT, SQUARE):
+    for left in range(0, WIDTH, SQUARE):
+        is_window = 700 <= left < 1180 and 300 <= top < 620
+        is_sunlit = 760 <= left < 1240 and 780 <= top < 900
+        apart = max(abs(level - next(squares)) for level in average(empty, left, top))
+        assert apart <= 10 or is_window or is_sunlit, (left, top)
+
 # How a moving object is re-exposed mustn't change a still room's picture, or the map.
-assert zlib.crc32(empty) == 0xDDA94576
+assert zlib.crc32(empty) == 0x3B6BFA7B
 assert zlib.crc32(busy_map) == 0x1DC1AC93
 assert key == [
     "#0000ff  15.3% dark.jpg",

@@ -4,11 +4,12 @@ import ./layers { Layers }
 import /src/picture { Channel, Picture }
 import /src/plane { Plane }
 import ./tone
+import ./view_colors
 import ./weights
 
 // Blends shots of one size, given the weights for each of their rows.
 pub fn blend(shots: [Picture], finest: [weights.Row]) -> Picture {
-  tone.to_picture(blend_colors(shots, finest))
+  view_colors.restore(tone.to_picture(blend_colors(shots, finest)), shots, finest)
 }
 
 pub fn blend_colors(shots: [Picture], finest: [weights.Row]) -> List<Plane<i16>> {
