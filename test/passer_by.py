@@ -109,6 +109,11 @@ assert lawn[0] < lawn[1], lawn
 assert has_coat(window, 990)
 assert key[3:] == ["moved: 144x456 at 928,392, taken from dark.jpg"], key
 
+# The agent's head is much like the wall, and their trousers are much like the sofa.
+alone, _, _ = blend("agent", ["../empty/dark", "medium", "bright"], prefer="../empty/dark")
+traces = set(squares_unlike(empty, alone))
+assert not traces, traces
+
 # These two cameras fade bright colors toward white, which isn't movement.
 faded, _, key = blend("fade", [1, 2, 3, 4, 5])
 assert key[5:] == [], key
