@@ -52,6 +52,8 @@ Each `moved:` line stands for a *place*: its own pixels, margin included, and no
 1. With three or more shots, where one differs at a place and the rest agree, the place comes from the brightest of the rest that doesn't burn it out. Grain and a few stray patches don't count as differing.
 2. All other places share one shot: the brightest that burns out none of them, or else the darkest. That takes in every place when there are two shots, a place that all of the rest burn out, and one where the shots can't tell which of them differs.
 
+A part that differs only faintly belongs to the place that it adjoins. By itself, a thing has to differ in some color by more than 8 levels in each of two neighboring shots. A faint part needs just over 2 in each. With twice the level in one shot as in the other, that comes to 3 or 4 levels of the darker, or 7 of the brighter, beyond any grain.
+
 Some cameras fade bright colors. Where a still thing has one color near white in a shot, at 224 or above, its other colors there may have faded toward white. That isn't movement, and doesn't make the shot differ. A color that's far darker than the other shots allow still counts, and so does something near white where they show that no color should be.
 
 A detected passer-by who is somewhere else in each shot appears once at most. The chosen shot is brightened or darkened to match the room around it, which can add grain. The limits are:
@@ -59,7 +61,7 @@ A detected passer-by who is somewhere else in each shot appears once at most. Th
 - **Someone who hides the view in the only shot that shows it is kept.**
 - **Someone who stood still for most of the shots counts as the room,** and so may be seen twice. Moving only a few pixels may count as standing still. `--prefer` can leave them out.
 - What the chosen shot has burnt out or left black can't be brought back. It comes out flat, and gray or off color.
-- A part of someone that looks like what's behind it may not be detected. It can leave a trace, or tint what it hid, and someone who is kept can come out with parts missing.
+- A part of someone that's fainter than that, or a faint thing by itself, may not be detected. It can leave a trace, or tint what it hid, and someone who is kept can come out with parts missing.
 - The shots can't tell fading from someone who differs only as fading would, so such a part of them may be missed.
 - The chosen shot doesn't fade as it's brightened, so a place can be a little more colorful than faded things around it. That isn't a smear.
 
@@ -83,6 +85,7 @@ Neither happens if you prefer the darkest shot. The limits above still apply. So
 | Decode each JPEG from 64 places at once, and keep its samples as the file had them | formats/, shot |
 | Learn how each shot's levels show in the next, and find the places that don't fit | study, tally, response, patches, changes |
 | Look at those again, allowing for colors that faded toward white | comparison |
+| Follow each place into the faint parts that adjoin it | faint_parts |
 | Find which shot differs at each place, and choose the shot that the place comes from | odd_shot, sources, motion |
 | Hand out bands of rows to the cores, which take the next four steps a tile at a time | fusion, bands |
 | Paint a re-exposed copy of the chosen shot over the place in the others | reexposure, ghosts |
@@ -145,7 +148,7 @@ The plain blend has its own proofs of the total, of the one source, and of the e
 - Fading isn't taken for movement, in test/fade and test/soft, and in generated rooms with made-up cameras. The walker in test/fade is left out, within 10 levels in each square of 20 by 20 pixels.
 - A passer-by appears once at most in the finished picture, on the drawn shots in test/ and on generated walks. With a preferred shot, those walks let off a walker who wasn't wholly detected in the darkest.
 - With `--prefer`, the same places are found, the map only changes in them and one pixel around, and a still room's picture, map and key don't change. Someone who stood still in all the other shots leaves no smear, in drawn rooms.
-- Someone who is left out leaves no smear: in test/busy, each square of 20 by 20 pixels averages within 10 levels of the empty room's. So do those around the sofa in test/back, apart from two with an undetected piece of coat. Generated rooms check the same for other places and colors, and for someone who is kept.
+- Someone who is left out leaves no smear: in test/busy, each square of 20 by 20 pixels averages within 10 levels of the empty room's. So do those around the sofa in test/back, and all of test/agent with `--prefer`. Generated rooms check the same for other places and colors, for faint parts, and for someone who is kept.
 - Pictures are read and written correctly. One that's cut short, breaks its format or has data left over is refused without a crash. JPEG and PPM have no checksum, so a changed byte often goes unnoticed.
 - Fitted and brightened pictures are those of plain versions, on generated pictures. test/listing.py tries the built program at 24 megapixels.
 - A JPEG reads back close to its picture, in both of our readers, and has the tables that other programs write. With `--brighten 170`, test/busy takes under 250 KB and averages within 2 levels of its PNG. That libjpeg and Go's library open it was only tried by hand.

@@ -15,7 +15,7 @@ pub const cells_on_short_side = 256
 const changed_part = 3
 
 // A region reaches this many cells beyond what changed, to take in soft edges and shadows.
-const margin = 2
+pub const margin = 2
 
 // The cells in the last column and row may be smaller than the rest.
 pub data Grid { width: Side, height: Side, cell_side: Side, columns: Side, rows: Side }
@@ -191,12 +191,13 @@ pub fn Survey.changed_cells(self, grid: Grid) -> List<Cell> {
   changed
 }
 
-// Returns the cells of each region, in reading order of the regions' first cells. No two touch.
-pub fn Survey.regions(self, grid: Grid) -> List<List<Cell>> {
+// Returns the cells of each region around those that changed, in reading order of the regions'
+// first cells. No two touch.
+pub fn regions_around(changed: [Cell], grid: Grid) -> List<List<Cell>> {
   claim are_apart(result)
 
   var is_marked = List.filled(grid.rows, List.filled(grid.columns, false))
-  for cell in @changed_cells(grid) {
+  for cell in changed {
     grid.each_near(cell, margin, near => { is_marked[near.row][near.column] = true })
   }
 

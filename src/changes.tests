@@ -6,7 +6,8 @@ import ./picture { Picture }
 fn regions_of(shots: List<Picture>) -> List<List<Cell>> {
   room = bracket_of(shots)
   grid = grid_for(room.width, room.height)
-  survey(room.shots, response.learn_all(tally.Tally.of_all(room.shots)), grid).regions(grid)
+  responses = response.learn_all(tally.Tally.of_all(room.shots))
+  regions_around(survey(room.shots, responses, grid).changed_cells(grid), grid)
 }
 
 // Returns a copy in which `change` has been given each sample, with its x, y and channel.

@@ -1,7 +1,8 @@
 // All that has to be known about a room before it's blended.
 import ./bracket { Bracket }
-import ./changes { Grid, Survey }
+import ./changes { Cell, Grid, Survey }
 import ./comparison { Comparison }
+import ./faint_parts
 import ./motion { Motion }
 import ./plane { Side }
 import ./reexposure { Reexposure }
@@ -69,7 +70,7 @@ simd fn sampled_light(own: Shot) -> Int {
 
 fn with_motion(
   take room: Bracket,
-  take seen: Tally,
+  seen: Tally,
   responses: [List<Response>],
   take survey: Survey,
   grid: Grid,
@@ -81,16 +82,20 @@ fn with_motion(
 
   // Fading makes misfits of its own, and more by bending the responses. So a patch only counts if
   // it fails a second look too, which allows for both.
-  var unfaded = Tally.of_all(room.shots, :unfaded)
+  unfaded = Tally.of_all(room.shots, :unfaded)
   survey.excuse(Comparison(response.learn_all(unfaded)))
-  regions = survey.regions(grid)
-  if regions.is_empty() { return standing_still(room, survey, responses, grid) }
+  clear = survey.changed_cells(grid)
+  if clear.is_empty() { return standing_still(room, survey, responses, grid) }
 
-  stretches = grid.stretches(regions.flatten())
-  seen.remove(Tally.of(room.shots, stretches))
-  unfaded.remove(Tally.of(room.shots, stretches, :unfaded))
-  response.remove_faded(edit seen, unfaded)
-  outside = response.relearn_all(seen, responses)
+  whole = Whole { shots: room.shots, grid, seen, unfaded, responses }
+  var rest = whole.without(clear)
+  changed = faint_parts.added_to(clear, room.shots, rest.outside, grid)
+  if changed.size > clear.size {
+    rest = whole.without(changed)
+    faint_parts.add_misfits(edit survey, changed[clear.size..], room.shots, rest.outside, grid)
+  }
+
+  Rest { regions, still, outside } = take rest
   moved = motion.in_regions(room.shots, survey, outside, grid, regions, preferred)
 
   var inside = List<(tally.Stretch, Size)>()
@@ -98,8 +103,31 @@ fn with_motion(
     for stretch in grid.stretches(regions[at]) { inside.push((stretch, object.shot)) }
   }
 
-  exact = reexposure.from_still_room(room.shots, seen, outside, inside)
+  exact = reexposure.from_still_room(room.shots, still, outside, inside)
   Study { bracket: room, motion: moved, rough: reexposure.of(responses), exact }
+}
+
+// What was counted and learned in all of the frame.
+data Whole {
+  shots: [Shot],
+  grid: Grid,
+  seen: read Tally,
+  unfaded: read Tally,
+  responses: [List<Response>],
+}
+
+// The places, and what was counted and learned outside them.
+data Rest { regions: List<List<Cell>>, still: Tally, outside: List<List<Response>> }
+
+fn Whole.without(self, changed: [Cell]) -> Rest {
+  claim changes.are_apart(result.regions)
+
+  regions = changes.regions_around(changed, @grid)
+  stretches = @grid.stretches(regions.flatten())
+  var still = @seen.without(Tally.of(@shots, stretches))
+  response.remove_faded(edit still, @unfaded.without(Tally.of(@shots, stretches, :unfaded)))
+  outside = response.relearn_all(still, @responses)
+  Rest { regions, still, outside }
 }
 
 fn standing_still(

@@ -103,11 +103,13 @@ fn count_pairs(red: [u16], green: [u16], blue: [u16], edit counts: [u32]) {
   }
 }
 
-// Takes away the pixels of another tally, which were counted in this one.
-pub fn Tally.remove(edit self, other: Tally) {
-  @counts.parallel_each((k, edit colors) => colors.parallel_each((channel, edit counts) => {
-    for at, count in other.counts[k][channel] { counts[at] -= count }
+// Returns this tally less the pixels of another, which were counted in this one.
+pub fn Tally.without(self, take other: Tally) -> Tally {
+  other.counts.parallel_each((k, edit colors) => colors.parallel_each((channel, edit counts) => {
+    for at, count in @counts[k][channel] { counts[at] = count - counts[at] }
   }))
+
+  other
 }
 
 // Counts one more pixel, given its color in each shot.

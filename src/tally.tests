@@ -22,7 +22,7 @@ test "the levels that are seen are those of the pixels that are left" (seed: i32
   pictures = List.filled_by(3, k => random_picture(90, 1, Int(seed) + k))
   shots = pictures.map(each_one => Shot.of(each_one))
   var rest = Tally.of_all(shots)
-  rest.remove(Tally.of(shots, [Stretch { y: 0, start: 70, end: 90 }]))
+  rest = rest.without(Tally.of(shots, [Stretch { y: 0, start: 70, end: 90 }]))
   for k, own in pictures {
     expect rest.levels_seen(k, 1).list()
       == List.filled_by(256, level => own.channel(0, 1)[..70].has(u8(level)))

@@ -65,23 +65,21 @@ for top in range(0, HEIGHT, SQUARE):
 
 # How a moving object is re-exposed mustn't change a still room's picture, or the map.
 assert zlib.crc32(empty) == 0x3B6BFA7B
-assert zlib.crc32(busy_map) == 0x1DC1AC93
+assert zlib.crc32(busy_map) == 0xFF4D92D5
 assert key == [
     "#0000ff  15.3% dark.jpg",
-    "#00ff00  41.8% medium.jpg",
-    "#ff0000  42.9% bright.jpg",
+    "#00ff00  41.7% medium.jpg",
+    "#ff0000  43.0% bright.jpg",
+    "moved: 148x392 at 376,392, taken from bright.jpg",
     "moved: 140x456 at 680,392, taken from dark.jpg",
     "moved: 148x452 at 976,396, taken from dark.jpg",
-    "moved: 24x68 at 464,400, taken from bright.jpg",
-    "moved: 148x164 at 376,456, taken from bright.jpg",
-    "moved: 44x88 at 392,596, taken from bright.jpg",
 ], key
 traces = set(squares_unlike(empty, busy))
 assert not traces, traces
 
-# The medium shot burns out the two places at the window, so only the other three come from it.
+# The medium shot burns out the two places at the window, so only the other one comes from it.
 preferred, _, key = blend("busy", prefer="medium")
-assert [line.split()[-1] for line in key[3:]] == 2 * ["dark.jpg"] + 3 * ["medium.jpg"], key
+assert [line.split()[-1] for line in key[3:]] == ["medium.jpg"] + 2 * ["dark.jpg"], key
 traces = set(squares_unlike(empty, preferred))
 assert not traces, traces
 
@@ -89,7 +87,7 @@ assert not traces, traces
 back, _, key = blend("back")
 assert [has_coat(back, left) for left in (440, 740, 1040)] == [False, False, True]
 assert key[3:] == [
-    "moved: 148x388 at 376,392, taken from medium.jpg",
+    "moved: 148x392 at 376,392, taken from medium.jpg",
     "moved: 140x456 at 680,392, taken from dark.jpg",
     "moved: 148x456 at 976,392, taken from dark.jpg",
 ], key
@@ -97,9 +95,9 @@ assert key[3:] == [
 # The bright shot has them by the sofa, so preferring it can't show them there as well.
 assert blend("back", prefer="bright")[0] == back
 
-# These two squares hold a piece of red coat in front of the red painting, which isn't detected.
+# Nothing is left of them at the sofa, not even of their red coat in front of the red painting.
 traces = set(squares_unlike(empty, back, up_to=680))
-assert traces <= {(460, 460), (480, 460)}, traces
+assert not traces, traces
 
 # Someone hides the view in the only shot that shows it, and is kept, with the view around them.
 window, _, key = blend("window")

@@ -48,18 +48,30 @@ pub fn of(given: [Picture], most_cells: Int = 256, preferred: Size? = none) -> F
   room = Room { shots: given_as.map(k => given[k]), width, height, side }
   responses = response.learn_all(room.tally((_, _) => true))
   unfaded = response.learn_all(room.tally((_, _) => true, is_unfaded: true))
-  (misfits, rough) = (room.misfits(responses, unfaded), reexposure.of(responses))
-  (places, count) = number_places(room.marks(misfits))
+  (limits, unfaded_limits) = (limits_between(responses, 8, none), limits_between(unfaded, 8, none))
+  var misfits =
+    room.misfits(by_shot => is_still(by_shot, limits) or is_still_or_faded(by_shot, unfaded_limits))
+  rough = reexposure.of(responses)
+  var marks = misfits.map(row => row.map(_ => false))
+  for cell in room.changed(misfits) { mark_around(cell, edit marks) }
+
+  close = limits_between(response.relearn_all(room.still(marks), responses), 2, none)
+  var faint = room.changed(room.misfits(by_shot => is_still_or_faded(by_shot, close)))
+  faint.retain(cell => not marks[cell.1][cell.0])
+  spread(edit marks, faint)
+  (places, count) = number_places(marks)
   if count == 0 {
     return Findings { given_as, cell_side: side, places, objects: [], rough, exact: rough }
   }
 
-  var still = room.tally((x, y) => places[y / side][x / side] is none)
-  response.remove_faded(
-    edit still,
-    room.tally((x, y) => places[y / side][x / side] is none, is_unfaded: true),
-  )
+  still = room.still(marks)
   outside = response.relearn_all(still, responses)
+  usual = limits_between(outside, 8, none)
+  later = room.misfits(by_shot => is_still_or_faded(by_shot, usual))
+  for (column, row) in faint {
+    if marks[row][column] { misfits[row][column] = later[row][column] }
+  }
+
   regions = List.filled_by(
     count,
     position => room.cells().filter(cell => places[cell.1][cell.0] == position),
@@ -139,6 +151,14 @@ fn Room.tally(self, is_counted: fn(Int, Int) -> Bool, is_unfaded: Bool = false) 
   Tally { counts }
 }
 
+// Counts the pixels of the cells that aren't marked, apart from their faded colors.
+fn Room.still(self, marks: [List<Bool>]) -> Tally {
+  var still = @tally((x, y) => not marks[y / @side][x / @side])
+  unfaded = @tally((x, y) => not marks[y / @side][x / @side], is_unfaded: true)
+  response.remove_faded(edit still, unfaded)
+  still
+}
+
 fn color_at(own: Picture, x: Int, y: Int) -> [Int; 3] {
   [own.channel(y, 0)[x], own.channel(y, 1)[x], own.channel(y, 2)[x]]
 }
@@ -147,19 +167,12 @@ fn color_at(own: Picture, x: Int, y: Int) -> [Int; 3] {
 type Patches = List<List<Range>>
 
 // Returns each cell's patches that a still room couldn't have, by row and column.
-fn Room.misfits(
-  self,
-  responses: [List<Response>],
-  unfaded: [List<Response>],
-) -> List<List<List<Patches>>> {
-  (limits, unfaded_limits) = (limits_between(responses, 8, none), limits_between(unfaded, 8, none))
+fn Room.misfits(self, is_allowed: pure fn(Patches) -> Bool) -> List<List<List<Patches>>> {
   parallel.filled_by(
     @height.ceil_div(@side),
     row => List.filled_by(@width.ceil_div(@side), column => {
       patches = @pixels((column, row), 4).map(((x, y)) => @shots.map(own => ranges_at(own, x, y)))
-      patches.filter(
-        by_shot => not is_still(by_shot, limits) and not is_still_or_faded(by_shot, unfaded_limits)
-      )
+      patches.filter(by_shot => not is_allowed(by_shot))
     }),
   )
 }
@@ -236,17 +249,32 @@ fn is_too_dark(level: u8, darker: u8, limits: Limits) -> Bool {
 
 fn Room.is_changed(self, cell: Cell, misfits: Int) -> Bool { 3 * misfits >= @pixels(cell, 4).size }
 
-// Marks each cell that's within two of one that changed.
-fn Room.marks(self, misfits: [List<List<Patches>>]) -> List<List<Bool>> {
-  var marks = misfits.map(row => row.map(_ => false))
-  for (column, row) in @cells() {
-    if not @is_changed((column, row), misfits[row][column].size) { continue }
-    for edit near in marks[max(row - 2, 0)..min(row + 3, marks.size)] {
-      near[max(column - 2, 0)..min(column + 3, misfits[row].size)].fill(true)
-    }
-  }
+fn Room.changed(self, misfits: [List<List<Patches>>]) -> List<Cell> {
+  @cells().filter(cell => @is_changed(cell, misfits[cell.1][cell.0].size))
+}
 
-  marks
+// Marks each cell that's within two of this one.
+fn mark_around(cell: Cell, edit marks: List<List<Bool>>) {
+  (column, row) = cell
+  for y in max(row - 2, 0)..min(row + 3, marks.size) {
+    for x in max(column - 2, 0)..min(column + 3, marks[y].size) { marks[y][x] = true }
+  }
+}
+
+// Marks around each faint cell that touches a marked one, until no more do.
+fn spread(edit marks: List<List<Bool>>, take faint: List<Cell>) {
+  loop {
+    touching = faint.filter(cell => touches(cell, marks))
+    if touching.is_empty() { return }
+    faint.retain(cell => not touches(cell, marks))
+    for cell in touching { mark_around(cell, edit marks) }
+  }
+}
+
+fn touches(cell: Cell, marks: [List<Bool>]) -> Bool {
+  any near in 0..9 {
+    marks.get(cell.1 + near / 3 - 1)?.get(cell.0 + near % 3 - 1) == true
+  }
 }
 
 // Gives marked cells that touch the same number, in reading order, and returns how many there are.
