@@ -122,3 +122,8 @@ walked, _, key = blend("fade", [1, 2, "walker", 4, 5])
 assert len(key[5:]) == 1 and key[5].endswith("taken from 4.jpg"), key
 traces = set(squares_unlike(faded, walked))
 assert not traces, traces
+
+# Someone close to the camera covers up to a third of the bright shot.
+for coat in ("yellow", "blue"):
+    cleared, _, key = blend("coats", ["../empty/dark", "../empty/medium", coat])
+    assert not set(squares_unlike(empty, cleared)), key
