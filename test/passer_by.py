@@ -1,6 +1,7 @@
 #!/usr/bin/env python3
 """Runs the built program, $PROGRAM, on the owner's shots of one room, in the folders here."""
 import os
+import random
 import subprocess
 import zlib
 
@@ -127,3 +128,27 @@ assert not traces, traces
 for coat in ("yellow", "blue"):
     cleared, _, key = blend("coats", ["../empty/dark", "../empty/medium", coat])
     assert not set(squares_unlike(empty, cleared)), key
+
+
+def blend_with_coat(visited, coat, left, width, top=0):
+    """Paints a coat over one of the empty room's shots, and returns the finished run."""
+    for shot, samples in enumerate(EMPTY_SHOTS):
+        painted = bytearray(samples)
+        for y in range(top, HEIGHT) if shot == visited else ():
+            painted[3 * (y * WIDTH + left) : 3 * (y * WIDTH + left + width)] = bytes(coat) * width
+        with open(f"{shot}.ppm", "wb") as file:
+            file.write(b"P6\n%d %d\n255\n" % (WIDTH, HEIGHT) + painted)
+    command = [os.environ["PROGRAM"], "0.ppm", "1.ppm", "2.ppm", "-o", "coat.ppm"]
+    return subprocess.run(command, capture_output=True, text=True)
+
+
+# So may any coat, in either of the brighter shots. None of these looks like the view or the walls.
+EMPTY_SHOTS = [blend("empty", [name, name])[0] for name in ("dark", "medium", "bright")]
+COATS = [(180, 150, 60), (50, 90, 160), (60, 120, 60), (150, 40, 40), (240, 90, 200), (5, 5, 5)]
+rng = random.Random(0)
+for coat in 8 * COATS:
+    top = rng.choice([0, 0, rng.randrange(600)])
+    width = rng.choice([500, rng.randrange(150, 500)]) * HEIGHT // (HEIGHT - top)
+    case = (rng.choice([1, 2]), coat, rng.randrange(WIDTH - width + 1), width, top)
+    run = blend_with_coat(*case)
+    assert run.returncode == 0 and not set(squares_unlike(empty, load("coat.ppm"))), (case, run.stdout)
