@@ -2,6 +2,7 @@
 
 ## Open questions about the spec
 - How much is "the view", in rule 15? The shots don't say what's outdoors, so it's taken to be whatever the bright shot burns out, and its color to be its hue. A thing outside that's darker than that can still take a tint from the walls.
+- May a large place pass over a shot that burns out less than 1 in 50 of it? By that rule alone, a lamp behind a close coat comes out flat and gray, and the picture doesn't match the empty room. So a burnt spot is enough there, as README.md says.
 
 ## Rules that must always hold
 1. The blending weights add up to the same total at every pixel, in every layer.
@@ -21,7 +22,7 @@
 15. The color of my walls doesn't change the color of the view.
 
 ## Other rules
-- Shots are ordered by their average brightness, and equal ones stay as given.
+- Shots are ordered by their average brightness, and equal ones stay as given. But a shot goes before its neighbor if it's over 8 levels darker in more than a third of its samples, and in a third more than it's that much brighter in.
 - Copies of one shot blend to exactly that shot.
 - Shots are brought to 8 bits a color. Transparency, color profiles and other metadata are ignored, and aren't copied to the outputs.
 - A shot with more data than its pixels take is damaged. But a JPEG may have padding, and anything after its end marker, and a PPM may have a newline or more pictures after its first. Those are ignored. A JPEG's padding is bytes of all zeros or all ones, and any other stray byte after its pixels is refused.

@@ -22,7 +22,7 @@ It prints the map's key:
 - **Outputs:** PNG or PPM, going by their names. The picture can also be a JPEG.
 - **Your originals are safe.** The picture or the map only replaces a file that's empty, or that this command wrote. A note at the start of each file tells, so a PNG or PPM from a version that wrote none is kept. A JPEG's note has a checksum, so it's also kept once anything has changed it. The last look is just before the new file takes its place, so only a file that arrives in that instant could be lost.
 - **The map** is optional, and its key is printed either way. It mixes the shots' colors by their weights, from blue for the darkest to red for the brightest. A moving object has one shot's color, and a white outline.
-- **Exit codes:** 1 for a shot that's damaged, unsupported, too large, of another size or an earlier output, 2 for a wrong command line, a file that can't be read or an output that's refused, and 3 for an output that can't be written.
+- **Exit codes:** 1 for a shot that's damaged, unsupported, too large, of another size or an earlier output, and for shots that don't match, 2 for a wrong command line, a file that can't be read or an output that's refused, and 3 for an output that can't be written.
 
 Three to five JPEGs of 24 megapixels take 0.1 to 0.2 seconds and 240 to 320 MB, on four cores with AVX-512. Without AVX-512 they take about 60% longer, and shots that have to be turned upright take about twice the time and memory. To time a house of ten rooms:
 
@@ -65,6 +65,13 @@ A detected passer-by who is somewhere else in each shot appears once at most. Th
 - The shots can't tell fading from someone who differs only as fading would, so such a part of them may be missed.
 - The chosen shot doesn't fade as it's brightened, so a place can be a little more colorful than faded things around it. That isn't a smear.
 
+## Someone close to the camera
+A plain coat over up to a third of the medium or the bright shot is left out, if the other shots agree. In a place that's over a twelfth of the frame, 1 pixel in 50 could be a whole lamp. So if one shot differs there, and it isn't the darkest, a burnt spot is enough to burn the place out: over 100 pixels, and over 1 in 15,000 of the frame's. The darkest shot then never counts as burning it out. A preferred shot is judged as usual. The limits are:
+
+- **If over half of the frame clearly differs, three or more shots are refused.** The command says that they don't match, exits with 1 and writes nothing. Its own pictures aren't refused for that. A coat between a third and a half is usually left out.
+- A coat that's partly like what's behind it isn't refused, and can leave a trace or put that part of the room off color. Near white against the view is the worst, and then the ceiling's own gray.
+- A large place usually comes from the darkest shot, and has its grain. With a camera that fades bright colors, the wall beside a window in it can be some 20 levels from the empty room's.
+
 ## Choosing the shot for what moved
     roomblend shots/*.jpg --out room.jpg --prefer shots/dark.jpg
 
@@ -85,6 +92,7 @@ Neither happens if you prefer the darkest shot. The limits above still apply. So
 | Decode each JPEG from 64 places at once, and keep its samples as the file had them | formats/, shot |
 | Learn how each shot's levels show in the next, and find the places that don't fit | study, tally, response, patches, changes |
 | Look at those again, allowing for colors that faded toward white | comparison |
+| If much has changed, look afresh, from a guess that a large coat can't bend | study, response |
 | Follow each place into the faint parts that adjoin it | faint_parts |
 | Find which shot differs at each place, and choose the shot that the place comes from | odd_shot, sources, motion |
 | Hand out bands of rows to the cores, which take the next four steps a tile at a time | fusion, bands |
@@ -149,6 +157,7 @@ The plain blend has its own proofs of the total, of the one source, and of the e
 - A passer-by appears once at most in the finished picture, on the drawn shots in test/ and on generated walks. With a preferred shot, those walks let off a walker who wasn't wholly detected in the darkest.
 - With `--prefer`, the same places are found, the map only changes in them and one pixel around, and a still room's picture, map and key don't change. Someone who stood still in all the other shots leaves no smear, in drawn rooms.
 - Someone who is left out leaves no smear: in test/busy, each square of 20 by 20 pixels averages within 10 levels of the empty room's. So do those around the sofa in test/back, and all of test/agent with `--prefer`. Generated rooms check the same for other places and colors, for faint parts, and for someone who is kept.
+- With the coats in test/coats, and 48 others over up to a third of a shot, each square of 20 by 20 pixels is within 10 levels of the empty room's. One over two thirds is refused.
 - Pictures are read and written correctly. One that's cut short, breaks its format or has data left over is refused without a crash. JPEG and PPM have no checksum, so a changed byte often goes unnoticed.
 - Fitted and brightened pictures are those of plain versions, on generated pictures. test/listing.py tries the built program at 24 megapixels.
 - A JPEG reads back close to its picture, in both of our readers, and has the tables that other programs write. With `--brighten 170`, test/busy takes under 250 KB and averages within 2 levels of its PNG. That libjpeg and Go's library open it was only tried by hand.

@@ -3,7 +3,7 @@ import parallel
 import ./comparison { Comparison }
 import ./patches { Patch, Screen, patch_side }
 import ./plane { Side }
-import ./response { Response }
+import ./response { Response, usual_tolerance }
 import ./shot { Shot }
 import ./tally { Stretch }
 
@@ -57,6 +57,9 @@ pub fn Grid.area(self, cell: Cell) -> Int {
   (across, down) = (@across(cell.column), @down(cell.row))
   (across.end - across.start) * (down.end - down.start)
 }
+
+// Whether this many cells are more than someone across the room would cover.
+pub fn Grid.is_much(self, cells: Size) -> Bool { 12 * cells > @columns * @rows }
 
 // Returns the position of the region that each cell is in, row by row.
 pub fn Grid.positions(self, regions: [List<Cell>]) -> List<List<Int?>> {
@@ -135,8 +138,13 @@ pub fn Grid.stretches(self, cells: [Cell]) -> List<Stretch> {
 // it in turn. `lights` has the sum of each shot's samples.
 pub data Survey { misfits: List<List<List<Patch>>>, lights: List<Int> }
 
-pub fn survey(shots: [Shot], responses: [List<Response>], grid: Grid) -> Survey {
-  screen = Screen(responses)
+pub fn survey(
+  shots: [Shot],
+  responses: [List<Response>],
+  grid: Grid,
+  tolerance: Int = usual_tolerance,
+) -> Survey {
+  screen = Screen(responses, tolerance)
   bands = parallel.filled_by(grid.rows.ceil_div(4), band => {
     var scanner = patches.Scanner(grid.width, shots.size), misfits = List<List<List<Patch>>>()
     for row in 4 * band..min(4 * band + 4, grid.rows) {

@@ -45,7 +45,7 @@ test "the cores make the layers that a plain loop does" (
   seed: i32,
 ) {
   room = study_of(List.filled_by(3, k => random_picture(4 * across, 3 * down, Int(seed) + k)))
-  Study { bracket, motion, rough, exact } = room
+  Study { bracket, motion, rough, exact, .. } = room
   tiling = Tiling { width: 128, height: 16, least_pixels: 1 }
   expect in_memory.blend(room, tiling).layers
     == blend_in_turn(bracket.shots, Ghosts { height: bracket.height, motion, rough, exact }, tiling)

@@ -97,7 +97,12 @@ fn run(options: Options) {
   }
 
   preferred = options.prefer.map(file => position_among(options.shots, file))
-  room = study.of(read_shots(options.shots), preferred: preferred)
+  (shots, are_own) = read_shots(options.shots)
+  room = study.of(shots, preferred: preferred)
+  if room.is_mostly_changed and options.shots.size > 2 and not are_own {
+    fail failure(:bad_shot, "the shots don't match: over half of the room differs between them")
+  }
+
   finish = Finish { encoding, bounds: options.fit, brightness: options.brighten }
   (width, height) = finish.size_for(room.bracket.width, room.bracket.height)
   if encoding is :jpeg(_) and max(width, height) > jpeg_writer.longest_side {
@@ -179,7 +184,8 @@ fn position_among(shots: [cli.File], preferred: cli.File) -> Size {
   fail failure(:bad_request, "{preferred.text()}: --prefer needs one of this run's shots")
 }
 
-fn read_shots(files: [cli.File]) -> List<Shot> {
+// Also returns whether this command wrote them all.
+fn read_shots(files: [cli.File]) -> (List<Shot>, Bool) {
   var readings = List<any_format.Reading>(), are_own = List<Bool>()
   for (reading, is_own) in cores.map(files, start_reading) {
     readings.push(reading)
@@ -207,7 +213,7 @@ fn read_shots(files: [cli.File]) -> List<Shot> {
     )
   }
 
-  shots
+  (shots, are_own[0])
 }
 
 // Also returns whether this command wrote the file.

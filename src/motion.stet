@@ -119,12 +119,12 @@ pub fn in_regions(
   claim result.grid == grid and every object in result.objects { object.shot < shots.size }
 
   // Each place gets the shot that the rule chooses for it.
-  claim if places_in(shots, survey, outside, grid, regions) returns places
+  claim if places_in(shots, survey, outside, grid, regions, preferred) returns places
       and sources.choose(places, shots.size, preferred) returns chosen {
     result.takes(regions, chosen)
   }
 
-  places = places_in(shots, survey, outside, grid, regions)
+  places = places_in(shots, survey, outside, grid, regions, preferred)
   Motion(grid, regions, sources.choose(places, shots.size, preferred))
 }
 
@@ -134,9 +134,10 @@ fn places_in(
   outside: [List<Response>],
   grid: Grid,
   regions: [List<Cell>],
+  preferred: Size?,
 ) -> List<Place> {
   verdicts = odd_shot.find_each(survey, outside, grid, regions)
-  parallel.filled_by(regions.size, at => Place(shots, grid, regions[at], verdicts[at]))
+  parallel.filled_by(regions.size, at => Place(shots, grid, regions[at], verdicts[at], preferred))
 }
 
 // Whether each region is an object whose pixels all come from its chosen shot, and no other pixel

@@ -3,7 +3,7 @@
 import masks
 import cpu/simd512
 import ./plane { Side }
-import ./response { Range, Response }
+import ./response { Range, Response, usual_tolerance }
 import ./shot { Shot, group }
 import ./tables { Table }
 
@@ -26,10 +26,10 @@ data Bounds { lows: Table, highs: Table }
 // visible in both.
 pub type Screen { bounds: List<List<(Bounds, Bounds)>> }
 
-pub fn Screen.new(responses: [List<Response>]) -> Screen {
+pub fn Screen.new(responses: [List<Response>], tolerance: Int = usual_tolerance) -> Screen {
   Screen {
     bounds: responses.map(colors => colors.map(color => {
-      limits = color.limits()
+      limits = color.limits(tolerance)
       (bounds_of(limits.forward), bounds_of(limits.backward))
     })),
   }

@@ -1,7 +1,7 @@
 // Brightens or darkens one shot's levels to what another shot would have shown.
 import parallel
 import ./picture { Channel }
-import ./response { Response, burnt_out, usual_tolerance }
+import ./response { Hidden, Response, burnt_out, usual_tolerance }
 import ./shot { Shot }
 import ./tally { Stretch, Tally }
 
@@ -55,6 +55,7 @@ pub fn from_still_room(
   take seen_outside: Tally,
   outside: [List<Response>],
   inside: [(Stretch, Size)],
+  hidden: Hidden,
 ) -> Reexposure {
   guess = of(outside)
   leeways = parallel.filled_by(shots.size, k => leeways_for(seen_outside, k))
@@ -66,7 +67,7 @@ pub fn from_still_room(
     for by_shot in pixels.chunks(shots.size) { seen_outside.add(by_shot) }
   }
 
-  of(response.relearn_all(seen_outside, outside))
+  of(response.relearn_all(seen_outside, outside, hidden))
 }
 
 // Returns each pixel that fits, as each shot shows it in turn.

@@ -53,16 +53,16 @@ fn plain_leeways(still: Tally, k: Size) -> Leeways {
   })
 }
 
-fn plain_from_still_room(shots: [Picture], moved: Motion) -> Reexposure {
+fn plain_from_still_room(shots: [Picture], moved: Motion, hidden: Hidden) -> Reexposure {
   responses = response.learn_all(Tally.of_all(shots.map(own => Shot.of(own))))
   var seen = plain_still_tally(shots, moved)
-  outside = response.relearn_all(seen, responses)
+  outside = response.relearn_all(seen, responses, hidden)
   (guess, leeways) = (of(outside), List.filled_by(shots.size, k => plain_leeways(seen, k)))
   add_pixels(edit seen, shots, (x, y) => {
     moved.source_at(x, y) is some(source) and guess.fits(colors_at(shots, x, y), leeways, source)
   })
 
-  of(response.relearn_all(seen, outside))
+  of(response.relearn_all(seen, outside, hidden))
 }
 
 test "the tables for a passer-by are the plain ones" (seed: Int) {
@@ -73,5 +73,5 @@ test "the tables for a passer-by are the plain ones" (seed: Int) {
   if room.motion.objects.is_empty() { return }
 
   shots = room.bracket.shots.map(own => own.to_picture())
-  expect room.exact.tables == plain_from_still_room(shots, room.motion).tables
+  expect room.exact.tables == plain_from_still_room(shots, room.motion, room.hidden).tables
 }

@@ -2,6 +2,7 @@
 // on the camera, and we know neither.
 import parallel
 import cpu/simd512
+import ./ratios
 import ./tally { Tally }
 
 const levels = 256
@@ -193,14 +194,97 @@ pub fn learn_all(seen: Tally) -> List<List<Response>> {
   parallel.map(seen.counts, colors => parallel.map(colors, counts => learn(counts)))
 }
 
+// Returns responses that even a coat over a third of a shot can hardly bend, but that are only a
+// guess: all three colors get one curve, which carries on in proportion from the dimmer samples.
+// The brightest are left out because a coat can hide all that has their levels, such as the view.
+pub fn guess_all(seen: Tally) -> List<List<Response>> {
+  parallel.map(seen.counts, colors => {
+    var counts = List.filled_by(levels * levels, at => colors.sum(color => color[at]))
+    var wanted = 3 * counts[..counts.size - 1].sum() / 4
+    for from in 0..levels {
+      if wanted < 0 { counts.chunk(from, levels).fill(0) }
+      wanted -= counts.chunk(from, levels).sum()
+    }
+
+    points = rising_chain(counts)
+    backward = Curve { points: points.map(point => Point { from: point.to, to: point.from }) }
+    List.filled(3, Response { forward: Curve { points }, backward }.completed())
+  })
+}
+
+// Like `fit`, but no level of either shot is used twice. A plain coat has the same few levels
+// whatever is behind it, so it can only give a few of the points.
+fn rising_chain(counts: [Int]) -> List<Point> {
+  // best[from][to] is the most evidence that a chain can gather below those two levels.
+  var best = List.filled(levels + 1, List.filled(levels + 1, 0))
+  for from in 0..levels {
+    for to, evidence in evidence_for(counts.chunk(from, levels)) {
+      best[from + 1][to + 1] =
+        max(best[from][to] + evidence, max(best[from][to + 1], best[from + 1][to]))
+    }
+  }
+
+  var points = List<Point>(), from = levels, to = levels
+  while from > 0 and to > 0 {
+    if best[from][to] == best[from - 1][to] {
+      from -= 1
+    } else if best[from][to] == best[from][to - 1] {
+      to -= 1
+    } else {
+      (from, to) = (from - 1, to - 1)
+      points.push(Point { from, to })
+    }
+  }
+
+  points.reversed()
+}
+
+// How much of the room is hidden. If it's much, a color may have levels that are only seen in the
+// others, and a step in a curve would show across a whole wall.
+pub type Hidden = little | much
+
 // Learns again from just some of the pixels. If those have nothing that two shots both show, the
 // earlier response stands.
-pub fn relearn_all(seen: Tally, earlier: [List<Response>]) -> List<List<Response>> {
+pub fn relearn_all(
+  seen: Tally,
+  earlier: [List<Response>],
+  hidden: Hidden = :little,
+) -> List<List<Response>> {
   parallel.filled_by(earlier.size, k => parallel.filled_by(3, channel => {
-    learned = learn(seen.counts[k][channel])
-    if learned.forward.last_measured() is none { return earlier[k][channel].completed() }
-    learned.completed()
+    colors = seen.counts[k]
+    learned = if hidden is :much {
+      learn(with_others(colors, channel))
+    } else {
+      learn(colors[channel])
+    }
+
+    var whole = if learned.forward.last_measured() is none {
+      earlier[k][channel].completed()
+    } else {
+      learned.completed()
+    }
+
+    if hidden is :much { whole.forward = whole.forward.smoothed() }
+    whole
   }))
+}
+
+// Adds the other colors' counts to this one's, which count four times as much.
+fn with_others(colors: [List<Int>], channel: Size) -> List<Int> {
+  List.filled_by(levels * levels, at => 3 * colors[channel][at] + colors.sum(color => color[at]))
+}
+
+// Averages each level's prediction with those of four on each side, the nearer counting for more.
+fn Curve.smoothed(self) -> Curve {
+  predictions = @predictions()
+  points = List.filled_by(levels, from => {
+    reach = min(4, min(from, levels - 1 - from))
+    var sum = 0
+    for step in -reach..=reach { sum += (reach + 1 - step.abs()) * predictions[from + step] }
+    Point { from, to: ratios.rounded(sum, (reach + 1) * (reach + 1)) }
+  })
+
+  Curve { points }
 }
 
 // Takes the faded colors out of a tally, given the same pixels' unfaded ones. A camera that doesn't

@@ -8,16 +8,38 @@ import ./shot { Row, Shot }
 // A shot burns a place out if more than one in this many of its pixels have a burnt-out color.
 const burnt_part = 50
 
+// In a large place, that would let through a whole lamp. So where the darkest shot can stand in, a
+// spot is enough: more than this many pixels, and than one in this many of the frame's.
+const least_spot = 100
+const spot_part = 15_000
+
 const darkest = 0
 
 // `odd_shot` differs there while the rest agree. `is_burnt_in` has a flag for each shot. If the
 // darkest is in doubt, it may have someone in a part that no other shot shows.
 pub data Place { odd_shot: Size?, is_burnt_in: List<Bool>, is_darkest_in_doubt: Bool = false }
 
-pub fn Place.new(shots: [Shot], grid: Grid, cells: [Cell], verdict: Verdict) -> Place {
+pub fn Place.new(
+  shots: [Shot],
+  grid: Grid,
+  cells: [Cell],
+  verdict: Verdict,
+  preferred: Size? = none,
+) -> Place {
   area = cells.sum(cell => grid.area(cell))
   runs = grid.runs(cells)
-  is_burnt_in = parallel.map(shots, own => burnt_pixels(own, grid, runs) * burnt_part > area)
+  minds_spots = grid.is_much(cells.size) and verdict.odd_shot is some(odd) and odd != darkest
+  spot = max(least_spot, grid.width * grid.height / spot_part)
+  is_burnt_in = parallel.filled_by(shots.size, k => {
+    burnt = burnt_pixels(shots[k], grid, runs)
+    is_burnt = burnt * burnt_part > area
+    if minds_spots and k != preferred {
+      k != darkest and (is_burnt or burnt > spot)
+    } else {
+      is_burnt
+    }
+  })
+
   Place {
     odd_shot: verdict.odd_shot,
     is_burnt_in,

@@ -6,7 +6,7 @@ import ./faint_parts
 import ./motion { Motion }
 import ./plane { Side }
 import ./reexposure { Reexposure }
-import ./response { Response }
+import ./response { Hidden, Response, close_tolerance, usual_tolerance }
 import ./shot { Shot }
 import ./tally { Tally }
 
@@ -17,13 +17,15 @@ pub type Study {
   pub readonly motion: Motion,
   pub readonly rough: Reexposure,
   pub readonly exact: Reexposure,
+  pub readonly hidden: Hidden = :little,
+  pub readonly is_mostly_changed: Bool = false,
 }
   // What moved is known for every pixel, and each object's source is one of the shots.
   claim @motion.grid.width == @bracket.width and @motion.grid.height == @bracket.height
   claim every object in @motion.objects { object.shot < @bracket.shots.size }
 
 pub fn Study.into_parts(take self) -> (Bracket, Motion, Reexposure, Reexposure) {
-  Study { bracket, motion, rough, exact } = take self
+  Study { bracket, motion, rough, exact, .. } = take self
   (bracket, motion, rough, exact)
 }
 
@@ -41,21 +43,36 @@ pub fn of(
   // that was right.
   var room = bracket.of(given, given.map(own => sampled_light(own)))
   grid = changes.grid_for(room.width, room.height, most_cells)
+  var goes_by_light = true
   loop {
     seen = Tally.of_all(room.shots)
     responses = response.learn_all(seen)
     survey = changes.survey(room.shots, responses, grid)
 
-    var lights = List.filled(given.size, 0)
-    for k, position in room.given_as { lights[position] = survey.lights[k] }
-    sorted = bracket.of(given, lights)
-    if sorted.given_as == room.given_as {
+    sorted = reordered(given, room, survey.lights)
+    if goes_by_light and sorted.given_as != room.given_as {
+      room = sorted
+    } else if seen.first_out_of_order() is some(k) {
+      // A dark coat close to the camera can leave a bright shot with less light than a medium one.
+      var ranks = List.filled_by(given.size, rank => rank)
+      ranks.swap(k, k + 1)
+      room = reordered(given, room, ranks)
+      goes_by_light = false
+    } else {
       rank = preferred.map(position => room.rank_of(position))
       return with_motion(room, seen, responses, survey, grid, rank)
     }
-
-    room = sorted
   }
+}
+
+// Orders the shots afresh, given a key for each of the room's.
+fn reordered(given: [Shot], room: Bracket, keys: [Int]) -> Bracket {
+  require given.size >= 1
+  claim result.width == given[0].width and result.height == given[0].height
+
+  var as_given = List.filled(given.size, 0)
+  for k, position in room.given_as { as_given[position] = keys[k] }
+  bracket.of(given, as_given)
 }
 
 simd fn sampled_light(own: Shot) -> Int {
@@ -84,10 +101,13 @@ fn with_motion(
   // it fails a second look too, which allows for both.
   unfaded = Tally.of_all(room.shots, :unfaded)
   survey.excuse(Comparison(response.learn_all(unfaded)))
+  hidden: Hidden = if grid.is_much(survey.changed_cells(grid).size) { :much } else { :little }
+  whole = Whole { shots: room.shots, grid, seen, unfaded, responses, hidden }
+  if hidden is :much { survey = whole.survey_afresh() }
+
   clear = survey.changed_cells(grid)
   if clear.is_empty() { return standing_still(room, survey, responses, grid) }
 
-  whole = Whole { shots: room.shots, grid, seen, unfaded, responses }
   var rest = whole.without(clear)
   changed = faint_parts.added_to(clear, room.shots, rest.outside, grid)
   if changed.size > clear.size {
@@ -103,8 +123,16 @@ fn with_motion(
     for stretch in grid.stretches(regions[at]) { inside.push((stretch, object.shot)) }
   }
 
-  exact = reexposure.from_still_room(room.shots, still, outside, inside)
-  Study { bracket: room, motion: moved, rough: reexposure.of(responses), exact }
+  exact = reexposure.from_still_room(room.shots, still, outside, inside, hidden)
+  is_mostly_changed = 2 * clear.size > grid.columns * grid.rows
+  Study {
+    bracket: room,
+    motion: moved,
+    rough: reexposure.of(responses),
+    exact,
+    hidden,
+    is_mostly_changed,
+  }
 }
 
 // What was counted and learned in all of the frame.
@@ -114,6 +142,7 @@ data Whole {
   seen: read Tally,
   unfaded: read Tally,
   responses: [List<Response>],
+  hidden: Hidden,
 }
 
 // The places, and what was counted and learned outside them.
@@ -126,8 +155,21 @@ fn Whole.without(self, changed: [Cell]) -> Rest {
   stretches = @grid.stretches(regions.flatten())
   var still = @seen.without(Tally.of(@shots, stretches))
   response.remove_faded(edit still, @unfaded.without(Tally.of(@shots, stretches, :unfaded)))
-  outside = response.relearn_all(still, @responses)
+  outside = response.relearn_all(still, @responses, @hidden)
   Rest { regions, still, outside }
+}
+
+// Someone close to the camera can bend the first responses so far that the room seems to have
+// moved, and not they. So this learns from just the parts that closely fit a sturdier guess.
+fn Whole.survey_afresh(self) -> Survey {
+  doubtful = @survey(response.guess_all(@unfaded), close_tolerance).changed_cells(@grid)
+  @survey(@without(doubtful).outside, usual_tolerance)
+}
+
+fn Whole.survey(self, responses: [List<Response>], tolerance: Int) -> Survey {
+  var found = changes.survey(@shots, responses, @grid, tolerance)
+  found.excuse(Comparison(responses, tolerance))
+  found
 }
 
 fn standing_still(

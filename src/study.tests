@@ -47,8 +47,15 @@ test "shots are ordered by all of their rows, and equal ones stay as given" {
   striped = gray_picture(8, 32, (_, y) => if y % 4 == 2 { 0 } else { 200 })
   (dim, bright) = (gray_picture(8, 32, (_, _) => 90), gray_picture(8, 32, (_, _) => 150))
   expect study_of([striped, dim]).bracket.given_as == [1, 0]
-  expect study_of([bright, striped, dim, bright]).bracket.given_as == [2, 0, 1, 3]
+  expect study_of([bright, striped, dim, bright]).bracket.given_as == [2, 0, 3, 1]
   expect_as_plain([bright, striped, dim, bright])
+}
+
+test "a dark coat over a third of the brighter shot doesn't change their order" {
+  medium = gray_picture(96, 64, (x, _) => 50 + x)
+  bright = gray_picture(96, 64, (x, _) => if x >= 64 { 5 } else { (50 + x) * 3 / 2 })
+  expect study_of([bright, medium]).bracket.given_as == [1, 0]
+  expect_as_plain([bright, medium])
 }
 
 test "a preferred shot is still that shot when the first guess at the order was wrong" {

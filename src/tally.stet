@@ -1,7 +1,7 @@
 // Counts how often each level in one shot goes with each level in the next, in 500 rows or so.
 import parallel
 import ./plane { Side }
-import ./response { nearly_white }
+import ./response { nearly_white, usual_tolerance }
 import ./shot { Shot }
 
 // Some of the pixels of row y.
@@ -110,6 +110,26 @@ pub fn Tally.without(self, take other: Tally) -> Tally {
   }))
 
   other
+}
+
+// Returns the first shot that the next is plainly darker than: in more samples than a coat covers,
+// and in a third more than it's brighter in.
+pub simd fn Tally.first_out_of_order(self) -> Size? {
+  for k, colors in @counts {
+    var darker = 0, brighter = 0, all = 0
+    for counts in colors {
+      for level in 0..256 {
+        in_next = counts.chunk(level, 256)
+        darker += in_next[..max(level - usual_tolerance, 0)].sum()
+        brighter += in_next[min(level + usual_tolerance + 1, 256)..].sum()
+        all += in_next.sum()
+      }
+    }
+
+    if 3 * darker > max(all, 4 * brighter) { return k }
+  }
+
+  none
 }
 
 // Counts one more pixel, given its color in each shot.

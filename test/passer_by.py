@@ -152,3 +152,9 @@ for coat in 8 * COATS:
     case = (rng.choice([1, 2]), coat, rng.randrange(WIDTH - width + 1), width, top)
     run = blend_with_coat(*case)
     assert run.returncode == 0 and not set(squares_unlike(empty, load("coat.ppm"))), (case, run.stdout)
+
+# One that covers most of a shot is refused.
+os.remove("coat.ppm")
+run = blend_with_coat(2, COATS[1], 300, 1000)
+assert run.returncode == 1 and "the shots don't match" in run.stderr, run
+assert not os.path.exists("coat.ppm")

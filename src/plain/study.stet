@@ -5,7 +5,7 @@ import /src/changes { Span }
 import /src/motion { Object }
 import /src/picture { Picture }
 import /src/reexposure { Reexposure }
-import /src/response { Limits, Range, Response }
+import /src/response { Hidden, Limits, Range, Response }
 import /src/sources { Place }
 import /src/study { Study }
 import /src/tally { Tally }
@@ -40,22 +40,38 @@ data Room { shots: List<Picture>, width: Int, height: Int, side: Int }
 
 pub fn of(given: [Picture], most_cells: Int = 256, preferred: Size? = none) -> Findings {
   lights = given.map(own => own.rows.sum(row => row.sum(sample => Int(sample))))
-  given_as = List.filled_by(given.size, k => k).sorted_by(k => lights[k])
+  var given_as = List.filled_by(given.size, k => k).sorted_by(k => lights[k]), next = 1
+  while next < given.size {
+    if is_plainly_darker(given[given_as[next]], given[given_as[next - 1]]) {
+      given_as.swap(next - 1, next)
+      next = 1
+    } else {
+      next += 1
+    }
+  }
+
   (width, height) = (given[0].width, given[0].height)
   var side = 4
   while side * most_cells < min(width, height) { side += 4 }
 
   room = Room { shots: given_as.map(k => given[k]), width, height, side }
   responses = response.learn_all(room.tally((_, _) => true))
-  unfaded = response.learn_all(room.tally((_, _) => true, is_unfaded: true))
-  (limits, unfaded_limits) = (limits_between(responses, 8, none), limits_between(unfaded, 8, none))
-  var misfits =
-    room.misfits(by_shot => is_still(by_shot, limits) or is_still_or_faded(by_shot, unfaded_limits))
-  rough = reexposure.of(responses)
-  var marks = misfits.map(row => row.map(_ => false))
-  for cell in room.changed(misfits) { mark_around(cell, edit marks) }
+  unfaded = room.tally((_, _) => true, is_unfaded: true)
+  var misfits = room.survey(responses, response.learn_all(unfaded), 8)
+  hidden: Hidden = if 12 * room.changed(misfits).size > room.cells().size { :much } else { :little }
+  if hidden is :much {
+    sturdy = response.guess_all(unfaded)
+    better = response.relearn_all(
+      room.still(room.marks(room.survey(sturdy, sturdy, 2))),
+      responses,
+      hidden,
+    )
+    misfits = room.survey(better, better, 8)
+  }
 
-  close = limits_between(response.relearn_all(room.still(marks), responses), 2, none)
+  rough = reexposure.of(responses)
+  var marks = room.marks(misfits)
+  close = limits_between(response.relearn_all(room.still(marks), responses, hidden), 2, none)
   var faint = room.changed(room.misfits(by_shot => is_still_or_faded(by_shot, close)))
   faint.retain(cell => not marks[cell.1][cell.0])
   spread(edit marks, faint)
@@ -65,7 +81,7 @@ pub fn of(given: [Picture], most_cells: Int = 256, preferred: Size? = none) -> F
   }
 
   still = room.still(marks)
-  outside = response.relearn_all(still, responses)
+  outside = response.relearn_all(still, responses, hidden)
   usual = limits_between(outside, 8, none)
   later = room.misfits(by_shot => is_still_or_faded(by_shot, usual))
   for (column, row) in faint {
@@ -76,13 +92,23 @@ pub fn of(given: [Picture], most_cells: Int = 256, preferred: Size? = none) -> F
     count,
     position => room.cells().filter(cell => places[cell.1][cell.0] == position),
   )
-  facts = regions.map(cells => Place {
-    odd_shot: room.odd_shot(cells, misfits, outside),
-    is_burnt_in: room.shots.map(own => room.burns_out(own, cells)),
-    is_darkest_in_doubt: room.doubts_darkest(cells, misfits, outside),
+  first = given_as.find_where(k => k == preferred)
+  facts = regions.map(cells => {
+    odd_shot = room.odd_shot(cells, misfits, outside)
+    is_close = 12 * cells.size > room.cells().size and odd_shot is some(odd) and odd > 0
+    is_burnt_in = List.filled_by(given.size, k => {
+      minds_spots = is_close and k != first
+      not (minds_spots and k == 0) and room.burns_out(room.shots[k], cells, minds_spots)
+    })
+
+    Place {
+      odd_shot,
+      is_burnt_in,
+      is_darkest_in_doubt: room.doubts_darkest(cells, misfits, outside),
+    }
   })
 
-  chosen = sources.choose(facts, given.size, given_as.find_where(k => k == preferred))
+  chosen = sources.choose(facts, given.size, first)
   (guess, leeways) = (reexposure.of(outside), List.filled_by(given.size, k => leeways_of(still, k)))
   var fitting = room.tally((x, y) => {
     position = places[y / side][x / side] else return false
@@ -101,8 +127,20 @@ pub fn of(given: [Picture], most_cells: Int = 256, preferred: Size? = none) -> F
     places,
     objects: List.filled_by(count, position => room.object(regions[position], chosen[position])),
     rough,
-    exact: reexposure.of(response.relearn_all(fitting, outside)),
+    exact: reexposure.of(response.relearn_all(fitting, outside, hidden)),
   }
+}
+
+fn is_plainly_darker(own: Picture, other: Picture) -> Bool {
+  var darker = 0, brighter = 0
+  for y, row in own.rows {
+    for at, level in row {
+      darker += Int(Int(level) + 8 < other.rows[y][at])
+      brighter += Int(Int(level) - 8 > other.rows[y][at])
+    }
+  }
+
+  darker > own.width * own.height and 3 * darker > 4 * brighter
 }
 
 // A column and a row.
@@ -165,6 +203,17 @@ fn color_at(own: Picture, x: Int, y: Int) -> [Int; 3] {
 
 // The range of each color in a patch, by shot.
 type Patches = List<List<Range>>
+
+fn Room.survey(
+  self,
+  responses: [List<Response>],
+  unfaded: [List<Response>],
+  tolerance: Int,
+) -> List<List<List<Patches>>> {
+  (first, second) =
+    (limits_between(responses, tolerance, none), limits_between(unfaded, tolerance, none))
+  @misfits(by_shot => is_still(by_shot, first) or is_still_or_faded(by_shot, second))
+}
 
 // Returns each cell's patches that a still room couldn't have, by row and column.
 fn Room.misfits(self, is_allowed: pure fn(Patches) -> Bool) -> List<List<List<Patches>>> {
@@ -251,6 +300,12 @@ fn Room.is_changed(self, cell: Cell, misfits: Int) -> Bool { 3 * misfits >= @pix
 
 fn Room.changed(self, misfits: [List<List<Patches>>]) -> List<Cell> {
   @cells().filter(cell => @is_changed(cell, misfits[cell.1][cell.0].size))
+}
+
+fn Room.marks(self, misfits: [List<List<Patches>>]) -> List<List<Bool>> {
+  var marks = misfits.map(row => row.map(_ => false))
+  for cell in @changed(misfits) { mark_around(cell, edit marks) }
+  marks
 }
 
 // Marks each cell that's within two of this one.
@@ -344,9 +399,10 @@ fn Room.doubts_darkest(
   found.any(cell => found.count(near => distance(cell, near) <= 2) > 3)
 }
 
-fn Room.burns_out(self, own: Picture, cells: [Cell]) -> Bool {
+fn Room.burns_out(self, own: Picture, cells: [Cell], minds_spots: Bool) -> Bool {
   pixels = cells.flat_map(cell => @pixels(cell))
-  50 * pixels.count(((x, y)) => any c in 0..3 { own.channel(y, c)[x] >= 250 }) > pixels.size
+  burnt = pixels.count(((x, y)) => any c in 0..3 { own.channel(y, c)[x] >= 250 })
+  50 * burnt > pixels.size or (minds_spots and burnt > 100 and 15_000 * burnt > @width * @height)
 }
 
 fn Room.object(self, cells: [Cell], shot: Size) -> Object {
