@@ -66,7 +66,7 @@ A detected passer-by who is somewhere else in each shot appears once at most. Th
 - The chosen shot doesn't fade as it's brightened, so a place can be a little more colorful than faded things around it. That isn't a smear.
 
 ## Someone close to the camera
-A plain coat over up to a third of the medium or the bright shot is left out, if the other shots agree. In a place that's over a twelfth of the frame, 1 pixel in 50 could be a whole lamp. So if one shot differs there, and it isn't the darkest, a burnt spot is enough to burn the place out: over 100 pixels, and over 1 in 15,000 of the frame's. The darkest shot then never counts as burning it out. A preferred shot is judged as usual. The limits are:
+A plain coat over up to a third of the medium or the bright shot is left out, if the other shots agree. In the owner's room, each square of 20 by 20 pixels is then within 10 levels of the empty room's. In a place that's over a twelfth of the frame, 1 pixel in 50 could be a whole lamp. So if one shot differs there, and it isn't the darkest, a burnt spot is enough to burn the place out: over 100 pixels, and over 1 in 15,000 of the frame's. The darkest shot then never counts as burning it out. A preferred shot is judged as usual. The limits are:
 
 - **If over half of the frame clearly differs, three or more shots are refused.** The command says that they don't match, exits with 1 and writes nothing. Its own pictures aren't refused for that. A coat between a third and a half is usually left out.
 - A coat that's partly like what's behind it isn't refused, and can leave a trace or put that part of the room off color. Near white against the view is the worst, and then the ceiling's own gray.
@@ -85,6 +85,13 @@ A place keeps its usual shot in two cases, and its `moved:` line shows that:
 2. **A passer-by could be seen twice.** That's when some place of the first kind may show a passer-by, and the preferred shot may show one here. A shot may show one unless it's among the rest that agree. For a place of the first kind, so may the darkest, if it differs in a part where all the others are near white.
 
 Neither happens if you prefer the darkest shot. The limits above still apply. So someone who is kept from the preferred shot can have parts missing, or be seen again where another shot has them undetected, as can happen against the view in the darkest.
+
+## Other limits
+- **Light that changes between shots** counts as movement. A lamp that's on in just one can make large places, whose edges may show as stains on the wall.
+- **A very small window,** under about 1% of the frame, can come out mostly burnt out.
+- **Heavy grain or widely spaced shots can make false places** in a still room, and `--prefer` then changes the picture there.
+- **A shot of another room** that has the right size is only refused among three or more, and if over half of the frame clearly differs. Otherwise it can put the whole picture off color.
+- **Giving each shot twice** can keep a passer-by, since two shots then differ.
 
 ## How it works
 | Step | In src/ |
