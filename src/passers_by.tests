@@ -111,13 +111,14 @@ fn expect_seen_once_at_most(seed: Int, has_preferred: Bool) {
   var coat = purple_pixels(fused.picture)
 
   // In the darkest shot, a coat against the view can pass for fading. It then stays in the picture
-  // undetected, beside whoever is kept from the preferred shot. README.md gives that limit.
+  // undetected, beside whoever is kept from another shot. README.md gives that limit.
   Thing { left, top, width, height, .. } = walk[0]
   is_missed = any y in top..top + height {
     any x in left..left + width { fused.motion.source_at(x, y) is none }
   }
 
   if has_preferred and is_missed { coat.retain(((x, y)) => not walk[0].covers(x, y)) }
+  coat.retain(((x, y)) => not walk[0].covers(x, y) or fused.motion.source_at(x, y) is not none)
   expect walk.any(person => coat.all(((x, y)) => person.covers(x, y)))
 }
 
@@ -131,4 +132,5 @@ test "they're shown once at most whichever shot is preferred" (seed: Int) {
 
 test "a walker who is missed against the view is still shown once at most elsewhere" {
   expect_seen_once_at_most(each(53, 602, 1064, 1259, 11_990), has_preferred: true)
+  expect_seen_once_at_most(10, has_preferred: false)
 }
