@@ -27,7 +27,7 @@ fn hue_of(color: [F64; 3]) -> F64 {
   if top == green { 120.0 + per_level * (blue - red) } else { 240.0 + per_level * (red - green) }
 }
 
-fn expect_same_hue(blend: Picture, dark: Picture, box: Thing) {
+pub fn expect_same_hue(blend: Picture, dark: Picture, box: Thing) {
   apart = (hue_of(average(blend, box)) - hue_of(average(dark, box))).abs()
   expect min(apart, 360.0 - apart) <= 10.0
 }

@@ -47,6 +47,33 @@ pub fn largest_difference(a: Picture, b: Picture) -> Int {
   largest
 }
 
+// A speck is two neighboring pixels that are over 20 levels apart in some color of the picture, but
+// within 6 in every color of every shot.
+pub fn count_specks(shown: Picture, shots: [Picture]) -> Int {
+  var specks = 0
+  for (across, down) in [(1, 0), (0, 1)] {
+    for y in 0..shown.height - down {
+      for x in 0..shown.width - across {
+        if step_at(shown, x, y, across, down) > 20
+            and shots.all(shot => step_at(shot, x, y, across, down) <= 6) {
+          specks += 1
+        }
+      }
+    }
+  }
+
+  specks
+}
+
+fn step_at(shown: Picture, x: Int, y: Int, across: Int, down: Int) -> Int {
+  var step = 0
+  for c in 0..3 {
+    step = max(step, (Int(shown.channel(y, c)[x]) - shown.channel(y + down, c)[x + across]).abs())
+  }
+
+  step
+}
+
 // Nothing in the room is this purple, not even a cloud that the blend tints beside the coat.
 pub fn purple_pixels(shown: Picture) -> List<(Int, Int)> {
   var pixels = List<(Int, Int)>()

@@ -6,7 +6,7 @@ import server/scenarios {
   CommandResult, check_all_or_nothing, check_concurrent, main_host, read_file_bytes, run_command,
   write_file,
 }
-import ./drawn_room { Exposure, Thing, largest_difference, shoot }
+import ./drawn_room { Exposure, Thing, count_specks, largest_difference, shoot }
 import ./fixtures { gray_picture, picture_of }
 import ./formats/jpeg
 import ./formats/made_up_jpeg
@@ -65,22 +65,94 @@ const small_room: [(Text, [[u8; 3]; 5]); 3] = [
   ("bright.ppm", [[102, 99, 92], [127, 127, 127], [127, 127, 127], [80, 58, 40], [58, 40, 27]]),
 ]
 
+// Writes a shot of that room. `in_front` gives the color of anything that hides a pixel.
+fn write_small_shot(name: Str, colors: [[u8; 3]; 5], in_front: fn(Int, Int) -> [u8; 3]?) {
+  var file = copy "P6\n96 64\n127\n".bytes
+  for at in 0..96 * 64 {
+    (x, y) = (at % 96, at / 96)
+    is_view = 24 <= x < 88 and 4 <= y < 36
+    surface = if is_view { 2 - y / 4 % 2 } else if y >= 44 { 3 + x / 4 % 2 } else { 0 }
+    file.extend(in_front(x, y) else colors[surface])
+  }
+
+  write_file(name, file)
+}
+
 // Writes that room's shots, and returns the start of a command that blends them.
 fn write_small_room(has_visitor: Bool) -> Str {
   for (name, colors) in small_room {
-    var file = copy "P6\n96 64\n127\n".bytes
-    for at in 0..96 * 64 {
-      (x, y) = (at % 96, at / 96)
+    write_small_shot(name, colors, (x, y) => {
       is_visitor = has_visitor and name == "medium.ppm" and 48 <= x < 64 and 8 <= y < 56
-      is_view = 24 <= x < 88 and 4 <= y < 36
-      surface = if is_view { 2 - y / 4 % 2 } else if y >= 44 { 3 + x / 4 % 2 } else { 0 }
-      file.extend(if is_visitor { [2, 2, 39] } else { colors[surface] })
-    }
-
-    write_file(name, file)
+      if is_visitor { [2, 2, 39] } else { none }
+    })
   }
 
   "dark.ppm medium.ppm bright.ppm"
+}
+
+// Gives that room a view that's a level short of burning out in the dark shot, in every other
+// stripe. The other shots have it white.
+fn write_bright_view(stripes: [[u8; 3]; 2], walls: [[u8; 3]; 3]) {
+  for k, (name, usual) in small_room {
+    view: [[u8; 3]; 2] = if k == 0 { stripes } else { [[127; 3]; 2] }
+    write_small_shot(name, [walls[k], view[0], view[1], usual[3], usual[4]], (_, _) => none)
+  }
+}
+
+const bright_sky: [[u8; 3]; 2] = [[76, 102, 126], [76, 102, 127]]
+const gray_walls: [[u8; 3]; 3] = [[24, 23, 21], [52, 50, 46], [102, 99, 92]]
+
+fn expect_smooth(shots: Str, key: Str) {
+  expect run_command("{shots} --out room.ppm") == CommandResult { stdout: key }
+  pictures = shots.words().map(name => ppm.decode(contents(name)))
+  expect count_specks(ppm.decode(contents("room.ppm")), pictures) < 20
+}
+
+test "a sky that the dark shot just burns out is smooth" with scenarios {
+  with_shots(() => {
+    write_bright_view(bright_sky, gray_walls)
+    key = "#0000ff  23.9% dark.ppm\n#00ff00  36.8% medium.ppm\n#ff0000  39.3% bright.ppm\n"
+    expect run_command("dark.ppm medium.ppm bright.ppm --out room.png --fit 48x48")
+      == CommandResult { stdout: key + "size: 48x32\n" }
+    expect_smooth("dark.ppm medium.ppm bright.ppm", key)
+    expect_smooth("dark.ppm bright.ppm", "#0000ff  33.9% dark.ppm\n#ff0000  66.1% bright.ppm\n")
+  })
+}
+
+test "so is a lawn, between red walls" with scenarios {
+  with_shots(() => {
+    write_bright_view([[104, 126, 66], [104, 127, 66]], [[24, 6, 6], [52, 13, 13], [102, 26, 26]])
+    expect_smooth(
+      "dark.ppm medium.ppm bright.ppm",
+      "#0000ff  22.6% dark.ppm\n#00ff00  14.7% medium.ppm\n#ff0000  62.7% bright.ppm\n",
+    )
+  })
+}
+
+test "so is a sunlit floor" with scenarios {
+  with_shots(() => {
+    for (name, colors) in small_room {
+      write_small_shot(name, colors, (x, y) => {
+        if not (32 <= x < 80 and y >= 48) { return none }
+        if name == "dark.ppm" { [u8(127 - y / 4 % 2), 104, 68] } else { [127; 3] }
+      })
+    }
+
+    expect_smooth(
+      "dark.ppm medium.ppm bright.ppm",
+      "#0000ff  43.3% dark.ppm\n#00ff00  32.4% medium.ppm\n#ff0000  24.2% bright.ppm\n",
+    )
+  })
+}
+
+test "copies of a shot with such a sky give just its pixels" with scenarios {
+  with_shots(() => {
+    write_bright_view(bright_sky, gray_walls)
+    for name in ["a.ppm", "b.ppm"] { write_file(name, contents("dark.ppm")) }
+    expect run_command("a.ppm b.ppm --out room.ppm")
+      == CommandResult { stdout: "#0000ff  50.0% a.ppm\n#ff0000  50.0% b.ppm\n" }
+    expect ppm.decode(contents("room.ppm")) == ppm.decode(contents("a.ppm"))
+  })
 }
 
 test "the picture is fitted, and the map and its key stay in the shots' pixels" with scenarios {
