@@ -1,7 +1,9 @@
 // A view that's smooth in the shots is smooth in the picture, and doesn't pay for that in color.
+import arrays
+import random
 import ./colored_walls { expect_same_hue }
-import ./drawn_room { Thing, count_specks }
-import ./fixtures { study_of }
+import ./drawn_room { Thing, any_color, between, count_specks }
+import ./fixtures { picture_of, study_of }
 import ./formats/jpeg
 import ./in_memory { fuse }
 import ./picture { Picture }
@@ -30,6 +32,43 @@ test "the owner's sky and lawn are smooth, whichever color is brightest" {
   for (left, top) in [(848, 326), (842, 548), (900, 830)] {
     expect_same_hue(blend, dark, Thing { surface: :sky, left, top, width: 10, height: 10 })
   }
+}
+
+// Each shot's levels, in percent of the darkest's.
+const brackets: List<List<Int>> = [
+  [100, 430],
+  [100, 700],
+  [100, 145, 210],
+  [100, 210, 430],
+  [100, 300, 900],
+  [100, 160, 270, 430],
+  [100, 145, 210, 300, 430],
+  [100, 190, 360, 680, 1300],
+]
+
+const window = Thing { surface: :sky, left: 32, top: 8, width: 256, height: 48 }
+
+// The view has any color, and brightens by a level a pixel in the darkest shot. So it passes
+// through every level at which a shot burns out, in one color after another.
+fn shoot_glowing_view(edit rng: random.Rng) -> List<Picture> {
+  var color = [100, between(edit rng, 20, 100), between(edit rng, 20, 100)]
+  rng.shuffle(edit color)
+  (wall, percents) = (any_color(edit rng, 8, 40), brackets[rng.below(brackets.size)])
+
+  // Six stops between shots bring out the darker one's grain. README.md gives that limit.
+  grain = if percents[1] == 700 { 0 } else { rng.below(3) }
+  percents.map(percent => picture_of(320, 128, (x, y) => {
+    arrays.map([0, 1, 2], c => {
+      light = if window.covers(x, y) { color[c] * (x + 8) } else { 100 * wall[c] }
+      (light * percent / 10_000 + between(edit rng, -grain, grain)).clamp(0, 255)
+    })
+  }))
+}
+
+test "a smooth view of any color and brightness is smooth, in any bracket" (seed: Int) {
+  var rng = random.new(seed)
+  shots = shoot_glowing_view(edit rng)
+  expect count_specks(fuse(study_of(shots)).picture, shots) < 20
 }
 
 const empty_files = embed "../test/empty/"
