@@ -20,8 +20,10 @@
 13. A file that this command didn't write is never overwritten, unless it's empty.
 14. `--prefer` only changes which shot a place comes from. The same places are listed in the same order, and where nothing moved at all, the picture, the map and the key are as without it. Rules 8 and 9 outrank it.
 15. The color of my walls doesn't change the color of the view.
+16. A view that's smooth in my shots is smooth in the picture.
 
 ## Other rules
+- How pale the view is goes by how far each pixel's lowest color is from its highest, averaged over what the bright shot burns out.
 - Shots are ordered by their average brightness, and equal ones stay as given. But a shot goes before its neighbor if it's over 8 levels darker in more than a third of its samples, and in a third more than it's that much brighter in.
 - Copies of one shot blend to exactly that shot.
 - Shots are brought to 8 bits a color. Transparency, color profiles and other metadata are ignored, and aren't copied to the outputs.

@@ -30,8 +30,12 @@ Three to five JPEGs of 24 megapixels take 0.1 to 0.2 seconds and 240 to 320 MB, 
     bench/house.sh tmp/roomblend tmp
 
 ## The view's colors
-Walls of any color leave the view its own hue. The *view* is whatever the bright shot burns out, so it takes in lamps and sunlit patches too. The bright shot is the brightest of up to four, and the one three quarters of the way up in a longer bracket. There a pixel's color comes from that pixel of the shots alone, and the layers only say how bright it is. That fades in as the bright shot's level goes from 218 to 250. The limits are:
+Walls of any color leave the view its own hue. The *view* is whatever the bright shot burns out, so it takes in lamps and sunlit patches too. The bright shot is the brightest of up to four, and the one three quarters of the way up in a longer bracket. There a pixel's color comes from that pixel of the shots alone, and the layers only say how bright it is. That fades in as the bright shot's level goes from 218 to 250.
 
+The color starts as the darkest shot's. Each brighter shot has less grain, so it takes over in turn: wholly at level 176, and less and less up to 240, or 250 for the bright shot. So a view that's smooth in the shots is smooth in the picture, even where they burn out. A *speck* is two neighboring pixels that are over 20 levels apart in some color of the picture, but within 6 in every color of every shot. An ordinary still room of 1500 by 1000 has under 100. The limits are:
+
+- The layers can leave specks along a sharp edge, such as a window's bar. With grain of 3 levels, that can come to just over 100.
+- Shots that are five or more stops apart bring out the darker one's grain as specks, and can leave a wall pale where the bright one just burns it out. A place from a much darker shot can have thousands.
 - The walls still have a say in how bright the view is.
 - Something outside that's too dark for the bright shot to burn out counts as the room, and can take a tint from the walls.
 
@@ -140,7 +144,7 @@ These rules start from what the command found in the shots, and finding it is on
 - Halving a shot's rows, splitting off their details and mixing those never overflow, on any picture. Nor does rebuilding, however the layers were blended.
 
 **The view**
-- Giving the view its own colors never raises a pixel's highest color, so nothing newly burns out. That the colors are right is only tested.
+- Giving the view its own colors never raises a pixel's highest color, so nothing newly burns out. That the colors are right, and smooth, is only tested.
 
 **Fitting and brightening**
 - A fitted picture fits its box and is never enlarged. If it had to shrink, one side just fits, and the other is rounded in proportion and at least 1. Its pixels are only tested.
@@ -160,6 +164,7 @@ The plain blend has its own proofs of the total, of the one source, and of the e
 - The order of the shots, the places, their sources and the tables are those of a plain search that's given only the pictures, with cells of 4 to 16 pixels and at full size. The two share the code that fits curves, which is compared with a plain search of its own, and that makes limits and tables from them and leaves faded colors out, which is tested on examples.
 - Both the room and the view are visible, a still room has no moving objects, and an object that's left out leaves no ghost in the coarse layers. These tests use drawn rooms, gray and in color, with two to five shots, and no real camera's shots.
 - The view is within 10 degrees of the dark shot's hue, in test/red and in generated rooms with walls of any color. Outside the window and the sunlit patch, recoloring moves no square of 20 by 20 pixels in test/empty by more than 10 levels.
+- test/sky and test/lawn have under 100 specks, whichever color is brightest, and small generated rooms have under 20. In five of the rooms in test/, the view's average color and the count of burnt pixels are held to fixed bounds.
 - Fading isn't taken for movement, in test/fade and test/soft, and in generated rooms with made-up cameras. The walker in test/fade is left out, within 10 levels in each square of 20 by 20 pixels.
 - A passer-by appears once at most in the finished picture, on the drawn shots in test/ and on generated walks. Those walks let off the undetected pixels of a walker in the darkest shot, and with a preferred shot, all of a walker who has any.
 - With `--prefer`, the same places are found, the map only changes in them and one pixel around, and a still room's picture, map and key don't change. Someone who stood still in all the other shots leaves no smear, in drawn rooms.

@@ -144,7 +144,7 @@ fn Band.blend_tile(
     if @down.has(y) {
       map.draw(blender.weights(y), columns.start, across, y, ghosts.motion)
       covered = blender.pixels[y % blend.kept_pixel_rows][..]
-      colors.note(covered, blender.weights(y), columns.start, across, y - @down.start)
+      colors.note(covered, columns.start, across, y - @down.start)
     }
 
     proof tile_goes_on(tile, before, blender, out, y)

@@ -9,15 +9,19 @@ import ./plane { Side }
 import ./ratios
 import ./response { burnt_out }
 import ./shot { Row }
-import ./weights
 
 const lanes = 32
 
-// A pixel is in the view if a bright shot burns it out, and partly so from this many levels below.
-const whole_share = 32
+const whole_share = 64
 type Share = u8 where it <= whole_share
 
-// The pixels from `left` on, as the shots' weights mix them, and how far each is in the view.
+// A pixel is in the view if a bright shot burns it out, and partly so from this many levels below.
+const view_fade = 32
+
+// From this level up, a camera may have faded a color too far for the view to take it.
+const too_faded = 240
+
+// The pixels from `left` on, in the shots' own colors, and how far each is in the view.
 data Piece { left: Size, shares: [Share; lanes], colors: [[u8; lanes]; 3] }
 
 // Some rows of a picture. Each has only the pieces that are at least partly in the view.
@@ -33,23 +37,21 @@ pub fn ViewColors.append(edit self, take below: ViewColors) { @rows.append(below
 // The brightest of five or more shots often burns out the room as well.
 fn bright_shot(shots: Side) -> Size { (3 * (shots - 1)).ceil_div(4) }
 
-// Notes the pixels `across` of row y, given the shots and their weights from column `left` on.
-pub simd fn ViewColors.note(
-  edit self,
-  by_shot: [Row],
-  parts: weights.Row,
-  left: Size,
-  across: Span,
-  y: Size,
-) {
+// Notes the pixels `across` of row y, given the shots from column `left` on.
+pub simd fn ViewColors.note(edit self, by_shot: [Row], left: Size, across: Span, y: Size) {
   simd512.enable()
-  bright = by_shot[bright_shot(by_shot.size)]
+  bright = bright_shot(by_shot.size)
   for start in across.start - left..across.end - left by lanes {
-    (shares, has_view) = shares_at(bright, start)
+    (shares, has_view) = shares_at(by_shot[bright], start)
     if not has_view { continue }
 
-    var colors = [[u8(0); lanes]; 3]
-    for c in 0..3 { colors[c] = mix_at(by_shot, parts, c, start) }
+    var colors = colors_at(by_shot[0], start)
+    for shot in 1..bright {
+      lean_toward(edit colors, colors_at(by_shot[shot], start), too_faded)
+    }
+
+    // The bright shot only counts on the way into the view, where the darker ones may be grainy.
+    lean_toward(edit colors, colors_at(by_shot[bright], start), burnt_out)
     @rows[y].push(Piece { left: left + start, shares, colors })
   }
 }
@@ -61,29 +63,38 @@ inline fn lanes_at(row: Row, c: Size, start: Size) -> [u8; lanes] {
   own
 }
 
+inline fn colors_at(row: Row, start: Size) -> [[u8; lanes]; 3] {
+  [lanes_at(row, 0, start), lanes_at(row, 1, start), lanes_at(row, 2, start)]
+}
+
+inline fn highest(colors: [[u8; lanes]; 3]) -> [u8; lanes] {
+  var tops = [u8(0); lanes]
+  for k in 0..lanes { tops[k] = max(colors[0][k], max(colors[1][k], colors[2][k])) }
+  tops
+}
+
 // Also returns whether any is above 0.
 inline fn shares_at(bright: Row, start: Size) -> ([Share; lanes], Bool) {
-  (red, green, blue) =
-    (lanes_at(bright, 0, start), lanes_at(bright, 1, start), lanes_at(bright, 2, start))
+  levels = highest(colors_at(bright, start))
   var shares: [Share; lanes] = [0; lanes], largest = u8(0)
   for k in 0..lanes {
-    level = max(red[k], max(green[k], blue[k]))
-    shares[k] = level.clamp(burnt_out - whole_share, burnt_out) - (burnt_out - whole_share)
+    above = levels[k].clamp(burnt_out - view_fade, burnt_out) - (burnt_out - view_fade)
+    shares[k] = above * (whole_share / view_fade)
   }
 
   for k in 0..lanes { largest = max(largest, shares[k]) }
   (shares, largest > 0)
 }
 
-inline fn mix_at(by_shot: [Row], parts: weights.Row, c: Size, start: Size) -> [u8; lanes] {
-  var sums = [u32(weights.total / 2); lanes], mixed = [u8(0); lanes]
-  for shot, row in by_shot {
-    (samples, factors) = (lanes_at(row, c, start), parts.by_shot[shot][start..start + lanes])
-    for k in 0..lanes { sums[k] += u32(samples[k]) * u32(factors[k]) }
+// A brighter shot's colors have less grain, so they gain a share for each level that they're below
+// the limit. The blend's weights won't do for this, since near white one level can swing them.
+inline fn lean_toward(edit colors: [[u8; lanes]; 3], brighter: [[u8; lanes]; 3], limit: u8) {
+  levels = highest(brighter)
+  var says: [Share; lanes] = [0; lanes]
+  for k in 0..lanes { says[k] = min(limit - min(levels[k], limit), whole_share) }
+  for c in 0..3 {
+    for k in 0..lanes { colors[c][k] = toward(colors[c][k], brighter[c][k], says[k]) }
   }
-
-  for k in 0..lanes { mixed[k] = u8(sums[k] >> weights.total_bits) }
-  mixed
 }
 
 // Recolors the view in row y of the blend.
@@ -110,20 +121,16 @@ spec fn highest_at(row: Row, x: Int) -> Int {
 const gain_bits = 7
 
 // The blend brightens the view. Keeping a pixel's colors as far apart as they were would pale it,
-// and keeping them in proportion would be more vivid than the room, so this goes halfway.
+// and keeping them in proportion would be more vivid than the room, so this goes 5/8 of the way.
 inline fn Piece.restore(self, edit row: Row) {
   claim is_no_brighter(row, old row)
 
-  blend = [lanes_at(row, 0, @left), lanes_at(row, 1, @left), lanes_at(row, 2, @left)]
-  var tops = [u8(0); lanes], own_tops = [u8(0); lanes], gains = [u16(0); lanes]
-  for k in 0..lanes { tops[k] = max(blend[0][k], max(blend[1][k], blend[2][k])) }
+  blend = colors_at(row, @left)
+  (tops, own_tops) = (highest(blend), highest(@colors))
+  var gains = [u16(0); lanes]
   for k in 0..lanes {
-    own_tops[k] = max(@colors[0][k], max(@colors[1][k], @colors[2][k]))
-  }
-
-  for k in 0..lanes {
-    halfway = (u32(tops[k]) + u32(own_tops[k])) << (gain_bits - 1)
-    gains[k] = u16(ratios.part_of(halfway, 1, max(u32(own_tops[k]), 1)))
+    between = (5 * u32(tops[k]) + 3 * u32(own_tops[k])) << (gain_bits - 3)
+    gains[k] = u16(ratios.part_of(between, 1, max(u32(own_tops[k]), 1)))
   }
 
   for c in 0..3 {

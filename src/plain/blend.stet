@@ -9,7 +9,7 @@ import ./weights
 
 // Blends shots of one size, given the weights for each of their rows.
 pub fn blend(shots: [Picture], finest: [weights.Row]) -> Picture {
-  view_colors.restore(tone.to_picture(blend_colors(shots, finest)), shots, finest)
+  view_colors.restore(tone.to_picture(blend_colors(shots, finest)), shots)
 }
 
 pub fn blend_colors(shots: [Picture], finest: [weights.Row]) -> List<Plane<i16>> {

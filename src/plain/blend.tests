@@ -24,14 +24,16 @@ test "copies of a picture blend to that picture, whatever their weights" (
   expect blend([shot, shot, shot], weights_of(width, height, 3, (_, _) => rng.below(99))) == shot
 }
 
-test "a shot with all of the weight comes out unchanged" (
+test "a shot with all of the weight comes out unchanged, but for the view's colors" (
   width: SmallSide,
   height: SmallSide,
   seed: i32,
 ) {
   shots = List.filled_by(3, k => random_picture(width, height, Int(seed) + k))
   chosen = each(0..3)
-  expect blend(shots, weights_of(width, height, 3, (k, _) => Int(k == chosen))) == shots[chosen]
+  rows = weights_of(width, height, 3, (k, _) => Int(k == chosen))
+  expect tone.to_picture(blend_colors(shots, rows)) == shots[chosen]
+  expect blend(shots, rows) == view_colors.restore(shots[chosen], shots)
 }
 
 test "flat shots blend to their weighted average" {
