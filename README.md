@@ -66,7 +66,7 @@ A detected passer-by who is somewhere else in each shot appears once at most. Th
 - **Someone who stood still for most of the shots counts as the room,** and so may be seen twice. Moving only a few pixels may count as standing still. `--prefer` can leave them out.
 - What the chosen shot has burnt out or left black can't be brought back. It comes out flat, and gray or off color.
 - A part of someone that's fainter than that, or a faint thing by itself, may not be detected. It can leave a trace, or tint what it hid, and someone who is kept can come out with parts missing.
-- The shots can't tell fading from someone who differs only as fading would, so such a part of them may be missed. Against the view in the darkest shot, it then stays in the picture, in its own color.
+- The shots can't tell fading from someone who differs only as fading would, so such a part of them may be missed. Against the view in the darkest shot, it then stays in the picture, in its own color. If under 4 pixels of them reach past the view, those can stay too, against the wall.
 - The chosen shot doesn't fade as it's brightened, so a place can be a little more colorful than faded things around it. That isn't a smear.
 
 ## Someone close to the camera
@@ -166,7 +166,7 @@ The plain blend has its own proofs of the total, of the one source, and of the e
 - The view is within 10 degrees of the dark shot's hue, in test/red and in generated rooms with walls of any color. Outside the window and the sunlit patch, recoloring moves no square of 20 by 20 pixels in test/empty by more than 10 levels.
 - test/sky and test/lawn have under 100 specks, whichever color is brightest, and small generated rooms have under 20. In five of the rooms in test/, the view's average color and the count of burnt pixels are held to fixed bounds.
 - Fading isn't taken for movement, in test/fade and test/soft, and in generated rooms with made-up cameras. The walker in test/fade is left out, within 10 levels in each square of 20 by 20 pixels.
-- A passer-by appears once at most in the finished picture, on the drawn shots in test/ and on generated walks. Those walks let off the undetected pixels of a walker in the darkest shot, and with a preferred shot, all of a walker who has any.
+- A passer-by appears once at most in the finished picture, on the drawn shots in test/ and on generated walks. Those walks let off the undetected pixels that the darkest shot's walker has in front of the view, but none against a wall or the floor. With a preferred shot, they let off all of that walker if any part is undetected. About 1 walk in 6,000 would fail, as NOTES.md says.
 - With `--prefer`, the same places are found, the map only changes in them and one pixel around, and a still room's picture, map and key don't change. Someone who stood still in all the other shots leaves no smear, in drawn rooms.
 - Someone who is left out leaves no smear: in test/busy, each square of 20 by 20 pixels averages within 10 levels of the empty room's. So do those around the sofa in test/back, and all of test/agent with `--prefer`. Generated rooms check the same for other places and colors, for faint parts, and for someone who is kept.
 - With the coats in test/coats, and 48 others over up to a third of a shot, each square of 20 by 20 pixels is within 10 levels of the empty room's. One over two thirds is refused.

@@ -24,6 +24,8 @@ pub fn Thing.covers(self, x: Int, y: Int) -> Bool {
   @left <= x < @left + @width and @top <= y < @top + @height
 }
 
+pub fn is_view(x: Int, y: Int) -> Bool { 24 <= x < 88 and 4 <= y < 36 }
+
 // The first thing is in front.
 fn surface_at(things: [Thing], x: Int, y: Int) -> Surface {
   if things.first_where(thing => thing.covers(x, y)) is some(front) { return front.surface }
@@ -31,7 +33,7 @@ fn surface_at(things: [Thing], x: Int, y: Int) -> Surface {
     return if x % 8 < 4 { :pale_board } else { :dark_board }
   }
 
-  if 24 <= x < 88 and 4 <= y < 36 {
+  if is_view(x, y) {
     return if y % 8 < 4 { :sky } else { :cloud }
   }
 

@@ -1,8 +1,8 @@
 // Who is left out of the picture, who is kept, and which shot each place comes from.
 import random
 import ./drawn_room {
-  Surface, Thing, any_percents, any_walk, between, expect_as_if_still, purple_pixels, shoot_painted,
-  usual_paints,
+  Surface, Thing, any_percents, any_walk, between, expect_as_if_still, is_view, purple_pixels,
+  shoot_painted, usual_paints,
 }
 import ./fixtures { study_of }
 import ./in_memory { fuse }
@@ -118,7 +118,10 @@ fn expect_seen_once_at_most(seed: Int, has_preferred: Bool) {
   }
 
   if has_preferred and is_missed { coat.retain(((x, y)) => not walk[0].covers(x, y)) }
-  coat.retain(((x, y)) => not walk[0].covers(x, y) or fused.motion.source_at(x, y) is not none)
+  coat.retain(((x, y)) => {
+    not (walk[0].covers(x, y) and is_view(x, y) and fused.motion.source_at(x, y) is none)
+  })
+
   expect walk.any(person => coat.all(((x, y)) => person.covers(x, y)))
 }
 
