@@ -1,8 +1,8 @@
 # Notes
 
 ## Open questions about the spec
-- How much is "the view", in rule 15? The shots don't say what's outdoors, so it's taken to be whatever the bright shot burns out, and its color to be its hue. A thing outside that's darker than that can still take a tint from the walls.
-- May a large place pass over a shot that burns out less than 1 in 50 of it? By that rule alone, a lamp behind a close coat comes out flat and gray, and the picture doesn't match the empty room. So a burnt spot is enough there, as README.md says.
+- May places change, to catch a sliver of a walker against a wall? Such pixels count as a second sighting, and 5 of 30,000 generated walks have up to a row of them, in a part that's under 4 pixels thick and isn't detected. The gate's walks have none. In src/passers_by.tests, seeds 1064, 4325, 11389, 14475 and 19463 show it, without a preferred shot. Finding them would change places, which the owner has ruled out for now.
+- Should shots that are five or more stops apart give up color to be smooth? There the darker shot's grain can show as specks in the view, against rule 16. Spreading its colors less would hide that, but the view mustn't get paler, so it's a limit in README.md.
 
 ## Rules that must always hold
 1. The blending weights add up to the same total at every pixel, in every layer.
@@ -19,7 +19,7 @@
 12. Brightening never washes out the view. Before any JPEG's losses, no pixel gets darker, none newly reaches 250, and two pixels' levels stay in order and at least half as far apart, rounded down.
 13. A file that this command didn't write is never overwritten, unless it's empty.
 14. `--prefer` only changes which shot a place comes from. The same places are listed in the same order, and where nothing moved at all, the picture, the map and the key are as without it. Rules 8 and 9 outrank it.
-15. The color of my walls doesn't change the color of the view.
+15. The color of my walls doesn't change the color of the view. The view is whatever the bright shot burns out.
 16. A view that's smooth in my shots is smooth in the picture.
 
 ## Other rules
