@@ -1,5 +1,4 @@
 // A view that's smooth in the shots is smooth in the picture, and doesn't pay for that in color.
-import arrays
 import random
 import ./colored_walls { expect_same_hue }
 import ./drawn_room { Thing, any_color, between, count_specks }
@@ -58,10 +57,13 @@ fn shoot_glowing_view(edit rng: random.Rng) -> List<Picture> {
   // Six stops between shots bring out the darker one's grain. README.md gives that limit.
   grain = if percents[1] == 700 { 0 } else { rng.below(3) }
   percents.map(percent => picture_of(320, 128, (x, y) => {
-    arrays.map([0, 1, 2], c => {
+    var pixel = [0; 3]
+    for c, edit level in pixel {
       light = if window.covers(x, y) { color[c] * (x + 8) } else { 100 * wall[c] }
-      (light * percent / 10_000 + between(edit rng, -grain, grain)).clamp(0, 255)
-    })
+      level = (light * percent / 10_000 + between(edit rng, -grain, grain)).clamp(0, 255)
+    }
+
+    pixel
   }))
 }
 
