@@ -44,7 +44,7 @@ The color starts as the darkest shot's. Each brighter shot has less grain, so it
 
 The blend is fitted, then brightened, then saved. Both steps work for every format, and round halves up. The map and its key stay in the shots' own pixels.
 
-- **`--fit WxH`** shrinks the picture in proportion until it just fits that box, whose sides are from 1 to 1,000,000. It never enlarges or crops. Each new pixel is the average of the area that it covers. After the key, it prints `size: 2048x1365`.
+- **`--fit WxH`** shrinks the picture in proportion until it just fits that box, whose sides are from 1 to 1,000,000. It never enlarges or crops. Each new pixel is the average of the area that it covers. After the key, it prints `size: 2048x1365`, even if nothing shrank.
 - **`--brighten N`**, from 1 to 200, brings rooms to one brightness, and prints `level: 114 to 170`. A pixel's level is its highest color, and the picture's is the lower median of those. The goal is the least of N, three times the picture's level, and halfway from there to 249, rounded down. A picture that's below its goal has its lower levels spread evenly from 0 to the goal, and those up to 249 from the goal to 249. Higher ones stay, and a pixel's colors keep their proportions.
 - **A name that ends in `.jpg` or `.jpeg`** gets a baseline JPEG, with a color for every pixel. `--quality Q` is from 1 to 100, and is 90 by default. It's refused with another format, and so is a JPEG with a side over 65,500.
 
@@ -60,7 +60,7 @@ A part that differs only faintly belongs to the place that it adjoins. By itself
 
 Some cameras fade bright colors. Where a still thing has one color near white in a shot, at 224 or above, its other colors there may have faded toward white. That isn't movement, and doesn't make the shot differ. A color that's far darker than the other shots allow still counts, and so does something near white where they show that no color should be.
 
-A detected passer-by who is somewhere else in each shot appears once at most. The chosen shot is brightened or darkened to match the room around it, which can add grain. The limits are:
+A detected passer-by who is somewhere else in each shot appears once at most. The chosen shot is brightened or darkened to match the room around it in color, brightness and contrast, which can add grain. The limits are:
 
 - **Someone who hides the view in the only shot that shows it is kept.**
 - **Someone who stood still for most of the shots counts as the room,** and so may be seen twice. Moving only a few pixels may count as standing still. `--prefer` can leave them out.
@@ -81,12 +81,12 @@ A plain coat over up to a third of the medium or the bright shot is left out, if
 
 **`--prefer SHOT`** makes that shot the first choice for every place, even if it's darker than the usual one, or is the shot that differs. So an agent who had left by then is gone, and someone who is only in that shot is kept. The same places are listed in the same order, and each is matched to the room as usual. The shot gets no extra say in the still parts.
 
-SHOT has to be one of the run's shots, by any path or link. Otherwise the command names it, exits with 2 and writes nothing.
+SHOT has to be one of the run's shots, by any path or link, and not a copy. Otherwise the command names it, exits with 2 and writes nothing.
 
-A place keeps its usual shot in two cases, and its `moved:` line shows that:
+A place keeps its usual shot in two cases, with no warning but its `moved:` line and the map:
 
 1. **The preferred shot burns it out,** and isn't the darkest.
-2. **A passer-by could be seen twice.** That's when some place of the first kind may show a passer-by, and the preferred shot may show one here. A shot may show one unless it's among the rest that agree. For a place of the first kind, so may the darkest, if it differs in a part where all the others are near white.
+2. **A passer-by could be seen twice.** That's when some place of the first kind may show a passer-by, and the preferred shot may show one here. A shot may show one unless it's among the rest that agree. For a place of the first kind, so may the darkest, if it differs by more than a few stray patches where all the others are near white and agree.
 
 Neither happens if you prefer the darkest shot. The limits above still apply. So someone who is kept from the preferred shot can have parts missing, or be seen again where another shot has them undetected, as can happen against the view in the darkest.
 
@@ -96,6 +96,7 @@ Neither happens if you prefer the darkest shot. The limits above still apply. So
 - **Heavy grain or widely spaced shots can make false places** in a still room, and `--prefer` then changes the picture there.
 - **A shot of another room** that has the right size is only refused among three or more, and if over half of the frame clearly differs. Otherwise it can put the whole picture off color.
 - **Giving each shot twice** can keep a passer-by, since two shots then differ.
+- **A file that isn't a picture** is read whole before it's refused, however large it is.
 
 ## How it works
 | Step | In src/ |
@@ -166,7 +167,7 @@ The plain blend has its own proofs of the total, of the one source, and of the e
 - The view is within 10 degrees of the dark shot's hue, in test/red and in generated rooms with walls of any color. Outside the window and the sunlit patch, recoloring moves no square of 20 by 20 pixels in test/empty by more than 10 levels.
 - test/sky and test/lawn have under 100 specks, whichever color is brightest, and small generated rooms have under 20. In five of the rooms in test/, the view's average color and the count of burnt pixels are held to fixed bounds.
 - Fading isn't taken for movement, in test/fade and test/soft, and in generated rooms with made-up cameras. The walker in test/fade is left out, within 10 levels in each square of 20 by 20 pixels.
-- A passer-by appears once at most in the finished picture, on the drawn shots in test/ and on generated walks. Those walks let off the undetected pixels that the darkest shot's walker has in front of the view, but none against a wall or the floor. With a preferred shot, they let off all of that walker if any part is undetected. About 1 walk in 6,000 would fail, as NOTES.md says.
+- A passer-by appears once at most in the finished picture, on the drawn shots in test/ and on generated walks. Those walks let off the undetected pixels that the darkest shot's walker has in front of the view, but none against a wall or the floor. With a preferred shot, they let off all of that walker if any part is undetected. About 1 walk in 6,000 would fail, and src/passers_by.tests lists five.
 - With `--prefer`, the same places are found, the map only changes in them and one pixel around, and a still room's picture, map and key don't change. Someone who stood still in all the other shots leaves no smear, in drawn rooms.
 - Someone who is left out leaves no smear: in test/busy, each square of 20 by 20 pixels averages within 10 levels of the empty room's. So do those around the sofa in test/back, and all of test/agent with `--prefer`. Generated rooms check the same for other places and colors, for faint parts, and for someone who is kept.
 - With the coats in test/coats, and 48 others over up to a third of a shot, each square of 20 by 20 pixels is within 10 levels of the empty room's. One over two thirds is refused.

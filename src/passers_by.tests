@@ -125,6 +125,9 @@ fn expect_seen_once_at_most(seed: Int, has_preferred: Bool) {
   expect walk.any(person => coat.all(((x, y)) => person.covers(x, y)))
 }
 
+// About 1 walk in 6,000 fails this, as those of the seeds 1064, 4325, 11_389, 14_475 and 19_463 do.
+// A sliver of the walker, under 4 pixels thick, stays undetected against the wall. README.md gives
+// that limit. The owner has settled that places stay as they are, and that this test stays strict.
 test "wherever someone walks, the picture shows them once at most" (seed: Int) {
   expect_seen_once_at_most(seed, has_preferred: false)
 }
