@@ -1,6 +1,6 @@
 // A small room in color, with a window and floorboards, for the tests of passers-by.
 import random
-import ./fixtures { picture_of, room_height, room_width, study_of }
+import ./fixtures { picture_of, pixel_of, room_height, room_width, study_of }
 import ./in_memory { fuse }
 import ./picture { Picture }
 import ./plane { Side }
@@ -91,11 +91,29 @@ pub fn purple_pixels(shown: Picture) -> List<(Int, Int)> {
 
 pub type Exposure = dark | medium | bright
 
-pub fn shoot(exposure: Exposure, things: [Thing]) -> Picture {
-  picture_of(room_width, room_height, (x, y) => {
-    var color = surface_at(things, x, y).colors[Int(exposure)]
-    for edit level in color { level = (255 * level + 63) / 127 }
-    color
+// Takes a color from 0 to 127 to the one that a PPM with that color is read as.
+pub fn to_8_bits(color: [Int; 3]) -> [Int; 3] {
+  var scaled = color
+  for edit level in scaled { level = (255 * level + 63) / 127 }
+  scaled
+}
+
+// Returns each surface's color in this shot, from 0 to 127.
+pub fn Exposure.colors(self) -> List<[Int; 3]> {
+  Surface.all.map(surface => surface.colors[Int(self)])
+}
+
+// Draws the room with a color for each surface, from 0 to 127.
+pub fn draw(colors: [[Int; 3]], things: [Thing]) -> Picture {
+  picture_of(room_width, room_height, (x, y) => to_8_bits(colors[Int(surface_at(things, x, y))]))
+}
+
+pub fn shoot(exposure: Exposure, things: [Thing]) -> Picture { draw(exposure.colors(), things) }
+
+// Returns a shot with this box painted over, in a color from 0 to 127.
+pub fn painted(shot: Picture, box: Thing, color: [Int; 3]) -> Picture {
+  picture_of(shot.width, shot.height, (x, y) => {
+    if box.covers(x, y) { to_8_bits(color) } else { pixel_of(shot, x, y) }
   })
 }
 

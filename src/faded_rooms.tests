@@ -2,24 +2,12 @@
 import random
 import ./drawn_room {
   Exposure, Fading, Surface, Thing, any_color, any_fading, any_paints, any_percents, between,
-  enlarged, ordinary_percents, shoot, shoot_painted, usual_paints,
+  enlarged, ordinary_percents, painted, shoot, shoot_painted, usual_paints,
 }
-import ./fixtures { picture_of, study_of }
+import ./fixtures { study_of }
 import ./in_memory { fuse }
 import ./picture { Picture }
 import ./source_map
-
-// Returns a shot with this box painted over, in a color from 0 to 127.
-fn painted(shot: Picture, box: Thing, color: [Int; 3]) -> Picture {
-  picture_of(shot.width, shot.height, (x, y) => {
-    var levels = color
-    for c, edit level in levels {
-      level = if box.covers(x, y) { (255 * level + 63) / 127 } else { Int(shot.channel(y, c)[x]) }
-    }
-
-    levels
-  })
-}
 
 // The rug's red burns out in the bright shot, where its green and blue have faded.
 fn shots_with_rug() -> List<Picture> {

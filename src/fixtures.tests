@@ -34,6 +34,10 @@ pub fn picture_of(width: Side, height: Side, pixel: fn(Int, Int) -> [Int; 3]) ->
   Picture { width, height, rows }
 }
 
+pub fn pixel_of(shown: Picture, x: Int, y: Int) -> [Int; 3] {
+  [shown.channel(y, 0)[x], shown.channel(y, 1)[x], shown.channel(y, 2)[x]]
+}
+
 pub fn gray_picture(width: Side, height: Side, level: fn(Int, Int) -> Int) -> Picture {
   picture_of(width, height, (x, y) => [level(x, y); 3])
 }

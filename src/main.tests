@@ -6,7 +6,9 @@ import server/scenarios {
   CommandResult, check_all_or_nothing, check_concurrent, main_host, read_file_bytes, run_command,
   write_file,
 }
-import ./drawn_room { Exposure, Thing, count_specks, largest_difference, shoot }
+import ./drawn_room {
+  Exposure, Surface, Thing, count_specks, draw, largest_difference, painted, shoot,
+}
 import ./fixtures { gray_picture, picture_of }
 import ./formats/jpeg
 import ./formats/made_up_jpeg
@@ -19,16 +21,23 @@ fn our_png(shown: Picture) -> List<u8> { in_memory.encode(shown, :png) }
 fn our_ppm(shown: Picture) -> List<u8> { in_memory.encode(shown, :ppm) }
 
 // These two lack our note, as the files of earlier versions and of other programs do.
-fn as_png(shot: Picture) -> List<u8> { concat([our_png(shot)[..33], our_png(shot)[63..]]) }
-fn as_ppm(shot: Picture) -> List<u8> { our_ppm(shot).replace("# Made by roomblend\n", "") }
+fn their_ppm(shot: Picture) -> List<u8> { our_ppm(shot).replace("# Made by roomblend\n", "") }
+
+fn their_png(shot: Picture) -> List<u8> {
+  // A chunk is 4 bytes of size, 4 of name, its contents and a checksum of 4 bytes.
+  ours = our_png(shot)
+  note = (ours.find_bytes("tEXt") else panic("our PNG has a note")) - 4
+  size = Int(ours.be32(note) else panic("a chunk has a size"))
+  concat([ours[..note], ours[note + 12 + size..]])
+}
 
 fn flat(level: Int) -> Picture { gray_picture(4, 3, (_, _) => level) }
 
 // Runs a test's commands on a machine that has two shots, which are equally far from middle gray.
 fn with_shots(scene: fn()) {
   scenarios.run(main, autostart: false, () => {
-    write_file("dark.ppm", as_ppm(flat(55)))
-    write_file("bright.ppm", as_ppm(flat(200)))
+    write_file("dark.ppm", their_ppm(flat(55)))
+    write_file("bright.ppm", their_ppm(flat(200)))
     scene()
   })
 }
@@ -58,49 +67,32 @@ test "without a map, it writes just the blend, and still prints the key" with sc
   })
 }
 
-// The colors of the wall, the view's two stripes and the floor's two, in each shot of a small room.
-const small_room: [(Text, [[u8; 3]; 5]); 3] = [
-  ("dark.ppm", [[24, 23, 21], [102, 102, 102], [52, 72, 102], [18, 13, 9], [13, 9, 6]]),
-  ("medium.ppm", [[52, 50, 46], [127, 127, 127], [102, 127, 127], [39, 28, 19], [28, 19, 13]]),
-  ("bright.ppm", [[102, 99, 92], [127, 127, 127], [127, 127, 127], [80, 58, 40], [58, 40, 27]]),
-]
-
-// Writes a shot of that room. `in_front` gives the color of anything that hides a pixel.
-fn write_small_shot(name: Str, colors: [[u8; 3]; 5], in_front: fn(Int, Int) -> [u8; 3]?) {
-  var file = copy "P6\n96 64\n127\n".bytes
-  for at in 0..96 * 64 {
-    (x, y) = (at % 96, at / 96)
-    is_view = 24 <= x < 88 and 4 <= y < 36
-    surface = if is_view { 2 - y / 4 % 2 } else if y >= 44 { 3 + x / 4 % 2 } else { 0 }
-    file.extend(in_front(x, y) else colors[surface])
-  }
-
-  write_file(name, file)
+// Writes the drawn room's shots, with these people in each from dark to bright.
+fn write_room(by_shot: [List<Thing>] = [[], [], []]) {
+  for k, exposure in Exposure.all { write_shot(exposure, shoot(exposure, by_shot[k])) }
 }
 
-// Writes that room's shots, and returns the start of a command that blends them.
-fn write_small_room(has_visitor: Bool) -> Str {
-  for (name, colors) in small_room {
-    write_small_shot(name, colors, (x, y) => {
-      is_visitor = has_visitor and name == "medium.ppm" and 48 <= x < 64 and 8 <= y < 56
-      if is_visitor { [2, 2, 39] } else { none }
-    })
-  }
+const room_shots = "dark.ppm medium.ppm bright.ppm"
 
-  "dark.ppm medium.ppm bright.ppm"
+fn write_shot(exposure: Exposure, shot: Picture) {
+  write_file("{exposure.name}.ppm", their_ppm(shot))
 }
 
 // Gives that room a view that's a level short of burning out in the dark shot, in every other
 // stripe. The other shots have it white.
-fn write_bright_view(stripes: [[u8; 3]; 2], walls: [[u8; 3]; 3]) {
-  for k, (name, usual) in small_room {
-    view: [[u8; 3]; 2] = if k == 0 { stripes } else { [[127; 3]; 2] }
-    write_small_shot(name, [walls[k], view[0], view[1], usual[3], usual[4]], (_, _) => none)
+fn write_bright_view(stripes: [[Int; 3]; 2], walls: [[Int; 3]; 3]) {
+  for k, exposure in Exposure.all {
+    var colors = exposure.colors()
+    colors[Int(Surface.wall)] = walls[k]
+    for at, surface in [Surface.cloud, :sky] {
+      colors[Int(surface)] = if exposure is :dark { stripes[at] } else { [127; 3] }
+    }
+
+    write_shot(exposure, draw(colors, []))
   }
 }
 
-const bright_sky: [[u8; 3]; 2] = [[76, 102, 126], [76, 102, 127]]
-const gray_walls: [[u8; 3]; 3] = [[24, 23, 21], [52, 50, 46], [102, 99, 92]]
+const bright_sky: [[Int; 3]; 2] = [[76, 102, 126], [76, 102, 127]]
 
 fn expect_smooth(shots: Str, key: Str) {
   expect run_command("{shots} --out room.ppm") == CommandResult { stdout: key }
@@ -110,11 +102,11 @@ fn expect_smooth(shots: Str, key: Str) {
 
 test "a sky that the dark shot just burns out is smooth" with scenarios {
   with_shots(() => {
-    write_bright_view(bright_sky, gray_walls)
+    write_bright_view(bright_sky, Surface.wall.colors)
     key = "#0000ff  23.9% dark.ppm\n#00ff00  36.8% medium.ppm\n#ff0000  39.3% bright.ppm\n"
-    expect run_command("dark.ppm medium.ppm bright.ppm --out room.png --fit 48x48")
+    expect run_command("{room_shots} --out room.png --fit 48x48")
       == CommandResult { stdout: key + "size: 48x32\n" }
-    expect_smooth("dark.ppm medium.ppm bright.ppm", key)
+    expect_smooth(room_shots, key)
     expect_smooth("dark.ppm bright.ppm", "#0000ff  33.9% dark.ppm\n#ff0000  66.1% bright.ppm\n")
   })
 }
@@ -123,7 +115,7 @@ test "so is a lawn, between red walls" with scenarios {
   with_shots(() => {
     write_bright_view([[104, 126, 66], [104, 127, 66]], [[24, 6, 6], [52, 13, 13], [102, 26, 26]])
     expect_smooth(
-      "dark.ppm medium.ppm bright.ppm",
+      room_shots,
       "#0000ff  22.6% dark.ppm\n#00ff00  14.7% medium.ppm\n#ff0000  62.7% bright.ppm\n",
     )
   })
@@ -131,15 +123,19 @@ test "so is a lawn, between red walls" with scenarios {
 
 test "so is a sunlit floor" with scenarios {
   with_shots(() => {
-    for (name, colors) in small_room {
-      write_small_shot(name, colors, (x, y) => {
-        if not (32 <= x < 80 and y >= 48) { return none }
-        if name == "dark.ppm" { [u8(127 - y / 4 % 2), 104, 68] } else { [127; 3] }
-      })
+    for exposure in Exposure.all {
+      var shot = shoot(exposure, [])
+      for top in 48..64 by 4 {
+        stripe = Thing { surface: :pale_board, left: 32, top, width: 48, height: 4 }
+        color = if exposure is :dark { [127 - top / 4 % 2, 104, 68] } else { [127; 3] }
+        shot = painted(shot, stripe, color)
+      }
+
+      write_shot(exposure, shot)
     }
 
     expect_smooth(
-      "dark.ppm medium.ppm bright.ppm",
+      room_shots,
       "#0000ff  43.3% dark.ppm\n#00ff00  32.4% medium.ppm\n#ff0000  24.2% bright.ppm\n",
     )
   })
@@ -147,7 +143,7 @@ test "so is a sunlit floor" with scenarios {
 
 test "copies of a shot with such a sky give just its pixels" with scenarios {
   with_shots(() => {
-    write_bright_view(bright_sky, gray_walls)
+    write_bright_view(bright_sky, Surface.wall.colors)
     for name in ["a.ppm", "b.ppm"] { write_file(name, contents("dark.ppm")) }
     expect run_command("a.ppm b.ppm --out room.ppm")
       == CommandResult { stdout: "#0000ff  50.0% a.ppm\n#ff0000  50.0% b.ppm\n" }
@@ -158,12 +154,14 @@ test "copies of a shot with such a sky give just its pixels" with scenarios {
 test "the picture is fitted, and the map and its key stay in the shots' pixels" with scenarios {
   (extension, format) = each(("ppm", Format.ppm), ("png", Format.png))
   with_shots(() => {
-    shots = write_small_room(has_visitor: true)
+    visitor = Thing { surface: :coat, left: 48, top: 8, width: 16, height: 48 }
+    write_room([[], [visitor], []])
     key = "#0000ff  51.3% dark.ppm\n#00ff00  25.4% medium.ppm\n#ff0000  23.3% bright.ppm\n"
       + "moved: 32x64 at 40,0, taken from dark.ppm\n"
-    expect run_command("{shots} -o whole.ppm -m whole-map.ppm") == CommandResult { stdout: key }
-    expect run_command("{shots} -o whole.ppm") == CommandResult { stdout: key }
-    expect run_command("{shots} -o room.{extension} -m map.ppm --fit 200x31")
+    expect run_command("{room_shots} -o whole.ppm -m whole-map.ppm")
+      == CommandResult { stdout: key }
+    expect run_command("{room_shots} -o whole.ppm") == CommandResult { stdout: key }
+    expect run_command("{room_shots} -o room.{extension} -m map.ppm --fit 200x31")
       == CommandResult { stdout: key + "size: 47x31\n" }
 
     fitted = fitting.fit(ppm.decode(contents("whole.ppm")), Bounds { width: 47, height: 31 })
@@ -174,16 +172,9 @@ test "the picture is fitted, and the map and its key stay in the shots' pixels" 
 
 const agent = Thing { surface: :coat, left: 4, top: 12, width: 8, height: 40 }
 
-// Writes the same room's shots, with these people in each from dark to bright.
-fn write_visits(by_shot: [List<Thing>]) {
-  for k, exposure in Exposure.all {
-    write_file("{exposure.name}.ppm", as_ppm(shoot(exposure, by_shot[k])))
-  }
-}
-
 // Expects room.ppm to be within 4 levels of what these shots give with nobody in them.
 fn expect_empty_room(shots: Str) {
-  write_visits([[], [], []])
+  write_room()
   expect run_command("{shots} --out empty.ppm").exit_code == 0
   expect largest_difference(ppm.decode(contents("room.ppm")), ppm.decode(contents("empty.ppm")))
     <= 4
@@ -191,25 +182,24 @@ fn expect_empty_room(shots: Str) {
 
 test "an agent who had left by the preferred shot is left out" with scenarios {
   with_shots(() => {
-    write_visits([[], [agent], [agent]])
-    shots = "dark.ppm medium.ppm bright.ppm"
+    write_room([[], [agent], [agent]])
     key = "#0000ff  52.6% dark.ppm\n#00ff00  20.2% medium.ppm\n#ff0000  27.2% bright.ppm\n"
       + "moved: 20x56 at 0,4, taken from dark.ppm\n"
-    expect run_command("{shots} --out room.jpg --fit 48x48 --prefer dark.ppm")
+    expect run_command("{room_shots} --out room.jpg --fit 48x48 --prefer dark.ppm")
       == CommandResult { stdout: key + "size: 48x32\n" }
-    expect run_command("{shots} --out room.ppm --map map.ppm --prefer dark.ppm")
+    expect run_command("{room_shots} --out room.ppm --map map.ppm --prefer dark.ppm")
       == CommandResult { stdout: key }
 
     map = ppm.decode(contents("map.ppm"))
     expect [0, 1, 2].map(color => map.channel(30, color)[8]) == [0, 0, 255]
-    expect_empty_room(shots)
+    expect_empty_room(room_shots)
   })
 }
 
 test "the preferred shot may be spelled any way, and the key has it as given" with scenarios {
   spelling = each("dark.ppm", "./dark.ppm", "folder/../dark.ppm", "link.ppm")
   with_shots(() => {
-    write_visits([[], [], [Thing { ..agent, top: 20, height: 32 }]])
+    write_room([[], [], [Thing { ..agent, top: 20, height: 32 }]])
     io.make_folders("folder")
     file_details.make_symlink("dark.ppm", "link.ppm")
     key = "#0000ff  55.2% dark.ppm\n#ff0000  44.8% bright.ppm\n"
@@ -222,7 +212,7 @@ test "the preferred shot may be spelled any way, and the key has it as given" wi
 
 test "someone who is only in the preferred shot is in the picture" with scenarios {
   with_shots(() => {
-    write_visits([[], [agent], []])
+    write_room([[], [agent], []])
     key = "#0000ff  34.4% dark.ppm\n#00ff00  38.4% medium.ppm\n#ff0000  27.2% bright.ppm\n"
       + "moved: 20x56 at 0,4, taken from medium.ppm\n"
     expect run_command("--prefer medium.ppm medium.ppm bright.ppm dark.ppm --out room.ppm")
@@ -237,21 +227,22 @@ test "someone who is only in the preferred shot is in the picture" with scenario
 
 test "every place comes from the preferred shot" with scenarios {
   with_shots(() => {
-    write_visits([[], [agent], [agent, Thing { ..agent, left: 56, top: 8, width: 16 }]])
+    write_room([[], [agent], [agent, Thing { ..agent, left: 56, top: 8, width: 16 }]])
     key = "#0000ff  64.8% dark.ppm\n#00ff00  14.6% medium.ppm\n#ff0000  20.6% bright.ppm\n"
       + "moved: 32x56 at 48,0, taken from dark.ppm\nmoved: 20x56 at 0,4, taken from dark.ppm\n"
-    expect run_command("dark.ppm medium.ppm bright.ppm --out room.ppm --prefer dark.ppm")
+    expect run_command("{room_shots} --out room.ppm --prefer dark.ppm")
       == CommandResult { stdout: key }
-    expect_empty_room("dark.ppm medium.ppm bright.ppm")
+    expect_empty_room(room_shots)
   })
 }
 
 test "where nothing moved, --prefer changes no picture, map or key" with scenarios {
   with_shots(() => {
-    shots = write_small_room(has_visitor: false)
+    write_room()
     key = "#0000ff  35.0% dark.ppm\n#00ff00  31.3% medium.ppm\n#ff0000  33.8% bright.ppm\n"
-    expect run_command("{shots} -o usual.ppm -m usual-map.ppm") == CommandResult { stdout: key }
-    expect run_command("{shots} -o room.ppm -m map.ppm --prefer bright.ppm")
+    expect run_command("{room_shots} -o usual.ppm -m usual-map.ppm")
+      == CommandResult { stdout: key }
+    expect run_command("{room_shots} -o room.ppm -m map.ppm --prefer bright.ppm")
       == CommandResult { stdout: key }
     expect contents("room.ppm") == contents("usual.ppm")
     expect contents("map.ppm") == contents("usual-map.ppm")
@@ -261,7 +252,7 @@ test "where nothing moved, --prefer changes no picture, map or key" with scenari
 test "a preferred file that isn't a shot is named, and nothing is written" with scenarios {
   name = each("medium.ppm", "copy.ppm", "gone.ppm", "room.ppm", ".")
   with_shots(() => {
-    write_file("medium.ppm", as_ppm(flat(120)))
+    write_file("medium.ppm", their_ppm(flat(120)))
     write_file("copy.ppm", contents("dark.ppm"))
     names = io.list_names(".")
     expect run_command("dark.ppm bright.ppm --out room.ppm --map map.ppm --prefer {name}")
@@ -337,7 +328,7 @@ test "a malformed or out-of-range value is refused, and nothing is written" with
 
 test "a shot's format goes by its contents, and an output's by its name" with scenarios {
   with_shots(() => {
-    write_file("bright", as_png(flat(200)))
+    write_file("bright", their_png(flat(200)))
     expect run_command("dark.ppm bright -o out.png -m map.ppm")
       == CommandResult { stdout: "#0000ff  50.0% dark.ppm\n#ff0000  50.0% bright\n" }
     expect read_file_bytes("out.png") == our_png(flat(128))
@@ -349,7 +340,7 @@ test "a shot's format goes by its contents, and an output's by its name" with sc
 test "a shot that can't be used is named, and nothing is written" with scenarios {
   with_shots(() => {
     write_file("notes.txt", "three bedrooms")
-    write_file("tall.ppm", as_ppm(gray_picture(3, 4, (_, _) => 9)))
+    write_file("tall.ppm", their_ppm(gray_picture(3, 4, (_, _) => 9)))
     expect run_command("dark.ppm gone.ppm -o out.ppm -m map.ppm")
       == refusal(2, "gone.ppm: no such file or folder")
     expect run_command("dark.ppm notes.txt -o out.ppm -m map.ppm")
@@ -397,23 +388,23 @@ test "a shot is never overwritten" with scenarios {
       == refusal(2, "bright.ppm: a shot can't be an output too")
     expect run_command("dark.ppm bright.ppm -o out.ppm -m bright.ppm")
       == refusal(2, "bright.ppm: a shot can't be an output too")
-    expect read_file_bytes("bright.ppm") == as_ppm(flat(200))
+    expect read_file_bytes("bright.ppm") == their_ppm(flat(200))
   })
 }
 
 test "a JPEG is written at quality 90, and a later run replaces it" with scenarios {
   name = each("room.jpg", "room.JPG", "room.jpeg")
   with_shots(() => {
-    shots = write_small_room(has_visitor: false)
+    write_room()
     key = "#0000ff  35.0% dark.ppm\n#00ff00  31.3% medium.ppm\n#ff0000  33.8% bright.ppm\n"
-    expect run_command("{shots} --out room.ppm") == CommandResult { stdout: key }
-    expect run_command("{shots} --out {name}") == CommandResult { stdout: key }
+    expect run_command("{room_shots} --out room.ppm") == CommandResult { stdout: key }
+    expect run_command("{room_shots} --out {name}") == CommandResult { stdout: key }
     expect contents(name) == jpeg_writer.encode(ppm.decode(contents("room.ppm")), 90)
 
     options = "--fit 50x50 --brighten 160"
     lines = key + "size: 50x33\nlevel: 107 to 160\n"
-    expect run_command("{shots} --out room.ppm {options}") == CommandResult { stdout: lines }
-    expect run_command("{shots} --out {name} --quality 80 {options}")
+    expect run_command("{room_shots} --out room.ppm {options}") == CommandResult { stdout: lines }
+    expect run_command("{room_shots} --out {name} --quality 80 {options}")
       == CommandResult { stdout: lines }
     expect contents(name) == jpeg_writer.encode(ppm.decode(contents("room.ppm")), 80)
   })
@@ -433,7 +424,7 @@ test "only the picture can be a JPEG, and only a JPEG has a quality" with scenar
 test "a JPEG with a side over 65,500 is refused, going by its fitted size" with scenarios {
   set_time_limit(120s)
   with_shots(() => {
-    write_file("wide.ppm", as_ppm(gray_picture(65_501, 1, (_, _) => 9)))
+    write_file("wide.ppm", their_ppm(gray_picture(65_501, 1, (_, _) => 9)))
     expect run_command("wide.ppm wide.ppm -o room.jpg -m map.ppm")
       == refusal(2, "room.jpg: 65501x1 has a side over a JPEG's 65,500 pixels")
     expect read_file_bytes("room.jpg") is none and read_file_bytes("map.ppm") is none
@@ -457,7 +448,7 @@ test "a file with a JPEG's name is only replaced if it's empty or as we wrote it
     ours = contents("dark.jpg")
     edited = concat([ours[..42], original[2..]])
     holder = concat([original[..2], made_up_jpeg.segment_of(0xe1, ours), original[2..]])
-    for other in [copy original, edited, holder, copy ours[..ours.size - 1], as_ppm(flat(55))] {
+    for other in [copy original, edited, holder, copy ours[..ours.size - 1], their_ppm(flat(55))] {
       write_file("dark.jpg", other)
       expect run_command("--out dark.jpg dark.ppm bright.ppm --map map.png") == kept("dark.jpg")
       expect contents("dark.jpg") == other and read_file_bytes("map.png") is none
@@ -485,7 +476,7 @@ test "someone else's JPEG isn't replaced under another name" with scenarios {
   })
 }
 
-test "a link doesn't get an output past a JPEG's name" with scenarios {
+test "nor is a file that isn't a picture, through a link" with scenarios {
   with_shots(() => {
     write_file("camera.jpg", "a damaged original")
     file_details.make_symlink("camera.jpg", "out.png")
@@ -534,7 +525,7 @@ test "no output replaces a file that it didn't write, whatever that holds" (
   others: List<List<u8>> = [
     copy original,
     copy original_png,
-    as_png(flat(9)),
+    their_png(flat(9)),
     copy "P6\n1 1\n255\nabc".bytes,
     copy "P6\n# roomblend is next\n1 1\n255\nabc".bytes,
     [u8(rng.below(256))],
@@ -602,17 +593,17 @@ fn mixed_in(name: Str) -> CommandResult {
 
 test "a second run doesn't take the first one's picture or map for a shot" with scenarios {
   with_shots(() => {
-    shots = write_small_room(has_visitor: false)
+    write_room()
     key = "#0000ff  35.0% dark.ppm\n#00ff00  31.3% medium.ppm\n#ff0000  33.8% bright.ppm\n"
     write_file("room.ppm", "")
-    expect run_command("{shots} --out room.ppm --map map.png") == CommandResult { stdout: key }
-    expect run_command("{shots} --out room.jpg --map map.png") == CommandResult { stdout: key }
+    expect run_command("{room_shots} --out room.ppm --map map.png") == CommandResult { stdout: key }
+    expect run_command("{room_shots} --out room.jpg --map map.png") == CommandResult { stdout: key }
 
-    expect run_command("{shots} room.jpg --out again.png") == mixed_in("room.jpg")
-    expect run_command("{shots} map.png room.ppm --out again.png") == mixed_in("map.png")
+    expect run_command("{room_shots} room.jpg --out again.png") == mixed_in("room.jpg")
+    expect run_command("{room_shots} map.png room.ppm --out again.png") == mixed_in("map.png")
     expect read_file_bytes("again.png") is none
 
-    expect run_command("{shots} --out room.ppm") == CommandResult { stdout: key }
+    expect run_command("{room_shots} --out room.ppm") == CommandResult { stdout: key }
     expect run_command("room.ppm room.ppm --out copy.png")
       == CommandResult { stdout: "#0000ff  50.0% room.ppm\n#ff0000  50.0% room.ppm\n" }
   })
@@ -623,7 +614,7 @@ test "any mix of our files and others is refused, and either kind alone is blend
   var rng = random.new(seed)
   shown = jpeg.decode(original).to_picture()
   ours = [our_png(shown), our_ppm(shown), jpeg_writer.encode(shown, 90)]
-  others = [as_png(shown), as_ppm(shown), copy original]
+  others = [their_png(shown), their_ppm(shown), copy original]
   are_ours = List.filled_by(2 + rng.below(3), _ => rng.below(2) == 0)
   with_shots(() => {
     names = List.filled_by(are_ours.size, at => "shot{at}")
