@@ -38,6 +38,17 @@ pub fn refusal(exit_code: Int, message: Str) -> CommandResult {
   CommandResult { exit_code, stderr: "roomblend: {message}\n" }
 }
 
+// Expects a command to be refused, and to write or change no file.
+pub fn expect_refusal(command: Str, exit_code: Int, message: Str) {
+  before = all_files()
+  expect run_command(command) == refusal(exit_code, message)
+  expect all_files() == before
+}
+
+fn all_files() -> List<(Text, List<u8>?)> {
+  io.list_names(".").map(name => (name, read_file_bytes(name)))
+}
+
 // Writes the drawn room's shots, with these people in each from dark to bright.
 pub fn write_room(by_shot: [List<Thing>] = [[], [], []]) {
   for k, exposure in Exposure.all { write_shot(exposure, shoot(exposure, by_shot[k])) }

@@ -5,7 +5,9 @@ import random
 import sim
 import server/scenarios { CommandResult, read_file_bytes, run_command, write_file }
 import /src/formats/made_up_jpeg
-import /src/main { contents, flat, original, refusal, their_png, their_ppm, with_shots }
+import /src/main {
+  contents, expect_refusal, flat, original, refusal, their_png, their_ppm, with_shots,
+}
 
 test "a shot is never overwritten" with scenarios {
   with_shots(() => {
@@ -14,6 +16,13 @@ test "a shot is never overwritten" with scenarios {
     expect run_command("dark.ppm bright.ppm -o out.ppm -m bright.ppm")
       == refusal(2, "bright.ppm: a shot can't be an output too")
     expect read_file_bytes("bright.ppm") == their_ppm(flat(200))
+  })
+}
+
+test "nor is one by the map, however its path is spelled" with scenarios {
+  with_shots(() => {
+    why = "bright.ppm: a shot can't be an output too"
+    expect_refusal("dark.ppm bright.ppm --out room.ppm --map ./bright.ppm", 2, why)
   })
 }
 

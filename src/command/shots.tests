@@ -5,8 +5,8 @@ import /src/fixtures { gray_picture }
 import /src/formats/jpeg
 import /src/formats/jpeg_writer
 import /src/main {
-  contents, flat, original, our_png, our_ppm, refusal, room_shots, their_png, their_ppm, with_shots,
-  write_room,
+  contents, expect_refusal, flat, original, our_png, our_ppm, refusal, room_shots, their_png,
+  their_ppm, with_shots, write_room,
 }
 
 test "a shot's format goes by its contents, and an output's by its name" with scenarios {
@@ -33,6 +33,23 @@ test "a shot that can't be used is named, and nothing is written" with scenarios
     expect run_command("dark.ppm tall.ppm -o out.ppm -m map.ppm")
       == refusal(1, "tall.ppm is 3x4, but dark.ppm is 4x3")
     expect read_file_bytes("out.ppm") is none
+  })
+}
+
+test "a shot of another size is named, wherever it's given" with scenarios {
+  with_shots(() => {
+    write_file("tall.ppm", their_ppm(gray_picture(3, 4, (_, _) => 129)))
+    why = "tall.ppm is 3x4, but dark.ppm is 4x3"
+    expect_refusal("dark.ppm bright.ppm tall.ppm --out room.ppm", 1, why)
+  })
+}
+
+test "the first shot that can't be used is the one that's named" with scenarios {
+  with_shots(() => {
+    write_file("notes.txt", "three bedrooms")
+    expect_refusal("gone.ppm notes.txt -o out.ppm", 2, "gone.ppm: no such file or folder")
+    why = "notes.txt: it isn't a JPEG, PNG or binary PPM picture"
+    expect_refusal("dark.ppm notes.txt gone.ppm -o out.ppm", 1, why)
   })
 }
 

@@ -3,7 +3,7 @@ import file_details
 import server/scenarios {
   check_all_or_nothing, check_concurrent, main_host, read_file_bytes, run_command, write_file,
 }
-import /src/main { flat, our_ppm, refusal, with_shots }
+import /src/main { expect_refusal, flat, our_ppm, refusal, with_shots }
 
 test "the map can't replace the picture" with scenarios {
   with_shots(() => {
@@ -54,6 +54,13 @@ test "an output that can't be written is reported" with scenarios {
     expect run_command("dark.ppm bright.ppm -o gone/out.ppm -m map.ppm")
       == refusal(3, "gone/out.ppm: no such file or folder")
     expect read_file_bytes("map.ppm") is not none
+  })
+}
+
+test "without a map, such a run writes nothing" with scenarios {
+  with_shots(() => {
+    why = "gone/room.ppm: no such file or folder"
+    expect_refusal("dark.ppm bright.ppm --out gone/room.ppm", 3, why)
   })
 }
 
