@@ -8,13 +8,13 @@ import ./shot { Shot }
 import ./tally { Stretch }
 
 // A cell is a square of patches. It grows with the picture, so that a scene gives much the same
-// regions at any resolution.
+// places at any resolution.
 pub const cells_on_short_side = 256
 
 // A cell has changed if one in this many of its patches has.
 const changed_part = 3
 
-// A region reaches this many cells beyond what changed, to take in soft edges and shadows.
+// A place reaches this many cells beyond what changed, to take in soft edges and shadows.
 pub const margin = 2
 
 // The cells in the last column and row may be smaller than the rest.
@@ -61,28 +61,28 @@ pub fn Grid.area(self, cell: Cell) -> Int {
 // Whether this many cells are more than someone across the room would cover.
 pub fn Grid.is_much(self, cells: Size) -> Bool { 12 * cells > @columns * @rows }
 
-// Returns the position of the region that each cell is in, row by row.
-pub fn Grid.positions(self, regions: [List<Cell>]) -> List<List<Int?>> {
+// Returns the position of the place that each cell is in, row by row.
+pub fn Grid.positions(self, places: [List<Cell>]) -> List<List<Int?>> {
   claim result.size == @rows and every row in result { row.size == @columns }
-  claim are_within(result, regions)
-  claim every region in regions { are_placed(region, result) }
+  claim are_within(result, places)
+  claim every place in places { are_placed(place, result) }
 
   var positions = List.filled(@rows, List<Int?>.filled(@columns, none))
-  for position, region in regions {
-    invariant are_within(positions, regions)
+  for position, place in places {
+    invariant are_within(positions, places)
 
-    for cell in region { positions[cell.row][cell.column] = position }
+    for cell in place { positions[cell.row][cell.column] = position }
   }
 
   positions
 }
 
-// Whether each cell that has a position is in that region.
-spec fn are_within(positions: [List<Int?>], regions: [List<Cell>]) -> Bool {
+// Whether each cell that has a position is in that place.
+spec fn are_within(positions: [List<Int?>], places: [List<Cell>]) -> Bool {
   every row, by_column in positions {
     every column, found in by_column {
       if found is some(at) {
-        0 <= at < regions.size and regions[at].has(Cell { column, row })
+        0 <= at < places.size and places[at].has(Cell { column, row })
       }
     }
   }
@@ -199,9 +199,9 @@ pub fn Survey.changed_cells(self, grid: Grid) -> List<Cell> {
   changed
 }
 
-// Returns the cells of each region around those that changed, in reading order of the regions'
+// Returns the cells of each place around those that changed, in reading order of the places'
 // first cells. No two touch.
-pub fn regions_around(changed: [Cell], grid: Grid) -> List<List<Cell>> {
+pub fn places_around(changed: [Cell], grid: Grid) -> List<List<Cell>> {
   claim are_apart(result)
 
   var is_marked = List.filled(grid.rows, List.filled(grid.columns, false))
@@ -209,25 +209,25 @@ pub fn regions_around(changed: [Cell], grid: Grid) -> List<List<Cell>> {
     grid.each_near(cell, margin, near => { is_marked[near.row][near.column] = true })
   }
 
-  var regions = List<List<Cell>>()
+  var places = List<List<Cell>>()
   for row in 0..grid.rows {
-    invariant are_apart(regions) and every region in regions { are_unmarked(region, is_marked) }
+    invariant are_apart(places) and every place in places { are_unmarked(place, is_marked) }
 
     for column in 0..grid.columns {
       if is_marked[row][column] {
-        regions.push(take_region(edit is_marked, grid, Cell { column, row }))
+        places.push(take_place(edit is_marked, grid, Cell { column, row }))
       }
     }
   }
 
-  regions
+  places
 }
 
-// Whether no cell is in two regions.
-pub spec fn are_apart(regions: [List<Cell>]) -> Bool {
-  every b in 0..regions.size {
+// Whether no cell is in two places.
+pub spec fn are_apart(places: [List<Cell>]) -> Bool {
+  every b in 0..places.size {
     every a in 0..b {
-      every cell in regions[a] { not regions[b].has(cell) }
+      every cell in places[a] { not places[b].has(cell) }
     }
   }
 }
@@ -258,20 +258,20 @@ pub fn Grid.changes_cell(self, changed: Int, cell: Cell) -> Bool {
 }
 
 // Unmarks and returns the marked cells that are connected to this one.
-fn take_region(edit is_marked: List<List<Bool>>, grid: Grid, first: Cell) -> List<Cell> {
+fn take_place(edit is_marked: List<List<Bool>>, grid: Grid, first: Cell) -> List<Cell> {
   proved require has_mark(is_marked, first)
   claim were_taken(result, old is_marked, is_marked)
 
-  var region: List<Cell> = [first], visited = 0
+  var place: List<Cell> = [first], visited = 0
   is_marked[first.row][first.column] = false
-  while visited < region.size {
-    cell = region[visited]
+  while visited < place.size {
+    cell = place[visited]
     grid.each_near(cell, 1, near => {
-      if replace(edit is_marked[near.row][near.column], false) { region.push(near) }
+      if replace(edit is_marked[near.row][near.column], false) { place.push(near) }
     })
 
     visited += 1
   }
 
-  region
+  place
 }

@@ -96,7 +96,7 @@ test "whatever its colors and however they fade, nothing moves in a still room" 
     enlarged(camera.shoot(paints, percent, furniture), 96, 64, grain, edit rng)
   })
 
-  expect study_of(shots).motion.objects.is_empty()
+  expect study_of(shots).motion.places.is_empty()
 }
 
 test "fading doesn't change where someone is found, or which shot replaces them" (seed: Int) {
@@ -111,7 +111,7 @@ test "fading doesn't change where someone is found, or which shot replaces them"
 
   faded = study_of(scenes.map(((percent, things)) => camera.shoot(paints, percent, things)))
   vivid = study_of(scenes.map(((percent, things)) => shoot_painted(paints, percent, things)))
-  expect faded.motion.objects == vivid.motion.objects
+  expect faded.motion.places == vivid.motion.places
 }
 
 // Returns whether something in the brightest shot is found, in front of a stool of this color.

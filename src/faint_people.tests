@@ -34,6 +34,6 @@ test "a faint part of any color and length goes with the person that it adjoins"
 
   busy = fuse(study_of(shots, preferred: if is_preferred { odd } else { none }))
   empty = fuse(study_of(percents.map(percent => shoot_painted(paints, percent, []))))
-  expect busy.motion.objects.size == 1
+  expect busy.motion.places.size == 1
   expect largest_difference(busy.picture, empty.picture) <= 4
 }

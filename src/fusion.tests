@@ -103,6 +103,6 @@ test "part of the owner's busy room blends as the plain code does" {
     })
   })
 
-  expect not study_of(shots).motion.objects.is_empty()
+  expect not study_of(shots).motion.places.is_empty()
   expect_as_plain(shots, edit rng)
 }

@@ -1,4 +1,4 @@
-// Paints a moving object's source over the same place in the other shots.
+// Paints a place's source over the same pixels of the other shots.
 //
 // The shots then show a still room, and however they're blended, nothing that the others showed
 // there can leave a ghost.
@@ -69,7 +69,7 @@ pub fn Ghosts.read_copies(
   @cover(edit by_shot, columns, y)
 }
 
-// Covers the moving objects in these columns of each shot's row y, each at its own exposure.
+// Covers the places in these columns of each shot's row y, each at its own exposure.
 fn Ghosts.cover(self, edit by_shot: [Row], columns: Span, y: Size) {
   claim @is_cover_of(by_shot, old by_shot, columns, y)
 
@@ -187,7 +187,7 @@ simd fn paint(source: [u8], levels: [u8], across: Span, edit target: [u8]) {
   }
 }
 
-// Returns shot k's score for a pixel that's just outside an object. `x` counts from the first of
+// Returns shot k's score for a pixel that's just outside a place. `x` counts from the first of
 // the columns.
 pub fn Ghosts.score_beside(self, pixels: Pixels, columns: Span, k: Size, x: Size, y: Size) -> u32 {
   around = @rough_gray(pixels, columns, k, max(x - 1, 0), y)

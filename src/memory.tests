@@ -11,7 +11,7 @@ fn places_among_specks(width: Side, height: Side, gap: Int) -> Int {
     dark = gray_picture(width, height, (_, _) => 60)
     bright =
       gray_picture(width, height, (x, y) => if x % gap < 4 and y % gap < 4 { 20 } else { 120 })
-    in_memory.fuse(study_of([dark, bright])).motion.objects.size
+    in_memory.fuse(study_of([dark, bright])).motion.places.size
   })
 }
 

@@ -1,18 +1,19 @@
-// The things that moved between shots, and the one shot that each is taken from.
+// The places where something moved between shots, and the one shot that each is taken from.
 import parallel
 import ./changes { Cell, Grid, Span, Survey }
 import ./odd_shot
 import ./response { Response }
 import ./shot { Shot }
-import ./sources { Place }
+import ./sources { PlaceFacts }
 
-// The spans are a box around the object and its margin.
-pub data Object { across: Span, down: Span, shot: Size }
+// A part of the frame where something moved, with a margin. The spans are a box around its cells,
+// and `shot` is its source.
+pub data Place { across: Span, down: Span, shot: Size }
 
-// A cell holds the position of its object, and not a shot, so an object can't have two sources.
+// A cell holds the position of its place, and not a shot, so a place can't have two sources.
 // `runs` has the same for each stretch of a row of cells.
 pub type Motion {
-  pub readonly objects: List<Object>,
+  pub readonly places: List<Place>,
   pub readonly grid: Grid,
   cells: List<List<Int?>>,
   runs: List<List<(Span, Int)>>,
@@ -20,13 +21,13 @@ pub type Motion {
   claim @cells.size == @grid.rows and @runs.size == @grid.rows
   claim every row in @cells {
     row.size == @grid.columns and every cell in row {
-      if cell is some(position) { 0 <= position < @objects.size }
+      if cell is some(position) { 0 <= position < @places.size }
     }
   }
-  // The runs and the cells give each pixel the same object.
+  // The runs and the cells give each pixel the same place.
   claim every row in 0..@grid.rows { are_runs_of(@runs[row], @cells[row], @grid, @grid.width) }
 
-// Whether the runs have just the objects that a row of cells has, in the pixels up to `end`.
+// Whether the runs have just the places that a row of cells has, in the pixels up to `end`.
 spec fn are_runs_of(runs: [(Span, Int)], cells: [Int?], grid: Grid, end: Int) -> Bool {
   (every (across, position) in runs {
     0 <= across.start < across.end <= end
@@ -45,17 +46,17 @@ spec fn position_at(cells: [Int?], grid: Grid, x: Int) -> Int? {
 // This is `source_at` for claims, in which a pixel may be beyond the picture.
 pub spec fn Motion.source(self, x: Int, y: Int) -> Size? {
   if not @grid.has_pixel(x, y) { return none }
-  @objects.get(try position_at(try @cells.get(y / @grid.cell_side), @grid, x))?.shot
+  @places.get(try position_at(try @cells.get(y / @grid.cell_side), @grid, x))?.shot
 }
 
 // Returns the shot that a pixel has to come from, or none if nothing moved there.
 pub inline fn Motion.source_at(self, x: Int, y: Int) -> Size? {
   claim if @grid.has_pixel(x, y) { result == @source(x, y) }
 
-  @objects[try @cells[y / @grid.cell_side][x / @grid.cell_side]].shot
+  @places[try @cells[y / @grid.cell_side][x / @grid.cell_side]].shot
 }
 
-// Returns what each object has of these columns of row y, counted from the first, and its shot.
+// Returns what each place has of these columns of row y, counted from the first, and its shot.
 pub fn Motion.runs_within(self, columns: Span, y: Size) -> List<(Span, Size)> {
   require y < @grid.height
   claim every (run, source) in result {
@@ -70,11 +71,11 @@ pub fn Motion.runs_within(self, columns: Span, y: Size) -> List<(Span, Size)> {
   @runs[y / @grid.cell_side].filter_map(((across, position)) => {
     (start, end) = (max(across.start, columns.start), min(across.end, columns.end))
     if start >= end { return none }
-    (Span { start: start - columns.start, end: end - columns.start }, @objects[position].shot)
+    (Span { start: start - columns.start, end: end - columns.start }, @places[position].shot)
   })
 }
 
-// Returns those of these columns where row y is on an object's edge. The outline is on the object's
+// Returns those of these columns where row y is on a place's edge. The outline is on the place's
 // own pixels, so it hides no weights that differ from those inside.
 pub fn Motion.outline_within(self, columns: Span, y: Size) -> List<Int> {
   var found = List<Int>()
@@ -83,7 +84,7 @@ pub fn Motion.outline_within(self, columns: Span, y: Size) -> List<Int> {
   found.into_filtered(x => columns.has(x))
 }
 
-// The same for the pixels that are just outside an object.
+// The same for the pixels that are just outside a place.
 pub fn Motion.border_within(self, columns: Span, y: Size) -> List<Int> {
   var found = List<Int>()
   for (across, _) in @runs[y / @grid.cell_side] { found.extend([across.start - 1, across.end]) }
@@ -94,7 +95,7 @@ pub fn Motion.border_within(self, columns: Span, y: Size) -> List<Int> {
   found.into_filtered(x => columns.has(x))
 }
 
-// Adds the columns where an object is in the row `inside`, but not in the row `outside`.
+// Adds the columns where a place is in the row `inside`, but not in the row `outside`.
 fn Motion.add_ends(self, edit found: List<Int>, columns: Span, inside: Size, outside: Int) {
   is_beyond = not 0 <= outside < @grid.height
   if not is_beyond and inside / @grid.cell_side == outside / @grid.cell_side { return }
@@ -106,75 +107,77 @@ fn Motion.add_ends(self, edit found: List<Int>, columns: Span, inside: Size, out
   }
 }
 
-// Chooses a shot for each region, given the responses that were learned outside them.
-pub fn in_regions(
+// Chooses a shot for each place, given the responses that were learned outside them.
+pub fn in_places(
   shots: [Shot],
   survey: Survey,
   outside: [List<Response>],
   grid: Grid,
-  regions: [List<Cell>],
+  places: [List<Cell>],
   preferred: Size?,
 ) -> Motion {
-  proved require changes.are_apart(regions)
-  claim result.grid == grid and every object in result.objects { object.shot < shots.size }
+  proved require changes.are_apart(places)
+  claim result.grid == grid and every place in result.places { place.shot < shots.size }
 
   // Each place gets the shot that the rule chooses for it.
-  claim if places_in(shots, survey, outside, grid, regions, preferred) returns places
-      and sources.choose(places, shots.size, preferred) returns chosen {
-    result.takes(regions, chosen)
+  claim if facts_of(shots, survey, outside, grid, places, preferred) returns facts
+      and sources.choose(facts, shots.size, preferred) returns chosen {
+    result.takes(places, chosen)
   }
 
-  places = places_in(shots, survey, outside, grid, regions, preferred)
-  Motion(grid, regions, sources.choose(places, shots.size, preferred))
+  facts = facts_of(shots, survey, outside, grid, places, preferred)
+  Motion(grid, places, sources.choose(facts, shots.size, preferred))
 }
 
-fn places_in(
+fn facts_of(
   shots: [Shot],
   survey: Survey,
   outside: [List<Response>],
   grid: Grid,
-  regions: [List<Cell>],
+  places: [List<Cell>],
   preferred: Size?,
-) -> List<Place> {
-  verdicts = odd_shot.find_each(survey, outside, grid, regions)
-  parallel.filled_by(regions.size, at => Place(shots, grid, regions[at], verdicts[at], preferred))
+) -> List<PlaceFacts> {
+  verdicts = odd_shot.find_each(survey, outside, grid, places)
+  parallel.filled_by(
+    places.size,
+    at => PlaceFacts(shots, grid, places[at], verdicts[at], preferred),
+  )
 }
 
-// Whether each region is an object whose pixels all come from its chosen shot, and no other pixel
-// has a source.
-spec fn Motion.takes(self, regions: [List<Cell>], chosen: [Size]) -> Bool {
-  @objects.size == regions.size
-    and chosen.size == regions.size
-    and (every at, object in @objects { object.shot == chosen[at] })
+// Whether all of each place's pixels come from its chosen shot, and no other pixel has a source.
+spec fn Motion.takes(self, places: [List<Cell>], chosen: [Size]) -> Bool {
+  @places.size == places.size
+    and chosen.size == places.size
+    and (every at, place in @places { place.shot == chosen[at] })
     and every y in 0..@grid.height {
       every x in 0..@grid.width {
         cell = Cell { column: x / @grid.cell_side, row: y / @grid.cell_side }
-        (@source(x, y) is none or any region in regions { region.has(cell) })
-          and every at, region in regions {
-            if region.has(cell) { @source(x, y) == chosen[at] }
+        (@source(x, y) is none or any place in places { place.has(cell) })
+          and every at, place in places {
+            if place.has(cell) { @source(x, y) == chosen[at] }
           }
       }
     }
 }
 
-fn Motion.new(grid: Grid, regions: [List<Cell>], chosen: [Size]) -> Motion {
-  require chosen.size == regions.size
-  proved require changes.are_apart(regions)
-  claim result.grid == grid and result.takes(regions, chosen)
+fn Motion.new(grid: Grid, places: [List<Cell>], chosen: [Size]) -> Motion {
+  require chosen.size == places.size
+  proved require changes.are_apart(places)
+  claim result.grid == grid and result.takes(places, chosen)
 
-  objects = List.filled_by(regions.size, at => Object(grid, regions[at], chosen[at]))
-  cells = grid.positions(regions)
-  Motion { objects, grid, cells, runs: cells.map(row => runs_in(row, grid)) }
+  boxes = List.filled_by(places.size, at => Place(grid, places[at], chosen[at]))
+  cells = grid.positions(places)
+  Motion { places: boxes, grid, cells, runs: cells.map(row => runs_in(row, grid)) }
 }
 
-fn Object.new(grid: Grid, region: [Cell], shot: Size) -> Object {
-  var across = grid.across(region[0].column), down = grid.down(region[0].row)
-  for cell in region {
+fn Place.new(grid: Grid, cells: [Cell], shot: Size) -> Place {
+  var across = grid.across(cells[0].column), down = grid.down(cells[0].row)
+  for cell in cells {
     across = around(across, grid.across(cell.column))
     down = around(down, grid.down(cell.row))
   }
 
-  Object { across, down, shot }
+  Place { across, down, shot }
 }
 
 fn runs_in(cells: [Int?], grid: Grid) -> List<(Span, Int)> {

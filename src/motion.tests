@@ -5,10 +5,10 @@ import ./picture { Picture }
 
 fn motion_of(visitors: [Visitor]) -> Motion { study_of(shots_with(visitors)).motion }
 
-test "an object has one source, in a box with a margin" {
+test "a place has one source, in a box with a margin" {
   motion = motion_of([Visitor { shot: 1, left: 16, top: 40, light: 0.01 }])
-  expect motion.objects
-    == [Object { across: Span { start: 8, end: 32 }, down: Span { start: 32, end: 56 }, shot: 2 }]
+  expect motion.places
+    == [Place { across: Span { start: 8, end: 32 }, down: Span { start: 32, end: 56 }, shot: 2 }]
   for y in 0..64 {
     for x in 0..96 {
       expect motion.source_at(x, y) == if 8 <= x < 32 and 32 <= y < 56 { 2 } else { none }
@@ -18,10 +18,10 @@ test "an object has one source, in a box with a margin" {
 
 test "a thing in front of the window isn't taken from a shot that burns out the view" {
   motion = motion_of([Visitor { shot: 2, left: 68, top: 16, light: 0.2 }])
-  expect motion.objects.map(object => object.shot) == [0]
+  expect motion.places.map(place => place.shot) == [0]
 }
 
-// Whether over 1 in 50 of the pixels of the object at this position have a color at 250 or above.
+// Whether over 1 in 50 of the pixels of the place at this position have a color at 250 or above.
 fn burns_out(shot: Picture, motion: Motion, position: Int) -> Bool {
   var pixels = 0, burnt = 0
   for y in 0..room_height {
@@ -45,9 +45,9 @@ fn expect_nothing_burnt_out(seed: Int, has_preferred: Bool) {
 
   room = study_of(shots, preferred: if has_preferred { rng.below(shots.size) } else { none })
   motion = room.motion
-  for position, object in motion.objects {
-    expect object.shot == 0
-      or not burns_out(room.bracket.shots[object.shot].to_picture(), motion, position)
+  for position, place in motion.places {
+    expect place.shot == 0
+      or not burns_out(room.bracket.shots[place.shot].to_picture(), motion, position)
   }
 }
 

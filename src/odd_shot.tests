@@ -18,7 +18,7 @@ fn verdicts_in(shots: List<Picture>) -> List<Verdict> {
   var seen = Tally.of_all(room.shots)
   (responses, grid) = (response.learn_all(seen), changes.grid_for(room.width, room.height))
   survey = changes.survey(room.shots, responses, grid)
-  places = changes.regions_around(survey.changed_cells(grid), grid)
+  places = changes.places_around(survey.changed_cells(grid), grid)
   seen = seen.without(Tally.of(room.shots, grid.stretches(places.flatten())))
   find_each(survey, response.relearn_all(seen, responses), grid, places)
 }

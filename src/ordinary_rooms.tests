@@ -52,7 +52,7 @@ test "the picture shows the room and the view in color, and grain doesn't move" 
   expect not shots.any(own => shows_room(own) and shows_view(own))
 
   fused = fuse(shots, scale, 2, edit rng)
-  expect fused.motion.objects.is_empty()
+  expect fused.motion.places.is_empty()
   expect shows_room(fused.picture)
   expect shows_view(fused.picture)
 }
@@ -72,7 +72,7 @@ test "someone on the floor is found, has one source, and leaves no trace" (
 
   busy = fuse(shots, scale, 0, edit rng)
   source = if visited == brightest { brightest - 1 } else { brightest }
-  expect busy.motion.objects.map(object => object.shot) == [source]
+  expect busy.motion.places.map(place => place.shot) == [source]
 
   // The place reaches at least one cell beyond them, and at most three.
   for y in 0..room_height {

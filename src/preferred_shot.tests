@@ -66,7 +66,7 @@ test "nor are they if the bright shot's view is too burnt out to tell that the d
 
   // The first two are in one place, where the medium shot passes for the odd one.
   room = study_of(shots, preferred: 2)
-  expect room.motion.objects.map(object => object.shot) == [0, 1]
+  expect room.motion.places.map(place => place.shot) == [0, 1]
   expect purple_pixels(fuse(room).picture).all(((x, y)) => walk[0].covers(x, y))
   expect plain.of(shots, preferred: 2).difference_from(room) is none
 }
@@ -75,8 +75,8 @@ test "the same places are found, and the map only changes in and just beside the
   var rng = random.new(seed)
   shots = busy_shots(edit rng)
   (usual, ours) = (fuse(study_of(shots)), fuse(study_of(shots, preferred: rng.below(shots.size))))
-  expect ours.motion.objects.map(object => (object.across, object.down))
-    == usual.motion.objects.map(object => (object.across, object.down))
+  expect ours.motion.places.map(place => (place.across, place.down))
+    == usual.motion.places.map(place => (place.across, place.down))
 
   for y in 0..room_height {
     for x in 0..room_width {

@@ -46,9 +46,9 @@ pub fn of(responses: [List<Response>]) -> Reexposure {
   }
 }
 
-// The responses that found the moving objects were learned with those objects in view, so they can
+// The responses that found the places were learned with whatever moved in view, so they can
 // take the levels of what's behind someone to the colors of their coat. This learns from outside
-// the objects, and then adds the pixels inside that fit, since a margin may hold all that's seen of
+// the places, and then adds the pixels inside that fit, since a margin may hold all that's seen of
 // something. Each stretch inside is given with its source.
 pub fn from_still_room(
   shots: [Shot],

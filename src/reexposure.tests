@@ -70,7 +70,7 @@ test "the tables for a passer-by are the plain ones" (seed: Int) {
   (paints, percents) = (any_paints(edit rng), any_percents(edit rng))
   walk = any_walk(edit rng, percents.size)
   room = study_of(List.filled_by(percents.size, k => shoot_painted(paints, percents[k], [walk[k]])))
-  if room.motion.objects.is_empty() { return }
+  if room.motion.places.is_empty() { return }
 
   shots = room.bracket.shots.map(own => own.to_picture())
   expect room.exact.tables == plain_from_still_room(shots, room.motion, room.hidden).tables

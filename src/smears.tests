@@ -95,7 +95,7 @@ test "what was behind someone doesn't take the color of their coat" {
   stool = Thing { surface: :stool, left: 50, top: 42, width: 12, height: 12 }
   empty = [100, 210, 430].map(percent => shoot_painted(paints, percent, [stool]))
   busy = fuse(study_of([empty[0], empty[1], shoot_painted(paints, 430, [person_at(48), stool])]))
-  expect busy.motion.objects.map(object => object.shot) == [0]
+  expect busy.motion.places.map(place => place.shot) == [0]
   expect largest_difference(busy.picture, fuse(study_of(empty)).picture) <= 4
 }
 
@@ -117,7 +117,7 @@ fn expect_kept_as_if_still(face_paint: [Int; 3]) {
   standing = [100, 210, 430].map(percent => shoot_painted(paints, percent, [face, person]))
   medium = shoot_painted(paints, 210, [Thing { ..person, surface: :stool }])
   busy = fuse(study_of([shoot_painted(paints, 100, []), medium, standing[2]]))
-  expect busy.motion.objects.map(object => object.shot) == [2]
+  expect busy.motion.places.map(place => place.shot) == [2]
   expect largest_difference(busy.picture, fuse(study_of(standing)).picture) <= 4
 }
 

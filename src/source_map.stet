@@ -2,7 +2,7 @@
 import codec
 import cpu/simd512
 import ./changes { Span }
-import ./motion { Motion, Object }
+import ./motion { Motion, Place }
 import ./plane { Side }
 import ./shot { Row }
 import ./weights { Sample }
@@ -44,7 +44,7 @@ pub fn Band.new(width: Side, down: Span, shots: Side, at_once: Side) -> Band {
 }
 
 // Draws the pixels `across` of row y, given the blend's weights for the columns from `left` on.
-// The blend shares a moving object's weight among copies of its source, which count as the source.
+// The blend shares a place's weight among copies of its source, which count as the source.
 pub fn Band.draw(
   edit self,
   blended: weights.Row,
@@ -53,7 +53,7 @@ pub fn Band.draw(
   y: Size,
   motion: Motion,
 ) {
-  // What's drawn and counted has a moving object's weight on its source alone, and the blend's
+  // What's drawn and counted has a place's weight on its source alone, and the blend's
   // weights everywhere else.
   claim Band.mix.calls.size == 1
   claim before Band.mix(_, shown, from, drawn, drawn_y) {
@@ -105,7 +105,7 @@ simd fn Band.mix(edit self, row: weights.Row, skipped: Size, across: Span, y: Si
   }
 }
 
-// Returns the map's key: a line for each shot and each moving object. Names go from dark to bright.
+// Returns the map's key: a line for each shot and each place. Names go from dark to bright.
 pub fn key(totals: [Int], motion: Motion, names: [Str]) -> List<Text> {
   pixels = F64(totals.sum() / weights.total)
   var lines = List<Text>()
@@ -116,7 +116,7 @@ pub fn key(totals: [Int], motion: Motion, names: [Str]) -> List<Text> {
     )
   }
 
-  for Object { across, down, shot } in motion.objects {
+  for Place { across, down, shot } in motion.places {
     size = "{across.size()}x{down.size()}"
     lines.push("moved: {size} at {across.start},{down.start}, taken from {names[shot]}")
   }

@@ -17,15 +17,15 @@ const darkest = 0
 
 // `odd_shot` differs there while the rest agree. `is_burnt_in` has a flag for each shot. If the
 // darkest is in doubt, it may have someone in a part that no other shot shows.
-pub data Place { odd_shot: Size?, is_burnt_in: List<Bool>, is_darkest_in_doubt: Bool = false }
+pub data PlaceFacts { odd_shot: Size?, is_burnt_in: List<Bool>, is_darkest_in_doubt: Bool = false }
 
-pub fn Place.new(
+pub fn PlaceFacts.new(
   shots: [Shot],
   grid: Grid,
   cells: [Cell],
   verdict: Verdict,
   preferred: Size? = none,
-) -> Place {
+) -> PlaceFacts {
   area = cells.sum(cell => grid.area(cell))
   runs = grid.runs(cells)
   minds_spots = grid.is_much(cells.size) and verdict.odd_shot is some(odd) and odd != darkest
@@ -40,7 +40,7 @@ pub fn Place.new(
     }
   })
 
-  Place {
+  PlaceFacts {
     odd_shot: verdict.odd_shot,
     is_burnt_in,
     is_darkest_in_doubt: verdict.is_darkest_in_doubt,
@@ -68,7 +68,7 @@ simd fn burnt_pixels(own: Shot, grid: Grid, runs: [Run]) -> Int {
 }
 
 // Returns the shot for each place, out of this many from dark to bright.
-pub fn choose(places: [Place], shots: Size, preferred: Size? = none) -> List<Size> {
+pub fn choose(places: [PlaceFacts], shots: Size, preferred: Size? = none) -> List<Size> {
   require shots >= 1, every place in places { place.is_burnt_in.size == shots }
   require if preferred is some(first) { first < shots }
   claim result.size == places.size
@@ -102,16 +102,16 @@ pub fn choose(places: [Place], shots: Size, preferred: Size? = none) -> List<Siz
   })
 }
 
-fn Place.can_take(self, shot: Size) -> Bool { shot == darkest or not @is_burnt_in[shot] }
+fn PlaceFacts.can_take(self, shot: Size) -> Bool { shot == darkest or not @is_burnt_in[shot] }
 
 // Whether a shot is one of the rest, at a place where one differs.
-fn Place.agrees(self, shot: Size) -> Bool { @odd_shot is some(odd) and shot != odd }
+fn PlaceFacts.agrees(self, shot: Size) -> Bool { @odd_shot is some(odd) and shot != odd }
 
-spec fn is_barred(place: Place, shot: Int) -> Bool {
+spec fn is_barred(place: PlaceFacts, shot: Int) -> Bool {
   shot != darkest and place.is_burnt_in.get(shot) != false
 }
 
-spec fn show_one_moment(places: [Place], chosen: [Size]) -> Bool {
+spec fn show_one_moment(places: [PlaceFacts], chosen: [Size]) -> Bool {
   chosen.size == places.size and every a in 0..places.size {
     every b in 0..places.size {
       if may_show_passer_by(places[a], chosen[a]) and may_show_passer_by(places[b], chosen[b]) {
@@ -122,7 +122,12 @@ spec fn show_one_moment(places: [Place], chosen: [Size]) -> Bool {
 }
 
 // A place that the preferred shot is barred from stays as usual, with any passer-by that it shows.
-spec fn is_harmless(place: Place, preferred: Int, places: [Place], usual: [Size]) -> Bool {
+spec fn is_harmless(
+  place: PlaceFacts,
+  preferred: Int,
+  places: [PlaceFacts],
+  usual: [Size],
+) -> Bool {
   is_seen_elsewhere = any at, other in places {
     is_barred(other, preferred)
       and usual.get(at) is some(shot)
@@ -134,7 +139,7 @@ spec fn is_harmless(place: Place, preferred: Int, places: [Place], usual: [Size]
 }
 
 // Returns the shot for each place when none is preferred.
-fn usual_shots(places: [Place], shots: Size) -> List<Size> {
+fn usual_shots(places: [PlaceFacts], shots: Size) -> List<Size> {
   require shots >= 1, every place in places { place.is_burnt_in.size == shots }
   claim result.size == places.size
 
@@ -172,24 +177,24 @@ fn usual_shots(places: [Place], shots: Size) -> List<Size> {
 }
 
 // Only the shots that agree are known to show the room itself.
-spec fn may_show_passer_by(place: Place, shot: Int) -> Bool {
+spec fn may_show_passer_by(place: PlaceFacts, shot: Int) -> Bool {
   place.odd_shot is none or place.odd_shot == shot
 }
 
-spec fn shows_room(place: Place, shot: Int) -> Bool {
+spec fn shows_room(place: PlaceFacts, shot: Int) -> Bool {
   not may_show_passer_by(place, shot) and place.is_burnt_in.get(shot) == false
 }
 
-spec fn must_share(place: Place) -> Bool {
+spec fn must_share(place: PlaceFacts) -> Bool {
   every shot in 0..place.is_burnt_in.size { not shows_room(place, shot) }
 }
 
-spec fn burns_shared_place(places: [Place], shot: Int) -> Bool {
+spec fn burns_shared_place(places: [PlaceFacts], shot: Int) -> Bool {
   any place in places { must_share(place) and place.is_burnt_in.get(shot) == true }
 }
 
 // Returns the brightest of the shots that agree, among those that don't burn the place out.
-fn Place.own_shot(self) -> Size? {
+fn PlaceFacts.own_shot(self) -> Size? {
   claim (result is none) == must_share(self)
   claim if result is some(own) {
     shows_room(self, own)
@@ -205,7 +210,7 @@ fn Place.own_shot(self) -> Size? {
 }
 
 // Returns the shot for all the places that have none of their own.
-fn shared_shot(places: [Place], shots: Size) -> Size {
+fn shared_shot(places: [PlaceFacts], shots: Size) -> Size {
   claim every shot in result + 1..shots { burns_shared_place(places, shot) }
 
   for shot in reverse 0..shots {

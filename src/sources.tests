@@ -1,8 +1,8 @@
 import ./fixtures { picture_of }
 
 // This is burnt out in each of three shots from `burnt_from` on.
-fn place(odd_shot: Size?, burnt_from: Int) -> Place {
-  Place { odd_shot, is_burnt_in: List.filled_by(3, shot => shot >= burnt_from) }
+fn place(odd_shot: Size?, burnt_from: Int) -> PlaceFacts {
+  PlaceFacts { odd_shot, is_burnt_in: List.filled_by(3, shot => shot >= burnt_from) }
 }
 
 test "a place with an odd shot takes the brightest of the rest that doesn't burn it out" {
@@ -39,7 +39,7 @@ test "if such a place may show a passer-by, the preferred shot only goes where i
 }
 
 test "so it does if that place comes from the darkest shot, and that's in doubt" {
-  doubtful = Place { ..place(2, 1), is_darkest_in_doubt: true }
+  doubtful = PlaceFacts { ..place(2, 1), is_darkest_in_doubt: true }
   expect choose([place(2, 1), place(1, 3)], 3, preferred: 1) == [0, 1]
   expect choose([doubtful, place(1, 3), place(0, 3)], 3, preferred: 1) == [0, 2, 1]
 }
@@ -62,7 +62,7 @@ test "a shot burns a place out by any color at 250, in over 1 in 50 of the place
     color
   }))
 
-  expect Place(
+  expect PlaceFacts(
     shots.map(own => Shot.of(own)),
     changes.grid_for(16, 16),
     cells,

@@ -10,8 +10,8 @@ import ./response { Hidden, Response, close_tolerance, usual_tolerance }
 import ./shot { Shot }
 import ./tally { Tally }
 
-// The blend re-exposes a moving object by `exact`. A score depends on the pixel's neighbors, and
-// one that's just outside the object sees it as re-exposed by `rough`.
+// The blend re-exposes a place by `exact`. A score depends on the pixel's neighbors, and
+// one that's just outside the place sees it as re-exposed by `rough`.
 pub type Study {
   pub readonly bracket: Bracket,
   pub readonly motion: Motion,
@@ -20,9 +20,9 @@ pub type Study {
   pub readonly hidden: Hidden = :little,
   pub readonly is_mostly_changed: Bool = false,
 }
-  // What moved is known for every pixel, and each object's source is one of the shots.
+  // What moved is known for every pixel, and each place's source is one of the shots.
   claim @motion.grid.width == @bracket.width and @motion.grid.height == @bracket.height
-  claim every object in @motion.objects { object.shot < @bracket.shots.size }
+  claim every place in @motion.places { place.shot < @bracket.shots.size }
 
 pub fn Study.into_parts(take self) -> (Bracket, Motion, Reexposure, Reexposure) {
   Study { bracket, motion, rough, exact, .. } = take self
@@ -115,12 +115,12 @@ fn with_motion(
     faint_parts.add_misfits(edit survey, changed[clear.size..], room.shots, rest.outside, grid)
   }
 
-  Rest { regions, still, outside } = take rest
-  moved = motion.in_regions(room.shots, survey, outside, grid, regions, preferred)
+  Rest { places, still, outside } = take rest
+  moved = motion.in_places(room.shots, survey, outside, grid, places, preferred)
 
   var inside = List<(tally.Stretch, Size)>()
-  for at, object in moved.objects {
-    for stretch in grid.stretches(regions[at]) { inside.push((stretch, object.shot)) }
+  for at, place in moved.places {
+    for stretch in grid.stretches(places[at]) { inside.push((stretch, place.shot)) }
   }
 
   exact = reexposure.from_still_room(room.shots, still, outside, inside, hidden)
@@ -146,17 +146,17 @@ data Whole {
 }
 
 // The places, and what was counted and learned outside them.
-data Rest { regions: List<List<Cell>>, still: Tally, outside: List<List<Response>> }
+data Rest { places: List<List<Cell>>, still: Tally, outside: List<List<Response>> }
 
 fn Whole.without(self, changed: [Cell]) -> Rest {
-  claim changes.are_apart(result.regions)
+  claim changes.are_apart(result.places)
 
-  regions = changes.regions_around(changed, @grid)
-  stretches = @grid.stretches(regions.flatten())
+  places = changes.places_around(changed, @grid)
+  stretches = @grid.stretches(places.flatten())
   var still = @seen.without(Tally.of(@shots, stretches))
   response.remove_faded(edit still, @unfaded.without(Tally.of(@shots, stretches, :unfaded)))
   outside = response.relearn_all(still, @responses, @hidden)
-  Rest { regions, still, outside }
+  Rest { places, still, outside }
 }
 
 // Someone close to the camera can bend the first responses so far that the room seems to have
@@ -180,7 +180,7 @@ fn standing_still(
 ) -> Study {
   proved require grid.width == room.width and grid.height == room.height
 
-  still = motion.in_regions(room.shots, survey, responses, grid, [], none)
+  still = motion.in_places(room.shots, survey, responses, grid, [], none)
   rough = reexposure.of(responses)
   Study { bracket: room, motion: still, rough, exact: rough }
 }

@@ -64,7 +64,7 @@ test "a preferred shot is still that shot when the first guess at the order was 
   preferred = each(0, 1)
   room = study_of([striped, dim], preferred: preferred)
   expect room.bracket.given_as == [1, 0]
-  expect room.motion.objects.map(object => room.bracket.given_as[object.shot]) == [preferred]
+  expect room.motion.places.map(place => room.bracket.given_as[place.shot]) == [preferred]
 }
 
 test "changes of less than a third of a cell don't hide which shot differs" {
@@ -75,6 +75,6 @@ test "changes of less than a third of a cell don't hide which shot differs" {
     if (gain == 4 and is_person) or (gain == 2 and is_speck) { 5 } else { (30 + x / 8) * gain }
   }))
 
-  expect study_of(shots, most_cells: 10).motion.objects.map(object => object.shot) == [1]
+  expect study_of(shots, most_cells: 10).motion.places.map(place => place.shot) == [1]
   expect_as_plain(shots, most_cells: 10)
 }

@@ -91,7 +91,7 @@ fn check_room(width: Int, height: Int, cell_side: Int, percents: [Int], preferre
   }
 
   check(
-    room.motion.grid.cell_side == cell_side and room.motion.objects.size == people.size,
+    room.motion.grid.cell_side == cell_side and room.motion.places.size == people.size,
     "the people weren't found: {key}",
   )
 

@@ -14,7 +14,7 @@ NAMES = [name + ".ppm" for name in room.EXPOSURES]
 
 
 def blend(extension):
-    """Returns the moving objects, each as its box and its source."""
+    """Returns the places, each as its box and its source."""
     command = [os.environ["PROGRAM"], *NAMES, "-o", "out" + extension, "-m", "map" + extension]
     key = subprocess.run(command, check=True, stdout=subprocess.PIPE, text=True).stdout
     found = re.findall(r"moved: (\d+)x(\d+) at (\d+),(\d+), taken from (\S+)", key)
@@ -42,13 +42,13 @@ def enlarged(rows, scale):
 
 
 def check_room(scale):
-    objects = blend(".ppm")
+    places = blend(".ppm")
     out, weights = load("out.ppm", scale), load("map.ppm", scale)
 
     def sources_at(x, y):
         return [
             source
-            for width, height, left, top, source in objects
+            for width, height, left, top, source in places
             if left <= x * scale < left + width and top <= y * scale < top + height
         ]
 
@@ -61,18 +61,18 @@ def check_room(scale):
     # The ball is found in all three places, and each comes from the brightest shot without it.
     bright, medium = ("bright.ppm", (255, 0, 0)), ("medium.ppm", (0, 255, 0))
     for (x, y, _), (source, color) in zip(room.BALL, [bright, bright, medium]):
-        assert sources_at(x, y) == [source], objects
+        assert sources_at(x, y) == [source], places
         assert weights(x, y) == color
         assert out(x, y)[1] < out(x, y)[0], out(x, y)
 
     # The balloon is only left where the dark shot has it.
     for number, (x, y, _) in enumerate(room.BALLOON):
         assert (out(x, y)[0] > out(x, y)[2] + 50) == (number == 0), out(x, y)
-    assert sources_at(*room.BALLOON[1][:2]) == ["dark.ppm"], objects
+    assert sources_at(*room.BALLOON[1][:2]) == ["dark.ppm"], places
 
     # Where it's left, its red would burn out in the next shot, so the white there may be fading.
-    assert not sources_at(*room.BALLOON[0][:2]), objects
-    assert not sources_at(150, 240) and not sources_at(490, 165), objects
+    assert not sources_at(*room.BALLOON[0][:2]), places
+    assert not sources_at(150, 240) and not sources_at(490, 165), places
 
     # The map's three colors are the three weights, each rounded, apart from the white outlines.
     for y in range(0, room.HEIGHT, 3):

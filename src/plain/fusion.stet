@@ -33,7 +33,7 @@ pub fn fuse(room: Study) -> Fusion {
   }
 
   (shots, rows, motion) = hold_still(room)
-  blended = if motion.objects.is_empty() {
+  blended = if motion.places.is_empty() {
     blend.blend(shots, rows)
   } else {
     blend.blend(shots, share_among_copies(rows, shots, motion))
@@ -48,7 +48,7 @@ fn hold_still(room: Study) -> (List<Picture>, List<weights.Row>, Motion) {
   (shots, motion) = (pictures_of(room), room.motion)
 
   // A score depends on the pixel's neighbors, so weighing the final copies in place of these would
-  // change the map just outside each object.
+  // change the map just outside each place.
   rough = ghosts.cover(shots, motion, room.rough)
   rows = weigh(rough, motion)
   (ghosts.cover(shots, motion, room.exact), rows, motion)
@@ -85,7 +85,7 @@ fn share_among_copies(
 ) -> List<weights.Row> {
   parallel.filled_by(rows.size, y => {
     row = rows[y]
-    if not motion.objects.any(object => object.down.start <= y < object.down.end) { return row }
+    if not motion.places.any(place => place.down.start <= y < place.down.end) { return row }
 
     // Weights already add up to the total, so as scores they come out unchanged.
     var scores = covered.map(shot => score.score_row(shot, y))

@@ -42,7 +42,7 @@ type Shot = Int where 0 <= it < 3
 
 test "a visitor takes its weight from just one shot" (shot: Shot, left: Left, top: Top) {
   fused = fuse_both(shots_with([Visitor { shot, left, top, light: 2.0 }]))
-  source = fused.motion.objects[0].shot
+  source = fused.motion.places[0].shot
   for row in fused.weights[top..top + 8] {
     for k, of_shot in row.by_shot {
       expect of_shot[left..left + 8] == [i16(if k == source { weights.total } else { 0 }); 8]
@@ -62,7 +62,7 @@ test "a visitor that's left out leaves no trace, however it looked" {
 test "something that crosses the wall is left out everywhere" {
   visitors = List.filled_by(3, shot => Visitor { shot, left: 4 + 32 * shot, top: 52, light: 0.01 })
   fused = fuse_both(shots_with(visitors))
-  expect fused.motion.objects.size == 3
+  expect fused.motion.places.size == 3
   expect visitors.map(visitor => fused.picture.channel(56, 1)[visitor.left + 4] < 70)
     == [false, false, false]
 }

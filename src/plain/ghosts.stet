@@ -1,4 +1,4 @@
-// Paints a moving object's source over the same place in the other shots.
+// Paints a place's source over the same pixels of the other shots.
 //
 // The shots then show a still room, and however they're blended, nothing that the others showed
 // there can leave a ghost.
@@ -6,7 +6,7 @@ import /src/motion { Motion }
 import /src/picture { Picture }
 import /src/reexposure { Reexposure }
 
-// Returns the shots with their moving objects covered, each at its own exposure.
+// Returns the shots with their places covered, each at its own exposure.
 pub fn cover(shots: [Picture], motion: Motion, tables: Reexposure) -> List<Picture> {
   require every own in shots {
     own.width == motion.grid.width and own.height == motion.grid.height

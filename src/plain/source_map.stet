@@ -14,7 +14,7 @@ pub fn color_of(shot: Int, shots: Int) -> [u8; 3] {
   [u8(max(along, 0)), u8(255 - along.abs()), u8(max(-along, 0))]
 }
 
-// Mixes the shots' colors by their weights, and outlines each moving object in white.
+// Mixes the shots' colors by their weights, and outlines each place in white.
 pub fn draw(rows: [weights.Row], motion: Motion) -> Picture {
   width = rows[0].width
   picture.from_rows(width, rows.size, y => {
@@ -42,7 +42,7 @@ simd fn add_color(of_shot: [i16], level: u8, edit sums: [i32]) {
   for x in 0..sums.size { sums[x] += i32(of_shot[x]) * i32(level) }
 }
 
-// The outline is on the object's own pixels, so it hides no weights that differ from those inside.
+// The outline is on the place's own pixels, so it hides no weights that differ from those inside.
 inline fn is_outline(motion: Motion, x: Int, y: Int, width: Int, height: Int) -> Bool {
   if motion.source_at(x, y) is none { return false }
   x == 0
@@ -55,7 +55,7 @@ inline fn is_outline(motion: Motion, x: Int, y: Int, width: Int, height: Int) ->
     or motion.source_at(x, y + 1) is none
 }
 
-// Returns the map's key: a line for each shot and each moving object. Names go from dark to bright.
+// Returns the map's key: a line for each shot and each place. Names go from dark to bright.
 pub fn key(rows: [weights.Row], motion: Motion, names: [Str]) -> List<Text> {
   pixels = F64(rows.size * rows[0].width)
   var lines = List<Text>()
@@ -67,10 +67,10 @@ pub fn key(rows: [weights.Row], motion: Motion, names: [Str]) -> List<Text> {
     )
   }
 
-  for object in motion.objects {
-    (across, down) = (object.across, object.down)
+  for place in motion.places {
+    (across, down) = (place.across, place.down)
     size = "{across.end - across.start}x{down.end - down.start}"
-    lines.push("moved: {size} at {across.start},{down.start}, taken from {names[object.shot]}")
+    lines.push("moved: {size} at {across.start},{down.start}, taken from {names[place.shot]}")
   }
 
   lines

@@ -24,7 +24,7 @@ test "with three shots, each color is one shot's weight" {
   }
 }
 
-test "a moving object is one shot's color, with a white outline" {
+test "a place is one shot's color, with a white outline" {
   fused = fused_room()
   map = draw(fused.weights, fused.motion)
   for y in 32..56 {
@@ -35,7 +35,7 @@ test "a moving object is one shot's color, with a white outline" {
   }
 }
 
-test "the key lists the shots and the objects" {
+test "the key lists the shots and the places" {
   halves = weights.Row.from_scores(2, [[1, 0], [1, 1], [0, 3]], [none, none])
   expect key([halves], fused_room().motion, ["a.png", "b.png", "c.png"]).join("\n") == """
     #0000ff  25.0% a.png

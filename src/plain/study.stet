@@ -2,20 +2,20 @@
 // which response.tests checks, and the rule in `sources.choose`, which is proved.
 import parallel
 import /src/changes { Span }
-import /src/motion { Object }
+import /src/motion { Place }
 import /src/picture { Picture }
 import /src/reexposure { Reexposure }
 import /src/response { Hidden, Limits, Range, Response }
-import /src/sources { Place }
+import /src/sources { PlaceFacts }
 import /src/study { Study }
 import /src/tally { Tally }
 
-// `places[row][column]` is the position of the object that a cell is in.
+// `positions[row][column]` is the position of the place that a cell is in.
 pub data Findings {
   given_as: List<Int>,
   cell_side: Int,
-  places: List<List<Int?>>,
-  objects: List<Object>,
+  positions: List<List<Int?>>,
+  places: List<Place>,
   rough: Reexposure,
   exact: Reexposure,
 }
@@ -23,10 +23,10 @@ pub data Findings {
 // Returns the first thing that the command's study has otherwise, if there's any.
 pub fn Findings.difference_from(self, room: Study) -> Text? {
   if room.bracket.given_as != @given_as { return "the order of the shots" }
-  if room.motion.objects != @objects { return "the objects" }
+  if room.motion.places != @places { return "the places" }
   for y in 0..room.bracket.height {
     for x in 0..room.bracket.width {
-      source = @places[y / @cell_side][x / @cell_side].map(position => @objects[position].shot)
+      source = @positions[y / @cell_side][x / @cell_side].map(position => @places[position].shot)
       if room.motion.source_at(x, y) != source { return "the source at {x},{y}" }
     }
   }
@@ -75,9 +75,9 @@ pub fn of(given: [Picture], most_cells: Int = 256, preferred: Size? = none) -> F
   var faint = room.changed(room.misfits(by_shot => is_still_or_faded(by_shot, close)))
   faint.retain(cell => not marks[cell.1][cell.0])
   spread(edit marks, faint)
-  (places, count) = number_places(marks)
+  (positions, count) = number_places(marks)
   if count == 0 {
-    return Findings { given_as, cell_side: side, places, objects: [], rough, exact: rough }
+    return Findings { given_as, cell_side: side, positions, places: [], rough, exact: rough }
   }
 
   still = room.still(marks)
@@ -88,12 +88,12 @@ pub fn of(given: [Picture], most_cells: Int = 256, preferred: Size? = none) -> F
     if marks[row][column] { misfits[row][column] = later[row][column] }
   }
 
-  regions = List.filled_by(
+  cells_by_place = List.filled_by(
     count,
-    position => room.cells().filter(cell => places[cell.1][cell.0] == position),
+    position => room.cells().filter(cell => positions[cell.1][cell.0] == position),
   )
   first = given_as.find_where(k => k == preferred)
-  facts = regions.map(cells => {
+  facts = cells_by_place.map(cells => {
     odd_shot = room.odd_shot(cells, misfits, outside)
     is_close = 12 * cells.size > room.cells().size and odd_shot is some(odd) and odd > 0
     is_burnt_in = List.filled_by(given.size, k => {
@@ -101,7 +101,7 @@ pub fn of(given: [Picture], most_cells: Int = 256, preferred: Size? = none) -> F
       not (minds_spots and k == 0) and room.burns_out(room.shots[k], cells, minds_spots)
     })
 
-    Place {
+    PlaceFacts {
       odd_shot,
       is_burnt_in,
       is_darkest_in_doubt: room.doubts_darkest(cells, misfits, outside),
@@ -111,7 +111,7 @@ pub fn of(given: [Picture], most_cells: Int = 256, preferred: Size? = none) -> F
   chosen = sources.choose(facts, given.size, first)
   (guess, leeways) = (reexposure.of(outside), List.filled_by(given.size, k => leeways_of(still, k)))
   var fitting = room.tally((x, y) => {
-    position = places[y / side][x / side] else return false
+    position = positions[y / side][x / side] else return false
     room.fits(x, y, chosen[position], guess, leeways)
   })
 
@@ -124,8 +124,11 @@ pub fn of(given: [Picture], most_cells: Int = 256, preferred: Size? = none) -> F
   Findings {
     given_as,
     cell_side: side,
-    places,
-    objects: List.filled_by(count, position => room.object(regions[position], chosen[position])),
+    positions,
+    places: List.filled_by(
+      count,
+      position => room.place(cells_by_place[position], chosen[position]),
+    ),
     rough,
     exact: reexposure.of(response.relearn_all(fitting, outside, hidden)),
   }
@@ -334,14 +337,14 @@ fn touches(cell: Cell, marks: [List<Bool>]) -> Bool {
 
 // Gives marked cells that touch the same number, in reading order, and returns how many there are.
 fn number_places(marks: [List<Bool>]) -> (List<List<Int?>>, Int) {
-  var places = marks.map(row => List<Int?>.filled(row.size, none)), count = 0
+  var positions = marks.map(row => List<Int?>.filled(row.size, none)), count = 0
   for row, by_column in marks {
     for column, is_marked in by_column {
-      if not is_marked or places[row][column] is not none { continue }
+      if not is_marked or positions[row][column] is not none { continue }
       var waiting: List<Cell> = [(column, row)]
       while waiting.pop() is some((x, y)) {
-        if marks.get(y)?.get(x) != true or places[y][x] is not none { continue }
-        places[y][x] = count
+        if marks.get(y)?.get(x) != true or positions[y][x] is not none { continue }
+        positions[y][x] = count
         for near in 0..9 { waiting.push((x + near % 3 - 1, y + near / 3 - 1)) }
       }
 
@@ -349,7 +352,7 @@ fn number_places(marks: [List<Bool>]) -> (List<List<Int?>>, Int) {
     }
   }
 
-  (places, count)
+  (positions, count)
 }
 
 // Returns the shot without which only a few strays differ, if leaving out any other is far worse.
@@ -405,9 +408,9 @@ fn Room.burns_out(self, own: Picture, cells: [Cell], minds_spots: Bool) -> Bool 
   50 * burnt > pixels.size or (minds_spots and burnt > 100 and 15_000 * burnt > @width * @height)
 }
 
-fn Room.object(self, cells: [Cell], shot: Size) -> Object {
+fn Room.place(self, cells: [Cell], shot: Size) -> Place {
   pixels = cells.flat_map(cell => @pixels(cell))
-  Object {
+  Place {
     across: span_of(pixels.map(pixel => pixel.0)),
     down: span_of(pixels.map(pixel => pixel.1)),
     shot,
