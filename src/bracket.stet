@@ -24,6 +24,18 @@ pub fn of(given: [Shot], lights: [Int]) -> Bracket {
   Bracket { width: given[0].width, height: given[0].height, shots, given_as }
 }
 
+// Returns this bracket with shot k and the next the other way around.
+pub fn Bracket.swapped(self, k: Size) -> Bracket {
+  claim result.width == @width and result.height == @height
+
+  var shots = copy @shots, given_as = copy @given_as
+  shots.swap(k, k + 1)
+  given_as.swap(k, k + 1)
+
+  // allow(slow-guard): it only looks at the size of each shot.
+  Bracket { width: @width, height: @height, shots, given_as }
+}
+
 // Returns where the shot that was given at this position comes, from dark to bright.
 pub fn Bracket.rank_of(self, position: Size) -> Size {
   @given_as.find(position) else panic("a bracket has every shot that was given")

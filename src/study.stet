@@ -3,6 +3,7 @@ import ./bracket { Bracket }
 import ./changes { Cell, Grid, Survey }
 import ./comparison { Comparison }
 import ./faint_parts
+import ./first_look { FirstLook }
 import ./motion { Motion }
 import ./plane { Side }
 import ./reexposure { Reexposure }
@@ -39,50 +40,15 @@ pub fn of(
 ) -> Study {
   require given.size >= 1, if preferred is some(position) { position < given.size }
 
-  // The order is guessed from a few rows. The survey reads all of them, and so it shows whether
-  // that was right.
-  var room = bracket.of(given, given.map(own => sampled_light(own)))
-  grid = changes.grid_for(room.width, room.height, most_cells)
-  var goes_by_light = true
-  loop {
-    seen = Tally.of_all(room.shots)
-    responses = response.learn_all(seen)
-    survey = changes.survey(room.shots, responses, grid)
-
-    sorted = reordered(given, room, survey.lights)
-    if goes_by_light and sorted.given_as != room.given_as {
-      room = sorted
-    } else if seen.first_out_of_order() is some(k) {
-      // A dark coat close to the camera can leave a bright shot with less light than a medium one.
-      var ranks = List.filled_by(given.size, rank => rank)
-      ranks.swap(k, k + 1)
-      room = reordered(given, room, ranks)
-      goes_by_light = false
-    } else {
-      rank = preferred.map(position => room.rank_of(position))
-      return with_motion(room, seen, responses, survey, grid, rank)
-    }
-  }
-}
-
-// Orders the shots afresh, given a key for each of the room's.
-fn reordered(given: [Shot], room: Bracket, keys: [Int]) -> Bracket {
-  require given.size >= 1
-  claim result.width == given[0].width and result.height == given[0].height
-
-  var as_given = List.filled(given.size, 0)
-  for k, position in room.given_as { as_given[position] = keys[k] }
-  bracket.of(given, as_given)
-}
-
-simd fn sampled_light(own: Shot) -> Int {
-  var row = shot.Row(own.width), light = 0
-  for y in own.height / 16..own.height by own.height.ceil_div(8) {
-    own.read_row(y, 0, own.width, edit row)
-    for color in row.colors { light += color[..own.width].sum(sample => Int(sample)) }
-  }
-
-  light
+  FirstLook { room, grid, seen, responses, survey } = first_look.at(given, most_cells)
+  with_motion(
+    room,
+    seen,
+    responses,
+    survey,
+    grid,
+    preferred.map(position => room.rank_of(position)),
+  )
 }
 
 fn with_motion(
