@@ -58,8 +58,7 @@ pub fn Grid.area(self, cell: Cell) -> Int {
   (across.end - across.start) * (down.end - down.start)
 }
 
-// Whether this many cells are more than someone across the room would cover.
-pub fn Grid.is_much(self, cells: Size) -> Bool { 12 * cells > @columns * @rows }
+pub fn Grid.cell_count(self) -> Int { @columns * @rows }
 
 // Returns the position of the place that each cell is in, row by row.
 pub fn Grid.positions(self, places: [List<Cell>]) -> List<List<Int?>> {

@@ -107,6 +107,13 @@ fn Motion.add_ends(self, edit found: List<Int>, columns: Span, inside: Size, out
   }
 }
 
+// Returns the motion of a still room.
+pub fn nowhere(grid: Grid) -> Motion {
+  claim result.grid == grid and result.places.is_empty()
+
+  Motion(grid, [], [])
+}
+
 // Chooses a shot for each place, given the responses that were learned outside them.
 pub fn in_places(
   shots: [Shot],

@@ -3,6 +3,7 @@ import ./drawn_room { any_paints, any_percents, any_walk, shoot_painted }
 import ./fixtures { gray_picture, study_of }
 import ./motion { Motion }
 import ./picture { Picture }
+import ./plain/study as plain
 
 test "levels are translated through the shots between" {
   shots = [1, 2, 4].map(gain => Shot.of(gray_picture(64, 1, (x, _) => gain * x)))
@@ -69,9 +70,11 @@ test "the tables for a passer-by are the plain ones" (seed: Int) {
   var rng = random.new(seed)
   (paints, percents) = (any_paints(edit rng), any_percents(edit rng))
   walk = any_walk(edit rng, percents.size)
-  room = study_of(List.filled_by(percents.size, k => shoot_painted(paints, percents[k], [walk[k]])))
+  given = List.filled_by(percents.size, k => shoot_painted(paints, percents[k], [walk[k]]))
+  room = study_of(given)
   if room.motion.places.is_empty() { return }
 
   shots = room.bracket.shots.map(own => own.to_picture())
-  expect room.exact.tables == plain_from_still_room(shots, room.motion, room.hidden).tables
+  hidden = plain.of(given).hidden
+  expect room.exact.tables == plain_from_still_room(shots, room.motion, hidden).tables
 }

@@ -8,6 +8,9 @@ import ./shot { Row, Shot }
 // A shot burns a place out if more than one in this many of its pixels have a burnt-out color.
 const burnt_part = 50
 
+// A place is large if it has more than one in this many of the cells.
+const large_part = 12
+
 // In a large place, that would let through a whole lamp. So where the darkest shot can stand in, a
 // spot is enough: more than this many pixels, and than one in this many of the frame's.
 const least_spot = 100
@@ -28,7 +31,8 @@ pub fn PlaceFacts.new(
 ) -> PlaceFacts {
   area = cells.sum(cell => grid.area(cell))
   runs = grid.runs(cells)
-  minds_spots = grid.is_much(cells.size) and verdict.odd_shot is some(odd) and odd != darkest
+  is_large = large_part * cells.size > grid.cell_count()
+  minds_spots = is_large and verdict.odd_shot is some(odd) and odd != darkest
   spot = max(least_spot, grid.width * grid.height / spot_part)
   is_burnt_in = parallel.filled_by(shots.size, k => {
     burnt = burnt_pixels(shots[k], grid, runs)

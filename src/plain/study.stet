@@ -16,6 +16,7 @@ pub data Findings {
   cell_side: Int,
   positions: List<List<Int?>>,
   places: List<Place>,
+  hidden: Hidden,
   rough: Reexposure,
   exact: Reexposure,
 }
@@ -77,7 +78,15 @@ pub fn of(given: [Picture], most_cells: Int = 256, preferred: Size? = none) -> F
   spread(edit marks, faint)
   (positions, count) = number_places(marks)
   if count == 0 {
-    return Findings { given_as, cell_side: side, positions, places: [], rough, exact: rough }
+    return Findings {
+      given_as,
+      cell_side: side,
+      positions,
+      places: [],
+      hidden,
+      rough,
+      exact: rough,
+    }
   }
 
   still = room.still(marks)
@@ -129,6 +138,7 @@ pub fn of(given: [Picture], most_cells: Int = 256, preferred: Size? = none) -> F
       count,
       position => room.place(cells_by_place[position], chosen[position]),
     ),
+    hidden,
     rough,
     exact: reexposure.of(response.relearn_all(fitting, outside, hidden)),
   }
