@@ -127,12 +127,12 @@ pub fn in_places(
   claim result.grid == grid and every place in result.places { place.shot < shots.size }
 
   // Each place gets the shot that the rule chooses for it.
-  claim if facts_of(shots, survey, outside, grid, places, preferred) returns facts
+  claim if facts_of(shots, survey, outside, grid, places) returns facts
       and sources.choose(facts, shots.size, preferred) returns chosen {
     result.takes(places, chosen)
   }
 
-  facts = facts_of(shots, survey, outside, grid, places, preferred)
+  facts = facts_of(shots, survey, outside, grid, places)
   Motion(grid, places, sources.choose(facts, shots.size, preferred))
 }
 
@@ -142,13 +142,9 @@ fn facts_of(
   outside: [List<Response>],
   grid: Grid,
   places: [List<Cell>],
-  preferred: Size?,
 ) -> List<PlaceFacts> {
   verdicts = odd_shot.find_each(survey, outside, grid, places)
-  parallel.filled_by(
-    places.size,
-    at => PlaceFacts(shots, grid, places[at], verdicts[at], preferred),
-  )
+  parallel.filled_by(places.size, at => PlaceFacts(shots, grid, places[at], verdicts[at]))
 }
 
 // Whether all of each place's pixels come from its chosen shot, and no other pixel has a source.

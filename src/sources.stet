@@ -11,50 +11,47 @@ const burnt_part = 50
 // A place is large if it has more than one in this many of the cells.
 const large_part = 12
 
-// In a large place, that would let through a whole lamp. So where the darkest shot can stand in, a
-// spot is enough: more than this many pixels, and than one in this many of the frame's.
+// A burnt spot is more than this many pixels, and than one in this many of the frame's.
 const least_spot = 100
 const spot_part = 15_000
 
 const darkest = 0
 
-// `odd_shot` differs there while the rest agree. `is_burnt_in` has a flag for each shot. If the
-// darkest is in doubt, it may have someone in a part that no other shot shows.
-pub data PlaceFacts { odd_shot: Size?, is_burnt_in: List<Bool>, is_darkest_in_doubt: Bool = false }
+// How much of a place one shot has lost to white.
+pub type Burn = slight | spot | burnt_out
 
-pub fn PlaceFacts.new(
-  shots: [Shot],
-  grid: Grid,
-  cells: [Cell],
-  verdict: Verdict,
-  preferred: Size? = none,
-) -> PlaceFacts {
+// What the shots show at a place, whichever is preferred.
+pub data PlaceFacts {
+  // This shot differs while the rest agree.
+  odd_shot: Size?,
+  // There's one of these for each shot.
+  burns: List<Burn>,
+  is_large: Bool = false,
+  // The darkest shot may have someone in a part that no other shot shows. That only matters to
+  // `--prefer`, which mustn't show them again elsewhere. The usual shot doesn't depend on it.
+  is_darkest_in_doubt: Bool = false,
+}
+
+pub fn PlaceFacts.new(shots: [Shot], grid: Grid, cells: [Cell], verdict: Verdict) -> PlaceFacts {
   area = cells.sum(cell => grid.area(cell))
   runs = grid.runs(cells)
-  is_large = large_part * cells.size > grid.cell_count()
-  minds_spots = is_large and verdict.odd_shot is some(odd) and odd != darkest
-  spot = max(least_spot, grid.width * grid.height / spot_part)
-  is_burnt_in = parallel.filled_by(shots.size, k => {
-    burnt = burnt_pixels(shots[k], grid, runs)
-    is_burnt = burnt * burnt_part > area
-    if minds_spots and k != preferred {
-      k != darkest and (is_burnt or burnt > spot)
-    } else {
-      is_burnt
-    }
-  })
-
   PlaceFacts {
     odd_shot: verdict.odd_shot,
-    is_burnt_in,
+    burns: parallel.map(shots, own => burn_of(burnt_pixels(own, grid, runs), area, grid)),
+    is_large: large_part * cells.size > grid.cell_count(),
     is_darkest_in_doubt: verdict.is_darkest_in_doubt,
   }
 }
 
+fn burn_of(burnt: Int, area: Int, grid: Grid) -> Burn {
+  if burnt * burnt_part > area { return :burnt_out }
+  if burnt > max(least_spot, grid.width * grid.height / spot_part) { :spot } else { :slight }
+}
+
 simd fn burnt_pixels(own: Shot, grid: Grid, runs: [Run]) -> Int {
-  var count = 0, pixels = Row(runs.map(run => run.across.end - run.across.start).max() else 1)
+  var count = 0, pixels = Row(runs.map(run => run.across.size()).max() else 1)
   for Run { row, across } in runs {
-    size = across.end - across.start
+    size = across.size()
     for y in grid.down(row).start..grid.down(row).end {
       own.read_row(y, across.start, across.end, edit pixels)
       (red, green, blue) =
@@ -73,13 +70,18 @@ simd fn burnt_pixels(own: Shot, grid: Grid, runs: [Run]) -> Int {
 
 // Returns the shot for each place, out of this many from dark to bright.
 pub fn choose(places: [PlaceFacts], shots: Size, preferred: Size? = none) -> List<Size> {
-  require shots >= 1, every place in places { place.is_burnt_in.size == shots }
+  require shots >= 1, every place in places { place.burns.size == shots }
   require if preferred is some(first) { first < shots }
   claim result.size == places.size
 
   // Whichever shot is preferred, no place is burnt out needlessly, and nobody is seen twice.
   claim every at, place in places { result[at] < shots and not is_barred(place, result[at]) }
   claim show_one_moment(places, result)
+
+  // Only the preferred shot is let off for a burnt spot in a large place.
+  claim every at, place in places {
+    result[at] == darkest or result[at] == preferred or is_clear_enough(place, result[at])
+  }
 
   // Each place takes the preferred shot unless that would do one of those harms, and otherwise its
   // usual one.
@@ -106,13 +108,35 @@ pub fn choose(places: [PlaceFacts], shots: Size, preferred: Size? = none) -> Lis
   })
 }
 
-fn PlaceFacts.can_take(self, shot: Size) -> Bool { shot == darkest or not @is_burnt_in[shot] }
+// Whether a place may come from the preferred shot. A spot doesn't count against that.
+fn PlaceFacts.can_take(self, preferred: Size) -> Bool {
+  preferred == darkest or @burns[preferred] is not :burnt_out
+}
+
+// Whether the usual rule passes over a shot. One pixel in 50 of a large place could be a whole
+// lamp. So where the darkest shot can stand in, it always may, and a spot counts against any other.
+fn PlaceFacts.is_too_burnt(self, shot: Size) -> Bool {
+  if @is_large and @agrees(darkest) { return shot != darkest and @burns[shot] is not :slight }
+  @burns[shot] is :burnt_out
+}
 
 // Whether a shot is one of the rest, at a place where one differs.
 fn PlaceFacts.agrees(self, shot: Size) -> Bool { @odd_shot is some(odd) and shot != odd }
 
 spec fn is_barred(place: PlaceFacts, shot: Int) -> Bool {
-  shot != darkest and place.is_burnt_in.get(shot) != false
+  shot != darkest and place.burns.get(shot) is none | some(:burnt_out)
+}
+
+// A shot is clear enough if it doesn't burn the place out. But in a large place where the darkest
+// is one of the shots that agree, that one always is, and any other mustn't even have a spot.
+spec fn is_clear_enough(place: PlaceFacts, shot: Int) -> Bool {
+  minds_spots = place.is_large and not may_show_passer_by(place, darkest)
+  match place.burns.get(shot) {
+    none => false
+    some(:slight) => true
+    some(:spot) => not minds_spots or shot == darkest
+    some(:burnt_out) => minds_spots and shot == darkest
+  }
 }
 
 spec fn show_one_moment(places: [PlaceFacts], chosen: [Size]) -> Bool {
@@ -144,16 +168,17 @@ spec fn is_harmless(
 
 // Returns the shot for each place when none is preferred.
 fn usual_shots(places: [PlaceFacts], shots: Size) -> List<Size> {
-  require shots >= 1, every place in places { place.is_burnt_in.size == shots }
+  require shots >= 1, every place in places { place.burns.size == shots }
   claim result.size == places.size
 
   // No place is taken from a shot that burns it out, unless that's the darkest.
   claim every at, place in places { result[at] < shots and not is_barred(place, result[at]) }
+  claim every at, place in places { result[at] == darkest or is_clear_enough(place, result[at]) }
 
   // All the places that may show a passer-by show the same moment, so nobody is seen twice.
   claim show_one_moment(places, result)
 
-  // A passer-by is left out wherever one of the rest doesn't burn the place out, and the brightest
+  // A passer-by is left out wherever one of the rest is clear enough, and the brightest
   // of those is taken.
   claim every at, place in places {
     every shot in 0..shots {
@@ -186,28 +211,27 @@ spec fn may_show_passer_by(place: PlaceFacts, shot: Int) -> Bool {
 }
 
 spec fn shows_room(place: PlaceFacts, shot: Int) -> Bool {
-  not may_show_passer_by(place, shot) and place.is_burnt_in.get(shot) == false
+  not may_show_passer_by(place, shot) and is_clear_enough(place, shot)
 }
 
 spec fn must_share(place: PlaceFacts) -> Bool {
-  every shot in 0..place.is_burnt_in.size { not shows_room(place, shot) }
+  every shot in 0..place.burns.size { not shows_room(place, shot) }
 }
 
 spec fn burns_shared_place(places: [PlaceFacts], shot: Int) -> Bool {
-  any place in places { must_share(place) and place.is_burnt_in.get(shot) == true }
+  any place in places { must_share(place) and place.burns.get(shot) == :burnt_out }
 }
 
-// Returns the brightest of the shots that agree, among those that don't burn the place out.
+// Returns the brightest of the shots that agree, among those that aren't too burnt.
 fn PlaceFacts.own_shot(self) -> Size? {
   claim (result is none) == must_share(self)
   claim if result is some(own) {
-    shows_room(self, own)
-      and every shot in own + 1..@is_burnt_in.size { not shows_room(self, shot) }
+    shows_room(self, own) and every shot in own + 1..@burns.size { not shows_room(self, shot) }
   }
 
   odd = try @odd_shot
-  for shot in reverse 0..@is_burnt_in.size {
-    if shot != odd and not @is_burnt_in[shot] { return shot }
+  for shot in reverse 0..@burns.size {
+    if shot != odd and not @is_too_burnt(shot) { return shot }
   }
 
   none
@@ -218,7 +242,9 @@ fn shared_shot(places: [PlaceFacts], shots: Size) -> Size {
   claim every shot in result + 1..shots { burns_shared_place(places, shot) }
 
   for shot in reverse 0..shots {
-    if not places.any(place => place.own_shot() is none and place.is_burnt_in[shot]) { return shot }
+    if not places.any(place => place.own_shot() is none and place.is_too_burnt(shot)) {
+      return shot
+    }
   }
 
   darkest

@@ -2,7 +2,8 @@ import ./fixtures { picture_of }
 
 // This is burnt out in each of three shots from `burnt_from` on.
 fn place(odd_shot: Size?, burnt_from: Int) -> PlaceFacts {
-  PlaceFacts { odd_shot, is_burnt_in: List.filled_by(3, shot => shot >= burnt_from) }
+  burns = List<Burn>.filled_by(3, shot => if shot >= burnt_from { :burnt_out } else { :slight })
+  PlaceFacts { odd_shot, burns }
 }
 
 test "a place with an odd shot takes the brightest of the rest that doesn't burn it out" {
@@ -48,6 +49,25 @@ test "a place that every shot burns out doesn't hold the others back, if it show
   expect choose([place(2, 0), place(1, 3), place(none, 3)], 3, preferred: 1) == [0, 1, 1]
 }
 
+fn large(odd_shot: Size?, take burns: List<Burn>) -> PlaceFacts {
+  PlaceFacts { odd_shot, burns, is_large: true }
+}
+
+test "a spot only counts in a large place where the darkest shot can stand in" {
+  expect choose([large(2, [:slight, :spot, :slight])], 3) == [0]
+  expect choose([large(each(0, none), [:slight, :spot, :spot])], 3) == [2]
+  expect choose([PlaceFacts { odd_shot: 2, burns: [:slight, :spot, :slight] }], 3) == [1]
+}
+
+test "the darkest shot stands in there even if it's burnt out, and holds no other place back" {
+  expect choose([large(2, [:burnt_out, :burnt_out, :slight]), place(none, 3)], 3) == [0, 2]
+}
+
+test "a spot doesn't count against the preferred shot" {
+  expect choose([large(2, [:slight, :spot, :slight])], 3, preferred: 1) == [1]
+  expect choose([large(2, [:slight, :burnt_out, :slight])], 3, preferred: 1) == [0]
+}
+
 test "a shot burns a place out by any color at 250, in over 1 in 50 of the place's own pixels" {
   // The place is an L of 112 pixels, and the rest of its box is white.
   cells = [(0, 0), (0, 1), (0, 2), (0, 3), (1, 3), (2, 3), (3, 3)].map(((column, row)) => Cell {
@@ -67,5 +87,5 @@ test "a shot burns a place out by any color at 250, in over 1 in 50 of the place
     changes.grid_for(16, 16),
     cells,
     Verdict {},
-  ).is_burnt_in == [false, false, true]
+  ).burns == [:slight, :slight, :burnt_out]
 }

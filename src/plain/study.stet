@@ -6,7 +6,7 @@ import /src/motion { Place }
 import /src/picture { Picture }
 import /src/reexposure { Reexposure }
 import /src/response { Hidden, Limits, Range, Response }
-import /src/sources { PlaceFacts }
+import /src/sources { Burn, PlaceFacts }
 import /src/study { Study }
 import /src/tally { Tally }
 
@@ -104,15 +104,19 @@ pub fn of(given: [Picture], most_cells: Int = 256, preferred: Size? = none) -> F
   first = given_as.find_where(k => k == preferred)
   facts = cells_by_place.map(cells => {
     odd_shot = room.odd_shot(cells, misfits, outside)
+
+    // `choose` isn't told that a place is large. That rule is applied here instead, in a way of its
+    // own, to check the command's.
     is_close = 12 * cells.size > room.cells().size and odd_shot is some(odd) and odd > 0
-    is_burnt_in = List.filled_by(given.size, k => {
+    burns = List<Burn>.filled_by(given.size, k => {
       minds_spots = is_close and k != first
-      not (minds_spots and k == 0) and room.burns_out(room.shots[k], cells, minds_spots)
+      is_burnt = not (minds_spots and k == 0) and room.burns_out(room.shots[k], cells, minds_spots)
+      if is_burnt { :burnt_out } else { :slight }
     })
 
     PlaceFacts {
       odd_shot,
-      is_burnt_in,
+      burns,
       is_darkest_in_doubt: room.doubts_darkest(cells, misfits, outside),
     }
   })
