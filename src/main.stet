@@ -1,21 +1,22 @@
 // roomblend SHOT... --out FILE [--map FILE] [--prefer SHOT]
 //   [--fit WxH] [--brighten N] [--quality Q]
 //
-// Only this, originals.stet and saving.stet touch files. The work is in study.stet and fusion.stet.
+// Only this, shot_files.stet, originals.stet and saving.stet touch files.
+// The work is in study.stet and fusion.stet.
 import cli
 import cores
 import io
 import system
 import ./brightening { Brightness }
+import ./failure { Failure }
 import ./finishing { Encoding, Finish }
 import ./fitting { Bounds }
-import ./formats/any_format
 import ./formats/jpeg_tables { Quality }
 import ./formats/jpeg_writer
 import ./formats/writing
 import ./originals { Original }
 import ./saving { Target }
-import ./shot { Shot }
+import ./shot_files { Given }
 import ./source_map
 import ./study
 
@@ -43,22 +44,12 @@ Options is cli.Cli {
 
 const usual_quality = 90
 
-table Trouble | exit_code: u8 {
-  bad_shot    | 1
-  bad_request | 2
-  not_written | 3
-}
-
-type Failure { trouble: Trouble, message: Text }
-
-fn failure(trouble: Trouble, take message: Text) -> Failure { Failure { trouble, message } }
-
 fn one_file() -> Failure {
-  failure(:bad_request, "the picture and its map need separate files")
+  Failure(:bad_request, "the picture and its map need separate files")
 }
 
 fn not_replaced(original: Original) -> Failure {
-  failure(
+  Failure(
     :bad_request,
     "{original.name}: it's already there, and isn't a file that this command wrote",
   )
@@ -70,7 +61,7 @@ claim never uses files except [files.read, saving.blend_into]
 fn run(options: Options) {
   // Neither is written until it's known not to be a shot, and every shot has been read.
   claim before saving.blend_into(_, to_map, to_picture, _) {
-    read_shots returned _ and every shot in options.shots {
+    shot_files.read_all returned _ and every shot in options.shots {
       io.is_same_file(to_picture, shot.path()) returned false
         and if to_map is some(wanted) { io.is_same_file(wanted.path, shot.path()) returned false }
     }
@@ -90,17 +81,17 @@ fn run(options: Options) {
   if options.map is some(file) {
     path = file.path()
     format = writing.format_for(file.text())
-      else fail failure(:bad_request, "{file.text()}: the map has to end in .png or .ppm")
+      else fail Failure(:bad_request, "{file.text()}: the map has to end in .png or .ppm")
     check_output(path, options.shots)
     check_separate(path, out)
     map = Target { path, format }
   }
 
-  preferred = options.prefer.map(file => position_among(options.shots, file))
-  (shots, are_own) = read_shots(options.shots)
+  preferred = options.prefer.map(file => shot_files.position_among(options.shots, file))
+  Given { shots, maker } = shot_files.read_all(options.shots)
   room = study.of(shots, preferred: preferred)
-  if room.is_mostly_changed and options.shots.size > 2 and not are_own {
-    fail failure(:bad_shot, "the shots don't match: over half of the room differs between them")
+  if room.is_mostly_changed and options.shots.size > 2 and maker is :someone_else {
+    fail Failure(:bad_shot, "the shots don't match: over half of the room differs between them")
   }
 
   finish = Finish { encoding, bounds: options.fit, brightness: options.brighten }
@@ -108,7 +99,7 @@ fn run(options: Options) {
   if encoding is :jpeg(_) and max(width, height) > jpeg_writer.longest_side {
     why =
       "{width}x{height} has a side over a JPEG's {jpeg_writer.longest_side.with_commas()} pixels"
-    fail failure(:bad_request, "{options.out.text()}: {why}")
+    fail Failure(:bad_request, "{options.out.text()}: {why}")
   }
 
   names = room.bracket.given_as.map(position => options.shots[position].text())
@@ -116,7 +107,7 @@ fn run(options: Options) {
     fail match e {
       saving.OneFile(_) => one_file()
       Original(kept) => not_replaced(kept)
-      io.Error(why) => failure(:not_written, "{why.unquoted()}")
+      io.Error(why) => Failure(:not_written, "{why.unquoted()}")
     }
   }
 
@@ -129,9 +120,9 @@ fn encoding_for(name: Str, quality: Quality?) -> Encoding {
   if jpeg_writer.is_name(name) { return :jpeg(quality else usual_quality) }
 
   format = writing.format_for(name)
-    else fail failure(:bad_request, "{name}: the picture has to end in .jpg, .jpeg, .png or .ppm")
+    else fail Failure(:bad_request, "{name}: the picture has to end in .jpg, .jpeg, .png or .ppm")
   if quality is not none {
-    fail failure(:bad_request, "{name}: --quality is only for a JPEG")
+    fail Failure(:bad_request, "{name}: --quality is only for a JPEG")
   }
 
   :lossless(format)
@@ -140,7 +131,7 @@ fn encoding_for(name: Str, quality: Quality?) -> Encoding {
 fn check_separate(map: Path, out: Path) {
   // Unlike `is_same_file`, `is_within` works before the files exist, if they're spelled alike.
   is_one_file = (io.is_same_file(map, out) or io.is_within(map, out)) catch e {
-    fail failure(:bad_request, "{e.unquoted()}")
+    fail failure.unreadable(e)
   }
 
   if is_one_file { fail one_file() }
@@ -154,91 +145,19 @@ fn check_output(path: Path, shots: [cli.File]) {
   }
 
   for shot in shots {
-    is_same = io.is_same_file(path, shot.path()) catch e {
-      fail failure(:bad_request, "{e.unquoted()}")
-    }
+    is_same = io.is_same_file(path, shot.path()) catch e { fail failure.unreadable(e) }
 
     if is_same {
-      fail failure(:bad_request, "{shot.text()}: a shot can't be an output too")
+      fail Failure(:bad_request, "{shot.text()}: a shot can't be an output too")
     }
   }
 
   originals.check_replaceable(path) catch e {
     fail match e {
       Original(kept) => not_replaced(kept)
-      io.Error(why) => failure(:bad_request, "{why.unquoted()}")
+      io.Error(why) => failure.unreadable(why)
     }
   }
-}
-
-// Returns the position of the preferred file among the shots, however its path is spelled.
-fn position_among(shots: [cli.File], preferred: cli.File) -> Size {
-  for position, shot in shots {
-    is_same = io.is_same_file(preferred.path(), shot.path()) catch e {
-      fail failure(:bad_request, "{e.unquoted()}")
-    }
-
-    if is_same { return position }
-  }
-
-  fail failure(:bad_request, "{preferred.text()}: --prefer needs one of this run's shots")
-}
-
-// Also returns whether this command wrote them all.
-fn read_shots(files: [cli.File]) -> (List<Shot>, Bool) {
-  var readings = List<any_format.Reading>(), are_own = List<Bool>()
-  for (reading, is_own) in cores.map(files, start_reading) {
-    readings.push(reading)
-    are_own.push(is_own)
-  }
-
-  outcomes = any_format.finish_all(readings, min(cores.count(), files.size))
-  shots = List.filled_by(files.size, at => match outcomes[at] {
-    :read(shot) => shot
-    :failed(:unreadable(why)) => fail failure(:bad_request, why)
-    :failed(problem) => fail failure(:bad_shot, "{files[at].text()}: {problem.message()}")
-  })
-
-  // A blend isn't an exposure, so beside real ones it would seem to have moved everywhere.
-  if are_own.find(true) is some(own) and are_own.has(false) {
-    why = "this command wrote it, so it can't be blended with a camera's shots"
-    fail failure(:bad_shot, "{files[own].text()}: {why}")
-  }
-
-  sizes = shots.map(shot => "{shot.width}x{shot.height}")
-  if sizes.find_where(size => size != sizes[0]) is some(odd) {
-    fail failure(
-      :bad_shot,
-      "{files[odd].text()} is {sizes[odd]}, but {files[0].text()} is {sizes[0]}",
-    )
-  }
-
-  (shots, are_own[0])
-}
-
-// Also returns whether this command wrote the file.
-fn start_reading(file: cli.File) -> (any_format.Reading, Bool) {
-  bytes = read_shot(file.path()) catch e {
-    return (:over(:failed(:unreadable("{e.unquoted()}"))), false)
-  }
-
-  is_own = any_format.is_own(bytes)
-  (any_format.start(bytes), is_own)
-}
-
-// Returns a shot's file, or just its start if that's enough to refuse it.
-fn read_shot(path: Path) -> List<u8> {
-  var input = io.reader(path), wanted = 4096
-  while input.fill(wanted) >= wanted {
-    match any_format.look_at(input.buffered()) {
-      :incomplete => wanted *= 2
-      :readable => break
-      :refused(_) => return copy input.buffered()
-    }
-  }
-
-  // A pipe can't be read again from its start.
-  if input.size() is none { input.read_all() } else { io.read(path) }
 }
 
 fn main() -> u8 {

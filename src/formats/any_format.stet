@@ -5,7 +5,6 @@ import /src/picture { Picture }
 import /src/plane { Side }
 import /src/shot { Shot }
 import ./jpeg
-import ./jpeg_writer
 import ./png
 import ./ppm
 import ./reading { Problem }
@@ -30,11 +29,6 @@ fn stated_size(opening: [u8]) -> (Int, Int) {
   if opening.starts_with(png.signature) { return png.stated_size(opening) }
   if opening.starts_with(ppm.signature) { return ppm.stated_size(opening) }
   fail Problem.unknown_format
-}
-
-// Whether this command wrote a file. The start of a PNG or a PPM is enough to tell.
-pub fn is_own(file: [u8]) -> Bool {
-  jpeg_writer.is_own(file) or png.is_own(file) or ppm.is_own(file)
 }
 
 pub fn start(file: [u8]) -> Reading {

@@ -5,7 +5,6 @@ pub const most_pixels = 250_000_000
 
 // Why a file can't be read as a picture.
 pub type Problem =
-  | unreadable(Text)
   | unknown_format
   | truncated
   | damaged(Text)
@@ -14,7 +13,6 @@ pub type Problem =
 
 pub fn Problem.message(self) -> Text {
   match self {
-    :unreadable(why) => why
     :unknown_format => "it isn't a JPEG, PNG or binary PPM picture"
     :truncated => "the picture is cut short"
     :damaged(why) => "the picture is damaged: {why}"
