@@ -1,4 +1,13 @@
-// Saves the map and the picture as they're made. Each file is replaced whole or not at all.
+// Saves the map and the picture as they're made. Each file is replaced whole or not at all, since
+// it's filled under a hidden name. With a map, the order is:
+//
+// 1. The blend fills the map.
+// 2. The picture is filled while the map is synced.
+// 3. The map's name is checked for an original, and the map is put in place.
+// 4. The run stops if the two names lead to one file, or if the picture couldn't be filled.
+// 5. The picture is synced, its name is checked, and it's put in place.
+//
+// So a new picture always has its map, if one was asked for.
 import file_changes { Writer }
 import io
 import tasks
@@ -18,80 +27,87 @@ pub data Target { path: Path, format: Format }
 // `totals` has all of each shot's weight.
 pub data Report { totals: List<Int>, motion: Motion, levels: Levels? }
 
-// The map's save is inside the picture's and so ends first. A new picture always has its map, if
-// one was asked for.
 pub fn blend_into(take room: Study, map: Target?, out: Path, finish: Finish) -> Report {
-  save(out, room, (take own, take out_file) => {
-    wanted = map else return fill_picture(fusion.fuse<Output>(own, none).0, out_file, finish)
-    made = save(wanted.path, (own, out_file), (take both, take map_file) => {
-      (study, file) = take both
-      fill_both(study, map_file, wanted.format, file, finish)
-    })
+  // Step 5 follows this closure.
+  save(out, room, (take own, take picture) => {
+    target = map else return fill_picture(fusion.fuse<Output>(own, none).0, picture, finish)
+    attempt = save_map_and_fill_picture(own, target, picture, finish)
 
     // A link to a new file, or other capitals, can't be told from another file until it's there.
-    if io.is_same_file(wanted.path, out) { fail OneFile {} }
+    if io.is_same_file(target.path, out) { fail OneFile {} }
 
-    match take made {
-      :written(report, file) => (report, file)
+    match take attempt {
+      :filled(report, file) => (report, file)
       :failed(e) => fail e
     }
   })
 }
 
-// The map is saved even if the picture can't be.
-type Attempt = written(Report, Output) | failed(io.Error)
+// How filling the picture went. A failure is held back as a value, so that the map is still saved.
+type Attempt = filled(Report, Output) | failed(io.Error)
 
-fn fill_both(
+// Takes steps 1 to 3.
+fn save_map_and_fill_picture(
   take room: Study,
-  take map: Output,
-  map_format: Format,
-  take out: Output,
+  target: Target,
+  take picture: Output,
   finish: Finish,
-) -> (Attempt, Output) {
-  (width, height) = (room.bracket.width, room.bracket.height)
-  (fused, drawn) = fusion.fuse(room, writing.start(map, map_format, width, height))
-  var waiting: (Fusion, Output)? = (fused, out)
-  while_syncing(take drawn else panic("a map was asked for"), () => {
-    (blend, empty) = waiting.take() else panic("the picture is written once")
-    (report, file) = fill_picture(blend, empty, finish) catch e { return Attempt.failed(e) }
-    Attempt.written(report, file)
+) -> Attempt {
+  save(target.path, (room, picture), (take both, take map) => {
+    (own, empty) = take both
+    (fused, drawn) = fill_map(own, map, target.format)
+    fill_picture_and_sync_map(fused, empty, drawn, finish)
   })
 }
 
-fn fill_picture(take fused: Fusion, take out: Output, finish: Finish) -> (Report, Output) {
+fn fill_map(take room: Study, take map: Output, format: Format) -> (Fusion, Output) {
+  file = writing.start(map, format, room.bracket.width, room.bracket.height)
+  (fused, drawn) = fusion.fuse(room, file)
+  (fused, take drawn else panic("a map was asked for"))
+}
+
+fn fill_picture(take fused: Fusion, take picture: Output, finish: Finish) -> (Report, Output) {
   Fusion { blended, totals, motion } = take fused
-  (file, levels) = finish.write(blended, out)
+  (file, levels) = finish.write(blended, picture)
   (Report { totals, motion, levels }, file)
 }
 
-shared port Shelf = Shelved { exchange }
-
-type Shelved { file: Output }
-
-fn Shelved.exchange(edit self, take file: Output) -> Output {
-  swap(edit file, edit @file)
-  file
-}
-
-// Keeps the cores at work while the disk takes a file.
-fn while_syncing(take file: Output, work: fn() -> Attempt) -> (Attempt, Output) {
-  with Shelf = Shelved { file } {
-    (answer, _) = tasks.all(
+// Keeps the cores at work while the disk takes the map, which it returns.
+fn fill_picture_and_sync_map(
+  take fused: Fusion,
+  take picture: Output,
+  take map: Output,
+  finish: Finish,
+) -> (Attempt, Output) {
+  var unused: (Fusion, Output)? = (fused, picture)
+  with Shelf = Shelved { file: map } {
+    (attempt, _) = tasks.all(
       () => {
         // The other task only starts when this one waits.
         _ = tasks.sleep(1us)
-        work()
+        (blend, empty) = unused.take() else panic("the picture is filled once")
+        (report, file) = fill_picture(blend, empty, finish) catch e { return Attempt.failed(e) }
+        Attempt.filled(report, file)
       },
       () => {
-        var own = Shelf.exchange(:memory([]))
+        var own = Shelf.take_off()
         if edit own is :file(writer) { writer.sync() }
-        _ = Shelf.exchange(own)
+        Shelf.put_back(own)
       },
     )
 
-    (answer, Shelf.exchange(:memory([])))
+    (attempt, Shelf.take_off())
   }
 }
+
+// Lends a file to a second task, which can't edit what its closure captures. The file can't be
+// synced where it lies, because a shared port's methods can't wait.
+shared port Shelf = Shelved { take_off, put_back }
+
+type Shelved { file: Output? }
+
+fn Shelved.take_off(edit self) -> Output { @file.take() else panic("the file was put back") }
+fn Shelved.put_back(edit self, take file: Output) { @file = file }
 
 type Output = file(Writer) | memory(List<u8>)
 
@@ -104,17 +120,16 @@ Output is Sink {
   }
 }
 
-// Saves all that `fill` writes, or nothing. It's given `source` to use up, so as to free its
-// memory.
+// Has `fill` write a file, and then syncs it, checks its name for an original and puts it in place.
+// `fill` is given `source` to use up, so as to free its memory.
 fn save<T: Owned, R: Owned, E>(
   path: Path,
   take source: T,
   fill: fn(take T, take Output) -> (R, Output) fails E,
 ) -> R {
-  var waiting: T? = source, made: R? = none
+  var unused: T? = source, made: R? = none
   file_changes.save_by_writer(path, (edit writer) => {
-    (answer, output) =
-      fill(waiting.take() else panic("a file is filled once"), :file(writer.take()))
+    (answer, output) = fill(unused.take() else panic("a file is filled once"), :file(writer.take()))
     made = answer
     if take output is :file(used) { writer = used }
 
@@ -123,14 +138,23 @@ fn save<T: Owned, R: Owned, E>(
     writer.sync()
     originals.check_replaceable(path)
   }) catch e {
-    // A device, such as /dev/null behind a link, can only be saved to all at once.
-    unused = waiting.take() else fail e
-    (answer, output) = fill(unused, :memory([]))
-    originals.check_replaceable(path)
-    if output is :memory(held) { io.save(path, held) }
-
-    made = answer
+    // Once the filling has begun, a failure is final. Any that comes before it gets a second try.
+    return save_from_memory(path, unused.take() else fail e, fill)
   }
 
   made.take() else panic("the file was filled")
+}
+
+// This is for a path that couldn't be opened to be filled, whatever the reason. A device, such as
+// /dev/null behind a link, can be saved to this way. A missing folder fails again, but only after
+// `fill` has run, and so a picture that can't be saved still gets its map saved.
+fn save_from_memory<T: Owned, R: Owned, E>(
+  path: Path,
+  take source: T,
+  fill: fn(take T, take Output) -> (R, Output) fails E,
+) -> R {
+  (answer, output) = fill(source, :memory([]))
+  originals.check_replaceable(path)
+  if output is :memory(held) { io.save(path, held) }
+  answer
 }
