@@ -54,7 +54,7 @@ pub fn Band.blend(
   ghosts: Ghosts,
   depth: Size,
   tile_width: TileWidth,
-) -> (Output, source_map.Band, ViewColors) {
+) -> (Output, source_map.MapRows, ViewColors) {
   claim result.0.layers.size == if depth <= fine_details { depth + 1 } else { fine_details }
 
   // Whatever the tiles, each sample is an average of the covered shots' own samples of that layer.
@@ -67,7 +67,7 @@ pub fn Band.blend(
   Shot { width, height, .. } = @shots[0]
   whole = extents(width, height, Span { start: 0, end: width }, @down, depth)
   var out = Output(width, 0, whole, @shots.size, depth <= fine_details)
-  var map = source_map.Band(width, @down, @shots.size, tile_width)
+  var map = source_map.MapRows(width, @down, @shots.size, tile_width)
   var colors = ViewColors(@down.size()), start: Size = 0
   while start < width {
     invariant out.layers.size == if depth <= fine_details { depth + 1 } else { fine_details }
@@ -94,7 +94,7 @@ fn Band.blend_tile(
   columns: Span,
   depth: Size,
   edit out: Output,
-  edit map: source_map.Band,
+  edit map: source_map.MapRows,
   edit colors: ViewColors,
 ) {
   claim out.layers.size == old out.layers.size

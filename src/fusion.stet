@@ -6,7 +6,7 @@ import cores
 import ./bands { Band, Tiling, fine_details }
 import ./blend { Blender, Output, View }
 import ./changes { Span }
-import ./formats/writing { BandWriter, File, Sink }
+import ./formats/writing { BandWriter, EncodedRows, File, Format, Sink }
 import ./ghosts { Ghosts }
 import ./layers { Doubler, Layer }
 import ./motion { Motion }
@@ -179,30 +179,51 @@ pub fn fuse<S: Sink + Owned>(
   (width, height, map_format) = (bracket.width, bracket.height, map?.format)
   (ghosts, depth) = (Ghosts { height, motion, rough, exact }, layers.depth_for(width, height))
   empty = Collector(width, height, bracket.shots.size, depth)
-  ((all, written, colors), _) = cores.fold_stream(
+  (gathered, _) = cores.fold_stream(
     Cutter { shots: bracket.into_shots(), depth, band_height: tiling.band_height(width) },
     Cutter.next,
     :in_order,
-    (empty, map, ViewColors(0)),
+    Gathered { collector: empty, map, view_colors: ViewColors(0) },
     band => {
-      (out, drawn, noted) = band.blend(ghosts, depth, tiling.width)
-      format = map_format else return (out, drawn.totals, writing.Band {}, noted)
-      var writer = BandWriter(format, width)
-      for row in drawn.rows { writer.add(row) }
-      (out, drawn.totals, writer.finish(), noted)
+      (layers, drawn, view_colors) = band.blend(ghosts, depth, tiling.width)
+      map_rows = map_format.map(format => encode(drawn.rows, format, width))
+      BlendedBand { layers, totals: drawn.totals, map_rows, view_colors }
     },
-    (edit so_far, take blended) => {
-      (out, totals, encoded, noted) = take blended
-      so_far.0.add(out, totals)
-      if edit so_far.1 is some(file) { file.add(encoded) }
-      so_far.2.append(noted)
-    },
+    (edit so_far, take blended) => so_far.add(blended),
   )
 
-  (mixed, totals) = all.finish()
-  blended = Blended { layers: mixed, view_colors: colors }
-  sink = if take written is some(file) { file.finish() } else { none }
-  (Fusion { blended, totals, motion: ghosts.motion }, sink)
+  gathered.finish(ghosts.motion)
+}
+
+// What one core makes of a band.
+data BlendedBand {
+  layers: Output,
+  totals: List<Int>,
+  map_rows: EncodedRows?,
+  view_colors: ViewColors,
+}
+
+fn encode(rows: [Row], format: Format, width: Side) -> EncodedRows {
+  var writer = BandWriter(format, width)
+  for row in rows { writer.add(row) }
+  writer.finish()
+}
+
+// The bands so far, from the top down. The map's rows go straight to its file.
+data Gathered<S> { collector: Collector, map: File<S>?, view_colors: ViewColors }
+
+fn Gathered.add<S: Sink>(edit self, take band: BlendedBand) {
+  BlendedBand { layers, totals, map_rows, view_colors } = take band
+  @collector.add(layers, totals)
+  if edit @map is some(file) and map_rows is some(rows) { file.add(rows) }
+  @view_colors.append(view_colors)
+}
+
+fn Gathered.finish<S: Sink>(take self, take motion: Motion) -> (Fusion, S?) {
+  Gathered { collector, map, view_colors } = take self
+  (layers, totals) = collector.finish()
+  sink = if take map is some(file) { file.finish() } else { none }
+  (Fusion { blended: Blended { layers, view_colors }, totals, motion }, sink)
 }
 
 // The same steps as `fuse` takes, in a plain loop. A proof can't follow a fold on several cores, so

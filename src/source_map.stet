@@ -20,7 +20,7 @@ pub fn color_of(shot: Int, shots: Int) -> [u8; 3] {
 data Paint { first: Size, rows: List<List<Sample>> }
 
 // Some rows of the map, and all of each shot's weight in them.
-pub type Band {
+pub type MapRows {
   pub readonly rows: List<Row>,
   pub readonly totals: List<Int>,
   top: Size,
@@ -29,8 +29,8 @@ pub type Band {
 }
 
 // It will be drawn at most `at_once` pixels at a time.
-pub fn Band.new(width: Side, down: Span, shots: Side, at_once: Side) -> Band {
-  Band {
+pub fn MapRows.new(width: Side, down: Span, shots: Side, at_once: Side) -> MapRows {
+  MapRows {
     rows: List.filled_by(down.size(), _ => Row(width)),
     totals: List.filled(shots, 0),
     top: down.start,
@@ -45,7 +45,7 @@ pub fn Band.new(width: Side, down: Span, shots: Side, at_once: Side) -> Band {
 
 // Draws the pixels `across` of row y, given the blend's weights for the columns from `left` on.
 // The blend shares a place's weight among copies of its source, which count as the source.
-pub fn Band.draw(
+pub fn MapRows.draw(
   edit self,
   blended: weights.Row,
   left: Size,
@@ -55,8 +55,8 @@ pub fn Band.draw(
 ) {
   // What's drawn and counted has a place's weight on its source alone, and the blend's
   // weights everywhere else.
-  claim Band.mix.calls.size == 1
-  claim before Band.mix(_, shown, from, drawn, drawn_y) {
+  claim MapRows.mix.calls.size == 1
+  claim before MapRows.mix(_, shown, from, drawn, drawn_y) {
     from == across.start - left
       and drawn == across
       and drawn_y == y
@@ -92,7 +92,7 @@ pub fn Band.draw(
   }
 }
 
-simd fn Band.mix(edit self, row: weights.Row, skipped: Size, across: Span, y: Size) {
+simd fn MapRows.mix(edit self, row: weights.Row, skipped: Size, across: Span, y: Size) {
   simd512.enable()
   for c, paint in @paints {
     row.mix(skipped, paint.first, paint.rows, edit @mixed[..across.size().round_up(32)])

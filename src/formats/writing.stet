@@ -21,7 +21,7 @@ pub trait Sink { write(edit self, bytes: [u8]) fails io.Error }
 
 // A file is an opening, the pieces of each band, and a closing that needs their joint checksum.
 pub type File<S> { pub readonly format: Format, sink: S, checksum: Checksum = Checksum {} }
-pub data Band { pieces: List<List<u8>> = [], checksum: Checksum = Checksum {} }
+pub data EncodedRows { pieces: List<List<u8>> = [], checksum: Checksum = Checksum {} }
 
 pub fn start<S: Sink>(take sink: S, format: Format, width: Side, height: Side) -> File<S> {
   sink.write(match format {
@@ -32,7 +32,7 @@ pub fn start<S: Sink>(take sink: S, format: Format, width: Side, height: Side) -
   File { format, sink }
 }
 
-pub fn File.add<S: Sink>(edit self, band: Band) {
+pub fn File.add<S: Sink>(edit self, band: EncodedRows) {
   for piece in band.pieces { @sink.write(piece) }
   @checksum = @checksum.then(band.checksum)
 }
@@ -72,7 +72,7 @@ const piece_size = 300_000
 pub type BandWriter {
   format: Format,
   width: Side,
-  band: Band = Band {},
+  band: EncodedRows = EncodedRows {},
   above: List<u8> = [],
   pixels: List<u8> = [],
   filtered: List<u8> = [],
@@ -108,7 +108,7 @@ fn BandWriter.add_colors(edit self, red: [u8], green: [u8], blue: [u8]) {
   swap(edit @above, edit @pixels)
 }
 
-pub fn BandWriter.finish(take self) -> Band {
+pub fn BandWriter.finish(take self) -> EncodedRows {
   @compress()
   @band
 }
