@@ -53,10 +53,7 @@ pub fn Grid.down(self, row: Int) -> Span {
   Span { start: row * @cell_side, end: min((row + 1) * @cell_side, @height) }
 }
 
-pub fn Grid.area(self, cell: Cell) -> Int {
-  (across, down) = (@across(cell.column), @down(cell.row))
-  (across.end - across.start) * (down.end - down.start)
-}
+pub fn Grid.area(self, cell: Cell) -> Int { @across(cell.column).size() * @down(cell.row).size() }
 
 pub fn Grid.cell_count(self) -> Int { @columns * @rows }
 
@@ -251,8 +248,7 @@ spec fn were_taken(cells: [Cell], before: [List<Bool>], after: [List<Bool>]) -> 
 // Whether this many changed patches are enough to change a cell.
 pub fn Grid.changes_cell(self, changed: Int, cell: Cell) -> Bool {
   (across, down) = (@across(cell.column), @down(cell.row))
-  all = (across.end - across.start).ceil_div(patch_side)
-    * (down.end - down.start).ceil_div(patch_side)
+  all = across.size().ceil_div(patch_side) * down.size().ceil_div(patch_side)
   changed * changed_part >= all
 }
 

@@ -266,25 +266,46 @@ pub fn blend_in_turn(shots: [Shot], ghosts: Ghosts, tiling: Tiling) -> List<Laye
   all.finish().0
 }
 
-pub fn write_picture<S: Sink + Owned>(take blended: Blended, take file: File<S>) -> S {
+// A blend that's rebuilt up to its finest layer. That one is added as each row is needed.
+data Rebuilt {
+  width: Side,
+  height: Side,
+  detail: Layer,
+  half: Layer,
+  tone: Tone,
+  view_colors: ViewColors,
+}
+
+fn Rebuilt.new(take blended: Blended) -> Rebuilt {
   (detail, half) = layers.rebuild_half(take blended.layers)
-  (tone, format) = (Tone(detail, half), file.format)
-  Sheet { width, height, .. } = detail[0]
-  band_height = Tiling { height: 32 }.band_height(width)
-  tops = List.filled_by(height.ceil_div(band_height), band => band * band_height)
+  (width, height, tone) = (detail[0].width, detail[0].height, Tone(detail, half))
+  Rebuilt { width, height, detail, half, tone, view_colors: take blended.view_colors }
+}
+
+// Each core finishes this many rows at a time.
+fn Rebuilt.band_height(self) -> Side { Tiling { height: 32 }.band_height(@width) }
+
+// Calls `visit` with each finished row of the band that starts at `top`, and with its y.
+fn Rebuilt.each_row(self, top: Size, visit: fn(Size, Row)) {
+  var doubler = Doubler(@width), row = Row(@width)
+  for y in top..min(top + @band_height(), @height) {
+    for c, color in @detail { doubler.add(color, y, @half, c) }
+    @tone.apply(doubler.rows, edit row)
+    @view_colors.restore(y, edit row)
+    visit(y, row)
+  }
+}
+
+pub fn write_picture<S: Sink + Owned>(take blended: Blended, take file: File<S>) -> S {
+  (rebuilt, format) = (Rebuilt(blended), file.format)
+  band_height = rebuilt.band_height()
   written = cores.fold(
-    tops,
+    List.filled_by(rebuilt.height.ceil_div(band_height), band => band * band_height),
     :in_order,
     file,
     top => {
-      var writer = BandWriter(format, width), doubler = Doubler(width), row = Row(width)
-      for y in top..min(top + band_height, height) {
-        for c, color in detail { doubler.add(color, y, half, c) }
-        tone.apply(doubler.rows, edit row)
-        blended.view_colors.restore(y, edit row)
-        writer.add(row)
-      }
-
+      var writer = BandWriter(format, rebuilt.width)
+      rebuilt.each_row(top, (_, row) => writer.add(row))
       writer.finish()
     },
     (edit so_far, take encoded) => so_far.add(encoded),
@@ -295,19 +316,11 @@ pub fn write_picture<S: Sink + Owned>(take blended: Blended, take file: File<S>)
 
 // Returns the picture that `write_picture` writes.
 pub fn to_picture(take blended: Blended) -> Picture {
-  (detail, half) = layers.rebuild_half(take blended.layers)
-  tone = Tone(detail, half)
-  Sheet { width, height, .. } = detail[0]
-  band_height = Tiling { height: 32 }.band_height(width)
+  rebuilt = Rebuilt(blended)
+  Rebuilt { width, height, .. } = rebuilt
   var rows = List.filled(height, List<u8>())
-  rows.parallel_chunks(band_height, (top, edit band) => {
-    var doubler = Doubler(width), row = Row(width)
-    for i, edit samples in band {
-      for c, color in detail { doubler.add(color, top + i, half, c) }
-      tone.apply(doubler.rows, edit row)
-      blended.view_colors.restore(top + i, edit row)
-      samples = row.joined(width)
-    }
+  rows.parallel_chunks(rebuilt.band_height(), (top, edit band) => {
+    rebuilt.each_row(top, (y, row) => { band[y - top] = row.joined(width) })
   })
 
   Picture { width, height, rows }

@@ -21,22 +21,6 @@ pub inline fn from_rows<E>(
 
 pub fn Picture.channel(self, y: Int, channel: Channel) -> [u8] { @rows[y].chunk(channel, @width) }
 
-// Returns the brightness of each pixel in a row.
-pub fn Picture.brightness(self, y: Int) -> List<u8> {
-  to_gray(@channel(y, 0), @channel(y, 1), @channel(y, 2))
-}
-
-simd fn to_gray(red: [u8], green: [u8], blue: [u8]) -> List<u8> {
-  require green.size == red.size, blue.size == red.size
-
-  var gray = List.filled(red.size, u8(0))
-  for x in 0..red.size {
-    gray[x] = u8((77 * u16(red[x]) + 150 * u16(green[x]) + 29 * u16(blue[x]) + 128) >> 8)
-  }
-
-  gray
-}
-
 // Makes a picture's row from an interleaved one.
 pub simd fn separate_colors(pixels: [u8]) -> List<u8> {
   width = pixels.size / 3

@@ -8,10 +8,26 @@ const most_detail = 63
 
 // Returns the scores of row y. None is zero, so a pixel that's bad in every shot is their average.
 pub fn score_row(shot: Picture, y: Int) -> List<u32> {
-  above = shot.brightness(max(y - 1, 0))
-  below = shot.brightness(min(y + 1, shot.height - 1))
-  details = detail_row(above, shot.brightness(y), below)
+  above = brightness(shot, max(y - 1, 0))
+  below = brightness(shot, min(y + 1, shot.height - 1))
+  details = detail_row(above, brightness(shot, y), below)
   combine(shot.channel(y, 0), shot.channel(y, 1), shot.channel(y, 2), details)
+}
+
+// Returns the brightness of each pixel in a row.
+fn brightness(shot: Picture, y: Int) -> List<u8> {
+  to_gray(shot.channel(y, 0), shot.channel(y, 1), shot.channel(y, 2))
+}
+
+simd fn to_gray(red: [u8], green: [u8], blue: [u8]) -> List<u8> {
+  require green.size == red.size, blue.size == red.size
+
+  var gray = List.filled(red.size, u8(0))
+  for x in 0..red.size {
+    gray[x] = u8((77 * u16(red[x]) + 150 * u16(green[x]) + 29 * u16(blue[x]) + 128) >> 8)
+  }
+
+  gray
 }
 
 // Returns how far each pixel stands out from its four neighbors, up to `most_detail`.
