@@ -1,4 +1,5 @@
 import random
+import ./drawn_room { grainy }
 import ./fixtures { Visitor, bracket_of, picture_of, room_shots, shots_with }
 import ./formats/jpeg
 import ./picture { Picture }
@@ -24,7 +25,7 @@ fn edited(shot: Picture, change: fn(Int, Int, Int, Int) -> Int) -> Picture {
 
 test "nothing changes in a still room, even a noisy one" (seed: Int) {
   var rng = random.new(seed)
-  noisy = room_shots().map(shot => edited(shot, (level, _, _, _) => level + rng.below(9) - 4))
+  noisy = room_shots().map(shot => grainy(shot, 4, edit rng))
   expect places_of(noisy).is_empty()
 }
 

@@ -189,6 +189,26 @@ pub fn busy_shots(edit rng: random.Rng, camera: Fading? = none) -> List<Picture>
   shots
 }
 
+// Draws a picture with grain from `low` to `high` added to each sample, before it's cut off at
+// black and white. Tests that pin a seed rely on the order of the draws.
+pub fn grainy_picture(
+  width: Side,
+  height: Side,
+  low: Int,
+  high: Int,
+  edit rng: random.Rng,
+  pixel: fn(Int, Int) -> [Int; 3],
+) -> Picture {
+  picture_of(width, height, (x, y) => {
+    var color = pixel(x, y)
+    for edit level in color {
+      level = (level + if low == high { low } else { between(edit rng, low, high) }).clamp(0, 255)
+    }
+
+    color
+  })
+}
+
 // Stretches a shot to this size, and moves each sample by up to `grain`.
 pub fn enlarged(
   shot: Picture,
@@ -197,12 +217,13 @@ pub fn enlarged(
   grain: Int,
   edit rng: random.Rng,
 ) -> Picture {
-  rows = List.filled_by(height, y => List.filled_by(3 * width, at => {
-    level = shot.channel(y * shot.height / height, at / width)[at % width * shot.width / width]
-    u8((Int(level) + if grain == 0 { 0 } else { between(edit rng, -grain, grain) }).clamp(0, 255))
-  }))
+  grainy_picture(width, height, -grain, grain, edit rng, (x, y) => {
+    pixel_of(shot, x * shot.width / width, y * shot.height / height)
+  })
+}
 
-  Picture { width, height, rows }
+pub fn grainy(shot: Picture, grain: Int, edit rng: random.Rng) -> Picture {
+  enlarged(shot, shot.width, shot.height, grain, edit rng)
 }
 
 // Returns where one person is in each shot. They're at least two patches from where they are in any

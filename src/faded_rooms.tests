@@ -2,7 +2,7 @@
 import random
 import ./drawn_room {
   Exposure, Fading, Surface, Thing, any_color, any_fading, any_paints, any_percents, between,
-  enlarged, ordinary_percents, painted, shoot, shoot_painted, usual_paints,
+  grainy, ordinary_percents, painted, shoot, shoot_painted, usual_paints,
 }
 import ./fixtures { study_of }
 import ./in_memory { fuse }
@@ -93,7 +93,7 @@ test "whatever its colors and however they fade, nothing moves in a still room" 
   var rng = random.new(seed)
   (paints, camera, grain) = (colorful_paints(edit rng), any_fading(edit rng), rng.below(3))
   shots = any_percents(edit rng).map(percent => {
-    enlarged(camera.shoot(paints, percent, furniture), 96, 64, grain, edit rng)
+    grainy(camera.shoot(paints, percent, furniture), grain, edit rng)
   })
 
   expect study_of(shots).motion.places.is_empty()

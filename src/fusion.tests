@@ -1,8 +1,8 @@
 import random
 import ./drawn_room {
-  Thing, any_paints, any_percents, between, busy_shots, enlarged, shoot_painted,
+  Thing, any_paints, any_percents, between, busy_shots, enlarged, grainy_picture, shoot_painted,
 }
-import ./fixtures { SmallSide, picture_of, random_picture, study_of }
+import ./fixtures { SmallSide, picture_of, pixel_of, random_picture, study_of }
 import ./formats/jpeg
 import ./in_memory
 import ./picture { Picture }
@@ -69,14 +69,7 @@ test "a grainy room with things moving anywhere blends as the plain code does" (
     })
 
     clean = shoot_painted(paints, percent, things)
-    picture_of(width, height, (x, y) => {
-      var color = [0; 3]
-      for c in 0..3 {
-        color[c] = min(Int(clean.channel(y, c)[(x + shift) % 96]) + rng.below(6), 255)
-      }
-
-      color
-    })
+    grainy_picture(width, height, 0, 5, edit rng, (x, y) => pixel_of(clean, (x + shift) % 96, y))
   })
 
   expect_as_plain(shots, edit rng)
@@ -96,11 +89,7 @@ test "part of the owner's busy room blends as the plain code does" {
   var rng = random.new(0)
   shots = busy_files.map(((_, file)) => {
     whole = jpeg.decode(file).to_picture()
-    picture_of(300, 150, (x, y) => {
-      var color = [0; 3]
-      for c in 0..3 { color[c] = whole.channel(560 + y, c)[280 + x] }
-      color
-    })
+    picture_of(300, 150, (x, y) => pixel_of(whole, 280 + x, 560 + y))
   })
 
   expect not study_of(shots).motion.places.is_empty()

@@ -1,6 +1,6 @@
 import random
-import ./drawn_room { Surface, Thing, any_paints, any_walk, shoot_painted, usual_paints }
-import ./fixtures { SmallSide, bracket_of, gray_picture, picture_of }
+import ./drawn_room { Surface, Thing, any_paints, any_walk, grainy, shoot_painted, usual_paints }
+import ./fixtures { SmallSide, bracket_of, gray_picture }
 import ./picture { Picture }
 import ./tally { Tally }
 
@@ -107,17 +107,6 @@ test "a place may reach the edge of a picture of any size" (across: SmallSide, d
   expect odd_shots_in(shots) == [1]
 }
 
-fn grainy(shot: Picture, edit rng: random.Rng) -> Picture {
-  picture_of(shot.width, shot.height, (x, y) => {
-    var color = [0; 3]
-    for channel, edit level in color {
-      level = (Int(shot.channel(y, channel)[x]) + rng.below(9) - 4).clamp(0, 255)
-    }
-
-    color
-  })
-}
-
 fn expect_lone_passer_by_found(seed: Int) {
   var rng = random.new(seed)
   percents = if rng.below(2) == 0 { three_shots } else { four_shots }
@@ -127,7 +116,7 @@ fn expect_lone_passer_by_found(seed: Int) {
   stool = Thing { ..walk[0], surface: :stool, height: 12 }
   shots = List.filled_by(percents.size, shot => {
     things: List<Thing> = if shot == visited { walk + [stool] } else { [stool] }
-    grainy(shoot_painted(paints, percents[shot], things), edit rng)
+    grainy(shoot_painted(paints, percents[shot], things), 4, edit rng)
   })
 
   for odd in odd_shots_in(shots) { expect odd == visited }

@@ -1,8 +1,8 @@
 // A view that's smooth in the shots is smooth in the picture, and doesn't pay for that in color.
 import random
 import ./colored_walls { expect_same_hue }
-import ./drawn_room { Thing, any_color, between, count_specks }
-import ./fixtures { picture_of, study_of }
+import ./drawn_room { Thing, any_color, between, count_specks, grainy_picture }
+import ./fixtures { study_of }
 import ./formats/jpeg
 import ./in_memory { fuse }
 import ./picture { Picture }
@@ -56,11 +56,11 @@ fn shoot_glowing_view(edit rng: random.Rng) -> List<Picture> {
 
   // Six stops between shots bring out the darker one's grain. README.md gives that limit.
   grain = if percents[1] == 700 { 0 } else { rng.below(3) }
-  percents.map(percent => picture_of(320, 128, (x, y) => {
+  percents.map(percent => grainy_picture(320, 128, -grain, grain, edit rng, (x, y) => {
     var pixel = [0; 3]
     for c, edit level in pixel {
       light = if window.covers(x, y) { color[c] * (x + 8) } else { 100 * wall[c] }
-      level = (light * percent / 10_000 + between(edit rng, -grain, grain)).clamp(0, 255)
+      level = light * percent / 10_000
     }
 
     pixel

@@ -1,6 +1,6 @@
 // Compares what the command finds with what the plain code does, which is given only the pictures.
 import random
-import ./drawn_room { any_fading, between, busy_shots, enlarged }
+import ./drawn_room { any_fading, between, busy_shots, enlarged, grainy }
 import ./fixtures { SmallSide, gray_picture, random_picture, study_of }
 import ./picture { Picture }
 import ./plain/study as plain
@@ -19,14 +19,14 @@ test "what moved is what the plain code finds, with cells of any size" (seed: In
 
 test "the same goes for a preferred shot, wherever it's given" (seed: Int) {
   var rng = random.new(seed)
-  shots = busy_shots(edit rng).map(own => enlarged(own, 96, 64, 3, edit rng))
+  shots = busy_shots(edit rng).map(own => grainy(own, 3, edit rng))
   expect_as_plain(shots, preferred: rng.below(shots.size))
 }
 
 test "the same goes for a camera that fades bright colors" (seed: Int) {
   var rng = random.new(seed)
   camera = any_fading(edit rng)
-  expect_as_plain(busy_shots(edit rng, camera).map(own => enlarged(own, 96, 64, 3, edit rng)))
+  expect_as_plain(busy_shots(edit rng, camera).map(own => grainy(own, 3, edit rng)))
 }
 
 test "the same goes for shots so tall that only some rows are sampled" (seed: Int) {
