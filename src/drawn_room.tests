@@ -5,6 +5,7 @@ import ./in_memory { fuse }
 import ./picture { Picture }
 import ./plane { Side }
 import ./source_map
+import /test/exposures { five_shots, four_shots, three_shots, two_shots }
 
 // These are each surface's colors in the dark, medium and bright shots, from 0 to 127.
 pub table Surface | colors: [[Int; 3]; 3] {
@@ -163,13 +164,13 @@ pub fn any_paints(edit rng: random.Rng) -> List<[Int; 3]> {
 
 // Returns the exposures of two, three or four shots.
 pub fn any_percents(edit rng: random.Rng) -> List<Int> {
-  brackets: List<List<Int>> = [[100, 430], [100, 210, 430], [100, 160, 270, 430]]
+  brackets: List<List<Int>> = [two_shots, three_shots, four_shots]
   brackets[rng.below(brackets.size)]
 }
 
 // Returns the exposures of three to five shots, as a photographer usually takes.
 pub fn ordinary_percents(edit rng: random.Rng) -> List<Int> {
-  brackets: List<List<Int>> = [[100, 210, 430], [100, 160, 270, 430], [100, 145, 210, 300, 430]]
+  brackets: List<List<Int>> = [three_shots, four_shots, five_shots]
   brackets[rng.below(brackets.size)]
 }
 

@@ -8,6 +8,7 @@ import ./fixtures { study_of }
 import ./in_memory { fuse }
 import ./picture { Picture }
 import ./source_map
+import /test/exposures { three_shots }
 
 // The rug's red burns out in the bright shot, where its green and blue have faded.
 fn shots_with_rug() -> List<Picture> {
@@ -131,7 +132,7 @@ test "whatever fades, a color that's no brighter for twice the light is found" (
   weak = rng.below(3)
   stool[weak] = between(edit rng, 45, 48)
   thing[weak] = stool[weak]
-  expect is_found(stool, thing, [100, 210, 430], any_fading(edit rng))
+  expect is_found(stool, thing, three_shots, any_fading(edit rng))
 }
 
 test "whatever fades, something near white is found in front of what's dim" (seed: Int) {

@@ -3,9 +3,7 @@ import ./drawn_room { Surface, Thing, any_paints, any_walk, grainy, shoot_painte
 import ./fixtures { SmallSide, bracket_of, gray_picture }
 import ./picture { Picture }
 import ./tally { Tally }
-
-const three_shots: List<Int> = [100, 210, 430]
-const four_shots: List<Int> = [100, 160, 270, 430]
+import /test/exposures { four_shots, three_shots }
 
 const person = Thing { surface: :coat, left: 4, top: 8, width: 12, height: 24 }
 

@@ -7,6 +7,7 @@ import ./drawn_room {
 import ./fixtures { room_height, room_width, study_of }
 import ./in_memory { fuse }
 import ./plain/study as plain
+import /test/exposures { three_shots }
 
 const agent = Thing { surface: :coat, left: 4, top: 12, width: 8, height: 40 }
 const at_window = Thing { surface: :coat, left: 56, top: 8, width: 16, height: 40 }
@@ -62,7 +63,7 @@ test "nor are they if the bright shot's view is too burnt out to tell that the d
     height: 20,
   })
 
-  shots = List.filled_by(3, k => shoot_painted(paints, [100, 210, 430][k], [walk[k]]))
+  shots = List.filled_by(3, k => shoot_painted(paints, three_shots[k], [walk[k]]))
 
   // The first two are in one place, where the medium shot passes for the odd one.
   room = study_of(shots, preferred: 2)

@@ -8,6 +8,7 @@ import ./fixtures { room_height, room_width, study_of }
 import ./in_memory { fuse }
 import ./motion { Motion }
 import ./picture { Picture }
+import /test/exposures { three_shots }
 
 fn person_at(left: Int) -> Thing {
   Thing { surface: :coat, left, top: 8, width: 16, height: 48 }
@@ -93,8 +94,12 @@ test "whoever is left out, wherever they stood, the picture is the empty room's"
 test "what was behind someone doesn't take the color of their coat" {
   paints = usual_paints()
   stool = Thing { surface: :stool, left: 50, top: 42, width: 12, height: 12 }
-  empty = [100, 210, 430].map(percent => shoot_painted(paints, percent, [stool]))
-  busy = fuse(study_of([empty[0], empty[1], shoot_painted(paints, 430, [person_at(48), stool])]))
+  empty = three_shots.map(percent => shoot_painted(paints, percent, [stool]))
+  busy = fuse(study_of([
+    empty[0],
+    empty[1],
+    shoot_painted(paints, exposures.bright, [person_at(48), stool]),
+  ]))
   expect busy.motion.places.map(place => place.shot) == [0]
   expect largest_difference(busy.picture, fuse(study_of(empty)).picture) <= 4
 }
@@ -114,9 +119,9 @@ fn expect_kept_as_if_still(face_paint: [Int; 3]) {
   face = Thing { surface: :face, left: 4, top: 44, width: 4, height: 4 }
   person = Thing { surface: :coat, left: 0, top: 32, width: 12, height: 32 }
 
-  standing = [100, 210, 430].map(percent => shoot_painted(paints, percent, [face, person]))
-  medium = shoot_painted(paints, 210, [Thing { ..person, surface: :stool }])
-  busy = fuse(study_of([shoot_painted(paints, 100, []), medium, standing[2]]))
+  standing = three_shots.map(percent => shoot_painted(paints, percent, [face, person]))
+  medium = shoot_painted(paints, exposures.medium, [Thing { ..person, surface: :stool }])
+  busy = fuse(study_of([shoot_painted(paints, exposures.dark, []), medium, standing[2]]))
   expect busy.motion.places.map(place => place.shot) == [2]
   expect largest_difference(busy.picture, fuse(study_of(standing)).picture) <= 4
 }

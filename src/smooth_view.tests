@@ -6,6 +6,7 @@ import ./fixtures { study_of }
 import ./formats/jpeg
 import ./in_memory { fuse }
 import ./picture { Picture }
+import /test/exposures { five_shots, four_shots, three_shots, two_shots }
 
 const sky_files = embed "../test/sky/"
 const lawn_files = embed "../test/lawn/"
@@ -35,13 +36,13 @@ test "the owner's sky and lawn are smooth, whichever color is brightest" {
 
 // Each shot's levels, in percent of the darkest's.
 const brackets: List<List<Int>> = [
-  [100, 430],
+  two_shots,
   [100, 700],
   [100, 145, 210],
-  [100, 210, 430],
+  three_shots,
   [100, 300, 900],
-  [100, 160, 270, 430],
-  [100, 145, 210, 300, 430],
+  four_shots,
+  five_shots,
   [100, 190, 360, 680, 1300],
 ]
 

@@ -10,6 +10,7 @@ import /src/plain/source_map as plain_map
 import /src/plain/study as plain_study
 import /src/shot { Shot }
 import /src/study
+import ./exposures { bright, dark, five_shots, medium, three_shots }
 
 // A person in one of the shots. Their place and size are in thousandths of the picture.
 data Person { shot: Int, left: Int, top: Int, width: Int, height: Int }
@@ -126,8 +127,8 @@ fn check_rebuilt(width: Int, height: Int) {
 }
 
 fn main() {
-  check_room(6000, 4000, 16, [210, 430, 100, 300, 145])
-  check_room(2303, 3455, 12, [100, 210, 430])
-  check_room(3000, 2000, 8, [210, 430, 100], preferred: 0)
+  check_room(6000, 4000, 16, [2, 4, 0, 3, 1].map(k => five_shots[k]))
+  check_room(2303, 3455, 12, three_shots)
+  check_room(3000, 2000, 8, [medium, bright, dark], preferred: 0)
   check_rebuilt(6000, 4000)
 }

@@ -3,10 +3,11 @@ import server/scenarios { CommandResult, run_command, write_file }
 import /src/drawn_room { Exposure, Surface, Thing, draw, painted, shoot, to_8_bits }
 import /src/fixtures { picture_of }
 import /src/main { expect_refusal, room_shots, their_ppm, with_shots, write_room, write_shot }
+import /test/exposures { five_shots }
 
 test "five shots are put in order, and each has its own color in the key" with scenarios {
   with_shots(() => {
-    for k, percent in [100, 145, 210, 300, 430] {
+    for k, percent in five_shots {
       var colors = Exposure.dark.colors()
       for edit color in colors {
         for edit level in color { level = min((level * percent + 50) / 100, 127) }
