@@ -8,6 +8,7 @@ import sys
 import zlib
 
 sys.dont_write_bytecode = True
+import ppm
 import room
 
 NAMES = [name + ".ppm" for name in room.EXPOSURES]
@@ -23,10 +24,8 @@ def blend(extension):
 
 def load(path, scale):
     """Returns a function from a place in the room to its color in this picture."""
-    with open(path, "rb") as file:
-        samples = file.read().split(b"\n", 4)[4]
     width = room.WIDTH * scale
-    assert len(samples) == 3 * width * room.HEIGHT * scale
+    samples = ppm.read(path, width, room.HEIGHT * scale)
 
     def color(x, y):
         at = 3 * scale * (y * width + x)
