@@ -123,9 +123,32 @@ test "no output replaces a file that it didn't write, whatever that holds" (
       other = concat([whole[..size], some_bytes])
       (outputs, name) = all_outputs[rng.below(all_outputs.size)]
       write_file(name, other)
+      if other.starts_with(ppm_note) {
+        expect_replaced(outputs, name)
+        continue
+      }
+
       expect run_command("dark.ppm bright.ppm {outputs}") == kept(name)
       expect contents(name) == other and read_file_bytes("new.png") is none
     }
+  })
+}
+
+// A file that starts with this counts as ours, whatever follows and whoever put it there.
+const ppm_note = "P6\n# Made by roomblend\n"
+
+fn expect_replaced(outputs: Str, name: Str) {
+  before = contents(name)
+  expect run_command("dark.ppm bright.ppm {outputs}").exit_code == 0
+  expect contents(name) != before
+  io.remove("new.png")
+}
+
+test "every output replaces a PPM that has nothing left but our note" with scenarios {
+  (outputs, name) = each(all_outputs)
+  with_shots(() => {
+    write_file(name, ppm_note)
+    expect_replaced(outputs, name)
   })
 }
 
